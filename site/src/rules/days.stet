@@ -1,0 +1,67 @@
+// Days and times of day. They're the salon's own, and belong to no time zone.
+import time
+
+// A count of days from January 1, 1970.
+pub type Day = Int
+
+// The days that a payment or a deposit can have, which run from 2000 to 2099.
+pub type BookDay = Int where 10_957 <= it <= 47_481
+
+pub const minutes_per_day = 24 * 60
+
+// Minutes since midnight.
+pub type Minute = Int where 0 <= it < minutes_per_day
+
+pub const weekday_names: [Str; 7] = ["Mon", "Tue", "Wed", "Thu", "Fri", "Sat", "Sun"]
+
+// Monday is 0, and Sunday is 6.
+pub fn weekday(day: Day) -> Int { (day.floor_mod(7) + 3) % 7 }
+
+pub fn is_weekend(day: Day) -> Bool { weekday(day) >= 5 }
+
+// The day itself, or the Monday after a weekend.
+pub fn next_open(day: Day) -> Day {
+  if is_weekend(day) { day + 7 - weekday(day) } else { day }
+}
+
+// Counts on by weekdays. From a weekend, the first of them is Monday.
+pub fn plus_business_days(day: Day, count: Size) -> Day {
+  claim result >= day + count and not is_weekend(result)
+
+  if count == 0 { return next_open(day) }
+  monday = day - weekday(day)
+  steps = min(weekday(day), 4) + count
+  monday + steps / 5 * 7 + steps % 5
+}
+
+pub fn date_of(day: Day) -> time.Date { time.Date.from_day_number(day) }
+
+// As in "Dec 14".
+pub fn show_date(day: Day) -> Text {
+  date = date_of(day)
+  "{time.month_names[date.month - 1].first_bytes(3)} {date.day}"
+}
+
+// As in "Mon Dec 14".
+pub fn show_day(day: Day) -> Text { "{weekday_names[weekday(day)]} {show_date(day)}" }
+
+// As in "5:30 PM". The end of the day is "midnight".
+pub fn show_time(minute: Int) -> Text {
+  if minute == minutes_per_day { return "midnight" }
+  hour = minute / 60
+  "{(hour + 11) % 12 + 1}:{(minute % 60).zero_pad(2)} {if hour < 12 { "AM" } else { "PM" }}"
+}
+
+test "weekdays agree with the calendar" (day: BookDay) {
+  expect weekday(day) + 1 == date_of(day).weekday()
+  expect 2000 <= date_of(day).year <= 2099
+}
+
+test "business days are those that you'd count on your fingers" (day: BookDay, count: u8) {
+  var reached: Day = day
+  for _ in 0..count { reached = next_open(reached + 1) }
+  expect plus_business_days(day, count) == next_open(reached)
+}
+
+expect show_day(20_801) == "Mon Dec 14"
+expect [0, 750, 1_020, 1_440].map(show_time) == ["12:00 AM", "12:30 PM", "5:00 PM", "midnight"]

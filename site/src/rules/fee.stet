@@ -1,0 +1,85 @@
+// What the card processor keeps from each payment.
+import ./money { Amount, Cents, Currency }
+
+// In hundredths of a percent, so 260 is 2.6%.
+pub type Rate = Int where 0 <= it <= 2_000
+pub type FixedPart = Int where 0 <= it <= 500
+
+// Where a fee that ends in exactly half a cent goes.
+pub table Rounding | label: Str {
+  half_up          | "Half a cent rounds up"
+  half_even        | "Half a cent rounds to even"
+}
+
+// How much of a payment's fee comes back when it's refunded.
+pub table Refunding | label: Str {
+  fee_kept          | "refunds don't return the fee"
+  percent_returned  | "refunds return the percentage"
+  fee_returned      | "refunds return the fee"
+}
+
+// The stylist enters the rate and the fixed part. The small print is worked out from her deposits.
+pub data Fee {
+  rate: Rate,
+  fixed: FixedPart,
+  rounding: Rounding = :half_up,
+  refunding: Refunding = :fee_kept,
+}
+
+// The fee on one payment. It's negative where a refund brings some of a fee back.
+pub fn Fee.on(self, amount: Amount) -> Cents {
+  // A sale's fee is the rate and the fixed part to the nearest cent, or else the whole of a tiny
+  // sale.
+  spec ideal = amount * @rate + @fixed * 10_000
+  claim if amount > 0 and ideal <= amount * 10_000 { -5_000 <= result * 10_000 - ideal <= 5_000 }
+
+  // A sale never costs her money, and a refund never earns her any.
+  claim if amount >= 0 { 0 <= result <= amount } else { amount <= result <= 0 }
+  claim if amount < 0 and @refunding == :fee_kept { result == 0 }
+
+  size = amount.abs()
+  percent = round(size * @rate, @rounding)
+  if amount >= 0 { return min(percent + @fixed, size) }
+  match @refunding {
+    :fee_kept => 0
+    :percent_returned => -percent
+    :fee_returned => -min(percent + @fixed, size)
+  }
+}
+
+// Rounds ten-thousandths of a cent to cents.
+fn round(fine: Int, rounding: Rounding) -> Cents {
+  (cents, rest) = (fine / 10_000, fine % 10_000)
+  stays_even = rounding == :half_even and rest == 5_000 and cents % 2 == 0
+  if rest < 5_000 or stays_even { cents } else { cents + 1 }
+}
+
+// What reaches the bank from one payment.
+pub fn Fee.net(self, amount: Amount) -> Cents { amount - @on(amount) }
+
+// Writes the fee as in "2.6% + $0.15".
+pub fn Fee.show(self, currency: Currency) -> Text {
+  percent = "{money.plain(@rate).without_trailing_zeros()}%"
+  if @fixed == 0 { percent } else { "{percent} + {currency.show(@fixed)}" }
+}
+
+test "a sale pays the rate and the fixed part" {
+  fee = Fee { rate: 260, fixed: 15 }
+  expect fee.on(6_500) == 184 and fee.net(6_500) == 6_316
+  expect fee.on(10) == 10
+  expect fee.show(:dollar) == "2.6% + $0.15"
+  expect Fee { rate: 1_000, fixed: 0 }.show(:euro) == "10%"
+}
+
+test "half a cent is rounded as the processor does" {
+  // 2.75% of $30 is 82.5 cents, and of $50 is 137.5.
+  up = Fee { rate: 275, fixed: 0 }
+  even = Fee { ..up, rounding: :half_even }
+  expect (up.on(3_000), up.on(5_000)) == (83, 138)
+  expect (even.on(3_000), even.on(5_000)) == (82, 138)
+}
+
+test "a refund brings back none, some or all of the fee" {
+  fees = Refunding.all.map(refunding => Fee { rate: 260, fixed: 15, refunding }.on(-6_500))
+  expect fees == [0, -169, -184]
+}
