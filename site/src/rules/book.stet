@@ -1,0 +1,141 @@
+// Every payment and deposit, and which belongs to which. Only the functions here can change a
+// book, and each is proved to keep its claims. The page's own suggestions go through them too.
+import ./fee { Fee }
+import ./records { Credit, Deposit, DepositId, Payment, PaymentId, Status, Taking }
+
+pub type Book {
+  pub readonly payments: Map<PaymentId, Payment>,
+  pub readonly deposits: Map<DepositId, Deposit>,
+  next_id: Int,
+}
+  // Only a card payment belongs to a deposit, and never to one that's dated before it.
+  claim every _, payment in @payments {
+    if payment.deposit is some(id) {
+      payment.taking.tender == :card
+        and @deposits.has(id)
+        and @deposits[id].credit.day >= payment.taking.day
+        and @deposits[id].fee() is not none
+    }
+  }
+  // Nothing is listed twice, and no id is used again.
+  claim every id, payment in @payments { payment.id == id and Int(id) < @next_id }
+  claim every id, deposit in @deposits { deposit.id == id and Int(id) < @next_id }
+
+pub fn Book.new() -> Book { Book { payments: Map(), deposits: Map(), next_id: 1 } }
+
+pub fn Book.is_empty(self) -> Bool { @payments.is_empty() and @deposits.is_empty() }
+
+pub fn Book.add_payment(edit self, taking: Taking) {
+  claim @payments.size == old @payments.size + 1
+  claim every id, payment in old @payments { @payments.get(id) == payment }
+
+  id = PaymentId(@next_id)
+  @next_id += 1
+  @payments[id] = Payment { id, taking }
+}
+
+pub fn Book.add_deposit(edit self, credit: Credit) {
+  claim @deposits.size == old @deposits.size + 1
+  claim every id, deposit in old @deposits { @deposits.get(id) == deposit }
+
+  id = DepositId(@next_id)
+  @next_id += 1
+  @deposits[id] = Deposit { id, credit }
+}
+
+// Whether a payment is free to join a deposit's group.
+fn Book.can_join(self, id: PaymentId, deposit: Deposit) -> Bool {
+  payment = @payments.get(id) else return false
+  payment.deposit is none
+    and payment.taking.tender == :card
+    and payment.taking.day <= deposit.credit.day
+}
+
+// Makes some payments the group behind an open deposit. It returns false, and changes nothing, if
+// any of them can't belong there.
+pub fn Book.gather(
+  edit self,
+  id: DepositId,
+  members: [PaymentId],
+  fee: Fee,
+  is_confirmed: Bool,
+) -> Bool {
+  spec is_open = old @deposits.has(id) and (old @deposits)[id].status == :open
+  claim result
+    == (is_open and members.size > 0 and every member in members {
+      (old @payments).get(member) is some(payment)
+        and payment.deposit is none
+        and payment.taking.tender == :card
+        and payment.taking.day <= (old @deposits)[id].credit.day
+    })
+
+  claim if not result { identical(self, old self) }
+  claim if result {
+    every member in members { @payments[member].deposit == id }
+  }
+
+  // No other deposit loses a payment, and no payment is altered.
+  claim every other, payment in old @payments {
+    @payments[other].taking == payment.taking
+      and (members.has(other) or @payments[other].deposit == payment.deposit)
+  }
+
+  deposit = @deposits.get(id) else return false
+  if deposit.status != :open or members.is_empty() { return false }
+  if not members.all(member => @can_join(member, deposit)) { return false }
+
+  @deposits[id].status = if is_confirmed { :confirmed(fee) } else { :suggested(fee) }
+  for member in members { @payments[member].deposit = id }
+  true
+}
+
+// Undoes a deposit's group, or brings back one that was set aside.
+pub fn Book.reopen(edit self, id: DepositId) {
+  claim every _, payment in @payments { payment.deposit != id }
+  claim every other, payment in old @payments {
+    if payment.deposit != id { @payments.get(other) == payment }
+  }
+
+  if not @deposits.has(id) { return }
+  for _, edit payment in @payments {
+    if payment.deposit == id { payment.deposit = none }
+  }
+
+  @deposits[id].status = :open
+}
+
+// Marks a deposit as having nothing to do with the card processor.
+pub fn Book.set_aside(edit self, id: DepositId) {
+  @reopen(id)
+  if @deposits.has(id) { @deposits[id].status = :set_aside }
+}
+
+pub fn Book.remove_deposit(edit self, id: DepositId) {
+  @reopen(id)
+  @deposits.swap_remove(id)
+}
+
+// Corrects a payment. The group that it was in no longer says what she agreed to, so that's undone.
+pub fn Book.amend(edit self, id: PaymentId, taking: Taking) {
+  claim if old @payments.has(id) { @payments[id].taking == taking }
+
+  payment = @payments.get(id) else return
+  if payment.taking == taking { return }
+  if payment.deposit is some(deposit) { @reopen(deposit) }
+  @payments[id] = Payment { id, taking }
+}
+
+pub fn Book.remove_payment(edit self, id: PaymentId) {
+  payment = @payments.get(id) else return
+  if payment.deposit is some(deposit) { @reopen(deposit) }
+  @payments.swap_remove(id)
+}
+
+// The card payments, in the order in which they were taken.
+pub fn Book.card_payments(self) -> List<Payment> {
+  @payments.values().filter(it => it.taking.tender == :card).sorted_by(it => it.order())
+}
+
+pub fn Book.deposits_by_day(self) -> List<Deposit> {
+  @deposits.values().sorted_by(it => (it.credit.day, Int(it.id)))
+}

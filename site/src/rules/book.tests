@@ -1,0 +1,45 @@
+import ./fixtures { book_of, confirm, credit, grouping, id_of, nth_deposit, sale }
+
+fn small_book() -> Book {
+  cash = Taking { ..sale("Di", 0, 15, 5_000), tender: :cash }
+  takings = [sale("Ana", 0, 10, 6_500), sale("Bo", 1, 10, 8_000), sale("Cy", 2, 10, 5_000), cash]
+  book_of(takings, [credit(1, 14_093), credit(2, 4_855)])
+}
+
+test "a payment can't join a second deposit" {
+  var book = small_book()
+  expect confirm(edit book, 0, ["Ana", "Bo"])
+  expect not confirm(edit book, 1, ["Cy", "Bo"])
+  expect grouping(book) == "Ana Bo | "
+}
+
+test "a payment can join a deposit of its own day, but not an earlier one" {
+  var book = small_book()
+  expect not confirm(edit book, 0, ["Cy"])
+  expect confirm(edit book, 1, ["Cy"])
+}
+
+test "cash can't join a deposit, and nothing can join one that's set aside" {
+  var book = small_book()
+  expect not confirm(edit book, 0, ["Di"])
+  book.set_aside(nth_deposit(book, 0))
+  expect not confirm(edit book, 0, ["Ana"])
+}
+
+test "correcting or removing a payment undoes its group and no other" {
+  var book = small_book()
+  expect confirm(edit book, 0, ["Ana", "Bo"]) and confirm(edit book, 1, ["Cy"])
+  book.amend(id_of(book, "Ana"), sale("Ana", 0, 10, 6_500))
+  expect grouping(book) == "Ana Bo | Cy"
+  book.amend(id_of(book, "Ana"), sale("Ana", 0, 10, 7_000))
+  expect grouping(book) == " | Cy"
+  book.remove_payment(id_of(book, "Cy"))
+  expect book.deposits_by_day().all(it => it.status == :open)
+}
+
+test "removing a deposit frees its payments" {
+  var book = small_book()
+  expect confirm(edit book, 0, ["Ana", "Bo"])
+  book.remove_deposit(nth_deposit(book, 0))
+  expect confirm(edit book, 0, ["Ana"])
+}

@@ -1,0 +1,51 @@
+// The two things that a stylist pastes: what her clients paid, and what reached her bank.
+import ./days { BookDay, Minute }
+import ./fee { Fee }
+import ./money { Amount }
+
+pub type PaymentId = distinct Int
+pub type DepositId = distinct Int
+
+// Cash stands for anything that doesn't go through the card processor, such as a bank transfer.
+pub table Tender | label: Str {
+  card           | "Card"
+  cash           | "Cash"
+}
+
+// One appointment's payment, or a refund if the amount is negative.
+pub data Taking {
+  day: BookDay,
+  minute: Minute?,
+  client: Text,
+  service: Text,
+  amount: Amount,
+  tender: Tender,
+}
+
+// One sum that came into the bank.
+pub data Credit { day: BookDay, amount: Amount, memo: Text } where amount > 0
+
+// A payment has room for just one deposit, so it can never be counted in two.
+pub data Payment { key id: PaymentId, taking: Taking, deposit: DepositId? = none }
+
+// A group keeps the fee that it was made with, so a later price rise doesn't unsettle it.
+pub type Status = open | suggested(Fee) | confirmed(Fee) | set_aside
+
+pub data Deposit { key id: DepositId, credit: Credit, status: Status = :open }
+
+// The fee of a deposit that has a group of payments.
+pub fn Deposit.fee(self) -> Fee? {
+  match @status {
+    :suggested(fee) | :confirmed(fee) => fee
+    :open | :set_aside => none
+  }
+}
+
+pub fn Deposit.is_confirmed(self) -> Bool { @status is :confirmed(_) }
+
+// The order in which payments were taken. Those with no time stay in the order of the paste.
+pub fn Payment.order(self) -> (Int, Int, Int) { (@taking.day, @taking.minute else 0, Int(@id)) }
+
+pub fn Taking.name(self) -> Str {
+  if @client.is_empty() { "Unnamed client" } else { @client }
+}
