@@ -139,3 +139,9 @@ pub fn Book.card_payments(self) -> List<Payment> {
 pub fn Book.deposits_by_day(self) -> List<Deposit> {
   @deposits.values().sorted_by(it => (it.credit.day, Int(it.id)))
 }
+
+// The fee that a payment's group was made with, or else the current one.
+pub fn Book.fee_for(self, payment: Payment, current: Fee) -> Fee {
+  id = payment.deposit else return current
+  @deposits[id].fee() else current
+}

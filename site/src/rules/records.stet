@@ -1,7 +1,8 @@
 // The two things that a stylist pastes: what her clients paid, and what reached her bank.
-import ./days { BookDay, Minute }
+import ./days { BookDay, Day, Minute }
 import ./fee { Fee }
 import ./money { Amount }
+import ./schedule { Schedule }
 
 pub type PaymentId = distinct Int
 pub type DepositId = distinct Int
@@ -49,3 +50,9 @@ pub fn Payment.order(self) -> (Int, Int, Int) { (@taking.day, @taking.minute els
 pub fn Taking.name(self) -> Str {
   if @client.is_empty() { "Unnamed client" } else { @client }
 }
+
+// The day whose batch this joins.
+pub fn Taking.batch_day(self, by: Schedule) -> Day { schedule.batch_day(@day, @minute, by.cutoff) }
+
+// The day on which this should reach the bank.
+pub fn Taking.due(self, by: Schedule) -> Day { by.payday(@batch_day(by)) }
