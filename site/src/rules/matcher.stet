@@ -1,0 +1,57 @@
+// Suggests a group for each open deposit. The search only proposes: the book refuses a group that
+// breaks a rule, and group.stet alone says whether one is exact.
+import ./book { Book }
+import ./fee { Fee }
+import ./records { Deposit }
+import ./schedule { Schedule }
+import ./tactics { Loose, Tactic }
+
+// A payment that's older than this is no longer looked for.
+pub const longest_hold = 120
+
+// Returns the book with the suggestions added.
+pub fn suggest(book: Book, by: Schedule, fee: Fee) -> Book {
+  // Nothing that she pasted is altered, and no group that she confirmed loses a payment.
+  claim every id, payment in book.payments {
+    result.payments[id].taking == payment.taking
+      and (payment.deposit is none or result.payments[id].deposit == payment.deposit)
+  }
+
+  var draft = copy book
+  var loose = loose_payments(book, by, fee)
+  var waiting = book.deposits_by_day().filter(it => it.status == :open)
+
+  // Every deposit gets its turn at one tactic before any tries the next, so that a lucky sum
+  // can't take a payment from a deposit that plainly has it.
+  for tactic in Tactic.all {
+    var still_waiting = List<Deposit>()
+    for deposit in waiting {
+      group = find(tactic, loose, deposit)
+      if draft.gather(deposit.id, group.map(it => it.id), fee, false) {
+        loose.retain(it => not group.has(it))
+      } else {
+        still_waiting.push(deposit)
+      }
+    }
+
+    waiting = still_waiting
+  }
+
+  draft
+}
+
+fn loose_payments(book: Book, by: Schedule, fee: Fee) -> List<Loose> {
+  book.card_payments().filter(it => it.deposit is none).map(payment => {
+    taking = payment.taking
+    (batch, due) = (taking.batch_day(by), taking.due(by))
+    Loose { id: payment.id, day: taking.day, batch, due, net: fee.net(taking.amount) }
+  })
+}
+
+// The group is empty if the tactic finds nothing.
+fn find(tactic: Tactic, loose: [Loose], deposit: Deposit) -> List<Loose> {
+  day = deposit.credit.day
+  start = loose.partition_point(it => it.day < day - longest_hold)
+  end = loose.partition_point(it => it.day <= day)
+  tactic.find(loose[start..end], day, deposit.credit.amount) else []
+}

@@ -1,0 +1,119 @@
+import ./fixtures { book_of, card_fee, confirm, credit, grouping, monday, sale }
+import ./group
+import ./processor { busy_weeks, pay_on_time, pay_out }
+import ./records { Credit, Taking }
+
+const next_day = Schedule { cutoff: 17 * 60, delay: 1, rhythm: :with_friday }
+
+// Monday's batch is worth $189.48, and Tuesday's $160.41.
+fn two_days() -> List<Taking> {
+  [
+    sale("Ana", 0, 9, 6_500),
+    sale("Bo", 0, 11, 8_000),
+    sale("Cy", 0, 13, 5_000),
+    sale("Di", 0, 18, 12_000),
+    sale("Ed", 1, 10, 4_500),
+  ]
+}
+
+fn matched(takings: [Taking], credits: [Credit]) -> Text {
+  grouping(suggest(book_of(takings, credits), next_day, card_fee))
+}
+
+test "a payment after the cutoff goes with the next day's" {
+  expect matched(two_days(), [credit(1, 18_948), credit(2, 16_041)]) == "Ana Bo Cy | Di Ed"
+}
+
+test "batches may come late, or together" {
+  expect matched(two_days(), [credit(2, 18_948), credit(3, 16_041)]) == "Ana Bo Cy | Di Ed"
+  expect matched(two_days(), [credit(2, 34_989)]) == "Ana Bo Cy Di Ed"
+}
+
+test "cash that was marked as card is left out" {
+  expect matched(two_days(), [credit(1, 11_171), credit(2, 16_041)]) == "Ana Cy | Di Ed"
+}
+
+test "a held-back payment is found in a later deposit, or in one of its own" {
+  expect matched(two_days(), [credit(1, 11_171), credit(2, 23_818)]) == "Ana Cy | Bo Di Ed"
+  alone = [credit(1, 11_171), credit(2, 16_041), credit(40, 7_777)]
+  expect matched(two_days(), alone) == "Ana Cy | Di Ed | Bo"
+}
+
+test "two payments may be held back and released together" {
+  takings =
+    two_days() + [sale("Flo", 0, 8, 3_000), sale("Gus", 0, 12, 3_700), sale("Hal", 21, 9, 3_000)]
+  credits = [credit(1, 14_078), credit(2, 16_041), credit(22, 14_273)]
+  expect matched(takings, credits) == "Flo Ana Cy | Di Ed | Bo Gus Hal"
+}
+
+test "one payment may be released as another is held back" {
+  takings = two_days() + [sale("Flo", 1, 9, 30_000), sale("Gus", 1, 8, 3_000)]
+  expect matched(takings, [credit(1, 11_171), credit(2, 26_725)]) == "Ana Cy | Bo Di Gus Ed"
+}
+
+test "a refund that's larger than its day's sales comes out of the next deposit" {
+  takings = [sale("Ana", 0, 9, -6_500), sale("Bo", 1, 9, 12_000)]
+  expect matched(takings, [credit(2, 5_173)]) == "Ana Bo"
+}
+
+test "a deposit that's a little off gets its batch, and a stranger gets nothing" {
+  expect matched(two_days(), [credit(1, 19_922), credit(2, 50_000)]) == "Ana Bo Cy | "
+}
+
+test "a sum that fits isn't taken from a later day" {
+  expect matched([sale("Ana", 3, 9, 6_500)], [credit(2, 6_316)]) == ""
+}
+
+test "a confirmed group is left as it is, even where another would fit better" {
+  var book = book_of(two_days(), [credit(1, 18_948), credit(2, 16_041)])
+  expect confirm(edit book, 1, ["Ana"])
+  expect grouping(suggest(book, next_day, card_fee)) == " | Ana"
+}
+
+fn count_exact(book: Book) -> Int {
+  book.deposits_by_day().count(it => group.behind(book, it)?.verdict == :exact)
+}
+
+test "a month with cash marked as card, a hold and a holiday is explained in full" {
+  takings = busy_weeks(each(0..40), 4)
+  (cash, held) = (takings[12], takings[41])
+  credits = pay_out(takings, card_fee, taking => {
+    if taking == cash { return none }
+    due = if taking == held { monday + 23 } else { taking.due(next_day) }
+    if due == monday + 17 { due + 1 } else { due }
+  })
+
+  draft = suggest(book_of(takings, credits), next_day, card_fee)
+  expect count_exact(draft) == credits.size
+  left_over = draft.card_payments().filter(it => it.deposit is none)
+  expect left_over.map(it => it.taking.amount) == [cash.amount]
+}
+
+test "runs are found from the order of the paste where there are no times" {
+  takings = busy_weeks(each(0..20), 3)
+  credits = pay_on_time(takings, card_fee, next_day)
+  book = book_of(takings.map(it => Taking { ..it, minute: none }), credits)
+  expect count_exact(suggest(book, Schedule { ..schedule.usual, delay: 1 }, card_fee))
+    == credits.size
+}
+
+type Nearby = Int where 0 <= it <= 9
+type Price = Int where -3 <= it <= 8
+
+// The few prices make many sums fit by luck, which is when the search is likeliest to overreach.
+test "whatever is pasted, no deposit has a later payment, and exact means to the cent" (
+  sales: List<(Nearby, Nearby, Price)>,
+  sums: List<(Nearby, Nearby)>,
+  by: Schedule,
+) {
+  takings = sales.map(((day, hour, price)) => sale("", day, hour + 10, price * 1_000))
+  credits = sums.map(((day, size)) => credit(day, (size + 1) * 980))
+  draft = suggest(book_of(takings, credits), by, Fee { rate: 200, fixed: 0 })
+  for deposit in draft.deposits_by_day() {
+    found = group.behind(draft, deposit) else continue
+    expect found.payments.all(it => it.taking.day <= deposit.credit.day)
+    amounts = found.payments.map(it => Int(it.taking.amount))
+    net = amounts.sum(it => if it > 0 { it * 98 / 100 } else { it })
+    expect (found.verdict == :exact) == (net == deposit.credit.amount)
+  }
+}

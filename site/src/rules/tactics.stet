@@ -1,0 +1,161 @@
+// Ways to find the payments behind one deposit. Prices repeat so much in a salon that a free
+// search would find sums by luck, so each tactic tries only what a processor might really do.
+import ./days { Day }
+import ./money { Cents }
+import ./records { PaymentId }
+
+// A card payment that no deposit has yet.
+pub data Loose { id: PaymentId, day: Day, batch: Day, due: Day, net: Cents }
+
+// These are listed from the most convincing to the least, which is the order that they're tried in.
+pub type Tactic =
+  | on_time        // Just what the schedule says.
+  | whole_batches  // Batches that came late, as after a bank holiday, or came together.
+  | rounded        // What the schedule says, but for a cent or so on each payment.
+  | nearby_run     // A few payments at either end fell on the other side of the cutoff.
+  | one_change     // One payment is missing, or an earlier one has been released.
+  | two_changes    // The same for two.
+  | any_run        // Any run of appointments in the last two weeks.
+  | close          // What the schedule says, to within a forgotten tip.
+  | swap           // One is missing and another has been released. This often fits by luck.
+  | closest        // What the schedule says, to within a fifth.
+
+const days_late = 7
+const run_days = 14
+const run_reach = 3
+const max_stragglers = 20
+
+// Looks among `pool`, which is in the order that the payments were taken, for a group.
+pub fn Tactic.find(self, pool: [Loose], day: Day, amount: Cents) -> List<Loose>? {
+  expected = scheduled(pool, day)
+  match self {
+    :on_time => within(expected, amount, _ => 0)
+    :whole_batches => whole_batches(pool, day, amount)
+    :rounded => within(expected, amount, group => group.size)
+    :nearby_run => nearby_run(pool, day, amount)
+    :one_change => changed(expected + delayed(pool, day), pool, day, amount, change_one)
+    :two_changes => changed(expected, pool, day, amount, change_two)
+    :any_run => any_run(pool.filter(it => it.day >= day - run_days), amount)
+    :close => within(expected, amount, _ => amount / 20)
+    :swap => changed(expected, pool, day, amount, swap_one)
+    :closest => within(expected, amount, _ => amount / 5)
+  }
+}
+
+fn net_of(group: [Loose]) -> Cents { group.sum(it => it.net) }
+
+// All that's due on a day, and then each of its batches alone.
+fn scheduled(pool: [Loose], day: Day) -> List<List<Loose>> {
+  due = pool.filter(it => it.due == day)
+  batches = due.chunks_by(it => it.batch).map(it => it.list())
+  if batches.size > 1 { [due].list() + batches } else { batches }
+}
+
+// What was due on each of the last few days, latest first, and last of all nothing.
+fn delayed(pool: [Loose], day: Day) -> List<List<Loose>> {
+  late = pool.filter(it => day - days_late <= it.due < day)
+  late.chunks_by(it => it.due).map(it => it.list()).reversed() + [List<Loose>()]
+}
+
+// The group that comes nearest to the amount, if that's near enough.
+fn within(groups: [List<Loose>], amount: Cents, slack: fn([Loose]) -> Cents) -> List<Loose>? {
+  nearest = try groups.min_by(it => (net_of(it) - amount).abs())
+  if (net_of(nearest) - amount).abs() <= slack(nearest) { nearest } else { none }
+}
+
+fn whole_batches(pool: [Loose], day: Day, amount: Cents) -> List<Loose>? {
+  recent = pool.filter(it => it.due >= day - days_late)
+  edges = positions(0, recent.size).filter(at => {
+    at == 0 or at == recent.size or recent[at].batch != recent[at - 1].batch
+  })
+
+  runs = runs_between(recent, edges, edges, amount)
+  runs.min_by(run => (run[run.size - 1].due - day).abs())
+}
+
+fn nearby_run(pool: [Loose], day: Day, amount: Cents) -> List<Loose>? {
+  recent = pool.filter(it => it.due >= day - days_late)
+  start = try recent.find_where(it => it.due == day)
+  end = (try recent.find_last_where(it => it.due == day)) + 1
+  runs_between(recent, around(start, recent.size), around(end, recent.size), amount).first()
+}
+
+fn around(at: Int, size: Int) -> List<Int> {
+  positions(max(at - run_reach, 0), min(at + run_reach, size))
+}
+
+fn positions(first: Int, last: Int) -> List<Int> {
+  List.filled_by(last - first + 1, i => first + i)
+}
+
+fn any_run(recent: [Loose], amount: Cents) -> List<Loose>? {
+  edges = positions(0, recent.size)
+  runs_between(recent, edges, edges, amount).first()
+}
+
+// The runs that make the amount, earliest first, since a processor pays the oldest money first.
+fn runs_between(pool: [Loose], starts: [Int], ends: [Int], amount: Cents) -> List<List<Loose>> {
+  var totals: List<Cents> = [0]
+  for at, payment in pool { totals.push(totals[at] + payment.net) }
+
+  var runs = List<List<Loose>>()
+  for start in starts {
+    for end in ends {
+      if start < end and totals[end] - totals[start] == amount {
+        runs.push(pool[start..end].list())
+      }
+    }
+  }
+
+  runs
+}
+
+// Tries a kind of change on each group. It may bring in stragglers, which are the payments that
+// earlier deposits left behind.
+fn changed(
+  groups: [List<Loose>],
+  pool: [Loose],
+  day: Day,
+  amount: Cents,
+  change: fn([Loose], [Loose], Cents) -> List<Loose>?,
+) -> List<Loose>? {
+  for group in groups {
+    before = group.first()?.due else day + 1
+    stragglers = pool.filter(it => it.due < before).last_items(max_stragglers).reversed()
+    if change(group, stragglers, amount - net_of(group)) is some(found) { return found }
+  }
+
+  none
+}
+
+fn change_one(group: [Loose], stragglers: [Loose], gap: Cents) -> List<Loose>? {
+  if group.first_where(it => it.net == -gap) is some(missing) { return without(group, [missing]) }
+  group.list() + [try stragglers.first_where(it => it.net == gap)]
+}
+
+fn change_two(group: [Loose], stragglers: [Loose], gap: Cents) -> List<Loose>? {
+  if pair_making(group, -gap) is some(missing) { return without(group, missing) }
+  group.list() + try pair_making(stragglers, gap)
+}
+
+fn swap_one(group: [Loose], stragglers: [Loose], gap: Cents) -> List<Loose>? {
+  for missing in group {
+    released = stragglers.first_where(it => it.net == gap + missing.net) else continue
+    return without(group, [missing]) + [released]
+  }
+
+  none
+}
+
+fn pair_making(pool: [Loose], amount: Cents) -> List<Loose>? {
+  for at, first in pool {
+    second = pool[at + 1..].first_where(it => first.net + it.net == amount) else continue
+    return [first, second].list()
+  }
+
+  none
+}
+
+fn without(group: [Loose], missing: [Loose]) -> List<Loose> {
+  group.filter(it => not missing.has(it))
+}
