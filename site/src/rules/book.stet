@@ -80,6 +80,13 @@ pub fn Book.gather(
       and (members.has(other) or @payments[other].deposit == payment.deposit)
   }
 
+  // The deposit's status is all else that changes.
+  spec status = if is_confirmed { Status.confirmed(fee) } else { Status.suggested(fee) }
+  claim every other, earlier in old @deposits {
+    @deposits.get(other)
+      == if result and other == id { Deposit { ..earlier, status } } else { earlier }
+  }
+
   deposit = @deposits.get(id) else return false
   if deposit.status != :open or members.is_empty() { return false }
   if not members.all(member => @can_join(member, deposit)) { return false }

@@ -83,3 +83,8 @@ pub fn behind(book: Book, deposit: Deposit) -> Group? {
   members.sort_by(it => it.order())
   Group.of(deposit, members, fee)
 }
+
+// Every group in the book, in the order of their deposits.
+pub fn all_in(book: Book) -> List<Group> {
+  book.deposits_by_day().filter_map(it => behind(book, it))
+}

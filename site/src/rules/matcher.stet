@@ -9,13 +9,32 @@ import ./tactics { Loose, Tactic }
 // A payment that's older than this is no longer looked for.
 pub const longest_hold = 120
 
+// Nothing that she pasted is altered, no group that she confirmed gains or loses a payment, and
+// nothing is confirmed for her.
+spec fn respects(draft: Book, book: Book) -> Bool {
+  keeps_payments = every id, payment in book.payments {
+    draft.payments.get(id) is some(now)
+      and now.taking == payment.taking
+      and (now.deposit == payment.deposit
+        or (payment.deposit is none
+          and now.deposit is some(joined)
+          and draft.deposits.has(joined)
+          and draft.deposits[joined].status is :suggested(_)))
+  }
+
+  keeps_deposits = every id, deposit in book.deposits {
+    draft.deposits.get(id) is some(now)
+      and now.credit == deposit.credit
+      and (now.status == deposit.status
+        or (deposit.status == :open and now.status is :suggested(_)))
+  }
+
+  keeps_payments and keeps_deposits
+}
+
 // Returns the book with the suggestions added.
 pub fn suggest(book: Book, by: Schedule, fee: Fee) -> Book {
-  // Nothing that she pasted is altered, and no group that she confirmed loses a payment.
-  claim every id, payment in book.payments {
-    result.payments[id].taking == payment.taking
-      and (payment.deposit is none or result.payments[id].deposit == payment.deposit)
-  }
+  claim respects(result, book)
 
   var draft = copy book
   var loose = loose_payments(book, by, fee)
@@ -24,8 +43,12 @@ pub fn suggest(book: Book, by: Schedule, fee: Fee) -> Book {
   // Every deposit gets its turn at one tactic before any tries the next, so that a lucky sum
   // can't take a payment from a deposit that plainly has it.
   for tactic in Tactic.all {
+    invariant respects(draft, book)
+
     var still_waiting = List<Deposit>()
     for deposit in waiting {
+      invariant respects(draft, book)
+
       group = find(tactic, loose, deposit)
       if draft.gather(deposit.id, group.map(it => it.id), fee, false) {
         loose.retain(it => not group.has(it))

@@ -1,0 +1,70 @@
+// Where each payment's money is today.
+import ./book { Book }
+import ./days { Day }
+import ./fee { Fee }
+import ./money { Cents }
+import ./records { Payment }
+import ./schedule { Schedule }
+
+// A bank holiday can hold money up, so it isn't overdue until this many business days have passed.
+pub const grace_days = 2
+
+// `banked` and `matched` have the deposit's day, and the last two have the day that it's due.
+pub type Standing = cash | banked(Day) | matched(Day) | pending(Day) | overdue(Day)
+
+pub data Line { payment: Payment, fee: Cents, standing: Standing }
+
+pub fn Line.net(self) -> Cents { @payment.taking.amount - @fee }
+
+pub fn Line.is_outstanding(self) -> Bool { @standing is :pending(_) | :overdue(_) }
+
+// The last day on which money that was due on `due` is still pending.
+pub fn deadline(due: Day) -> Day {
+  claim due + 2 <= result <= due + 4
+
+  days.plus_business_days(due, grace_days)
+}
+
+pub fn line_for(book: Book, payment: Payment, by: Schedule, fee: Fee, today: Day) -> Line {
+  spec taking = payment.taking
+  claim result.payment == payment
+
+  // A card payment that's in no deposit is pending until its deadline, and overdue after it.
+  claim result.is_outstanding() == (taking.tender == :card and payment.deposit is none)
+  claim if result.standing is :pending(due) { due == taking.due(by) and today <= deadline(due) }
+  claim if result.standing is :overdue(due) { due == taking.due(by) and today > deadline(due) }
+
+  // She isn't sent to chase a recent payment, and an old one never hides among the pending.
+  claim if result.standing is :overdue(_) { today > taking.day + by.delay + 2 }
+  claim if result.standing is :pending(_) { today <= taking.day + by.delay + 11 }
+
+  // Money is only said to be in the bank once she has confirmed it, and cash pays no fee.
+  claim if result.standing is :banked(_) {
+    payment.deposit is some(id) and book.deposits[id].is_confirmed()
+  }
+
+  claim if taking.tender == :cash { result.standing == :cash and result.fee == 0 }
+
+  if payment.taking.tender == :cash { return Line { payment, fee: 0, standing: :cash } }
+  charged = book.fee_for(payment, fee).on(payment.taking.amount)
+  Line { payment, fee: charged, standing: card_standing(book, payment, by, today) }
+}
+
+fn card_standing(book: Book, payment: Payment, by: Schedule, today: Day) -> Standing {
+  if payment.deposit is some(id) {
+    deposit = book.deposits[id]
+    day = deposit.credit.day
+    return if deposit.is_confirmed() { :banked(day) } else { :matched(day) }
+  }
+
+  due = payment.taking.due(by)
+  if today > deadline(due) { :overdue(due) } else { :pending(due) }
+}
+
+// A line for every payment, in the order that they were taken.
+pub fn lines(book: Book, by: Schedule, fee: Fee, today: Day) -> List<Line> {
+  claim result.size == book.payments.size
+
+  payments = book.payments.values().sorted_by(it => it.order())
+  payments.map(payment => line_for(book, payment, by, fee, today))
+}
