@@ -1,0 +1,137 @@
+// Dates as people and banks write them.
+import time
+import ../rules/days { BookDay, Day }
+import ./words { Word }
+
+// What's needed to read 3/4, which doesn't say its order or its year.
+pub data Calendar { is_month_first: Bool, today: Day }
+
+const separators = ascii_set("/-.")
+
+const weekdays: [Str] = [
+  "monday", "tuesday", "wednesday", "thursday", "friday", "saturday", "sunday",
+]
+
+// Removes the first date from a row's words, along with a weekday's name before it. Figures are
+// looked for first, since a client may well be called April or June.
+pub fn take_date(edit row: List<Word>, calendar: Calendar) -> BookDay? {
+  for at in 0..row.size {
+    if row[at].text.cut('T') is (date, some(clock)) and time.Date.parse(date) is some(parsed) {
+      row[at].text = Text(clock)
+      return BookDay.of(parsed.day_number())
+    }
+
+    day = read_joined(words.lower_at(row, at), calendar) else continue
+    remove(edit row, at, at + 1)
+    return day
+  }
+
+  for at in 0..row.size {
+    (day, size) = read_spaced(row, at, calendar) else continue
+    remove(edit row, at, at + size)
+    return day
+  }
+
+  none
+}
+
+fn remove(edit row: List<Word>, start: Int, end: Int) {
+  before = words.lower_at(row, start - 1)
+  has_weekday = weekdays.any(it => abbreviates(before, it))
+  row.remove_range(if has_weekday { start - 1 } else { start }, end)
+}
+
+fn abbreviates(word: Str, name: Str) -> Bool {
+  short = word.trim_suffix(".")
+  short.size >= 3 and name.starts_with(short)
+}
+
+// Reads 2026-12-14, 12/14/26, 14.12.2026, 12/14 or 14-Dec-26.
+fn read_joined(word: Str, calendar: Calendar) -> BookDay? {
+  parts = word.split_in(separators)
+  if not 2 <= parts.size <= 3 { return none }
+  year = if parts.size == 3 { some(try read_year(parts[2])) } else { none }
+  if read_month(parts[1]) is some(month) {
+    return day_of(year, month, try number(parts[0]), calendar)
+  }
+
+  // Two numbers with a point or a dash between them are more likely a price or a range.
+  if parts.size == 2 and not word.has('/') { return none }
+  (first, second) = (try number(parts[0]), try number(parts[1]))
+  if parts[0].size == 4 {
+    return day_of(first, second, try number(try parts.get(2)), calendar)
+  }
+
+  if calendar.is_month_first {
+    day_of(year, first, second, calendar)
+  } else {
+    day_of(year, second, first, calendar)
+  }
+}
+
+// Reads "Dec 14, 2026" or "14th December", and says how many words that took.
+fn read_spaced(row: [Word], at: Int, calendar: Calendar) -> (BookDay, Int)? {
+  (first, second) = (words.lower_at(row, at), words.lower_at(row, at + 1))
+  if row.get(at + 1)?.cell != row[at].cell { return none }
+  (month, day) = if read_month(first) is some(month) {
+    (month, try read_ordinal(second))
+  } else {
+    (try read_month(second), try read_ordinal(first))
+  }
+
+  // A short year could as well be a price, unless it ends a cell that others follow.
+  third = words.lower_at(row, at + 2)
+  ends_cell = row.get(at + 2)?.cell == row[at].cell and row.get(at + 3)?.cell != row[at].cell
+  has_columns = row[0].cell != row[row.size - 1].cell
+  year = if third.size == 4 or (ends_cell and has_columns) { read_year(third) } else { none }
+  (try day_of(year, month, day, calendar), if year is none { 2 } else { 3 })
+}
+
+fn number(text: Str) -> Int? {
+  if text.size <= 4 { text.parse_digits(10) } else { none }
+}
+
+fn read_year(text: Str) -> Int? {
+  year = try number(text)
+  if text.size <= 2 { 2_000 + year } else { year }
+}
+
+fn read_month(word: Str) -> Int? {
+  (try time.month_names.find_where(name => abbreviates(word, name.lower_ascii()))) + 1
+}
+
+fn read_ordinal(word: Str) -> Int? {
+  number(word.trim_suffix("st").trim_suffix("nd").trim_suffix("rd").trim_suffix("th"))
+}
+
+// A date with no year is the latest that's no more than a month from now.
+fn day_of(year: Int?, month: Int, day: Int, calendar: Calendar) -> BookDay? {
+  if year is some(given) {
+    return BookDay.of((try time.Date.of(given, month, day)).day_number())
+  }
+
+  limit = days.date_of(calendar.today + 31)
+  is_this_year = (month, day) <= (Int(limit.month), Int(limit.day))
+  day_of(if is_this_year { limit.year } else { limit.year - 1 }, month, day, calendar)
+}
+
+pub type Order = month_first | day_first | unclear | irrelevant
+
+const cell_marks = ascii_set(" \t\r\n,;|\"")
+
+// What a paste's own dates show about their order. One such as 12/14 settles it for them all.
+pub fn order_in(text: Str) -> Order {
+  var order = Order.irrelevant
+  for word in text.split_in(cell_marks) {
+    [by_month, by_day] = [true, false].map(is_month_first => {
+      read_joined(word, Calendar { is_month_first, today: 20_000 })
+    }) else continue
+
+    if by_month == by_day { continue }
+    if by_day is none { return :month_first }
+    if by_month is none { return :day_first }
+    order = :unclear
+  }
+
+  order
+}

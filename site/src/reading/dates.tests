@@ -1,0 +1,37 @@
+// Today is January 8, 2027.
+const american = Calendar { is_month_first: true, today: 20_826 }
+
+fn read(cells: [Text], calendar: Calendar = american) -> Text {
+  var row = words.split(cells)
+  day = take_date(edit row, calendar) else return "none"
+  "{days.date_of(day)} {words.cells(row).join("|")}".trim()
+}
+
+test "dates are read in the ways that they're written" {
+  expect read([each("2026-12-14", "2026/12/14", "12/14/26", "12-14-2026", "12/14")]) == "2026-12-14"
+  expect read([each("Mon, Dec 14, 2026", "14th December", "14-Dec-26", "14 Dec 26")])
+    .starts_with("2026-12-14")
+  expect read(["14.12.2026"], Calendar { ..american, is_month_first: false }) == "2026-12-14"
+  expect read(["2026-12-14T17:30:00Z"]) == "2026-12-14 17:30:00Z"
+}
+
+test "a date with no year is a recent one" {
+  expect read(["Jan 20"]) == "2027-01-20" and read(["Mar 1"]) == "2026-03-01"
+}
+
+test "a name or a price isn't taken for part of the date" {
+  expect read(["June 25 12/14"]) == "2026-12-14 June 25"
+  expect read(["14 Dec 25"]) == "2026-12-14 25"
+  expect read(["14 Dec 25", "65"]) == "2025-12-14 65"
+}
+
+test "a date that can't be is refused" {
+  expect read([each("2/30/2026", "13/13/26", "1999-12-31", "2100-01-01", "12.14", "Dec")]) == "none"
+}
+
+test "one date that can only be read one way settles the order" {
+  expect order_in("3/4/26 a\n14/4/26,b") == :day_first
+  expect order_in("3/4/26\t4/14/26") == :month_first
+  expect order_in("3/4/26 5/4/26") == :unclear
+  expect order_in("2026-03-04 4/4/26 3.04") == :irrelevant
+}
