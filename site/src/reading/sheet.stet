@@ -1,0 +1,143 @@
+// Pasted text as rows of cells. It may be a spreadsheet's columns, a CSV file or plain notes.
+import csv
+import unicode
+import ../rules/money { Amount }
+import ./amounts
+import ./words { Word }
+
+pub data Row { number: Int, text: Text, cells: List<Text> }
+
+// A line that seemed to matter, and couldn't be read.
+pub data Problem { line: Int, text: Text, reason: Text }
+
+// What came of a paste. `skipped` counts the lines that were understood and aren't wanted.
+pub data Pasted<T: Owned> {
+  items: List<T> = [],
+  problems: List<Problem> = [],
+  skipped: Int = 0,
+  // The names of the columns that were added up for each amount, if the paste has names.
+  summed: List<Text> = [],
+}
+
+pub type Trouble = unwanted | no_date | no_time | no_amount | several_amounts | extra_cells
+
+pub fn Pasted.note<T: Owned>(edit self, row: Row, trouble: Trouble) {
+  if trouble == :unwanted {
+    @skipped += 1
+  } else {
+    @problems.push(Problem { line: row.number, text: row.text, reason: reason(trouble) })
+  }
+}
+
+table reason(trouble: Trouble) -> Str {
+  :unwanted        => "isn't wanted"
+  :no_date         => "has no date that can be read"
+  :no_time         => "has a time that can't be read"
+  :no_amount       => "has no amount that can be read"
+  :several_amounts => "has several amounts, so it needs a row of column names above it"
+  :extra_cells     => "has more cells than there are column names"
+}
+
+pub fn rows(pasted: Str) -> List<Row> {
+  spaced = pasted.replace("\u{a0}", " ").replace("\u{202f}", " ").trim_prefix("\u{feff}")
+  text = spaced.replace("\r\n", "\n").replace("\r", "\n")
+  separator: csv.Separator = if text.has('\t') { '\t' } else { csv.guess_separator(text) }
+  lines = text.lines()
+
+  // A quote that's never closed, as in 18" extensions, means that this isn't really CSV.
+  all = read_csv(text, separator, lines) catch _ { read_plainly(lines, separator) }
+  all.filter(row => row.cells.any(it => not it.is_empty()))
+}
+
+fn read_csv(text: Str, separator: csv.Separator, lines: [Str]) -> List<Row> {
+  repaired = csv.repair(text, separator, csv.Leniency { quotes: :allow_bare })
+  var reader = csv.reader(repaired, separator), found = List<Row>()
+  while reader.next() {
+    cells = reader.row.map(it => Text(unicode.trim(it)))
+    found.push(Row { number: reader.line, text: lines.get(reader.line - 1) else "", cells })
+  }
+
+  found
+}
+
+fn read_plainly(lines: [Str], separator: csv.Separator) -> List<Row> {
+  List.filled_by(lines.size, at => {
+    cells = lines[at].split(separator).list().map(it => Text(unicode.trim(it)))
+    Row { number: at + 1, text: lines[at], cells }
+  })
+}
+
+// The words of a row that has no column names above it. In notes such as "Dec 14, Ana $1,200", the
+// commas don't separate cells.
+pub fn Row.loose_words(self) -> List<Word> {
+  has_cells = @text.words().list().any(word => {
+    inner = word.trim_suffix(",")
+    inner.has(',') and amounts.read(inner) is none
+  })
+
+  is_split_otherwise = @text.has('\t') or (@cells.size > 1 and (@text.has(';') or @text.has('|')))
+  words.split(if has_cells or is_split_otherwise { @cells } else { [@text] })
+}
+
+const sum_words: [Str] = ["total", "totals", "subtotal", "balance", "opening", "closing"]
+
+// Whether this is a title or a total, and so not a payment of its own.
+pub fn Row.is_furniture(self) -> Bool {
+  simple = words.simplified(@text)
+  not simple.bytes.any(it => it.is_digit()) or sum_words.has(simple.cut(' ').0)
+}
+
+pub fn Row.cell(self, column: Int?) -> Str { @cells.get(column else return "") else "" }
+
+// A cell that's left blank, or has a dash, is zero.
+pub fn Row.amount(self, column: Int?) -> Amount {
+  text = @cell(column)
+  if text is "" | "-" | "–" { return 0 }
+  amounts.read(text) else fail Trouble.no_amount
+}
+
+// A row of column names.
+pub data Header { at: Int, names: List<Text> }
+
+// Looks near the top, since an export often begins with a title.
+pub fn find_header(all: [Row], amount_names: [Str]) -> Header? {
+  for at, row in all.first_items(10) {
+    header = Header { at, names: row.cells }
+    is_only_names = row.cells.size > 1 and not row.text.bytes.any(it => it.is_digit())
+    if is_only_names and header.date() is not none and header.find(amount_names) is not none {
+      return header
+    }
+  }
+
+  none
+}
+
+pub fn Header.date(self) -> Int? { @find(["date", "day", "when", "posted", "start", "created"]) }
+
+// These words turn a column into something else, as in "Net total" or "Tip amount".
+const qualifiers: [Str] = [
+  "net", "fee", "fees", "balance", "id", "zone", "tip", "tax", "discount", "refunded", "number",
+]
+
+// The column with one of these names, or else one that has it among its words. Earlier names win.
+pub fn Header.find(self, wanted: [Str]) -> Int? {
+  if @find_exactly(wanted) is some(column) { return column }
+  for name in wanted {
+    others = qualifiers.filter(it => it != name)
+    found = @names.find_where(it => words.mentions(it, [name]) and not words.mentions(it, others))
+    if found is not none { return found }
+  }
+
+  none
+}
+
+pub fn Header.find_exactly(self, wanted: [Str]) -> Int? {
+  wanted.filter_map(name => @names.find_where(it => words.simplified(it) == name)).first()
+}
+
+// An unquoted comma, as in 1,200.00, would push every later cell into the wrong column.
+pub fn Header.check_width(self, row: Row) {
+  if row.cells.size > @names.size and row.cells[@names.size..].any(it => not it.is_empty()) {
+    fail Trouble.extra_cells
+  }
+}
