@@ -35,6 +35,20 @@ pub fn take_date(edit row: List<Word>, calendar: Calendar) -> BookDay? {
   none
 }
 
+// Whether a row has something like 2/30 or "Feb 30", which was meant for a date and isn't one.
+pub fn has_false_date(row: [Word]) -> Bool {
+  is_joined = row.any(word => {
+    parts = word.text.split_in(separators)
+    parts.size >= (if word.text.has('/') { 2 } else { 3 })
+      and parts.all(it => number(it) is not none)
+  })
+
+  is_joined or [(0, 1), (1, 0)].any(((month, day)) => {
+    read_month(words.lower_at(row, month)) is not none
+      and read_ordinal(words.lower_at(row, day)) is some(29..=31)
+  })
+}
+
 fn remove(edit row: List<Word>, start: Int, end: Int) {
   before = words.lower_at(row, start - 1)
   has_weekday = weekdays.any(it => abbreviates(before, it))
@@ -81,9 +95,10 @@ fn read_spaced(row: [Word], at: Int, calendar: Calendar) -> (BookDay, Int)? {
 
   // A short year could as well be a price, unless it ends a cell that others follow.
   third = words.lower_at(row, at + 2)
+  is_long = third.size == 4 and (third.starts_with("19") or third.starts_with("20"))
   ends_cell = row.get(at + 2)?.cell == row[at].cell and row.get(at + 3)?.cell != row[at].cell
   has_columns = row[0].cell != row[row.size - 1].cell
-  year = if third.size == 4 or (ends_cell and has_columns) { read_year(third) } else { none }
+  year = if is_long or (ends_cell and has_columns) { read_year(third) } else { none }
   (try day_of(year, month, day, calendar), if year is none { 2 } else { 3 })
 }
 

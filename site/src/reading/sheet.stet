@@ -19,7 +19,14 @@ pub data Pasted<T: Owned> {
   summed: List<Text> = [],
 }
 
-pub type Trouble = unwanted | no_date | no_time | no_amount | several_amounts | extra_cells
+pub type Trouble =
+  | unwanted
+  | no_date
+  | no_time
+  | no_amount
+  | several_amounts
+  | split_tender
+  | extra_cells
 
 pub fn Pasted.note<T: Owned>(edit self, row: Row, trouble: Trouble) {
   if trouble == :unwanted {
@@ -35,6 +42,7 @@ table reason(trouble: Trouble) -> Str {
   :no_time         => "has a time that can't be read"
   :no_amount       => "has no amount that can be read"
   :several_amounts => "has several amounts, so it needs a row of column names above it"
+  :split_tender    => "was paid in two ways, so it needs a line for each"
   :extra_cells     => "has more cells than there are column names"
 }
 
@@ -81,10 +89,11 @@ pub fn Row.loose_words(self) -> List<Word> {
 
 const sum_words: [Str] = ["total", "totals", "subtotal", "balance", "opening", "closing"]
 
+pub fn is_total(text: Str) -> Bool { sum_words.has(words.simplified(text).cut(' ').0) }
+
 // Whether this is a title or a total, and so not a payment of its own.
 pub fn Row.is_furniture(self) -> Bool {
-  simple = words.simplified(@text)
-  not simple.bytes.any(it => it.is_digit()) or sum_words.has(simple.cut(' ').0)
+  not @text.bytes.any(it => it.is_digit()) or is_total(@text)
 }
 
 pub fn Row.cell(self, column: Int?) -> Str { @cells.get(column else return "") else "" }

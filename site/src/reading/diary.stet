@@ -1,0 +1,88 @@
+// Reads takings that have no column names, as she might keep them in her phone's notes.
+import ../rules/days { BookDay }
+import ../rules/money { Amount }
+import ../rules/records { Taking }
+import ./dates { Calendar }
+import ./figures { Figure }
+import ./sheet { Pasted, Row, Trouble }
+import ./tenders
+import ./times
+import ./words { Word }
+
+// A line that has only a date is a heading, and gives its date to the lines under it.
+pub fn read(rows: [Row], calendar: Calendar) -> Pasted<Taking> {
+  var pasted = Pasted<Taking> {}, heading: BookDay? = none
+  for row in rows {
+    if row.is_furniture() { continue }
+    var rest = row.loose_words()
+    day = dates.take_date(edit rest, calendar)
+    if day is none and dates.has_false_date(rest) {
+      heading = none
+    } else if rest.is_empty() {
+      heading = day
+      continue
+    }
+
+    taking = read_entry(rest, day else heading) catch trouble {
+      pasted.note(row, trouble)
+      continue
+    }
+
+    pasted.items.push(taking)
+  }
+
+  pasted
+}
+
+fn read_entry(take rest: List<Word>, dated: BookDay?) -> Taking {
+  day = dated else fail Trouble.no_date
+  minute = times.take_time(edit rest)
+  found = price_and_tip(rest)
+  paid = Amount.of(found.sum(it => Int(it.amount))) else fail Trouble.no_amount
+  whole_line = words.cells(rest).join(" ")
+  if paid == 0 or sheet.is_total(whole_line) or is_called_off(whole_line) { fail Trouble.unwanted }
+
+  (names, method) = names_and_method(rest, found)
+  if tenders.is_split(method) { fail Trouble.split_tender }
+  Taking {
+    day,
+    minute,
+    client: names.get(0) else "",
+    service: names.get(1) else "",
+    amount: if words.mentions(whole_line, ["refund"]) { -paid.abs() } else { paid },
+    tender: tenders.named_in(method) else :card,
+  }
+}
+
+// Whether an appointment's notes say that no money changed hands.
+pub fn is_called_off(notes: Str) -> Bool {
+  called_off = [
+    "canceled", "cancelled", "no show", "void", "voided", "declined", "failed", "unpaid",
+  ]
+  words.mentions(notes, called_off) and not words.mentions(notes, ["fee"])
+}
+
+// One amount, or two where the line says that they go together, as in "65 + 10 tip".
+fn price_and_tip(row: [Word]) -> List<Figure> {
+  has_tip = row.any(it => it.text.starts_with("+") or words.simplified(it.text) == "tip")
+  found = if has_tip { figures.all_in(row) } else { figures.likeliest(row) }
+  if found.is_empty() { fail Trouble.no_amount }
+  if found.size > (if has_tip { 2 } else { 1 }) { fail Trouble.several_amounts }
+  found
+}
+
+// The way of paying comes after the amount or has a cell to itself, so Johnny Cash can pay by card.
+fn names_and_method(row: [Word], found: [Figure]) -> (List<Text>, Text) {
+  var names = List<Word>(), method = ""
+  for at, word in row {
+    if found.any(it => it.start <= at < it.end) { continue }
+    has_own_cell = row.count(it => it.cell == word.cell) == 1
+    if (at > found[0].start or has_own_cell) and tenders.named_in(word.text) is not none {
+      method.add(" {word.text}")
+    } else if words.simplified(word.text) is not "tip" | "refund" {
+      names.push(word)
+    }
+  }
+
+  (words.cells(figures.without(names, [])), method)
+}

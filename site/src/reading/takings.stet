@@ -1,0 +1,115 @@
+// Reads her takings from a paste of a booking app's export, a spreadsheet or plain notes.
+import ../rules/money { Amount }
+import ../rules/records { Taking, Tender }
+import ./dates { Calendar }
+import ./diary
+import ./sheet { Header, Pasted, Row, Trouble }
+import ./tenders
+import ./times
+import ./words
+
+const total_names: [Str] = ["total collected", "total paid", "grand total", "total"]
+const price_names: [Str] = ["amount", "gross", "price", "takings", "charge", "cost", "paid", "card"]
+const time_names: [Str] = ["checkout time", "payment time", "end time", "time", "start"]
+const client_names: [Str] = ["client name", "customer name", "client", "customer", "name", "who"]
+const service_names: [Str] = ["service", "services", "treatment", "description", "item"]
+
+const method_names: [Str] = [
+  "payment method", "method", "payment type", "tender", "paid by", "paid with", "payment", "type",
+]
+
+pub fn read(text: Str, calendar: Calendar) -> Pasted<Taking> {
+  rows = sheet.rows(text)
+  header = sheet.find_header(rows, total_names + price_names) else return diary.read(rows, calendar)
+  columns = Columns(header)
+  summed = if columns.by_tender.is_empty() { columns.summed } else { List<Int>() }
+  var pasted = Pasted<Taking> { summed: summed.map(it => header.names[it]) }
+  for row in rows[header.at + 1..] {
+    if row.is_furniture() { continue }
+    found = read_row(row, header, columns, calendar) catch trouble {
+      pasted.note(row, trouble)
+      continue
+    }
+
+    pasted.items.append(found)
+  }
+
+  pasted
+}
+
+data Columns {
+  date: Int?,
+  time: Int?,
+  client: Int?,
+  service: Int?,
+  method: Int?,
+  // These say whether it's a refund, or was called off.
+  notes: List<Int>,
+  summed: List<Int>,
+  // Some sheets have a column of card amounts and a column of cash, in place of a method.
+  by_tender: List<(Int, Tender)>,
+}
+
+fn Columns.new(header: Header) -> Columns {
+  (card, cash) = (header.find_exactly(["card"]), header.find_exactly(["cash"]))
+  notes = ["status", "type", "event type", "transaction type", "method", "payment method"]
+  Columns {
+    date: header.date(),
+    time: header.find(time_names),
+    client: header.find(client_names),
+    service: header.find(service_names),
+    method: header.find(method_names),
+    notes: notes.filter_map(name => header.find([name])),
+    summed: summed_columns(header),
+    by_tender: if card is some(a) and cash is some(b) { [(a, :card), (b, :cash)] } else { [] },
+  }
+}
+
+// The card is charged for the tip and the tax too, and a total has them already.
+fn summed_columns(header: Header) -> List<Int> {
+  if header.find_exactly(total_names) is some(total) { return [total] }
+  price = header.find(price_names + total_names)
+  tip = header.find_exactly(["tip", "tips", "gratuity", "tip amount"])
+  tax = header.find_exactly(["tax", "sales tax", "tax amount"])
+  [price, tip, tax].filter_map(it => it)
+}
+
+fn read_row(row: Row, header: Header, columns: Columns, calendar: Calendar) -> List<Taking> {
+  header.check_width(row)
+  notes = columns.notes.map(it => Text(row.cell(it))).join(" ")
+  if diary.is_called_off(notes) { fail Trouble.unwanted }
+
+  var when = words.split([Text(row.cell(columns.date))])
+  day = dates.take_date(edit when, calendar) else fail Trouble.no_date
+  var clock = words.split([Text(row.cell(columns.time))])
+  minute = times.take_time(edit clock) else times.take_time(edit when)
+  if minute is none and columns.time != columns.date and not clock.is_empty() {
+    fail Trouble.no_time
+  }
+
+  (client, service) = (row.cell(columns.client), row.cell(columns.service))
+  is_refund = words.mentions("{notes} {service}", ["refund"])
+  parts = parts_paid(row, columns).filter(((amount, _)) => amount != 0)
+  if parts.is_empty() { fail Trouble.unwanted }
+  parts.map(((amount, tender)) => {
+    Taking {
+      day,
+      minute,
+      client,
+      service,
+      amount: if is_refund { -amount.abs() } else { amount },
+      tender,
+    }
+  })
+}
+
+fn parts_paid(row: Row, columns: Columns) -> List<(Amount, Tender)> {
+  if not columns.by_tender.is_empty() {
+    return columns.by_tender.map(((column, tender)) => (row.amount(column), tender))
+  }
+
+  method = row.cell(columns.method)
+  if tenders.is_split(method) { fail Trouble.split_tender }
+  amount = Amount.of(columns.summed.sum(it => Int(row.amount(it)))) else fail Trouble.no_amount
+  [(amount, tenders.named_in(method) else :card)]
+}

@@ -1,0 +1,88 @@
+import ../rules/days
+import ../rules/money
+
+const calendar = Calendar { is_month_first: true, today: 20_826 }
+
+fn describe(taking: Taking) -> Text {
+  at = taking.minute.map(it => days.show_time(it)) else "-"
+  names = "{taking.client}/{taking.service}"
+  "{days.show_date(taking.day)} {at} {names} {money.plain(taking.amount)} {taking.tender.name}"
+}
+
+fn taken(text: Str) -> List<Text> {
+  pasted = read(text, calendar)
+  expect pasted.problems == []
+  pasted.items.map(describe)
+}
+
+test "an export's price and tip are added, and what was called off is left out" {
+  text = """
+    Date,Time,Client name,Service,Price,Tip,Payment method,Status
+    12/14/2026,9:30 AM,"Ruiz, Ana",Cut,$65.00,$10.00,Visa,Completed
+    12/14/2026,11:00 AM,Bo,18" extensions,200,,Gift card,Completed
+    12/14/2026,1:00 PM,Cy,Cut,65,,,No-show
+    12/15/2026,,Ana,Cut,20,,Card,Refund
+    """
+  expect taken(text) == [
+    "Dec 14 9:30 AM Ruiz, Ana/Cut 75.00 card",
+    "Dec 14 11:00 AM Bo/18\" extensions 200.00 cash",
+    "Dec 15 - Ana/Cut -20.00 card",
+  ]
+  expect read(text, calendar).summed == ["Price", "Tip"] and read(text, calendar).skipped == 1
+}
+
+test "a total is used alone, and a net total is never used" {
+  text = "Date\tTime Zone\tNet Total\tGross Sales\tTip\tTotal Collected\n2026-12-14 17:05\tEST\t72.90\t65\t10\t75"
+  expect taken(text) == ["Dec 14 5:05 PM / 75.00 card"]
+}
+
+test "a sheet may have a column for card and one for cash" {
+  expect taken("Day;Client;Card;Cash\n14 Dec;Ana;40,50;25\n14 Dec;Bo;;30")
+    == ["Dec 14 - Ana/ 40.50 card", "Dec 14 - Ana/ 25.00 cash", "Dec 14 - Bo/ 30.00 cash"]
+}
+
+test "notes are read, with dates as headings" {
+  text = """
+    My takings
+    Mon Dec 14
+    9:30 Johnny Cash 65 + 10 tip
+    2pm Zoë - 90 min color $1,120 cash
+    Total 1195
+    Dec 15, 2026, 10:00 Ana refund 65
+    Dec 15 total 130
+    """
+  expect taken(text) == [
+    "Dec 14 9:30 AM Johnny Cash/ 75.00 card",
+    "Dec 14 2:00 PM Zoë 90 min color/ 1120.00 cash",
+    "Dec 15 10:00 AM Ana/ -65.00 card",
+  ]
+}
+
+test "columns with no names are read by what's in them" {
+  expect taken("2026-12-14,09:30,Ana,Cut,cash,65") == ["Dec 14 9:30 AM Ana/Cut 65.00 cash"]
+}
+
+fn lines_refused(text: Str) -> List<Int> { read(text, calendar).problems.map(it => it.line) }
+
+test "a line that can't be read is reported, and never guessed at" {
+  expect lines_refused("Ana 65\n12/14 Bo\n12/14 Cy 65 80\n12/14 Di 65 card / cash") == [1, 2, 3, 4]
+  expect lines_refused("Date,Time,Amount\n12/14,soon,65\n12/14,9:00,tbc\n12/14,9:00,1,200")
+    == [2, 3, 4]
+}
+
+test "a mistyped date doesn't fall back on the heading above it" {
+  expect lines_refused("Dec 14\n2/30 Ana 65") == [2]
+  expect lines_refused("Feb 27\nFeb 30\nAna 65") == [2, 3]
+}
+
+test "no text makes the reader panic" (text: Text) { _ = read(text, calendar) }
+
+type Piece = Int where 0 <= it < 16
+
+test "no jumble of likely pieces makes the reader panic" (jumble: List<Piece>) {
+  pieces = [
+    "Dec 14", "12/", "9:30", "pm", "65", "1000000", "tip", "cash", ",", "\t", "\n", " ", "\"", "-",
+    "T", "Date,Amount,Tip\n",
+  ]
+  _ = read(jumble.map(it => Text(pieces[it])).join(""), calendar)
+}
