@@ -1,5 +1,6 @@
 // Every payment and deposit, and which belongs to which. Only the functions here can change a
 // book, and each is proved to keep its claims. The page's own suggestions go through them too.
+import json { Json }
 import ./fee { Fee }
 import ./records { Credit, Deposit, DepositId, Payment, PaymentId, Status, Taking }
 
@@ -21,6 +22,9 @@ pub type Book {
   claim every id, payment in @payments { payment.id == id and Int(id) < @next_id }
   claim every id, deposit in @deposits { deposit.id == id and Int(id) < @next_id }
 
+// Reading a saved book tests the claims, so one that was damaged is never loaded.
+pub Book is Json
+
 pub fn Book.new() -> Book { Book { payments: Map(), deposits: Map(), next_id: 1 } }
 
 pub fn Book.is_empty(self) -> Bool { @payments.is_empty() and @deposits.is_empty() }
@@ -31,7 +35,7 @@ pub fn Book.add_payment(edit self, taking: Taking) {
 
   id = PaymentId(@next_id)
   @next_id += 1
-  @payments[id] = Payment { id, taking }
+  @payments[id] = Payment { id, taking, pasted_amount: taking.amount }
 }
 
 pub fn Book.add_deposit(edit self, credit: Credit) {
@@ -129,7 +133,7 @@ pub fn Book.amend(edit self, id: PaymentId, taking: Taking) {
   payment = @payments.get(id) else return
   if payment.taking == taking { return }
   if payment.deposit is some(deposit) { @reopen(deposit) }
-  @payments[id] = Payment { id, taking }
+  @payments[id] = Payment { id, taking, pasted_amount: payment.pasted_amount }
 }
 
 pub fn Book.remove_payment(edit self, id: PaymentId) {

@@ -43,3 +43,14 @@ test "removing a deposit frees its payments" {
   book.remove_deposit(nth_deposit(book, 0))
   expect confirm(edit book, 0, ["Ana"])
 }
+
+test "a saved book reads back, unless it breaks a rule" {
+  var book = small_book()
+  expect confirm(edit book, 0, ["Ana", "Bo"])
+  saved = json.encode(book)
+  expect json.try_decode<Book>(saved) == book
+
+  // This moves the deposit to the day before Bo's appointment.
+  backdated = saved.replace(`"credit":{"day":20802`, `"credit":{"day":20801`)
+  expect backdated != saved and json.try_decode<Book>(backdated) is none
+}

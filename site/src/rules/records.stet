@@ -1,4 +1,5 @@
 // The two things that a stylist pastes: what her clients paid, and what reached her bank.
+import json { Json }
 import ./days { BookDay, Day, Minute }
 import ./fee { Fee }
 import ./money { Amount }
@@ -27,12 +28,21 @@ pub data Taking {
 pub data Credit { day: BookDay, amount: Amount, memo: Text } where amount > 0
 
 // A payment has room for just one deposit, so it can never be counted in two.
-pub data Payment { key id: PaymentId, taking: Taking, deposit: DepositId? = none }
+pub data Payment {
+  key id: PaymentId,
+  taking: Taking,
+  // The amount before any correction, by which the same line is known if it's pasted again.
+  pasted_amount: Amount,
+  deposit: DepositId? = none,
+}
 
 // A group keeps the fee that it was made with, so a later price rise doesn't unsettle it.
 pub type Status = open | suggested(Fee) | confirmed(Fee) | set_aside
 
 pub data Deposit { key id: DepositId, credit: Credit, status: Status = :open }
+
+pub Payment is Json
+pub Deposit is Json
 
 // The fee of a deposit that has a group of payments.
 pub fn Deposit.fee(self) -> Fee? {

@@ -1,0 +1,22 @@
+import ./fixtures { book_of, credit, id_of, sale }
+
+test "pasting the same lines again adds nothing" (takings: List<Taking>, credits: List<Credit>) {
+  var book = Book()
+  for _ in 0..2 {
+    add_new(edit book, takings, credits)
+    expect book.payments.size == takings.size and book.deposits.size == credits.size
+  }
+}
+
+test "a second line that's just like the first is new" {
+  book = book_of([sale("Ana", 0, 9, 6_500)], [credit(2, 6_316)])
+  expect new_takings(book, [sale("Ana", 0, 9, 6_500), sale("ANA", 0, 9, 6_500)]).size == 1
+  expect new_credits(book, [credit(2, 6_316), credit(2, 6_316), credit(3, 6_316)]).size == 2
+}
+
+test "a corrected payment is known by either amount" {
+  var book = book_of([sale("Ana", 0, 9, 6_500)], [])
+  book.amend(id_of(book, "Ana"), Taking { ..sale("Ana", 0, 9, 7_500), tender: :cash })
+  expect new_takings(book, [sale("Ana", 0, 9, each(6_500, 7_500))]) == []
+  expect new_takings(book, [sale("Ana", 0, 9, -6_500)]).size == 1
+}
