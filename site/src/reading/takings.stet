@@ -22,7 +22,7 @@ pub fn read(text: Str, calendar: Calendar) -> Pasted<Taking> {
   rows = sheet.rows(text)
   header = sheet.find_header(rows, total_names + price_names) else return diary.read(rows, calendar)
   columns = Columns(header)
-  summed = if columns.by_tender.is_empty() { columns.summed } else { List<Int>() }
+  summed = columns.summed.filter(_ => columns.by_tender.is_empty())
   var pasted = Pasted<Taking> { summed: summed.map(it => header.names[it]) }
   for row in rows[header.at + 1..] {
     if row.is_furniture() { continue }

@@ -45,6 +45,18 @@ pub fn show_date(day: Day) -> Text {
 // As in "Mon Dec 14".
 pub fn show_day(day: Day) -> Text { "{weekday_names[weekday(day)]} {show_date(day)}" }
 
+// As in "Dec 14 to Dec 20, 2026".
+pub fn show_span(first: Day, last: Day) -> Text {
+  (since, until) = (date_of(first).year, date_of(last).year)
+  end = "{show_date(last)}, {until}"
+  if first == last { return end }
+  if since == until {
+    "{show_date(first)} to {end}"
+  } else {
+    "{show_date(first)}, {since} to {end}"
+  }
+}
+
 // As in "5:30 PM". The end of the day is "midnight".
 pub fn show_time(minute: Int) -> Text {
   if minute == minutes_per_day { return "midnight" }
@@ -65,3 +77,5 @@ test "business days are those that you'd count on your fingers" (day: BookDay, c
 
 expect show_day(20_801) == "Mon Dec 14"
 expect [0, 750, 1_020, 1_440].map(show_time) == ["12:00 AM", "12:30 PM", "5:00 PM", "midnight"]
+expect show_span(20_801, 20_826) == "Dec 14, 2026 to Jan 8, 2027"
+expect show_span(20_801, 20_802) == "Dec 14 to Dec 15, 2026"

@@ -1,0 +1,70 @@
+// All that's saved in the browser, and the only ways to change it. Each change can be undone.
+import json { Json }
+import storage
+import extra/undo
+import ./rules/book { Book }
+import ./rules/fee { Fee }
+import ./rules/money { Cents, Currency }
+import ./rules/records { Credit, Taking }
+import ./rules/repeats
+
+data Saved {
+  book: Book,
+  fee: Fee = Fee { rate: 0, fixed: 0 },
+  currency: Currency = :dollar,
+  is_example: Bool = false,
+}
+
+Saved is Json
+
+var history = undo.History<Saved>.new(max_steps: 50)
+
+// After another tab has saved, an undo here would erase its work.
+live slot = storage.slot("book", Saved { book: Book() }, on.outside_change: @history.clear())
+
+pub live book = @slot.value.book
+pub live entered_fee = @slot.value.fee
+pub live currency = @slot.value.currency
+pub live is_example = @slot.value.is_example
+pub live is_unreadable = @slot.is_unreadable
+pub live can_undo = @history.can_undo()
+
+pub fn show(cents: Cents) -> Text { @currency.show(cents) }
+
+fn change(make_change: pure fn(edit Saved)) {
+  before = @slot.change(saved => {
+    earlier = copy saved
+    make_change(edit saved)
+    earlier
+  })
+
+  if before != @slot.value { @history.record(before) }
+}
+
+pub fn undo() {
+  var saved = copy @slot.value
+  if @history.undo(edit saved) { @slot.set(saved) }
+}
+
+// What a paste brings. The fee comes only with the first.
+pub data Addition {
+  takings: List<Taking>,
+  credits: List<Credit>,
+  fee: Fee?,
+  currency: Currency?,
+  is_example: Bool = false,
+}
+
+pub fn add(addition: Addition) {
+  change(saved => {
+    if saved.book.is_empty() {
+      saved.is_example = addition.is_example
+      saved.currency = addition.currency else :dollar
+    }
+
+    if addition.fee is some(fee) { saved.fee = fee }
+    repeats.add_new(edit saved.book, addition.takings, addition.credits)
+  })
+}
+
+pub fn erase() { change(saved => saved = Saved { book: Book() }) }

@@ -1,0 +1,66 @@
+// A place to paste or drop some lines, which shows how they were understood.
+import icons { Icon }
+import uploads
+import ../reading/sheet { Problem }
+
+const max_problems_shown = 4
+
+pub view PasteBox(
+  title: Str,
+  hint: Str,
+  placeholder: Str,
+  edit text: Text,
+  problems: [Problem],
+  children: view(),
+) {
+  var is_file_refused = false
+
+  action open(files: List<File>) {
+    queue if running
+
+    content = await Files.read_text(files.first() else return)
+    @is_file_refused = content is none
+    if content is some(lines) { @text = lines }
+  }
+
+  <uploads.DropZone class="paste-box" on.files={open(value)}>
+    <header>
+      <hgroup><h2>{title}</h2><p>{hint}</p></hgroup>
+      <uploads.FileButton
+        class="ghost small"
+        accept=".csv,.tsv,.txt"
+        multiple={false}
+        aria-label="Open a file of {title.lower_ascii()}"
+        on.files={open(value)}
+      >
+        <Icon name={icons.file_up}/>"Open a file"
+      </uploads.FileButton>
+    </header>
+    <textarea
+      aria-label={title}
+      placeholder={placeholder}
+      spellcheck="false"
+      wrap="off"
+      value={edit @text}
+      on.input={@is_file_refused = false}
+    ></textarea>
+    if @is_file_refused {
+      <p class="danger" role="alert">
+        "That file isn't plain text. Open it, and copy its rows here."
+      </p>
+    }
+    if not @text.is_blank() { children() }
+    if not problems.is_empty() { <Problems problems={problems}/> }
+  </uploads.DropZone>
+}
+
+view Problems(problems: [Problem]) {
+  <div class="problems" role="status">
+    <strong>"{problems.size.with_noun("line", "lines")} will be left out"</strong>
+    <ul>
+      for problem in problems.first_items(max_problems_shown) key problem.line {
+        <li>"Line {problem.line} {problem.reason}: "<code>{problem.text.first_chars(60)}</code></li>
+      }
+    </ul>
+  </div>
+}
