@@ -7,7 +7,7 @@ import ./records { Deposit, Payment }
 // The sum on a receipt. Refunds are counted as a positive number.
 pub data Tally { sales: Cents, refunds: Cents, fees: Cents, deposited: Cents }
 
-pub fn tally(payments: [Payment], fee: Fee, deposited: Cents) -> Tally {
+fn add_up(payments: [Payment], fee: Fee, deposited: Cents) -> Tally {
   claim result.sales == payments.sum(it => max(Int(it.taking.amount), 0))
   claim result.sales - result.refunds == payments.sum(it => Int(it.taking.amount))
   claim result.fees == payments.sum(it => fee.on(it.taking.amount))
@@ -58,7 +58,7 @@ pub type Group {
 pub fn Group.of(deposit: Deposit, payments: [Payment], fee: Fee) -> Group {
   claim result.deposit == deposit and result.payments == payments and result.fee == fee
 
-  sum = tally(payments, fee, deposit.credit.amount)
+  sum = add_up(payments, fee, deposit.credit.amount)
   Group { deposit, fee, payments, tally: sum, verdict: sum.verdict() }
 }
 
