@@ -4,9 +4,12 @@ import time
 import ./rules/days { Day }
 import ./rules/discovery { Evidence }
 import ./rules/fee_search
-import ./rules/group
+import ./rules/group { Group }
 import ./rules/matcher
+import ./rules/notes as group_notes { Note }
+import ./rules/records { Deposit, DepositId }
 import ./rules/schedule as schedules
+import ./rules/standing
 import ./store
 
 pub var today = local_day()
@@ -34,3 +37,17 @@ pub live fee = fee_search.with_small_print(store.book, @schedule, store.entered_
 pub live draft = matcher.suggest(store.book, @schedule, @fee)
 pub live deposits = @draft.deposits_by_day()
 pub live groups = group.all_in(@draft)
+pub live lines = standing.lines(@draft, @schedule, @fee, @today)
+
+live groups_by_id = Map.of(@groups, it => (it.deposit.id, it))
+live notes = group_notes.for_groups(@draft, @groups, @schedule)
+
+pub fn group_of(id: DepositId) -> Group? { @groups_by_id.get(id) }
+
+pub fn notes_on(id: DepositId) -> List<Note> { @notes.get(id) else [] }
+
+// Whether a deposit is waiting for her, and isn't simply the payments that the schedule says.
+pub fn needs_a_look(deposit: Deposit) -> Bool {
+  if deposit.status is :confirmed(_) | :set_aside { return false }
+  group_of(deposit.id)?.verdict != :exact or not notes_on(deposit.id).is_empty()
+}

@@ -3,6 +3,7 @@
 import icons { Icon }
 import widgets/dialog
 import widgets/toasts
+import widgets/tooltips
 import ./store
 import ./views/deposits { Deposits }
 import ./views/paste { PasteForm }
@@ -29,6 +30,7 @@ view Page() {
       </dialog.Dialog>
     }
     <toasts.ToastList/>
+    <tooltips.Tooltips delay={100ms}/>
   </div>
 }
 

@@ -76,7 +76,7 @@ fn visit(edit rng: random.Rng, day: Day, minute: Int, number: Int) -> Visit {
 }
 
 fn with_incidents(take visits: List<Visit>, start: Day) -> List<Visit> {
-  for (offset, fate) in [(2, Fate.held_for(6)), (8, :was_cash), (15, :tipped_more(1_000))] {
+  for (offset, fate) in [(2, Fate.held_for(7)), (8, :was_cash), (15, :tipped_more(1_000))] {
     edit chosen = visits.first_where(it => {
       it.taking.day == start + offset
         and (it.taking.minute else 0) >= 660

@@ -5,7 +5,7 @@ import extra/undo
 import ./rules/book { Book }
 import ./rules/fee { Fee }
 import ./rules/money { Cents, Currency }
-import ./rules/records { Credit, Taking }
+import ./rules/records { Credit, DepositId, PaymentId, Taking, Tender }
 import ./rules/repeats
 
 data Saved {
@@ -68,3 +68,29 @@ pub fn add(addition: Addition) {
 }
 
 pub fn erase() { change(saved => saved = Saved { book: Book() }) }
+
+// A group that she has confirmed, and the fee that it was worked out with.
+pub data Agreed { deposit: DepositId, members: List<PaymentId>, fee: Fee }
+
+// The book refuses a group that no longer fits it, as when another tab has used one of its
+// payments.
+pub fn confirm(groups: [Agreed]) {
+  change(saved => {
+    for group in groups {
+      _ = saved.book.gather(group.deposit, group.members, group.fee, true)
+    }
+  })
+}
+
+pub fn reopen(id: DepositId) { change(saved => saved.book.reopen(id)) }
+
+pub fn set_aside(id: DepositId) { change(saved => saved.book.set_aside(id)) }
+
+pub fn remove_deposit(id: DepositId) { change(saved => saved.book.remove_deposit(id)) }
+
+pub fn set_tender(id: PaymentId, tender: Tender) {
+  change(saved => {
+    taking = Taking { ..saved.book.payments.get(id)?.taking else return, tender }
+    saved.book.amend(id, taking)
+  })
+}

@@ -1,0 +1,146 @@
+// The chosen deposit, with the payments behind it and the sum that leads from them to it.
+import icons { Icon }
+import ../analysis
+import ../rules/days
+import ../rules/group { Group }
+import ../rules/records { Deposit }
+import ../selection
+import ../store { Agreed }
+import ./group_notes { GroupNotes }
+import ./wording
+
+pub fn agreed(group: Group) -> Agreed {
+  Agreed { deposit: group.deposit.id, members: group.payments.map(it => it.id), fee: group.fee }
+}
+
+pub view Receipt(deposit: Deposit) {
+  live found = analysis.group_of(deposit.id)
+
+  // Touching the receipt keeps it here, where the first that needs her would otherwise take over.
+  <section
+    class="sheet receipt"
+    id="receipt"
+    aria-label="The chosen deposit"
+    tabindex="-1"
+    on.focusin={selection.choose(deposit.id)}
+    on.pointerdown={selection.choose(deposit.id)}
+  >
+    <header>
+      <hgroup>
+        <h2>{store.show(deposit.credit.amount)}</h2>
+        <p>
+          {days.show_day(deposit.credit.day)} if not deposit.credit.memo.is_empty() {
+            " · {deposit.credit.memo}"
+          }
+        </p>
+      </hgroup>
+      if @found is some(group) { <Verdict group={group}/> }
+    </header>
+    if @found is some(group) {
+      <Payments group={group}/>
+      <Sum group={group}/>
+      <GroupNotes group={group} notes={analysis.notes_on(deposit.id)}/>
+    } else {
+      <p class="no-group">{why_no_group(deposit)}</p>
+    }
+    <Buttons deposit={deposit} found={@found}/>
+  </section>
+}
+
+view Verdict(group: Group) {
+  <span class="verdict">
+    <span
+      class="badge"
+      class.success={group.verdict == :exact}
+      class.warning={group.verdict != :exact}
+    >
+      {wording.verdict_text(group.verdict)}
+    </span>
+    if group.deposit.is_confirmed() {
+      <span class="badge primary"><Icon name={icons.check}/>"Confirmed"</span>
+    }
+  </span>
+}
+
+view Payments(group: Group) {
+  <ul class="payments">
+    for payment in group.payments {
+      taking = payment.taking
+      <li>
+        <span class="client">{taking.name()}</span>
+        <small>{wording.when_taken(taking)}</small>
+        <span class="amount">{store.show(taking.amount)}</span>
+      </li>
+    }
+  </ul>
+}
+
+view Sum(group: Group) {
+  tally = group.tally
+
+  <dl class="sum">
+    <div><dt>"Card payments"</dt><dd>{store.show(tally.sales)}</dd></div>
+    if tally.refunds != 0 {
+      <div><dt>"Refunds"</dt><dd>{store.show(-tally.refunds)}</dd></div>
+    }
+    <div><dt>"Fees at {group.fee.show(store.currency)}"</dt><dd>{store.show(-tally.fees)}</dd></div>
+    if group.verdict != :exact {
+      <div class="gap"><dt>"Unexplained"</dt><dd>{store.show(tally.difference())}</dd></div>
+    }
+    <div class="total"><dt>"Deposited"</dt><dd>{store.show(tally.deposited)}</dd></div>
+  </dl>
+}
+
+fn why_no_group(deposit: Deposit) -> Str {
+  if deposit.status == :set_aside {
+    return "This is set aside, and isn't counted in your income."
+  }
+
+  if not analysis.lines.any(it => it.payment.taking.day < deposit.credit.day) {
+    return "This came before your takings begin. Paste earlier ones, or set it aside."
+  }
+
+  "No run of appointments makes this sum. If it didn't come from your card processor, set it aside."
+}
+
+view Buttons(deposit: Deposit, found: Group?) {
+  <footer>
+    match deposit.status {
+      :confirmed(_) => <button class="ghost" on.click={store.reopen(deposit.id)}>"Reopen"</button>
+      :set_aside => {
+        <button class="ghost" on.click={store.reopen(deposit.id)}>"Bring back"</button>
+        <button class="ghost" on.click={store.remove_deposit(deposit.id)}>"Delete"</button>
+      }
+      else => <button class="ghost" on.click={store.set_aside(deposit.id)}>"Set aside"</button>
+    }
+
+    // One button confirms and then moves on, so that the keyboard's focus can stay on it.
+    is_waiting = deposit.status is :suggested(_)
+    if is_waiting or selection.next is not none {
+      <button
+        class="end"
+        class.primary={deposit.status != :open}
+        on.click={go_on(found, event.click_count)}
+      >
+        if not is_waiting {
+          "Next"<Icon name={icons.arrow_right}/>
+        } else if found?.verdict == :exact {
+          "Confirm"
+        } else {
+          "Confirm anyway"
+        }
+      </button>
+    }
+  </footer>
+}
+
+fn go_on(found: Group?, click_count: Int) {
+  if found is some(group) and not group.deposit.is_confirmed() {
+    // The second half of a double click on Next would confirm a group that she hasn't seen.
+    if click_count > 1 { return }
+    selection.choose(group.deposit.id)
+    store.confirm([agreed(group)])
+  } else if selection.next is some(next) {
+    selection.jump_to(next.id)
+  }
+}
