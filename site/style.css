@@ -52,8 +52,10 @@ h1, h2 { font-family: var(--font-heading); font-weight: 600; letter-spacing: -0.
   background: var(--card);
 }
 
-.fee-fields { display: grid; grid-template-columns: 1fr 1fr; gap: 0.75rem; }
-.fee-fields input { min-width: 0; }
+.pair { display: grid; grid-template-columns: 1fr 1fr; gap: 0.75rem; }
+.pair input { min-width: 0; }
 input:user-invalid { border-color: var(--destructive); }
 
 dialog.paste-dialog { width: min(68rem, 100vw - 1.5rem); max-width: none; background: var(--paper); }
+footer .apart { margin-inline-end: auto; }
+dialog h2 { font-size: 1.4rem; }

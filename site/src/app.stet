@@ -7,6 +7,7 @@ import widgets/tooltips
 import ./store
 import ./views/deposits { Deposits }
 import ./views/paste { PasteForm }
+import ./views/payment_dialog { PaymentDialog }
 import ./views/welcome { Welcome }
 
 var is_pasting = false
@@ -29,6 +30,7 @@ view Page() {
         </PasteForm>
       </dialog.Dialog>
     }
+    <PaymentDialog/>
     <toasts.ToastList/>
     <tooltips.Tooltips delay={100ms}/>
   </div>

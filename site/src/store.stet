@@ -4,8 +4,9 @@ import storage
 import extra/undo
 import ./rules/book { Book }
 import ./rules/fee { Fee }
-import ./rules/money { Cents, Currency }
-import ./rules/records { Credit, DepositId, PaymentId, Taking, Tender }
+import ./rules/group { Group }
+import ./rules/money { Amount, Cents, Currency }
+import ./rules/records { Credit, DepositId, Payment, PaymentId, Taking, Tender }
 import ./rules/repeats
 
 data Saved {
@@ -69,15 +70,12 @@ pub fn add(addition: Addition) {
 
 pub fn erase() { change(saved => saved = Saved { book: Book() }) }
 
-// A group that she has confirmed, and the fee that it was worked out with.
-pub data Agreed { deposit: DepositId, members: List<PaymentId>, fee: Fee }
-
 // The book refuses a group that no longer fits it, as when another tab has used one of its
 // payments.
-pub fn confirm(groups: [Agreed]) {
+pub fn confirm(groups: [Group]) {
   change(saved => {
     for group in groups {
-      _ = saved.book.gather(group.deposit, group.members, group.fee, true)
+      _ = saved.book.gather(group.deposit.id, group.payments.map(it => it.id), group.fee, true)
     }
   })
 }
@@ -88,9 +86,15 @@ pub fn set_aside(id: DepositId) { change(saved => saved.book.set_aside(id)) }
 
 pub fn remove_deposit(id: DepositId) { change(saved => saved.book.remove_deposit(id)) }
 
-pub fn set_tender(id: PaymentId, tender: Tender) {
+pub fn correct(id: PaymentId, amount: Amount, tender: Tender) {
   change(saved => {
-    taking = Taking { ..saved.book.payments.get(id)?.taking else return, tender }
-    saved.book.amend(id, taking)
+    payment = saved.book.payments.get(id) else return
+    saved.book.amend(id, Taking { ..payment.taking, amount, tender })
   })
 }
+
+pub fn set_tender(payment: Payment, tender: Tender) {
+  correct(payment.id, payment.taking.amount, tender)
+}
+
+pub fn remove_payment(id: PaymentId) { change(saved => saved.book.remove_payment(id)) }

@@ -3,7 +3,7 @@ import icons { Icon }
 import ../analysis
 import ../selection
 import ../store
-import ./receipt { Receipt, agreed }
+import ./receipt { Receipt }
 import ./strands { Strands }
 
 live counted = analysis.deposits.count(it => it.status != :set_aside)
@@ -15,7 +15,7 @@ live plain = analysis.groups.filter(
 )
 
 fn confirm_plain() {
-  store.confirm(@plain.map(agreed))
+  store.confirm(@plain)
   if selection.unchecked.first() is some(first) { selection.jump_to(first.id) }
 }
 

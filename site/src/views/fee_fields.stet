@@ -11,7 +11,7 @@ pub fn fee_from(percent: Percent?, fixed: Fixed?) -> Fee {
 }
 
 pub view FeeFields(edit percent: Percent?, edit fixed: Fixed?) {
-  <div class="fee-fields">
+  <div class="pair">
     <label>
       "Card fee in percent"
       <input inputmode="decimal" placeholder="e.g. 2.6" value={edit @percent}/>

@@ -15,7 +15,7 @@ pub view GroupNotes(group: Group, notes: [Note]) {
           if payment.taking.amount > 0 { <CashButtons payments={[payment] + twins}/> }
         }
         :really_card(payment) => {
-          <button class="small" on.click={store.set_tender(payment.id, :card)}>
+          <button class="small" on.click={store.set_tender(payment, :card)}>
             "{payment.taking.name()} paid by card"
           </button>
         }
@@ -27,7 +27,7 @@ pub view GroupNotes(group: Group, notes: [Note]) {
 
 view CashButtons(payments: [Payment]) {
   for payment in payments {
-    <button class="small" on.click={store.set_tender(payment.id, :cash)}>
+    <button class="small" on.click={store.set_tender(payment, :cash)}>
       "{payment.taking.name()} paid cash"
     </button>
   }

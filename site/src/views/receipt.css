@@ -9,7 +9,9 @@ hgroup p { margin: 0.2rem 0 0; color: var(--muted-foreground); font-size: 0.8125
 
 .payments { margin: 0; padding: 0.5rem 0; border-block: 1px dashed var(--input); list-style: none; }
 .payments li { display: flex; align-items: baseline; gap: 0.5rem; margin: 0; padding-block: 0.2rem; }
-.client { flex: 1; overflow: hidden; font-weight: 500; text-overflow: ellipsis; white-space: nowrap; }
+.client { flex: 1; overflow: hidden; font-weight: 500; text-overflow: ellipsis; white-space: nowrap; display: block; text-align: start; cursor: pointer; }
+.client :global(svg) { width: 0.8em; margin-inline-start: 0.4em; color: var(--muted-foreground); opacity: 0.55; }
+.client:hover { text-decoration: underline; }
 .payments small { color: var(--muted-foreground); font-size: 0.75rem; white-space: nowrap; }
 .amount { min-width: 3.9rem; text-align: end; }
 

@@ -3,15 +3,13 @@ import icons { Icon }
 import ../analysis
 import ../rules/days
 import ../rules/group { Group }
-import ../rules/records { Deposit }
+import ../rules/records { Deposit, DepositId }
 import ../selection
-import ../store { Agreed }
+import ../store
+import ./group_editor { GroupEditor }
 import ./group_notes { GroupNotes }
+import ./payment_dialog
 import ./wording
-
-pub fn agreed(group: Group) -> Agreed {
-  Agreed { deposit: group.deposit.id, members: group.payments.map(it => it.id), fee: group.fee }
-}
 
 pub view Receipt(deposit: Deposit) {
   live found = analysis.group_of(deposit.id)
@@ -67,7 +65,13 @@ view Payments(group: Group) {
     for payment in group.payments {
       taking = payment.taking
       <li>
-        <span class="client">{taking.name()}</span>
+        <button
+          class="plain client"
+          aria-label="Correct {wording.whose(taking)}"
+          on.click={payment_dialog.open(payment.id)}
+        >
+          {taking.name()}<Icon name={icons.pencil}/>
+        </button>
         <small>{wording.when_taken(taking)}</small>
         <span class="amount">{store.show(taking.amount)}</span>
       </li>
@@ -104,6 +108,8 @@ fn why_no_group(deposit: Deposit) -> Str {
 }
 
 view Buttons(deposit: Deposit, found: Group?) {
+  var editing: DepositId? = none
+
   <footer>
     match deposit.status {
       :confirmed(_) => <button class="ghost" on.click={store.reopen(deposit.id)}>"Reopen"</button>
@@ -111,7 +117,13 @@ view Buttons(deposit: Deposit, found: Group?) {
         <button class="ghost" on.click={store.reopen(deposit.id)}>"Bring back"</button>
         <button class="ghost" on.click={store.remove_deposit(deposit.id)}>"Delete"</button>
       }
-      else => <button class="ghost" on.click={store.set_aside(deposit.id)}>"Set aside"</button>
+      else => {
+        <button class="ghost" on.click={@editing = deposit.id}>"Pick by hand"</button>
+        <button class="ghost" on.click={store.set_aside(deposit.id)}>"Set aside"</button>
+        if @editing == deposit.id {
+          <GroupEditor deposit={deposit} key={deposit.id} on.close={@editing = none}/>
+        }
+      }
     }
 
     // One button confirms and then moves on, so that the keyboard's focus can stay on it.
@@ -139,7 +151,7 @@ fn go_on(found: Group?, click_count: Int) {
     // The second half of a double click on Next would confirm a group that she hasn't seen.
     if click_count > 1 { return }
     selection.choose(group.deposit.id)
-    store.confirm([agreed(group)])
+    store.confirm([group])
   } else if selection.next is some(next) {
     selection.jump_to(next.id)
   }

@@ -6,6 +6,7 @@ import ../rules/records { DepositId }
 import ../selection
 import ../store
 import ../strand_layout { Bundle, Dot, Hours }
+import ./payment_dialog
 import ./wording
 
 live layout = strand_layout.arrange(analysis.lines, analysis.deposits)
@@ -101,7 +102,11 @@ view Plot() {
         for dot in bundle.dots key dot.line.payment.id { <PaymentDot dot={dot}/> }
       </div>
     }
-    for dot in @layout.strays key dot.line.payment.id { <PaymentDot dot={dot}/> }
+    for dot in @layout.strays key dot.line.payment.id {
+      <div role="presentation" on.click={payment_dialog.open(dot.line.payment.id)}>
+        <PaymentDot dot={dot}/>
+      </div>
+    }
   </div>
 }
 

@@ -1,0 +1,100 @@
+// Lets her tick the payments behind a deposit herself, with a running sum.
+import widgets/dialog
+import ../analysis
+import ../rules/days
+import ../rules/group { Group }
+import ../rules/matcher
+import ../rules/records { Deposit, PaymentId }
+import ../rules/standing { Line }
+import ../store
+import ./wording
+
+// The recent payments that the book would let join the deposit, latest first.
+fn candidates(deposit: Deposit) -> List<Line> {
+  analysis.lines.reversed().filter(line => {
+    line.standing is not :cash | :banked(_)
+      and 0 <= deposit.credit.day - line.payment.taking.day <= matcher.longest_hold
+  })
+}
+
+pub view GroupEditor(deposit: Deposit, on.close) {
+  var ticked = Set.of(analysis.group_of(deposit.id)?.payments.map(it => it.id) else [])
+  live offered = candidates(deposit)
+  live picked = @offered.map(it => it.payment).filter(it => @ticked.has(it.id))
+  live first_suggested = @offered.first_where(it => it.payment.deposit == deposit.id)?.payment.id
+  live trial = Group.of(deposit, @picked, analysis.fee)
+
+  fn tick(id: PaymentId, is_ticked: Bool) {
+    if is_ticked { @ticked.add(id) } else { @ticked.swap_remove(id) }
+  }
+
+  fn confirm() {
+    store.confirm([@trial])
+    on.close()
+  }
+
+  <dialog.Dialog aria-label="Pick the payments" on.close={on.close()}>
+    <form on.submit={confirm()}>
+      <hgroup>
+        <h2>"What's behind {store.show(deposit.credit.amount)}?"</h2>
+        <p>
+          "These are the card payments in the {matcher.longest_hold} days up to {days.show_day(deposit.credit.day)} that aren't in a confirmed group."
+        </p>
+      </hgroup>
+      <div class="choices">
+        if @offered.is_empty() { <p class="muted">"There are none."</p> }
+        for line in @offered key line.payment.id {
+          <Choice
+            line={line}
+            is_ticked={@ticked.has(line.payment.id)}
+            is_own={line.payment.deposit == deposit.id}
+            has_focus={line.payment.id == @first_suggested}
+            on.tick={tick(line.payment.id, value)}
+          />
+        }
+      </div>
+      <p class="running" role="status">
+        <span>"{@picked.size} ticked, worth {store.show(@trial.tally.net())} after fees"</span>
+        <span
+          class="badge"
+          class.success={@trial.verdict == :exact}
+          class.warning={@trial.verdict != :exact}
+        >
+          if @trial.verdict == :exact {
+            "Exact"
+          } else {
+            "Deposit is {wording.verdict_text(@trial.verdict)}"
+          }
+        </span>
+      </p>
+      <footer>
+        <button type="button" on.click={on.close()}>"Cancel"</button>
+        <button class="primary" disabled={@picked.is_empty()}>
+          if @trial.verdict == :exact { "Confirm these" } else { "Confirm these anyway" }
+        </button>
+      </footer>
+    </form>
+  </dialog.Dialog>
+}
+
+view Choice(line: Line, is_ticked: Bool, is_own: Bool, has_focus: Bool, on.tick: Bool) {
+  taking = line.payment.taking
+
+  <label class="choice">
+    <input
+      type="checkbox"
+      aria-label={wording.whose(taking)}
+      checked={is_ticked}
+      autofocus={has_focus}
+      on.change={on.tick(checked)}
+    />
+    <span class="who">
+      {taking.name()}
+      <small>
+        {wording.when_taken(taking)}
+        if not is_own { " · {wording.standing_text(line.standing)}" }
+      </small>
+    </span>
+    <span>{store.show(taking.amount)}</span>
+  </label>
+}
