@@ -30,14 +30,16 @@ task follow_the_date {
 pub live evidence = Evidence(store.book, store.entered_fee)
 pub live trials = discovery.try_all(@evidence)
 pub live best = discovery.best(@trials)
-pub live schedule = @best?.schedule else schedules.usual
+pub live schedule = store.chosen_schedule else @best?.schedule else schedules.usual
 pub live fee = fee_search.with_small_print(store.book, @schedule, store.entered_fee)
+pub live fee_hint = fee_search.better_fee(store.book, @schedule, @fee)
 
 // The book with the page's suggestions in it.
 pub live draft = matcher.suggest(store.book, @schedule, @fee)
 pub live deposits = @draft.deposits_by_day()
 pub live groups = group.all_in(@draft)
 pub live lines = standing.lines(@draft, @schedule, @fee, @today)
+pub live held_back = @lines.filter(it => standing.days_held(it, @schedule) is not none)
 
 live groups_by_id = Map.of(@groups, it => (it.deposit.id, it))
 live notes = group_notes.for_groups(@draft, @groups, @schedule)

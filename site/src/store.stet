@@ -8,11 +8,14 @@ import ./rules/group { Group }
 import ./rules/money { Amount, Cents, Currency }
 import ./rules/records { Credit, DepositId, Payment, PaymentId, Taking, Tender }
 import ./rules/repeats
+import ./rules/schedule { Schedule }
 
 data Saved {
   book: Book,
   fee: Fee = Fee { rate: 0, fixed: 0 },
   currency: Currency = :dollar,
+  // A schedule that she chose, in place of the one that fits best.
+  schedule: Schedule? = none,
   is_example: Bool = false,
 }
 
@@ -26,6 +29,7 @@ live slot = storage.slot("book", Saved { book: Book() }, on.outside_change: @his
 pub live book = @slot.value.book
 pub live entered_fee = @slot.value.fee
 pub live currency = @slot.value.currency
+pub live chosen_schedule = @slot.value.schedule
 pub live is_example = @slot.value.is_example
 pub live is_unreadable = @slot.is_unreadable
 pub live can_undo = @history.can_undo()
@@ -98,3 +102,9 @@ pub fn set_tender(payment: Payment, tender: Tender) {
 }
 
 pub fn remove_payment(id: PaymentId) { change(saved => saved.book.remove_payment(id)) }
+
+pub fn set_fee(fee: Fee, currency: Currency) {
+  change(saved => (saved.fee, saved.currency) = (fee, currency))
+}
+
+pub fn choose_schedule(chosen: Schedule?) { change(saved => saved.schedule = chosen) }

@@ -64,6 +64,9 @@ pub fn show_time(minute: Int) -> Text {
   "{(hour + 11) % 12 + 1}:{(minute % 60).zero_pad(2)} {if hour < 12 { "AM" } else { "PM" }}"
 }
 
+// As in "5 PM" or "5:30 PM".
+pub fn show_short_time(minute: Int) -> Text { show_time(minute).replace(":00", "") }
+
 test "weekdays agree with the calendar" (day: BookDay) {
   expect weekday(day) + 1 == date_of(day).weekday()
   expect 2000 <= date_of(day).year <= 2099

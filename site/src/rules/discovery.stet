@@ -45,8 +45,13 @@ pub fn Evidence.new(book: Book, fee: Fee) -> Evidence {
 }
 
 // One schedule, and how well it did. `fits` counts the deposits that it explains to within a cent
-// for each payment, since the way that fees are rounded isn't known yet.
-pub data Trial { schedule: Schedule, fits: Int, points: Int }
+// for each payment, since the way that fees are rounded isn't known yet. A near miss is one that
+// some other fee would explain.
+pub data Trial { schedule: Schedule, fits: Int, near_misses: Int }
+
+// A near miss counts too, so that the schedule shows through a wrong fee. Among thousands of
+// schedules, one deposit will often fit by luck, so the first fit counts for little more.
+fn Trial.points(self) -> Int { 2 * @near_misses + 3 * @fits + 5 * max(@fits - 1, 0) }
 
 data Batch { day: Day, count: Int, gross: Cents, net: Cents }
 
@@ -74,9 +79,8 @@ fn batches(sales: [Sale], cutoff: Cutoff) -> List<Batch> {
   found
 }
 
-// A plausible deposit earns a point too, so that the schedule shows through a mistyped fee.
 fn try_schedule(evidence: Evidence, all_batches: [Batch], tried: Schedule) -> Trial {
-  var trial = Trial { schedule: tried, fits: 0, points: 0 }
+  var trial = Trial { schedule: tried, fits: 0, near_misses: 0 }
   for due in all_batches.chunks_by(batch => tried.payday(batch.day)) {
     amounts = evidence.deposits.get(tried.payday(due[0].day)) else continue
 
@@ -86,9 +90,8 @@ fn try_schedule(evidence: Evidence, all_batches: [Batch], tried: Schedule) -> Tr
     for amount in amounts {
       if together.fits(amount) or due.any(it => it.fits(amount)) {
         trial.fits += 1
-        trial.points += 4
       } else if together.might_fit(amount) or due.any(it => it.might_fit(amount)) {
-        trial.points += 1
+        trial.near_misses += 1
       }
     }
   }
@@ -135,17 +138,17 @@ pub fn best(trials: [Trial]) -> Trial? {
     Schedule { cutoff, delay, rhythm } = trial.schedule
     is_midnight = cutoff == minutes_per_day
     roundness = (cutoff % 60 == 0, cutoff % 30 == 0)
-    (trial.points, is_midnight, -Int(rhythm), roundness, -delay, Int(cutoff))
+    (trial.points(), is_midnight, -Int(rhythm), roundness, -delay, Int(cutoff))
   })
 
-  if winner.points > 0 { winner } else { none }
+  if winner.points() > 0 { winner } else { none }
 }
 
 // The earliest and latest cutoffs around a trial's own that do just as well.
 pub fn cutoff_range(trials: [Trial], chosen: Trial) -> (Cutoff, Cutoff) {
   cutoff = chosen.schedule.cutoff
   alike = trials.filter(it => Schedule { ..it.schedule, cutoff } == chosen.schedule)
-  for run in alike.chunks_by(it => it.points) {
+  for run in alike.chunks_by(it => it.points()) {
     (first, last) = (run[0].schedule.cutoff, run[run.size - 1].schedule.cutoff)
     if first <= cutoff <= last { return (first, last) }
   }

@@ -23,9 +23,10 @@ test "the cutoff is known only to lie between two payments" {
 
 test "the schedule shows through a wrong fee" {
   truth = Schedule { cutoff: 17 * 60, delay: 2, rhythm: :with_monday }
-  takings = busy_weeks(1, 4)
+  takings = busy_weeks(each(0..20), 2)
   book = book_of(takings, pay_on_time(takings, card_fee, truth))
-  expect discover(book, Fee { rate: 0, fixed: 0 })?.schedule == truth
+  found = discover(book, Fee { rate: 0, fixed: 0 }) else panic("nothing was found")
+  expect takings.all(it => it.due(found.schedule) == it.due(truth))
 }
 
 test "batches that arrive on the same day may be separate deposits" {

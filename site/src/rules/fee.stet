@@ -6,16 +6,13 @@ pub type Rate = Int where 0 <= it <= 2_000
 pub type FixedPart = Int where 0 <= it <= 500
 
 // Where a fee that ends in exactly half a cent goes.
-pub table Rounding | label: Str {
-  half_up          | "Half a cent rounds up"
-  half_even        | "Half a cent rounds to even"
-}
+pub type Rounding = half_up | half_even
 
 // How much of a payment's fee comes back when it's refunded.
 pub table Refunding | label: Str {
-  fee_kept          | "refunds don't return the fee"
-  percent_returned  | "refunds return the percentage"
-  fee_returned      | "refunds return the fee"
+  fee_kept          | "Refunds don't return the fee"
+  percent_returned  | "Refunds return the percentage"
+  fee_returned      | "Refunds return the fee"
 }
 
 // The stylist enters the rate and the fixed part. The small print is worked out from her deposits.

@@ -68,3 +68,10 @@ pub fn lines(book: Book, by: Schedule, fee: Fee, today: Day) -> List<Line> {
   payments = book.payments.values().sorted_by(it => it.order())
   payments.map(payment => line_for(book, payment, by, fee, today))
 }
+
+// How late a payment was, if it reached the bank only after it had become overdue.
+pub fn days_held(line: Line, by: Schedule) -> Int? {
+  (:banked(paid) | :matched(paid)) = line.standing else return none
+  due = line.payment.taking.due(by)
+  if paid > deadline(due) { paid - due } else { none }
+}

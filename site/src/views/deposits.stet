@@ -3,6 +3,7 @@ import icons { Icon }
 import ../analysis
 import ../selection
 import ../store
+import ./findings { Findings }
 import ./receipt { Receipt }
 import ./strands { Strands }
 
@@ -20,6 +21,7 @@ fn confirm_plain() {
 }
 
 pub view Deposits() {
+  <Findings/>
   <header class="progress">
     <hgroup role="status"><h1>{headline()}</h1><p>{what_is_left()}</p></hgroup>
     if @plain.size > 1 {

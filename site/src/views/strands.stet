@@ -66,17 +66,15 @@ view Axis(hours: Hours) {
   for minute in hours.marks() {
     // The cutoff's label takes the place of any that it would cover.
     if (hours.x(minute) - (@cutoff_x else -1_000)).abs() > 150 {
-      <span style.left="{percent(hours.x(minute))}%">{short_time(minute)}</span>
+      <span style.left="{percent(hours.x(minute))}%">{days.show_short_time(minute)}</span>
     }
   }
   if @cutoff_x is some(x) {
     <strong style.left="{percent(x)}%">
-      {short_time(analysis.schedule.cutoff)}<span class="wide-only">" cutoff"</span>
+      {days.show_short_time(analysis.schedule.cutoff)}<span class="wide-only">" cutoff"</span>
     </strong>
   }
 }
-
-fn short_time(minute: Int) -> Text { days.show_time(minute).replace(":00", "") }
 
 fn percent(x: Int) -> F64 { F64(x) / 10.0 }
 

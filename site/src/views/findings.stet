@@ -1,0 +1,97 @@
+// What the page has found out about her card processor.
+import icons { Icon }
+import ../analysis
+import ../rules/days { minutes_per_day }
+import ../rules/discovery
+import ../store
+import ./fee_dialog { FeeDialog }
+import ./schedule_dialog { ScheduleDialog }
+
+// With fewer deposits than this to go on, some schedule will fit by luck.
+const least_proof = 3
+
+live is_known = store.chosen_schedule is not none or analysis.best is not none
+
+pub view Findings() {
+  var is_trying_schedules = false
+  var is_editing_fee = false
+
+  <div class="findings">
+    <Finding
+      name="Daily cutoff"
+      value={cutoff_text()}
+      detail={cutoff_detail()}
+      on.open={@is_trying_schedules = true}
+    />
+    <Finding
+      name="Reaches your bank"
+      value={if @is_known { analysis.schedule.show_delay() } else { "Not found" }}
+      detail={
+        if @is_known {
+          Text(analysis.schedule.rhythm.label)
+        } else {
+          "Assuming {analysis.schedule.show_delay()}"
+        }
+      }
+      on.open={@is_trying_schedules = true}
+    />
+    <Finding
+      name="Card fee"
+      value={analysis.fee.show(store.currency)}
+      detail={fee_detail()}
+      on.open={@is_editing_fee = true}
+    />
+  </div>
+  <FeeHint/>
+  if @is_trying_schedules { <ScheduleDialog on.close={@is_trying_schedules = false}/> }
+  if @is_editing_fee { <FeeDialog on.close={@is_editing_fee = false}/> }
+}
+
+view Finding(name: Str, value: Str, detail: Str, on.open) {
+  <button class="plain finding" aria-label="{name}: {value}. {detail}" on.click={on.open()}>
+    <span class="name">{name}<Icon name={icons.chevron_right}/></span>
+    <strong>{value}</strong>
+    <small>{detail}</small>
+  </button>
+}
+
+live has_times = analysis.lines.any(it => it.payment.taking.minute is not none)
+
+fn cutoff_text() -> Text {
+  if not @is_known or not @has_times { return "Not found" }
+  cutoff = analysis.schedule.cutoff
+  if cutoff == minutes_per_day { "End of day" } else { days.show_time(cutoff) }
+}
+
+fn cutoff_detail() -> Text {
+  if not @has_times { return "Your takings have no times" }
+  if store.chosen_schedule is not none { return "You chose this" }
+  best = analysis.best else return "No schedule fits yet"
+  if best.fits < least_proof { return "A guess, until more deposits fit" }
+
+  (earliest, latest) = discovery.cutoff_range(analysis.trials, best)
+  if earliest == latest { return "Later payments wait a day" }
+  "Or any from {days.show_time(earliest)} to {days.show_time(latest)}"
+}
+
+fn fee_detail() -> Text {
+  fee = analysis.fee
+  if fee.rate == 0 and fee.fixed == 0 { return "None entered" }
+  has_refunds = analysis.groups.any(it => it.verdict == :exact and it.tally.refunds > 0)
+  if has_refunds { return fee.refunding.label }
+  if fee.rounding == :half_even { "Half a cent rounds to even" } else { "On each payment" }
+}
+
+view FeeHint() {
+  hint = analysis.fee_hint else return
+
+  <div class="banner" role="status">
+    <span>
+      "A fee of "<strong>{hint.fee.show(store.currency)}</strong>
+      " would make {hint.exact} deposits add up to the cent."
+    </span>
+    <button class="small primary" on.click={store.set_fee(hint.fee, store.currency)}>
+      "Use that fee"
+    </button>
+  </div>
+}
