@@ -21,9 +21,9 @@ h1, h2 { font-family: var(--font-heading); font-weight: 600; letter-spacing: -0.
 .shade-4 { --shade: light-dark(#5f8428, #a6cc6c); }
 
 .page { max-width: 76rem; margin-inline: auto; padding: 0 clamp(0.75rem, 3vw, 2rem) 3rem; }
-.page > main { display: grid; grid-template-columns: minmax(0, 1fr); gap: 1rem; }
+.page > main, .screen { display: grid; grid-template-columns: minmax(0, 1fr); gap: 1rem; }
 
-.top-bar { display: flex; align-items: center; gap: 0.5rem; min-height: 3.75rem; }
+.top-bar { display: flex; flex-wrap: wrap; align-items: center; gap: 0.5rem; min-height: 3.75rem; }
 
 .wordmark {
   display: flex;
@@ -34,7 +34,7 @@ h1, h2 { font-family: var(--font-heading); font-weight: 600; letter-spacing: -0.
   font: 600 1.3rem var(--font-heading);
 }
 
-.banner {
+.banner, .example {
   display: flex;
   flex-wrap: wrap;
   align-items: center;
@@ -44,6 +44,14 @@ h1, h2 { font-family: var(--font-heading); font-weight: 600; letter-spacing: -0.
   border-radius: var(--radius);
   background: var(--selected);
 }
+
+.example { padding-block: 0.3rem; padding-inline-end: 0.3rem; font-size: 0.8125rem; }
+.example button { background: var(--card); }
+.screen { margin: 0; padding: 0; }
+[role="tab"] .badge { margin-inline-start: 0.4rem; }
+
+.lead h1 { margin: 0; font-size: 1.6rem; }
+.lead p { margin: 0; color: var(--muted-foreground); }
 
 .sheet {
   padding: 1.25rem;
@@ -59,3 +67,8 @@ input:user-invalid { border-color: var(--destructive); }
 dialog.paste-dialog { width: min(68rem, 100vw - 1.5rem); max-width: none; background: var(--paper); }
 footer .apart { margin-inline-end: auto; }
 dialog h2 { font-size: 1.4rem; }
+
+@media (max-width: 48rem) {
+  .top-bar { padding-block: 0.5rem; }
+  .example { flex: 1 0 100%; flex-wrap: nowrap; }
+}

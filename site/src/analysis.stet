@@ -10,6 +10,7 @@ import ./rules/notes as group_notes { Note }
 import ./rules/records { Deposit, DepositId }
 import ./rules/schedule as schedules
 import ./rules/standing
+import ./rules/totals as sums
 import ./store
 
 pub var today = local_day()
@@ -39,6 +40,9 @@ pub live draft = matcher.suggest(store.book, @schedule, @fee)
 pub live deposits = @draft.deposits_by_day()
 pub live groups = group.all_in(@draft)
 pub live lines = standing.lines(@draft, @schedule, @fee, @today)
+pub live totals = sums.add_up(@lines, @groups)
+pub live pending = @lines.filter(it => it.standing is :pending(_))
+pub live overdue = @lines.filter(it => it.standing is :overdue(_))
 pub live held_back = @lines.filter(it => standing.days_held(it, @schedule) is not none)
 
 live groups_by_id = Map.of(@groups, it => (it.deposit.id, it))

@@ -2,10 +2,14 @@
 // screens in views/.
 import icons { Icon }
 import widgets/dialog
+import widgets/tabs
 import widgets/toasts
 import widgets/tooltips
+import ./analysis
+import ./screen { Screen }
 import ./store
 import ./views/deposits { Deposits }
+import ./views/outstanding { Outstanding }
 import ./views/paste { PasteForm }
 import ./views/payment_dialog { PaymentDialog }
 import ./views/welcome { Welcome }
@@ -19,8 +23,7 @@ view Page() {
       if store.book.is_empty() {
         <Welcome/>
       } else {
-        if store.is_example { <ExampleBanner/> }
-        <Deposits/>
+        <Screens/>
       }
     </main>
     if @is_pasting {
@@ -44,7 +47,12 @@ view TopBar() {
         <Icon name={icons.undo_2}/><span class="wide-only">"Undo"</span>
       </button>
     }
-    if not store.book.is_empty() and not store.is_example {
+    if store.is_example and not store.book.is_empty() {
+      <span class="example">
+        <span>"This is a made-up month, so try anything."</span>
+        <button class="small" on.click={store.erase()}>"Start with my own"</button>
+      </span>
+    } else if not store.book.is_empty() {
       <button aria-label="Paste more" on.click={@is_pasting = true}>
         <Icon name={icons.clipboard_paste}/><span class="wide-only">"Paste more"</span>
       </button>
@@ -52,9 +60,27 @@ view TopBar() {
   </header>
 }
 
-view ExampleBanner() {
-  <div class="banner">
-    <span>"This is a made-up stylist's month, so try anything."</span>
-    <button class="small" on.click={store.erase()}>"Start with my own"</button>
-  </div>
+view Screens() {
+  <tabs.Tabs
+    id="screens"
+    aria-label="Screens"
+    items={Screen.all}
+    selected={screen.current}
+    on.select={screen.show(value)}
+  >
+    view label(item) {
+      {item.label}
+      if item == :outstanding and not analysis.overdue.is_empty() {
+        <span class="badge danger">
+          "{analysis.overdue.size}"<span class="sr-only">" overdue"</span>
+        </span>
+      }
+    }
+  </tabs.Tabs>
+  <tabs.Panel id="screens" class="screen">
+    match screen.current {
+      :deposits => <Deposits/>
+      :outstanding => <Outstanding/>
+    }
+  </tabs.Panel>
 }

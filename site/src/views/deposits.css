@@ -1,6 +1,4 @@
 .progress { display: flex; flex-wrap: wrap; align-items: center; justify-content: space-between; gap: 0.5rem 1rem; }
-.progress h1 { margin: 0; font-size: 1.6rem; }
-.progress p { margin: 0; color: var(--muted-foreground); }
 
 .workspace { display: grid; grid-template-columns: minmax(0, 1fr) 24rem; align-items: start; gap: 1rem; }
 

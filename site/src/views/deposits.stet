@@ -23,7 +23,7 @@ fn confirm_plain() {
 pub view Deposits() {
   <Findings/>
   <header class="progress">
-    <hgroup role="status"><h1>{headline()}</h1><p>{what_is_left()}</p></hgroup>
+    <hgroup class="lead" role="status"><h1>{headline()}</h1><p>{what_is_left()}</p></hgroup>
     if @plain.size > 1 {
       <button on.click={confirm_plain()}>
         <Icon name={icons.check_check}/>"Confirm the {@plain.size} plain matches"

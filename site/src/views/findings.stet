@@ -3,6 +3,7 @@ import icons { Icon }
 import ../analysis
 import ../rules/days { minutes_per_day }
 import ../rules/discovery
+import ../screen
 import ../store
 import ./fee_dialog { FeeDialog }
 import ./schedule_dialog { ScheduleDialog }
@@ -40,6 +41,12 @@ pub view Findings() {
       value={analysis.fee.show(store.currency)}
       detail={fee_detail()}
       on.open={@is_editing_fee = true}
+    />
+    <Finding
+      name="Held back"
+      value={held_text()}
+      detail={held_detail()}
+      on.open={screen.show(:outstanding)}
     />
   </div>
   <FeeHint/>
@@ -80,6 +87,21 @@ fn fee_detail() -> Text {
   has_refunds = analysis.groups.any(it => it.verdict == :exact and it.tally.refunds > 0)
   if has_refunds { return fee.refunding.label }
   if fee.rounding == :half_even { "Half a cent rounds to even" } else { "On each payment" }
+}
+
+fn held_text() -> Text {
+  if analysis.held_back.is_empty() { return "None found" }
+  store.show(analysis.held_back.sum(it => it.net()))
+}
+
+fn held_detail() -> Text {
+  still = if analysis.overdue.is_empty() {
+    "none overdue"
+  } else {
+    "{analysis.overdue.size} still overdue"
+  }
+
+  "{analysis.held_back.size} paid late, {still}"
 }
 
 view FeeHint() {

@@ -5,6 +5,7 @@ import ../example
 import ../reading/dates { Calendar }
 import ../reading/statement
 import ../reading/takings
+import ../screen
 import ../store { Addition }
 import ./paste { PasteForm }
 
@@ -21,6 +22,9 @@ fn load_example() {
 }
 
 pub view Welcome() {
+  // Whatever she pastes next, she begins with its deposits.
+  task rewind { screen.show(:deposits) }
+
   if store.is_unreadable {
     <p class="alert danger" role="alert">
       "What was saved in this browser couldn't be read, so the page has started afresh."

@@ -1,0 +1,63 @@
+import test_tabs { BrowserTab, css, wait }
+import ../salon { open_salon, open_with, read }
+
+with test_tabs
+
+fn show_outstanding(tab: BrowserTab) { tab.click(css("[role=tab]:nth-child(2)")) }
+
+test "each payment that's in no deposit is pending or overdue, net of its fee" {
+  tab = open_salon()
+  expect read(tab, ".finding:last-child > :not(.name)")
+    == ["$194.65", "1 paid late, 1 still overdue"]
+  tab.click(css(".finding:last-child"))
+  expect read(tab, "h1") == ["$131.19 is still to reach your bank"]
+  expect read(tab, ".sheet header strong") == ["$58.29", "$72.90"]
+  expect read(tab, ".who") == ["Jo's $60.00", "Quin's $75.00", "Gus's $200.00"]
+  expect read(tab, ".net") == ["$58.29", "$72.90", "$194.65"]
+  expect read(tab, ".list small") == [
+    "Wed Feb 17, 12:00 PM · Was due Feb 18, 11 days ago",
+    "Sat Feb 27, 10:00 AM · Due Mon Mar 1",
+    "Tue Feb 16, 12:00 PM · Paid Feb 26, 9 days late",
+  ]
+  expect tab.count(css(".overdue .alert")) == 0
+}
+
+test "a pending payment becomes overdue while the page is open" {
+  tab = open_salon()
+  show_outstanding(tab)
+
+  // It's 9 AM on the Monday that Quin's is due, so it has until the end of Wednesday.
+  wait(62h)
+  expect read(tab, ".pending .who") == ["Quin's $75.00"]
+  wait(2h)
+  expect read(tab, ".overdue .who") == ["Jo's $60.00", "Quin's $75.00"]
+  expect tab.is_visible("Nothing is on its way.")
+  expect tab.has_text(
+    css(".overdue .alert"),
+    "Feb 16 to Feb 26, 2027, and 1 of these fell due outside",
+  )
+}
+
+test "an overdue payment that was cash is no longer outstanding" {
+  tab = open_salon()
+  show_outstanding(tab)
+  tab.click("Jo's $60.00 was cash")
+  expect tab.is_visible("Nothing is overdue.")
+    and read(tab, "h1") == ["$72.90 is still to reach your bank"]
+}
+
+test "the note to her processor has the overdue payments and no names" {
+  tab = open_salon()
+  show_outstanding(tab)
+  tab.click("Copy a note to my processor")
+  expect (tab.copied() else "").lines()[2..] == ["- Wed Feb 17, 12:00 PM: $60.00"]
+}
+
+test "it says so when all is paid, or only a refund is left" {
+  tab = open_with("Feb 15 Ana 65\nFeb 27 Ana refund 20", "Feb 17 63.16")
+  show_outstanding(tab)
+  expect read(tab, "h1") == ["$20.00 is still to be taken for refunds"]
+  tab.click("Correct Ana's $20.00 refund")
+  tab.click("Delete payment")
+  expect read(tab, "h1") == ["Nothing is outstanding"]
+}
