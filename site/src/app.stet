@@ -9,6 +9,7 @@ import ./analysis
 import ./screen { Screen }
 import ./store
 import ./views/deposits { Deposits }
+import ./views/income { Income }
 import ./views/outstanding { Outstanding }
 import ./views/paste { PasteForm }
 import ./views/payment_dialog { PaymentDialog }
@@ -81,6 +82,7 @@ view Screens() {
     match screen.current {
       :deposits => <Deposits/>
       :outstanding => <Outstanding/>
+      :income => <Income/>
     }
   </tabs.Panel>
 }

@@ -3,6 +3,7 @@
 pub table Screen | label: Str {
   deposits       | "Deposits"
   outstanding    | "Outstanding"
+  income         | "Income"
 }
 
 pub var current = Screen.deposits

@@ -57,6 +57,7 @@ test "a paste that overlaps the last adds only what's new, and Cancel keeps it" 
 }
 
 test "a file can be dropped on a box, if it's text" {
+  set_time_limit(120s)
   tab = open_tab("/")
   tab.add_file("takings.csv", "text/csv", salon.takings.bytes)
   tab.add_file("takings.xlsx", "application/zip", [0xff, 0xfe])

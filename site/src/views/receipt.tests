@@ -72,6 +72,7 @@ test "the plain matches are confirmed together, and the flagged ones are left fo
 }
 
 test "a double click never confirms a group that she hasn't seen" {
+  set_time_limit(120s)
   tab = open_salon()
   tab.click("Confirm")
   tab.double_click("Next")

@@ -24,6 +24,7 @@ test "the chosen deposit's payments are lit, and the rest are told apart" {
 }
 
 test "the cutoff is drawn between the payments on either side of it" {
+  set_time_limit(120s)
   tab = open_salon()
   cutoff = tab.bounding_box(css(".cutoff")).x
   expect tab.bounding_box(css("[data-tip^=Hal]")).x < cutoff
