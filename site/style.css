@@ -50,10 +50,12 @@ h1, h2 { font-family: var(--font-heading); font-weight: 600; letter-spacing: -0.
 .screen { margin: 0; padding: 0; }
 [role="tab"] .badge { margin-inline-start: 0.4rem; }
 
+.heading { display: flex; flex-wrap: wrap; align-items: center; justify-content: space-between; gap: 0.5rem 1rem; }
 .lead h1 { margin: 0; font-size: 1.6rem; }
 .lead p { margin: 0; color: var(--muted-foreground); }
 
 .sheet {
+  --background: var(--card);
   padding: 1.25rem;
   border: 1px solid var(--border);
   border-radius: 14px;

@@ -13,6 +13,7 @@ import ./views/income { Income }
 import ./views/outstanding { Outstanding }
 import ./views/paste { PasteForm }
 import ./views/payment_dialog { PaymentDialog }
+import ./views/payments { Payments }
 import ./views/welcome { Welcome }
 
 var is_pasting = false
@@ -35,6 +36,7 @@ view Page() {
       </dialog.Dialog>
     }
     <PaymentDialog/>
+    <dialog.ConfirmDialog/>
     <toasts.ToastList/>
     <tooltips.Tooltips delay={100ms}/>
   </div>
@@ -83,6 +85,7 @@ view Screens() {
       :deposits => <Deposits/>
       :outstanding => <Outstanding/>
       :income => <Income/>
+      :payments => <Payments/>
     }
   </tabs.Panel>
 }

@@ -12,6 +12,28 @@ pub const grace_days = 2
 // `banked` and `matched` have the deposit's day, and the last two have the day that it's due.
 pub type Standing = cash | banked(Day) | matched(Day) | pending(Day) | overdue(Day)
 
+// A standing without its day.
+pub table Place | label: Str {
+  banked        | "Confirmed"
+  matched       | "To confirm"
+  pending       | "Pending"
+  overdue       | "Overdue"
+  cash          | "Cash"
+}
+
+pub fn Standing.place(self) -> Place {
+  match self {
+    :banked(_) => :banked
+    :matched(_) => :matched
+    :pending(_) => :pending
+    :overdue(_) => :overdue
+    :cash => :cash
+  }
+}
+
+// The day of the deposit that a payment is in.
+pub fn Standing.paid_on(self) -> Day? { if self is :banked(day) | :matched(day) { day } else { none } }
+
 pub data Line { payment: Payment, fee: Cents, standing: Standing }
 
 pub fn Line.net(self) -> Cents { @payment.taking.amount - @fee }
@@ -71,7 +93,7 @@ pub fn lines(book: Book, by: Schedule, fee: Fee, today: Day) -> List<Line> {
 
 // How late a payment was, if it reached the bank only after it had become overdue.
 pub fn days_held(line: Line, by: Schedule) -> Int? {
-  (:banked(paid) | :matched(paid)) = line.standing else return none
+  paid = try line.standing.paid_on()
   due = line.payment.taking.due(by)
   if paid > deadline(due) { paid - due } else { none }
 }

@@ -22,7 +22,7 @@ fn confirm_plain() {
 
 pub view Deposits() {
   <Findings/>
-  <header class="progress">
+  <header class="heading progress">
     <hgroup class="lead" role="status"><h1>{headline()}</h1><p>{what_is_left()}</p></hgroup>
     if @plain.size > 1 {
       <button on.click={confirm_plain()}>

@@ -5,6 +5,7 @@ import extra/data_table
 import ../analysis
 import ../rules/days
 import ../rules/money { Cents }
+import ../rules/standing { Place }
 import ../rules/totals { Totals }
 import ../selection
 import ../store
@@ -56,12 +57,10 @@ view Statement(sums: Totals) {
   </section>
 }
 
-table Place | label: Str {
-  banked    | "In the bank, confirmed"
-  matched   | "Matched, for you to confirm"
-  pending   | "Pending"
-  overdue   | "Overdue"
-  cash      | "Cash"
+table describe(place: Place) -> Str {
+  :banked  => "In the bank, confirmed"
+  :matched => "Matched, for you to confirm"
+  else     => place.label
 }
 
 fn amount_in(place: Place, sums: Totals) -> Cents {
@@ -88,7 +87,7 @@ view Places(sums: Totals) {
     <dl>
       for place in Place.all {
         <div>
-          <dt><span class="swatch" data-place={place.name}></span>{place.label}</dt>
+          <dt><span class="swatch" data-place={place.name}></span>{describe(place)}</dt>
           <dd>{store.show(amount_in(place, sums))}</dd>
         </div>
       }

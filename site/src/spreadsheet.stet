@@ -1,0 +1,41 @@
+// Her payments as a CSV file, for her own records or an accountant's.
+import csv
+import ./rules/days
+import ./rules/group { Group }
+import ./rules/money
+import ./rules/standing { Line }
+
+// A confirmed difference gets a row of its own, so that the Net column adds up to her income.
+pub fn write(lines: [Line], groups: [Group]) -> Text {
+  var out = csv.Writer.for_people(',')
+  out.write_row(["Date", "Time", "Client", "Service", "Method", "Amount", "Fee", "Net", "Status", "Deposit date"])
+  for line in lines { out.write_row(payment_row(line)) }
+  for group in groups {
+    if group.deposit.is_confirmed() and group.verdict != :exact { out.write_row(difference_row(group)) }
+  }
+
+  // Excel needs this mark to read accents.
+  "\u{feff}{out.take_text()}"
+}
+
+fn payment_row(line: Line) -> List<Text> {
+  taking = line.payment.taking
+  [
+    "{days.date_of(taking.day)}",
+    taking.minute.map(it => days.show_time(it)) else "",
+    taking.client,
+    taking.service,
+    taking.tender.label,
+    money.plain(taking.amount),
+    money.plain(line.fee),
+    money.plain(line.net()),
+    line.standing.place().label,
+    line.standing.paid_on().map(it => "{days.date_of(it)}") else "",
+  ]
+}
+
+fn difference_row(group: Group) -> List<Text> {
+  date = "{days.date_of(group.deposit.credit.day)}"
+  net = money.plain(group.tally.difference())
+  [date, "", "", "Unexplained difference", "Card", "", "", net, "Confirmed", date]
+}
