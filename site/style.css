@@ -7,7 +7,7 @@
 :root {
   --radius: 10px;
   --font-heading: "Iowan Old Style", "Palatino Linotype", Palatino, Georgia, "Liberation Serif", serif;
-  --paper: light-dark(#fbf7f3, #191516);
+  --paper: light-dark(#fbf7f3, #110f0e);
 }
 
 html, body { background: var(--paper); }

@@ -44,8 +44,8 @@ pub const statement = """
 
 pub fn open_with(taken: Str, banked: Str, percent: Str = "2.6", fixed: Str = "0.15") -> BrowserTab {
   tab = open_tab("/")
-  tab.type("Your takings", taken)
-  tab.type("Your bank deposits", banked)
+  tab.paste("Your takings", taken)
+  tab.paste("Your bank deposits", banked)
   tab.type("Card fee in percent", percent)
   tab.type("Plus, on each payment", fixed)
   tab.click("Match them up")

@@ -4,7 +4,7 @@ pub table Screen | label: Str {
   deposits       | "Deposits"
   outstanding    | "Outstanding"
   income         | "Income"
-  payments | "Payments"
+  payments       | "Payments"
 }
 
 pub var current = Screen.deposits

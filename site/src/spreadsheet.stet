@@ -8,10 +8,14 @@ import ./rules/standing { Line }
 // A confirmed difference gets a row of its own, so that the Net column adds up to her income.
 pub fn write(lines: [Line], groups: [Group]) -> Text {
   var out = csv.Writer.for_people(',')
-  out.write_row(["Date", "Time", "Client", "Service", "Method", "Amount", "Fee", "Net", "Status", "Deposit date"])
+  out.write_row([
+    "Date", "Time", "Client", "Service", "Method", "Amount", "Fee", "Net", "Status", "Deposit date",
+  ])
   for line in lines { out.write_row(payment_row(line)) }
   for group in groups {
-    if group.deposit.is_confirmed() and group.verdict != :exact { out.write_row(difference_row(group)) }
+    if group.deposit.is_confirmed() and group.verdict != :exact {
+      out.write_row(difference_row(group))
+    }
   }
 
   // Excel needs this mark to read accents.

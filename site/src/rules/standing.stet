@@ -32,7 +32,9 @@ pub fn Standing.place(self) -> Place {
 }
 
 // The day of the deposit that a payment is in.
-pub fn Standing.paid_on(self) -> Day? { if self is :banked(day) | :matched(day) { day } else { none } }
+pub fn Standing.paid_on(self) -> Day? {
+  if self is :banked(day) | :matched(day) { day } else { none }
+}
 
 pub data Line { payment: Payment, fee: Cents, standing: Standing }
 

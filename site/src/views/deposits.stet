@@ -46,6 +46,7 @@ fn what_is_left() -> Text {
   waiting = selection.unchecked.size
   if waiting == 0 { return "You've checked them all." }
   flagged = waiting - @plain.size
+  if flagged == waiting { return "{waiting} left to look at." }
   if flagged == 0 { return "{waiting} left to confirm." }
   "{waiting} left to confirm, and {flagged} of those {if flagged == 1 { "needs" } else { "need" }} a look."
 }

@@ -110,7 +110,7 @@ view FeeHint() {
   <div class="banner" role="status">
     <span>
       "A fee of "<strong>{hint.fee.show(store.currency)}</strong>
-      " would make {hint.exact} deposits add up to the cent."
+      " would make at least {hint.exact} deposits add up to the cent."
     </span>
     <button class="small primary" on.click={store.set_fee(hint.fee, store.currency)}>
       "Use that fee"

@@ -30,7 +30,7 @@ test "a fee that she left blank is worked out" {
   // search.
   expect tab.is_visible("1 of 8 deposits adds up to the cent")
   expect read(tab, ".banner span")
-    == ["A fee of 2.6% + $0.15 would make 3 deposits add up to the cent."]
+    == ["A fee of 2.6% + $0.15 would make at least 3 deposits add up to the cent."]
   tab.click("Use that fee")
   expect tab.is_visible("6 of 8 deposits add up to the cent") and tab.count(css(".banner")) == 0
 }

@@ -47,7 +47,7 @@ fn sentence(note: Note, group: Group) -> Text {
     }
     :missing(payment, twins) => missing_sentence(payment, twins)
     :misrecorded(cents) if cents > 0 => {
-      "A tip of {store.show(cents)} that wasn't written down would explain the difference."
+      "A tip of {store.show(cents)} that wasn't written down would explain the difference. Choose a client above to add it."
     }
     :misrecorded(cents) => {
       "A payment that was written down {store.show(-cents)} too high would explain the difference."

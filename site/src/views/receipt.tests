@@ -32,8 +32,9 @@ test "a group that's off is never called exact, even once it's confirmed" {
   tab = open_salon()
   tab.click("Feb 25, $248.07, $9.74 over")
   expect read(tab, ".sum dd") == ["$245.00", "−$6.67", "$9.74", "$248.07"]
-  expect read(tab, ".note")
-    == ["A tip of $10.00 that wasn't written down would explain the difference."]
+  expect read(tab, ".note") == [
+    "A tip of $10.00 that wasn't written down would explain the difference. Choose a client above to add it.",
+  ]
   tab.click("Confirm anyway")
   expect read(tab, ".verdict .badge") == ["$9.74 over", "Confirmed"]
 }

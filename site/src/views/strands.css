@@ -34,6 +34,7 @@ path.selected { stroke-width: 2; opacity: 0.95; }
   right: 0.75rem;
   display: flex;
   align-items: center;
+  justify-content: start;
   gap: 0.4rem;
   width: calc(var(--bank) - 0.75rem);
   height: 30px;
