@@ -23,7 +23,7 @@ pub fn read(rows: [Row], calendar: Calendar) -> Pasted<Taking> {
       continue
     }
 
-    taking = read_entry(rest, day else heading) catch trouble {
+    taking = read_entry(rest, sheet.past_day(day else heading, calendar)) catch trouble {
       pasted.note(row, trouble)
       continue
     }
@@ -34,8 +34,7 @@ pub fn read(rows: [Row], calendar: Calendar) -> Pasted<Taking> {
   pasted
 }
 
-fn read_entry(take rest: List<Word>, dated: BookDay?) -> Taking {
-  day = dated else fail Trouble.no_date
+fn read_entry(take rest: List<Word>, day: BookDay) -> Taking {
   minute = times.take_time(edit rest)
   found = price_and_tip(rest)
   paid = Amount.of(found.sum(it => Int(it.amount))) else fail Trouble.no_amount

@@ -1,8 +1,10 @@
 // Pasted text as rows of cells. It may be a spreadsheet's columns, a CSV file or plain notes.
 import csv
 import unicode
+import ../rules/days { BookDay }
 import ../rules/money { Amount }
 import ./amounts
+import ./dates { Calendar }
 import ./words { Word }
 
 pub data Row { number: Int, text: Text, cells: List<Text> }
@@ -22,6 +24,7 @@ pub data Pasted<T: Owned> {
 pub type Trouble =
   | unwanted
   | no_date
+  | in_future
   | no_time
   | no_amount
   | several_amounts
@@ -39,11 +42,19 @@ pub fn Pasted.note<T: Owned>(edit self, row: Row, trouble: Trouble) {
 table reason(trouble: Trouble) -> Str {
   :unwanted        => "isn't wanted"
   :no_date         => "has no date that can be read"
+  :in_future       => "is dated after today"
   :no_time         => "has a time that can't be read"
   :no_amount       => "has no amount that can be read"
   :several_amounts => "has several amounts, so it needs a row of column names above it"
   :split_tender    => "was paid in two ways, so it needs a line for each"
   :extra_cells     => "has more cells than there are column names"
+}
+
+// A booking app's export may run on into appointments that nobody has paid for yet.
+pub fn past_day(found: BookDay?, calendar: Calendar) -> BookDay {
+  day = found else fail Trouble.no_date
+  if day > calendar.today { fail Trouble.in_future }
+  day
 }
 
 pub fn rows(pasted: Str) -> List<Row> {

@@ -37,7 +37,7 @@ fn read_row(row: Row, header: Header?, calendar: Calendar) -> Credit {
 fn read_columns(row: Row, header: Header, calendar: Calendar) -> Credit {
   header.check_width(row)
   var date_words = words.split([Text(row.cell(header.date()))])
-  day = dates.take_date(edit date_words, calendar) else fail Trouble.no_date
+  day = sheet.past_day(dates.take_date(edit date_words, calendar), calendar)
 
   // Some banks have an amount for each direction, and some a word that says which it is.
   amount = row.amount(header.find(["credit amount"]) else header.find(amount_names))
@@ -48,7 +48,7 @@ fn read_columns(row: Row, header: Header, calendar: Calendar) -> Credit {
 
 fn read_loose(row: Row, calendar: Calendar) -> Credit {
   var rest = row.loose_words()
-  day = dates.take_date(edit rest, calendar) else fail Trouble.no_date
+  day = sheet.past_day(dates.take_date(edit rest, calendar), calendar)
   found = figures.likeliest(rest)
   first = found.first() else fail Trouble.no_amount
 

@@ -43,4 +43,8 @@ test "a line that can't be read is reported, and never guessed at" {
   expect read("Date,Amount\n12/16,1,204.50", calendar).problems[0].text == "12/16,1,204.50"
 }
 
+test "a deposit that's only scheduled hasn't arrived" {
+  expect read("Jan 8 63.16\nJan 9 63.16", calendar).problems.map(it => it.line) == [2]
+}
+
 test "no text makes the reader panic" (text: Text) { _ = read(text, calendar) }

@@ -80,7 +80,7 @@ fn read_row(row: Row, header: Header, columns: Columns, calendar: Calendar) -> L
   if diary.is_called_off(notes) { fail Trouble.unwanted }
 
   var when = words.split([Text(row.cell(columns.date))])
-  day = dates.take_date(edit when, calendar) else fail Trouble.no_date
+  day = sheet.past_day(dates.take_date(edit when, calendar), calendar)
   var clock = words.split([Text(row.cell(columns.time))])
   minute = times.take_time(edit clock) else times.take_time(edit when)
   if minute is none and columns.time != columns.date and not clock.is_empty() {

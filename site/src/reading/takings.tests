@@ -70,6 +70,11 @@ test "a line that can't be read is reported, and never guessed at" {
     == [2, 3, 4]
 }
 
+test "an appointment that's still to come isn't a payment" {
+  expect lines_refused("Jan 8 Ana 65\nJan 9 Bo 65") == [2]
+  expect lines_refused("Date,Amount\n2027-01-08,65\n2072-01-08,65") == [3]
+}
+
 test "a mistyped date doesn't fall back on the heading above it" {
   expect lines_refused("Dec 14\n2/30 Ana 65") == [2]
   expect lines_refused("Feb 27\nFeb 30\nAna 65") == [2, 3]
