@@ -26,6 +26,8 @@ pub fn add_up(lines: [Line], groups: [Group]) -> Totals {
   claim result.sales == lines.sum(it => max(Int(it.payment.taking.amount), 0))
   claim result.refunds == lines.sum(it => max(-Int(it.payment.taking.amount), 0))
   claim result.fees == lines.sum(it => it.fee)
+  claim result.cash == lines.sum(it => if it.standing == :cash { it.net() } else { 0 })
+  claim result.matched == lines.sum(it => if it.standing is :matched(_) { it.net() } else { 0 })
   claim result.pending == lines.sum(it => if it.standing is :pending(_) { it.net() } else { 0 })
   claim result.overdue == lines.sum(it => if it.standing is :overdue(_) { it.net() } else { 0 })
 

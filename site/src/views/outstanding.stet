@@ -5,6 +5,7 @@ import ../analysis
 import ../rules/days { Day }
 import ../rules/standing { Line, grace_days }
 import ../store
+import ./clicks { is_deliberate }
 import ./payment_dialog
 import ./wording
 
@@ -25,6 +26,7 @@ pub view Outstanding() {
           "These are more than {grace_days} business days late. Any that was really cash can be marked so."
         </p>
         <GapInStatement/>
+        <UnmatchedDeposits/>
         <ul class="list">
           for line in analysis.overdue key line.payment.id {
             <Item
@@ -34,7 +36,7 @@ pub view Outstanding() {
               <button
                 class="small"
                 aria-label="{wording.whose(line.payment.taking)} was cash"
-                on.click={store.set_tender(line.payment, :cash)}
+                on.click={if is_deliberate(event) { store.set_tender(line.payment, :cash) }}
               >
                 "It was cash"
               </button>
@@ -124,6 +126,17 @@ view GapInStatement() {
     }
   } else {
     <p class="alert warning">"You haven't pasted any deposits yet."</p>
+  }
+}
+
+view UnmatchedDeposits() {
+  earliest = analysis.overdue.first()?.payment.taking.day else return
+  count = analysis.deposits.count(it => it.status == :open and it.credit.day >= earliest)
+
+  if count > 0 {
+    <p class="alert warning unmatched">
+      "{count.with_noun("deposit has", "deposits have")} no match yet, and may hold some of this money."
+    </p>
   }
 }
 

@@ -19,7 +19,8 @@ test "each payment that's in no deposit is pending or overdue, net of its fee" {
     "Sat Feb 27, 10:00 AM · Due Mon Mar 1",
     "Tue Feb 16, 12:00 PM · Paid Feb 26, 9 days late",
   ]
-  expect tab.count(css(".overdue .alert")) == 0
+  expect read(tab, ".overdue .alert")
+    == ["1 deposit has no match yet, and may hold some of this money."]
 }
 
 test "a pending payment becomes overdue while the page is open" {
@@ -33,7 +34,7 @@ test "a pending payment becomes overdue while the page is open" {
   expect read(tab, ".overdue .who") == ["Jo's $60.00", "Quin's $75.00"]
   expect tab.is_visible("Nothing is on its way.")
   expect tab.has_text(
-    css(".overdue .alert"),
+    css(".overdue .alert:not(.unmatched)"),
     "Feb 16 to Feb 26, 2027, and 1 of these fell due outside",
   )
 }
@@ -60,4 +61,12 @@ test "it says so when all is paid, or only a refund is left" {
   tab.click("Correct Ana's $20.00 refund")
   tab.click("Delete payment")
   expect read(tab, "h1") == ["Nothing is outstanding"]
+}
+
+test "a double click marks only one payment as cash" {
+  set_time_limit(120s)
+  tab = open_with("Feb 15\nAna 65\nBo 80\nCy 50", "")
+  show_outstanding(tab)
+  tab.double_click("Ana's $65.00 was cash")
+  expect read(tab, ".overdue .who") == ["Bo's $80.00", "Cy's $50.00"]
 }

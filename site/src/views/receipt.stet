@@ -6,6 +6,7 @@ import ../rules/group { Group }
 import ../rules/records { Deposit, DepositId }
 import ../selection
 import ../store
+import ./clicks { is_deliberate }
 import ./group_editor { GroupEditor }
 import ./group_notes { GroupNotes }
 import ./payment_dialog
@@ -115,7 +116,12 @@ view Buttons(deposit: Deposit, found: Group?) {
       :confirmed(_) => <button class="ghost" on.click={store.reopen(deposit.id)}>"Reopen"</button>
       :set_aside => {
         <button class="ghost" on.click={store.reopen(deposit.id)}>"Bring back"</button>
-        <button class="ghost" on.click={store.remove_deposit(deposit.id)}>"Delete"</button>
+        <button
+          class="ghost"
+          on.click={if is_deliberate(event) { store.remove_deposit(deposit.id) }}
+        >
+          "Delete"
+        </button>
       }
       else => {
         <button class="ghost" on.click={@editing = deposit.id}>"Pick by hand"</button>
@@ -129,11 +135,7 @@ view Buttons(deposit: Deposit, found: Group?) {
     // One button confirms and then moves on, so that the keyboard's focus can stay on it.
     is_waiting = deposit.status is :suggested(_)
     if is_waiting or selection.next is not none {
-      <button
-        class="end"
-        class.primary={deposit.status != :open}
-        on.click={go_on(found, event.click_count)}
-      >
+      <button class="end" class.primary={deposit.status != :open} on.click={go_on(found, event)}>
         if not is_waiting {
           "Next"<Icon name={icons.arrow_right}/>
         } else if found?.verdict == :exact {
@@ -146,10 +148,9 @@ view Buttons(deposit: Deposit, found: Group?) {
   </footer>
 }
 
-fn go_on(found: Group?, click_count: Int) {
+fn go_on(found: Group?, click: PointerEvent) {
   if found is some(group) and not group.deposit.is_confirmed() {
-    // The second half of a double click on Next would confirm a group that she hasn't seen.
-    if click_count > 1 { return }
+    if not is_deliberate(click) { return }
     selection.choose(group.deposit.id)
     store.confirm([group])
   } else if selection.next is some(next) {
