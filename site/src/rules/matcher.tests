@@ -60,6 +60,15 @@ test "a deposit that's a little off gets its batch, and a stranger gets nothing"
   expect matched(two_days(), [credit(1, 19_922), credit(2, 50_000)]) == "Ana Bo Cy | "
 }
 
+test "a batch that's a cent off isn't passed over for a lucky sum" {
+  takings = two_days()[..3].list() + [sale("Di", 0, 18, 6_499)]
+  expect matched(takings, [credit(1, 18_947)]) == "Ana Bo Cy"
+}
+
+test "a payout that she asked for at once is a run that ends on its own day" {
+  expect matched(two_days(), [credit(0, 14_093)]) == "Ana Bo"
+}
+
 test "a sum that fits isn't taken from a later day" {
   expect matched([sale("Ana", 3, 9, 6_500)], [credit(2, 6_316)]) == ""
 }

@@ -15,3 +15,13 @@ test "a confirmed payment keeps its fee when the rate goes up" {
   expect found.map(it => it.fee) == [184, 195]
   expect found[0].standing == :banked(monday + 2)
 }
+
+test "a payment that's a holiday late wasn't held back" {
+  held = [4, 7].map(day => {
+    var book = book_of([sale("Ana", 0, 10, 6_500)], [credit(day, 6_316)])
+    expect confirm(edit book, 0, ["Ana"])
+    days_held(lines(book, schedule.usual, card_fee, monday + 9)[0], schedule.usual)
+  })
+
+  expect held == [none, some(5)]
+}

@@ -120,7 +120,7 @@ view GapInStatement() {
     outside = analysis.overdue.count(it => not start <= due(it) <= end)
     if outside > 0 {
       <p class="alert warning">
-        "Your deposits run from {days.show_span(start, end)}, and {outside} of these fell due outside that. "
+        "Your deposits cover {days.show_span(start, end)}, and {outside} of these fell due outside that. "
         "Paste more of your statement before you chase them."
       </p>
     }

@@ -70,3 +70,9 @@ test "a double click marks only one payment as cash" {
   tab.double_click("Ana's $65.00 was cash")
   expect read(tab, ".overdue .who") == ["Bo's $80.00", "Cy's $50.00"]
 }
+
+test "she's warned of a payment that fell due before her statement begins" {
+  tab = open_with("Feb 1 Ana 80\nFeb 15 Bo 65", "Feb 17 63.16")
+  show_outstanding(tab)
+  expect tab.has_text(css(".overdue .alert"), "1 of these fell due outside")
+}

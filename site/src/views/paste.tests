@@ -76,3 +76,8 @@ test "the example makes way for her own figures, and Undo brings it back" {
   tab.click("Undo")
   expect tab.is_visible("Start with my own")
 }
+
+test "the currency comes from the first paste" {
+  tab = salon.open_with("15 Feb Ana £65", "17 Feb 63.16")
+  expect read(tab, ".receipt h2") == ["£63.16"]
+}

@@ -93,7 +93,10 @@ test "a confirmed group outlasts a reload, and can be reopened" {
 test "a deposit that's set aside can be brought back or deleted" {
   tab = open_salon()
   tab.click("Feb 23, $500.00, No match")
+  expect tab.count(css(".deposit.unmatched svg")) == 1
   tab.click("Set aside")
+  expect tab.is_visible("Feb 23, $500.00, Set aside")
+    and tab.count(css(".deposit.unmatched svg")) == 0
   tab.click("Bring back")
   expect tab.is_visible("6 of 8 deposits add up to the cent")
   tab.click("Set aside")
