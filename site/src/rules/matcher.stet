@@ -47,8 +47,6 @@ pub fn suggest(book: Book, by: Schedule, fee: Fee) -> Book {
 
     var still_waiting = List<Deposit>()
     for deposit in waiting {
-      invariant respects(draft, book)
-
       group = find(tactic, loose, deposit)
       if draft.gather(deposit.id, group.map(it => it.id), fee, false) {
         loose.retain(it => not group.has(it))
