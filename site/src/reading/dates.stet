@@ -49,6 +49,15 @@ pub fn has_false_date(row: [Word]) -> Bool {
   })
 }
 
+// Whether a row is just "Tuesday" or "Tue 15th", which starts a new day without saying which.
+pub fn is_part_of_date(row: [Word]) -> Bool {
+  row.all(word => {
+    lower = word.text.lower_ascii().trim_suffix(":")
+    weekdays.any(it => abbreviates(lower, it))
+      or (read_ordinal(lower) is not none and number(lower) is none)
+  })
+}
+
 fn remove(edit row: List<Word>, start: Int, end: Int) {
   before = words.lower_at(row, start - 1)
   has_weekday = weekdays.any(it => abbreviates(before, it))

@@ -13,8 +13,9 @@ import ./words { Word }
 pub fn read(rows: [Row], calendar: Calendar) -> Pasted<Taking> {
   var pasted = Pasted<Taking> {}, heading: BookDay? = none
   for row in rows {
-    if row.is_furniture() { continue }
     var rest = row.loose_words()
+    if dates.is_part_of_date(rest) { heading = none }
+    if row.is_furniture() { continue }
     day = dates.take_date(edit rest, calendar)
     if day is none and dates.has_false_date(rest) {
       heading = none

@@ -77,6 +77,8 @@ test "an appointment that's still to come isn't a payment" {
 
 test "a mistyped date doesn't fall back on the heading above it" {
   expect lines_refused("Dec 14\n2/30 Ana 65") == [2]
+  expect lines_refused("Mon Dec 14\nAna 65\nTuesday:\nBo 80") == [4]
+  expect lines_refused("Mon Dec 14\nTue 15th\nBo 80") == [2, 3]
   expect lines_refused("Feb 27\nFeb 30\nAna 65") == [2, 3]
 }
 
