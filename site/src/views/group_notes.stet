@@ -1,8 +1,10 @@
 // Says in words what's unusual about a group.
+import ../analysis
 import ../rules/days
 import ../rules/group { Group }
 import ../rules/notes { Note }
 import ../rules/records { Payment }
+import ../rules/standing
 import ../store
 import ./clicks { is_deliberate }
 import ./wording { whose }
@@ -43,7 +45,8 @@ fn sentence(note: Note, group: Group) -> Text {
       "{whose(payment.taking)} was due on {days.show_day(due)}. It came here, {lateness(arrived - due)}."
     }
     :elsewhere(payment, paid) => {
-      verb = if paid > arrived { "was held back until" } else { "came sooner, on" }
+      was_held = paid > standing.deadline(payment.taking.due(analysis.schedule))
+      verb = if was_held { "was held back until" } else { "came in the deposit of" }
       "{whose(payment.taking)} {verb} {days.show_day(paid)}."
     }
     :missing(payment, twins) => missing_sentence(payment, twins)

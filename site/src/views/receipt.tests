@@ -47,6 +47,12 @@ test "a held-back payment is noted on both of its deposits" {
   expect read(tab, ".note") == ["Gus's $200.00 was due on Wed Feb 17. It came here, 9 days late."]
 }
 
+test "a payment that only slipped into the next deposit isn't called held back" {
+  taken = "Feb 15\nAna 65\nBo 80\nFeb 16\nCy 50\nFeb 17\nDi 120"
+  tab = open_with(taken, "Feb 16 63.16\nFeb 17 126.32\nFeb 18 116.73")
+  expect read(tab, ".note") == ["Bo's $80.00 came in the deposit of Wed Feb 17."]
+}
+
 test "a missing payment can be marked as cash from its note" {
   tab = open_salon()
   tab.click("Feb 18, $67.51, Exact")
