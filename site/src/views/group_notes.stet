@@ -6,7 +6,6 @@ import ../rules/notes { Note }
 import ../rules/records { Payment }
 import ../rules/standing
 import ../store
-import ./clicks { is_deliberate }
 import ./wording { whose }
 
 pub view GroupNotes(group: Group, notes: [Note]) {
@@ -30,7 +29,7 @@ pub view GroupNotes(group: Group, notes: [Note]) {
 
 view CashButtons(payments: [Payment]) {
   for payment in payments {
-    <button class="small" on.click={if is_deliberate(event) { store.set_tender(payment, :cash) }}>
+    <button class="small" on.click={store.set_tender(payment, :cash)}>
       "{payment.taking.name()} paid cash"
     </button>
   }

@@ -5,7 +5,6 @@ import ../analysis
 import ../rules/days { Day }
 import ../rules/standing { Line, grace_days }
 import ../store
-import ./clicks { is_deliberate }
 import ./payment_dialog
 import ./wording
 
@@ -36,7 +35,7 @@ pub view Outstanding() {
               <button
                 class="small"
                 aria-label="{wording.whose(line.payment.taking)} was cash"
-                on.click={if is_deliberate(event) { store.set_tender(line.payment, :cash) }}
+                on.click={store.set_tender(line.payment, :cash)}
               >
                 "It was cash"
               </button>

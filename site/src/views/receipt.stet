@@ -6,7 +6,6 @@ import ../rules/group { Group }
 import ../rules/records { Deposit, DepositId }
 import ../selection
 import ../store
-import ./clicks { is_deliberate }
 import ./group_editor { GroupEditor }
 import ./group_notes { GroupNotes }
 import ./payment_dialog
@@ -116,12 +115,7 @@ view Buttons(deposit: Deposit, found: Group?) {
       :confirmed(_) => <button class="ghost" on.click={store.reopen(deposit.id)}>"Reopen"</button>
       :set_aside => {
         <button class="ghost" on.click={store.reopen(deposit.id)}>"Bring back"</button>
-        <button
-          class="ghost"
-          on.click={if is_deliberate(event) { store.remove_deposit(deposit.id) }}
-        >
-          "Delete"
-        </button>
+        <button class="ghost" on.click={store.remove_deposit(deposit.id)}>"Delete"</button>
       }
       else => {
         <button class="ghost" on.click={@editing = deposit.id}>"Pick by hand"</button>
@@ -150,7 +144,8 @@ view Buttons(deposit: Deposit, found: Group?) {
 
 fn go_on(found: Group?, click: PointerEvent) {
   if found is some(group) and not group.deposit.is_confirmed() {
-    if not is_deliberate(click) { return }
+    // The second half of a double click on Next would confirm a group that she hasn't seen.
+    if click.click_count > 1 { return }
     selection.choose(group.deposit.id)
     store.confirm([group])
   } else if selection.next is some(next) {
