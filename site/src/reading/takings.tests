@@ -93,3 +93,21 @@ test "no jumble of likely pieces makes the reader panic" (jumble: List<Piece>) {
   ]
   _ = read(jumble.map(it => Text(pieces[it])).join(""), calendar)
 }
+
+test "her own sums aren't clients" {
+  text = """
+    Dec 15 2026
+    9:00 Ana 65
+    10:00 Bo 80 cash
+    Cy 75 total
+    Day total 220
+    Card total 140
+    Week: 900
+    """
+  expect taken(text) == [
+    "Dec 15 9:00 AM Ana/ 65.00 card",
+    "Dec 15 10:00 AM Bo/ 80.00 cash",
+    "Dec 15 - Cy total/ 75.00 card",
+  ]
+  expect read(text, calendar).skipped == 0
+}
