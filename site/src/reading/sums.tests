@@ -1,0 +1,53 @@
+import ./pastes { Price, is_pointed_out, jotted, paid, pick }
+
+const labels: [Str] = [
+  "Total", "Day total", "Week:", "MONTH", "Card total", "Total cash", "Cash for the day", "Weekly",
+  "Today's total", "Grand total", "Sub-total", "Month to date", "This week so far", "Total for Dec",
+  "Tuesday total", "December total", "Week of Dec 14 -", "Total tips", "End of day", "Balance",
+]
+
+// Some of these have a sum's word in them, and some have no ASCII letter.
+const clients: [Str] = ["Ana", "Doris Day", "Weekes", "Зоя", "李", "Jo Totaly", "June Day"]
+
+data Entry { is_sum: Bool, name: u8, cents: Price, says_total: Bool }
+
+test "the sums in her notes add nothing, and hide no client" (entries: List<Entry>) {
+  lines = entries.map(it => {
+    name = pick(it.name, if it.is_sum { labels } else { clients })
+    "{name} {jotted(it.cents)}{if it.says_total { " total" } else { "" }}"
+  })
+
+  expect paid("Dec 15 2026\n{lines.join("\n")}").map(it => it.0)
+    == entries.filter(it => not it.is_sum).map(it => Int(it.cents))
+}
+
+test "the sums in a sheet add nothing, and hide no client" (entries: List<Entry>) {
+  totals = labels.filter(it => it.lower_ascii().contains("total"))
+  rows = entries.map(it => {
+    "2026-12-15,{pick(it.name, if it.is_sum { totals[..] } else { clients })},{jotted(it.cents)}"
+  })
+
+  expect paid("Date,Client,Amount\n{rows.join("\n")}").map(it => it.0)
+    == entries.filter(it => not it.is_sum).map(it => Int(it.cents))
+}
+
+test "a payment needs no name, and one with a time may be from someone called Day" {
+  line = each("65", "Card 65", "65 cash", "9:00 Day 65", "9:00 65 total", "April 65 total")
+  expect paid("Dec 15 2026\n{line}").map(it => it.0) == [6_500]
+}
+
+test "a sheet's client or service may have a sum's word in it" {
+  names = each("Ana,Total makeover", "Total Look Ltd,", "Day,Cut", "Ana,Day")
+  expect paid("Date,Client,Service,Amount\n12/15,{names},65") == [(6_500, :card)]
+}
+
+test "a line that could be a sum or a client is pointed out" {
+  line = each("April total 900", "6:00 Day total 220", "Balance from Ana 40", "Tuesday: 185")
+  expect is_pointed_out("Dec 15 2026\n{line}")
+  expect is_pointed_out("Client,Date,Amount\n{each("Week", "Total for Jo")},12/15,900")
+}
+
+test "a sum needs no date, and the dates in it don't end a heading" {
+  expect paid("Month 900\nDec 15 2026\nWeek 12/7-12/12 900\nAna 65") == [(6_500, :card)]
+  expect paid("Date,Client,Amount\nTotal,3 visits,900\n,Day total,900") == []
+}
