@@ -46,7 +46,16 @@ Next week, choose *Paste more*. Lines that you already have aren't added twice. 
 - **Fees** are charged on each payment at one rate. A confirmed group keeps its fee when the rate changes. A processor that rounds on the day's total, or has a rate for each kind of card, will leave small differences.
 - **A group that's off** can be confirmed, but is never called exact. Its difference counts in her income, on a line of its own. A processor that keeps back part of a payment shows up this way, and not as outstanding.
 - **Cash** stands for anything that skips the processor, such as a transfer or a gift card. A payment with no method is taken to be by card.
-- **Pasted lines.** One with no figures in it, or that begins with a word such as Total, is passed over. One that's dated after today is refused. A canceled appointment is skipped, and so is money going out of the bank, so a refund that's debited by itself stays outstanding. A time from 1:00 to 6:59 with no AM or PM is in the afternoon. A payment is a repeat if its day, time, client and amount match one that's saved.
+- **Pasted lines.** One with no figures in it is passed over. One that's dated after today is refused. A canceled appointment is skipped, and so is money going out of the bank, so a refund that's debited by itself stays outstanding. A time from 1:00 to 6:59 with no AM or PM is in the afternoon. A payment is a repeat if its day, time, client and amount match one that's saved.
+
+## How a paste is read
+
+These must always hold:
+- Money that a pasted line says a client paid is counted once, or the line is pointed out before she adds it.
+- A total, a balance or a time of day is never taken for a payment or a deposit.
+- What the statement shows as money going out is never a deposit.
+
+**Her own sums.** In notes, a line with no time whose only words are ones such as total, day, week or month, perhaps with card or cash, is passed over. So is a sheet's Total row, with or without a date. `Ana 75 total` is a payment. A line that could be either, such as `April total 900`, `Tuesday 185` or `Balance from Ana 40`, is pointed out.
 
 ## The code
 

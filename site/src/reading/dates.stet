@@ -58,6 +58,10 @@ pub fn is_part_of_date(row: [Word]) -> Bool {
   })
 }
 
+pub fn names_day_or_month(word: Str) -> Bool {
+  weekdays.any(it => abbreviates(word, it)) or read_month(word) is not none
+}
+
 fn remove(edit row: List<Word>, start: Int, end: Int) {
   before = words.lower_at(row, start - 1)
   has_weekday = weekdays.any(it => abbreviates(before, it))

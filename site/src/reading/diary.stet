@@ -1,10 +1,11 @@
 // Reads takings that have no column names, as she might keep them in her phone's notes.
-import ../rules/days { BookDay }
+import ../rules/days { BookDay, Minute }
 import ../rules/money { Amount }
 import ../rules/records { Taking }
 import ./dates { Calendar }
 import ./figures { Figure }
 import ./sheet { Pasted, Row, Trouble }
+import ./sums
 import ./tenders
 import ./times
 import ./words { Word }
@@ -15,16 +16,18 @@ pub fn read(rows: [Row], calendar: Calendar) -> Pasted<Taking> {
   for row in rows {
     var rest = row.loose_words()
     if dates.is_part_of_date(rest) { heading = none }
-    if row.is_furniture() { continue }
+    if not row.has_figures() { continue }
     day = dates.take_date(edit rest, calendar)
+    minute = times.take_time(edit rest)
+    if minute is none and states_sum(rest) { continue }
     if day is none and dates.has_false_date(rest) {
       heading = none
-    } else if rest.is_empty() {
+    } else if rest.is_empty() and minute is none {
       heading = day
       continue
     }
 
-    taking = read_entry(rest, sheet.past_day(day else heading, calendar)) catch trouble {
+    taking = read_entry(rest, sheet.past_day(day else heading, calendar), minute) catch trouble {
       pasted.note(row, trouble)
       continue
     }
@@ -35,12 +38,24 @@ pub fn read(rows: [Row], calendar: Calendar) -> Pasted<Taking> {
   pasted
 }
 
-fn read_entry(take rest: List<Word>, day: BookDay) -> Taking {
-  minute = times.take_time(edit rest)
+// With no figure left, as in "Today Dec 15", it was meant for a heading and mustn't go unnoticed.
+fn states_sum(rest: [Word]) -> Bool {
+  text = words.cells(rest).join(" ")
+  sums.is_sum(text) and (text.bytes.any(it => it.is_digit()) or sums.is_total(text))
+}
+
+fn read_entry(rest: [Word], day: BookDay, minute: Minute?) -> Taking {
+  whole_line = words.cells(rest).join(" ")
+
+  // With a time it's an appointment, even for someone called Day, unless it's labeled a total.
+  is_appointment = minute is not none and not sums.is_labeled_total(whole_line)
+  if sums.begins_as_total(whole_line) or (sums.may_be_sum(whole_line) and not is_appointment) {
+    fail Trouble.may_be_sum
+  }
+
   found = price_and_tip(rest)
   paid = Amount.of(found.sum(it => Int(it.amount))) else fail Trouble.no_amount
-  whole_line = words.cells(rest).join(" ")
-  if paid == 0 or sheet.is_total(whole_line) or is_called_off(whole_line) { fail Trouble.unwanted }
+  if paid == 0 or is_called_off(whole_line) { fail Trouble.unwanted }
 
   (names, method) = names_and_method(rest, found)
   if tenders.is_split(method) { fail Trouble.split_tender }

@@ -29,6 +29,7 @@ pub type Trouble =
   | no_amount
   | several_amounts
   | split_tender
+  | may_be_sum
   | extra_cells
 
 pub fn Pasted.note<T: Owned>(edit self, row: Row, trouble: Trouble) {
@@ -47,6 +48,7 @@ table reason(trouble: Trouble) -> Str {
   :no_amount       => "has no amount that can be read"
   :several_amounts => "has several amounts, so it needs a row of column names above it"
   :split_tender    => "was paid in two ways, so it needs a line for each"
+  :may_be_sum => "looks like a total, so if it's a payment, begin it with the client's full name"
   :extra_cells     => "has more cells than there are column names"
 }
 
@@ -98,14 +100,8 @@ pub fn Row.loose_words(self) -> List<Word> {
   words.split(if has_cells or is_split_otherwise { @cells } else { [@text] })
 }
 
-const sum_words: [Str] = ["total", "totals", "subtotal", "balance", "opening", "closing"]
-
-pub fn is_total(text: Str) -> Bool { sum_words.has(words.simplified(text).cut(' ').0) }
-
-// Whether this is a title or a total, and so not a payment of its own.
-pub fn Row.is_furniture(self) -> Bool {
-  not @text.bytes.any(it => it.is_digit()) or is_total(@text)
-}
+// A row with no figures is a title or a remark, and so not a payment.
+pub fn Row.has_figures(self) -> Bool { @text.bytes.any(it => it.is_digit()) }
 
 pub fn Row.cell(self, column: Int?) -> Str { @cells.get(column else return "") else "" }
 
@@ -123,7 +119,7 @@ pub data Header { at: Int, names: List<Text> }
 pub fn find_header(all: [Row], amount_names: [Str]) -> Header? {
   for at, row in all.first_items(10) {
     header = Header { at, names: row.cells }
-    is_only_names = row.cells.size > 1 and not row.text.bytes.any(it => it.is_digit())
+    is_only_names = row.cells.size > 1 and not row.has_figures()
     if is_only_names and header.date() is not none and header.find(amount_names) is not none {
       return header
     }

@@ -3,6 +3,7 @@ import ../rules/records { Credit }
 import ./dates { Calendar }
 import ./figures
 import ./sheet { Header, Pasted, Row, Trouble }
+import ./sums
 import ./words
 
 const amount_names: [Str] = [
@@ -18,7 +19,7 @@ pub fn read(text: Str, calendar: Calendar) -> Pasted<Credit> {
   header = sheet.find_header(rows, amount_names)
   var pasted = Pasted<Credit> {}
   for row in rows[(header?.at else -1) + 1..] {
-    if row.is_furniture() { continue }
+    if not row.has_figures() or sums.begins_as_total(row.text) { continue }
     credit = read_row(row, header, calendar) catch trouble {
       pasted.note(row, trouble)
       continue

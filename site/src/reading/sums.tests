@@ -51,3 +51,7 @@ test "a sum needs no date, and the dates in it don't end a heading" {
   expect paid("Month 900\nDec 15 2026\nWeek 12/7-12/12 900\nAna 65") == [(6_500, :card)]
   expect paid("Date,Client,Amount\nTotal,3 visits,900\n,Day total,900") == []
 }
+
+test "a heading that can't be read isn't passed over as a sum" {
+  expect is_pointed_out("Dec 14 2026\nToday Dec 15")
+}

@@ -4,6 +4,7 @@ import ../rules/records { Taking, Tender }
 import ./dates { Calendar }
 import ./diary
 import ./sheet { Header, Pasted, Row, Trouble }
+import ./sums
 import ./tenders
 import ./times
 import ./words
@@ -25,7 +26,7 @@ pub fn read(text: Str, calendar: Calendar) -> Pasted<Taking> {
   summed = columns.summed.filter(_ => columns.by_tender.is_empty())
   var pasted = Pasted<Taking> { summed: summed.map(it => header.names[it]) }
   for row in rows[header.at + 1..] {
-    if row.is_furniture() { continue }
+    if not row.has_figures() or is_total(row, columns, calendar) { continue }
     found = read_row(row, header, columns, calendar) catch trouble {
       pasted.note(row, trouble)
       continue
@@ -74,6 +75,15 @@ fn summed_columns(header: Header) -> List<Int> {
   [price, tip, tax].filter_map(it => it)
 }
 
+fn is_total(row: Row, columns: Columns, calendar: Calendar) -> Bool {
+  if sums.is_total(row.text) or sums.is_total(row.cell(columns.client else columns.service)) {
+    return true
+  }
+
+  var when = words.split([Text(row.cell(columns.date))])
+  sums.begins_as_total(row.text) and dates.take_date(edit when, calendar) is none
+}
+
 fn read_row(row: Row, header: Header, columns: Columns, calendar: Calendar) -> List<Taking> {
   header.check_width(row)
   notes = columns.notes.map(it => Text(row.cell(it))).join(" ")
@@ -88,6 +98,10 @@ fn read_row(row: Row, header: Header, columns: Columns, calendar: Calendar) -> L
   }
 
   (client, service) = (row.cell(columns.client), row.cell(columns.service))
+  if sums.begins_as_total(row.text) or (minute is none and sums.may_be_sum("{client} {service}")) {
+    fail Trouble.may_be_sum
+  }
+
   is_refund = words.mentions("{notes} {service}", ["refund"])
   parts = parts_paid(row, columns).filter(((amount, _)) => amount != 0)
   if parts.is_empty() { fail Trouble.unwanted }

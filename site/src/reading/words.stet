@@ -1,4 +1,5 @@
 // A row as a list of words, from which a reader takes out the parts that it knows.
+import unicode
 
 pub data Word { text: Text, cell: Int }
 
@@ -36,4 +37,12 @@ pub fn simplified(text: Str) -> Text {
   lower.split_in(punctuation).filter(it => not it.is_empty()).map(it => Text(it)).join(" ")
 }
 
+// A text's words in any alphabet, in lower case and without its figures.
+pub fn spelled(text: Str) -> List<Text> {
+  lower = text.lower_ascii().replace("'s", "").replace("’s", "")
+  all = unicode.split_where(lower, it => not (it.is_digit() or unicode.is_letter(it)))
+  all.filter(it => not it.is_empty() and not it[0].is_digit()).map(it => Text(it))
+}
+
+expect spelled("Zoë's 2nd cut: £65") == ["zoë", "cut"]
 expect mentions("Gift-Card #12", ["gift card"]) and not mentions("Cashmere", ["cash"])

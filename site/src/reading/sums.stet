@@ -1,0 +1,54 @@
+// Tells a line that adds up other lines from one that's money in its own right.
+import ./dates
+import ./words
+
+const total_words: [Str] = ["total", "totals", "subtotal", "balance"]
+
+const sum_words: [Str] = [
+  "sum", "altogether", "overall", "day", "daily", "today", "week", "wk", "weekly", "weekend",
+  "month", "monthly", "mtd", "year", "yearly", "ytd",
+]
+
+// These may stand beside a sum's words, but don't make a sum by themselves.
+const side_words: [Str] = [
+  "card", "cards", "cc", "credit", "debit", "cash", "venmo", "zelle", "checks", "tip", "tips",
+  "takings", "sales", "income", "earnings", "paid", "clients", "visits", "appointments", "grand",
+  "sub", "running", "net", "gross", "opening", "beginning", "closing", "end", "ending", "the",
+  "this", "last", "for", "of", "in", "on", "by", "and", "with", "incl", "including", "all", "so",
+  "far", "to", "date", "is", "was", "todays", "days", "weeks",
+]
+
+const first_names: [Str] = ["jan", "mar", "april", "may", "jun", "june", "august", "sun"]
+
+fn says_sum(word: Str) -> Bool { total_words.has(word) or sum_words.has(word) }
+
+fn suits_sum(word: Str) -> Bool {
+  says_sum(word) or side_words.has(word) or dates.names_day_or_month(word)
+}
+
+// Whether a text's only words are ones such as "Day total" or "Week". "Ana 75 total" has a name.
+pub fn is_sum(text: Str) -> Bool {
+  all = words.spelled(text)
+  all.any(it => says_sum(it)) and all.all(it => suits_sum(it) and not first_names.has(it))
+}
+
+// A sum that couldn't be anybody's name, as "Day" could.
+pub fn is_total(text: Str) -> Bool { words.mentions(text, total_words) and is_sum(text) }
+
+// Whether a text is a sum or reads much like one, as "April total 900" and "Tuesday 185" do.
+pub fn may_be_sum(text: Str) -> Bool {
+  all = words.spelled(text)
+  if not all.all(it => suits_sum(it)) { return false }
+  is_labeled_total(text)
+    or (all.any(it => not side_words.has(it)) and not all.any(it => first_names.has(it)))
+}
+
+const digits = ascii_set("0123456789")
+
+// Whether a word such as Total comes before the figures, and not after a price.
+pub fn is_labeled_total(text: Str) -> Bool { words.mentions(text.cut_in(digits).0, total_words) }
+
+pub fn begins_as_total(text: Str) -> Bool {
+  first = words.spelled(text.cut_in(digits).0).first() else return false
+  total_words.has(first) or first is "opening" | "closing"
+}
