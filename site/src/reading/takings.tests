@@ -111,3 +111,41 @@ test "her own sums aren't clients" {
   ]
   expect read(text, calendar).skipped == 0
 }
+
+test "tips and other ways of paying count beside a Card column" {
+  text = """
+    Date,Client,Card,Cash,Venmo,Tip
+    2026-12-15,Ana,65,,,10
+    2026-12-15,Bo,,40,,5
+    2026-12-15,Cy,,,80,
+    2026-12-15,Di,50,20,,8
+    """
+  expect taken(text) == [
+    "Dec 15 - Ana/ 75.00 card",
+    "Dec 15 - Bo/ 45.00 cash",
+    "Dec 15 - Cy/ 80.00 cash",
+    "Dec 15 - Di/ 58.00 card",
+    "Dec 15 - Di/ 20.00 cash",
+  ]
+}
+
+test "a total shows that the tip is included, and selling a gift card isn't a way of paying" {
+  text = """
+    Date,Customer Name,Gross Sales,Gift Card Sales,Tip,Total Collected,Card,Cash,Other Tender,Fees,Net Total
+    2026-12-15,Ana,65,0,10,75,75,0,0,-2.10,72.90
+    2026-12-15,Bo,50,0,0,50,0,0,50,0,50
+    2026-12-15,Cy,0,100,0,100,100,0,0,-2.75,97.25
+    """
+  expect taken(text)
+    == ["Dec 15 - Ana/ 75.00 card", "Dec 15 - Bo/ 50.00 cash", "Dec 15 - Cy/ 100.00 card"]
+}
+
+test "a card tip goes on the card, and a cash tip is a payment of its own" {
+  text = """
+    Date,Client,Amount,Card Tip,Cash Tip,Method
+    2026-12-15,Ana,65,10,,Card
+    2026-12-15,Bo,65,,10,Card
+    """
+  expect taken(text)
+    == ["Dec 15 - Ana/ 75.00 card", "Dec 15 - Bo/ 65.00 card", "Dec 15 - Bo/ 10.00 cash"]
+}
