@@ -1,0 +1,93 @@
+import ../rules/records { Tender }
+import ./pastes { Price, Tip, is_pointed_out, jotted, paid, pick }
+
+// A sheet of one row, from each column's name and amount.
+fn sheet_of(columns: [(Text, Int)], method: Str = "") -> Text {
+  cells = columns.map(it => if it.1 == 0 { "" } else { jotted(it.1) })
+  "Date,Client,Method,{columns.map(it => it.0).join(",")}\n12/15,Ana,{method},{cells.join(",")}"
+}
+
+fn card_and_cash(text: Str) -> (Int, Int) {
+  all = paid(text)
+  (all.filter(it => it.1 == :card).sum(it => it.0), all.filter(it => it.1 == :cash).sum(it => it.0))
+}
+
+const card_titles: [Str] = ["Card", "Credit Card", "Card Amount", "Card ($)", "Paid by card"]
+const tip_titles: [Str] = ["Tip", "Tips", "Gratuity", "Tip Amount", "Total Tips"]
+
+const cash_titles: [Str] = [
+  "Cash", "Venmo", "Other Tender", "Zelle", "Check", "Gift Card", "Square Gift Card", "Cash App",
+  "Bank Transfer", "PayPal", "Other",
+]
+
+// Whether the sheet has a total, and if so, whether the amounts paid have the tip in them.
+type Layout = no_total | tip_apart | tip_inside
+
+data Visit { card: Price?, cash: Price?, tip: Tip? }
+
+test "with a column for each way of paying, every cent is counted once" (
+  visit: Visit,
+  layout: Layout,
+  titles: (u8, u8, u8),
+) {
+  (card, cash, tip) = (Int(visit.card else 0), Int(visit.cash else 0), Int(visit.tip else 0))
+  truth = if card == 0 and cash > 0 { (0, cash + tip) } else { (card + tip, cash) }
+  written = if layout == :tip_inside { truth } else { (card, cash) }
+  var columns: List<(Text, Int)> = [
+    (pick(titles.0, card_titles), written.0),
+    (pick(titles.1, cash_titles), written.1),
+    (pick(titles.2, tip_titles), tip),
+  ]
+  if layout != :no_total { columns.push(("Total", card + cash + tip)) }
+  expect card_and_cash(sheet_of(columns)) == truth
+}
+
+data Tipped { price: Price, by: Tender, card_tip: Tip?, cash_tip: Tip? }
+
+test "with a column for each kind of tip, every cent is counted once" (
+  visit: Tipped,
+  has_method: Bool,
+  has_total: Bool,
+) {
+  (card_tip, cash_tip) = (Int(visit.card_tip else 0), Int(visit.cash_tip else 0))
+  (card, cash) = if visit.by == :card { (Int(visit.price), 0) } else { (0, Int(visit.price)) }
+  var columns: List<(Text, Int)> = [("Card Tip", card_tip), ("Cash Tip", cash_tip)]
+  if has_method {
+    columns.push(("Amount", card + cash))
+  } else {
+    columns.push(("Card", card))
+    columns.push(("Cash", cash))
+  }
+
+  if has_total { columns.push(("Total", card + cash + card_tip + cash_tip)) }
+  expect card_and_cash(sheet_of(columns, method: if has_method { visit.by.label } else { "" }))
+    == (card + card_tip, cash + cash_tip)
+}
+
+fn row_of(names: Str, cells: Str) -> Text { "Date,{names}\n12/15,{cells}" }
+
+test "a price shows whether the tip is in the other figures" {
+  expect card_and_cash(row_of("Price,Tax,Total,Tip", "65,5,70,10")) == (8_000, 0)
+  expect card_and_cash(row_of("Price,Discounts,Tip,Total", "65,-10,10,65")) == (6_500, 0)
+  expect card_and_cash(row_of("Price,Tip,Card,Cash", "65,10,75,")) == (7_500, 0)
+  expect card_and_cash(row_of("Price,Card Tip,Cash Tip,Total", "65,5,10,70")) == (7_000, 1_000)
+}
+
+test "a column that adds up the tips isn't another tip" {
+  names = "Amount,Card Tip,Cash Tip,{each("Tips", "Total Tips")}"
+  expect card_and_cash(row_of(names, "65,5,10,15")) == (7_000, 1_000)
+}
+
+test "a column that's only about a way of paying holds no payment" {
+  name = each("Check #", "Card Fee", "Gift Card Sales", "Card Number", "Cash Back", "Tip %")
+  expect paid(row_of("Card,Cash,Tip,{name}", "65,,13,20")) == [(7_800, :card)]
+  expect paid(row_of("Card,Cash,Other", "65,,came late")) == [(6_500, :card)]
+}
+
+test "a row is pointed out if some of its money can't be placed" {
+  expect is_pointed_out(row_of("Card,Cash,Revolut", ",,80"))
+  expect is_pointed_out(row_of("Card,Cash,Total", each("50,,80", "0,0,80")))
+  expect is_pointed_out(row_of("Price,Total", "65,"))
+  expect is_pointed_out(row_of("Amount,Tip %", "65,20"))
+  expect paid(row_of("Card,Cash,Duration,Booking ID", ",,45,1234")) == []
+}
