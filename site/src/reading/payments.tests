@@ -73,6 +73,11 @@ test "a price shows whether the tip is in the other figures" {
   expect card_and_cash(row_of("Price,Card Tip,Cash Tip,Total", "65,5,10,70")) == (7_000, 1_000)
 }
 
+test "a total that's all that was charged has the tip in it" {
+  names = each("Card,Tip,Total", "Gross,Tip,Total Collected")
+  expect paid(row_of(names, "75,10,75")) == [(7_500, :card)]
+}
+
 test "a column that adds up the tips isn't another tip" {
   names = "Amount,Card Tip,Cash Tip,{each("Tips", "Total Tips")}"
   expect card_and_cash(row_of(names, "65,5,10,15")) == (7_000, 1_000)

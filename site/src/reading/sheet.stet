@@ -30,6 +30,8 @@ pub type Trouble =
   | several_amounts
   | split_tender
   | may_be_sum
+  | unplaced_money
+  | tip_in_percent
   | extra_cells
 
 pub fn Pasted.note<T: Owned>(edit self, row: Row, trouble: Trouble) {
@@ -49,6 +51,8 @@ table reason(trouble: Trouble) -> Str {
   :several_amounts => "has several amounts, so it needs a row of column names above it"
   :split_tender    => "was paid in two ways, so it needs a line for each"
   :may_be_sum => "looks like a total, so if it's a payment, begin it with the client's full name"
+  :unplaced_money => "has amounts that don't add up to a payment, so fill in what was paid"
+  :tip_in_percent => "gives its tip as a percentage, so it needs a Tip column with the amount"
   :extra_cells     => "has more cells than there are column names"
 }
 
@@ -105,11 +109,12 @@ pub fn Row.has_figures(self) -> Bool { @text.bytes.any(it => it.is_digit()) }
 
 pub fn Row.cell(self, column: Int?) -> Str { @cells.get(column else return "") else "" }
 
+pub fn Row.is_blank(self, column: Int?) -> Bool { @cell(column) is "" | "-" | "–" }
+
 // A cell that's left blank, or has a dash, is zero.
 pub fn Row.amount(self, column: Int?) -> Amount {
-  text = @cell(column)
-  if text is "" | "-" | "–" { return 0 }
-  amounts.read(text) else fail Trouble.no_amount
+  if @is_blank(column) { return 0 }
+  amounts.read(@cell(column)) else fail Trouble.no_amount
 }
 
 // A row of column names.
@@ -149,6 +154,17 @@ pub fn Header.find(self, wanted: [Str]) -> Int? {
 
 pub fn Header.find_exactly(self, wanted: [Str]) -> Int? {
   wanted.filter_map(name => @names.find_where(it => words.simplified(it) == name)).first()
+}
+
+pub fn Header.all_where(self, is_wanted: fn(Str) -> Bool) -> List<Int> {
+  List.filled_by(@names.size, it => it).filter(it => is_wanted(@names[it]))
+}
+
+// The same header, in which these columns can't be found.
+pub fn Header.without(self, columns: [Int]) -> Header {
+  var names = @names
+  for column in columns { names[column] = "" }
+  Header { at: @at, names }
 }
 
 // An unquoted comma, as in 1,200.00, would push every later cell into the wrong column.

@@ -1,16 +1,14 @@
 // Reads her takings from a paste of a booking app's export, a spreadsheet or plain notes.
-import ../rules/money { Amount }
-import ../rules/records { Taking, Tender }
+import ../rules/records { Taking }
 import ./dates { Calendar }
 import ./diary
+import ./money_columns { MoneyColumns, price_names, total_names }
+import ./payments
 import ./sheet { Header, Pasted, Row, Trouble }
 import ./sums
-import ./tenders
 import ./times
 import ./words
 
-const total_names: [Str] = ["total collected", "total paid", "grand total", "total"]
-const price_names: [Str] = ["amount", "gross", "price", "takings", "charge", "cost", "paid", "card"]
 const time_names: [Str] = ["checkout time", "payment time", "end time", "time", "start"]
 const client_names: [Str] = ["client name", "customer name", "client", "customer", "name", "who"]
 const service_names: [Str] = ["service", "services", "treatment", "description", "item"]
@@ -22,10 +20,10 @@ const method_names: [Str] = [
 pub fn read(text: Str, calendar: Calendar) -> Pasted<Taking> {
   rows = sheet.rows(text)
   header = sheet.find_header(rows, total_names + price_names) else return diary.read(rows, calendar)
-  columns = Columns(header)
-  summed = columns.summed.filter(_ => columns.by_tender.is_empty())
-  var pasted = Pasted<Taking> { summed: summed.map(it => header.names[it]) }
-  for row in rows[header.at + 1..] {
+  body = rows[header.at + 1..]
+  columns = Columns(header, body)
+  var pasted = Pasted<Taking> { summed: columns.money.summed().map(it => header.names[it]) }
+  for row in body {
     if not row.has_figures() or is_total(row, columns, calendar) { continue }
     found = read_row(row, header, columns, calendar) catch trouble {
       pasted.note(row, trouble)
@@ -46,13 +44,10 @@ data Columns {
   method: Int?,
   // These say whether it's a refund, or was called off.
   notes: List<Int>,
-  summed: List<Int>,
-  // Some sheets have a column of card amounts and a column of cash, in place of a method.
-  by_tender: List<(Int, Tender)>,
+  money: MoneyColumns,
 }
 
-fn Columns.new(header: Header) -> Columns {
-  (card, cash) = (header.find_exactly(["card"]), header.find_exactly(["cash"]))
+fn Columns.new(header: Header, rows: [Row]) -> Columns {
   notes = ["status", "type", "event type", "transaction type", "method", "payment method"]
   Columns {
     date: header.date(),
@@ -61,18 +56,8 @@ fn Columns.new(header: Header) -> Columns {
     service: header.find(service_names),
     method: header.find(method_names),
     notes: notes.filter_map(name => header.find([name])),
-    summed: summed_columns(header),
-    by_tender: if card is some(a) and cash is some(b) { [(a, :card), (b, :cash)] } else { [] },
+    money: MoneyColumns(header, rows),
   }
-}
-
-// The card is charged for the tip and the tax too, and a total has them already.
-fn summed_columns(header: Header) -> List<Int> {
-  if header.find_exactly(total_names) is some(total) { return [total] }
-  price = header.find(price_names + total_names)
-  tip = header.find_exactly(["tip", "tips", "gratuity", "tip amount"])
-  tax = header.find_exactly(["tax", "sales tax", "tax amount"])
-  [price, tip, tax].filter_map(it => it)
 }
 
 fn is_total(row: Row, columns: Columns, calendar: Calendar) -> Bool {
@@ -103,7 +88,7 @@ fn read_row(row: Row, header: Header, columns: Columns, calendar: Calendar) -> L
   }
 
   is_refund = words.mentions("{notes} {service}", ["refund"])
-  parts = parts_paid(row, columns).filter(((amount, _)) => amount != 0)
+  parts = payments.in_row(row, columns.money, row.cell(columns.method))
   if parts.is_empty() { fail Trouble.unwanted }
   parts.map(((amount, tender)) => {
     Taking {
@@ -115,15 +100,4 @@ fn read_row(row: Row, header: Header, columns: Columns, calendar: Calendar) -> L
       tender,
     }
   })
-}
-
-fn parts_paid(row: Row, columns: Columns) -> List<(Amount, Tender)> {
-  if not columns.by_tender.is_empty() {
-    return columns.by_tender.map(((column, tender)) => (row.amount(column), tender))
-  }
-
-  method = row.cell(columns.method)
-  if tenders.is_split(method) { fail Trouble.split_tender }
-  amount = Amount.of(columns.summed.sum(it => Int(row.amount(it)))) else fail Trouble.no_amount
-  [(amount, tenders.named_in(method) else :card)]
 }

@@ -1,0 +1,122 @@
+// Which of a sheet's columns hold money, and what each one means.
+import ../rules/records { Tender }
+import ./amounts
+import ./sheet { Header, Row }
+import ./tenders
+import ./words
+
+pub const total_names: [Str] = [
+  "total collected", "total paid", "grand total", "total", "total amount",
+]
+
+pub const price_names: [Str] = [
+  "amount", "gross", "price", "takings", "charge", "cost", "paid", "card",
+]
+
+const bill_names: [Str] = ["amount", "gross", "price", "takings", "cost", "subtotal"]
+const tip_words: [Str] = ["tip", "tips", "gratuity", "gratuities"]
+
+// These don't change what a column holds, so "Paid by card" is "Card", though "Card fee" isn't.
+const plain_words: [Str] = [
+  "amount", "total", "paid", "payment", "payments", "sales", "takings", "collected", "received",
+  "by", "on", "or", "and", "usd", "cad", "aud", "gbp", "eur", "square", "bank", "e", "app", "pay",
+  "certificate", "tender", "other", "paypal", "apple", "google",
+]
+
+// The numbers under these aren't money.
+const count_words: [Str] = [
+  "date", "day", "week", "month", "year", "time", "start", "end", "id", "no", "number", "ref",
+  "invoice", "phone", "duration", "min", "mins", "minutes", "hours", "qty", "quantity",
+]
+
+pub data MoneyColumns {
+  // Some sheets have a column for each way of paying. The rest have one amount, and a method.
+  by_tender: List<(Int, Tender)>,
+  amount: Int?,
+  // The amount may be one of these.
+  total: Int?,
+  price: Int?,
+  // Whether the total is known to be all that was charged, as "Total Collected" is.
+  is_total_final: Bool,
+  tax: Int?,
+  discount: Int?,
+  // Each has a tender if its name gives one.
+  tips: List<(Int, Tender?)>,
+  tip_total: Int?,
+  tip_percent: Int?,
+  // Every column in which a number might be money.
+  possible: List<Int>,
+}
+
+pub fn MoneyColumns.new(header: Header, rows: [Row]) -> MoneyColumns {
+  tip_columns = header.all_where(it => is_tip(it) and not it.has('%'))
+  tip_total = tip_columns.first_where(it => {
+    words.mentions(header.names[it], ["total"]) and tenders.named_in(header.names[it]) is none
+  })
+
+  by_tender = tender_columns(header.without(tip_columns), rows)
+  rest = header.without(tip_columns + by_tender.map(it => it.0))
+  total = rest.find_exactly(total_names)
+
+  // Beside a total, a lone Card column only repeats it.
+  price = rest.find(if total is none { price_names + total_names } else { bill_names.list() })
+  MoneyColumns {
+    amount: if by_tender.is_empty() { total else price } else { none },
+    by_tender,
+    total,
+    price,
+    is_total_final: total is not none
+      and rest.find(["total collected", "total paid"]) == total,
+    tax: rest.find_exactly(["tax", "sales tax", "tax amount"]),
+    discount: rest.find(["discount", "discounts"]),
+    tips: tip_columns
+      .filter(it => it != tip_total)
+      .map(it => (it, tenders.named_in(header.names[it]))),
+    tip_total,
+    tip_percent: header.all_where(it => is_tip(it) and it.has('%')).first(),
+    possible: header.all_where(it => not it.has('#') and not words.mentions(it, count_words)),
+  }
+}
+
+// The columns that are added up for each row, unless a total has them already.
+pub fn MoneyColumns.summed(self) -> List<Int> {
+  if @amount is none or @total is not none { return [] }
+  ([@amount] + @tips.map(it => some(it.0)) + [@tax]).filter_map(it => it)
+}
+
+fn is_plain(name: Str) -> Bool {
+  words.spelled(name).all(it => {
+    plain_words.has(it) or tip_words.has(it) or tenders.named_in(it) is not none
+  })
+}
+
+fn is_tip(name: Str) -> Bool { words.mentions(name, tip_words) and is_plain(name) }
+
+fn tender_of(name: Str) -> Tender? {
+  // Gift card sales are what was bought, and not how it was paid for.
+  is_sold = words.mentions(name, ["gift", "voucher"]) and words.mentions(name, ["sales"])
+  if is_sold or name.has('#') or name.has('%') or not is_plain(name) { return none }
+  if words.mentions(name, ["apple pay", "google pay"]) { return :card }
+  if tenders.named_in(name) is some(tender) { return tender }
+  if words.mentions(name, ["other", "paypal"]) { :cash } else { none }
+}
+
+// A Card column by itself may hold a card's brand or its last digits, so it takes two to count.
+fn tender_columns(header: Header, rows: [Row]) -> List<(Int, Tender)> {
+  var found = List<(Int, Tender)>()
+  for column, name in header.names {
+    tender = tender_of(name) else continue
+    is_sure = words.simplified(name) is "card" | "cash"
+    if is_sure or not holds_only_words(rows, column) { found.push((column, tender)) }
+  }
+
+  has_no_other_amount = header.without(found.map(it => it.0)).find(total_names + price_names) is none
+  is_by_tender = found.size > 1
+    and found.any(it => it.1 == :card)
+    and (found.any(it => it.1 == :cash) or has_no_other_amount)
+  if is_by_tender { found } else { [] }
+}
+
+fn holds_only_words(rows: [Row], column: Int) -> Bool {
+  rows.any(it => not it.is_blank(column)) and rows.all(it => amounts.read(it.cell(column)) is none)
+}
