@@ -149,3 +149,8 @@ test "a card tip goes on the card, and a cash tip is a payment of its own" {
   expect taken(text)
     == ["Dec 15 - Ana/ 75.00 card", "Dec 15 - Bo/ 65.00 card", "Dec 15 - Bo/ 10.00 cash"]
 }
+
+test "what was paid counts, and not the list price" {
+  expect taken("Date,Client,Price,Amount Paid\n2026-12-15,Ana,100,80")
+    == ["Dec 15 - Ana/ 80.00 card"]
+}
