@@ -96,3 +96,39 @@ test "a row is pointed out if some of its money can't be placed" {
   expect is_pointed_out(row_of("Amount,Tip %", "65,20"))
   expect paid(row_of("Card,Cash,Duration,Booking ID", ",,45,1234")) == []
 }
+
+const price_titles: [Str] = ["Price", "List Price", "Amount", "Amount Due", "Cost", "Total"]
+
+const paid_titles: [Str] = [
+  "Amount Paid", "Paid", "Paid Amount", "Amount Paid (USD)", "Total Paid", "Collected",
+  "Amount Received", "Amount Charged", "Price Paid",
+]
+
+test "whatever the price, she took what was paid" (
+  price: Price,
+  taken: Price?,
+  titles: (u8, u8),
+  is_price_first: Bool,
+) {
+  names = [pick(titles.0, price_titles), pick(titles.1, paid_titles)]
+  cells = [jotted(price), jotted(taken else 0)]
+  (a, b) = if is_price_first { (0, 1) } else { (1, 0) }
+  expect card_and_cash(row_of("{names[a]},{names[b]}", "{cells[a]},{cells[b]}"))
+    == (Int(taken else 0), 0)
+}
+
+test "a tip or a tax that's in the amount paid isn't added again" {
+  expect paid(row_of("Price,Tip,Amount Paid", each("65,10,75", "65,10,65", "100,10,65")))
+    == [(7_500, :card)]
+  expect paid(row_of("Price,Tax,Amount Paid", "100,6,86")) == [(8_600, :card)]
+  expect paid(row_of("Total,Tip,Amount Paid", "75,10,75")) == [(7_500, :card)]
+  expect paid(row_of("Total,Amount Paid,Card,Cash", "100,80,80,")) == [(8_000, :card)]
+}
+
+test "a Paid column that only says whether or when isn't an amount" {
+  expect paid(row_of("Price,Paid", "65,{each("Yes", "1", "12/15", "")}")) == [(6_500, :card)]
+}
+
+test "a price with nothing under Amount Paid is pointed out" {
+  expect is_pointed_out(row_of("Price,Amount Paid", "65,"))
+}
