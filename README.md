@@ -57,6 +57,8 @@ These must always hold:
 
 **Her own sums.** In notes, a line with no time whose only words are ones such as total, day, week or month, perhaps with card or cash, is passed over. So is a sheet's Total row, with or without a date. `Ana 75 total` is a payment. A line that could be either, such as `April total 900`, `Tuesday 185` or `Balance from Ana 40`, is pointed out.
 
+**A sheet's amount** is what was paid, as under Amount Paid, and is the price only if no column says that. A row that has a price and leaves that column blank is pointed out.
+
 **A sheet's ways of paying.** Beside a Card column, one for any way of paying that skips the processor, such as Venmo, Check, Gift Card or Other Tender, is cash. A row is pointed out if these come to less than its total, or if its only money is in a column that the page doesn't know. With no total, money in such a column is missed if the row has a payment too.
 
 **A sheet's tips.** A tip is added to its row's payment, and to the card part if the row has both, unless the total or the price shows that it's already included. A total is taken to include the tips, unless it's just the price with its tax and discount. A card tip goes on the card, and a cash tip beside a card payment is a cash payment of its own. A tip that's given only as a percentage is pointed out.

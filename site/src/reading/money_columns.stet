@@ -13,6 +13,13 @@ pub const price_names: [Str] = [
   "amount", "gross", "price", "takings", "charge", "cost", "paid", "card",
 ]
 
+const final_total_names: [Str] = ["total collected", "total paid", "total charged"]
+
+const paid_names: [Str] = [
+  "amount paid", "paid amount", "price paid", "amount received", "amount collected",
+  "amount charged", "payment amount",
+]
+
 const bill_names: [Str] = ["amount", "gross", "price", "takings", "cost", "subtotal"]
 const tip_words: [Str] = ["tip", "tips", "gratuity", "gratuities"]
 
@@ -56,17 +63,26 @@ pub fn MoneyColumns.new(header: Header, rows: [Row]) -> MoneyColumns {
 
   by_tender = tender_columns(header.without(tip_columns), rows)
   rest = header.without(tip_columns + by_tender.map(it => it.0))
-  total = rest.find_exactly(total_names)
+  final_total = rest.find(final_total_names)
+  paid = final_total else paid_column(rest, rows)
+
+  // What was paid is the total of the ways of paying.
+  total = (if by_tender.is_empty() { final_total } else { paid }) else rest.find_exactly(total_names)
 
   // Beside a total, a lone Card column only repeats it.
-  price = rest.find(if total is none { price_names + total_names } else { bill_names.list() })
+  unpaid = rest.without([paid].filter_map(it => it))
+  price = if total is none {
+    unpaid.find(price_names + total_names) else paid
+  } else {
+    unpaid.without([total].filter_map(it => it)).find(bill_names)
+  }
+
   MoneyColumns {
-    amount: if by_tender.is_empty() { total else price } else { none },
+    amount: if by_tender.is_empty() { paid else total else price } else { none },
     by_tender,
     total,
     price,
-    is_total_final: total is not none
-      and rest.find(["total collected", "total paid"]) == total,
+    is_total_final: final_total is not none,
     tax: rest.find_exactly(["tax", "sales tax", "tax amount"]),
     discount: rest.find(["discount", "discounts"]),
     tips: tip_columns
@@ -82,6 +98,18 @@ pub fn MoneyColumns.new(header: Header, rows: [Row]) -> MoneyColumns {
 pub fn MoneyColumns.summed(self) -> List<Int> {
   if @amount is none or @total is not none { return [] }
   ([@amount] + @tips.map(it => some(it.0)) + [@tax]).filter_map(it => it)
+}
+
+fn paid_column(header: Header, rows: [Row]) -> Int? {
+  if header.find(paid_names) is some(column) { return column }
+
+  // One that's just called Paid may hold a date, or a yes or no, which some write as 1 or 0.
+  header
+    .all_where(it => words.simplified(it) is "paid" | "collected" | "received" | "charged" | "payment")
+    .first_where(column => {
+      found = rows.filter_map(it => amounts.read(it.cell(column)))
+      not found.is_empty() and not (found.has(100) and found.all(it => it is 0 | 100))
+    })
 }
 
 fn is_plain(name: Str) -> Bool {

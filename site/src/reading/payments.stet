@@ -20,9 +20,13 @@ pub fn in_row(row: Row, columns: MoneyColumns, method: Str) -> List<(Amount, Ten
   if parts.is_empty() and has_stray_money(row, columns) { fail Trouble.unplaced_money }
 
   // The card is charged for the tax too, and anything but a bare price usually has it already.
-  lacks_tax = (columns.by_tender.is_empty() and columns.amount == columns.price)
-    or written + tips.sum() + (stated(row, columns.tax) else 0) == total
-  tax = if lacks_tax and written != total { row.amount(columns.tax) } else { 0 }
+  lacks_tax = if columns.by_tender.is_empty() {
+    columns.amount == columns.price
+  } else {
+    written + tips.sum() + (stated(row, columns.tax) else 0) == total
+  }
+
+  tax = if lacks_tax { row.amount(columns.tax) } else { 0 }
   included = tips_included(row, columns, written + tax, tips)
 
   main: Tender = if parts.any(it => it.tender == :card) {
