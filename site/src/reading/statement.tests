@@ -48,3 +48,25 @@ test "a deposit that's only scheduled hasn't arrived" {
 }
 
 test "no text makes the reader panic" (text: Text) { _ = read(text, calendar) }
+
+test "a withdrawal isn't a deposit" {
+  text = """
+    Date,Type,Description,Amount
+    12/17/2026,Deposit,Square,72.90
+    12/18/2026,Withdrawal,Rent,300.00
+    """
+  expect credits(text) == ["Dec 17 72.90 Square"] and read(text, calendar).skipped == 1
+}
+
+test "a balance isn't a deposit, and nor is a row that lowers it" {
+  lines: List<Text> = [
+    "12/14/2026 Beginning Balance 1,000.00",
+    "12/17/2026 Square Inc 72.90 1,072.90",
+    "12/18/2026 Rent 300.00 772.90",
+    "12/21/2026 Square Inc 63.16 836.06",
+    "12/31/2026 Ending Balance 836.06",
+  ]
+  text = each(lines, lines.reversed()).join("\n")
+  expect credits(text).sorted() == ["Dec 17 72.90 Square Inc", "Dec 21 63.16 Square Inc"]
+  expect read(text, calendar).skipped == 1
+}
