@@ -1,5 +1,6 @@
 import ../rules/days
 import ../rules/money
+import ./pastes
 
 const calendar = Calendar { is_month_first: true, today: 20_826 }
 
@@ -69,4 +70,97 @@ test "a balance isn't a deposit, and nor is a row that lowers it" {
   text = each(lines, lines.reversed()).join("\n")
   expect credits(text).sorted() == ["Dec 17 72.90 Square Inc", "Dec 21 63.16 Square Inc"]
   expect read(text, calendar).skipped == 1
+}
+
+// With so few amounts and days, balances repeat and rows share a day.
+type Few = Int where 1 <= it <= 3
+
+data Movement { is_out: Bool, size: Few, is_next_day: Bool, wording: u8 }
+
+// The ways in which a statement shows which way the money went.
+table Style      | names: Str {
+  signs          | "Date,Description,Amount"
+  types          | "Date,Description,Transaction Type,Amount"
+  unnamed_types  | ""
+  two_amounts    | "Date,Description,Withdrawal Amount,Deposit Amount"
+  out_and_in     | "Date,Description,Out,In"
+  named_balances | "Date,Description,Amount,Balance"
+  balances       | ""
+}
+
+const out_types: [Str] = ["Withdrawal", "ATM Withdrawal", "DEBIT", "ACH_DEBIT", "Purchase"]
+const in_types: [Str] = ["Deposit", "ACH Credit", "Debit card refund", "Check deposit"]
+
+const balance_labels: [Str] = [
+  "Beginning Balance", "Balance", "Balance brought forward", "Balance B/F", "Previous balance",
+  "Opening balance - Salon Checking", "Daily ledger bal",
+]
+
+fn written(style: Style, movement: Movement, amount: Str, balance: Str) -> Text {
+  kind = pastes.pick(movement.wording, if movement.is_out { out_types } else { in_types })
+  match style {
+    :signs => ",Acme,{if movement.is_out { "-" } else { "" }}{amount}"
+    :types | :unnamed_types => ",Acme,{kind},{amount}"
+    :two_amounts | :out_and_in => if movement.is_out {
+      ",Acme,{amount},"
+    } else {
+      ",Acme,,{amount}"
+    }
+    :named_balances => ",Acme,{amount},{balance}"
+    :balances => " Acme {amount} {balance}"
+  }
+}
+
+test "the deposits are just the money that came in, however the statement shows that" (
+  movements: List<Movement>,
+  style: Style,
+  label: u8,
+  is_newest_first: Bool,
+) {
+  var day = 20_000, balance = 10_000, came_in = List<(Int, Int)>()
+  opening = pastes.pick(label, balance_labels)
+  gap = if style is :signs { "," } else { ",," }
+  var lines: List<Text> = ["{days.date_of(day)},{opening}{gap}100.00"]
+  day += 1
+  for movement in movements {
+    if movement.is_next_day { day += 1 }
+    cents = movement.size * 3_090
+    balance += if movement.is_out { -cents } else { cents }
+    if not movement.is_out { came_in.push((day, cents)) }
+    rest = written(style, movement, money.plain(cents), money.plain(balance))
+    lines.push("{days.date_of(day)}{rest}")
+  }
+
+  lines.push("{days.date_of(day)},Total deposits{gap}555.00")
+  if is_newest_first { lines.reverse() }
+  pasted = read("{style.names}\n{lines.join("\n")}", calendar)
+  expect pasted.items.map(it => (Int(it.day), Int(it.amount))).sorted() == came_in.sorted()
+  expect pasted.problems == [] and pasted.skipped == movements.count(it => it.is_out)
+}
+
+test "a balance shows the direction within one day, and when it's undated or overdrawn" {
+  text = each(
+    "12/17 Rent 300.00 772.90\n12/17 Square 72.90 1,072.90",
+    "Opening balance 1,000.00\n12/16 Rent 300.00 700.00\n12/17 Square 72.90 772.90",
+    "12/17 Square 72.90 100.00\n12/18 Rent 300.00 200.00 DR\n2027-01-31 Ending balance 200.00 DR",
+    "12/18 Rent 300.00 772.90\n12/18 Dye 40.00 732.90\n12/17 Square 72.90 1,072.90",
+  )
+  expect credits(text) == ["Dec 17 72.90 Square"]
+}
+
+test "the rows under a heading such as Withdrawals are money going out" {
+  text = "Withdrawals and debits\n12/16 Rent 300.00\nDeposits\n12/17 Square 72.90"
+  expect credits(text) == ["Dec 17 72.90 Square"]
+}
+
+test "a row stays a deposit unless something shows that it isn't" {
+  text = each(
+    "12/17 Rent 300.00\n12/18 Square balance transfer 72.90",
+    "12/17 Square 72.90 1,072.90\n12/21 Square 63.16 1,145.80",
+    "12/17 Square 63.16 1,126.32\n12/17 Square 63.16 1,063.16",
+    "12/17 Square 72.90 1,072.90\n12/18 PayPal withdrawal 50.00 1,122.90",
+    "12/17 Square 72.90\n12/18 PayPal withdrawal 50.00\n12/19 Rent -300.00",
+    "Date,Details,Debit,Credit\n12/17,Square,,72.90\n12/18,PayPal withdrawal,,50.00",
+  )
+  expect credits(text).size == 2
 }
