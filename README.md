@@ -63,6 +63,13 @@ These must always hold:
 
 **A sheet's tips.** A tip is added to its row's payment, and to the card part if the row has both, unless the total or the price shows that it's already included. A total is taken to include the tips, unless it's just the price with its tax and discount. A card tip goes on the card, and a cash tip beside a card payment is a cash payment of its own. A tip that's given only as a percentage is pointed out.
 
+**A statement.** A line that only states a balance or a total is passed over. The first of these that applies gives a row's direction:
+1. A sign, a column for money in or out, or a type such as Deposit, Withdrawal or Debit.
+2. The running balance, with or without column names. A row that lowers it by its own amount is money going out, whether the newest or the oldest comes first.
+3. If the paste has no signs, a heading such as Withdrawals above the row, or a word such as Purchase in it.
+
+**Where nothing shows the direction, a row stays a deposit,** and she has to set it aside. That's so for unsigned spending that has no balance beside it, or whose previous row is missing or has no balance, as with the oldest row of a paste.
+
 ## The code
 
 In site/src, rules/ has the rules and the searches, reading/ reads pasted text, and views/ has the screens. store.stet holds what's saved, and analysis.stet derives the rest from it.

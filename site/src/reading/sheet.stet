@@ -125,9 +125,8 @@ pub fn find_header(all: [Row], amount_names: [Str]) -> Header? {
   for at, row in all.first_items(10) {
     header = Header { at, names: row.cells }
     is_only_names = row.cells.size > 1 and not row.has_figures()
-    if is_only_names and header.date() is not none and header.find(amount_names) is not none {
-      return header
-    }
+    date = header.date() else continue
+    if is_only_names and header.without([date]).find(amount_names) is not none { return header }
   }
 
   none

@@ -1,60 +1,215 @@
 // Reads the deposits from a paste of her bank statement.
+import ../rules/days { BookDay }
+import ../rules/money { Amount }
 import ../rules/records { Credit }
+import ./amounts
 import ./dates { Calendar }
-import ./figures
+import ./directions { Direction, Step }
+import ./figures { Figure }
 import ./sheet { Header, Pasted, Row, Trouble }
 import ./sums
-import ./words
+import ./words { Word }
 
 const amount_names: [Str] = [
-  "amount", "credit", "credits", "paid in", "money in", "deposit", "deposits", "value", "net",
+  "amount", "credit", "credits", "paid in", "money in", "deposit", "deposits", "value", "net", "in",
+  "received", "inflow", "additions",
 ]
 
 const memo_names: [Str] = [
   "description", "details", "memo", "payee", "narrative", "name", "reference",
 ]
 
+// A row by itself. Whether it's a deposit may depend on the rows around it.
+data Line {
+  row: Row,
+  day: BookDay?,
+  // This is none if the row only states a balance or a total.
+  amount: Amount? = none,
+  memo: Text = "",
+  balance: Amount?,
+  // What a sign, a column or a label says outright, and what the wording only suggests.
+  stated: Direction? = none,
+  hinted: Direction? = none,
+}
+
 pub fn read(text: Str, calendar: Calendar) -> Pasted<Credit> {
-  rows = sheet.rows(text)
-  header = sheet.find_header(rows, amount_names)
   var pasted = Pasted<Credit> {}
-  for row in rows[(header?.at else -1) + 1..] {
-    if not row.has_figures() or sums.begins_as_total(row.text) { continue }
-    credit = read_row(row, header, calendar) catch trouble {
-      pasted.note(row, trouble)
+  lines = read_lines(sheet.rows(text), calendar, edit pasted)
+  moved = directions.by_balance(steps(lines))
+
+  // Where spending has a minus sign, "PayPal withdrawal 50.00" is money coming in.
+  has_signs = lines.any(it => (it.amount else 0) < 0)
+  for line in lines {
+    amount = line.amount else continue
+    hinted = if has_signs { none } else { line.hinted }
+    direction = line.stated else moved.get(line.row.number) else hinted else :money_in
+    credit = deposit(line, amount, direction, calendar) catch trouble {
+      pasted.note(line.row, trouble)
       continue
     }
 
     pasted.items.push(credit)
   }
 
+  pasted.problems.sort_by(it => it.line)
   pasted
 }
 
-fn read_row(row: Row, header: Header?, calendar: Calendar) -> Credit {
-  if header is some(named) { read_columns(row, named, calendar) } else { read_loose(row, calendar) }
+fn deposit(line: Line, amount: Amount, direction: Direction, calendar: Calendar) -> Credit {
+  day = sheet.past_day(line.day, calendar)
+  if amount <= 0 or direction == :money_out { fail Trouble.unwanted }
+  Credit { day, amount, memo: line.memo }
 }
 
-fn read_columns(row: Row, header: Header, calendar: Calendar) -> Credit {
-  header.check_width(row)
-  var date_words = words.split([Text(row.cell(header.date()))])
-  day = sheet.past_day(dates.take_date(edit date_words, calendar), calendar)
+// An opening balance may have no date, and then takes its neighbor's.
+fn steps(lines: [Line]) -> List<Step> {
+  var day = lines.filter_map(it => it.day).first() else return []
+  var found = List<Step>()
+  for line in lines {
+    day = line.day else day
+    balance = line.balance else continue
+    found.push(Step { line: line.row.number, day, amount: line.amount else 0, balance })
+  }
 
-  // Some banks have an amount for each direction, and some a word that says which it is.
-  amount = row.amount(header.find(["credit amount"]) else header.find(amount_names))
-  is_debit = row.cells.any(it => words.simplified(it) is "debit" | "dr")
-  if amount <= 0 or is_debit { fail Trouble.unwanted }
-  Credit { day, amount, memo: row.cell(header.find(memo_names)) }
+  found
 }
 
-fn read_loose(row: Row, calendar: Calendar) -> Credit {
+fn read_lines(rows: [Row], calendar: Calendar, edit pasted: Pasted<Credit>) -> List<Line> {
+  columns = sheet.find_header(rows, amount_names).map(it => Columns(it))
+  var lines = List<Line>(), section: Direction? = none
+  for row in rows[(columns?.header.at else -1) + 1..] {
+    if not row.has_figures() {
+      if is_heading(row) { section = directions.of_title(row.text) }
+      continue
+    }
+
+    var line = read_row(row, columns, calendar) catch trouble {
+      pasted.note(row, trouble)
+      continue
+    }
+
+    line.hinted = section else line.hinted
+    lines.push(line)
+  }
+
+  lines
+}
+
+// A printed statement lists its deposits under one heading, and its withdrawals under another.
+fn is_heading(row: Row) -> Bool {
+  words.mentions(row.text, [
+    "deposits", "credits", "money in", "withdrawals", "debits", "money out",
+  ])
+}
+
+fn read_row(row: Row, columns: Columns?, calendar: Calendar) -> Line {
+  if columns is some(named) {
+    read_columns(row, named, calendar)
+  } else {
+    read_loose(row, calendar)
+  }
+}
+
+data Columns {
+  header: Header,
+  date: Int?,
+  memo: Int?,
+  balance: Int?,
+  types: List<Int>,
+  amount: Int?,
+  // Some banks have an amount for each direction.
+  is_amount_incoming: Bool,
+  outgoing: List<Int>,
+}
+
+fn Columns.new(header: Header) -> Columns {
+  outgoing = header.all_where(it => directions.of_title(it) == some(:money_out))
+  rest = header.without(outgoing + [header.date()].filter_map(it => it))
+  amount = rest.find(["credit amount"]) else rest.find(amount_names)
+  Columns {
+    header,
+    date: header.date(),
+    memo: header.find(memo_names),
+    balance: header.find(["balance", "bal"]),
+    types: header.all_where(it => words.mentions(it, ["type", "direction"])),
+    amount,
+    is_amount_incoming: amount is some(at)
+      and directions.of_title(header.names[at]) == some(:money_in),
+    outgoing,
+  }
+}
+
+fn read_columns(row: Row, columns: Columns, calendar: Calendar) -> Line {
+  var date_words = words.split([Text(row.cell(columns.date))])
+  day = dates.take_date(edit date_words, calendar)
+  (memo, balance) = (row.cell(columns.memo), amounts.read(row.cell(columns.balance)))
+  if sums.begins_as_total(row.text) or sums.is_bank_sum(row.text) or sums.is_bank_sum(memo) {
+    return Line { row, day, balance }
+  }
+
+  columns.header.check_width(row)
+  if day is none { fail Trouble.no_date }
+  amount = row.amount(columns.amount)
+  by_type = columns.types.filter_map(it => directions.of_type(row.cell(it))).first()
+  is_under_outgoing = columns.outgoing.any(it => amounts.read(row.cell(it))?.abs() == amount)
+  stated: Direction? = if columns.is_amount_incoming or by_type == some(:money_in) {
+    :money_in
+  } else if is_under_outgoing {
+    :money_out
+  } else {
+    none
+  }
+
+  Line {
+    row,
+    day,
+    amount,
+    memo,
+    balance,
+    stated: if has_outgoing_label(row) { :money_out } else { stated },
+    hinted: by_type else directions.of_wording(memo),
+  }
+}
+
+fn has_outgoing_label(row: Row) -> Bool {
+  row.cells.any(it => words.simplified(it) is "debit" | "dr" | "withdrawal")
+}
+
+fn read_loose(row: Row, calendar: Calendar) -> Line {
   var rest = row.loose_words()
-  day = sheet.past_day(dates.take_date(edit rest, calendar), calendar)
+  day = dates.take_date(edit rest, calendar)
   found = figures.likeliest(rest)
+  last = found.last().map(it => signed(rest, it))
+  memo = words.cells(figures.without(rest, found)).join(" ")
+  if sums.begins_as_total(row.text) or sums.is_bank_sum(memo) {
+    has_balance = found.size > 1 or words.mentions(memo, ["balance", "bal", "forward"])
+    return Line { row, day, balance: if has_balance { last } else { none } }
+  }
+
+  if day is none { fail Trouble.no_date }
   first = found.first() else fail Trouble.no_amount
 
   // A statement often has the running balance after each amount.
   if found.size > 1 and not found.all(it => it.is_money) { fail Trouble.several_amounts }
-  if first.amount <= 0 or words.lower_at(rest, first.end) == "dr" { fail Trouble.unwanted }
-  Credit { day, amount: first.amount, memo: words.cells(figures.without(rest, found)).join(" ") }
+  is_marked_in = rest[first.start].text.starts_with("+") or words.lower_at(rest, first.end) == "cr"
+  Line {
+    row,
+    day,
+    amount: signed(rest, first),
+    memo,
+    balance: if found.size > 1 { last } else { none },
+    stated: if has_outgoing_label(row) {
+      :money_out
+    } else if is_marked_in {
+      :money_in
+    } else {
+      none
+    },
+    hinted: directions.of_wording(memo),
+  }
+}
+
+// Some banks write DR, or OD for overdrawn, in place of a minus sign.
+fn signed(row: [Word], figure: Figure) -> Amount {
+  if words.lower_at(row, figure.end) is "dr" | "od" { -figure.amount.abs() } else { figure.amount }
 }

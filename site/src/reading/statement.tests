@@ -164,3 +164,7 @@ test "a row stays a deposit unless something shows that it isn't" {
   )
   expect credits(text).size == 2
 }
+
+test "the date's column is never the amount's" {
+  expect credits("Date received,{each("Sum", "Sum received")}\n12/17,72.90") == ["Dec 17 72.90"]
+}

@@ -52,3 +52,22 @@ pub fn begins_as_total(text: Str) -> Bool {
   first = words.spelled(text.cut_in(digits).0).first() else return false
   total_words.has(first) or first is "opening" | "closing"
 }
+
+const bank_words: [Str] = [
+  "deposits", "credits", "additions", "withdrawals", "debits", "subtractions", "payments", "fees",
+  "other", "money", "out", "new", "start", "statement", "period", "account", "average", "as", "at",
+  "b", "c", "f", "fwd", "bal", "cr", "dr", "od", "usd", "cad", "aud", "gbp", "eur",
+]
+
+const balance_phrases: [Str] = [
+  "beginning balance", "opening balance", "starting balance", "previous balance", "prior balance",
+  "ending balance", "closing balance", "final balance", "current balance", "available balance",
+  "ledger balance", "ledger bal", "balance forward", "brought forward", "carried forward",
+]
+
+// Whether a statement's row only states a balance or a total. "Square balance transfer" doesn't.
+pub fn is_bank_sum(text: Str) -> Bool {
+  if words.mentions(text, balance_phrases) { return true }
+  words.mentions(text, total_words + ["bal"])
+    and words.spelled(text).all(it => suits_sum(it) or bank_words.has(it))
+}
