@@ -154,3 +154,11 @@ test "what was paid counts, and not the list price" {
   expect taken("Date,Client,Price,Amount Paid\n2026-12-15,Ana,100,80")
     == ["Dec 15 - Ana/ 80.00 card"]
 }
+
+test "a time written with a point isn't the price" {
+  expect taken("Dec 15 2026\n9.30 Ana 65\n2.15 Bo 80 cash\nFlo 12.50") == [
+    "Dec 15 9:30 AM Ana/ 65.00 card",
+    "Dec 15 2:15 PM Bo/ 80.00 cash",
+    "Dec 15 - Flo/ 12.50 card",
+  ]
+}
