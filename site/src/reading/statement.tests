@@ -168,3 +168,22 @@ test "a row stays a deposit unless something shows that it isn't" {
 test "the date's column is never the amount's" {
   expect credits("Date received,{each("Sum", "Sum received")}\n12/17,72.90") == ["Dec 17 72.90"]
 }
+
+type Clock = Int where 60 <= it < 24 * 60
+
+test "a time isn't a deposit, and a small deposit isn't a time" (minute: Clock) {
+  figure = "{minute / 60}.{(minute % 60).zero_pad(2)}"
+  rest = each("Square 72.90", "Square 72.90 1,072.90")
+  expect credits("12/17 {figure} {rest}") == ["Dec 17 72.90 Square"]
+
+  balance = money.plain(100_000 + minute / 60 * 100 + minute % 60)
+  expect credits("12/16 Balance 1,000.00\n12/17 {figure} Square {balance}")
+    == ["Dec 17 {figure} Square"]
+}
+
+test "a row is pointed out if nothing shows whether it has a time or a balance" {
+  text = each("12/17 12.50 1,012.50", "12/17 9.30 Square 72")
+  expect read(text, calendar).items == [] and read(text, calendar).problems.size == 1
+  expect credits("12/17 12.50 1,012.50\n12/18 72.90 1,085.40") == ["Dec 17 12.50", "Dec 18 72.90"]
+  expect credits("12/17 Square 9.30 am 72.90") == ["Dec 17 72.90 Square"]
+}
