@@ -14,11 +14,12 @@ import ./words { Word }
 pub fn read(rows: [Row], calendar: Calendar) -> Pasted<Taking> {
   var pasted = Pasted<Taking> {}, heading: BookDay? = none
   for row in rows {
-    var rest = row.loose_words()
+    line = row.loose_words()
+    var rest = copy line
     if dates.is_part_of_date(rest) { heading = none }
     if not row.has_figures() { continue }
     day = dates.take_date(edit rest, calendar)
-    minute = times.take_time(edit rest)
+    minute = take_time(line, edit rest)
     if minute is none and states_sum(rest) { continue }
     if day is none and dates.has_false_date(rest) {
       heading = none
@@ -38,6 +39,31 @@ pub fn read(rows: [Row], calendar: Calendar) -> Pasted<Taking> {
   pasted
 }
 
+// A leading figure such as 9.30 is the time if the line has another amount.
+fn take_time(line: [Word], edit rest: List<Word>) -> Minute? {
+  if times.find_leading(line, rest) is some(at) {
+    var timed = copy rest
+    timed[at].text = rest[at].text.replace(".", ":")
+    minute = times.take_time(edit timed)
+    if has_price(timed) {
+      rest = timed
+      return minute
+    }
+  }
+
+  times.take_time(edit rest)
+}
+
+// The amount in "+ 2 tip" only goes with a price, and isn't one.
+fn has_price(row: [Word]) -> Bool {
+  first = figures.without_durations(row).first() else return false
+  not follows_plus(row, first.start)
+}
+
+fn follows_plus(row: [Word], at: Int) -> Bool {
+  row[at].text.starts_with("+") or words.lower_at(row, at - 1) is "+" | "plus"
+}
+
 // With no figure left, as in "Today Dec 15", it was meant for a heading and mustn't go unnoticed.
 fn states_sum(rest: [Word]) -> Bool {
   text = words.cells(rest).join(" ")
@@ -54,6 +80,7 @@ fn read_entry(rest: [Word], day: BookDay, minute: Minute?) -> Taking {
   }
 
   found = price_and_tip(rest)
+  if may_be_time(rest, found) { fail Trouble.time_or_amount }
   paid = Amount.of(found.sum(it => Int(it.amount))) else fail Trouble.no_amount
   if paid == 0 or is_called_off(whole_line) { fail Trouble.unwanted }
 
@@ -67,6 +94,12 @@ fn read_entry(rest: [Word], day: BookDay, minute: Minute?) -> Taking {
     amount: if words.mentions(whole_line, ["refund"]) { -paid.abs() } else { paid },
     tender: tenders.named_in(method) else :card,
   }
+}
+
+// Whether what was taken for the price could be the time, as in "Ana 9.30 65" or "9.30 + 10 tip".
+fn may_be_time(row: [Word], found: [Figure]) -> Bool {
+  explained = if found[0].start == 0 { 1 } else { found.size }
+  times.is_dotted(row[found[0].start].text) and figures.without_durations(row).size > explained
 }
 
 // Whether an appointment's notes say that no money changed hands.

@@ -43,8 +43,10 @@ pub fn of_type(text: Str) -> Direction? {
 // A row that gives the balance after it. One that only states a balance has an amount of zero.
 pub data Step { line: Int, day: Day, amount: Cents, balance: Cents }
 
-// The direction of each line that moves the running balance by just its amount.
-pub fn by_balance(steps: [Step]) -> Map<Int, Direction> {
+pub data Move { direction: Direction, previous_line: Int }
+
+// The lines that move the running balance by just their amounts.
+pub fn by_balance(steps: [Step]) -> Map<Int, Move> {
   first = steps.first() else return Map()
   is_newest_first = first.day > steps[steps.size - 1].day
   likely = if is_newest_first { steps.reversed() } else { steps.list() }
@@ -56,20 +58,20 @@ pub fn by_balance(steps: [Step]) -> Map<Int, Direction> {
 
   var found = forward
   if backward.size == forward.size and steps.all(it => it.day == first.day) {
-    found.retain((line, direction) => backward.get(line) == direction)
+    found.retain((line, move) => backward.get(line)?.direction == move.direction)
   }
 
   found
 }
 
-fn moves(oldest_first: [Step]) -> Map<Int, Direction> {
-  var found = Map<Int, Direction>()
+fn moves(oldest_first: [Step]) -> Map<Int, Move> {
+  var found = Map<Int, Move>()
   for at in 1..oldest_first.size {
-    step = oldest_first[at]
-    change = step.balance - oldest_first[at - 1].balance
-    if change != 0 and change.abs() == step.amount.abs() {
-      found[step.line] = if change > 0 { :money_in } else { :money_out }
-    }
+    (previous, step) = (oldest_first[at - 1], oldest_first[at])
+    change = step.balance - previous.balance
+    if change == 0 or change.abs() != step.amount.abs() { continue }
+    direction: Direction = if change > 0 { :money_in } else { :money_out }
+    found[step.line] = Move { direction, previous_line: previous.line }
   }
 
   found

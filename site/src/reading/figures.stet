@@ -41,3 +41,10 @@ pub fn without(row: [Word], figures: [Figure]) -> List<Word> {
   for found in reverse figures { rest.remove_range(found.start, found.end) }
   rest.filter(it => it.text is not "$" | "£" | "€" | "+" | "-" | "–" | "*")
 }
+
+const units: [Str] = ["min", "mins", "minutes", "hr", "hrs", "hour", "hours"]
+
+// Every number in the row, apart from a length of time such as "90 min".
+pub fn without_durations(row: [Word]) -> List<Figure> {
+  all_in(row).filter(it => not units.has(words.simplified(words.lower_at(row, it.end))))
+}

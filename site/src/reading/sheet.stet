@@ -32,6 +32,7 @@ pub type Trouble =
   | may_be_sum
   | unplaced_money
   | tip_in_percent
+  | time_or_amount
   | extra_cells
 
 pub fn Pasted.note<T: Owned>(edit self, row: Row, trouble: Trouble) {
@@ -53,6 +54,7 @@ table reason(trouble: Trouble) -> Str {
   :may_be_sum => "looks like a total, so if it's a payment, begin it with the client's full name"
   :unplaced_money => "has amounts that don't add up to a payment, so fill in what was paid"
   :tip_in_percent => "gives its tip as a percentage, so it needs a Tip column with the amount"
+  :time_or_amount => "has a figure that could be a time or an amount, so write it like 9:30 or $9.30"
   :extra_cells     => "has more cells than there are column names"
 }
 

@@ -8,6 +8,7 @@ import ./directions { Direction, Step }
 import ./figures { Figure }
 import ./sheet { Header, Pasted, Row, Trouble }
 import ./sums
+import ./times
 import ./words { Word }
 
 const amount_names: [Str] = [
@@ -30,11 +31,15 @@ data Line {
   // What a sign, a column or a label says outright, and what the wording only suggests.
   stated: Direction? = none,
   hinted: Direction? = none,
+  // In "9.30 Square 72.90", the amount and the balance may really be a time and the amount.
+  may_be_time: Bool = false,
+  amount_after_time: Amount? = none,
 }
 
 pub fn read(text: Str, calendar: Calendar) -> Pasted<Credit> {
   var pasted = Pasted<Credit> {}
-  lines = read_lines(sheet.rows(text), calendar, edit pasted)
+  unsettled = read_lines(sheet.rows(text), calendar, edit pasted)
+  lines = settle_times(unsettled, edit pasted)
   moved = directions.by_balance(steps(lines))
 
   // Where spending has a minus sign, "PayPal withdrawal 50.00" is money coming in.
@@ -42,7 +47,7 @@ pub fn read(text: Str, calendar: Calendar) -> Pasted<Credit> {
   for line in lines {
     amount = line.amount else continue
     hinted = if has_signs { none } else { line.hinted }
-    direction = line.stated else moved.get(line.row.number) else hinted else :money_in
+    direction = line.stated else moved.get(line.row.number)?.direction else hinted else :money_in
     credit = deposit(line, amount, direction, calendar) catch trouble {
       pasted.note(line.row, trouble)
       continue
@@ -59,6 +64,31 @@ fn deposit(line: Line, amount: Amount, direction: Direction, calendar: Calendar)
   day = sheet.past_day(line.day, calendar)
   if amount <= 0 or direction == :money_out { fail Trouble.unwanted }
   Credit { day, amount, memo: line.memo }
+}
+
+// A figure that could be a time is an amount only if the running balance bears that out.
+fn settle_times(lines: [Line], edit pasted: Pasted<Credit>) -> List<Line> {
+  var in_balance = Set<Int>(), settled = List<Line>()
+  for number, move in directions.by_balance(steps(lines)) {
+    in_balance.add(number)
+    in_balance.add(move.previous_line)
+  }
+
+  has_balances = lines.any(it => {
+    it.amount is not none and it.balance is not none and not it.may_be_time
+  })
+
+  for line in lines {
+    if not line.may_be_time or in_balance.has(line.row.number) {
+      settled.push(line)
+    } else if line.amount_after_time is some(amount) and not has_balances {
+      settled.push(Line { ..line, amount, balance: none })
+    } else {
+      pasted.note(line.row, :time_or_amount)
+    }
+  }
+
+  settled
 }
 
 // An opening balance may have no date, and then takes its neighbor's.
@@ -176,8 +206,10 @@ fn has_outgoing_label(row: Row) -> Bool {
 }
 
 fn read_loose(row: Row, calendar: Calendar) -> Line {
-  var rest = row.loose_words()
+  all = row.loose_words()
+  var rest = copy all
   day = dates.take_date(edit rest, calendar)
+  time_at = take_sure_time(all, edit rest)
   found = figures.likeliest(rest)
   last = found.last().map(it => signed(rest, it))
   memo = words.cells(figures.without(rest, found)).join(" ")
@@ -191,6 +223,7 @@ fn read_loose(row: Row, calendar: Calendar) -> Line {
 
   // A statement often has the running balance after each amount.
   if found.size > 1 and not found.all(it => it.is_money) { fail Trouble.several_amounts }
+  is_set_apart = found.size == 2 and found[1].start > first.end
   is_marked_in = rest[first.start].text.starts_with("+") or words.lower_at(rest, first.end) == "cr"
   Line {
     row,
@@ -206,7 +239,21 @@ fn read_loose(row: Row, calendar: Calendar) -> Line {
       none
     },
     hinted: directions.of_wording(memo),
+    may_be_time: time_at == first.start and figures.all_in(rest).size > 1,
+    amount_after_time: if is_set_apart { last } else { none },
   }
+}
+
+// Removes a time such as 9.30 that has AM or PM, or comes before both an amount and a balance.
+// Otherwise, returns the place of a leading figure that could still be one.
+fn take_sure_time(all: [Word], edit rest: List<Word>) -> Int? {
+  has_am_or_pm = rest.any(it => it.text.lower_ascii().replace(".", "") is "am" | "pm")
+  if has_am_or_pm and times.take_time(edit rest) is not none { return none }
+  at = try times.find_leading(all, rest)
+  later = figures.likeliest(rest).filter(it => it.start > at)
+  if later.size < 2 or later[0].amount == 0 { return at }
+  _ = rest.remove(at)
+  none
 }
 
 // Some banks write DR, or OD for overdrawn, in place of a minus sign.

@@ -22,6 +22,25 @@ pub fn take_time(edit row: List<Word>) -> Minute? {
   found
 }
 
+// Whether a word such as 9.30 could as well be a time as an amount.
+pub fn is_dotted(word: Str) -> Bool {
+  word.count(".") == 1
+    and word.bytes.all(it => it.is_digit() or it == '.')
+    and read(word.replace(".", ":")) is not none
+}
+
+// Finds such a word at the start of a line, or just after its date. `rest` is the line less its
+// date.
+pub fn find_leading(line: [Word], rest: [Word]) -> Int? {
+  for start in [0, line.common_prefix(rest).size] {
+    gap = rest[start..].find_where(it => it.text is not "-" | "–" | "*" | "•" | "@" | "at")
+      else continue
+    if is_dotted(rest[start + gap].text) { return start + gap }
+  }
+
+  none
+}
+
 fn read_range(word: Str) -> Minute? {
   plain = word.replace("–", "-")
   (start, some(end)) = plain.cut('-') else return read(plain)
