@@ -162,3 +162,22 @@ test "a time written with a point isn't the price" {
     "Dec 15 - Flo/ 12.50 card",
   ]
 }
+
+test "a tip that's included isn't added, and one that's unclear isn't guessed at" {
+  text = """
+    Dec 15 2026
+    9.30 Ana 65
+    2.15 Bo 80 cash
+    3:00 Rae 75 incl 10 tip
+    4:00 Quin 65 (10 tip)
+    5:00 Oz $65 + 20% tip
+    Flo 12.50
+    """
+  expect read(text, calendar).items.map(describe) == [
+    "Dec 15 9:30 AM Ana/ 65.00 card",
+    "Dec 15 2:15 PM Bo/ 80.00 cash",
+    "Dec 15 3:00 PM Rae/ 75.00 card",
+    "Dec 15 - Flo/ 12.50 card",
+  ]
+  expect lines_refused(text) == [5, 6]
+}
