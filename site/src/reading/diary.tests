@@ -1,5 +1,5 @@
 import ../rules/money
-import ./pastes { Price, calendar, is_pointed_out, jotted, paid, pick }
+import ./pastes { Price, Tip, calendar, is_pointed_out, jotted, paid, pick }
 import ./takings
 
 type Opening = Int where 7 * 60 <= it < 19 * 60
@@ -34,4 +34,51 @@ test "a figure that could be a time is the price if there's no other" {
 test "elsewhere in a line, a figure that could be the time or the price is pointed out" {
   line = each("Ana 9.30 65", "9.30 - 10.30 Ana 65", "12.50 Flo + 2 tip")
   expect is_pointed_out("Dec 15 2026\n{line}")
+}
+
+// In these, P is the price, T is the tip and S is their sum.
+const clear_tips: [Str] = [
+  "P + T tip", "P +T", "$P + $T tip", "P plus T tip", "P, T tip", "P tip T", "$P tipped T",
+  "P (plus T tip)", "P + T tip (15%)", "P not including T tip", "P incl wash + T tip",
+  "90 min P + T tip", "S incl T tip", "S including T tip", "S includes a $T tip", "S (incl. T tip)",
+  "S (incl tip T)", "S (T tip included)", "S of which T tip", "S incl tip", "S incl 20% tip",
+  "S including tax and T gratuity", "$S 90 min no tip", "cut + color 90 min $S (10% off)",
+]
+
+const unclear_tips: [Str] = [
+  "P (T tip)", "P (tip T)", "P ($T tip)", "P ( T tip )", "P (T) tip", "P [T tip]", "P (+T)",
+  "P tip:T", "P Ttip", "P+ T tip", "$P + 20% tip", "P + 20 % tip", "P 20 percent tip", "P + 20%",
+  "P including wash, T tip", "incl T tip S", "P + T tip included",
+]
+
+fn note(wording: Str, price: Price, tip: Tip) -> Text {
+  filled =
+    wording.replace("P", jotted(price)).replace("T", jotted(tip)).replace("S", jotted(price + tip))
+  "Dec 15 2026\n9:00 Ana {filled}"
+}
+
+test "a tip that's clearly written is counted once" (price: Price, tip: Tip) {
+  for wording in clear_tips {
+    expect (wording, paid(note(wording, price, tip))) == (wording, [(price + tip, :card)])
+  }
+}
+
+test "any other tip is pointed out, with how to write it" (price: Price, tip: Tip) {
+  for wording in unclear_tips {
+    text = note(wording, price, tip)
+    expect (wording, is_pointed_out(text)) == (wording, true)
+    expect takings.read(text, calendar).problems[0].reason.contains("65 + 10 tip")
+  }
+}
+
+test "two figures are added only if the line says that they go together" {
+  line = each(
+    "2 cuts $130 + tip",
+    "9 Ana cut + color 120",
+    "930 Ana 75 incl tip",
+    "Ana 65 + 10 cash tip",
+  )
+  expect is_pointed_out("Dec 15 2026\n{line}")
+  expect paid("Dec 15 2026\nAna cut 65 + color 80\nBo 65 cash + 10 cash tip")
+    == [(14_500, :card), (7_500, :cash)]
 }
