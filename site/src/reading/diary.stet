@@ -1,9 +1,9 @@
 // Reads takings that have no column names, as she might keep them in her phone's notes.
 import ../rules/days { BookDay, Minute }
-import ../rules/money { Amount }
 import ../rules/records { Taking }
 import ./dates { Calendar }
-import ./figures { Figure }
+import ./figures
+import ./prices { Charge }
 import ./sheet { Pasted, Row, Trouble }
 import ./sums
 import ./tenders
@@ -45,23 +45,13 @@ fn take_time(line: [Word], edit rest: List<Word>) -> Minute? {
     var timed = copy rest
     timed[at].text = rest[at].text.replace(".", ":")
     minute = times.take_time(edit timed)
-    if has_price(timed) {
+    if prices.is_in(timed) {
       rest = timed
       return minute
     }
   }
 
   times.take_time(edit rest)
-}
-
-// The amount in "+ 2 tip" only goes with a price, and isn't one.
-fn has_price(row: [Word]) -> Bool {
-  first = figures.without_durations(row).first() else return false
-  not follows_plus(row, first.start)
-}
-
-fn follows_plus(row: [Word], at: Int) -> Bool {
-  row[at].text.starts_with("+") or words.lower_at(row, at - 1) is "+" | "plus"
 }
 
 // With no figure left, as in "Today Dec 15", it was meant for a heading and mustn't go unnoticed.
@@ -79,12 +69,11 @@ fn read_entry(rest: [Word], day: BookDay, minute: Minute?) -> Taking {
     fail Trouble.may_be_sum
   }
 
-  found = price_and_tip(rest)
-  if may_be_time(rest, found) { fail Trouble.time_or_amount }
-  paid = Amount.of(found.sum(it => Int(it.amount))) else fail Trouble.no_amount
+  charge = prices.read(rest)
+  paid = charge.paid
   if paid == 0 or is_called_off(whole_line) { fail Trouble.unwanted }
 
-  (names, method) = names_and_method(rest, found)
+  (names, method) = names_and_method(rest, charge)
   if tenders.is_split(method) { fail Trouble.split_tender }
   Taking {
     day,
@@ -96,12 +85,6 @@ fn read_entry(rest: [Word], day: BookDay, minute: Minute?) -> Taking {
   }
 }
 
-// Whether what was taken for the price could be the time, as in "Ana 9.30 65" or "9.30 + 10 tip".
-fn may_be_time(row: [Word], found: [Figure]) -> Bool {
-  explained = if found[0].start == 0 { 1 } else { found.size }
-  times.is_dotted(row[found[0].start].text) and figures.without_durations(row).size > explained
-}
-
 // Whether an appointment's notes say that no money changed hands.
 pub fn is_called_off(notes: Str) -> Bool {
   called_off = [
@@ -110,24 +93,15 @@ pub fn is_called_off(notes: Str) -> Bool {
   words.mentions(notes, called_off) and not words.mentions(notes, ["fee"])
 }
 
-// One amount, or two where the line says that they go together, as in "65 + 10 tip".
-fn price_and_tip(row: [Word]) -> List<Figure> {
-  has_tip = row.any(it => it.text.starts_with("+") or words.simplified(it.text) == "tip")
-  found = if has_tip { figures.all_in(row) } else { figures.likeliest(row) }
-  if found.is_empty() { fail Trouble.no_amount }
-  if found.size > (if has_tip { 2 } else { 1 }) { fail Trouble.several_amounts }
-  found
-}
-
 // The way of paying comes after the amount or has a cell to itself, so Johnny Cash can pay by card.
-fn names_and_method(row: [Word], found: [Figure]) -> (List<Text>, Text) {
+fn names_and_method(row: [Word], charge: Charge) -> (List<Text>, Text) {
   var names = List<Word>(), method = ""
   for at, word in row {
-    if found.any(it => it.start <= at < it.end) { continue }
+    if charge.used.has(at) { continue }
     has_own_cell = row.count(it => it.cell == word.cell) == 1
-    if (at > found[0].start or has_own_cell) and tenders.named_in(word.text) is not none {
+    if (at > charge.start or has_own_cell) and tenders.named_in(word.text) is not none {
       method.add(" {word.text}")
-    } else if words.simplified(word.text) is not "tip" | "refund" {
+    } else if words.simplified(word.text) != "refund" {
       names.push(word)
     }
   }

@@ -42,7 +42,7 @@ pub fn without(row: [Word], figures: [Figure]) -> List<Word> {
   rest.filter(it => it.text is not "$" | "£" | "€" | "+" | "-" | "–" | "*")
 }
 
-const units: [Str] = ["min", "mins", "minutes", "hr", "hrs", "hour", "hours"]
+pub const units: [Str] = ["min", "mins", "minutes", "hr", "hrs", "hour", "hours"]
 
 // Every number in the row, apart from a length of time such as "90 min".
 pub fn without_durations(row: [Word]) -> List<Figure> {

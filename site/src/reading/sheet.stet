@@ -33,6 +33,7 @@ pub type Trouble =
   | unplaced_money
   | tip_in_percent
   | time_or_amount
+  | unclear_tip
   | extra_cells
 
 pub fn Pasted.note<T: Owned>(edit self, row: Row, trouble: Trouble) {
@@ -55,6 +56,7 @@ table reason(trouble: Trouble) -> Str {
   :unplaced_money => "has amounts that don't add up to a payment, so fill in what was paid"
   :tip_in_percent => "gives its tip as a percentage, so it needs a Tip column with the amount"
   :time_or_amount => "has a figure that could be a time or an amount, so write it like 9:30 or $9.30"
+  :unclear_tip => "doesn't make its tip clear, so write it like “65 + 10 tip” or “75 incl 10 tip”"
   :extra_cells     => "has more cells than there are column names"
 }
 

@@ -1,0 +1,153 @@
+// What one line of notes says was paid, tip and all.
+import ../rules/money { Amount }
+import ./amounts
+import ./figures { Figure }
+import ./sheet { Trouble }
+import ./tenders
+import ./times
+import ./words { Word }
+
+// `start` is the place of the price, and `used` has every word that's about the money.
+pub data Charge { paid: Amount, start: Int, used: List<Int> }
+
+const tip_words: [Str] = ["tipped", "tips", "tip", "gratuity"]
+const including_words: [Str] = ["incl", "including", "includes", "included", "inclusive"]
+
+// These may come between a tip and its figure, as in "10 dollar tip" or "tip of 10".
+const link_words: [Str] = [
+  "", "a", "the", "her", "his", "of", "for", "as", "in", "was", "is", "dollar", "dollars", "cash",
+  "card", "percent",
+]
+
+pub fn read(row: [Word]) -> Charge {
+  plain = row.map(it => words.simplified(it.text))
+  has_extra = plain.any(it => says_tip(it)) or row.any(it => begins_with_plus(it.text))
+  price = if has_extra { with_extra(row, plain) } else { alone(row) }
+
+  // "Ana 9.30 65" may have a time or a price, and so may "9.30 + 10 tip".
+  has_rival = figures.without_durations(row).any(it => {
+    it.start != price.start and (price.start == 0 or not price.used.has(it.start))
+  })
+
+  if has_rival and times.is_dotted(row[price.start].text) { fail Trouble.time_or_amount }
+  price
+}
+
+// The amount in "+ 2 tip" only goes with a price, and isn't one.
+pub fn is_in(row: [Word]) -> Bool {
+  first = sums_of_money(row).first() else return false
+  not follows_plus(row, first.start)
+    and not words.mentions(words.lower_at(row, first.start - 1), including_words)
+}
+
+fn alone(row: [Word]) -> Charge {
+  found = figures.likeliest(row)
+  first = found.first() else fail Trouble.no_amount
+  if found.size > 1 { fail Trouble.several_amounts }
+  Charge { paid: first.amount, start: first.start, used: places(first.start, first.end) }
+}
+
+// A price and at most one more amount, where the line says how they go together.
+fn with_extra(row: [Word], plain: [Text]) -> Charge {
+  (found, all) = (sums_of_money(row), places(0, row.size))
+  tips = all.filter(it => says_tip(plain[it]))
+  in_figures = found.flat_map(it => places(it.start, it.end))
+  unread = all.filter(it => {
+    is_unread_figure(row, it) and not in_figures.has(it) and (tips.size > 0 or follows_plus(row, it))
+  })
+
+  price = found.first() else fail Trouble.no_amount
+  if found.size > 2 { fail Trouble.several_amounts }
+  extra = found.get(1)
+  is_extra_a_tip = extra is some(second) and tips.any(it => are_linked(row, it, second.start))
+  var used = in_figures + tips
+
+  if inclusion(row, plain, price, tips) is some(marker) {
+    if extra is some(second) and not (is_extra_a_tip and second.amount.abs() < price.amount.abs()) {
+      fail Trouble.unclear_tip
+    }
+
+    used.append([marker] + unread + all.filter(it => it > price.start and plain[it] is "a" | "of"))
+    return Charge { paid: price.amount, start: price.start, used }
+  }
+
+  // In "65 + 10 tip (15%)", the tip is known already.
+  if not unread.is_empty() and not (is_extra_a_tip and tips.size == 1) { fail Trouble.unclear_tip }
+  if extra is some(second) { check_addition(row, price, second, is_extra_a_tip) }
+  paid = Amount.of(found.sum(it => Int(it.amount))) else fail Trouble.no_amount
+  Charge { paid, start: price.start, used }
+}
+
+// The place of the word which says that the price has the tip in it.
+fn inclusion(row: [Word], plain: [Text], price: Figure, tips: [Int]) -> Int? {
+  tip = try tips.last()
+  marker = try places(0, row.size).last_where(at => {
+    including_words.has(plain[at]) or (at > price.start and plain[at] is "inc" | "which")
+  })
+
+  if plain[..marker].last() is some("not" | "isn t") { return none }
+  between = plain[min(marker, tip)..max(marker, tip)]
+  is_about_tip = are_linked(row, marker, tip) or between.has("and")
+  has_plus = places(price.end, row.size).any(it => follows_plus(row, it))
+  if is_about_tip and not has_plus { return marker }
+
+  // "65 incl wash + 10 tip" is clear, but "65 incl wash, 10 tip" isn't.
+  if (has_plus and not is_about_tip) or sums_of_money(row).size == 1 { return none }
+  fail Trouble.unclear_tip
+}
+
+fn check_addition(row: [Word], price: Figure, extra: Figure, is_tip: Bool) {
+  has_plus = places(price.end, extra.end).any(it => follows_plus(row, it))
+  if not is_tip {
+    // As in "Ana cut 65 + color 80", and not "9 Ana cut + color 120".
+    could_be_time = price.start == 0 or times.is_dotted(row[price.start].text)
+    if follows_plus(row, extra.start) or (has_plus and not could_be_time) { return }
+    fail Trouble.unclear_tip
+  }
+
+  between = row[price.end..extra.end]
+  is_in_brackets = between.count(it => it.text.has('(')) > between.count(it => it.text.has(')'))
+  if (is_in_brackets and not has_plus) or extra.amount < 0 < price.amount {
+    fail Trouble.unclear_tip
+  }
+
+  if words.lower_at(row, extra.end) == "cash" and says_tip(words.lower_at(row, extra.end + 1)) {
+    is_all_cash = row[..extra.start].any(it => tenders.named_in(it.text) == some(:cash))
+    if not is_all_cash { fail Trouble.split_tender }
+  }
+}
+
+// The figures that aren't a length of time or a percentage.
+fn sums_of_money(row: [Word]) -> List<Figure> {
+  figures.without_durations(row).filter(it => words.lower_at(row, it.end) is not "%" | "percent")
+}
+
+// Whether a word such as "(10", "20%" or "tip:10" has a figure that may be a tip.
+fn is_unread_figure(row: [Word], at: Int) -> Bool {
+  var bare = words.lower_at(row, at)
+  for mark in tip_words + ["(", ")", "[", "]", "+", "%", ":", ";", "="] {
+    bare = bare.replace(mark, "")
+  }
+
+  amounts.read(bare.trim_suffix(".")) is not none
+    and not words.mentions(words.lower_at(row, at + 1), figures.units + ["off", "discount"])
+}
+
+fn are_linked(row: [Word], a: Int, b: Int) -> Bool {
+  places(min(a, b) + 1, max(a, b)).all(at => {
+    (link_words.has(words.simplified(row[at].text)) and row[at].text != "+")
+      or is_unread_figure(row, at)
+  })
+}
+
+const not_letters = ascii_set_where(c => not (c is 'a'..='z'))
+
+fn says_tip(lower: Str) -> Bool { lower.split_in(not_letters).any(it => tip_words.has(it)) }
+
+fn begins_with_plus(word: Str) -> Bool { word.trim_prefix("(").starts_with("+") }
+
+fn follows_plus(row: [Word], at: Int) -> Bool {
+  begins_with_plus(row[at].text) or words.lower_at(row, at - 1).trim_prefix("(") is "+" | "plus"
+}
+
+fn places(start: Int, end: Int) -> List<Int> { List.filled_by(max(end - start, 0), it => start + it) }
