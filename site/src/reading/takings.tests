@@ -181,3 +181,16 @@ test "a tip that's included isn't added, and one that's unclear isn't guessed at
   ]
   expect lines_refused(text) == [5, 6]
 }
+
+test "a refunded sale isn't income" {
+  text = """
+    Date,Client,Price,Amount Paid,Status
+    2026-12-15,Ana,100,80,Paid
+    2026-12-15,Bo,65,65,Refunded
+    2026-12-15,Cy,90,90,Partially refunded
+    2026-12-16,Di,20,-20,Refunded
+    """
+  expect read(text, calendar).items.map(describe)
+    == ["Dec 15 - Ana/ 80.00 card", "Dec 16 - Di/ -20.00 card"]
+  expect lines_refused(text) == [3, 4]
+}
