@@ -1,5 +1,6 @@
 import ../rules/days
 import ../rules/money
+import ./pastes
 
 const calendar = Calendar { is_month_first: true, today: 20_826 }
 
@@ -193,4 +194,46 @@ test "a refunded sale isn't income" {
   expect read(text, calendar).items.map(describe)
     == ["Dec 15 - Ana/ 80.00 card", "Dec 16 - Di/ -20.00 card"]
   expect lines_refused(text) == [3, 4]
+}
+
+type Outcome = sale | refund | undated_refund
+
+table Status | text: Str            | outcome: Outcome {
+  paid       | "Paid"               | :sale
+  kept       | "Not refunded"       | :sale
+  refund     | "Refund"             | :refund
+  refunded   | "Refunded"           | :undated_refund
+  partly     | "Partially refunded" | :undated_refund
+  coded      | "PARTIALLY_REFUNDED" | :undated_refund
+}
+
+test "money that went back is never counted as a sale" (cents: pastes.Price, is_negative: Bool) {
+  amount = money.plain(if is_negative { -cents } else { cents })
+  for status in Status.all {
+    layouts = [
+      "Date,Amount,Status\n12/15,{amount},{status.text}",
+      "Date,Card,Cash,Type\n12/15,{amount},,{status.text}",
+      "Date,Total,Booking Status,Payment Status\n12/15,{amount},Completed,{status.text}",
+      "12/15 Ana {amount} {status.text}",
+    ]
+    for text in layouts {
+      if is_negative or status.outcome == :refund {
+        expect pastes.paid(text) == [(-cents, :card)]
+      } else if status.outcome == :sale {
+        expect pastes.paid(text) == [(Int(cents), :card)]
+      } else {
+        expect pastes.is_pointed_out(text)
+      }
+    }
+  }
+}
+
+test "a row whose type is Refund is a refund, even if its status is Refunded" {
+  expect pastes.paid("Date,Amount,Type,Status\n12/15,20,Refund,Refunded") == [(-2_000, :card)]
+}
+
+test "a sale may be marked as refunded in a column of its own" {
+  names = "Date,Amount,{each("Refunded", "Amount Refunded")}"
+  expect pastes.is_pointed_out("{names}\n12/15,65,{each("Yes", "20.00")}")
+  expect pastes.paid("{names}\n12/15,65,{each("No", "0.00", "")}") == [(6_500, :card)]
 }
