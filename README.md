@@ -67,6 +67,8 @@ These must always hold:
 
 **A sheet's tips.** A tip is added to its row's payment, and to the card part if the row has both, unless the total or the price shows that it's already included. A total is taken to include the tips, unless it's just the price with its tax and discount. A card tip goes on the card, and a cash tip beside a card payment is a cash payment of its own. A tip that's given only as a percentage is pointed out.
 
+**Refunds.** A negative amount is a refund, and so is a row whose status or type is Refund. A positive amount that's marked Refunded or Partially refunded, in a sheet or in notes, doesn't say when the money went back. It's pointed out as needing a line for the sale and a line for the refund.
+
 **A statement.** A line that only states a balance or a total is passed over. The first of these that applies gives a row's direction:
 1. A sign, a column for money in or out, or a type such as Deposit, Withdrawal or Debit.
 2. The running balance, with or without column names. A row that lowers it by its own amount is money going out, whether the newest or the oldest comes first.

@@ -4,6 +4,7 @@ import ../rules/records { Taking }
 import ./dates { Calendar }
 import ./figures
 import ./prices { Charge }
+import ./refunds
 import ./sheet { Pasted, Row, Trouble }
 import ./sums
 import ./tenders
@@ -70,8 +71,7 @@ fn read_entry(rest: [Word], day: BookDay, minute: Minute?) -> Taking {
   }
 
   charge = prices.read(rest)
-  paid = charge.paid
-  if paid == 0 or is_called_off(whole_line) { fail Trouble.unwanted }
+  if charge.paid == 0 or is_called_off(whole_line) { fail Trouble.unwanted }
 
   (names, method) = names_and_method(rest, charge)
   if tenders.is_split(method) { fail Trouble.split_tender }
@@ -80,7 +80,7 @@ fn read_entry(rest: [Word], day: BookDay, minute: Minute?) -> Taking {
     minute,
     client: names.get(0) else "",
     service: names.get(1) else "",
-    amount: if words.mentions(whole_line, ["refund"]) { -paid.abs() } else { paid },
+    amount: refunds.signed(charge.paid, whole_line),
     tender: tenders.named_in(method) else :card,
   }
 }

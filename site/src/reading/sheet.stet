@@ -34,6 +34,7 @@ pub type Trouble =
   | tip_in_percent
   | time_or_amount
   | unclear_tip
+  | refunded
   | extra_cells
 
 pub fn Pasted.note<T: Owned>(edit self, row: Row, trouble: Trouble) {
@@ -57,6 +58,7 @@ table reason(trouble: Trouble) -> Str {
   :tip_in_percent => "gives its tip as a percentage, so it needs a Tip column with the amount"
   :time_or_amount => "has a figure that could be a time or an amount, so write it like 9:30 or $9.30"
   :unclear_tip => "doesn't make its tip clear, so write it like “65 + 10 tip” or “75 incl 10 tip”"
+  :refunded => "was refunded, so it needs a line for the sale and a line for the refund"
   :extra_cells     => "has more cells than there are column names"
 }
 

@@ -1,9 +1,11 @@
 // Reads her takings from a paste of a booking app's export, a spreadsheet or plain notes.
 import ../rules/records { Taking }
+import ./amounts
 import ./dates { Calendar }
 import ./diary
 import ./money_columns { MoneyColumns, price_names, total_names }
 import ./payments
+import ./refunds
 import ./sheet { Header, Pasted, Row, Trouble }
 import ./sums
 import ./times
@@ -44,6 +46,9 @@ data Columns {
   method: Int?,
   // These say whether it's a refund, or was called off.
   notes: List<Int>,
+  // An export may have several statuses, and a column such as Amount Refunded.
+  statuses: List<Int>,
+  refunded: List<Int>,
   money: MoneyColumns,
 }
 
@@ -56,6 +61,8 @@ fn Columns.new(header: Header, rows: [Row]) -> Columns {
     service: header.find(service_names),
     method: header.find(method_names),
     notes: notes.filter_map(name => header.find([name])),
+    statuses: header.all_where(it => words.mentions(it, ["status", "state"])),
+    refunded: header.all_where(it => words.mentions(it, ["refunded"])),
     money: MoneyColumns(header, rows),
   }
 }
@@ -87,17 +94,24 @@ fn read_row(row: Row, header: Header, columns: Columns, calendar: Calendar) -> L
     fail Trouble.may_be_sum
   }
 
-  is_refund = words.mentions("{notes} {service}", ["refund"])
+  remarks = "{notes} {service} {refund_marks(row, columns)}"
   parts = payments.in_row(row, columns.money, row.cell(columns.method))
   if parts.is_empty() { fail Trouble.unwanted }
   parts.map(((amount, tender)) => {
-    Taking {
-      day,
-      minute,
-      client,
-      service,
-      amount: if is_refund { -amount.abs() } else { amount },
-      tender,
-    }
+    Taking { day, minute, client, service, amount: refunds.signed(amount, remarks), tender }
   })
+}
+
+fn refund_marks(row: Row, columns: Columns) -> Text {
+  var marks = columns.statuses
+    .map(it => words.simplified(row.cell(it)))
+    .filter(it => it == "refund" or it.contains("refunded"))
+  for column in columns.refunded {
+    cell = row.cell(column)
+    if (amounts.read(cell) is some(cents) and cents != 0) or words.mentions(cell, ["yes", "true"]) {
+      marks.push("refunded")
+    }
+  }
+
+  marks.join(" ")
 }
