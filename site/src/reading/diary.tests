@@ -75,6 +75,7 @@ test "two figures are added only if the line says that they go together" {
   line = each(
     "2 cuts $130 + tip",
     "9 Ana cut + color 120",
+    "Ana 2 French tips $45",
     "930 Ana 75 incl tip",
     "Ana 65 + 10 cash tip",
   )

@@ -120,7 +120,12 @@ fn is_plain(name: Str) -> Bool {
 
 fn is_tip(name: Str) -> Bool { words.mentions(name, tip_words) and is_plain(name) }
 
-fn tender_of(name: Str) -> Tender? {
+const plurals: [Str] = ["cards", "checks", "cheques", "vouchers", "transfers", "certificates"]
+
+fn tender_of(title: Str) -> Tender? {
+  var name = title.lower_ascii()
+  for plural in plurals { name = name.replace(plural, plural.trim_suffix("s")) }
+
   // Gift card sales are what was bought, and not how it was paid for.
   is_sold = words.mentions(name, ["gift", "voucher"]) and words.mentions(name, ["sales"])
   if is_sold or name.has('#') or name.has('%') or not is_plain(name) { return none }

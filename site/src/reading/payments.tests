@@ -17,7 +17,7 @@ const tip_titles: [Str] = ["Tip", "Tips", "Gratuity", "Tip Amount", "Total Tips"
 
 const cash_titles: [Str] = [
   "Cash", "Venmo", "Other Tender", "Zelle", "Check", "Gift Card", "Square Gift Card", "Cash App",
-  "Bank Transfer", "PayPal", "Other",
+  "Bank Transfer", "PayPal", "Other", "Checks", "Gift Cards",
 ]
 
 // Whether the sheet has a total, and if so, whether the amounts paid have the tip in them.

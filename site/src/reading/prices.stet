@@ -60,7 +60,7 @@ fn with_extra(row: [Word], plain: [Text]) -> Charge {
   if found.size > 2 { fail Trouble.several_amounts }
   extra = found.get(1)
   is_extra_a_tip = extra is some(second) and tips.any(it => are_linked(row, it, second.start))
-  var used = in_figures + tips
+  var used = in_figures + tips.filter(it => is_extra_a_tip or plain[it] == "tip")
 
   if inclusion(row, plain, price, tips) is some(marker) {
     if extra is some(second) and not (is_extra_a_tip and second.amount.abs() < price.amount.abs()) {
@@ -107,7 +107,8 @@ fn check_addition(row: [Word], price: Figure, extra: Figure, is_tip: Bool) {
 
   between = row[price.end..extra.end]
   is_in_brackets = between.count(it => it.text.has('(')) > between.count(it => it.text.has(')'))
-  if (is_in_brackets and not has_plus) or extra.amount < 0 < price.amount {
+  is_too_large = extra.amount.abs() > price.amount.abs()
+  if ((is_in_brackets or is_too_large) and not has_plus) or extra.amount < 0 < price.amount {
     fail Trouble.unclear_tip
   }
 

@@ -182,9 +182,11 @@ fn read_columns(row: Row, columns: Columns, calendar: Calendar) -> Line {
   amount = row.amount(columns.amount)
   by_type = columns.types.filter_map(it => directions.of_type(row.cell(it))).first()
   is_under_outgoing = columns.outgoing.any(it => amounts.read(row.cell(it))?.abs() == amount)
+  is_withdrawal =
+    columns.types.any(it => words.mentions(row.cell(it), ["withdrawal", "withdrawals"]))
   stated: Direction? = if columns.is_amount_incoming or by_type == some(:money_in) {
     :money_in
-  } else if is_under_outgoing {
+  } else if is_under_outgoing or is_withdrawal {
     :money_out
   } else {
     none

@@ -93,7 +93,7 @@ const in_types: [Str] = ["Deposit", "ACH Credit", "Debit card refund", "Check de
 
 const balance_labels: [Str] = [
   "Beginning Balance", "Balance", "Balance brought forward", "Balance B/F", "Previous balance",
-  "Opening balance - Salon Checking", "Daily ledger bal",
+  "Opening balance - Salon Checking", "Daily ledger bal", "Checking balance",
 ]
 
 fn written(style: Style, movement: Movement, amount: Str, balance: Str) -> Text {
@@ -186,4 +186,8 @@ test "a row is pointed out if nothing shows whether it has a time or a balance" 
   expect read(text, calendar).items == [] and read(text, calendar).problems.size == 1
   expect credits("12/17 12.50 1,012.50\n12/18 72.90 1,085.40") == ["Dec 17 12.50", "Dec 18 72.90"]
   expect credits("12/17 Square 9.30 am 72.90") == ["Dec 17 72.90 Square"]
+}
+
+test "a withdrawal needs no sign, even if other rows have one" {
+  expect credits("Date,Type,Amount\n12/18,ATM Withdrawal,40\n12/19,Fee,-4") == []
 }

@@ -15,10 +15,11 @@ const side_words: [Str] = [
   "takings", "sales", "income", "earnings", "paid", "clients", "visits", "appointments", "grand",
   "sub", "running", "net", "gross", "opening", "beginning", "closing", "end", "ending", "the",
   "this", "last", "for", "of", "in", "on", "by", "and", "with", "incl", "including", "all", "so",
-  "far", "to", "date", "is", "was", "todays", "days", "weeks",
+  "far", "to", "date", "is", "was", "todays", "my", "earned", "made", "took", "taken", "revenue",
+  "amount", "payments", "days", "weeks",
 ]
 
-const first_names: [Str] = ["jan", "mar", "april", "may", "jun", "june", "august", "sun"]
+const first_names: [Str] = ["jan", "mar", "marc", "april", "may", "jun", "june", "august", "sun"]
 
 fn says_sum(word: Str) -> Bool { total_words.has(word) or sum_words.has(word) }
 
@@ -38,7 +39,11 @@ pub fn is_total(text: Str) -> Bool { words.mentions(text, total_words) and is_su
 // Whether a text is a sum or reads much like one, as "April total 900" and "Tuesday 185" do.
 pub fn may_be_sum(text: Str) -> Bool {
   all = words.spelled(text)
-  if not all.all(it => suits_sum(it)) { return false }
+  if all.find_where(it => not suits_sum(it)) is some(end) {
+    // "Day total before rent" does, and "Total makeover" doesn't.
+    return end > 1 and all[..end].any(it => total_words.has(it)) and not first_names.has(all[0])
+  }
+
   is_labeled_total(text)
     or (all.any(it => not side_words.has(it)) and not all.any(it => first_names.has(it)))
 }
@@ -54,9 +59,10 @@ pub fn begins_as_total(text: Str) -> Bool {
 }
 
 const bank_words: [Str] = [
-  "deposits", "credits", "additions", "withdrawals", "debits", "subtractions", "payments", "fees",
-  "other", "money", "out", "new", "start", "statement", "period", "account", "average", "as", "at",
-  "b", "c", "f", "fwd", "bal", "cr", "dr", "od", "usd", "cad", "aud", "gbp", "eur",
+  "deposits", "credits", "additions", "withdrawals", "debits", "subtractions", "your", "checking",
+  "savings", "business", "fees", "other", "money", "out", "new", "start", "statement", "period",
+  "account", "average", "as", "at", "b", "c", "f", "fwd", "bal", "cr", "dr", "od", "usd", "cad",
+  "aud", "gbp", "eur",
 ]
 
 const balance_phrases: [Str] = [

@@ -32,7 +32,8 @@ test "the sums in a sheet add nothing, and hide no client" (entries: List<Entry>
 }
 
 test "a payment needs no name, and one with a time may be from someone called Day" {
-  line = each("65", "Card 65", "65 cash", "9:00 Day 65", "9:00 65 total", "April 65 total")
+  line =
+    each("65", "Card 65", "65 cash", "9:00 Day 65", "9:00 65 total", "April 65 total", "Marc 65")
   expect paid("Dec 15 2026\n{line}").map(it => it.0) == [6_500]
 }
 
@@ -42,7 +43,13 @@ test "a sheet's client or service may have a sum's word in it" {
 }
 
 test "a line that could be a sum or a client is pointed out" {
-  line = each("April total 900", "6:00 Day total 220", "Balance from Ana 40", "Tuesday: 185")
+  line = each(
+    "April total 900",
+    "6:00 Day total 220",
+    "Balance from Ana 40",
+    "Tuesday: 185",
+    "Day total before rent 185",
+  )
   expect is_pointed_out("Dec 15 2026\n{line}")
   expect is_pointed_out("Client,Date,Amount\n{each("Week", "Total for Jo")},12/15,900")
 }
