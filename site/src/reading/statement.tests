@@ -191,3 +191,21 @@ test "a row is pointed out if nothing shows whether it has a time or a balance" 
 test "a withdrawal needs no sign, even if other rows have one" {
   expect credits("Date,Type,Amount\n12/18,ATM Withdrawal,40\n12/19,Fee,-4") == []
 }
+
+test "a balance that's only given now and then shows the direction of the rows before it" {
+  lines: List<Text> = [
+    "12/14 Balance 1,000.00",
+    "12/17 Dye 40.00",
+    "12/17 Square 72.90",
+    "12/17 Rent 300.00 732.90",
+  ]
+  expect credits(each(lines, lines.reversed()).join("\n")) == ["Dec 17 72.90 Square"]
+
+  // Either of these could be the one that went out.
+  expect credits("12/14 Balance 100.00\n12/17 Acme 40.00\n12/17 Zenith 40.00 100.00").size == 2
+}
+
+test "the balance isn't taken for an amount that's written without cents" {
+  text = "12/14 Balance 1,000.00\n12/18 Rent 300 700.00\n12/19 Square 50 750.00\n12/20 Ref 77 63.16"
+  expect credits(text) == ["Dec 19 50.00 Square", "Dec 20 63.16 Ref 77"]
+}
