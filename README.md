@@ -57,7 +57,7 @@ These must always hold:
 
 **Her own sums.** In notes, a line with no time whose only words are ones such as total, day, week or month, perhaps with card or cash, is passed over. So is a sheet's Total row, with or without a date. `Ana 75 total` is a payment. A line that could be either, such as `April total 900`, `Tuesday 185` or `Balance from Ana 40`, is pointed out.
 
-**Times.** A figure such as `9.30`, at the start of a line or just after its date, is the time if the line has another amount. A length such as `30 min` isn't an amount. Where that leaves a doubt, as in `Ana 9.30 65`, `12.50 + 2 tip` or `930 Ana 65`, the line is pointed out. On a statement, such a figure is the amount if the running balance bears that out, and the row is pointed out if its other figure may be a balance.
+**Times.** A figure such as `9.30`, at the start of a line or just after its date, is the time if the line has another amount. With no other, as in `9.30 Ana`, it's the price. A length such as `30 min` isn't an amount. Where that leaves a doubt, as in `Ana 9.30 65`, `12.50 + 2 tip` or `930 Ana 65`, the line is pointed out. On a statement, such a figure is the amount if the running balance bears that out, and the row is pointed out if its other figure may be a balance.
 
 **Tips in notes.** `65 + 10 tip` is $75, and so is `75 incl 10 tip`, or the same with "including" or "includes". `65 (10 tip)` and `65 + 20% tip` are pointed out, with how to write them. So is `65 + 10 cash tip`, which needs a line for each way of paying.
 
@@ -71,10 +71,10 @@ These must always hold:
 
 **A statement.** A line that only states a balance or a total is passed over. The first of these that applies gives a row's direction:
 1. A sign, a column for money in or out, or a type such as Deposit, Withdrawal or Debit.
-2. The running balance, with or without column names. A row that lowers it by its own amount is money going out, whether the newest or the oldest comes first.
+2. The running balance, with or without column names. A row that lowers it by its own amount is money going out, whether the newest or the oldest comes first. Where a balance is given only now and then, it settles up to eight rows at a time, if they fit it in just one way.
 3. If the paste has no signs, a heading such as Withdrawals above the row, or a word such as Purchase in it.
 
-**Where nothing shows the direction, a row stays a deposit,** and she has to set it aside. That's so for unsigned spending that has no balance beside it, or whose previous row is missing or has no balance, as with the oldest row of a paste.
+**Where nothing shows the direction, a row stays a deposit,** and she has to set it aside. That's so for unsigned spending in a paste with no balances, just after rows that weren't copied, or on the oldest row, which has no balance before it.
 
 ## The code
 

@@ -40,8 +40,8 @@ pub fn of_type(text: Str) -> Direction? {
   if out_types.has(words.simplified(text)) { :money_out } else { of_wording(text) }
 }
 
-// A row that gives the balance after it. One that only states a balance has an amount of zero.
-pub data Step { line: Int, day: Day, amount: Cents, balance: Cents }
+// A row, and the balance after it if it gives one. One that only states a balance has no amount.
+pub data Step { line: Int, day: Day, amount: Cents?, balance: Cents? }
 
 pub data Move { direction: Direction, previous_line: Int }
 
@@ -64,15 +64,43 @@ pub fn by_balance(steps: [Step]) -> Map<Int, Move> {
   found
 }
 
+// Some banks give a balance only on each day's last row. With more rows than this between two
+// balances, some mix of directions could fit by luck.
+const longest_run = 8
+
 fn moves(oldest_first: [Step]) -> Map<Int, Move> {
-  var found = Map<Int, Move>()
-  for at in 1..oldest_first.size {
-    (previous, step) = (oldest_first[at - 1], oldest_first[at])
-    change = step.balance - previous.balance
-    if change == 0 or change.abs() != step.amount.abs() { continue }
-    direction: Direction = if change > 0 { :money_in } else { :money_out }
-    found[step.line] = Move { direction, previous_line: previous.line }
+  var found = Map<Int, Move>(), last: (Int, Cents)? = none
+  for at, step in oldest_first {
+    balance = step.balance else continue
+    (start, before) = replace(edit last, (at, balance)) else continue
+
+    // Rows with no balance may also be pending, and so not in the balance yet.
+    fitting = explain(oldest_first[start + 1..=at], balance - before)
+      else explain(oldest_first[at..=at], balance - before)
+      else continue
+
+    for (line, direction) in fitting {
+      found[line] = Move { direction, previous_line: oldest_first[start].line }
+    }
   }
 
   found
+}
+
+// Each row's direction, if there's just one way for them to change the balance by that much.
+fn explain(run: [Step], change: Cents) -> List<(Int, Direction)>? {
+  moving = run.filter_map(it => (it.line, (try it.amount).abs())).filter(it => it.1 != 0)
+  if moving.size > longest_run { return none }
+  ways = ways_to(change, moving)
+  if ways.size == 1 { ways[0] } else { none }
+}
+
+fn ways_to(change: Cents, rows: [(Int, Cents)]) -> List<List<(Int, Direction)>> {
+  (line, cents) = rows.last() else return if change == 0 { [[]] } else { [] }
+  var ways = List<List<(Int, Direction)>>()
+  for (direction, step) in [(Direction.money_in, cents), (Direction.money_out, -cents)] {
+    for way in ways_to(change - step, rows[..rows.size - 1]) { ways.push(way + [(line, direction)]) }
+  }
+
+  ways
 }

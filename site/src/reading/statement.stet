@@ -34,12 +34,14 @@ data Line {
   // In "9.30 Square 72.90", the amount and the balance may really be a time and the amount.
   may_be_time: Bool = false,
   amount_after_time: Amount? = none,
+  // In "Rent 300 700.00", the amount may really be a balance. These are then the amount and memo.
+  if_bare: (Amount, Text)? = none,
 }
 
 pub fn read(text: Str, calendar: Calendar) -> Pasted<Credit> {
   var pasted = Pasted<Credit> {}
   unsettled = read_lines(sheet.rows(text), calendar, edit pasted)
-  lines = settle_times(unsettled, edit pasted)
+  lines = settle_times(settle_bare_amounts(unsettled), edit pasted)
   moved = directions.by_balance(steps(lines))
 
   // Where spending has a minus sign, "PayPal withdrawal 50.00" is money coming in.
@@ -66,14 +68,33 @@ fn deposit(line: Line, amount: Amount, direction: Direction, calendar: Calendar)
   Credit { day, amount, memo: line.memo }
 }
 
-// A figure that could be a time is an amount only if the running balance bears that out.
-fn settle_times(lines: [Line], edit pasted: Pasted<Credit>) -> List<Line> {
-  var in_balance = Set<Int>(), settled = List<Line>()
+// The numbers of the lines whose figures the running balance bears out.
+fn borne_out(lines: [Line]) -> Set<Int> {
+  var found = Set<Int>()
   for number, move in directions.by_balance(steps(lines)) {
-    in_balance.add(number)
-    in_balance.add(move.previous_line)
+    found.add(number)
+    found.add(move.previous_line)
   }
 
+  found
+}
+
+fn settle_bare_amounts(lines: [Line]) -> List<Line> {
+  reread = lines.map(line => {
+    (amount, memo) = line.if_bare else return line
+    Line { ..line, amount, memo, balance: line.amount }
+  })
+
+  in_balance = borne_out(reread)
+  List.filled_by(lines.size, at => {
+    if in_balance.has(lines[at].row.number) { reread[at] } else { lines[at] }
+  })
+}
+
+// A figure that could be a time is an amount only if the running balance bears that out.
+fn settle_times(lines: [Line], edit pasted: Pasted<Credit>) -> List<Line> {
+  in_balance = borne_out(lines)
+  var settled = List<Line>()
   has_balances = lines.any(it => {
     it.amount is not none and it.balance is not none and not it.may_be_time
   })
@@ -97,8 +118,7 @@ fn steps(lines: [Line]) -> List<Step> {
   var found = List<Step>()
   for line in lines {
     day = line.day else day
-    balance = line.balance else continue
-    found.push(Step { line: line.row.number, day, amount: line.amount else 0, balance })
+    found.push(Step { line: line.row.number, day, amount: line.amount, balance: line.balance })
   }
 
   found
@@ -214,7 +234,7 @@ fn read_loose(row: Row, calendar: Calendar) -> Line {
   time_at = take_sure_time(all, edit rest)
   found = figures.likeliest(rest)
   last = found.last().map(it => signed(rest, it))
-  memo = words.cells(figures.without(rest, found)).join(" ")
+  memo = memo_in(rest, found)
   if sums.begins_as_total(row.text) or sums.is_bank_sum(memo) {
     has_balance = found.size > 1 or words.mentions(memo, ["balance", "bal", "forward"])
     return Line { row, day, balance: if has_balance { last } else { none } }
@@ -225,6 +245,7 @@ fn read_loose(row: Row, calendar: Calendar) -> Line {
 
   // A statement often has the running balance after each amount.
   if found.size > 1 and not found.all(it => it.is_money) { fail Trouble.several_amounts }
+  bare = figures.all_in(rest).first_where(it => it.end == first.start and found.size == 1)
   is_set_apart = found.size == 2 and found[1].start > first.end
   is_marked_in = rest[first.start].text.starts_with("+") or words.lower_at(rest, first.end) == "cr"
   Line {
@@ -243,7 +264,12 @@ fn read_loose(row: Row, calendar: Calendar) -> Line {
     hinted: directions.of_wording(memo),
     may_be_time: time_at == first.start and figures.all_in(rest).size > 1,
     amount_after_time: if is_set_apart { last } else { none },
+    if_bare: bare.map(it => (it.amount, memo_in(rest, [it, first]))),
   }
+}
+
+fn memo_in(row: [Word], found: [Figure]) -> Text {
+  words.cells(figures.without(row, found)).join(" ")
 }
 
 // Removes a time such as 9.30 that has AM or PM, or comes before both an amount and a balance.
