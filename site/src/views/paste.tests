@@ -81,3 +81,12 @@ test "the currency comes from the first paste" {
   tab = salon.open_with("15 Feb Ana £65", "17 Feb 63.16")
   expect read(tab, ".receipt h2") == ["£63.16"]
 }
+
+test "every line that will be left out is listed" {
+  tab = open_tab("/")
+  tab.type("Your takings", "Dec 15 2026{"\nQuin 65 (10 tip)".repeat(9)}")
+  listed = read(tab, ".problems li")
+  expect listed.size == 9
+  expect listed[8]
+    == "Line 10 doesn't make its tip clear, so write it like “65 + 10 tip” or “75 incl 10 tip”: Quin 65 (10 tip)"
+}

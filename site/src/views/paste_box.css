@@ -26,4 +26,4 @@ textarea {
 textarea::placeholder { opacity: 0.7; }
 
 .problems { padding: 0.625rem 0.75rem; border-radius: var(--radius); background: var(--warning-soft); font-size: 0.875rem; }
-.problems ul { margin: 0.25rem 0 0; padding: 0; list-style: none; overflow-wrap: anywhere; }
+.problems ul { max-height: 12rem; overflow-y: auto; margin: 0.25rem 0 0; padding: 0; list-style: none; overflow-wrap: anywhere; }

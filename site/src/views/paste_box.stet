@@ -3,8 +3,6 @@ import icons { Icon }
 import uploads
 import ../reading/sheet { Problem }
 
-const max_problems_shown = 4
-
 pub view PasteBox(
   title: Str,
   hint: Str,
@@ -57,8 +55,8 @@ pub view PasteBox(
 view Problems(problems: [Problem]) {
   <div class="problems" role="status">
     <strong>"{problems.size.with_noun("line", "lines")} will be left out"</strong>
-    <ul>
-      for problem in problems.first_items(max_problems_shown) key problem.line {
+    <ul tabindex="0" aria-label="Lines that will be left out">
+      for problem in problems key problem.line {
         <li>"Line {problem.line} {problem.reason}: "<code>{problem.text.first_chars(60)}</code></li>
       }
     </ul>
