@@ -90,3 +90,47 @@ test "every line that will be left out is listed" {
   expect listed[8]
     == "Line 10 doesn't make its tip clear, so write it like “65 + 10 tip” or “75 incl 10 tip”: Quin 65 (10 tip)"
 }
+
+test "her own sums don't add to her income" {
+  set_time_limit(120s)
+  notes = "Dec 15 2026\n9:00 Ana 65\n10:00 Bo 80 cash\nCy 75 total\nDay total 220\nCard total 140\nWeek: 900"
+  tab = salon.open_with(notes, "")
+  tab.click("Income")
+  expect read(tab, ".lead > *")[0] == "You earned $216.06 after fees"
+}
+
+test "card payments with their tips make an exact group" {
+  sheet = """
+    Date,Client,Card,Cash,Venmo,Tip
+    2026-12-15,Ana,65,,,10
+    2026-12-15,Bo,,40,,5
+    2026-12-15,Cy,,,80,
+    2026-12-15,Di,50,20,,8
+    """
+  tab = salon.open_with(sheet, "2026-12-17 129.24")
+  expect tab.is_visible("Dec 17, $129.24, Exact")
+  expect tab.has_text(css(".receipt"), "$75.00") and tab.has_text(css(".receipt"), "$58.00")
+}
+
+test "a row with a cash tip isn't added twice" {
+  sheet = "Date,Client,Amount,Card Tip,Cash Tip,Method\n2026-12-15,Ana,65,10,,Card\n2026-12-15,Bo,65,,10,Card"
+  tab = salon.open_with(sheet, "")
+  tab.click("Paste more")
+  tab.type("Your takings", sheet)
+  expect read(tab, ".understood span") == [
+    "$140.00 by card and $10.00 in cash.",
+    "Each amount is Amount + Card Tip + Cash Tip.",
+    "You have 3 of these already, which won't be added again.",
+  ]
+  expect tab.is_disabled("Add them")
+}
+
+test "a balance isn't counted as a deposit, or as money going out" {
+  tab = open_tab("/")
+  tab.type(
+    "Your bank deposits",
+    "12/14/2026 Beginning Balance 1,000.00\n12/17/2026 Square 72.90 1,072.90\n12/18/2026 Rent 300.00 772.90",
+  )
+  expect read(tab, ".understood > *")
+    == ["1 deposit, Dec 17, 2026", "$72.90 in all.", "Skipped 1 line of money going out."]
+}
