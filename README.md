@@ -29,7 +29,7 @@ Next week, choose *Paste more*. Lines that you already have aren't added twice. 
 | Takings, less refunds and fees, plus confirmed differences, equal the sum of what's in cash, in the bank, matched, pending and overdue. | rules/totals.stet |
 
 **These are only tested:**
-- Reading pasted text, and leaving out repeats.
+- Reading pasted text, which covers all of "How a paste is read", and leaving out repeats. The tests draw what was really paid, write it down in many ways, and expect the same money back.
 - Finding the schedule, the fee and the groups. The tests compare them with a pretend processor's, and with two weeks that were worked out by hand.
 - The exact day on which a payment is due, and its exact deadline. The proofs only bound those.
 - Which way half a cent rounds, and how much of a fee a refund returns.
@@ -75,6 +75,8 @@ These must always hold:
 3. If the paste has no signs, a heading such as Withdrawals above the row, or a word such as Purchase in it.
 
 **Where nothing shows the direction, a row stays a deposit,** and she has to set it aside. That's so for unsigned spending in a paste with no balances, just after rows that weren't copied, or on the oldest row, which has no balance before it.
+
+**Saved books** are never read again, so they stay as they are. If a paste has a new amount for a client and day that are saved, the page warns that she may have it already. It's still added, and she can delete the saved one.
 
 ## The code
 

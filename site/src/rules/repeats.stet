@@ -3,7 +3,10 @@
 import ./book { Book }
 import ./records { Credit, Taking }
 
-pub fn new_takings(book: Book, pasted: [Taking]) -> List<Taking> {
+pub fn new_takings(book: Book, pasted: [Taking]) -> List<Taking> { unpaired(book, pasted).0 }
+
+// What's only in the paste, and what's only in the book.
+fn unpaired(book: Book, pasted: [Taking]) -> (List<Taking>, List<Taking>) {
   var known = book.payments.values().group_by(it => identity(it.taking))
   var fresh = List<Taking>()
   for taking in pasted {
@@ -13,7 +16,25 @@ pub fn new_takings(book: Book, pasted: [Taking]) -> List<Taking> {
     if same is some(at) { _ = alike.remove(at) } else { fresh.push(taking) }
   }
 
-  fresh
+  (fresh, known.values().flatten().map(it => it.taking))
+}
+
+// Each new payment that may be a saved one with other figures, as when a tip was left off the
+// first time, along with that saved one.
+pub fn lookalikes(book: Book, pasted: [Taking]) -> List<(Taking, Taking)> {
+  (fresh, saved) = unpaired(book, pasted)
+  var by_visit = saved.group_by(it => visit(it)), found = List<(Taking, Taking)>()
+  for taking in fresh {
+    edit alike = by_visit.get_or_insert(visit(taking), [])
+    at = alike.find_where(it => it.minute is none or it.minute == taking.minute) else continue
+    found.push((taking, alike.remove(at)))
+  }
+
+  found
+}
+
+fn visit(taking: Taking) -> (Int, Text, Bool) {
+  (taking.day, taking.client.cut(' ').0.lower_ascii(), taking.amount < 0)
 }
 
 // The tender is left out, since she may have corrected that.

@@ -20,3 +20,21 @@ test "a corrected payment is known by either amount" {
   expect new_takings(book, [sale("Ana", 0, 9, each(6_500, 7_500))]) == []
   expect new_takings(book, [sale("Ana", 0, 9, -6_500)]).size == 1
 }
+
+test "a new payment is a lookalike of a saved one that the paste doesn't account for" {
+  (saved, tipped) = (sale("Ana", 0, 9, 6_500), sale("Ana", 0, 9, 7_500))
+  book = book_of([saved], [])
+  expect lookalikes(book, [tipped, tipped]) == [(tipped, saved)]
+  expect lookalikes(book, [tipped, saved]) == []
+
+  other = each(
+    sale("Bo", 0, 9, 7_500),
+    sale("Ana", 1, 9, 7_500),
+    sale("Ana", 0, 10, 7_500),
+    sale("Ana", 0, 9, -6_500),
+  )
+  expect lookalikes(book, [other]) == []
+
+  misread = Taking { ..saved, client: "Ana 65", minute: none, amount: 900 }
+  expect lookalikes(book_of([misread], []), [saved]) == [(saved, misread)]
+}

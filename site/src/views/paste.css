@@ -8,3 +8,7 @@
 .understood { color: var(--muted-foreground); font-size: 0.875rem; }
 .understood strong { display: block; color: var(--foreground); font-size: 1rem; }
 .understood span { margin-inline-end: 0.3em; }
+
+.lookalikes { padding: 0.625rem 0.75rem; border-radius: var(--radius); background: var(--warning-soft); font-size: 0.875rem; }
+.lookalikes p { margin: 0; }
+.lookalikes ul { max-height: 8rem; overflow-y: auto; margin: 0.25rem 0 0; padding: 0; list-style: none; }

@@ -33,6 +33,7 @@ fn calendar_for(order: dates.Order) -> Calendar {
 live pasted_takings = takings.read(@takings_text, calendar_for(@orders[0]))
 live pasted_credits = statement.read(@statement_text, calendar_for(@orders[1]))
 live new_takings = repeats.new_takings(store.book, @pasted_takings.items)
+live lookalikes = repeats.lookalikes(store.book, @pasted_takings.items)
 live new_credits = repeats.new_credits(store.book, @pasted_credits.items)
 live pasted_currency = amounts.currency_in(@statement_text) else amounts.currency_in(@takings_text)
 
@@ -141,6 +142,22 @@ view TakingsRead() {
       skipped={@pasted_takings.skipped}
       why="with no payment"
     />
+  </div>
+  if not @lookalikes.is_empty() { <Lookalikes/> }
+}
+
+view Lookalikes() {
+  <div class="lookalikes" role="status">
+    <strong>"You may have these already"</strong>
+    <p>"They'll be added, so if one is the same payment, delete the saved one."</p>
+    <ul tabindex="0" aria-label="Payments that you may have already">
+      for at, (pasted, saved) in @lookalikes key at {
+        <li>
+          "{pasted.name()}, {days.show_date(pasted.day)}: "
+          "{@currency.show(pasted.amount)} here, and {@currency.show(saved.amount)} saved"
+        </li>
+      }
+    </ul>
   </div>
 }
 

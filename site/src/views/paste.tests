@@ -134,3 +134,10 @@ test "a balance isn't counted as a deposit, or as money going out" {
   expect read(tab, ".understood > *")
     == ["1 deposit, Dec 17, 2026", "$72.90 in all.", "Skipped 1 line of money going out."]
 }
+
+test "she's warned of a payment that seems to be saved already, with other figures" {
+  tab = salon.open_with("12/15/2026 Ana 65\n12/15/2026 Bo 40", "")
+  tab.click("Paste more")
+  tab.type("Your takings", "Dec 15 2026\nAna 65 + 10 tip\nBo 40\nBo 5 cash")
+  expect read(tab, ".lookalikes li") == ["Ana, Dec 15: $75.00 here, and $65.00 saved"]
+}
