@@ -209,3 +209,10 @@ test "the balance isn't taken for an amount that's written without cents" {
   text = "12/14 Balance 1,000.00\n12/18 Rent 300 700.00\n12/19 Square 50 750.00\n12/20 Ref 77 63.16"
   expect credits(text) == ["Dec 19 50.00 Square", "Dec 20 63.16 Ref 77"]
 }
+
+test "no jumble of likely pieces makes the reader panic" (jumble: List<u8>) {
+  pieces: List<Str> = [
+    "\n12/15", "\n12/16", "9.30", "am", "65", "0.00", "-1,000,000.00", "DR", "Balance", "\t", "\n",
+  ]
+  _ = read(jumble.map(it => pastes.pick(it, pieces)).join(" "), calendar)
+}

@@ -237,3 +237,12 @@ test "a sale may be marked as refunded in a column of its own" {
   expect pastes.is_pointed_out("{names}\n12/15,65,{each("Yes", "20.00")}")
   expect pastes.paid("{names}\n12/15,65,{each("No", "0.00", "")}") == [(6_500, :card)]
 }
+
+test "no jumble of tips, times and sums makes the reader panic" (jumble: List<u8>) {
+  pieces: List<Str> = [
+    "12/15", "9.30", "pm", "65", "-1000000", "(10", "20%", "+", "tip", "incl", "not", "total",
+    "cash", ",", "\t", "\n",
+  ]
+  top = each("Dec 15 2026\n", "Date,Price,Card,Venmo,Cash Tip,Total\n12/15,")
+  _ = read(top + jumble.map(it => pastes.pick(it, pieces)).join(" "), calendar)
+}
