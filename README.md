@@ -55,7 +55,7 @@ These must always hold:
 - A total, a balance or a time of day is never taken for a payment or a deposit.
 - What the statement shows as money going out is never a deposit.
 
-**Her own sums.** In notes, a line with no time whose only words are ones such as total, day, week or month, perhaps with card or cash, is passed over. So is a sheet's Total row, with or without a date. `Ana 75 total` is a payment. A line that could be either, such as `April total 900`, `Tuesday 185` or `Balance from Ana 40`, is pointed out.
+**Her own sums.** In notes, a line with no time whose only words are ones such as total, day, week or month, perhaps with card or cash, is passed over. So is a sheet's Total row, with or without a date. `Ana 75 total` is a payment, and so is `Salon total 900`, since a word that the page doesn't know is taken for a name. A line that could be either, such as `April total 900`, `Tuesday 185` or `Balance from Ana 40`, is pointed out.
 
 **Times.** A figure such as `9.30`, at the start of a line or just after its date, is the time if the line has another amount. With no other, as in `9.30 Ana`, it's the price. A length such as `30 min` isn't an amount. Where that leaves a doubt, as in `Ana 9.30 65`, `12.50 + 2 tip` or `930 Ana 65`, the line is pointed out. On a statement, such a figure is the amount if the running balance bears that out, and the row is pointed out if its other figure may be a balance.
 

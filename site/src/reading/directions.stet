@@ -99,7 +99,9 @@ fn ways_to(change: Cents, rows: [(Int, Cents)]) -> List<List<(Int, Direction)>> 
   (line, cents) = rows.last() else return if change == 0 { [[]] } else { [] }
   var ways = List<List<(Int, Direction)>>()
   for (direction, step) in [(Direction.money_in, cents), (Direction.money_out, -cents)] {
-    for way in ways_to(change - step, rows[..rows.size - 1]) { ways.push(way + [(line, direction)]) }
+    for way in ways_to(change - step, rows[..rows.size - 1]) {
+      ways.push(way + [(line, direction)])
+    }
   }
 
   ways

@@ -67,7 +67,8 @@ pub fn MoneyColumns.new(header: Header, rows: [Row]) -> MoneyColumns {
   paid = final_total else paid_column(rest, rows)
 
   // What was paid is the total of the ways of paying.
-  total = (if by_tender.is_empty() { final_total } else { paid }) else rest.find_exactly(total_names)
+  total =
+    (if by_tender.is_empty() { final_total } else { paid }) else rest.find_exactly(total_names)
 
   // Beside a total, a lone Card column only repeats it.
   unpaid = rest.without([paid].filter_map(it => it))
@@ -105,7 +106,9 @@ fn paid_column(header: Header, rows: [Row]) -> Int? {
 
   // One that's just called Paid may hold a date, or a yes or no, which some write as 1 or 0.
   header
-    .all_where(it => words.simplified(it) is "paid" | "collected" | "received" | "charged" | "payment")
+    .all_where(
+      it => words.simplified(it) is "paid" | "collected" | "received" | "charged" | "payment"
+    )
     .first_where(column => {
       found = rows.filter_map(it => amounts.read(it.cell(column)))
       not found.is_empty() and not (found.has(100) and found.all(it => it is 0 | 100))
@@ -143,7 +146,8 @@ fn tender_columns(header: Header, rows: [Row]) -> List<(Int, Tender)> {
     if is_sure or not holds_only_words(rows, column) { found.push((column, tender)) }
   }
 
-  has_no_other_amount = header.without(found.map(it => it.0)).find(total_names + price_names) is none
+  has_no_other_amount =
+    header.without(found.map(it => it.0)).find(total_names + price_names) is none
   is_by_tender = found.size > 1
     and found.any(it => it.1 == :card)
     and (found.any(it => it.1 == :cash) or has_no_other_amount)

@@ -53,7 +53,9 @@ fn with_extra(row: [Word], plain: [Text]) -> Charge {
   tips = all.filter(it => says_tip(plain[it]))
   in_figures = found.flat_map(it => places(it.start, it.end))
   unread = all.filter(it => {
-    is_unread_figure(row, it) and not in_figures.has(it) and (tips.size > 0 or follows_plus(row, it))
+    is_unread_figure(row, it)
+      and not in_figures.has(it)
+      and (tips.size > 0 or follows_plus(row, it))
   })
 
   price = found.first() else fail Trouble.no_amount
@@ -151,4 +153,6 @@ fn follows_plus(row: [Word], at: Int) -> Bool {
   begins_with_plus(row[at].text) or words.lower_at(row, at - 1).trim_prefix("(") is "+" | "plus"
 }
 
-fn places(start: Int, end: Int) -> List<Int> { List.filled_by(max(end - start, 0), it => start + it) }
+fn places(start: Int, end: Int) -> List<Int> {
+  List.filled_by(max(end - start, 0), it => start + it)
+}

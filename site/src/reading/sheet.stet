@@ -53,12 +53,12 @@ table reason(trouble: Trouble) -> Str {
   :no_amount       => "has no amount that can be read"
   :several_amounts => "has several amounts, so it needs a row of column names above it"
   :split_tender    => "was paid in two ways, so it needs a line for each"
-  :may_be_sum => "looks like a total, so if it's a payment, begin it with the client's full name"
-  :unplaced_money => "has amounts that don't add up to a payment, so fill in what was paid"
-  :tip_in_percent => "gives its tip as a percentage, so it needs a Tip column with the amount"
-  :time_or_amount => "has a figure that could be a time or an amount, so write it like 9:30 or $9.30"
-  :unclear_tip => "doesn't make its tip clear, so write it like “65 + 10 tip” or “75 incl 10 tip”"
-  :refunded => "was refunded, so it needs a line for the sale and a line for the refund"
+  :may_be_sum      => "looks like a total, so if it's a payment, begin it with the client's full name"
+  :unplaced_money  => "has amounts that don't add up to a payment, so fill in what was paid"
+  :tip_in_percent  => "gives its tip as a percentage, so it needs a Tip column with the amount"
+  :time_or_amount  => "has a figure that could be a time or an amount, so write it like 9:30 or $9.30"
+  :unclear_tip     => "doesn't make its tip clear, so write it like “65 + 10 tip” or “75 incl 10 tip”"
+  :refunded        => "was refunded, so it needs a line for the sale and a line for the refund"
   :extra_cells     => "has more cells than there are column names"
 }
 
