@@ -23,7 +23,7 @@ Next week, choose *Paste more*. Lines that you already have aren't added twice. 
 |-|-|
 | A payment belongs to at most one deposit, and never to one dated before it. Cash belongs to none. This holds for suggested groups as well as confirmed ones. | `Book`, in rules/book.stet |
 | A group is exact just when its payments, less refunds and fees, equal the deposit to the cent. Otherwise it's short or over by just the difference. Its payments are all those that the book has for that deposit. | rules/group.stet |
-| A card payment that's in no deposit is pending until its deadline, and overdue after that. Whatever the schedule, it isn't overdue until more than two days past its payout delay, and isn't pending more than eleven days past it. | rules/standing.stet |
+| A card payment that's in no deposit is pending until two whole business days have gone by since the day that it was due, and overdue from then on. It's due on the first day that the schedule can pay its batch, which is the next day's if it was taken at the cutoff or after. Whatever the schedule, it isn't overdue until more than two days past its payout delay, and isn't pending more than eleven days past it. | rules/standing.stet and schedule.stet |
 | A sale's fee is the percentage and the fixed part, to within half a cent, and never more than the sale. A refund never earns money. | rules/fee.stet |
 | The search never alters what was pasted, never moves a payment into or out of a confirmed group, and confirms nothing itself. | rules/matcher.stet |
 | Takings, less refunds and fees, plus confirmed differences, equal the sum of what's in cash, in the bank, matched, pending and overdue. | rules/totals.stet |
@@ -31,7 +31,6 @@ Next week, choose *Paste more*. Lines that you already have aren't added twice. 
 **These are only tested:**
 - Reading pasted text, which covers all of "How a paste is read", and leaving out repeats. The tests draw what was really paid, write it down in many ways, and expect the same money back.
 - Finding the schedule, the fee and the groups. The tests compare them with a pretend processor's, and with two weeks that were worked out by hand.
-- The exact day on which a payment is due, and its exact deadline. The proofs only bound those.
 - Which way half a cent rounds, and how much of a fee a refund returns.
 - That the figure for what's in the bank is the sum of the confirmed deposits.
 - The notes on a group, the monthly figures, the download and all that the page draws.

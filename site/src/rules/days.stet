@@ -14,8 +14,39 @@ pub type Minute = Int where 0 <= it < minutes_per_day
 
 pub const weekday_names: [Str; 7] = ["Mon", "Tue", "Wed", "Thu", "Fri", "Sat", "Sun"]
 
+// The claims' own calendar, which shares nothing with the code. Day 4 was a Monday.
+pub spec fn days_since_monday(day: Day) -> Int { (day - 4).floor_mod(7) }
+
+pub spec fn is_business_day(day: Day) -> Bool { days_since_monday(day) < 5 }
+
+// Counts them one at a time, from `first` up to the day before `end`.
+pub spec fn business_days(first: Day, end: Day) -> Int {
+  decreases max(end - first, 0)
+
+  if end <= first { return 0 }
+  business_days(first, end - 1) + if is_business_day(end - 1) { 1 } else { 0 }
+}
+
+// The same count by whole weeks, from the Monday above. The prover can do sums with this one.
+pub spec fn business_days_before(day: Day) -> Int {
+  (day - 4).floor_div(7) * 5 + min(days_since_monday(day), 5)
+}
+
+pub proof fn counts_by_weeks(first: Day, end: Day) {
+  about business_days
+  claim business_days(first, end) == max(business_days_before(end) - business_days_before(first), 0)
+
+  decreases max(end - first, 0)
+
+  if end > first { counts_by_weeks(first, end - 1) }
+}
+
 // Monday is 0, and Sunday is 6.
-pub fn weekday(day: Day) -> Int { (day.floor_mod(7) + 3) % 7 }
+pub fn weekday(day: Day) -> Int {
+  claim result == days_since_monday(day)
+
+  (day.floor_mod(7) + 3) % 7
+}
 
 pub fn is_weekend(day: Day) -> Bool { weekday(day) >= 5 }
 
@@ -27,6 +58,8 @@ pub fn next_open(day: Day) -> Day {
 // Counts on by weekdays. From a weekend, the first of them is Monday.
 pub fn plus_business_days(day: Day, count: Size) -> Day {
   claim result >= day + count and not is_weekend(result)
+  claim if count == 0 { business_days(day, result) == 0 }
+  claim if count > 0 { business_days(day + 1, result + 1) == count }
 
   if count == 0 { return next_open(day) }
   monday = day - weekday(day)

@@ -65,4 +65,10 @@ pub fn Taking.name(self) -> Str {
 pub fn Taking.batch_day(self, by: Schedule) -> Day { schedule.batch_day(@day, @minute, by.cutoff) }
 
 // The day on which this should reach the bank.
-pub fn Taking.due(self, by: Schedule) -> Day { by.payday(@batch_day(by)) }
+pub fn Taking.due(self, by: Schedule) -> Day {
+  spec batch = if @minute is some(at) and at >= by.cutoff { @day + 1 } else { @day }
+  claim by.can_pay(batch, result)
+  claim every day in batch..result { not by.can_pay(batch, day) }
+
+  by.payday(@batch_day(by))
+}

@@ -29,11 +29,34 @@ pub const usual = Schedule { cutoff: minutes_per_day, delay: 2, rhythm: :with_fr
 
 // The day whose batch a payment joins. One with no time stays with its own day.
 pub fn batch_day(day: Day, minute: Minute?, cutoff: Cutoff) -> Day {
+  claim result == if minute is some(at) and at >= cutoff { day + 1 } else { day }
+
   if (minute else 0) >= cutoff { day + 1 } else { day }
+}
+
+// What each rhythm means: whether a batch has waited long enough, and money moves on this day.
+pub spec fn Schedule.can_pay(self, batch: Day, day: Day) -> Bool {
+  is_open = day >= batch and days.is_business_day(day)
+  has_waited = day >= batch + @delay
+  match @rhythm {
+    :with_friday => is_open and days.business_days(batch + 1, day + 1) >= @delay
+    :with_monday => is_open and days.business_days(batch, day) >= @delay
+    :closed => has_waited and is_open
+    :every_day => has_waited
+    :mondays => has_waited and days.days_since_monday(day) == 0
+    :tuesdays => has_waited and days.days_since_monday(day) == 1
+    :wednesdays => has_waited and days.days_since_monday(day) == 2
+    :thursdays => has_waited and days.days_since_monday(day) == 3
+    :fridays => has_waited and days.days_since_monday(day) == 4
+  }
 }
 
 // The day on which a batch should reach the bank.
 pub fn Schedule.payday(self, batch: Day) -> Day {
+  // It's the first day on which the batch can be paid.
+  claim @can_pay(batch, result)
+  claim every day in batch..result { not @can_pay(batch, day) }
+
   // No money is expected before it was taken, or on a day when the bank is shut.
   claim batch + @delay <= result <= batch + @delay + 6
   claim @rhythm == :every_day or not days.is_weekend(result)

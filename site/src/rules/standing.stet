@@ -46,6 +46,9 @@ pub fn Line.is_outstanding(self) -> Bool { @standing is :pending(_) | :overdue(_
 pub fn deadline(due: Day) -> Day {
   claim due + 2 <= result <= due + 4
 
+  // It's the second business day after that.
+  claim days.is_business_day(result) and days.business_days(due + 1, result + 1) == 2
+
   days.plus_business_days(due, grace_days)
 }
 
@@ -57,6 +60,10 @@ pub fn line_for(book: Book, payment: Payment, by: Schedule, fee: Fee, today: Day
   claim result.is_outstanding() == (taking.tender == :card and payment.deposit is none)
   claim if result.standing is :pending(due) { due == taking.due(by) and today <= deadline(due) }
   claim if result.standing is :overdue(due) { due == taking.due(by) and today > deadline(due) }
+
+  // So it's overdue just when two whole business days have gone by since the day that it was due.
+  claim if result.standing is :pending(due) { days.business_days(due + 1, today) < 2 }
+  claim if result.standing is :overdue(due) { days.business_days(due + 1, today) >= 2 }
 
   // She isn't sent to chase a recent payment, and an old one never hides among the pending.
   claim if result.standing is :overdue(_) { today > taking.day + by.delay + 2 }
@@ -95,6 +102,12 @@ pub fn lines(book: Book, by: Schedule, fee: Fee, today: Day) -> List<Line> {
 
 // How late a payment was, if it reached the bank only after it had become overdue.
 pub fn days_held(line: Line, by: Schedule) -> Int? {
+  spec due_on = line.payment.taking.due(by)
+  claim result == match line.standing {
+    :banked(day) | :matched(day) if days.business_days(due_on + 1, day) >= 2 => some(day - due_on)
+    else => none
+  }
+
   paid = try line.standing.paid_on()
   due = line.payment.taking.due(by)
   if paid > deadline(due) { paid - due } else { none }
