@@ -21,6 +21,35 @@ pub type Book {
   // Nothing is listed twice, and no id is used again.
   claim every id, payment in @payments { payment.id == id and Int(id) < @next_id }
   claim every id, deposit in @deposits { deposit.id == id and Int(id) < @next_id }
+  // This covers every change, including one that's added later.
+  claim every method { keeps_groups_whole(old self, self) }
+
+// A group that stays confirmed is still just what she agreed to.
+spec fn keeps_groups_whole(before: Book, after: Book) -> Bool {
+  every id, deposit in before.deposits {
+    if deposit.is_confirmed() and after.deposits.get(id) is some(now) and now.is_confirmed() {
+      now == deposit
+        and (every key, payment in before.payments {
+          if payment.deposit == id { after.payments.get(key) == payment }
+        })
+        and (every key, payment in after.payments {
+          if payment.deposit == id { before.payments.get(key) == payment }
+        })
+    }
+  }
+}
+
+// What a payment becomes when a deposit's group is undone. One outside that group is left alone.
+spec fn freed(found: Payment?, undone: DepositId?) -> Payment? {
+  payment = try found
+  if payment.deposit == undone { Payment { ..payment, deposit: none } } else { payment }
+}
+
+// The same for a deposit, when one of them is given a status.
+spec fn marked(found: Deposit?, changed: DepositId?, status: Status) -> Deposit? {
+  deposit = try found
+  if deposit.id == changed { Deposit { ..deposit, status } } else { deposit }
+}
 
 // Reading a saved book tests the claims, so one that was damaged is never loaded.
 pub Book is Json
@@ -32,6 +61,11 @@ pub fn Book.is_empty(self) -> Bool { @payments.is_empty() and @deposits.is_empty
 pub fn Book.add_payment(edit self, taking: Taking) {
   claim @payments.size == old @payments.size + 1
   claim every id, payment in old @payments { @payments.get(id) == payment }
+  claim every id, payment in @payments {
+    old @payments.has(id) or payment == Payment { id, taking, pasted_amount: taking.amount }
+  }
+
+  claim identical(@deposits, old @deposits)
 
   id = PaymentId(@next_id)
   @next_id += 1
@@ -41,6 +75,11 @@ pub fn Book.add_payment(edit self, taking: Taking) {
 pub fn Book.add_deposit(edit self, credit: Credit) {
   claim @deposits.size == old @deposits.size + 1
   claim every id, deposit in old @deposits { @deposits.get(id) == deposit }
+  claim every id, deposit in @deposits {
+    old @deposits.has(id) or deposit == Deposit { id, credit }
+  }
+
+  claim identical(@payments, old @payments)
 
   id = DepositId(@next_id)
   @next_id += 1
@@ -81,6 +120,7 @@ pub fn Book.gather(
   // No other deposit loses a payment, and no payment is altered.
   claim every other, payment in old @payments {
     @payments[other].taking == payment.taking
+      and @payments[other].pasted_amount == payment.pasted_amount
       and (members.has(other) or @payments[other].deposit == payment.deposit)
   }
 
@@ -90,6 +130,10 @@ pub fn Book.gather(
     @deposits.get(other)
       == if result and other == id { Deposit { ..earlier, status } } else { earlier }
   }
+
+  // Nothing is added or removed.
+  claim every other: PaymentId { @payments.has(other) == old @payments.has(other) }
+  claim every other: DepositId { @deposits.has(other) == old @deposits.has(other) }
 
   deposit = @deposits.get(id) else return false
   if deposit.status != :open or members.is_empty() { return false }
@@ -107,6 +151,11 @@ pub fn Book.reopen(edit self, id: DepositId) {
     if payment.deposit != id { @payments.get(other) == payment }
   }
 
+  claim every other: PaymentId { @payments.get(other) == freed(old @payments.get(other), id) }
+  claim every other: DepositId {
+    @deposits.get(other) == marked(old @deposits.get(other), id, :open)
+  }
+
   if not @deposits.has(id) { return }
   for _, edit payment in @payments {
     if payment.deposit == id { payment.deposit = none }
@@ -117,11 +166,22 @@ pub fn Book.reopen(edit self, id: DepositId) {
 
 // Marks a deposit as having nothing to do with the card processor.
 pub fn Book.set_aside(edit self, id: DepositId) {
+  claim every other: PaymentId { @payments.get(other) == freed(old @payments.get(other), id) }
+  claim every other: DepositId {
+    @deposits.get(other) == marked(old @deposits.get(other), id, :set_aside)
+  }
+
   @reopen(id)
   if @deposits.has(id) { @deposits[id].status = :set_aside }
 }
 
 pub fn Book.remove_deposit(edit self, id: DepositId) {
+  claim every other: PaymentId { @payments.get(other) == freed(old @payments.get(other), id) }
+  claim not @deposits.has(id)
+  claim every other: DepositId {
+    other == id or @deposits.get(other) == old @deposits.get(other)
+  }
+
   @reopen(id)
   @deposits.swap_remove(id)
 }
@@ -130,6 +190,23 @@ pub fn Book.remove_deposit(edit self, id: DepositId) {
 pub fn Book.amend(edit self, id: PaymentId, taking: Taking) {
   claim if old @payments.has(id) { @payments[id].taking == taking }
 
+  spec before = old @payments.get(id)
+  spec is_changed = before is some(was) and was.taking != taking
+  claim if not is_changed { identical(self, old self) }
+  claim if is_changed and before is some(was) {
+    @payments.get(id) == Payment { ..was, taking, deposit: none }
+  }
+
+  // Its own group is undone, and every other payment and group is left alone.
+  spec undone = if is_changed { before?.deposit } else { none }
+  claim every other: PaymentId {
+    other == id or @payments.get(other) == freed(old @payments.get(other), undone)
+  }
+
+  claim every other: DepositId {
+    @deposits.get(other) == marked(old @deposits.get(other), undone, :open)
+  }
+
   payment = @payments.get(id) else return
   if payment.taking == taking { return }
   if payment.deposit is some(deposit) { @reopen(deposit) }
@@ -137,6 +214,18 @@ pub fn Book.amend(edit self, id: PaymentId, taking: Taking) {
 }
 
 pub fn Book.remove_payment(edit self, id: PaymentId) {
+  claim not @payments.has(id)
+
+  // Its own group is undone, and every other payment and group is left alone.
+  spec undone = old @payments.get(id)?.deposit
+  claim every other: PaymentId {
+    other == id or @payments.get(other) == freed(old @payments.get(other), undone)
+  }
+
+  claim every other: DepositId {
+    @deposits.get(other) == marked(old @deposits.get(other), undone, :open)
+  }
+
   payment = @payments.get(id) else return
   if payment.deposit is some(deposit) { @reopen(deposit) }
   @payments.swap_remove(id)
