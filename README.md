@@ -26,7 +26,7 @@ Next week, choose *Paste more*. Lines that you already have aren't added twice. 
 | A group is exact just when its payments, less refunds and fees, equal the deposit to the cent. Otherwise it's short or over by just the difference. Its payments are all those that the book has for that deposit. | rules/group.stet |
 | A card payment that's in no deposit is pending until two whole business days have gone by since the day that it was due, and overdue from then on. It's due on the first day that the schedule can pay its batch, which is the next day's if it was taken at the cutoff or after. Whatever the schedule, it isn't overdue until more than two days past its payout delay, and isn't pending more than eleven days past it. | rules/standing.stet and schedule.stet |
 | A sale's fee is the percentage and the fixed part, to within half a cent, and never more than the sale. A refund never earns money. | rules/fee.stet |
-| The search never alters what was pasted, never moves a payment into or out of a confirmed group, and confirms nothing itself. | rules/matcher.stet |
+| The search adds no payment or deposit, never alters or removes one, never moves a payment into or out of a confirmed group, and confirms nothing itself. | rules/matcher.stet |
 | Takings, less refunds and fees, plus confirmed differences, equal the sum of what's in cash, in the bank, matched, pending and overdue. | rules/totals.stet |
 
 **These are only tested:**

@@ -9,12 +9,16 @@ import ./tactics { Loose, Tactic }
 // A payment that's older than this is no longer looked for.
 pub const longest_hold = 120
 
-// Nothing that she pasted is altered, no group that she confirmed gains or loses a payment, and
-// nothing is confirmed for her.
-spec fn respects(draft: Book, book: Book) -> Bool {
+// Nothing is added, nothing that she pasted is altered, no group that she confirmed gains or loses
+// a payment, and nothing is confirmed for her. Each suggestion is made with the current fee.
+spec fn respects(draft: Book, book: Book, fee: Fee) -> Bool {
+  adds_no_payment = every id, _ in draft.payments { book.payments.has(id) }
+  adds_no_deposit = every id, _ in draft.deposits { book.deposits.has(id) }
+
   keeps_payments = every id, payment in book.payments {
     draft.payments.get(id) is some(now)
       and now.taking == payment.taking
+      and now.pasted_amount == payment.pasted_amount
       and (now.deposit == payment.deposit
         or (payment.deposit is none
           and now.deposit is some(joined)
@@ -26,15 +30,15 @@ spec fn respects(draft: Book, book: Book) -> Bool {
     draft.deposits.get(id) is some(now)
       and now.credit == deposit.credit
       and (now.status == deposit.status
-        or (deposit.status == :open and now.status is :suggested(_)))
+        or (deposit.status == :open and now.status == :suggested(fee)))
   }
 
-  keeps_payments and keeps_deposits
+  adds_no_payment and adds_no_deposit and keeps_payments and keeps_deposits
 }
 
 // Returns the book with the suggestions added.
 pub fn suggest(book: Book, by: Schedule, fee: Fee) -> Book {
-  claim respects(result, book)
+  claim respects(result, book, fee)
 
   var draft = copy book
   var loose = loose_payments(book, by, fee)
@@ -43,7 +47,7 @@ pub fn suggest(book: Book, by: Schedule, fee: Fee) -> Book {
   // Every deposit gets its turn at one tactic before any tries the next, so that a lucky sum
   // can't take a payment from a deposit that plainly has it.
   for tactic in Tactic.all {
-    invariant respects(draft, book)
+    invariant respects(draft, book, fee)
 
     var still_waiting = List<Deposit>()
     for deposit in waiting {
