@@ -23,7 +23,8 @@ Next week, choose *Paste more*. Lines that you already have aren't added twice. 
 |-|-|
 | A payment belongs to at most one deposit, and never to one dated before it. Cash belongs to none. This holds for suggested groups as well as confirmed ones. | `Book`, in rules/book.stet |
 | Adding a payment or a deposit adds just that. Correcting or deleting one, or reopening a deposit or setting it aside, undoes its own group and leaves every other payment and group alone. No change to the book alters a group that stays confirmed. | rules/book.stet |
-| A group is exact just when its payments, less refunds and fees, equal the deposit to the cent. Otherwise it's short or over by just the difference. Its payments are all those that the book has for that deposit. | rules/group.stet |
+| A group is exact just when its payments, less refunds and fees, equal the deposit to the cent. Otherwise it's short or over by just the difference. Its payments are all those that the book has for that deposit, and its receipt has their figures. | rules/group.stet |
+| Every payment is listed just once, with its group's fee and its deposit's day, or else with the current fee. Every group is listed just once, and no payment is in two of them. | `lines`, in rules/standing.stet, and `all_in`, in group.stet |
 | A card payment that's in no deposit is pending until two whole business days have gone by since the day that it was due, and overdue from then on. It's due on the first day that the schedule can pay its batch, which is the next day's if it was taken at the cutoff or after. Whatever the schedule, it isn't overdue until more than two days past its payout delay, and isn't pending more than eleven days past it. | rules/standing.stet and schedule.stet |
 | A sale's fee is the percentage and the fixed part, to within half a cent, and never more than the sale. A refund never earns money. | rules/fee.stet |
 | The search adds no payment or deposit, never alters or removes one, never moves a payment into or out of a confirmed group, and confirms nothing itself. | rules/matcher.stet |

@@ -54,6 +54,17 @@ pub type Group {
       :over(cents) => cents > 0 and net + cents == @deposit.credit.amount
     }
   }
+  // Its receipt has those same payments' figures.
+  claim @tally.sales == @payments.sum(it => max(Int(it.taking.amount), 0))
+  claim @tally.sales - @tally.refunds == @payments.sum(it => Int(it.taking.amount))
+  claim @tally.fees == @payments.sum(it => @fee.on(it.taking.amount))
+  claim @tally.deposited == @deposit.credit.amount
+
+// Whether a group has the fee and just the payments that the book has for its deposit.
+pub spec fn Group.agrees_with(self, book: Book) -> Bool {
+  @fee == @deposit.fee()
+    and is_permutation(@payments, book.payments.values().filter(it => it.deposit == @deposit.id))
+}
 
 pub fn Group.of(deposit: Deposit, payments: [Payment], fee: Fee) -> Group {
   claim result.deposit == deposit and result.payments == payments and result.fee == fee
@@ -65,14 +76,7 @@ pub fn Group.of(deposit: Deposit, payments: [Payment], fee: Fee) -> Group {
 // The group that the book has for a deposit, if it has one.
 pub fn behind(book: Book, deposit: Deposit) -> Group? {
   claim (result is none) == (deposit.fee() is none)
-  claim if result is some(group) {
-    group.deposit == deposit
-      and group.fee == deposit.fee()
-      and is_permutation(
-        group.payments,
-        book.payments.values().filter(it => it.deposit == deposit.id),
-      )
-  }
+  claim if result is some(group) { group.deposit == deposit and group.agrees_with(book) }
 
   fee = try deposit.fee()
   var members = List<Payment>()
@@ -86,5 +90,37 @@ pub fn behind(book: Book, deposit: Deposit) -> Group? {
 
 // Every group in the book, in the order of their deposits.
 pub fn all_in(book: Book) -> List<Group> {
-  book.deposits_by_day().filter_map(it => behind(book, it))
+  // No group is listed twice or left out, and each has its own payments.
+  claim is_permutation(
+    result.map(it => it.deposit),
+    book.deposits.values().filter(it => it.fee() is not none),
+  )
+  claim every group in result { group.agrees_with(book) }
+
+  // She's never shown one payment behind two deposits, or behind one that came before it.
+  claim every later, second in result {
+    every first in result[..later] {
+      every a in first.payments {
+        every b in second.payments { a.id != b.id }
+      }
+    }
+  }
+
+  claim every group in result {
+    every payment in group.payments {
+      payment.taking.tender == :card and payment.taking.day <= group.deposit.credit.day
+    }
+  }
+
+  deposits = book.deposits_by_day()
+  var found = List<Group>()
+  for at, deposit in deposits {
+    invariant found.map(it => it.deposit) == deposits[..at].filter(it => it.fee() is not none)
+    invariant every group in found { group.agrees_with(book) }
+
+    if behind(book, deposit) is some(group) { found.push(group) }
+  }
+
+  proof permutation_filter(deposits, book.deposits.values(), it => it.fee() is not none)
+  found
 }

@@ -52,9 +52,26 @@ pub fn deadline(due: Day) -> Day {
   days.plus_business_days(due, grace_days)
 }
 
+// Whether a line agrees with the book. A payment in a group has that deposit's day and that
+// group's fee, and any other card payment has the current fee.
+pub spec fn Line.agrees_with(self, book: Book, current: Fee) -> Bool {
+  amount = @payment.taking.amount
+  if @payment.taking.tender == :cash { return @standing == :cash and @fee == 0 }
+  id = @payment.deposit
+    else return @standing is :pending(_) | :overdue(_) and @fee == current.on(amount)
+
+  deposit = book.deposits.get(id) else return false
+  match deposit.status {
+    :confirmed(kept) => @standing == :banked(deposit.credit.day) and @fee == kept.on(amount)
+    :suggested(kept) => @standing == :matched(deposit.credit.day) and @fee == kept.on(amount)
+    :open | :set_aside => false
+  }
+}
+
 pub fn line_for(book: Book, payment: Payment, by: Schedule, fee: Fee, today: Day) -> Line {
   spec taking = payment.taking
   claim result.payment == payment
+  claim if book.payments.get(payment.id) == payment { result.agrees_with(book, fee) }
 
   // A card payment that's in no deposit is pending until its deadline, and overdue after it.
   claim result.is_outstanding() == (taking.tender == :card and payment.deposit is none)
@@ -95,6 +112,14 @@ fn card_standing(book: Book, payment: Payment, by: Schedule, today: Day) -> Stan
 // A line for every payment, in the order that they were taken.
 pub fn lines(book: Book, by: Schedule, fee: Fee, today: Day) -> List<Line> {
   claim result.size == book.payments.size
+
+  // No payment is listed twice or left out, and each has its own line.
+  claim is_permutation(result.map(it => it.payment), book.payments.values())
+  claim every line in result { line.agrees_with(book, fee) }
+  claim every line in result { line == line_for(book, line.payment, by, fee, today) }
+  claim every at in 1..result.size {
+    result[at - 1].payment.taking.day <= result[at].payment.taking.day
+  }
 
   payments = book.payments.values().sorted_by(it => it.order())
   payments.map(payment => line_for(book, payment, by, fee, today))
