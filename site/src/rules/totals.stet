@@ -1,9 +1,15 @@
 // Her income, and where it is.
 import time
+import ./book { Book }
 import ./days { Day }
+import ./fee { Fee }
 import ./group { Group }
 import ./money { Cents }
+import ./records { Deposit, Payment }
+import ./schedule { Schedule }
 import ./standing { Line }
+
+part proofs/totals
 
 pub data Totals {
   sales: Cents = 0,
@@ -22,6 +28,24 @@ pub fn Totals.income(self) -> Cents { @sales - @refunds - @fees + @differences }
 
 pub fn Totals.outstanding(self) -> Cents { @pending + @overdue }
 
+// What a group's payments should have brought to the bank.
+spec fn worth(group: Group) -> Int {
+  group.payments.sum(it => it.taking.amount - group.fee.on(it.taking.amount))
+}
+
+// What came beyond that, once she has confirmed it.
+spec fn confirmed_difference(group: Group) -> Int {
+  if group.deposit.status is :confirmed(_) { group.deposit.credit.amount - worth(group) } else { 0 }
+}
+
+spec fn in_bank(line: Line) -> Int {
+  if line.standing is :banked(_) { line.payment.taking.amount - line.fee } else { 0 }
+}
+
+spec fn confirmed_amount(deposit: Deposit) -> Int {
+  if deposit.status is :confirmed(_) { deposit.credit.amount } else { 0 }
+}
+
 pub fn add_up(lines: [Line], groups: [Group]) -> Totals {
   claim result.sales == lines.sum(it => max(Int(it.payment.taking.amount), 0))
   claim result.refunds == lines.sum(it => max(-Int(it.payment.taking.amount), 0))
@@ -30,15 +54,46 @@ pub fn add_up(lines: [Line], groups: [Group]) -> Totals {
   claim result.matched == lines.sum(it => if it.standing is :matched(_) { it.net() } else { 0 })
   claim result.pending == lines.sum(it => if it.standing is :pending(_) { it.net() } else { 0 })
   claim result.overdue == lines.sum(it => if it.standing is :overdue(_) { it.net() } else { 0 })
+  claim result.differences == groups.sum(confirmed_difference)
+  claim result.banked == lines.sum(in_bank) + groups.sum(confirmed_difference)
 
   // Every cent of income is in just one place.
   claim result.sales - result.refunds - result.fees + result.differences
     == result.cash + result.banked + result.matched + result.pending + result.overdue
+  claim result.income() == result.cash + result.banked + result.matched + result.outstanding()
 
   differences = groups.filter(it => it.deposit.is_confirmed()).sum(it => it.tally.difference())
   var totals = Totals { differences, banked: differences }
   for line in lines { totals.add(line) }
   totals
+}
+
+// These two go from a book to her figures, by the same three calls that the page makes.
+pub proof fn banked_is_the_confirmed_deposits(book: Book, by: Schedule, fee: Fee, today: Day) {
+  claim if standing.lines(book, by, fee, today) returns lines
+      and group.all_in(book) returns groups
+      and add_up(lines, groups) returns totals {
+    totals.banked == book.deposits.values().sum(confirmed_amount)
+  }
+
+  if standing.lines(book, by, fee, today) returns listed { lines_are_the_rows(book, listed, fee) }
+  if group.all_in(book) returns listed { groups_are_the_columns(book, listed) }
+  rows_are_the_columns(book)
+}
+
+pub proof fn each_payment_counts_once(book: Book, by: Schedule, fee: Fee, today: Day) {
+  spec payments = book.payments.values()
+  claim if standing.lines(book, by, fee, today) returns lines
+      and group.all_in(book) returns groups
+      and add_up(lines, groups) returns totals {
+    totals.sales == payments.sum(it => max(Int(it.taking.amount), 0))
+      and totals.refunds == payments.sum(it => max(-Int(it.taking.amount), 0))
+  }
+
+  if standing.lines(book, by, fee, today) returns listed {
+    permutation_sum(listed.map(it => it.payment), payments, it => max(Int(it.taking.amount), 0))
+    permutation_sum(listed.map(it => it.payment), payments, it => max(-Int(it.taking.amount), 0))
+  }
 }
 
 fn Totals.add(edit self, line: Line) {
