@@ -26,14 +26,13 @@ Next week, choose *Paste more*. Lines that you already have aren't added twice. 
 | A group is exact just when its payments, less refunds and fees, equal the deposit to the cent. Otherwise it's short or over by just the difference. Its payments are all those that the book has for that deposit, and its receipt has their figures. | rules/group.stet |
 | Every payment is listed just once, with its group's fee and its deposit's day, or else with the current fee. Every group is listed just once, and no payment is in two of them. | `lines`, in rules/standing.stet, and `all_in`, in group.stet |
 | A card payment that's in no deposit is pending until two whole business days have gone by since the day that it was due, and overdue from then on. It's due on the first day that the schedule can pay its batch, which is the next day's if it was taken at the cutoff or after. Whatever the schedule, it isn't overdue until more than two days past its payout delay, and isn't pending more than eleven days past it. | rules/standing.stet and schedule.stet |
-| A sale's fee is the percentage and the fixed part, to within half a cent, and never more than the sale. A refund never earns money. | rules/fee.stet |
+| A sale's fee is the percentage and the fixed part, to the nearest cent, and never more than the sale. Half a cent goes up or to the even cent, and a refund returns none of the fee, its percentage or all of it, as the fee's small print says. A refund never earns money. | rules/fee.stet |
 | The search adds no payment or deposit, never alters or removes one, never moves a payment into or out of a confirmed group, and confirms nothing itself. | rules/matcher.stet |
 | Takings, less refunds and fees, plus confirmed differences, equal the sum of what's in cash, in the bank, matched, pending and overdue. The takings and refunds are the book's, each counted once. The differences are what each confirmed deposit brought beyond its payments, and what's in the bank is the sum of the confirmed deposits. | rules/totals.stet |
 
 **These are only tested:**
 - Reading pasted text, which covers all of "How a paste is read", and leaving out repeats. The tests draw what was really paid, write it down in many ways, and expect the same money back.
 - Finding the schedule, the fee and the groups. The tests compare them with a pretend processor's, and with two weeks that were worked out by hand.
-- Which way half a cent rounds, and how much of a fee a refund returns.
 - The notes on a group, the monthly figures, the download and all that the page draws.
 
 **Exact doesn't mean certain.** Prices repeat, so different payments can make the same sum. That's why she confirms each group, and why any that departs from the schedule is flagged.

@@ -23,6 +23,14 @@ pub data Fee {
   refunding: Refunding = :fee_kept,
 }
 
+// Whether some cents are the percentage of a sale, to the nearest. Half a cent goes up, or else to
+// the even cent.
+spec fn Fee.is_percent_of(self, sale: Int, cents: Int) -> Bool {
+  error = cents * 10_000 - sale * @rate
+  if error.abs() != 5_000 { return error.abs() < 5_000 }
+  if @rounding == :half_up { error > 0 } else { cents % 2 == 0 }
+}
+
 // The fee on one payment. It's negative where a refund brings some of a fee back.
 pub fn Fee.on(self, amount: Amount) -> Cents {
   // A sale's fee is the rate and the fixed part to the nearest cent, or else the whole of a tiny
@@ -34,6 +42,11 @@ pub fn Fee.on(self, amount: Amount) -> Cents {
   claim if amount >= 0 { 0 <= result <= amount } else { amount <= result <= 0 }
   claim if amount < 0 and @refunding == :fee_kept { result == 0 }
 
+  // To the cent, it's the rounded percentage and the fixed part, as far as the sale covers them.
+  claim if amount > 0 and ideal <= amount * 10_000 { @is_percent_of(amount, result - @fixed) }
+  claim if amount > 0 and ideal >= amount * 10_000 { result == amount }
+  claim if amount < 0 and @refunding == :percent_returned { @is_percent_of(-amount, -result) }
+
   size = amount.abs()
   percent = round(size * @rate, @rounding)
   if amount >= 0 { return min(percent + @fixed, size) }
@@ -42,6 +55,13 @@ pub fn Fee.on(self, amount: Amount) -> Cents {
     :percent_returned => -percent
     :fee_returned => -min(percent + @fixed, size)
   }
+}
+
+// Where a refund returns the fee, a sale and its refund leave her just where she began.
+pub proof fn refund_undoes_a_sale(fee: Fee, amount: Amount) {
+  require fee.refunding == :fee_returned
+
+  claim fee.on(amount) + fee.on(-amount) == 0
 }
 
 // Rounds ten-thousandths of a cent to cents.
