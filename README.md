@@ -62,7 +62,14 @@ These must always hold:
 
 **A sheet's amount** is what was paid, as under Amount Paid, and is the price only if no column says that. A row that has a price and leaves that column blank is pointed out.
 
-**A sheet's ways of paying.** Beside a Card column, one for any way of paying that skips the processor, such as Venmo, Check, Gift Card or Other Tender, is cash. A row is pointed out if these come to less than its total, or if its only money is in a column that the page doesn't know. With no total, money in such a column is missed if the row has a payment too.
+**A sheet's ways of paying.** Beside a Card column, one for any way of paying that skips the processor, such as Venmo, Check, Gift Card or Other Tender, is cash. A row is pointed out if these come to less than its total.
+
+**A sheet's other columns.** A row with a figure in a column that isn't counted, such as Retail or Revolut, is pointed out with that column's name, unless something shows that the figure is in the payment already:
+- A Total Paid, Total Collected or Total Charged does. So does any other total, or an Amount Paid, that's just the price, the tips and those figures together, and so does a total beside a Subtotal, the ways of paying or no price.
+- What was bought, as under Retail or Service, is taken to be in the columns for the ways of paying.
+- Two or more columns that add up to the Amount on every row only itemize it, and a column such as a lone Card may repeat the payment.
+
+A column is passed over if its name shows that it isn't a client's money, as Booking ID, Duration, Card Fee, Net Total and Commission do. A discount isn't taken off a bare price. In a cell of text, such as `Shampoo $20`, a figure is noticed only if it has a currency's sign, and never in the service's name. A row that has a digit in it isn't taken for column names.
 
 **A sheet's tips.** A tip is added to its row's payment, and to the card part if the row has both, unless the total or the price shows that it's already included. A total is taken to include the tips, unless it's just the price with its tax and discount. A card tip goes on the card, and a cash tip beside a card payment is a cash payment of its own. A tip that's given only as a percentage is pointed out.
 

@@ -14,6 +14,13 @@ pub fn read(text: Str) -> Amount? {
   Amount.of(if is_negative { -cents } else { cents })
 }
 
+// Reads the figure in a word that has more in it, such as "(+$20)", "retail:20" or "20.".
+pub fn read_within(word: Str) -> Amount? {
+  start = try word.bytes.find_where(it => it.is_digit())
+  end = try word.bytes.find_last_where(it => it.is_digit())
+  read(word[start..=end])
+}
+
 fn without_sign(text: Str) -> (Str, Bool) {
   if text.strip_prefix("(")?.strip_suffix(")") is some(inner) { return (inner, true) }
   if text.strip_prefix("-") is some(rest) { return (rest, true) }

@@ -1,6 +1,7 @@
 // Which of a sheet's columns hold money, and what each one means.
 import ../rules/records { Tender }
 import ./amounts
+import ./other_columns { OtherColumn }
 import ./sheet { Header, Row }
 import ./tenders
 import ./words
@@ -53,6 +54,10 @@ pub data MoneyColumns {
   tip_percent: Int?,
   // Every column in which a number might be money.
   possible: List<Int>,
+  // Those that aren't added to a payment, though a client may have paid what's in them.
+  others: List<OtherColumn> = [],
+  // Whether the price is known to have those in it, as a Subtotal is.
+  is_price_whole: Bool = false,
 }
 
 pub fn MoneyColumns.new(header: Header, rows: [Row]) -> MoneyColumns {
@@ -78,7 +83,7 @@ pub fn MoneyColumns.new(header: Header, rows: [Row]) -> MoneyColumns {
     unpaid.without([total].filter_map(it => it)).find(bill_names)
   }
 
-  MoneyColumns {
+  var found = MoneyColumns {
     amount: if by_tender.is_empty() { paid else total else price } else { none },
     by_tender,
     total,
@@ -93,6 +98,20 @@ pub fn MoneyColumns.new(header: Header, rows: [Row]) -> MoneyColumns {
     tip_percent: header.all_where(it => is_tip(it) and it.has('%')).first(),
     possible: header.all_where(it => not it.has('#') and not words.mentions(it, count_words)),
   }
+
+  read = [paid, total, price, found.tax, found.discount].filter_map(it => it)
+  found.others =
+    other_columns.find(header, read + tip_columns + found.by_tender.map(it => it.0), price)
+  if price is some(at) {
+    name = header.names[at]
+    found.is_price_whole = other_columns.is_whole_bill(name)
+    may_be_sum = not words.mentions(name, ["price", "cost"])
+    if may_be_sum and other_columns.only_itemize(found.others, at, rows) {
+      found.others.retain(it => it.kind is not :unknown | :service)
+    }
+  }
+
+  found
 }
 
 // The columns that are added up for each row, unless a total has them already.
@@ -115,7 +134,7 @@ fn paid_column(header: Header, rows: [Row]) -> Int? {
     })
 }
 
-fn is_plain(name: Str) -> Bool {
+pub fn is_plain(name: Str) -> Bool {
   words.spelled(name).all(it => {
     plain_words.has(it) or tip_words.has(it) or tenders.named_in(it) is not none
   })

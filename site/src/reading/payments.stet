@@ -54,6 +54,7 @@ pub fn in_row(row: Row, columns: MoneyColumns, method: Str) -> List<(Amount, Ten
     fail Trouble.unplaced_money
   }
 
+  check_others(row, columns, parts.sum(it => it.cents), tips.sum())
   parts
     .filter(it => it.cents != 0)
     .map(it => (Amount.of(it.cents) else fail Trouble.no_amount, it.tender))
@@ -118,7 +119,11 @@ fn tips_included(row: Row, columns: MoneyColumns, paid: Cents, tips: Tips) -> Ti
 
   // The price doesn't overrule a final total, which can lack only a tip that was handed to her.
   by_bill = choices[..if columns.is_total_final and paid == total { 2 } else { 3 }]
-  if by_bill.first_where(it => paid - it.sum() == owed) is some(found) { return found }
+  extras = columns.others.filter(it => it.kind is :unknown | :service).sum(it => it.money_in(row))
+  for due in [owed.map(it => it + extras), owed] {
+    if by_bill.first_where(it => paid - it.sum() == due) is some(found) { return found }
+  }
+
   if total is none { return Tips {} }
   if paid - tips.sum() == total { return tips }
   choices.first_where(it => paid - it.sum() + tips.sum() == total) else fail Trouble.unplaced_money
@@ -130,4 +135,30 @@ fn has_stray_money(row: Row, columns: MoneyColumns) -> Bool {
     is_tip = column == columns.tip_total or columns.tips.any(it => it.0 == column)
     not is_tip and stated(row, column) is not none
   })
+}
+
+// Fails if a row has money in another column, unless something shows that `paid` includes it.
+fn check_others(row: Row, columns: MoneyColumns, paid: Cents, tips: Cents) {
+  is_by_tender = not columns.by_tender.is_empty()
+  repeated = [paid, paid - tips, stated(row, columns.price) else 0]
+  unplaced = columns.others.filter(column => {
+    cents = column.money_in(row)
+    is_repeat = column.kind is :echo | :card and repeated.has(cents)
+
+    // Whatever was bought, it was paid for in one of the ways that have a column.
+    cents != 0 and not is_repeat and not (column.is_purchase and is_by_tender and paid != 0)
+  })
+
+  first = unplaced.first() else return
+  has_total = stated(row, columns.total) is not none
+  is_included = if has_total and (columns.is_total_final or is_by_tender) {
+    true
+  } else if bill(row, columns) is some(owed) {
+    beyond = paid - tips - owed
+    beyond == unplaced.sum(it => it.money_in(row)) or (has_total and columns.is_price_whole)
+  } else {
+    has_total and paid != tips
+  }
+
+  if not is_included { fail Trouble.unknown_column(first.name) }
 }

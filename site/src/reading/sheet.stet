@@ -31,6 +31,7 @@ pub type Trouble =
   | split_tender
   | may_be_sum
   | unplaced_money
+  | unknown_column(Text)
   | tip_in_percent
   | time_or_amount
   | unclear_tip
@@ -45,21 +46,22 @@ pub fn Pasted.note<T: Owned>(edit self, row: Row, trouble: Trouble) {
   }
 }
 
-table reason(trouble: Trouble) -> Str {
-  :unwanted        => "isn't wanted"
-  :no_date         => "has no date that can be read"
-  :in_future       => "is dated after today"
-  :no_time         => "has a time that can't be read"
-  :no_amount       => "has no amount that can be read"
-  :several_amounts => "has several amounts, so it needs a row of column names above it"
-  :split_tender    => "was paid in two ways, so it needs a line for each"
-  :may_be_sum      => "looks like a total, so if it's a payment, begin it with the client's full name"
-  :unplaced_money  => "has amounts that don't add up to a payment, so fill in what was paid"
-  :tip_in_percent  => "gives its tip as a percentage, so it needs a Tip column with the amount"
-  :time_or_amount  => "has a figure that could be a time or an amount, so write it like 9:30 or $9.30"
-  :unclear_tip     => "doesn't make its tip clear, so write it like “65 + 10 tip” or “75 incl 10 tip”"
-  :refunded        => "was refunded, so it needs a line for the sale and a line for the refund"
-  :extra_cells     => "has more cells than there are column names"
+table reason(trouble: Trouble) -> Text {
+  :unwanted             => "isn't wanted"
+  :no_date              => "has no date that can be read"
+  :in_future            => "is dated after today"
+  :no_time              => "has a time that can't be read"
+  :no_amount            => "has no amount that can be read"
+  :several_amounts      => "has several amounts, so it needs a row of column names above it"
+  :split_tender         => "was paid in two ways, so it needs a line for each"
+  :may_be_sum           => "looks like a total, so if it's a payment, begin it with the client's full name"
+  :unplaced_money       => "has amounts that don't add up to a payment, so fill in what was paid"
+  :unknown_column(name) => "has a figure under “{name}” that isn't counted, so add a Total Paid column, or delete that one if it isn't a payment"
+  :tip_in_percent       => "gives its tip as a percentage, so it needs a Tip column with the amount"
+  :time_or_amount       => "has a figure that could be a time or an amount, so write it like 9:30 or $9.30"
+  :unclear_tip          => "doesn't make its tip clear, so write it like “65 + 10 tip” or “75 incl 10 tip”"
+  :refunded             => "was refunded, so it needs a line for the sale and a line for the refund"
+  :extra_cells          => "has more cells than there are column names"
 }
 
 // A booking app's export may run on into appointments that nobody has paid for yet.

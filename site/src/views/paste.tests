@@ -141,3 +141,14 @@ test "she's warned of a payment that seems to be saved already, with other figur
   tab.type("Your takings", "Dec 15 2026\nAna 65 + 10 tip\nBo 40\nBo 5 cash")
   expect read(tab, ".lookalikes li") == ["Ana, Dec 15: $75.00 here, and $65.00 saved"]
 }
+
+test "a column that isn't counted is named before she adds its row, and a total settles it" {
+  tab = open_tab("/")
+  tab.type("Your takings", "Date,Client,Price,Retail,Method\n2026-12-15,Ana,65,20,Card")
+  expect read(tab, ".problems li") == [
+    "Line 2 has a figure under “Retail” that isn't counted, so add a Total Paid column, or delete that one if it isn't a payment: 2026-12-15,Ana,65,20,Card",
+  ]
+  expect tab.is_disabled("Match them up")
+  tab.type("Your takings", "Date,Client,Price,Retail,Total Paid\n2026-12-15,Ana,65,20,85")
+  expect read(tab, ".understood span") == ["$85.00 by card and $0.00 in cash."]
+}

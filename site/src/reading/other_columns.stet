@@ -1,0 +1,132 @@
+// The columns that aren't added to a payment. A figure under one may still be money that a client
+// paid, such as Retail, unless the column's name shows that it's something else.
+import ../rules/money { Cents }
+import ./amounts
+import ./money_columns { is_plain }
+import ./sheet { Header, Row }
+import ./sums
+import ./words
+
+pub type Kind =
+  | unknown
+  | label    // A number such as Booking ID or Duration, unless it has a currency's sign.
+  | service  // Its text may quote a price, but a cell that's only a figure may be money.
+  | echo     // It may just repeat the payment, as a lone Card column does.
+  | card     // The same, or else it has the card's last four digits.
+
+pub data OtherColumn { at: Int, name: Text, kind: Kind, is_purchase: Bool }
+
+// A name is a label if it has one of the first words, or ends in one of the others.
+const label_words: [Str] = ["id", "number", "phone", "duration", "qty", "quantity"]
+
+const label_endings: [Str] = [
+  "no", "num", "ref", "reference", "invoice", "receipt", "ticket", "code",
+  "mobile", "zip", "postcode", "suffix", "digits", "four", "date", "time", "start", "end", "at",
+  "since", "min", "mins", "minutes", "hr", "hrs", "hour", "hours",
+  "count", "points", "rating", "method", "type", "status", "name", "percent", "percentage", "pct",
+]
+
+// These are labels only by themselves, since Extra Length or Special Order may be a charge.
+const label_names: [Str] = [
+  "day", "week", "month", "year", "when", "length", "order", "row", "age", "visit", "visits",
+  "client", "customer", "who", "staff", "stylist", "employee", "chair", "room", "station",
+  "location", "tel", "telephone", "cell", "sku", "paid",
+]
+
+// Money that a client didn't hand over. "Card fee" is the processor's, and "Late fee" isn't.
+const unpaid_words: [Str] = [
+  "fee", "fees", "net", "payout", "profit", "balance", "due", "owed", "owing", "outstanding",
+  "change", "back", "discount", "discounts", "coupon", "promo", "refunded",
+]
+
+const unpaid_qualifiers: [Str] = [
+  "processing", "processor", "transaction", "merchant", "stripe", "fixed", "percentage", "rate",
+  "given",
+]
+
+// Beside the amount that's read, these only say what the same thing was listed at.
+const list_prices: [Str] = ["price", "list price", "unit price", "cost", "total"]
+const bill_words: [Str] = ["subtotal", "gross"]
+const service_names: [Str] = ["service", "services", "treatment", "description", "item", "items"]
+
+const purchase_words: [Str] = [
+  "retail", "product", "products", "service", "services", "treatment", "gift card sales",
+  "voucher sales",
+]
+
+// `counted` has the columns that are read already, and `price` is one of them.
+pub fn find(header: Header, counted: [Int], price: Int?) -> List<OtherColumn> {
+  price_words = price.map(it => words.spelled(header.names[it]))
+  var found = List<OtherColumn>()
+  for at, name in header.names {
+    is_row_number = at == 0 and name.is_empty()
+    if counted.has(at) or is_row_number { continue }
+
+    // A second Price column is for something else that she sold.
+    kind = if words.spelled(name) == price_words {
+      Kind.unknown
+    } else {
+      kind_of(name) else continue
+    }
+
+    is_purchase = kind != :label and words.mentions(name, purchase_words)
+    found.push(OtherColumn { at, name, kind, is_purchase })
+  }
+
+  found
+}
+
+// This is none if the column can't hold anything more that a client paid.
+fn kind_of(name: Str) -> Kind? {
+  all = words.spelled(name)
+  (plain, last) = (all.join(" "), all.last() else "")
+  if is_unpaid(name) or list_prices.has(plain) or last is "commission" | "refunded" { return none }
+  if name.has('#') or name.has('%') or words.mentions(name, label_words) { return :label }
+  if label_endings.has(last) or label_names.has(plain) { return :label }
+  if service_names.has(plain) { return :service }
+  if plain is "card" | "credit card" { return :card }
+  is_echo = all.all(it => is_plain(it) or bill_words.has(it))
+    and not words.mentions(name, ["other"] + purchase_words)
+  if is_echo and not all.is_empty() { :echo } else { :unknown }
+}
+
+fn is_unpaid(name: Str) -> Bool {
+  if words.mentions(name, ["paid", "received", "collected"]) { return false }
+  is_running_total = sums.is_sum(name) and words.mentions(name, [
+    "running", "day", "daily", "week", "weekly", "month", "monthly", "mtd", "ytd",
+  ])
+  is_running_total
+    or (words.mentions(name, unpaid_words)
+      and words.spelled(name)
+        .all(it => is_plain(it) or unpaid_words.has(it) or unpaid_qualifiers.has(it)))
+}
+
+// The money that a row may have in this column.
+pub fn OtherColumn.money_in(self, row: Row) -> Cents {
+  cell = row.cell(@at)
+  if not cell.bytes.any(it => it.is_digit()) { return 0 }
+  has_sign = amounts.currency_in(cell) is not none
+  is_last_digits = @kind == :card and cell.size == 4 and cell.bytes.all(it => it.is_digit())
+  if (@kind == :label and not has_sign) or is_last_digits { return 0 }
+  if amounts.read(cell) is some(cents) { return cents }
+  if @kind == :service { return 0 }
+
+  // In text such as "Shampoo $20", only a sign shows that a figure is money.
+  signed = words.split([Text(cell)]).filter(it => amounts.currency_in(it.text) is not none)
+  signed.sum(it => Int(amounts.read_within(it.text) else 0))
+}
+
+// Whether a price's name says that it has everything that was bought in it.
+pub fn is_whole_bill(name: Str) -> Bool { words.mentions(name, bill_words) }
+
+// Whether the other columns only itemize an amount, as Service and Retail may. It takes two of
+// them, and every row, since one figure may equal another by chance.
+pub fn only_itemize(others: [OtherColumn], amount: Int, rows: [Row]) -> Bool {
+  items = others.filter(
+    column => column.kind is :unknown | :service and rows.any(it => column.money_in(it) != 0)
+  )
+  items.size > 1
+    and rows.all(
+      row => items.sum(it => it.money_in(row)) == (amounts.read(row.cell(amount)) else 0)
+    )
+}
