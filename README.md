@@ -60,6 +60,8 @@ These must always hold:
 
 **Tips in notes.** `65 + 10 tip` is $75, and so is `75 incl 10 tip`, or the same with "including" or "includes". `65 (10 tip)` and `65 + 20% tip` are pointed out, with how to write them. So is `65 + 10 cash tip`, which needs a line for each way of paying.
 
+**Other figures in notes.** A line with a figure that isn't added to its price, as in `$65 shampoo 20` or `930 Ana $65`, is pointed out. Written as `65 + 20`, it's added. A bare figure under 10 is taken for a count, though, and one that's joined to letters, such as `10N`, for a name. Nor is a percentage, an amount off, a list's numbering or a card's last four digits taken for money.
+
 **A sheet's amount** is what was paid, as under Amount Paid, and is the price only if no column says that. A row that has a price and leaves that column blank is pointed out.
 
 **A sheet's ways of paying.** Beside a Card column, one for any way of paying that skips the processor, such as Venmo, Check, Gift Card or Other Tender, is cash. A row is pointed out if these come to less than its total.

@@ -83,3 +83,40 @@ test "two figures are added only if the line says that they go together" {
   expect paid("Dec 15 2026\nAna cut 65 + color 80\nBo 65 cash + 10 cash tip")
     == [(14_500, :card), (7_500, :cash)]
 }
+
+// In these, P is the price and T is something else that was sold.
+const second_sales: [Str] = [
+  "P shampoo T", "cut P, shampoo T.", "P (shampoo T)", "P [T shampoo]", "P retail:T", "P gel=T",
+  "P and T for shampoo", "P card, shampoo T", "P incl tip (shampoo T)", "P + 5 tip (shampoo T)",
+  "shampoo T, cut P", "(shampoo T) cut P",
+]
+
+test "a second sum of money is pointed out, whichever of the two looks more like money" (
+  prices: (Price, Price),
+  styles: (u8, u8),
+) {
+  written = [(prices.0, styles.0), (prices.1, styles.1)].map(((cents, style)) => {
+    pick(style, [jotted(cents), "${jotted(cents)}", money.plain(cents)])
+  })
+
+  for wording in second_sales {
+    line = wording.replace("P", written[0]).replace("T", written[1])
+    expect (line, is_pointed_out("Dec 15 2026\n9:00 Ana {line}")) == (line, true)
+  }
+}
+
+test "a count, a length, a shade or a card's digits isn't a second sum" {
+  line = each(
+    "Ana 2 foils $65",
+    "Ana $65 x2",
+    "Ana $65 (90 min)",
+    "Ana 90min $65",
+    "Ana 18\" extensions $65",
+    "Ana 10N $65",
+    "Ana $65 10% off",
+    "Ana $65 visa 4242",
+    "Ana $65 #1042",
+    "12. Ana $65",
+  )
+  expect paid("Dec 15 2026\n{line}") == [(6_500, :card)]
+}

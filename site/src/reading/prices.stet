@@ -30,7 +30,29 @@ pub fn read(row: [Word]) -> Charge {
   })
 
   if has_rival and times.is_dotted(row[price.start].text) { fail Trouble.time_or_amount }
+  if places(0, row.size).any(it => not price.used.has(it) and may_be_money(row, it)) {
+    fail Trouble.uncounted_figure
+  }
+
   price
+}
+
+const wrapping = ascii_set("()[]:;=!?")
+
+// Whether a word beside the price could be more money, as 20 could in "$65 shampoo 20".
+fn may_be_money(row: [Word], at: Int) -> Bool {
+  (word, next) = (words.lower_at(row, at), words.lower_at(row, at + 1))
+  if (amounts.read_within(word) else 0) == 0 or next == "%" { return false }
+  if words.mentions(next, figures.units + ["percent", "off", "discount"]) { return false }
+  if amounts.currency_in(word) is not none { return true }
+
+  bare = word.trim_suffix(".").split_in(wrapping).last_where(it => not it.is_empty()) else word[..]
+  if not bare.bytes.all(it => it.is_digit()) { return amounts.read(bare) is not none }
+
+  // These are a count, a list's numbering and a card's last digits.
+  is_numbering = at == 0 and bare != word
+  is_card = bare.size == 4 and tenders.named_in(words.lower_at(row, at - 1)) == some(:card)
+  bare.size > 1 and not is_numbering and not is_card
 }
 
 // The amount in "+ 2 tip" only goes with a price, and isn't one.
@@ -69,7 +91,10 @@ fn with_extra(row: [Word], plain: [Text]) -> Charge {
       fail Trouble.unclear_tip
     }
 
-    used.append([marker] + unread + all.filter(it => it > price.start and plain[it] is "a" | "of"))
+    tip_figures = unread.filter(at => tips.any(it => are_linked(row, it, at)))
+    used.append(
+      [marker] + tip_figures + all.filter(it => it > price.start and plain[it] is "a" | "of")
+    )
     return Charge { paid: price.amount, start: price.start, used }
   }
 

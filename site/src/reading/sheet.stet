@@ -28,6 +28,7 @@ pub type Trouble =
   | no_time
   | no_amount
   | several_amounts
+  | uncounted_figure
   | split_tender
   | may_be_sum
   | unplaced_money
@@ -53,6 +54,7 @@ table reason(trouble: Trouble) -> Text {
   :no_time              => "has a time that can't be read"
   :no_amount            => "has no amount that can be read"
   :several_amounts      => "has several amounts, so it needs a row of column names above it"
+  :uncounted_figure     => "has a figure that isn't counted, so add it like “65 + 20”, or take it out if it isn't money"
   :split_tender         => "was paid in two ways, so it needs a line for each"
   :may_be_sum           => "looks like a total, so if it's a payment, begin it with the client's full name"
   :unplaced_money       => "has amounts that don't add up to a payment, so fill in what was paid"
