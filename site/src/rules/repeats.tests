@@ -38,3 +38,25 @@ test "a new payment is a lookalike of a saved one that the paste doesn't account
   misread = Taking { ..saved, client: "Ana 65", minute: none, amount: 900 }
   expect lookalikes(book_of([misread], []), [saved]) == [(saved, misread)]
 }
+
+type Few = Int where 0 <= it <= 2
+
+// With so few clients, days and prices, many lines are alike without being repeats.
+test "two pastes that overlap count each line once" (
+  visits: List<(Few, Few, Few)>,
+  first_ends: Few,
+  second_begins: Few,
+) {
+  takings = visits.map(((client, day, price)) => sale("Client {client}", day, 9, price * 1_000))
+  credits = visits.map(((_, day, price)) => credit(day, price + 1))
+  (end, start) =
+    (fixtures.monday + first_ends, fixtures.monday + min(second_begins, first_ends + 1))
+  var book = Book()
+  add_new(edit book, takings.filter(it => it.day <= end), credits.filter(it => it.day <= end))
+  add_new(edit book, takings.filter(it => it.day >= start), credits.filter(it => it.day >= start))
+
+  saved = book.payments.values().map(it => "{it.taking.day} {it.taking.client} {it.taking.amount}")
+  expect saved.sorted() == takings.map(it => "{it.day} {it.client} {it.amount}").sorted()
+  expect book.deposits.values().map(it => (it.credit.day, it.credit.amount)).sorted()
+    == credits.map(it => (it.day, it.amount)).sorted()
+}

@@ -1,3 +1,5 @@
+import csv
+import ../spreadsheet
 import ./book { Book }
 import ./fixtures { book_of, card_fee, confirm, credit, id_of, monday, nth_deposit, sale }
 import ./records { Taking }
@@ -45,4 +47,81 @@ test "a payment counts in its own month, and a difference in its deposit's" {
   book = mixed_book()
   months = by_month(lines_of(book), group.all_in(book))
   expect months.map(it => "{it.month} {it.totals.income()}") == ["2026-12 18450", "2027-01 11271"]
+}
+
+// These days run from December 14 into February, and a payment may be grouped with any deposit.
+type Soon = Int where 0 <= it <= 60
+type Dollars = Int where -50 <= it <= 200
+data Visit { day: Soon, dollars: Dollars, is_cash: Bool, deposit: u8 }
+data Payout { day: Soon, cents: u16, is_confirmed: Bool }
+
+const two_percent = Fee { rate: 200, fixed: 0 }
+
+fn drawn_book(visits: [Visit], payouts: [Payout]) -> Book {
+  takings = visits.map(it => {
+    Taking {
+      ..sale("", it.day, 10, it.dollars * 100),
+      tender: if it.is_cash { :cash } else { :card },
+    }
+  })
+
+  var book = book_of(takings, payouts.map(it => credit(it.day, Int(it.cents) + 1)))
+  (payments, deposits) = (book.payments.keys(), book.deposits.keys())
+  for at, payout in payouts {
+    var members = List<records.PaymentId>()
+    for index, visit in visits {
+      is_its_own = Int(visit.deposit) % (payouts.size + 1) == at
+      if is_its_own and not visit.is_cash and visit.day <= payout.day {
+        members.push(payments[index])
+      }
+    }
+
+    expect book.gather(deposits[at], members, two_percent, payout.is_confirmed)
+      == (members.size > 0)
+  }
+
+  book
+}
+
+fn plain_net(taking: Taking) -> Int {
+  if taking.tender == :card and taking.amount > 0 {
+    taking.amount / 100 * 98
+  } else {
+    taking.amount
+  }
+}
+
+// Her income from `first` up to the day before `end`, straight from the book.
+fn plain_income(book: Book, first: Day, end: Day) -> Int {
+  payments = book.payments.values()
+  var income = payments.filter(it => first <= it.taking.day < end).sum(it => plain_net(it.taking))
+  for id, deposit in book.deposits {
+    if deposit.status is :confirmed(_) and first <= deposit.credit.day < end {
+      income += deposit.credit.amount
+      income -= payments.filter(it => it.deposit == id).sum(it => plain_net(it.taking))
+    }
+  }
+
+  income
+}
+
+test "each month's income, and the download's, is what the book plainly says" (
+  visits: List<Visit>,
+  payouts: List<Payout>,
+) {
+  book = drawn_book(visits, payouts)
+  (lines, groups) =
+    (standing.lines(book, schedule.usual, two_percent, monday + 60), group.all_in(book))
+  months = by_month(lines, groups)
+  spans = [("2026-12", 0, 18), ("2027-01", 18, 49), ("2027-02", 49, 61)]
+  for (name, first, end) in spans {
+    found = months.filter(it => "{it.month}" == name)
+    expect found.size <= 1
+    expect found.sum(it => it.totals.income()) == plain_income(book, monday + first, monday + end)
+  }
+
+  rows = csv.rows(spreadsheet.write(lines, groups), ',')[1..].list()
+  in_download = rows.sum(it => it[7].replace(".", "").to_int() else panic("Net isn't an amount"))
+  expect in_download == plain_income(book, monday, monday + 61)
+  expect rows.count(it => it[5] != "") == visits.size
 }
