@@ -45,6 +45,17 @@ pub live pending = @lines.filter(it => it.standing is :pending(_))
 pub live overdue = @lines.filter(it => it.standing is :overdue(_))
 pub live held_back = @lines.filter(it => standing.days_held(it, @schedule) is not none)
 
+// No proof covers how the rules are wired together here, so every page test checks these after
+// each event, against what's saved.
+tested claim @totals.banked
+  == store.book.deposits.values().filter(it => it.is_confirmed()).sum(it => Int(it.credit.amount))
+
+tested claim @totals.sales - @totals.refunds
+  == store.book.payments.values().sum(it => Int(it.taking.amount))
+
+tested claim @groups.sum(it => it.payments.size) + @pending.size + @overdue.size
+  == store.book.payments.count((_, payment) => payment.taking.tender == :card)
+
 live groups_by_id = Map.of(@groups, it => (it.deposit.id, it))
 live notes = group_notes.for_groups(@draft, @groups, @schedule)
 
