@@ -122,5 +122,19 @@ pub fn all_in(book: Book) -> List<Group> {
   }
 
   proof permutation_filter(deposits, book.deposits.values(), it => it.fee() is not none)
+
+  // Two groups have different deposits, and each payment names just one.
+  proof permutation_distinct(deposits, book.deposits.values(), it => it.id)
+  prove deposits.all_distinct(it => it.id)
+  prove deposits.filter(it => it.fee() is not none).all_distinct(it => it.id)
+  prove found.map(it => it.deposit).all_distinct(it => it.id)
+  prove every later, second in found {
+    every first in found[..later] { first.deposit.id != second.deposit.id }
+  }
+
+  prove every group in found {
+    every payment in group.payments { book.payments.get(payment.id)?.deposit == group.deposit.id }
+  }
+
   found
 }

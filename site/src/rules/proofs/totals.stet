@@ -25,11 +25,8 @@ proof fn line_is_a_row(book: Book, line: Line, fee: Fee) {
   claim in_bank(line) == row_sum(book, line.payment)
 
   deposits = book.deposits.values()
-  sum_bounds(deposits, _ => 0, 0, 0)
   if deposits.find_where(it => it.id == line.payment.deposit) is some(at) {
     sum_differs_at(deposits, at, it => share(line.payment, it), _ => 0)
-  } else {
-    sum_bounds(deposits, it => share(line.payment, it), 0, 0)
   }
 }
 
@@ -74,15 +71,7 @@ proof fn groups_are_the_columns(book: Book, groups: [Group]) {
   )
   prove every deposit in deposits {
     if deposit.fee() is none { column_sum(book, deposit) == 0 }
-  } by {
-    sum_bounds(book.payments.values(), it => share(it, deposit), 0, 0)
   }
-
-  filter_sum(
-    deposits,
-    it => it.fee() is not none,
-    it => confirmed_amount(it) - column_sum(book, it),
-  )
 }
 
 proof fn rows_are_the_columns(book: Book) {
