@@ -102,6 +102,12 @@ pub fn MoneyColumns.new(header: Header, rows: [Row]) -> MoneyColumns {
   read = [paid, total, price, found.tax, found.discount].filter_map(it => it)
   found.others =
     other_columns.find(header, read + tip_columns + found.by_tender.map(it => it.0), price)
+
+  // A subtotal is only a step on the way to what was paid.
+  if (paid else total) is not none {
+    found.others.retain(it => it.kind != :echo or not other_columns.is_whole_bill(it.name))
+  }
+
   if price is some(at) {
     name = header.names[at]
     found.is_price_whole = other_columns.is_whole_bill(name)

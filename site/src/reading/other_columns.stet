@@ -20,10 +20,10 @@ pub data OtherColumn { at: Int, name: Text, kind: Kind, is_purchase: Bool }
 const label_words: [Str] = ["id", "number", "phone", "duration", "qty", "quantity"]
 
 const label_endings: [Str] = [
-  "no", "num", "ref", "reference", "invoice", "receipt", "ticket", "code",
-  "mobile", "zip", "postcode", "suffix", "digits", "four", "date", "time", "start", "end", "at",
-  "since", "min", "mins", "minutes", "hr", "hrs", "hour", "hours",
-  "count", "points", "rating", "method", "type", "status", "name", "percent", "percentage", "pct",
+  "no", "num", "ref", "reference", "invoice", "receipt", "ticket", "code", "mobile", "zip",
+  "postcode", "suffix", "digits", "four", "date", "time", "start", "end", "at", "since", "min",
+  "mins", "minutes", "hr", "hrs", "hour", "hours", "count", "points", "rating", "method", "type",
+  "status", "name", "percent", "percentage", "pct",
 ]
 
 // These are labels only by themselves, since Extra Length or Special Order may be a charge.

@@ -84,6 +84,8 @@ test "a tip isn't lost or doubled beside another column" {
 test "what was bought is in a total, a subtotal or the ways of paying" {
   expect paid(row_of("Service,Retail,Total", "65,20,85")) == [(8_500, :card)]
   expect paid(row_of("Retail,Subtotal,Tax,Total", "20,85,5,90")) == [(9_000, :card)]
+  expect paid(row_of("Price,Retail,Subtotal,Tax,Total", "65,20,85,5,90")) == [(9_000, :card)]
+  expect paid(row_of("Price,Discount,Subtotal,Tax,Total", "95,10,85,5,90")) == [(9_000, :card)]
   expect paid(row_of("Retail,Card,Cash", "20,85,")) == [(8_500, :card)]
 }
 
