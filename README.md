@@ -30,10 +30,15 @@ Next week, choose *Paste more*. Lines that you already have aren't added twice. 
 | The search adds no payment or deposit, never alters or removes one, never moves a payment into or out of a confirmed group, and confirms nothing itself. | rules/matcher.stet |
 | Takings, less refunds and fees, plus confirmed differences, equal the sum of what's in cash, in the bank, matched, pending and overdue. The takings and refunds are the book's, each counted once. The differences are what each confirmed deposit brought beyond its payments, and what's in the bank is the sum of the confirmed deposits. | rules/totals.stet |
 
+**Where the proofs stop.** They start from the book, the schedule, the fee and today's date, whatever those are, and end at the lines, groups and totals. They don't say that the search finds the right group, or any. They cover calls that return, so they don't rule out a panic. A saved book is checked against the first rule as it's loaded, and isn't shown if it breaks it.
+
 **These are only tested:**
-- Reading pasted text, which covers all of "How a paste is read", and leaving out repeats. The tests draw what was really paid, write it down in many ways, and expect the same money back.
+- Reading pasted text, which covers all of "How a paste is read", and leaving out repeats. The tests draw what was really paid, write it down in many ways, and expect the same money back. Some have columns with misleading or made-up names.
 - Finding the schedule, the fee and the groups. The tests compare them with a pretend processor's, and with two weeks that were worked out by hand.
-- The notes on a group, the monthly figures, the download and all that the page draws.
+- That the page passes the saved book through those rules. After each event in a page test, three claims in analysis.stet check its totals and lists against what's saved.
+- That each button makes the change that it names, and Undo.
+- The monthly figures and the download, which are compared with plain sums on drawn books.
+- The order of the lists, apart from payments being in order of their days, the notes on a group, and all that the page draws.
 
 **Exact doesn't mean certain.** Prices repeat, so different payments can make the same sum. That's why she confirms each group, and why any that departs from the schedule is flagged.
 
@@ -67,7 +72,7 @@ These must always hold:
 **A sheet's ways of paying.** Beside a Card column, one for any way of paying that skips the processor, such as Venmo, Check, Gift Card or Other Tender, is cash. A row is pointed out if these come to less than its total.
 
 **A sheet's other columns.** A row with a figure in a column that isn't counted, such as Retail or Revolut, is pointed out with that column's name, unless something shows that the figure is in the payment already:
-- A Total Paid, Total Collected or Total Charged does. So does any other total, or an Amount Paid, that's just the price, the tips and those figures together, and so does a total beside a Subtotal, the ways of paying or no price.
+- A Total Paid, Total Collected or Total Charged does. So does any other total, or an Amount Paid, that's just the price, the tips and those figures together, and so does a total that stands beside the ways of paying, or beside no price other than a Subtotal or Gross.
 - What was bought, as under Retail or Service, is taken to be in the columns for the ways of paying.
 - Two or more columns that add up to the Amount on every row only itemize it, and a column such as a lone Card may repeat the payment.
 
@@ -88,6 +93,6 @@ A column is passed over if its name shows that it isn't a client's money, as Boo
 
 ## The code
 
-In site/src, rules/ has the rules and the searches, reading/ reads pasted text, and views/ has the screens. store.stet holds what's saved, and analysis.stet derives the rest from it.
+In site/src, rules/ has the rules and the searches, with the longer proofs in rules/proofs/, reading/ reads pasted text, and views/ has the screens. store.stet holds what's saved, and analysis.stet derives the rest from it.
 
 The page uses Stet's look, data tables, dialogs, tabs, toasts, tooltips, uploads, icons and undo. *Pick by hand* is a list of checkboxes and not extra/data_table, since it's a short form that opens with some rows ticked and has nothing to sort. A receipt is a plain list for the same reason. Dates and amounts are read by the page's own code, since extra/typed_date and extra/intl weren't in this copy of Stet.
