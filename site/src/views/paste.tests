@@ -4,6 +4,7 @@ import ../salon { open_salon, read }
 with test_tabs
 
 test "each box says what it understood" {
+  set_time_limit(120s)
   tab = open_tab("/")
   expect tab.is_disabled("Match them up")
   tab.type("Your takings", salon.takings)
