@@ -16,34 +16,71 @@ const weekdays: [Str] = [
 // looked for first, since a client may well be called April or June.
 pub fn take_date(edit row: List<Word>, calendar: Calendar) -> BookDay? {
   for at in 0..row.size {
-    if row[at].text.cut('T') is (date, some(clock)) and time.Date.parse(date) is some(parsed) {
-      row[at].text = Text(clock)
-      return BookDay.of(parsed.day_number())
-    }
-
-    day = read_joined(words.lower_at(row, at), calendar) else continue
-    remove(edit row, at, at + 1)
-    return day
+    if take_joined(edit row, at, calendar) is some(day) { return day }
   }
 
   for at in 0..row.size {
-    (day, size) = read_spaced(row, at, calendar) else continue
-    remove(edit row, at, at + size)
-    return day
+    if take_spaced(edit row, at, calendar) is some(day) { return day }
   }
 
   none
 }
 
+// Removes the date that a row begins with, whatever else in it looks like one.
+pub fn take_leading(edit row: List<Word>, calendar: Calendar) -> BookDay? {
+  at = try row.find_where(it => not words.is_mark(it.text) and read_weekday(it.text) is none)
+  take_joined(edit row, at, calendar) else take_spaced(edit row, at, calendar)
+}
+
+fn take_joined(edit row: List<Word>, at: Int, calendar: Calendar) -> BookDay? {
+  if row[at].text.cut('T') is (date, some(clock)) and time.Date.parse(date) is some(parsed) {
+    day = try BookDay.of(parsed.day_number())
+    row[at].text = Text(clock)
+    return day
+  }
+
+  if is_fraction(row, at) { return none }
+  day = try read_joined(bare_at(row, at), calendar)
+  remove(edit row, at, at + 1)
+  day
+}
+
+fn take_spaced(edit row: List<Word>, at: Int, calendar: Calendar) -> BookDay? {
+  (day, size) = try read_spaced(row, at, calendar)
+  remove(edit row, at, at + size)
+  day
+}
+
+const decoration = ascii_set("*_#:()[]")
+
+fn bare_at(row: [Word], at: Int) -> Text { words.lower_at(row, at).trim_chars(decoration) }
+
+// As in "1/2 head of foils".
+fn is_fraction(row: [Word], at: Int) -> Bool {
+  bare_at(row, at) is "1/2" | "1/3" | "1/4" | "3/4"
+    and bare_at(row, at + 1) is "head" | "set" | "hr" | "hour" | "price" | "off"
+}
+
+// These are the names of people as well as of months or days.
+pub const first_names: [Str] = ["jan", "mar", "april", "may", "jun", "june", "august", "sun"]
+
+// Whether a row begins like "April 25", which may be a client and what she paid.
+pub fn may_be_client(row: [Word]) -> Bool {
+  first_names.has(words.lower_at(row, 0))
+    and number(words.lower_at(row, 1)) is some(10..=31)
+    and not is_long_year(bare_at(row, 2))
+}
+
 // Whether a row has something like 2/30 or "Feb 30", which was meant for a date and isn't one.
 pub fn has_false_date(row: [Word]) -> Bool {
-  is_joined = row.any(word => {
+  for at, word in row {
     parts = word.text.split_in(separators)
-    parts.size >= (if word.text.has('/') { 2 } else { 3 })
+    is_joined = parts.size >= (if word.text.has('/') { 2 } else { 3 })
       and parts.all(it => number(it) is not none)
-  })
+    if is_joined and not is_fraction(row, at) { return true }
+  }
 
-  is_joined or [(0, 1), (1, 0)].any(((month, day)) => {
+  [(0, 1), (1, 0)].any(((month, day)) => {
     read_month(words.lower_at(row, month)) is not none
       and read_ordinal(words.lower_at(row, day)) is some(29..=31)
   })
@@ -53,18 +90,22 @@ pub fn has_false_date(row: [Word]) -> Bool {
 pub fn is_part_of_date(row: [Word]) -> Bool {
   row.all(word => {
     lower = word.text.lower_ascii().trim_suffix(":")
-    weekdays.any(it => abbreviates(lower, it))
-      or (read_ordinal(lower) is not none and number(lower) is none)
+    read_weekday(lower) is not none or (read_ordinal(lower) is not none and number(lower) is none)
   })
 }
 
 pub fn names_day_or_month(word: Str) -> Bool {
-  weekdays.any(it => abbreviates(word, it)) or read_month(word) is not none
+  read_weekday(word) is not none or read_month(word) is not none
+}
+
+// Monday is 0.
+pub fn read_weekday(word: Str) -> Int? {
+  lower = word.lower_ascii()
+  weekdays.find_where(it => abbreviates(lower.trim_chars(decoration), it))
 }
 
 fn remove(edit row: List<Word>, start: Int, end: Int) {
-  before = words.lower_at(row, start - 1)
-  has_weekday = weekdays.any(it => abbreviates(before, it))
+  has_weekday = read_weekday(words.lower_at(row, start - 1)) is not none
   row.remove_range(if has_weekday { start - 1 } else { start }, end)
 }
 
@@ -98,7 +139,7 @@ fn read_joined(word: Str, calendar: Calendar) -> BookDay? {
 
 // Reads "Dec 14, 2026" or "14th December", and says how many words that took.
 fn read_spaced(row: [Word], at: Int, calendar: Calendar) -> (BookDay, Int)? {
-  (first, second) = (words.lower_at(row, at), words.lower_at(row, at + 1))
+  (first, second) = (bare_at(row, at), bare_at(row, at + 1))
   if row.get(at + 1)?.cell != row[at].cell { return none }
   (month, day) = if read_month(first) is some(month) {
     (month, try read_ordinal(second))
@@ -107,12 +148,15 @@ fn read_spaced(row: [Word], at: Int, calendar: Calendar) -> (BookDay, Int)? {
   }
 
   // A short year could as well be a price, unless it ends a cell that others follow.
-  third = words.lower_at(row, at + 2)
-  is_long = third.size == 4 and (third.starts_with("19") or third.starts_with("20"))
+  third = bare_at(row, at + 2)
   ends_cell = row.get(at + 2)?.cell == row[at].cell and row.get(at + 3)?.cell != row[at].cell
   has_columns = row[0].cell != row[row.size - 1].cell
-  year = if is_long or (ends_cell and has_columns) { read_year(third) } else { none }
+  year = if is_long_year(third) or (ends_cell and has_columns) { read_year(third) } else { none }
   (try day_of(year, month, day, calendar), if year is none { 2 } else { 3 })
+}
+
+fn is_long_year(word: Str) -> Bool {
+  word.size == 4 and (word.starts_with("19") or word.starts_with("20"))
 }
 
 fn number(text: Str) -> Int? {
@@ -125,6 +169,7 @@ fn read_year(text: Str) -> Int? {
 }
 
 fn read_month(word: Str) -> Int? {
+  if word == "marc" { return none }
   (try time.month_names.find_where(name => abbreviates(word, name.lower_ascii()))) + 1
 }
 

@@ -3,6 +3,7 @@ import ../rules/days { BookDay, Minute }
 import ../rules/records { Taking }
 import ./dates { Calendar }
 import ./figures
+import ./headings { Heading }
 import ./prices { Charge }
 import ./refunds
 import ./sheet { Pasted, Row, Trouble }
@@ -13,24 +14,29 @@ import ./words { Word }
 
 // A line that has only a date is a heading, and gives its date to the lines under it.
 pub fn read(rows: [Row], calendar: Calendar) -> Pasted<Taking> {
-  var pasted = Pasted<Taking> {}, heading: BookDay? = none
+  var pasted = Pasted<Taking> {}, heading: Heading? = none
   for row in rows {
     line = row.loose_words()
     var rest = copy line
-    if dates.is_part_of_date(rest) { heading = none }
-    if not row.has_figures() { continue }
-    day = dates.take_date(edit rest, calendar)
+    own = headings.take_day(edit rest, heading, calendar)
     minute = take_time(line, edit rest)
     if minute is none and states_sum(rest) { continue }
-    if day is none and dates.has_false_date(rest) {
-      heading = none
-    } else if rest.is_empty() and minute is none {
-      heading = day
+    if own is :sure(day) and minute is none and rest.all(it => words.is_mark(it.text)) {
+      heading = Heading { day }
       continue
     }
 
-    taking = read_entry(rest, sheet.past_day(day else heading, calendar), minute) catch trouble {
+    heading = heading.map(it => it.after(line, own))
+    if not row.has_figures() { continue }
+    if own == :doubtful {
+      pasted.note(row, :unclear_date)
+      continue
+    }
+
+    day = headings.day_of(own, heading)
+    taking = read_entry(rest, sheet.past_day(day, calendar), minute) catch trouble {
       pasted.note(row, trouble)
+      if minute is none and may_be_heading(row, trouble) { heading = heading.map(it => it.ended()) }
       continue
     }
 
@@ -38,6 +44,11 @@ pub fn read(rows: [Row], calendar: Calendar) -> Pasted<Taking> {
   }
 
   pasted
+}
+
+// The lines under "Dec15" or "Tuesday 15" mustn't be filed under the day before.
+fn may_be_heading(row: Row, trouble: Trouble) -> Bool {
+  trouble == :no_amount or words.spelled(row.text).any(dates.names_day_or_month)
 }
 
 // A leading figure such as 9.30 is the time if the line has another amount.

@@ -24,6 +24,7 @@ pub data Pasted<T: Owned> {
 pub type Trouble =
   | unwanted
   | no_date
+  | unclear_date
   | in_future
   | no_time
   | no_amount
@@ -50,6 +51,7 @@ pub fn Pasted.note<T: Owned>(edit self, row: Row, trouble: Trouble) {
 table reason(trouble: Trouble) -> Text {
   :unwanted             => "isn't wanted"
   :no_date              => "has no date that can be read"
+  :unclear_date         => "has something that may be a date, so begin it with its day, like “Mon Dec 14”"
   :in_future            => "is dated after today"
   :no_time              => "has a time that can't be read"
   :no_amount            => "has no amount that can be read"

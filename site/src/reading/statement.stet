@@ -230,7 +230,7 @@ fn has_outgoing_label(row: Row) -> Bool {
 fn read_loose(row: Row, calendar: Calendar) -> Line {
   all = row.loose_words()
   var rest = copy all
-  day = dates.take_date(edit rest, calendar)
+  day = dates.take_leading(edit rest, calendar) else dates.take_date(edit rest, calendar)
   time_at = take_sure_time(all, edit rest)
   found = figures.likeliest(rest)
   last = found.last().map(it => signed(rest, it))

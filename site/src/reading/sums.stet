@@ -1,5 +1,5 @@
 // Tells a line that adds up other lines from one that's money in its own right.
-import ./dates
+import ./dates { first_names }
 import ./words
 
 const total_words: [Str] = ["total", "totals", "subtotal", "balance"]
@@ -18,8 +18,6 @@ const side_words: [Str] = [
   "far", "to", "date", "is", "was", "todays", "my", "earned", "made", "took", "taken", "revenue",
   "amount", "payments", "days", "weeks",
 ]
-
-const first_names: [Str] = ["jan", "mar", "marc", "april", "may", "jun", "june", "august", "sun"]
 
 fn says_sum(word: Str) -> Bool { total_words.has(word) or sum_words.has(word) }
 

@@ -15,6 +15,12 @@ const time_names: [Str] = ["checkout time", "payment time", "end time", "time", 
 const client_names: [Str] = ["client name", "customer name", "client", "customer", "name", "who"]
 const service_names: [Str] = ["service", "services", "treatment", "description", "item"]
 
+const booking_words: [Str] = ["booked", "booking", "created", "date scheduled", "birth"]
+
+const visit_names: [Str] = [
+  "payment", "paid", "appointment", "visit", "service", "scheduled", "start",
+]
+
 const method_names: [Str] = [
   "payment method", "method", "payment type", "tender", "paid by", "paid with", "payment", "type",
 ]
@@ -23,7 +29,7 @@ pub fn read(text: Str, calendar: Calendar) -> Pasted<Taking> {
   rows = sheet.rows(text)
   header = sheet.find_header(rows, total_names + price_names) else return diary.read(rows, calendar)
   body = rows[header.at + 1..]
-  columns = Columns(header, body)
+  columns = Columns(header, body, calendar)
   var pasted = Pasted<Taking> { summed: columns.money.summed().map(it => header.names[it]) }
   for row in body {
     if not row.has_figures() or is_total(row, columns, calendar) { continue }
@@ -52,11 +58,14 @@ data Columns {
   money: MoneyColumns,
 }
 
-fn Columns.new(header: Header, rows: [Row]) -> Columns {
+fn Columns.new(header: Header, rows: [Row], calendar: Calendar) -> Columns {
   notes = ["status", "type", "event type", "transaction type", "method", "payment method"]
+  of_visit = header.without(header.all_where(it => words.mentions(it, booking_words)))
+  date = date_column(header, of_visit, rows, calendar)
+  is_dated_by_booking = date is some(at) and of_visit.names[at].is_empty()
   Columns {
-    date: header.date(),
-    time: header.find(time_names),
+    date,
+    time: if is_dated_by_booking { header.find(time_names) } else { of_visit.find(time_names) },
     client: header.find(client_names),
     service: header.find(service_names),
     method: header.find(method_names),
@@ -67,13 +76,25 @@ fn Columns.new(header: Header, rows: [Row]) -> Columns {
   }
 }
 
+// A date such as Date Booked is used only if the sheet has none for the visit.
+fn date_column(header: Header, of_visit: Header, rows: [Row], calendar: Calendar) -> Int? {
+  first = try header.date()
+  if not of_visit.names[first].is_empty() { return first }
+  columns = visit_names.flat_map(name => of_visit.all_where(it => words.mentions(it, [name])))
+  columns.first_where(column => rows.any(it => has_date(it.cell(column), calendar))) else first
+}
+
+fn has_date(cell: Str, calendar: Calendar) -> Bool {
+  var when = words.split([Text(cell)])
+  dates.take_date(edit when, calendar) is not none
+}
+
 fn is_total(row: Row, columns: Columns, calendar: Calendar) -> Bool {
   if sums.is_total(row.text) or sums.is_total(row.cell(columns.client else columns.service)) {
     return true
   }
 
-  var when = words.split([Text(row.cell(columns.date))])
-  sums.begins_as_total(row.text) and dates.take_date(edit when, calendar) is none
+  sums.begins_as_total(row.text) and not has_date(row.cell(columns.date), calendar)
 }
 
 fn read_row(row: Row, header: Header, columns: Columns, calendar: Calendar) -> List<Taking> {

@@ -37,6 +37,11 @@ pub fn simplified(text: Str) -> Text {
   lower.split_in(punctuation).filter(it => not it.is_empty()).map(it => Text(it)).join(" ")
 }
 
+// Whether a word is only a bullet, a rule or the like.
+pub fn is_mark(word: Str) -> Bool {
+  word.chars.all(it => not (it.is_digit() or unicode.is_letter(it)))
+}
+
 // A text's words in any alphabet, in lower case and without its figures.
 pub fn spelled(text: Str) -> List<Text> {
   lower = text.lower_ascii().replace("'s", "").replace("’s", "")

@@ -1,0 +1,56 @@
+// Which day a line of notes belongs to. A shade such as 7/1, a rebooking and a client called June
+// all look like dates, so a line's own date isn't always to be trusted.
+import ../rules/days { BookDay }
+import ./dates { Calendar }
+import ./words { Word }
+
+// The latest day that the notes gave. Once a line may have begun another, it's no longer current.
+pub data Heading { day: BookDay, is_current: Bool = true }
+
+pub type OwnDay = unstated | sure(BookDay) | doubtful
+
+// "April 25" is a date only if it comes within this many days of the one before.
+const longest_break = 14
+
+// Removes a line's date from its words.
+pub fn take_day(edit line: List<Word>, heading: Heading?, calendar: Calendar) -> OwnDay {
+  may_be_client = dates.may_be_client(line)
+  if not may_be_client and dates.take_leading(edit line, calendar) is some(day) {
+    return :sure(day)
+  }
+
+  day = dates.take_date(edit line, calendar) else return :unstated
+  is_sure = if heading is some(above) {
+    (day - above.day).abs() <= if may_be_client { longest_break } else { 0 }
+  } else {
+    var rest = copy line
+    dates.take_date(edit rest, calendar) is none
+  }
+
+  if is_sure { :sure(day) } else { :doubtful }
+}
+
+// What's left of a heading after a line that isn't one itself.
+pub fn Heading.after(self, line: [Word], own: OwnDay) -> Heading {
+  match own {
+    :sure(day) => Heading { day, is_current: @is_current and day == @day }
+    :doubtful => @ended()
+    :unstated => {
+      weekday = dates.read_weekday(words.lower_at(line, 0))
+      is_other_day = weekday is not none and weekday != days.weekday(@day)
+      if is_other_day or dates.is_part_of_date(line) or dates.has_false_date(line) {
+        @ended()
+      } else {
+        self
+      }
+    }
+  }
+}
+
+pub fn Heading.ended(self) -> Heading { Heading { ..self, is_current: false } }
+
+pub fn day_of(own: OwnDay, heading: Heading?) -> BookDay? {
+  if own is :sure(day) { return day }
+  above = try heading
+  if above.is_current { above.day } else { none }
+}
