@@ -49,7 +49,7 @@ Next week, choose *Paste more*. Lines that you already have aren't added twice. 
 - **Groups.** Beyond whole batches it tries runs of appointments, and up to two payments missing or released, from as much as 120 days before. Failing that, it offers the scheduled batch if that's within a fifth of the deposit.
 - **Fees** are charged on each payment at one rate. A confirmed group keeps its fee when the rate changes. A processor that rounds on the day's total, or has a rate for each kind of card, will leave small differences.
 - **A group that's off** can be confirmed, but is never called exact. Its difference counts in her income, on a line of its own. A processor that keeps back part of a payment shows up this way, and not as outstanding.
-- **Cash** stands for anything that skips the processor, such as a transfer or a gift card. A payment with no method is taken to be by card.
+- **Cash** stands for anything that skips the processor, such as a transfer or a gift card. A payment with no method, or one that the page doesn't know, is taken to be by card.
 - **Pasted lines.** One with no figures in it is passed over. One that's dated after today is refused. A canceled appointment is skipped, and so is money going out of the bank, so a refund that's debited by itself stays outstanding. A time from 1:00 to 6:59 with no AM or PM is in the afternoon. A payment is a repeat if its day, time, client and amount match one that's saved.
 
 ## How a paste is read
@@ -65,6 +65,8 @@ These must always hold:
 **Her own sums.** In notes, a line with no time whose only words are ones such as total, day, week or month, perhaps with card or cash, is passed over. So is a sheet's Total row, with or without a date. `Ana 75 total` is a payment, and so is `Salon total 900`, since a word that the page doesn't know is taken for a name. A line that could be either, such as `April total 900`, `Tuesday 185` or `Balance from Ana 40`, is pointed out.
 
 **Times.** A figure such as `9.30`, at the start of a line or just after its date, is the time if the line has another amount. With no other, as in `9.30 Ana`, it's the price. A length such as `30 min` isn't an amount. Where that leaves a doubt, as in `Ana 9.30 65`, `12.50 + 2 tip` or `930 Ana 65`, the line is pointed out. On a statement, such a figure is the amount if the running balance bears that out, and the row is pointed out if its other figure may be a balance.
+
+**How it was paid.** Cash, Venmo, Zelle and PayPal count before the amount as well as after it, though a capitalized Cash after a name is a surname. `Ana check 65` and `Ana gift card 65` are pointed out, as is a card beside any other way of paying. In a sheet, a method of Other is cash, and a cell that only names a way of paying counts under Paid, Notes and the like.
 
 **Tips in notes.** `65 + 10 tip` is $75, and so is `75 incl 10 tip`, or the same with "including" or "includes". `65 (10 tip)` and `65 + 20% tip` are pointed out, with how to write them. So is `65 + 10 cash tip`, which needs a line for each way of paying.
 

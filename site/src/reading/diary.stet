@@ -84,7 +84,8 @@ fn read_entry(rest: [Word], day: BookDay, minute: Minute?) -> Taking {
   charge = prices.read(rest)
   if charge.paid == 0 or is_called_off(whole_line) { fail Trouble.unwanted }
 
-  (names, method) = names_and_method(rest, charge)
+  (names, stated) = names_and_method(rest, charge)
+  method = with_cash_before(rest[..charge.start], stated)
   if tenders.is_split(method) { fail Trouble.split_tender }
   Taking {
     day,
@@ -104,7 +105,19 @@ pub fn is_called_off(notes: Str) -> Bool {
   words.mentions(notes, called_off) and not words.mentions(notes, ["fee"])
 }
 
-// The way of paying comes after the amount or has a cell to itself, so Johnny Cash can pay by card.
+// Adds to the way of paying any that comes before the price, as in "Ana venmo 65".
+fn with_cash_before(before: [Word], method: Str) -> Text {
+  for at, word in before {
+    is_surname = word.text == "Cash" and words.lower_at(before, at - 1) is not "" | "paid" | "in"
+    if is_surname or tenders.named_in(word.text) != some(:cash) { continue }
+    if tenders.is_surely_cash(word.text) { return "{word.text} {method}" }
+    if method.is_empty() { fail Trouble.unclear_method }
+  }
+
+  method
+}
+
+// A way of paying is left out of the names if it comes after the amount or has a cell to itself.
 fn names_and_method(row: [Word], charge: Charge) -> (List<Text>, Text) {
   var names = List<Word>(), method = ""
   for at, word in row {

@@ -28,7 +28,7 @@ const tip_words: [Str] = ["tip", "tips", "gratuity", "gratuities"]
 const plain_words: [Str] = [
   "amount", "total", "paid", "payment", "payments", "sales", "takings", "collected", "received",
   "by", "on", "or", "and", "usd", "cad", "aud", "gbp", "eur", "square", "bank", "e", "app", "pay",
-  "certificate", "tender", "other", "paypal", "apple", "google",
+  "certificate", "tender", "other", "apple", "google",
 ]
 
 // The numbers under these aren't money.
@@ -159,7 +159,7 @@ fn tender_of(title: Str) -> Tender? {
   if is_sold or name.has('#') or name.has('%') or not is_plain(name) { return none }
   if words.mentions(name, ["apple pay", "google pay"]) { return :card }
   if tenders.named_in(name) is some(tender) { return tender }
-  if words.mentions(name, ["other", "paypal"]) { :cash } else { none }
+  if words.mentions(name, ["other"]) { :cash } else { none }
 }
 
 // A Card column by itself may hold a card's brand or its last digits, so it takes two to count.

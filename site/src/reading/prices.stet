@@ -124,6 +124,9 @@ fn inclusion(row: [Word], plain: [Text], price: Figure, tips: [Int]) -> Int? {
 }
 
 fn check_addition(row: [Word], price: Figure, extra: Figure, is_tip: Bool) {
+  is_all_cash = row[..extra.start].any(it => tenders.named_in(it.text) == some(:cash))
+  if is_cash_tip(row[extra.end..]) and not is_all_cash { fail Trouble.split_tender }
+
   has_plus = places(price.end, extra.end).any(it => follows_plus(row, it))
   if not is_tip {
     // As in "Ana cut 65 + color 80", and not "9 Ana cut + color 120".
@@ -138,11 +141,14 @@ fn check_addition(row: [Word], price: Figure, extra: Figure, is_tip: Bool) {
   if ((is_in_brackets or is_too_large) and not has_plus) or extra.amount < 0 < price.amount {
     fail Trouble.unclear_tip
   }
+}
 
-  if words.lower_at(row, extra.end) == "cash" and says_tip(words.lower_at(row, extra.end + 1)) {
-    is_all_cash = row[..extra.start].any(it => tenders.named_in(it.text) == some(:cash))
-    if not is_all_cash { fail Trouble.split_tender }
-  }
+// Whether the words after a tip's figure are like "cash tip" or "tip in cash".
+fn is_cash_tip(after: [Word]) -> Bool {
+  plain = after.map(it => words.simplified(it.text))
+  tip = plain.first_items(3).find_where(it => says_tip(it)) else return false
+  how = if plain.get(tip + 1) is some("in" | "by") { plain[tip..] } else { plain[..tip] }
+  tenders.named_in(how.join(" ")) == some(:cash)
 }
 
 // The figures that aren't a length of time or a percentage.

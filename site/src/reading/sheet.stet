@@ -31,6 +31,7 @@ pub type Trouble =
   | several_amounts
   | uncounted_figure
   | split_tender
+  | unclear_method
   | may_be_sum
   | unplaced_money
   | unknown_column(Text)
@@ -58,6 +59,7 @@ table reason(trouble: Trouble) -> Text {
   :several_amounts      => "has several amounts, so it needs a row of column names above it"
   :uncounted_figure     => "has a figure that isn't counted, so add it like “65 + 20”, or take it out if it isn't money"
   :split_tender         => "was paid in two ways, so it needs a line for each"
+  :unclear_method       => "may say how it was paid, so put that after the amount, like “65 card” or “65 check”"
   :may_be_sum           => "looks like a total, so if it's a payment, begin it with the client's full name"
   :unplaced_money       => "has amounts that don't add up to a payment, so fill in what was paid"
   :unknown_column(name) => "has a figure under “{name}” that isn't counted, so add a Total Paid column, or delete that one if it isn't a payment"

@@ -8,6 +8,7 @@ import ./payments
 import ./refunds
 import ./sheet { Header, Pasted, Row, Trouble }
 import ./sums
+import ./tenders
 import ./times
 import ./words
 
@@ -23,6 +24,11 @@ const visit_names: [Str] = [
 
 const method_names: [Str] = [
   "payment method", "method", "payment type", "tender", "paid by", "paid with", "payment", "type",
+]
+
+const method_words: [Str] = [
+  "method", "payment", "paid", "pay", "how", "via", "mode", "tender", "cash", "card", "note",
+  "notes",
 ]
 
 pub fn read(text: Str, calendar: Calendar) -> Pasted<Taking> {
@@ -50,6 +56,8 @@ data Columns {
   client: Int?,
   service: Int?,
   method: Int?,
+  // A row may say how it was paid under one of these instead.
+  other_methods: List<Int>,
   // These say whether it's a refund, or was called off.
   notes: List<Int>,
   // An export may have several statuses, and a column such as Amount Refunded.
@@ -69,6 +77,7 @@ fn Columns.new(header: Header, rows: [Row], calendar: Calendar) -> Columns {
     client: header.find(client_names),
     service: header.find(service_names),
     method: header.find(method_names),
+    other_methods: header.all_where(it => words.mentions(it, method_words)),
     notes: notes.filter_map(name => header.find([name])),
     statuses: header.all_where(it => words.mentions(it, ["status", "state"])),
     refunded: header.all_where(it => words.mentions(it, ["refunded"])),
@@ -116,11 +125,24 @@ fn read_row(row: Row, header: Header, columns: Columns, calendar: Calendar) -> L
   }
 
   remarks = "{notes} {service} {refund_marks(row, columns)}"
-  parts = payments.in_row(row, columns.money, row.cell(columns.method))
+  parts = payments.in_row(row, columns.money, method_in(row, columns))
   if parts.is_empty() { fail Trouble.unwanted }
   parts.map(((amount, tender)) => {
     Taking { day, minute, client, service, amount: refunds.signed(amount, remarks), tender }
   })
+}
+
+fn method_in(row: Row, columns: Columns) -> Text {
+  named = row.cell(columns.method)
+  if tenders.named_in(named) is not none or tenders.is_split(named) { return named }
+  for column in columns.other_methods {
+    cell = row.cell(column)
+    if tenders.named_in(cell) is not none and money_columns.is_plain(cell) { return cell }
+  }
+
+  // Under a bare Type, Other may be a kind of appointment.
+  is_other = words.simplified(named) is "other" | "other tender"
+  if is_other and columns.other_methods.any(it => it == columns.method) { "cash" } else { named }
 }
 
 fn refund_marks(row: Row, columns: Columns) -> Text {

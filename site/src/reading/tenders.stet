@@ -7,10 +7,11 @@ const card_words: [Str] = [
   "chip",
 ]
 
-// None of these goes through the card processor.
-const cash_words: [Str] = [
-  "cash", "check", "cheque", "venmo", "zelle", "cashapp", "transfer", "bacs", "gift", "voucher",
-]
+// None of these goes through the card processor. The last few may also be what she sold or did.
+const sure_cash_words: [Str] = ["cash", "cheque", "venmo", "zelle", "cashapp", "paypal", "bacs"]
+const cash_words: List<Str> = sure_cash_words + ["check", "transfer", "gift", "voucher"]
+
+pub fn is_surely_cash(word: Str) -> Bool { words.mentions(word, sure_cash_words) }
 
 // "Gift card" isn't a card, so the other words are looked for first.
 pub fn named_in(text: Str) -> Tender? {
@@ -20,8 +21,7 @@ pub fn named_in(text: Str) -> Tender? {
 
 // As in "cash / card", which doesn't say how much was which.
 pub fn is_split(text: Str) -> Bool {
-  words.mentions(text, ["split"])
-    or (words.mentions(text, ["cash"])
-      and words.mentions(text, card_words)
-      and not words.mentions(text, ["cash app"]))
+  plain = words.simplified(text).replace("gift card", "gift").replace("cash app card", "cash app")
+  words.mentions(plain, ["split"])
+    or (words.mentions(plain, cash_words) and words.mentions(plain, card_words))
 }
