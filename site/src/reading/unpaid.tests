@@ -1,4 +1,4 @@
-import ./pastes { calendar, is_pointed_out, paid }
+import ./pastes { Price, calendar, is_pointed_out, jotted, paid, pick }
 import ./takings
 
 test "money that was paid isn't dropped for a word such as declined" {
@@ -9,4 +9,49 @@ test "money that was paid isn't dropped for a word such as declined" {
 test "a bill that wasn't paid isn't income" {
   text = "Date,Price,Booking Status,Payment Status\n12/14,65,Completed,Unpaid"
   expect paid(text) == [] and takings.read(text, calendar).skipped == 1
+}
+
+const statuses: [Str] = [
+  "Canceled", "Cancelled", "Late cancel", "No-show", "NoShow", "Void", "Declined", "Failed",
+  "Unpaid", "Not paid",
+]
+
+test "a row that was called off is skipped, unless it also says that money was paid" (
+  price: Price,
+  drawn: u8,
+) {
+  (status, amount) = (pick(drawn, statuses), jotted(price))
+  unpaid = [
+    "Date,Price,Status\n12/14,{amount},{status}",
+    "Date,Total,Booking Status,Payment Status\n12/14,{amount},Completed,{status}",
+    "Date,Price,Amount Paid,Status\n12/14,{amount},0,{status}",
+    "Date,Price,Card,Cash,Status\n12/14,{amount},,,{status}",
+  ]
+  for text in unpaid {
+    expect (text, paid(text), takings.read(text, calendar).skipped) == (text, [], 1)
+  }
+
+  in_doubt = [
+    "Date,Price,Amount Paid,Status\n12/14,900,{amount},{status}",
+    "Date,Card,Cash,Status\n12/14,,{amount},{status}",
+    "Date,Price,Booking Status,Payment Status\n12/14,{amount},{status},Paid",
+    "Date,Price,Status,Paid\n12/14,{amount},{status},Yes",
+    "Dec 14\nAna {amount} cash, first try {status}",
+    "Dec 14\nAna {status} charged {amount}",
+  ]
+  for text in in_doubt { expect (text, is_pointed_out(text)) == (text, true) }
+}
+
+test "a line that says that it's still owed is pointed out" {
+  text = each(
+    "Dec 14\nAna owes 65",
+    "Dec 14\nAna 65 cancelled, no fee",
+    "Date,Price,Paid?\n12/14,65,{each("No", "N", "FALSE")}",
+  )
+  expect is_pointed_out(text)
+}
+
+test "a fee for calling off is a payment" {
+  text = each("Dec 14\nAna no show fee 25", "Date,Price,Type\n12/14,25,Late cancel fee")
+  expect paid(text) == [(2_500, :card)]
 }
