@@ -50,7 +50,7 @@ Next week, choose *Paste more*. Lines that you already have aren't added twice. 
 - **Fees** are charged on each payment at one rate. A confirmed group keeps its fee when the rate changes. A processor that rounds on the day's total, or has a rate for each kind of card, will leave small differences.
 - **A group that's off** can be confirmed, but is never called exact. Its difference counts in her income, on a line of its own. A processor that keeps back part of a payment shows up this way, and not as outstanding.
 - **Cash** stands for anything that skips the processor, such as a transfer or a gift card. A payment with no method, or one that the page doesn't know, is taken to be by card.
-- **Pasted lines.** One with no figures in it is passed over. One that's dated after today is refused. A canceled appointment is skipped, and so is money going out of the bank, so a refund that's debited by itself stays outstanding. A time from 1:00 to 6:59 with no AM or PM is in the afternoon. A payment is a repeat if its day, time, client and amount match one that's saved.
+- **Pasted lines.** One with no figures in it is passed over. One that's dated after today is refused. A sheet's canceled or unpaid row is skipped, and so is money going out of the bank, so a refund that's debited by itself stays outstanding. A time from 1:00 to 6:59 with no AM or PM is in the afternoon. A payment is a repeat if its day, time, client and amount match one that's saved.
 
 ## How a paste is read
 
@@ -84,6 +84,8 @@ These must always hold:
 A column is passed over if its name shows that it isn't a client's money, as Booking ID, Duration, Card Fee, Net Total and Commission do. A discount isn't taken off a bare price. In a cell of text, such as `Shampoo $20`, a figure is noticed only if it has a currency's sign, and never in the service's name. A row that has a digit in it isn't taken for column names.
 
 **A sheet's tips.** A tip is added to its row's payment, and to the card part if the row has both, unless the total or the price shows that it's already included. A total is taken to include the tips, unless it's just the price with its tax and discount. A card tip goes on the card, and a cash tip beside a card payment is a cash payment of its own. A tip that's given only as a percentage is pointed out.
+
+**Called off.** A row that's canceled, declined or unpaid is pointed out, and not skipped, if it also gives an amount as paid or is marked Paid. So is one with No under Paid, and any line of notes with an amount and such a word, or with "owes". A fee for calling off is a payment.
 
 **Refunds.** A negative amount is a refund, and so is a row whose status or type is Refund. A positive amount that's marked Refunded or Partially refunded, in a sheet or in notes, doesn't say when the money went back. It's pointed out as needing a line for the sale and a line for the refund.
 

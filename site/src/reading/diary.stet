@@ -10,6 +10,7 @@ import ./sheet { Pasted, Row, Trouble }
 import ./sums
 import ./tenders
 import ./times
+import ./unpaid
 import ./words { Word }
 
 // A line that has only a date is a heading, and gives its date to the lines under it.
@@ -82,7 +83,8 @@ fn read_entry(rest: [Word], day: BookDay, minute: Minute?) -> Taking {
   }
 
   charge = prices.read(rest)
-  if charge.paid == 0 or is_called_off(whole_line) { fail Trouble.unwanted }
+  if charge.paid == 0 { fail Trouble.unwanted }
+  unpaid.check_note(whole_line)
 
   (names, stated) = names_and_method(rest, charge)
   method = with_cash_before(rest[..charge.start], stated)
@@ -95,14 +97,6 @@ fn read_entry(rest: [Word], day: BookDay, minute: Minute?) -> Taking {
     amount: refunds.signed(charge.paid, whole_line),
     tender: tenders.named_in(method) else :card,
   }
-}
-
-// Whether an appointment's notes say that no money changed hands.
-pub fn is_called_off(notes: Str) -> Bool {
-  called_off = [
-    "canceled", "cancelled", "no show", "void", "voided", "declined", "failed", "unpaid",
-  ]
-  words.mentions(notes, called_off) and not words.mentions(notes, ["fee"])
 }
 
 // Adds to the way of paying any that comes before the price, as in "Ana venmo 65".

@@ -42,6 +42,7 @@ pub data MoneyColumns {
   by_tender: List<(Int, Tender)>,
   amount: Int?,
   // The amount may be one of these.
+  paid: Int?,
   total: Int?,
   price: Int?,
   // Whether the total is known to be all that was charged, as "Total Collected" is.
@@ -86,6 +87,7 @@ pub fn MoneyColumns.new(header: Header, rows: [Row]) -> MoneyColumns {
   var found = MoneyColumns {
     amount: if by_tender.is_empty() { paid else total else price } else { none },
     by_tender,
+    paid,
     total,
     price,
     is_total_final: final_total is not none,
@@ -124,6 +126,12 @@ pub fn MoneyColumns.new(header: Header, rows: [Row]) -> MoneyColumns {
 pub fn MoneyColumns.summed(self) -> List<Int> {
   if @amount is none or @total is not none { return [] }
   ([@amount] + @tips.map(it => some(it.0)) + [@tax]).filter_map(it => it)
+}
+
+// Whether a row has money under a name that says it was paid, as a price or a bare total doesn't.
+pub fn MoneyColumns.gives_payment(self, row: Row) -> Bool {
+  columns = [@paid] + @by_tender.map(it => some(it.0))
+  columns.any(it => (amounts.read(row.cell(it)) else 0) != 0)
 }
 
 fn paid_column(header: Header, rows: [Row]) -> Int? {

@@ -10,6 +10,7 @@ import ./sheet { Header, Pasted, Row, Trouble }
 import ./sums
 import ./tenders
 import ./times
+import ./unpaid { Marks }
 import ./words
 
 const time_names: [Str] = ["checkout time", "payment time", "end time", "time", "start"]
@@ -63,11 +64,14 @@ data Columns {
   // An export may have several statuses, and a column such as Amount Refunded.
   statuses: List<Int>,
   refunded: List<Int>,
+  marks: Marks,
   money: MoneyColumns,
 }
 
 fn Columns.new(header: Header, rows: [Row], calendar: Calendar) -> Columns {
-  notes = ["status", "type", "event type", "transaction type", "method", "payment method"]
+  note_names = ["status", "type", "event type", "transaction type", "method", "payment method"]
+  notes = note_names.filter_map(name => header.find([name]))
+  money = MoneyColumns(header, rows)
   of_visit = header.without(header.all_where(it => words.mentions(it, booking_words)))
   date = date_column(header, of_visit, rows, calendar)
   is_dated_by_booking = date is some(at) and of_visit.names[at].is_empty()
@@ -78,10 +82,11 @@ fn Columns.new(header: Header, rows: [Row], calendar: Calendar) -> Columns {
     service: header.find(service_names),
     method: header.find(method_names),
     other_methods: header.all_where(it => words.mentions(it, method_words)),
-    notes: notes.filter_map(name => header.find([name])),
+    notes,
     statuses: header.all_where(it => words.mentions(it, ["status", "state"])),
     refunded: header.all_where(it => words.mentions(it, ["refunded"])),
-    money: MoneyColumns(header, rows),
+    marks: Marks(header.without([money.paid].filter_map(it => it)), notes),
+    money,
   }
 }
 
@@ -109,7 +114,7 @@ fn is_total(row: Row, columns: Columns, calendar: Calendar) -> Bool {
 fn read_row(row: Row, header: Header, columns: Columns, calendar: Calendar) -> List<Taking> {
   header.check_width(row)
   notes = columns.notes.map(it => Text(row.cell(it))).join(" ")
-  if diary.is_called_off(notes) { fail Trouble.unwanted }
+  columns.marks.check(row, columns.money.gives_payment(row))
 
   var when = words.split([Text(row.cell(columns.date))])
   day = sheet.past_day(dates.take_date(edit when, calendar), calendar)
