@@ -87,7 +87,7 @@ A column is passed over if its name shows that it isn't a client's money, as Boo
 
 **Called off.** A row that's canceled, declined or unpaid is pointed out, and not skipped, if it also gives an amount as paid or is marked Paid. So is one with No under Paid, and any line of notes with an amount and such a word, or with "owes". A fee for calling off is a payment.
 
-**Refunds.** A negative amount is a refund, and so is a row whose status or type is Refund. A positive amount that's marked Refunded or Partially refunded, in a sheet or in notes, doesn't say when the money went back. It's pointed out as needing a line for the sale and a line for the refund.
+**Refunds.** A negative amount is a refund, and so is a row whose status or type is Refund. In notes, `(65)` and `65-` are pointed out unless the line says Refund. A positive amount that's marked Refunded or Partially refunded, in a sheet or in notes, doesn't say when the money went back. It's pointed out as needing a line for the sale and a line for the refund.
 
 **A statement.** A line that only states a balance or a total is passed over. The first of these that applies gives a row's direction:
 1. A sign, a column for money in or out, or a type such as Deposit, Withdrawal or Debit.

@@ -84,6 +84,7 @@ fn read_entry(rest: [Word], day: BookDay, minute: Minute?) -> Taking {
 
   charge = prices.read(rest)
   if charge.paid == 0 { fail Trouble.unwanted }
+  if charge.paid < 0 { refunds.check_sign(rest[charge.start], rest) }
   unpaid.check_note(whole_line)
 
   (names, stated) = names_and_method(rest, charge)

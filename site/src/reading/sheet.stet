@@ -39,6 +39,7 @@ pub type Trouble =
   | time_or_amount
   | unclear_tip
   | refunded
+  | unclear_sign
   | may_be_unpaid
   | extra_cells
 
@@ -68,6 +69,7 @@ table reason(trouble: Trouble) -> Text {
   :time_or_amount       => "has a figure that could be a time or an amount, so write it like 9:30 or $9.30"
   :unclear_tip          => "doesn't make its tip clear, so write it like “65 + 10 tip” or “75 incl 10 tip”"
   :refunded             => "was refunded, so it needs a line for the sale and a line for the refund"
+  :unclear_sign         => "could be a sale or a refund, so write it like “65” or “refund 65”"
   :may_be_unpaid        => "may not have been paid, so if it was, take out what says otherwise"
   :extra_cells          => "has more cells than there are column names"
 }
