@@ -72,6 +72,8 @@ These must always hold:
 
 **Other figures in notes.** A line with a figure that isn't added to its price, as in `$65 shampoo 20` or `930 Ana $65`, is pointed out. Written as `65 + 20`, it's added. A bare figure under 10 is taken for a count, though, and one that's joined to letters, such as `10N`, for a name. Nor is a percentage, an amount off, a list's numbering or a card's last four digits taken for money.
 
+**Column names** may each have one digit, as in Card last 4. Several exports can be pasted together, and each is read by its own names. If anything above the first names reads as money, the lines there are pointed out.
+
 **A sheet's amount** is what was paid, as under Amount Paid, and is the price only if no column says that. A row that has a price and leaves that column blank is pointed out.
 
 **A sheet's ways of paying.** Beside a Card column, one for any way of paying that skips the processor, such as Venmo, Check, Gift Card or Other Tender, is cash. A row is pointed out if these come to less than its total.
@@ -81,7 +83,7 @@ These must always hold:
 - What was bought, as under Retail or Service, is taken to be in the columns for the ways of paying.
 - Two or more columns that add up to the Amount on every row only itemize it, and a column such as a lone Card may repeat the payment.
 
-A column is passed over if its name shows that it isn't a client's money, as Booking ID, Duration, Card Fee, Net Total and Commission do. A discount isn't taken off a bare price. In a cell of text, such as `Shampoo $20`, a figure is noticed only if it has a currency's sign, and never in the service's name. A row that has a digit in it isn't taken for column names.
+A column is passed over if its name shows that it isn't a client's money, as Booking ID, Duration, Card Fee, Net Total and Commission do. A discount isn't taken off a bare price. In a cell of text, such as `Shampoo $20`, a figure is noticed only if it has a currency's sign, and never in the service's name.
 
 **A sheet's tips.** A tip is added to its row's payment, and to the card part if the row has both, unless the total or the price shows that it's already included. A total is taken to include the tips, unless it's just the price with its tax and discount. A card tip goes on the card, and a cash tip beside a card payment is a cash payment of its own. A tip that's given only as a percentage is pointed out.
 
@@ -89,7 +91,7 @@ A column is passed over if its name shows that it isn't a client's money, as Boo
 
 **Refunds.** A negative amount is a refund, and so is a row whose status or type is Refund. In notes, `(65)` and `65-` are pointed out unless the line says Refund. A positive amount that's marked Refunded or Partially refunded, in a sheet or in notes, doesn't say when the money went back. It's pointed out as needing a line for the sale and a line for the refund.
 
-**A statement.** A line that only states a balance or a total is passed over. The first of these that applies gives a row's direction:
+**A statement.** A line that only states a balance or a total is passed over, and a dated one that merely begins like one is pointed out. The first of these that applies gives a row's direction:
 1. A sign, a column for money in or out, or a type such as Deposit, Withdrawal or Debit.
 2. The running balance, with or without column names. A row that lowers it by its own amount is money going out, whether the newest or the oldest comes first. Where a balance is given only now and then, it settles up to eight rows at a time, if they fit it in just one way.
 3. If the paste has no signs, a heading such as Withdrawals above the row, or a word such as Purchase in it.

@@ -21,9 +21,9 @@ const label_words: [Str] = ["id", "number", "phone", "duration", "qty", "quantit
 
 const label_endings: [Str] = [
   "no", "num", "ref", "reference", "invoice", "receipt", "ticket", "code", "mobile", "zip",
-  "postcode", "suffix", "digits", "four", "date", "time", "start", "end", "at", "since", "min",
-  "mins", "minutes", "hr", "hrs", "hour", "hours", "count", "points", "rating", "method", "type",
-  "status", "name", "percent", "percentage", "pct",
+  "postcode", "suffix", "digits", "four", "last", "date", "time", "start", "end", "at", "since",
+  "min", "mins", "minutes", "hr", "hrs", "hour", "hours", "count", "points", "rating", "method",
+  "type", "status", "name", "percent", "percentage", "pct",
 ]
 
 // These are labels only by themselves, since Extra Length or Special Order may be a charge.

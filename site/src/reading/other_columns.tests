@@ -118,7 +118,7 @@ test "nor does a blank, a remark, a row's number or a repeat of the payment" {
   expect paid(row_of("Price,Tip,Card", "65,10,{each("65", "75", "4242")}")) == [(7_500, :card)]
 }
 
-test "a row with a digit in it isn't column names, so it's pointed out along with what's under it" {
-  pasted = takings.read(row_of("Price,{each("Price 2", "Card last 4")}", "65,20"), calendar)
-  expect pasted.items == [] and pasted.problems.map(it => it.line) == [1, 2]
+test "a column whose name has a digit in it is like any other" {
+  expect is_pointed_out(row_of("Price,Price 2", "65,20"))
+  expect paid(row_of("Price,Card last 4", "65,4242")) == [(6_500, :card)]
 }

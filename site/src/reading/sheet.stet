@@ -42,6 +42,8 @@ pub type Trouble =
   | unclear_sign
   | may_be_unpaid
   | extra_cells
+  | above_names
+  | may_be_bank_sum
 
 pub fn Pasted.note<T: Owned>(edit self, row: Row, trouble: Trouble) {
   if trouble == :unwanted {
@@ -72,6 +74,8 @@ table reason(trouble: Trouble) -> Text {
   :unclear_sign         => "could be a sale or a refund, so write it like “65” or “refund 65”"
   :may_be_unpaid        => "may not have been paid, so if it was, take out what says otherwise"
   :extra_cells          => "has more cells than there are column names"
+  :above_names          => "is above the column names, so paste it by itself"
+  :may_be_bank_sum      => "looks like a total, so if it's a deposit, take out its first word"
 }
 
 // A booking app's export may run on into appointments that nobody has paid for yet.
@@ -97,7 +101,11 @@ fn read_csv(text: Str, separator: csv.Separator, lines: [Str]) -> List<Row> {
   var reader = csv.reader(repaired, separator), found = List<Row>()
   while reader.next() {
     cells = reader.row.map(it => Text(unicode.trim(it)))
-    found.push(Row { number: reader.line, text: lines.get(reader.line - 1) else "", cells })
+
+    // A quoted cell may run over several lines.
+    breaks = reader.row.sum(it => it.count("\n"))
+    own_lines = lines[reader.line - 1..].first_items(breaks + 1)
+    found.push(Row { number: reader.line, text: own_lines.join(" "), cells })
   }
 
   found
@@ -136,18 +144,50 @@ pub fn Row.amount(self, column: Int?) -> Amount {
 }
 
 // A row of column names.
-pub data Header { at: Int, names: List<Text> }
+pub data Header { names: List<Text> }
 
-// Looks near the top, since an export often begins with a title.
-pub fn find_header(all: [Row], amount_names: [Str]) -> Header? {
-  for at, row in all.first_items(10) {
-    header = Header { at, names: row.cells }
-    is_only_names = row.cells.size > 1 and not row.has_figures()
-    date = header.date() else continue
-    if is_only_names and header.without([date]).find(amount_names) is not none { return header }
+// Column names, and the rows under them.
+pub data Section { header: Header, rows: List<Row> }
+
+// The rows above any column names, and then a section for each export in the paste. The first
+// names have to be near the top, under no more than a title.
+pub fn sections(all: [Row], amount_names: [Str]) -> (List<Row>, List<Section>) {
+  var above = List<Row>(), found = List<Section>()
+  for at, row in all {
+    may_be_names = at < 10 or not found.is_empty()
+    if may_be_names and is_header(row, amount_names, found.is_empty()) {
+      found.push(Section { header: Header { names: row.cells }, rows: [] })
+    } else if found.is_empty() {
+      above.push(row)
+    } else {
+      found[found.size - 1].rows.push(row)
+    }
   }
 
-  none
+  (above, found)
+}
+
+fn is_header(row: Row, amount_names: [Str], is_first: Bool) -> Bool {
+  if row.cells.size < 2 or not row.cells.all(it => is_name(it)) { return false }
+  header = Header { names: row.cells }
+  date = header.date() else return false
+
+  // A line such as "day off, paid" needs more than its words to go on.
+  is_clear = words.mentions(row.cells[date], ["date"]) or words.spelled(row.cells[date]).size == 1
+  (is_clear or (is_first and not row.has_figures()))
+    and header.without([date]).find(amount_names) is not none
+}
+
+// A name may have one digit, as in "Description 1" or "Card last 4".
+fn is_name(cell: Str) -> Bool {
+  digits = cell.bytes.count(it => it.is_digit())
+  digits == 0 or (digits == 1 and not cell[0].is_digit() and amounts.read(cell) is none)
+}
+
+// What's above the column names is a title, unless some of it reads as money.
+pub fn Pasted.note_above<T: Owned>(edit self, above: [Row], as_read: Pasted<T>) {
+  if as_read.items.is_empty() { return }
+  for row in above.filter(it => it.has_figures()) { @note(row, :above_names) }
 }
 
 pub fn Header.date(self) -> Int? { @find(["date", "day", "when", "posted", "start", "created"]) }
@@ -181,7 +221,7 @@ pub fn Header.all_where(self, is_wanted: fn(Str) -> Bool) -> List<Int> {
 pub fn Header.without(self, columns: [Int]) -> Header {
   var names = @names
   for column in columns { names[column] = "" }
-  Header { at: @at, names }
+  Header { names }
 }
 
 // An unquoted comma, as in 1,200.00, would push every later cell into the wrong column.

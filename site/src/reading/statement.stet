@@ -6,7 +6,7 @@ import ./amounts
 import ./dates { Calendar }
 import ./directions { Direction, Step }
 import ./figures { Figure }
-import ./sheet { Header, Pasted, Row, Trouble }
+import ./sheet { Header, Pasted, Row, Section, Trouble }
 import ./sums
 import ./times
 import ./words { Word }
@@ -39,8 +39,27 @@ data Line {
 }
 
 pub fn read(text: Str, calendar: Calendar) -> Pasted<Credit> {
+  (above, sections) = sheet.sections(sheet.rows(text), amount_names)
+  loose = read_rows(above.map(it => Placed { row: it, columns: none }), calendar)
+  if sections.is_empty() { return loose }
+
+  var pasted = read_rows(sections.flat_map(place), calendar)
+  pasted.note_above(above, loose)
+  pasted.problems.sort_by(it => it.line)
+  pasted
+}
+
+// A row, and the columns that it's under.
+data Placed { row: Row, columns: Columns? }
+
+fn place(section: Section) -> List<Placed> {
+  columns = Columns(section.header)
+  section.rows.map(row => Placed { row, columns })
+}
+
+fn read_rows(rows: [Placed], calendar: Calendar) -> Pasted<Credit> {
   var pasted = Pasted<Credit> {}
-  unsettled = read_lines(sheet.rows(text), calendar, edit pasted)
+  unsettled = read_lines(rows, calendar, edit pasted)
   lines = settle_times(settle_bare_amounts(unsettled), edit pasted)
   moved = directions.by_balance(steps(lines))
 
@@ -124,12 +143,11 @@ fn steps(lines: [Line]) -> List<Step> {
   found
 }
 
-fn read_lines(rows: [Row], calendar: Calendar, edit pasted: Pasted<Credit>) -> List<Line> {
-  columns = sheet.find_header(rows, amount_names).map(it => Columns(it))
-  var lines = List<Line>(), section: Direction? = none
-  for row in rows[(columns?.header.at else -1) + 1..] {
+fn read_lines(rows: [Placed], calendar: Calendar, edit pasted: Pasted<Credit>) -> List<Line> {
+  var lines = List<Line>(), heading: Direction? = none
+  for Placed { row, columns } in rows {
     if not row.has_figures() {
-      if is_heading(row) { section = directions.of_title(row.text) }
+      if is_heading(row) { heading = directions.of_title(row.text) }
       continue
     }
 
@@ -138,7 +156,7 @@ fn read_lines(rows: [Row], calendar: Calendar, edit pasted: Pasted<Credit>) -> L
       continue
     }
 
-    line.hinted = section else line.hinted
+    line.hinted = heading else line.hinted
     lines.push(line)
   }
 
@@ -193,9 +211,7 @@ fn read_columns(row: Row, columns: Columns, calendar: Calendar) -> Line {
   var date_words = words.split([Text(row.cell(columns.date))])
   day = dates.take_date(edit date_words, calendar)
   (memo, balance) = (row.cell(columns.memo), amounts.read(row.cell(columns.balance)))
-  if sums.begins_as_total(row.text) or sums.is_bank_sum(row.text) or sums.is_bank_sum(memo) {
-    return Line { row, day, balance }
-  }
+  if states_sum(row, memo, day) { return Line { row, day, balance } }
 
   columns.header.check_width(row)
   if day is none { fail Trouble.no_date }
@@ -223,6 +239,14 @@ fn read_columns(row: Row, columns: Columns, calendar: Calendar) -> Line {
   }
 }
 
+// A dated row that only begins like a total may be from a processor such as Total Merchant.
+fn states_sum(row: Row, memo: Str, day: BookDay?) -> Bool {
+  if sums.is_bank_sum(row.text) or sums.is_bank_sum(memo) { return true }
+  if not sums.begins_as_total(row.text) { return false }
+  if day is not none { fail Trouble.may_be_bank_sum }
+  true
+}
+
 fn has_outgoing_label(row: Row) -> Bool {
   row.cells.any(it => words.simplified(it) is "debit" | "dr" | "withdrawal")
 }
@@ -235,7 +259,7 @@ fn read_loose(row: Row, calendar: Calendar) -> Line {
   found = figures.likeliest(rest)
   last = found.last().map(it => signed(rest, it))
   memo = memo_in(rest, found)
-  if sums.begins_as_total(row.text) or sums.is_bank_sum(memo) {
+  if states_sum(row, memo, day) {
     has_balance = found.size > 1 or words.mentions(memo, ["balance", "bal", "forward"])
     return Line { row, day, balance: if has_balance { last } else { none } }
   }

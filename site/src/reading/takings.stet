@@ -6,7 +6,7 @@ import ./diary
 import ./money_columns { MoneyColumns, price_names, total_names }
 import ./payments
 import ./refunds
-import ./sheet { Header, Pasted, Row, Trouble }
+import ./sheet { Header, Pasted, Row, Section, Trouble }
 import ./sums
 import ./tenders
 import ./times
@@ -33,12 +33,24 @@ const method_words: [Str] = [
 ]
 
 pub fn read(text: Str, calendar: Calendar) -> Pasted<Taking> {
-  rows = sheet.rows(text)
-  header = sheet.find_header(rows, total_names + price_names) else return diary.read(rows, calendar)
-  body = rows[header.at + 1..]
-  columns = Columns(header, body, calendar)
-  var pasted = Pasted<Taking> { summed: columns.money.summed().map(it => header.names[it]) }
-  for row in body {
+  (above, sections) = sheet.sections(sheet.rows(text), total_names + price_names)
+  notes = diary.read(above, calendar)
+  if sections.is_empty() { return notes }
+
+  var pasted = Pasted<Taking> {}
+  pasted.note_above(above, notes)
+  for section in sections { read_section(edit pasted, section, calendar) }
+
+  // No one sum describes exports that have different columns.
+  if sections.any(it => it.header != sections[0].header) { pasted.summed = [] }
+  pasted
+}
+
+fn read_section(edit pasted: Pasted<Taking>, section: Section, calendar: Calendar) {
+  header = section.header
+  columns = Columns(header, section.rows, calendar)
+  pasted.summed = columns.money.summed().map(it => header.names[it])
+  for row in section.rows {
     if not row.has_figures() or is_total(row, columns, calendar) { continue }
     found = read_row(row, header, columns, calendar) catch trouble {
       pasted.note(row, trouble)
@@ -47,8 +59,6 @@ pub fn read(text: Str, calendar: Calendar) -> Pasted<Taking> {
 
     pasted.items.append(found)
   }
-
-  pasted
 }
 
 data Columns {
