@@ -188,6 +188,19 @@ test "a row is pointed out if nothing shows whether it has a time or a balance" 
   expect credits("12/17 Square 9.30 am 72.90") == ["Dec 17 72.90 Square"]
 }
 
+test "a minus sign that stands apart from its amount, or a D, is money going out" {
+  text = each(
+    "Dec 16 Square + $72.90\nDec 17 Rent - $300.00",
+    "Date,Description,Amount,Debit/Credit\n12/16,Square,72.90,C\n12/17,Rent,300.00,D",
+  )
+  expect credits(text) == ["Dec 16 72.90 Square"]
+}
+
+test "a deposit beside a debit of nothing isn't skipped as money going out" {
+  pasted = read("12/16 Square 0.00 466.92 1,466.92", calendar)
+  expect pasted.skipped == 0 and pasted.problems.size == 1
+}
+
 test "a withdrawal needs no sign, even if other rows have one" {
   expect credits("Date,Type,Amount\n12/18,ATM Withdrawal,40\n12/19,Fee,-4") == []
 }
