@@ -196,6 +196,33 @@ test "a minus sign that stands apart from its amount, or a D, is money going out
   expect credits(text) == ["Dec 16 72.90 Square"]
 }
 
+// What's written around the amount, for money in and for money out.
+const markings: [(Str, Str, Str)] = [
+  ("", " Acme + $#", " Acme - $#"),
+  ("", " Acme +#", " Acme – #"),
+  ("", " Acme $#", " Acme − $#"),
+  ("", " Acme $ #", " Acme -$ #"),
+  ("", " - Acme - $#", " - Acme - -$#"),
+  ("Date,Amount,Debit/Credit", ",#,C", ",#,D"),
+  ("Date,Amount,D/C", ",#,C", ",#,D"),
+  ("Date,Dr/Cr,Amount", ",Cr,#", ",Dr,#"),
+]
+
+test "the deposits are just the money that came in, however each amount is marked" (
+  movements: List<(Bool, pastes.Price)>,
+) {
+  all = [(false, 7_290)].list() + movements.map(it => (it.0, Int(it.1)))
+  for (names, money_in, money_out) in markings {
+    lines = all.map(((is_out, cents)) => {
+      "12/16{(if is_out { money_out } else { money_in }).replace("#", money.plain(cents))}"
+    })
+
+    pasted = read("{names}\n{lines.join("\n")}", calendar)
+    expect (money_out, pasted.items.map(it => Int(it.amount)), pasted.problems)
+      == (money_out, all.filter(it => not it.0).map(it => it.1), [])
+  }
+}
+
 test "a deposit beside a debit of nothing isn't skipped as money going out" {
   pasted = read("12/16 Square 0.00 466.92 1,466.92", calendar)
   expect pasted.skipped == 0 and pasted.problems.size == 1
