@@ -92,9 +92,10 @@ A column is passed over if its name shows that it isn't a client's money, as Boo
 **Refunds.** A negative amount is a refund, and so is a row whose status or type is Refund. In notes, `(65)` and `65-` are pointed out unless the line says Refund. A positive amount that's marked Refunded or Partially refunded, in a sheet or in notes, doesn't say when the money went back. It's pointed out as needing a line for the sale and a line for the refund.
 
 **A statement.** A line that only states a balance or a total is passed over, and a dated one that merely begins like one is pointed out. The first of these that applies gives a row's direction:
-1. A sign, a column for money in or out, or a type such as Deposit, Withdrawal or Debit.
+1. A sign, a column for money in or out, or a type such as Deposit, Withdrawal, Debit or D.
 2. The running balance, with or without column names. A row that lowers it by its own amount is money going out, whether the newest or the oldest comes first. Where a balance is given only now and then, it settles up to eight rows at a time, if they fit it in just one way.
-3. If the paste has no signs, a heading such as Withdrawals above the row, or a word such as Purchase in it.
+3. A dash before the amount, if other rows have a plus.
+4. If the paste has no signs, a heading such as Withdrawals above the row, or a word such as Purchase in it.
 
 **Where nothing shows the direction, a row stays a deposit,** and she has to set it aside. That's so for unsigned spending in a paste with no balances, just after rows that weren't copied, or on the oldest row, which has no balance before it.
 

@@ -20,6 +20,10 @@ const memo_names: [Str] = [
   "description", "details", "memo", "payee", "narrative", "name", "reference",
 ]
 
+const type_names: [Str] = [
+  "type", "direction", "debit credit", "credit debit", "dr cr", "cr dr", "d c",
+]
+
 // A row by itself. Whether it's a deposit may depend on the rows around it.
 data Line {
   row: Row,
@@ -31,6 +35,9 @@ data Line {
   // What a sign, a column or a label says outright, and what the wording only suggests.
   stated: Direction? = none,
   hinted: Direction? = none,
+  // A dash before the amount is a minus sign only if other rows have a plus.
+  has_plus: Bool = false,
+  has_dash: Bool = false,
   // In "9.30 Square 72.90", the amount and the balance may really be a time and the amount.
   may_be_time: Bool = false,
   amount_after_time: Amount? = none,
@@ -65,9 +72,17 @@ fn read_rows(rows: [Placed], calendar: Calendar) -> Pasted<Credit> {
 
   // Where spending has a minus sign, "PayPal withdrawal 50.00" is money coming in.
   has_signs = lines.any(it => (it.amount else 0) < 0)
+  has_pluses = lines.any(it => it.has_plus)
   for line in lines {
     amount = line.amount else continue
-    hinted = if has_signs { none } else { line.hinted }
+    hinted: Direction? = if has_pluses and line.has_dash {
+      :money_out
+    } else if has_signs {
+      none
+    } else {
+      line.hinted
+    }
+
     direction = line.stated else moved.get(line.row.number)?.direction else hinted else :money_in
     credit = deposit(line, amount, direction, calendar) catch trouble {
       pasted.note(line.row, trouble)
@@ -199,7 +214,7 @@ fn Columns.new(header: Header) -> Columns {
     date: header.date(),
     memo: header.find(memo_names),
     balance: header.find(["balance", "bal"]),
-    types: header.all_where(it => words.mentions(it, ["type", "direction"])),
+    types: header.all_where(it => words.mentions(it, type_names)),
     amount,
     is_amount_incoming: amount is some(at)
       and directions.of_title(header.names[at]) == some(:money_in),
@@ -269,9 +284,14 @@ fn read_loose(row: Row, calendar: Calendar) -> Line {
 
   // A statement often has the running balance after each amount.
   if found.size > 1 and not found.all(it => it.is_money) { fail Trouble.several_amounts }
+
+  // In "0.00 72.90", the first may be an empty column for money going out.
+  if found.size > 1 and first.amount == 0 { fail Trouble.several_amounts }
   bare = figures.all_in(rest).first_where(it => it.end == first.start and found.size == 1)
   is_set_apart = found.size == 2 and found[1].start > first.end
-  is_marked_in = rest[first.start].text.starts_with("+") or words.lower_at(rest, first.end) == "cr"
+  before = words.lower_at(rest, first.start - 1)
+  has_plus = rest[first.start].text.starts_with("+") or before == "+"
+  is_marked_in = has_plus or words.lower_at(rest, first.end) == "cr"
   Line {
     row,
     day,
@@ -286,6 +306,8 @@ fn read_loose(row: Row, calendar: Calendar) -> Line {
       none
     },
     hinted: directions.of_wording(memo),
+    has_plus,
+    has_dash: before is "-" | "–",
     may_be_time: time_at == first.start and figures.all_in(rest).size > 1,
     amount_after_time: if is_set_apart { last } else { none },
     if_bare: bare.map(it => (it.amount, memo_in(rest, [it, first]))),
@@ -308,7 +330,13 @@ fn take_sure_time(all: [Word], edit rest: List<Word>) -> Int? {
   none
 }
 
-// Some banks write DR, or OD for overdrawn, in place of a minus sign.
+// Some banks write DR, or OD for overdrawn, in place of a minus sign, or set it apart.
 fn signed(row: [Word], figure: Figure) -> Amount {
-  if words.lower_at(row, figure.end) is "dr" | "od" { -figure.amount.abs() } else { figure.amount }
+  before = words.lower_at(row, figure.start - 1)
+  has_minus = before.replace("−", "-") is "-$" | "-£" | "-€" or before == "−"
+  if has_minus or words.lower_at(row, figure.end) is "dr" | "od" {
+    -figure.amount.abs()
+  } else {
+    figure.amount
+  }
 }
