@@ -105,6 +105,10 @@ test "a second sum of money is pointed out, whichever of the two looks more like
   }
 }
 
+test "a small second sum isn't taken for a count" {
+  expect is_pointed_out("Dec 15 2026\nAna $65 gel 8")
+}
+
 test "a count, a length, a shade or a card's digits isn't a second sum" {
   line = each(
     "Ana 2 foils $65",

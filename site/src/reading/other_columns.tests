@@ -76,6 +76,10 @@ test "an amount needn't have the other column in it, even if it's what was paid"
   expect is_pointed_out(row_of("Price,Extra time", "65,$15"))
 }
 
+test "something that was sold needs no currency's sign to be noticed" {
+  expect is_pointed_out(row_of("Price,Retail", "65,Shampoo 20"))
+}
+
 test "a tip isn't lost or doubled beside another column" {
   expect paid(row_of("Price,Retail,Tip,{each("Total", "Amount Paid")}", "65,20,10,{each(85, 95)}"))
     == [(9_500, :card)]

@@ -125,6 +125,10 @@ test "a tip or a tax that's in the amount paid isn't added again" {
   expect paid(row_of("Total,Amount Paid,Card,Cash", "100,80,80,")) == [(8_000, :card)]
 }
 
+test "a discounted price isn't counted in full" {
+  expect is_pointed_out(row_of("Price,Discount", "100,20"))
+}
+
 test "a Paid column that only says whether or when isn't an amount" {
   expect paid(row_of("Price,Paid", "65,{each("Yes", "1", "12/15", "")}")) == [(6_500, :card)]
 }

@@ -54,6 +54,10 @@ test "a line that could be a sum or a client is pointed out" {
   expect is_pointed_out("Client,Date,Amount\n{each("Week", "Total for Jo")},12/15,900")
 }
 
+test "her takings aren't a client, and nor is the salon's total" {
+  expect is_pointed_out("Dec 15 2026\n{each("Salon total 900", "Takings 900")}")
+}
+
 test "a sum needs no date, and the dates in it don't end a heading" {
   expect paid("Month 900\nDec 15 2026\nWeek 12/7-12/12 900\nAna 65") == [(6_500, :card)]
   expect paid("Date,Client,Amount\nTotal,3 visits,900\n,Day total,900") == []
