@@ -91,11 +91,16 @@ const second_sales: [Str] = [
   "shampoo T, cut P", "(shampoo T) cut P",
 ]
 
+// A figure of 1 is taken for a count.
+type Small = Int where 2 <= it <= 19
+
 test "a second sum of money is pointed out, whichever of the two looks more like money" (
   prices: (Price, Price),
+  small: Small?,
   styles: (u8, u8),
 ) {
-  written = [(prices.0, styles.0), (prices.1, styles.1)].map(((cents, style)) => {
+  second = small.map(it => it * 100) else Int(prices.1)
+  written = [(Int(prices.0), styles.0), (second, styles.1)].map(((cents, style)) => {
     pick(style, [jotted(cents), "${jotted(cents)}", money.plain(cents)])
   })
 

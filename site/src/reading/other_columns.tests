@@ -76,6 +76,15 @@ test "an amount needn't have the other column in it, even if it's what was paid"
   expect is_pointed_out(row_of("Price,Extra time", "65,$15"))
 }
 
+test "a figure beside the name of what was sold is pointed out" (cents: Price, style: u8) {
+  figure = pick(style, [jotted(cents), money.plain(cents), "${jotted(cents)}"])
+  for title in ["Retail", "Products", "Product sold"] {
+    for cell in ["Shampoo #", "# shampoo", "gel (#)", "2 gels #"] {
+      expect is_pointed_out(row_of("Price,{title}", "65,{cell.replace("#", figure)}"))
+    }
+  }
+}
+
 test "something that was sold needs no currency's sign to be noticed" {
   expect is_pointed_out(row_of("Price,Retail", "65,Shampoo 20"))
 }

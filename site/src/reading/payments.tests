@@ -125,6 +125,21 @@ test "a tip or a tax that's in the amount paid isn't added again" {
   expect paid(row_of("Total,Amount Paid,Card,Cash", "100,80,80,")) == [(8_000, :card)]
 }
 
+test "a discounted row is what was paid, or is pointed out" (price: Price, discount: Tip) {
+  (full, less) = (jotted(price), jotted(price - discount))
+  for off in [jotted(discount), jotted(-discount), "10%"] {
+    for name in ["Price", "Amount", "Cost"] {
+      expect is_pointed_out(row_of("{name},Discount", "{full},{off}"))
+      expect paid(row_of("{name},Discount", "{full},")) == [(Int(price), :card)]
+    }
+
+    for name in ["Total", "Amount Paid"] {
+      expect paid(row_of("Price,Discount,{name}", "{full},{off},{less}"))
+        == [(price - discount, :card)]
+    }
+  }
+}
+
 test "a discounted price isn't counted in full" {
   expect is_pointed_out(row_of("Price,Discount", "100,20"))
 }

@@ -54,6 +54,16 @@ test "a line that could be a sum or a client is pointed out" {
   expect is_pointed_out("Client,Date,Amount\n{each("Week", "Total for Jo")},12/15,900")
 }
 
+type Letter = Int where 0 <= it < 26
+
+test "whatever a total is called, it's never a payment" (letters: List<Letter>, cents: Price) {
+  name = "Z{letters.map(it => "{Char(u8(97 + it))}").join("")}"
+  for label in ["{name} total", "{name} subtotal:", "Takings", "Card sales", "Made", "Income"] {
+    expect is_pointed_out("Dec 15 2026\n{label} {jotted(cents)}")
+    expect is_pointed_out("Date,Client,Amount\n12/15,{label},{jotted(cents)}")
+  }
+}
+
 test "her takings aren't a client, and nor is the salon's total" {
   expect is_pointed_out("Dec 15 2026\n{each("Salon total 900", "Takings 900")}")
 }
