@@ -62,7 +62,7 @@ These must always hold:
 
 **Days.** A line that begins with a date has that day. In notes, a line with only a date is a heading for those under it, until a line names another day or could be a heading that can't be read. The lines after that are pointed out. So is one under a heading that has another date further along, as in `Ana color 7/1 85`, and `April 25` if that's over two weeks from the day before, since it may be a client. `1/2 head` isn't a date. A sheet's Date Booked or Created date is used only if it has no date for the visit or the payment.
 
-**Her own sums.** In notes, a line with no time whose only words are ones such as total, day, week or month, perhaps with card or cash, is passed over. So is a sheet's Total row, with or without a date. `Ana 75 total` is a payment, and so is `Salon total 900`, since a word that the page doesn't know is taken for a name. A line that could be either, such as `April total 900`, `Tuesday 185` or `Balance from Ana 40`, is pointed out.
+**Her own sums.** In notes, a line with no time whose only words are ones such as total, day, week or month, perhaps with card or cash, is passed over. So is a sheet's Total row, with or without a date. `Ana 75 total` is a payment. A line that could be either, such as `Salon total 900`, `Takings 900`, `Tuesday 185` or `Balance from Ana 40`, is pointed out.
 
 **Times.** A figure such as `9.30`, at the start of a line or just after its date, is the time if the line has another amount. With no other, as in `9.30 Ana`, it's the price. A length such as `30 min` isn't an amount. Where that leaves a doubt, as in `Ana 9.30 65`, `12.50 + 2 tip` or `930 Ana 65`, the line is pointed out. On a statement, such a figure is the amount if the running balance bears that out, and the row is pointed out if its other figure may be a balance.
 
@@ -70,7 +70,7 @@ These must always hold:
 
 **Tips in notes.** `65 + 10 tip` is $75, and so is `75 incl 10 tip`, or the same with "including" or "includes". `65 (10 tip)` and `65 + 20% tip` are pointed out, with how to write them. So is `65 + 10 cash tip`, which needs a line for each way of paying.
 
-**Other figures in notes.** A line with a figure that isn't added to its price, as in `$65 shampoo 20` or `930 Ana $65`, is pointed out. Written as `65 + 20`, it's added. A bare figure under 10 is taken for a count, though, and one that's joined to letters, such as `10N`, for a name. Nor is a percentage, an amount off, a list's numbering or a card's last four digits taken for money.
+**Other figures in notes.** A line with a figure that isn't added to its price, as in `$65 shampoo 20` or `930 Ana $65`, is pointed out. Written as `65 + 20`, it's added. A single digit is taken for a count, though, if it's 1, begins the line or comes before a plural, as in `2 foils`, and a figure that's joined to letters, such as `10N`, for a name. Nor is a percentage, an amount off, a list's numbering or a card's last four digits taken for money.
 
 **Column names** may each have one digit, as in Card last 4. Several exports can be pasted together, and each is read by its own names. If anything above the first names reads as money, the lines there are pointed out.
 
@@ -83,7 +83,7 @@ These must always hold:
 - What was bought, as under Retail or Service, is taken to be in the columns for the ways of paying.
 - Two or more columns that add up to the Amount on every row only itemize it, and a column such as a lone Card may repeat the payment.
 
-A column is passed over if its name shows that it isn't a client's money, as Booking ID, Duration, Card Fee, Net Total and Commission do. A discount isn't taken off a bare price. In a cell of text, such as `Shampoo $20`, a figure is noticed only if it has a currency's sign, and never in the service's name.
+A column is passed over if its name shows that it isn't a client's money, as Booking ID, Duration, Card Fee, Net Total and Commission do. A discount beside a bare price is pointed out. In a cell of text, a figure is noticed under Retail or Products as it would be in notes. Under other names it's noticed only if it has a currency's sign, and never in the service's name.
 
 **A sheet's tips.** A tip is added to its row's payment, and to the card part if the row has both, unless the total or the price shows that it's already included. A total is taken to include the tips, unless it's just the price with its tax and discount. A card tip goes on the card, and a cash tip beside a card payment is a cash payment of its own. A tip that's given only as a percentage is pointed out.
 

@@ -27,7 +27,8 @@ test "a line's time and price are told apart, however they're written" (
 }
 
 test "a figure that could be a time is the price if there's no other" {
-  line = each("12.50 Flo", "12.50 Flo 30 min", "12.50 Flo 3 pm", "9.30 Flo 12.50", "$12.50 Flo 2")
+  line =
+    each("12.50 Flo", "12.50 Flo 30 min", "12.50 Flo 3 pm", "9.30 Flo 12.50", "$12.50 Flo 2 foils")
   expect paid("Dec 15 2026\n{line}") == [(1_250, :card)]
 }
 

@@ -3,6 +3,7 @@
 import ../rules/money { Cents }
 import ./amounts
 import ./money_columns { is_plain }
+import ./prices
 import ./sheet { Header, Row }
 import ./sums
 import ./words
@@ -111,9 +112,16 @@ pub fn OtherColumn.money_in(self, row: Row) -> Cents {
   if amounts.read(cell) is some(cents) { return cents }
   if @kind == :service { return 0 }
 
-  // In text such as "Shampoo $20", only a sign shows that a figure is money.
-  signed = words.split([Text(cell)]).filter(it => amounts.currency_in(it.text) is not none)
-  signed.sum(it => Int(amounts.read_within(it.text) else 0))
+  // "Shampoo 20" is money under Retail. Under Notes, only a currency's sign shows that it is.
+  all = words.split([Text(cell)])
+  var cents = 0
+  for at, word in all {
+    is_money =
+      amounts.currency_in(word.text) is not none or (@is_purchase and prices.may_be_money(all, at))
+    if is_money { cents += amounts.read_within(word.text) else 0 }
+  }
+
+  cents
 }
 
 // Whether a price's name says that it has everything that was bought in it.

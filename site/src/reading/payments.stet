@@ -18,6 +18,7 @@ pub fn in_row(row: Row, columns: MoneyColumns, method: Str) -> List<(Amount, Ten
   (written, tips) = (parts.sum(it => it.cents), tips_in(row, columns))
   total = stated(row, columns.total)
   if parts.is_empty() and has_stray_money(row, columns) { fail Trouble.unplaced_money }
+  if not parts.is_empty() and may_lack_discount(row, columns) { fail Trouble.discounted }
 
   // The card is charged for the tax too, and anything but a bare price usually has it already.
   lacks_tax = if columns.by_tender.is_empty() {
@@ -81,6 +82,12 @@ fn add(edit parts: List<Part>, cents: Cents, tender: Tender) {
 fn stated(row: Row, column: Int?) -> Cents? {
   cents = try amounts.read(row.cell(column))
   if cents == 0 { none } else { cents }
+}
+
+// A bare price doesn't say whether a discount has come off it yet.
+fn may_lack_discount(row: Row, columns: MoneyColumns) -> Bool {
+  is_bare = columns.by_tender.is_empty() and columns.paid is none and columns.total is none
+  is_bare and row.cell(columns.discount).bytes.any(it => it is '1'..='9')
 }
 
 // What the client owed before any tip.

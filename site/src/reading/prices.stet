@@ -40,7 +40,7 @@ pub fn read(row: [Word]) -> Charge {
 const wrapping = ascii_set("()[]:;=!?")
 
 // Whether a word beside the price could be more money, as 20 could in "$65 shampoo 20".
-fn may_be_money(row: [Word], at: Int) -> Bool {
+pub fn may_be_money(row: [Word], at: Int) -> Bool {
   (word, next) = (words.lower_at(row, at), words.lower_at(row, at + 1))
   if (amounts.read_within(word) else 0) == 0 or next == "%" { return false }
   if words.mentions(next, figures.units + ["percent", "off", "discount"]) { return false }
@@ -50,9 +50,16 @@ fn may_be_money(row: [Word], at: Int) -> Bool {
   if not bare.bytes.all(it => it.is_digit()) { return amounts.read(bare) is not none }
 
   // These are a count, a list's numbering and a card's last digits.
+  is_count = bare.size == 1 and (bare == "1" or at == 0 or names_things(next))
   is_numbering = at == 0 and bare != word
   is_card = bare.size == 4 and tenders.named_in(words.lower_at(row, at - 1)) == some(:card)
-  bare.size > 1 and not is_numbering and not is_card
+  not is_count and not is_numbering and not is_card
+}
+
+// As in "2 foils", and not "8 dollars".
+fn names_things(word: Str) -> Bool {
+  plain = words.simplified(word)
+  plain.ends_with("s") and plain is not "dollars" | "pounds" | "euros" | "bucks" | "plus"
 }
 
 // The amount in "+ 2 tip" only goes with a price, and isn't one.

@@ -35,6 +35,7 @@ pub type Trouble =
   | may_be_sum
   | unplaced_money
   | unknown_column(Text)
+  | discounted
   | tip_in_percent
   | time_or_amount
   | unclear_tip
@@ -67,6 +68,7 @@ table reason(trouble: Trouble) -> Text {
   :may_be_sum           => "looks like a total, so if it's a payment, begin it with the client's full name"
   :unplaced_money       => "has amounts that don't add up to a payment, so fill in what was paid"
   :unknown_column(name) => "has a figure under “{name}” that isn't counted, so add a Total Paid column, or delete that one if it isn't a payment"
+  :discounted           => "has a discount, so add a Total Paid column, or delete the discount if it has come off already"
   :tip_in_percent       => "gives its tip as a percentage, so it needs a Tip column with the amount"
   :time_or_amount       => "has a figure that could be a time or an amount, so write it like 9:30 or $9.30"
   :unclear_tip          => "doesn't make its tip clear, so write it like “65 + 10 tip” or “75 incl 10 tip”"

@@ -19,6 +19,11 @@ const side_words: [Str] = [
   "amount", "payments", "days", "weeks",
 ]
 
+// A line that has only these may be what she made that day, or a client with no name.
+const earnings_words: [Str] = [
+  "takings", "sales", "income", "earnings", "earned", "made", "took", "revenue", "gross", "net",
+]
+
 fn says_sum(word: Str) -> Bool { total_words.has(word) or sum_words.has(word) }
 
 fn suits_sum(word: Str) -> Bool {
@@ -34,8 +39,11 @@ pub fn is_sum(text: Str) -> Bool {
 // A sum that couldn't be anybody's name, as "Day" could.
 pub fn is_total(text: Str) -> Bool { words.mentions(text, total_words) and is_sum(text) }
 
-// Whether a text is a sum or reads much like one, as "April total 900" and "Tuesday 185" do.
+// Whether a text is a sum or reads much like one, as "Salon total 900" and "Tuesday 185" do.
 pub fn may_be_sum(text: Str) -> Bool {
+  label = words.spelled(text.cut_in(digits).0)
+  if label.last() is some("total" | "totals" | "subtotal") { return true }
+
   all = words.spelled(text)
   if all.find_where(it => not suits_sum(it)) is some(end) {
     // "Day total before rent" does, and "Total makeover" doesn't.
@@ -43,6 +51,7 @@ pub fn may_be_sum(text: Str) -> Bool {
   }
 
   is_labeled_total(text)
+    or all.any(it => earnings_words.has(it))
     or (all.any(it => not side_words.has(it)) and not all.any(it => first_names.has(it)))
 }
 
