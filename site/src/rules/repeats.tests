@@ -39,6 +39,18 @@ test "a new payment is a lookalike of a saved one that the paste doesn't account
   expect lookalikes(book_of([misread], []), [saved]) == [(saved, misread)]
 }
 
+test "notes with no times are lookalikes of an export that has them" {
+  saved = sale("Ana", 0, 9, 6_500)
+  jotted = Taking { ..saved, minute: none }
+  expect lookalikes(book_of([saved], []), [jotted]) == [(jotted, saved)]
+}
+
+test "a corrected payment doesn't take the place of another that has its new amount" {
+  var book = book_of([sale("", 0, 9, 6_500), sale("", 0, 9, 7_500)], [])
+  book.amend(id_of(book, ""), sale("", 0, 9, 7_500))
+  expect new_takings(book, [sale("", 0, 9, 7_500), sale("", 0, 9, 6_500)]) == []
+}
+
 type Few = Int where 0 <= it <= 2
 
 // With so few clients, days and prices, many lines are alike without being repeats.
