@@ -1,3 +1,4 @@
+import ./days { Minute }
 import ./fixtures { book_of, credit, id_of, sale }
 
 test "pasting the same lines again adds nothing" (takings: List<Taking>, credits: List<Credit>) {
@@ -71,4 +72,23 @@ test "two pastes that overlap count each line once" (
   expect saved.sorted() == takings.map(it => "{it.day} {it.client} {it.amount}").sorted()
   expect book.deposits.values().map(it => (it.credit.day, it.credit.amount)).sorted()
     == credits.map(it => (it.day, it.amount)).sorted()
+}
+
+test "a saved payment is never added again unannounced, whatever time each source gives it" (
+  saved: Taking,
+  minute: Minute?,
+) {
+  (book, again) = (book_of([saved], []), Taking { ..saved, minute })
+  expect lookalikes(book, [again]).map(it => it.0) == new_takings(book, [again])
+}
+
+// Each visit has the price that was pasted, the one that she corrected it to, and a place.
+test "whatever she has corrected, the same lines in any order add nothing" (
+  visits: List<(Few, Few, u8)>,
+) {
+  var book = book_of(visits.map(it => sale("", 0, 9, it.0)), [])
+  for at, id in book.payments.keys() { book.amend(id, sale("", 0, 9, visits[at].1)) }
+  shuffled = visits.sorted_by(it => it.2)
+  expect new_takings(book, shuffled.map(it => sale("", 0, 9, it.0))) == []
+  expect new_takings(book, shuffled.map(it => sale("", 0, 9, it.1))) == []
 }
