@@ -99,7 +99,7 @@ A column is passed over if its name shows that it isn't a client's money, as Boo
 
 **Where nothing shows the direction, a row stays a deposit,** and she has to set it aside. That's so for unsigned spending in a paste with no balances, just after rows that weren't copied, or on the oldest row, which has no balance before it.
 
-**Saved books** are never read again, so they stay as they are. If a paste has a new amount for a client and day that are saved, the page warns that she may have it already. It's still added, and she can delete the saved one.
+**Saved books** are never read again, so they stay as they are. If a paste has a client and day that are saved, but with another amount or another time, the page warns that she may have it already, unless the two lines have different times and different amounts. It's still added, and she can delete the saved one.
 
 ## The code
 

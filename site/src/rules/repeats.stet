@@ -1,22 +1,49 @@
 // One week's paste often overlaps the last. These leave out what the book has already, a line for
 // a line, so that two clients who really did pay the same both count.
 import ./book { Book }
-import ./records { Credit, Taking }
+import ./money { Amount }
+import ./records { Credit, Payment, Taking }
 
 pub fn new_takings(book: Book, pasted: [Taking]) -> List<Taking> { unpaired(book, pasted).0 }
 
+// A saved payment, and the amount of the pasted line that it accounts for.
+data Known { payment: Payment, line: Amount? = none }
+
 // What's only in the paste, and what's only in the book.
 fn unpaired(book: Book, pasted: [Taking]) -> (List<Taking>, List<Taking>) {
-  var known = book.payments.values().group_by(it => identity(it.taking))
-  var fresh = List<Taking>()
+  saved = book.payments.values().map(payment => Known { payment })
+  var known = saved.group_by(it => identity(it.payment.taking)), fresh = List<Taking>()
   for taking in pasted {
+    var tried = Set<Amount>()
     edit alike = known.get_or_insert(identity(taking), [])
-    same =
-      alike.find_where(it => taking.amount == it.pasted_amount or taking.amount == it.taking.amount)
-    if same is some(at) { _ = alike.remove(at) } else { fresh.push(taking) }
+    if not pair(edit alike, taking.amount, edit tried) { fresh.push(taking) }
   }
 
-  (fresh, known.values().flatten().map(it => it.taking))
+  (fresh, known.values().flatten().filter(it => it.line is none).map(it => it.payment.taking))
+}
+
+// A corrected payment is known by either amount, so an earlier line may have to move to another.
+fn pair(edit alike: List<Known>, amount: Amount, edit tried: Set<Amount>) -> Bool {
+  if tried.has(amount) { return false }
+  tried.add(amount)
+  if alike.find_where(it => it.line is none and it.fits(amount)) is some(at) {
+    alike[at].line = amount
+    return true
+  }
+
+  for at in 0..alike.size {
+    earlier = copy alike[at].line else continue
+    if alike[at].fits(amount) and pair(edit alike, earlier, edit tried) {
+      alike[at].line = amount
+      return true
+    }
+  }
+
+  false
+}
+
+fn Known.fits(self, amount: Amount) -> Bool {
+  amount == @payment.pasted_amount or amount == @payment.taking.amount
 }
 
 // Each new payment that may be a saved one with other figures, as when a tip was left off the
@@ -26,11 +53,16 @@ pub fn lookalikes(book: Book, pasted: [Taking]) -> List<(Taking, Taking)> {
   var by_visit = saved.group_by(it => visit(it)), found = List<(Taking, Taking)>()
   for taking in fresh {
     edit alike = by_visit.get_or_insert(visit(taking), [])
-    at = alike.find_where(it => it.minute is none or it.minute == taking.minute) else continue
+    at = alike.find_where(it => may_be_same(it, taking)) else continue
     found.push((taking, alike.remove(at)))
   }
 
   found
+}
+
+// One source may give no time, and another the time that she paid in place of the time booked.
+fn may_be_same(a: Taking, b: Taking) -> Bool {
+  a.minute is none or b.minute is none or a.minute == b.minute or a.amount == b.amount
 }
 
 fn visit(taking: Taking) -> (Int, Text, Bool) {
