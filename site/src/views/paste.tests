@@ -153,3 +153,26 @@ test "a column that isn't counted is named before she adds its row, and a total 
   tab.type("Your takings", "Date,Client,Price,Retail,Total Paid\n2026-12-15,Ana,65,20,85")
   expect read(tab, ".understood span") == ["$85.00 by card and $0.00 in cash."]
 }
+
+test "a file doesn't replace what she typed without asking" {
+  set_time_limit(120s)
+  tab = open_tab("/")
+  tab.add_file("takings.csv", "text/csv", salon.takings.bytes)
+  tab.type("Your takings", "Feb 15 Ana 65")
+  tab.drop_files("Your takings", ["takings.csv"])
+  expect tab.has_text(css("dialog"), "Replace what's in this box?")
+  tab.click("Keep it")
+  expect tab.value("Your takings") == "Feb 15 Ana 65"
+}
+
+test "her own figures don't join an example that another tab has opened" {
+  tab = open_salon()
+  tab.click("Paste more")
+  tab.type("Your takings", "Feb 15 Zoe 65")
+  other = open_tab("/")
+  for label in ["Payments", "Erase everything", "Erase", "See an example"] { other.click(label) }
+  tab.click("Add them")
+  expect not tab.is_visible("Start with my own")
+  tab.click("Payments")
+  expect read(tab, "h1") == ["1 payment"]
+}
