@@ -60,17 +60,22 @@ pub data Addition {
   is_example: Bool = false,
 }
 
-pub fn add(addition: Addition) {
-  change(saved => {
-    if saved.book.is_empty() {
-      saved.is_example = addition.is_example
-      saved.currency = addition.currency else :dollar
-    }
+fn Saved.add(edit self, addition: Addition) {
+  // The example is erased without asking, so nothing of her own may become part of it.
+  claim if @is_example {
+    addition.is_example and (old @is_example or old @book.is_empty())
+  }
 
-    if addition.fee is some(fee) { saved.fee = fee }
-    repeats.add_new(edit saved.book, addition.takings, addition.credits)
-  })
+  if @book.is_empty() {
+    @is_example = addition.is_example
+    @currency = addition.currency else :dollar
+  }
+
+  if addition.fee is some(fee) { @fee = fee }
+  repeats.add_new(edit @book, addition.takings, addition.credits)
 }
+
+pub fn add(addition: Addition) { change(saved => saved.add(addition)) }
 
 pub fn erase() { change(saved => saved = Saved { book: Book() }) }
 

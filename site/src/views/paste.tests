@@ -176,3 +176,17 @@ test "her own figures don't join an example that another tab has opened" {
   tab.click("Payments")
   expect read(tab, "h1") == ["1 payment"]
 }
+
+test "in either form and either box, a file replaces her text only if she agrees" {
+  set_time_limit(120s)
+  (is_first, box) = (each(true, false), each("Your takings", "Your bank deposits"))
+  tab = if is_first { open_tab("/") } else { open_salon() }
+  if not is_first { tab.click("Paste more") }
+  tab.add_file("new.csv", "text/csv", "Feb 16 40".bytes)
+  tab.type(box, "Feb 15 65")
+  for (answer, text) in [("Keep it", "Feb 15 65"), ("Replace", "Feb 16 40")] {
+    tab.drop_files(box, ["new.csv"])
+    tab.click(answer)
+    expect tab.value(box) == text
+  }
+}
