@@ -28,6 +28,7 @@ Next week, choose *Paste more*. Lines that you already have aren't added twice. 
 | A card payment that's in no deposit is pending until two whole business days have gone by since the day that it was due, and overdue from then on. It's due on the first day that the schedule can pay its batch, which is the next day's if it was taken at the cutoff or after. Whatever the schedule, it isn't overdue until more than two days past its payout delay, and isn't pending more than eleven days past it. | rules/standing.stet and schedule.stet |
 | A sale's fee is the percentage and the fixed part, to the nearest cent, and never more than the sale. Half a cent goes up or to the even cent, and a refund returns none of the fee, its percentage or all of it, as the fee's small print says. A refund never earns money. | rules/fee.stet |
 | The search adds no payment or deposit, never alters or removes one, never moves a payment into or out of a confirmed group, and confirms nothing itself. | rules/matcher.stet |
+| A paste of her own never becomes part of the example, which is erased without asking. | store.stet |
 | Takings, less refunds and fees, plus confirmed differences, equal the sum of what's in cash, in the bank, matched, pending and overdue. The takings and refunds are the book's, each counted once. The differences are what each confirmed deposit brought beyond its payments, and what's in the bank is the sum of the confirmed deposits. | rules/totals.stet |
 
 **Where the proofs stop.** They start from the book, the schedule, the fee and today's date, whatever those are, and end at the lines, groups and totals. They don't say that the search finds the right group, or any. They cover calls that return, so they don't rule out a panic. A saved book is checked against the first rule as it's loaded, and isn't shown if it breaks it.

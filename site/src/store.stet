@@ -66,6 +66,8 @@ fn Saved.add(edit self, addition: Addition) {
     addition.is_example and (old @is_example or old @book.is_empty())
   }
 
+  // Another tab may have opened the example while this one was pasting.
+  if @is_example and not addition.is_example { self = Saved { book: Book() } }
   if @book.is_empty() {
     @is_example = addition.is_example
     @currency = addition.currency else :dollar

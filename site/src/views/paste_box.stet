@@ -1,6 +1,7 @@
 // A place to paste or drop some lines, which shows how they were understood.
 import icons { Icon }
 import uploads
+import widgets/dialog
 import ../reading/sheet { Problem }
 
 pub view PasteBox(
@@ -18,7 +19,15 @@ pub view PasteBox(
 
     content = await Files.read_text(files.first() else return)
     @is_file_refused = content is none
-    if content is some(lines) { @text = lines }
+    lines = content else return
+    is_wanted = @text.is_blank() or await dialog.confirm(
+      "Replace what's in this box?",
+      detail: "Those lines haven't been added yet.",
+      accept: "Replace",
+      decline: "Keep it",
+    )
+
+    if is_wanted { @text = lines }
   }
 
   <uploads.DropZone class="paste-box" on.files={open(value)}>
