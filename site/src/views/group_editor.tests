@@ -43,3 +43,9 @@ test "a ticked payment drops out if another tab confirms it elsewhere" {
   open_tab("/").click("Confirm")
   expect read(tab, ".running > *") == ["3 ticked, worth $194.35 after fees", "Exact"]
 }
+
+test "a payment that was held for half a year can be picked when it arrives" {
+  tab = salon.open_with("2026-08-30 Ana 650", "2027-02-26 632.95")
+  tab.click("Pick by hand")
+  expect read(tab, ".choice > :last-child") == ["$650.00"]
+}
