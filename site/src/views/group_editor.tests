@@ -1,4 +1,5 @@
 import test_tabs { css, open_tab }
+import ../rules/days
 import ../salon { open_salon, read }
 
 with test_tabs
@@ -48,4 +49,15 @@ test "a payment that was held for half a year can be picked when it arrives" {
   tab = salon.open_with("2026-08-30 Ana 650", "2027-02-26 632.95")
   tab.click("Pick by hand")
   expect read(tab, ".choice > :last-child") == ["$650.00"]
+}
+
+test "whatever is overdue can be cleared by the deposit that pays it" {
+  set_time_limit(120s)
+  taken = days.date_of(20_875 - each(15, 120, 121, 3_000))
+  tab = salon.open_with("{taken} Ana 650", "2027-02-26 600.00")
+  tab.click("Pick by hand")
+  tab.click("Ana's $650.00")
+  tab.click("Confirm these anyway")
+  tab.click("Outstanding")
+  expect read(tab, "h1") == ["Nothing is outstanding"]
 }
