@@ -9,11 +9,14 @@ import ../rules/standing { Line }
 import ../store
 import ./wording
 
-// The recent payments that the book would let join the deposit, latest first.
+// The payments that the book would let join the deposit, latest first. An old one is offered only
+// if it's still outstanding.
 fn candidates(deposit: Deposit) -> List<Line> {
   analysis.lines.reversed().filter(line => {
-    line.standing is not :cash | :banked(_)
-      and 0 <= deposit.credit.day - line.payment.taking.day <= matcher.longest_hold
+    age = deposit.credit.day - line.payment.taking.day
+    is_offered =
+      line.is_outstanding() or (line.standing is :matched(_) and age <= matcher.longest_hold)
+    age >= 0 and is_offered
   })
 }
 
@@ -38,7 +41,7 @@ pub view GroupEditor(deposit: Deposit, on.close) {
       <hgroup>
         <h2>"What's behind {store.show(deposit.credit.amount)}?"</h2>
         <p>
-          "These are the card payments in the {matcher.longest_hold} days up to {days.show_day(deposit.credit.day)} that aren't in a confirmed group."
+          "These are the card payments up to {days.show_day(deposit.credit.day)} that are outstanding, or recent and not yet confirmed."
         </p>
       </hgroup>
       <div class="choices">
