@@ -52,3 +52,12 @@ test "the list can be narrowed to what's overdue" {
   tab.click(css("[role=menuitemcheckbox], [role=option], label", showing: "Overdue"))
   expect read(tab, "tbody td:first-child") == ["Jo"]
 }
+
+test "erasing also removes the copy of a book that couldn't be read" {
+  tab = open_salon()
+  tab.store(:local, "book", (tab.stored(:local, "book") else "").replace(`"card"`, `"barter"`))
+  tab.reload()
+  tab.paste("Your takings", "Feb 15 Zoe 65")
+  for label in ["Match them up", "Payments", "Erase everything", "Erase"] { tab.click(label) }
+  expect tab.stored_keys(:local).all(key => not (tab.stored(:local, key) else "").contains("Quin"))
+}
