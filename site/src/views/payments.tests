@@ -1,5 +1,5 @@
 import csv
-import test_tabs { css }
+import test_tabs { BrowserTab, css }
 import ../salon { open_salon, open_with, read }
 
 with test_tabs
@@ -60,4 +60,25 @@ test "erasing also removes the copy of a book that couldn't be read" {
   tab.paste("Your takings", "Feb 15 Zoe 65")
   for label in ["Match them up", "Payments", "Erase everything", "Erase"] { tab.click(label) }
   expect tab.stored_keys(:local).all(key => not (tab.stored(:local, key) else "").contains("Quin"))
+}
+
+test "whatever was saved before, only Erase everything removes it, and it leaves none" {
+  tab = open_salon()
+  saved = tab.stored(:local, "book") else ""
+  earlier = each("Quin", saved.replace(`"is_example"`, `"later_field":"Quin","is_example"`))
+  tab.store(:local, "book", earlier)
+  tab.reload()
+  if earlier == "Quin" {
+    for label in ["See an example", "Start with my own", "See an example"] { tab.click(label) }
+  } else {
+    tab.click("Confirm")
+  }
+
+  expect tab.stored_keys(:local).any(key => key != "book" and holds_quin(tab, key))
+  for label in ["Payments", "Erase everything", "Erase"] { tab.click(label) }
+  expect not tab.stored_keys(:local).any(key => holds_quin(tab, key))
+}
+
+fn holds_quin(tab: BrowserTab, key: Str) -> Bool {
+  (tab.stored(:local, key) else "").contains("Quin")
 }
