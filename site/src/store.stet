@@ -81,6 +81,14 @@ pub fn add(addition: Addition) { change(saved => saved.add(addition)) }
 
 pub fn erase() { change(saved => saved = Saved { book: Book() }) }
 
+// The slot keeps a copy of any saved text that it couldn't wholly read.
+pub fn erase_with_copies() {
+  erase()
+  for key in Storage.keys(:local) {
+    if key.starts_with("book.") { _ = Storage.set(:local, key, none) }
+  }
+}
+
 // The book refuses a group that no longer fits it, as when another tab has used one of its
 // payments.
 pub fn confirm(groups: [Group]) {

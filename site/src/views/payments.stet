@@ -62,7 +62,7 @@ action erase() {
     accept: "Erase",
     is_destructive: true,
   ) {
-    store.erase()
+    store.erase_with_copies()
   }
 }
 
