@@ -25,6 +25,15 @@ test "a payment isn't dated by the day that it was booked" {
   expect filed("Client,Date Booked,Appointment Date,Price\nAna,11/20,12/14,65") == ["Dec 14 6500"]
 }
 
+test "a client called June may have a date after her name" {
+  expect filed("June 12/15 25") == ["Dec 15 2500"]
+}
+
+test "beside a sheet's only date, Booking Time is the time of the visit" {
+  pasted = takings.read("Date,Booking Time,Price\n12/14,9:30,65", calendar)
+  expect pasted.items.map(it => it.minute) == [some(570)]
+}
+
 const plain_headings: [Str] = [
   "Dec D", "W Dec D", "12/D", "Dec D:", "12/D:", "**Dec D**", "# W 12/D", "--- Dec D ---",
 ]

@@ -132,6 +132,8 @@ test "nor does a blank, a remark, a row's number or a repeat of the payment" {
 }
 
 test "a column whose name has a digit in it is like any other" {
-  expect is_pointed_out(row_of("Price,Price 2", "65,20"))
-  expect paid(row_of("Price,Card last 4", "65,4242")) == [(6_500, :card)]
+  extra = each("Price 2", "Tax (8%)", "Add-on #1", "Extra 1 hr")
+  expect is_pointed_out(row_of("Price,{extra}", "65,20"))
+  expect paid(row_of("Price,{each("Card last 4", "Last 4 digits", "Phone 2")}", "65,4242"))
+    == [(6_500, :card)]
 }

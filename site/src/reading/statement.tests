@@ -153,6 +153,14 @@ test "the rows under a heading such as Withdrawals are money going out" {
   expect credits(text) == ["Dec 17 72.90 Square"]
 }
 
+test "so are those whose column names follow such a heading, or have only Withdrawals" {
+  text = each(
+    "Withdrawals\nDate,Amount\n12/16,300.00\nDeposits\nDate,Amount\n12/17,72.90",
+    "Date,Deposits\n12/17,72.90\nDate,Withdrawals\n12/16,300.00",
+  )
+  expect credits(text) == ["Dec 17 72.90"]
+}
+
 test "a row stays a deposit unless something shows that it isn't" {
   text = each(
     "12/17 Rent 300.00\n12/18 Square balance transfer 72.90",
@@ -224,7 +232,11 @@ test "the deposits are just the money that came in, however each amount is marke
 }
 
 test "a deposit beside a debit of nothing isn't skipped as money going out" {
-  pasted = read("12/16 Square 0.00 466.92 1,466.92", calendar)
+  expect credits("12/16 Square 0.00 466.92 1,466.92\n12/17 Rent 300.00 0.00 1,166.92")
+    == ["Dec 16 466.92 Square"]
+
+  // This could as well be nothing and a balance.
+  pasted = read("12/16 Square 0.00 466.92", calendar)
   expect pasted.skipped == 0 and pasted.problems.size == 1
 }
 

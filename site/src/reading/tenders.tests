@@ -5,6 +5,10 @@ test "cash is cash, even if it's said before the amount or under another column'
   expect paid("Date,Client,Price,Paid\n12/14,Ana,65,Cash") == [(6_500, :cash)]
 }
 
+test "Cash is a surname only after a name" {
+  expect paid("Dec 14\n{each("Ana - Cash - 40", "Ana paid with Cash 40")}") == [(4_000, :cash)]
+}
+
 test "a card payment isn't lost among the cash" {
   expect is_pointed_out("Dec 14\nAna 80 gift card + visa")
 }
