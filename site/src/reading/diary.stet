@@ -103,7 +103,10 @@ fn read_entry(rest: [Word], day: BookDay, minute: Minute?) -> Taking {
 // Adds to the way of paying any that comes before the price, as in "Ana venmo 65".
 fn with_cash_before(before: [Word], method: Str) -> Text {
   for at, word in before {
-    is_surname = word.text == "Cash" and words.lower_at(before, at - 1) is not "" | "paid" | "in"
+    previous = words.lower_at(before, at - 1)
+    is_surname = word.text == "Cash"
+      and not words.is_mark(previous)
+      and previous is not "paid" | "in" | "with" | "by"
     if is_surname or tenders.named_in(word.text) != some(:cash) { continue }
     if tenders.is_surely_cash(word.text) { return "{word.text} {method}" }
     if method.is_empty() { fail Trouble.unclear_method }

@@ -23,7 +23,8 @@ pub fn take_day(edit line: List<Word>, heading: Heading?, calendar: Calendar) ->
   is_sure = if heading is some(above) {
     (day - above.day).abs() <= if may_be_client { longest_break } else { 0 }
   } else {
-    var rest = copy line
+    // Otherwise the first word is no part of a date, though "June 12/15 25" has left "June 25".
+    var rest = line[if may_be_client { 0 } else { 1 }..].list()
     dates.take_date(edit rest, calendar) is none
   }
 

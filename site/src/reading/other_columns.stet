@@ -82,7 +82,16 @@ fn kind_of(name: Str) -> Kind? {
   all = words.spelled(name)
   (plain, last) = (all.join(" "), all.last() else "")
   if is_unpaid(name) or list_prices.has(plain) or last is "commission" | "refunded" { return none }
-  if name.has('#') or name.has('%') or words.mentions(name, label_words) { return :label }
+  if words.mentions(name, label_words) { return :label }
+
+  // In "Tax (8%)" or "Add-on #1", the mark goes with the name's own figure.
+  if name.bytes.any(it => it.is_digit())
+      and last is not "last" | "digits"
+      and not service_names.has(plain) {
+    return :unknown
+  }
+
+  if name.has('#') or name.has('%') { return :label }
   if label_endings.has(last) or label_names.has(plain) { return :label }
   if service_names.has(plain) { return :service }
   if plain is "card" | "credit card" { return :card }

@@ -16,6 +16,8 @@ const amount_names: [Str] = [
   "received", "inflow", "additions",
 ]
 
+const outgoing_names: [Str] = ["withdrawals", "debits", "paid out", "money out"]
+
 const memo_names: [Str] = [
   "description", "details", "memo", "payee", "narrative", "name", "reference",
 ]
@@ -46,11 +48,13 @@ data Line {
 }
 
 pub fn read(text: Str, calendar: Calendar) -> Pasted<Credit> {
-  (above, sections) = sheet.sections(sheet.rows(text), amount_names)
-  loose = read_rows(above.map(it => Placed { row: it, columns: none }), calendar)
+  (above, sections) = sheet.sections(sheet.rows(text), amount_names + outgoing_names)
+  unnamed = above.map(it => Placed { row: it, columns: none })
+  loose = read_rows(unnamed, calendar)
   if sections.is_empty() { return loose }
 
-  var pasted = read_rows(sections.flat_map(place), calendar)
+  titles = unnamed.filter(it => not it.row.has_figures())
+  var pasted = read_rows(titles + sections.flat_map(place), calendar)
   pasted.note_above(above, loose)
   pasted.problems.sort_by(it => it.line)
   pasted
@@ -230,6 +234,12 @@ fn read_columns(row: Row, columns: Columns, calendar: Calendar) -> Line {
 
   columns.header.check_width(row)
   if day is none { fail Trouble.no_date }
+
+  // Money that came in may be under a name that the page doesn't know.
+  is_unplaced =
+    columns.amount is none and columns.outgoing.all(it => (amounts.read(row.cell(it)) else 0) == 0)
+  if is_unplaced { fail Trouble.no_amount }
+
   amount = row.amount(columns.amount)
   by_type = columns.types.filter_map(it => directions.of_type(row.cell(it))).first()
   is_under_outgoing = columns.outgoing.any(it => amounts.read(row.cell(it))?.abs() == amount)
@@ -280,12 +290,13 @@ fn read_loose(row: Row, calendar: Calendar) -> Line {
   }
 
   if day is none { fail Trouble.no_date }
-  first = found.first() else fail Trouble.no_amount
+
+  // In "0.00 72.90 1,072.90", the first is an empty column for money going out.
+  leading = found.first() else fail Trouble.no_amount
+  first = if found.size > 2 and leading.amount == 0 { found[1] } else { leading }
 
   // A statement often has the running balance after each amount.
   if found.size > 1 and not found.all(it => it.is_money) { fail Trouble.several_amounts }
-
-  // In "0.00 72.90", the first may be an empty column for money going out.
   if found.size > 1 and first.amount == 0 { fail Trouble.several_amounts }
   bare = figures.all_in(rest).first_where(it => it.end == first.start and found.size == 1)
   is_set_apart = found.size == 2 and found[1].start > first.end

@@ -161,6 +161,11 @@ test "so are those whose column names follow such a heading, or have only Withdr
   expect credits(text) == ["Dec 17 72.90"]
 }
 
+test "beside Withdrawals, money under a name that isn't known is pointed out" {
+  pasted = read("Date,Withdrawals,Lodgements\n12/16,300.00,\n12/17,,72.90", calendar)
+  expect pasted.skipped == 1 and pasted.problems.map(it => it.line) == [3]
+}
+
 test "a row stays a deposit unless something shows that it isn't" {
   text = each(
     "12/17 Rent 300.00\n12/18 Square balance transfer 72.90",

@@ -84,10 +84,12 @@ fn Columns.new(header: Header, rows: [Row], calendar: Calendar) -> Columns {
   money = MoneyColumns(header, rows)
   of_visit = header.without(header.all_where(it => words.mentions(it, booking_words)))
   date = date_column(header, of_visit, rows, calendar)
-  is_dated_by_booking = date is some(at) and of_visit.names[at].is_empty()
+  dated = header.all_where(it => words.mentions(it, ["date"]))
+  has_booking_date = dated.any(it => it != date and of_visit.names[it].is_empty())
+
   Columns {
     date,
-    time: if is_dated_by_booking { header.find(time_names) } else { of_visit.find(time_names) },
+    time: if has_booking_date { of_visit.find(time_names) } else { header.find(time_names) },
     client: header.find(client_names),
     service: header.find(service_names),
     method: header.find(method_names),

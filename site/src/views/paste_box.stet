@@ -20,12 +20,13 @@ pub view PasteBox(
     content = await Files.read_text(files.first() else return)
     @is_file_refused = content is none
     lines = content else return
-    is_wanted = @text.is_blank() or await dialog.confirm(
-      "Replace what's in this box?",
-      detail: "Those lines haven't been added yet.",
-      accept: "Replace",
-      decline: "Keep it",
-    )
+    is_wanted = @text.is_blank()
+      or await dialog.confirm(
+        "Replace what's in this box?",
+        detail: "Those lines haven't been added yet.",
+        accept: "Replace",
+        decline: "Keep it",
+      )
 
     if is_wanted { @text = lines }
   }
