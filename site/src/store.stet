@@ -62,9 +62,8 @@ pub data Addition {
 
 fn Saved.add(edit self, addition: Addition) {
   // The example is erased without asking, so nothing of her own may become part of it.
-  claim if @is_example {
-    addition.is_example and (old @is_example or old @book.is_empty())
-  }
+  spec was_empty = old @book.payments.size + old @book.deposits.size == 0
+  claim if @is_example { addition.is_example and (old @is_example or was_empty) }
 
   // Another tab may have opened the example while this one was pasting.
   if @is_example and not addition.is_example { self = Saved { book: Book() } }

@@ -1,6 +1,7 @@
 import ../rules/days
 import ../rules/money
 import ./pastes
+import ./statement
 
 const calendar = Calendar { is_month_first: true, today: 20_826 }
 
@@ -236,6 +237,16 @@ test "a sale may be marked as refunded in a column of its own" {
   names = "Date,Amount,{each("Refunded", "Amount Refunded")}"
   expect pastes.is_pointed_out("{names}\n12/15,65,{each("Yes", "20.00")}")
   expect pastes.paid("{names}\n12/15,65,{each("No", "0.00", "")}") == [(6_500, :card)]
+}
+
+test "no jumble of dates, headings and column names makes the reader panic" (jumble: List<u8>) {
+  pieces: List<Str> = [
+    "\nDec 14", "\n", "June", "25", "1/2", "head", "Mon", "**", "2026-12-14T9:30", "(65)", "Cash",
+    "\"", ",", "\nDate,Price,Date Booked,Paid\n", "\nDate,Withdrawals\n", "−", "0.00",
+  ]
+  text = jumble.map(it => pastes.pick(it, pieces)).join(" ")
+  _ = read(text, calendar)
+  _ = statement.read(text, calendar)
 }
 
 test "no jumble of tips, times and sums makes the reader panic" (jumble: List<u8>) {
