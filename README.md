@@ -9,6 +9,18 @@ It's written in Stet, whose pages are experimental. It has only been tried in Ch
     stet prove          # proves the claims
     stet release        # writes the site to site/dist
 
+## Questions for the owner
+
+The brief doesn't settle these, and each can give her a wrong figure or lose some typing.
+
+1. **Should part of a payment that's kept back be outstanding?** It's a confirmed difference, which lowers her income, and the deposit that releases it matches nothing. The alternative is a reserve that she marks and later clears.
+2. **Should a refund that the bank debits by itself be matched?** It stays outstanding and lowers the Overdue total, until she marks it as cash. The alternative is to keep debits in the book.
+3. **Should the page remember which days of the statement she pasted?** If she skips a week in the middle, its payments are overdue with no warning.
+4. **Should it ask for the year?** A date with none is a recent one, even if its weekday disagrees. So on January 9, last year's `Mon Jan 5` is read as this year's.
+5. **Should it point out more lines, at the cost of more editing?** It now counts a sheet's unlabeled sum as a client, and any line of notes with one figure, such as `Rent 300`. It ignores Qty, and `gel 20` under Notes. It takes a method such as Revolut for a card, and `7:00` for the morning. It keeps a deposit that's marked as pending or reverted.
+6. **Should it remember what she deleted?** A deleted line comes back with an overlapping paste.
+7. **Should it keep what she hasn't added?** The boxes are emptied by a reload, and by adding, along with any lines that were left out. A browser that's killed can also lose its last minute of saves.
+
 ## Using it
 
 1. **Paste** takings beside bank deposits and enter the card fee, or choose *See an example*. A CSV export, a spreadsheet's rows and notes such as `9:30 Maya 65 + 10 tip` all work. A line that can't be read is pointed out. If the fee is blank or wrong, the page looks for one that fits.
@@ -28,8 +40,8 @@ Next week, choose *Paste more*. Lines that you already have aren't added twice. 
 | A card payment that's in no deposit is pending until two whole business days have gone by since the day that it was due, and overdue from then on. It's due on the first day that the schedule can pay its batch, which is the next day's if it was taken at the cutoff or after. Whatever the schedule, it isn't overdue until more than two days past its payout delay, and isn't pending more than eleven days past it. | rules/standing.stet and schedule.stet |
 | A sale's fee is the percentage and the fixed part, to the nearest cent, and never more than the sale. Half a cent goes up or to the even cent, and a refund returns none of the fee, its percentage or all of it, as the fee's small print says. A refund never earns money. | rules/fee.stet |
 | The search adds no payment or deposit, never alters or removes one, never moves a payment into or out of a confirmed group, and confirms nothing itself. | rules/matcher.stet |
-| A paste of her own never becomes part of the example, which is erased without asking. | store.stet |
 | Takings, less refunds and fees, plus confirmed differences, equal the sum of what's in cash, in the bank, matched, pending and overdue. The takings and refunds are the book's, each counted once. The differences are what each confirmed deposit brought beyond its payments, and what's in the bank is the sum of the confirmed deposits. | rules/totals.stet |
+| A paste of her own never becomes part of the example, which is erased without asking. | store.stet |
 
 **Where the proofs stop.** They start from the book, the schedule, the fee and today's date, whatever those are, and end at the lines, groups and totals. They don't say that the search finds the right group, or any. They cover calls that return, so they don't rule out a panic. A saved book is checked against the first rule as it's loaded, and isn't shown if it breaks it.
 
@@ -45,7 +57,7 @@ Next week, choose *Paste more*. Lines that you already have aren't added twice. 
 
 ## Where the brief is silent
 
-- **Overdue** means more than two business days after the day that a payment was due, by today's date. The page warns if the pasted statement doesn't cover that day.
+- **Overdue** means more than two business days after the day that a payment was due, by today's date. The page warns if that day is before the first deposit or after the last.
 - **Schedules.** It tries a cutoff every 15 minutes, delays of up to five days, four ways of treating weekends, and weekly payouts, on the latest 40 deposits. She can overrule it. It knows no bank holidays, and finds their batches as late ones.
 - **Groups.** Beyond whole batches it tries runs of appointments, and up to two payments missing or released, from as much as 120 days before. An older one can be picked by hand. Failing that, it offers the scheduled batch if that's within a fifth of the deposit.
 - **Fees** are charged on each payment at one rate. A confirmed group keeps its fee when the rate changes. A processor that rounds on the day's total, or has a rate for each kind of card, will leave small differences.
@@ -100,7 +112,7 @@ A column is passed over if its name shows that it isn't a client's money, as Boo
 
 **Where nothing shows the direction, a row stays a deposit,** and she has to set it aside. That's so for unsigned spending in a paste with no balances, just after rows that weren't copied, or on the oldest row, which has no balance before it.
 
-**Saved books** are never read again, so they stay as they are. If a paste has a client and day that are saved, but with another amount or another time, the page warns that she may have it already, unless the two lines have different times and different amounts. It's still added, and she can delete the saved one.
+**Saved books** are never read again, so they stay as they are, and a line that's now read with another day is new if it's pasted again. If a paste has a client and day that are saved, but with another amount or another time, the page warns that she may have it already, unless the two lines have different times and different amounts. It's still added, and she can delete the saved one.
 
 ## The code
 
