@@ -1,5 +1,6 @@
 import ../rules/days
 import ./dates { Calendar }
+import ./statement
 import ./takings
 
 // Monday, March 1, 2027.
@@ -18,4 +19,85 @@ test "last year's Monday isn't filed under this year's Tuesday" {
 
 test "a short year in a sheet's date is its year" {
   expect filed("Date,Client,Amount\n16 Feb 26,Ana,65") == ["2026-02-16"]
+}
+
+// The days of the four years up to today.
+type PastDay = Int where 20_878 - 4 * 365 <= it <= 20_878
+
+// W is the weekday, M the month's name and N its number, D the day and Y the year.
+const with_weekday: [Str] = [
+  "W M D", "W, M D", "W. D M", "W N/D", "W - M D", "(W) M D", "M D W", "M D (W)", "N/D - W",
+  "W M D, Y", "W N/D/Y", "M D Y W",
+]
+
+// In these, # is the date.
+const takings_layouts: [Str] = [
+  "#\n9:00 Ana 65",
+  "Feb 1 2020\n#\nAna 65",
+  "# 9:00 Ana 65",
+  "9:00 # $65.00",
+  "Date\tClient\tAmount\n#\tAna\t65",
+]
+
+const statement_layouts: [Str] = ["# 65.00", "Date\tAmount\n#\t65.00"]
+
+fn written(wording: Str, day: Int, weekday: Int) -> Text {
+  date = days.date_of(day)
+  pieces = wording.bytes.map(letter => match letter {
+    'W' => Text(days.weekday_names[weekday])
+    'M' => Text(days.show_date(day).cut(' ').0)
+    'N' => "{date.month}"
+    'D' => "{date.day}"
+    'Y' => "{date.year}"
+    'y' => "{date.year % 100}"
+    else => "{Char(letter)}"
+  })
+
+  pieces.join("")
+}
+
+// The days of a paste's payments or deposits. Having none, it has to point out its last line.
+fn days_in(text: Str, is_statement: Bool, calendar: Calendar) -> List<Int> {
+  (found, problems) = if is_statement {
+    pasted = statement.read(text, calendar)
+    (pasted.items.map(it => Int(it.day)), pasted.problems)
+  } else {
+    pasted = takings.read(text, calendar)
+    (pasted.items.map(it => Int(it.day)), pasted.problems)
+  }
+
+  expect (text, found.is_empty()) == (text, problems.last()?.line == text.lines().size)
+  found
+}
+
+// Each paste that has this date on its one payment or deposit, and whether it's a statement.
+fn pastes_of(date: Str) -> List<(Text, Bool)> {
+  // A bare Sun before a figure is somebody's name.
+  plain = if date.ends_with(" Sun") { "{date}day" } else { Text(date) }
+  takings_layouts.map(it => (it.replace("#", plain), false))
+    + statement_layouts.map(it => (it.replace("#", plain), true))
+}
+
+type Weekday = Int where 0 <= it < 7
+
+test "no line is filed under a day that isn't the weekday that it gives" (
+  day: PastDay,
+  weekday: Weekday,
+) {
+  in_column = "Day,Date,Amount\n{written("W,N/D,65", day, weekday)}"
+  pastes = with_weekday.flat_map(it => pastes_of(written(it, day, weekday)))
+  for (text, is_statement) in pastes + [(in_column, false), (in_column, true)] {
+    for found in days_in(text, is_statement, march) {
+      expect (text, days.date_of(found).weekday()) == (text, weekday + 1)
+    }
+  }
+}
+
+test "a date in a sheet keeps its year, however that's written" (day: PastDay) {
+  for wording in ["D M y", "M D, y", "D M 'y", "D M y 9:30", "W D M y", "D-M-y", "N/D/y", "D M Y"] {
+    text = "Date\tAmount\n{written(wording, day, days.weekday(day))}\t65"
+    for is_statement in [false, true] {
+      expect (text, days_in(text, is_statement, march)) == (text, [Int(day)])
+    }
+  }
 }
