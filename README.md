@@ -69,11 +69,13 @@ Next week, choose *Paste more*. Lines that you already have aren't added twice. 
 
 These must always hold:
 - Money that a pasted line says a client paid is counted once, or the line is pointed out before she adds it.
-- A line is filed under the day that the paste gives it, or is pointed out.
+- A line is filed under the day that the paste gives it, or is pointed out. It's never added under a date that its own weekday contradicts.
 - A total, a balance or a time of day is never taken for a payment or a deposit.
 - What the statement shows as money going out is never a deposit.
 
 **Days.** A line that begins with a date has that day. In notes, a line with only a date is a heading for those under it, until a line names another day or could be a heading that can't be read. The lines after that are pointed out. So is one under a heading that has another date further along, as in `Ana color 7/1 85`, and `April 25` if that's over two weeks from the day before, since it may be a client. `1/2 head` isn't a date. A sheet's Date Booked or Created date is used only if it has no date for the visit or the payment.
+
+**Weekdays.** A date whose weekday doesn't fit is pointed out, and so are the lines under it. Its weekday is one that comes before it on its line or just after it, or is under a column such as Day. `Feb 16 Sun Li 65` and `Feb 16 Sun 65` have a client called Sun.
 
 **Her own sums.** In notes, a line with no time whose only words are ones such as total, day, week or month, perhaps with card or cash, is passed over. So is a sheet's Total row, with or without a date. `Ana 75 total` is a payment. A line that could be either, such as `Salon total 900`, `Takings 900`, `Tuesday 185` or `Balance from Ana 40`, is pointed out.
 

@@ -1,54 +1,55 @@
 // Dates as people and banks write them.
 import time
-import ../rules/days { BookDay, Day }
+import ../rules/days { BookDay, Day, Weekday }
 import ./words { Word }
 
 // What's needed to read 3/4, which doesn't say its order or its year.
 pub data Calendar { is_month_first: Bool, today: Day }
 
+// A date in a paste, and the weekday that it's said to be, which may not fit.
+pub data Dated { day: BookDay, weekday: Weekday? = none }
+
 const separators = ascii_set("/-.")
 
-const weekdays: [Str] = [
-  "monday", "tuesday", "wednesday", "thursday", "friday", "saturday", "sunday",
+pub const weekdays: [Str] = [
+  "Monday", "Tuesday", "Wednesday", "Thursday", "Friday", "Saturday", "Sunday",
 ]
 
 // Removes the first date from a row's words, along with a weekday's name before it. Figures are
 // looked for first, since a client may well be called April or June.
-pub fn take_date(edit row: List<Word>, calendar: Calendar) -> BookDay? {
+pub fn take_date(edit row: List<Word>, calendar: Calendar, is_date_cell: Bool = false) -> Dated? {
   for at in 0..row.size {
-    if take_joined(edit row, at, calendar) is some(day) { return day }
+    if take_joined(edit row, at, calendar) is some(date) { return date }
   }
 
   for at in 0..row.size {
-    if take_spaced(edit row, at, calendar) is some(day) { return day }
+    if take_spaced(edit row, at, calendar, is_date_cell) is some(date) { return date }
   }
 
   none
 }
 
 // Removes the date that a row begins with, whatever else in it looks like one.
-pub fn take_leading(edit row: List<Word>, calendar: Calendar) -> BookDay? {
+pub fn take_leading(edit row: List<Word>, calendar: Calendar) -> Dated? {
   at = try row.find_where(it => not words.is_mark(it.text) and read_weekday(it.text) is none)
-  take_joined(edit row, at, calendar) else take_spaced(edit row, at, calendar)
+  take_joined(edit row, at, calendar) else take_spaced(edit row, at, calendar, false)
 }
 
-fn take_joined(edit row: List<Word>, at: Int, calendar: Calendar) -> BookDay? {
+fn take_joined(edit row: List<Word>, at: Int, calendar: Calendar) -> Dated? {
   if row[at].text.cut('T') is (date, some(clock)) and time.Date.parse(date) is some(parsed) {
     day = try BookDay.of(parsed.day_number())
     row[at].text = Text(clock)
-    return day
+    return Dated { day, weekday: weekday_beside(row, at, at + 1) }
   }
 
   if is_fraction(row, at) { return none }
   day = try read_joined(bare_at(row, at), calendar)
-  remove(edit row, at, at + 1)
-  day
+  Dated { day, weekday: remove(edit row, at, at + 1) }
 }
 
-fn take_spaced(edit row: List<Word>, at: Int, calendar: Calendar) -> BookDay? {
-  (day, size) = try read_spaced(row, at, calendar)
-  remove(edit row, at, at + size)
-  day
+fn take_spaced(edit row: List<Word>, at: Int, calendar: Calendar, is_date_cell: Bool) -> Dated? {
+  (day, size) = try read_spaced(row, at, calendar, is_date_cell)
+  Dated { day, weekday: remove(edit row, at, at + size) }
 }
 
 const decoration = ascii_set("*_#:()[]")
@@ -98,20 +99,42 @@ pub fn names_day_or_month(word: Str) -> Bool {
   read_weekday(word) is not none or read_month(word) is not none
 }
 
-// Monday is 0.
-pub fn read_weekday(word: Str) -> Int? {
+pub fn read_weekday(word: Str) -> Weekday? {
   lower = word.lower_ascii()
-  weekdays.find_where(it => abbreviates(lower.trim_chars(decoration), it))
+  bare = lower.trim_chars(decoration)
+  if bare == "frida" { return none }
+  if bare == "weds" { return 2 }
+  try weekdays.find_where(it => abbreviates(bare, it))
 }
 
-fn remove(edit row: List<Word>, start: Int, end: Int) {
-  has_weekday = read_weekday(words.lower_at(row, start - 1)) is not none
-  row.remove_range(if has_weekday { start - 1 } else { start }, end)
+// The weekday that comes before a date's words, or else just after them.
+fn weekday_beside(row: [Word], start: Int, end: Int) -> Weekday? {
+  for at in reverse 0..start {
+    if at + 1 < start and is_called_sun(row, at) { continue }
+    if read_weekday(row[at].text) is some(weekday) { return weekday }
+  }
+
+  after = end + try row[end..].find_where(it => not words.is_mark(it.text))
+  if is_called_sun(row, after) { none } else { read_weekday(row[after].text) }
+}
+
+// As in "Sun Li" or "Sun 65", and not "Sun 9:30".
+fn is_called_sun(row: [Word], at: Int) -> Bool {
+  next = words.lower_at(row, at + 1)
+  words.lower_at(row, at) == "sun" and not words.is_mark(next) and not next.has(':')
+}
+
+// Removes a date's words, and returns its weekday.
+fn remove(edit row: List<Word>, start: Int, end: Int) -> Weekday? {
+  weekday = weekday_beside(row, start, end)
+  is_just_before = read_weekday(words.lower_at(row, start - 1)) is not none
+  row.remove_range(if is_just_before { start - 1 } else { start }, end)
+  weekday
 }
 
 fn abbreviates(word: Str, name: Str) -> Bool {
   short = word.trim_suffix(".")
-  short.size >= 3 and name.starts_with(short)
+  short.size >= 3 and name.first_bytes(short.size).equals_no_case_ascii(short)
 }
 
 // Reads 2026-12-14, 12/14/26, 14.12.2026, 12/14 or 14-Dec-26.
@@ -138,7 +161,7 @@ fn read_joined(word: Str, calendar: Calendar) -> BookDay? {
 }
 
 // Reads "Dec 14, 2026" or "14th December", and says how many words that took.
-fn read_spaced(row: [Word], at: Int, calendar: Calendar) -> (BookDay, Int)? {
+fn read_spaced(row: [Word], at: Int, calendar: Calendar, is_date_cell: Bool) -> (BookDay, Int)? {
   (first, second) = (bare_at(row, at), bare_at(row, at + 1))
   if row.get(at + 1)?.cell != row[at].cell { return none }
   (month, day) = if read_month(first) is some(month) {
@@ -147,11 +170,14 @@ fn read_spaced(row: [Word], at: Int, calendar: Calendar) -> (BookDay, Int)? {
     (try read_month(second), try read_ordinal(first))
   }
 
-  // A short year could as well be a price, unless it ends a cell that others follow.
+  // A short year could as well be a price, unless it's under Date or ends a cell among others.
   third = bare_at(row, at + 2)
   ends_cell = row.get(at + 2)?.cell == row[at].cell and row.get(at + 3)?.cell != row[at].cell
   has_columns = row[0].cell != row[row.size - 1].cell
-  year = if is_long_year(third) or (ends_cell and has_columns) { read_year(third) } else { none }
+  digits = third.trim_prefix("'").trim_prefix("’")
+  is_hour = bare_at(row, at + 3).replace(".", "") is "am" | "pm"
+  is_short_year = (ends_cell and has_columns) or (is_date_cell and digits.size == 2 and not is_hour)
+  year = if is_long_year(third) or is_short_year { read_year(digits) } else { none }
   (try day_of(year, month, day, calendar), if year is none { 2 } else { 3 })
 }
 
@@ -170,7 +196,7 @@ fn read_year(text: Str) -> Int? {
 
 fn read_month(word: Str) -> Int? {
   if word == "marc" { return none }
-  (try time.month_names.find_where(name => abbreviates(word, name.lower_ascii()))) + 1
+  (try time.month_names.find_where(name => abbreviates(word, name))) + 1
 }
 
 fn read_ordinal(word: Str) -> Int? {

@@ -3,7 +3,7 @@ const american = Calendar { is_month_first: true, today: 20_826 }
 
 fn read(cells: [Text], calendar: Calendar = american) -> Text {
   var row = words.split(cells)
-  day = take_date(edit row, calendar) else return "none"
+  day = take_date(edit row, calendar)?.day else return "none"
   "{days.date_of(day)} {words.cells(row).join("|")}".trim()
 }
 

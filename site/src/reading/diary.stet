@@ -22,8 +22,9 @@ pub fn read(rows: [Row], calendar: Calendar) -> Pasted<Taking> {
     own = headings.take_day(edit rest, heading, calendar)
     minute = take_time(line, edit rest)
     if minute is none and states_sum(rest) { continue }
-    if own is :sure(day) and minute is none and rest.all(it => words.is_mark(it.text)) {
-      heading = Heading { day }
+    if own is :sure(date) and minute is none and rest.all(it => words.is_mark(it.text)) {
+      heading = Heading { date }
+      _ = sheet.fitting_day(date) catch trouble { pasted.note(row, trouble) }
       continue
     }
 
@@ -34,8 +35,8 @@ pub fn read(rows: [Row], calendar: Calendar) -> Pasted<Taking> {
       continue
     }
 
-    day = headings.day_of(own, heading)
-    taking = read_entry(rest, sheet.past_day(day, calendar), minute) catch trouble {
+    date = headings.date_of(own, heading)
+    taking = read_entry(rest, sheet.past_day(date, calendar), minute) catch trouble {
       pasted.note(row, trouble)
       if minute is none and may_be_heading(row, trouble) { heading = heading.map(it => it.ended()) }
       continue

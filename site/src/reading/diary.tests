@@ -1,5 +1,6 @@
 import ../rules/money
 import ./pastes { Price, Tip, calendar, is_pointed_out, jotted, paid, pick }
+import ./sheet
 import ./takings
 
 type Opening = Int where 7 * 60 <= it < 19 * 60
@@ -68,7 +69,7 @@ test "any other tip is pointed out, with how to write it" (price: Price, tip: Ti
   for wording in unclear_tips {
     text = note(wording, price, tip)
     expect (wording, is_pointed_out(text)) == (wording, true)
-    expect takings.read(text, calendar).problems[0].reason.contains("65 + 10 tip")
+    expect sheet.reason(takings.read(text, calendar).problems[0].trouble).contains("65 + 10 tip")
   }
 }
 

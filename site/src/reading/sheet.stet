@@ -1,16 +1,16 @@
 // Pasted text as rows of cells. It may be a spreadsheet's columns, a CSV file or plain notes.
 import csv
 import unicode
-import ../rules/days { BookDay }
+import ../rules/days { BookDay, Weekday }
 import ../rules/money { Amount }
 import ./amounts
-import ./dates { Calendar }
+import ./dates { Calendar, Dated }
 import ./words { Word }
 
 pub data Row { number: Int, text: Text, cells: List<Text> }
 
 // A line that seemed to matter, and couldn't be read.
-pub data Problem { line: Int, text: Text, reason: Text }
+pub data Problem { line: Int, text: Text, trouble: Trouble }
 
 // What came of a paste. `skipped` counts the lines that were understood and aren't wanted.
 pub data Pasted<T: Owned> {
@@ -25,6 +25,7 @@ pub type Trouble =
   | unwanted
   | no_date
   | unclear_date
+  | wrong_weekday(BookDay, Weekday)
   | in_future
   | no_time
   | no_amount
@@ -50,39 +51,56 @@ pub fn Pasted.note<T: Owned>(edit self, row: Row, trouble: Trouble) {
   if trouble == :unwanted {
     @skipped += 1
   } else {
-    @problems.push(Problem { line: row.number, text: row.text, reason: reason(trouble) })
+    @problems.push(Problem { line: row.number, text: row.text, trouble })
   }
 }
 
-table reason(trouble: Trouble) -> Text {
-  :unwanted             => "isn't wanted"
-  :no_date              => "has no date that can be read"
-  :unclear_date         => "has something that may be a date, so begin it with its day, like “Mon Dec 14”"
-  :in_future            => "is dated after today"
-  :no_time              => "has a time that can't be read"
-  :no_amount            => "has no amount that can be read"
-  :several_amounts      => "has several amounts, so it needs a row of column names above it"
-  :uncounted_figure     => "has a figure that isn't counted, so add it like “65 + 20”, or take it out if it isn't money"
-  :split_tender         => "was paid in two ways, so it needs a line for each"
-  :unclear_method       => "may say how it was paid, so put that after the amount, like “65 card” or “65 check”"
-  :may_be_sum           => "looks like a total, so if it's a payment, begin it with the client's full name"
-  :unplaced_money       => "has amounts that don't add up to a payment, so fill in what was paid"
-  :unknown_column(name) => "has a figure under “{name}” that isn't counted, so add a Total Paid column, or delete that one if it isn't a payment"
-  :discounted           => "has a discount, so add a Total Paid column, or delete the discount if it has come off already"
-  :tip_in_percent       => "gives its tip as a percentage, so it needs a Tip column with the amount"
-  :time_or_amount       => "has a figure that could be a time or an amount, so write it like 9:30 or $9.30"
-  :unclear_tip          => "doesn't make its tip clear, so write it like “65 + 10 tip” or “75 incl 10 tip”"
-  :refunded             => "was refunded, so it needs a line for the sale and a line for the refund"
-  :unclear_sign         => "could be a sale or a refund, so write it like “65” or “refund 65”"
-  :may_be_unpaid        => "may not have been paid, so if it was, take out what says otherwise"
-  :extra_cells          => "has more cells than there are column names"
-  :above_names          => "is above the column names, so paste it by itself"
-  :may_be_bank_sum      => "looks like a total, so if it's a deposit, take out its first word"
+pub table reason(trouble: Trouble) -> Text {
+  :unwanted                 => "isn't wanted"
+  :no_date                  => "has no date that can be read"
+  :unclear_date             => "has something that may be a date, so begin it with its day, like “Mon Dec 14”"
+  :wrong_weekday(day, said) => "is dated a {dates.weekdays[said]}, but {days.show_span(day, day)} is a {dates.weekdays[days.weekday(day)]}, so check its year"
+  :in_future                => "is dated after today"
+  :no_time                  => "has a time that can't be read"
+  :no_amount                => "has no amount that can be read"
+  :several_amounts          => "has several amounts, so it needs a row of column names above it"
+  :uncounted_figure         => "has a figure that isn't counted, so add it like “65 + 20”, or take it out if it isn't money"
+  :split_tender             => "was paid in two ways, so it needs a line for each"
+  :unclear_method           => "may say how it was paid, so put that after the amount, like “65 card” or “65 check”"
+  :may_be_sum               => "looks like a total, so if it's a payment, begin it with the client's full name"
+  :unplaced_money           => "has amounts that don't add up to a payment, so fill in what was paid"
+  :unknown_column(name)     => "has a figure under “{name}” that isn't counted, so add a Total Paid column, or delete that one if it isn't a payment"
+  :discounted               => "has a discount, so add a Total Paid column, or delete the discount if it has come off already"
+  :tip_in_percent           => "gives its tip as a percentage, so it needs a Tip column with the amount"
+  :time_or_amount           => "has a figure that could be a time or an amount, so write it like 9:30 or $9.30"
+  :unclear_tip              => "doesn't make its tip clear, so write it like “65 + 10 tip” or “75 incl 10 tip”"
+  :refunded                 => "was refunded, so it needs a line for the sale and a line for the refund"
+  :unclear_sign             => "could be a sale or a refund, so write it like “65” or “refund 65”"
+  :may_be_unpaid            => "may not have been paid, so if it was, take out what says otherwise"
+  :extra_cells              => "has more cells than there are column names"
+  :above_names              => "is above the column names, so paste it by itself"
+  :may_be_bank_sum          => "looks like a total, so if it's a deposit, take out its first word"
 }
 
-// A booking app's export may run on into appointments that nobody has paid for yet.
-pub fn past_day(found: BookDay?, calendar: Calendar) -> BookDay {
-  day = found else fail Trouble.no_date
+// A weekday that doesn't fit its date usually means that it's from another year.
+pub fn fitting_day(date: Dated) -> BookDay {
+  if date.weekday is some(said) and said != days.weekday(date.day) {
+    fail Trouble.wrong_weekday(date.day, said)
+  }
+
+  date.day
+}
+
+// The day of a payment or a deposit. A booking app's export may run on into appointments that
+// nobody has paid for yet.
+pub fn past_day(found: Dated?, calendar: Calendar) -> BookDay {
+  claim succeeds
+    == (found is some(date)
+      and date.day <= calendar.today
+      and (date.weekday is none or date.weekday == days.days_since_monday(date.day)))
+  claim if succeeds { found?.day == result }
+
+  day = fitting_day(found else fail Trouble.no_date)
   if day > calendar.today { fail Trouble.in_future }
   day
 }
@@ -139,6 +157,18 @@ pub fn Row.cell(self, column: Int?) -> Str { @cells.get(column else return "") e
 
 pub fn Row.is_blank(self, column: Int?) -> Bool { @cell(column) is "" | "-" | "–" }
 
+// The date in a row's cell, and the rest of that cell. Its weekday may have a column of its own.
+pub fn Row.date(
+  self,
+  column: Int?,
+  weekday_column: Int?,
+  calendar: Calendar,
+) -> (Dated?, List<Word>) {
+  var rest = words.split([Text(@cell(column))])
+  date = dates.take_date(edit rest, calendar, is_date_cell: true) else return (none, rest)
+  (Dated { ..date, weekday: date.weekday else dates.read_weekday(@cell(weekday_column)) }, rest)
+}
+
 // A cell that's left blank, or has a dash, is zero.
 pub fn Row.amount(self, column: Int?) -> Amount {
   if @is_blank(column) { return 0 }
@@ -188,11 +218,16 @@ fn is_name(cell: Str) -> Bool {
 
 // What's above the column names is a title, unless some of it reads as money.
 pub fn Pasted.note_above<T: Owned>(edit self, above: [Row], as_read: Pasted<T>) {
-  if as_read.items.is_empty() { return }
+  has_misdated = as_read.problems.any(it => it.trouble is :wrong_weekday(_, _))
+  if as_read.items.is_empty() and not has_misdated { return }
   for row in above.filter(it => it.has_figures()) { @note(row, :above_names) }
 }
 
 pub fn Header.date(self) -> Int? { @find(["date", "day", "when", "posted", "start", "created"]) }
+
+pub fn Header.weekday(self) -> Int? {
+  @find_exactly(["weekday", "day of week", "day of the week", "dow", "day"])
+}
 
 // These words turn a column into something else, as in "Net total" or "Tip amount".
 const qualifiers: [Str] = [

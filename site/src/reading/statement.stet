@@ -1,9 +1,8 @@
 // Reads the deposits from a paste of her bank statement.
-import ../rules/days { BookDay }
 import ../rules/money { Amount }
 import ../rules/records { Credit }
 import ./amounts
-import ./dates { Calendar }
+import ./dates { Calendar, Dated }
 import ./directions { Direction, Step }
 import ./figures { Figure }
 import ./sheet { Header, Pasted, Row, Section, Trouble }
@@ -29,7 +28,7 @@ const type_names: [Str] = [
 // A row by itself. Whether it's a deposit may depend on the rows around it.
 data Line {
   row: Row,
-  day: BookDay?,
+  date: Dated?,
   // This is none if the row only states a balance or a total.
   amount: Amount? = none,
   memo: Text = "",
@@ -101,7 +100,7 @@ fn read_rows(rows: [Placed], calendar: Calendar) -> Pasted<Credit> {
 }
 
 fn deposit(line: Line, amount: Amount, direction: Direction, calendar: Calendar) -> Credit {
-  day = sheet.past_day(line.day, calendar)
+  day = sheet.past_day(line.date, calendar)
   if amount <= 0 or direction == :money_out { fail Trouble.unwanted }
   Credit { day, amount, memo: line.memo }
 }
@@ -152,10 +151,10 @@ fn settle_times(lines: [Line], edit pasted: Pasted<Credit>) -> List<Line> {
 
 // An opening balance may have no date, and then takes its neighbor's.
 fn steps(lines: [Line]) -> List<Step> {
-  var day = lines.filter_map(it => it.day).first() else return []
+  var day = lines.filter_map(it => it.date?.day).first() else return []
   var found = List<Step>()
   for line in lines {
-    day = line.day else day
+    day = line.date?.day else day
     found.push(Step { line: line.row.number, day, amount: line.amount, balance: line.balance })
   }
 
@@ -200,6 +199,7 @@ fn read_row(row: Row, columns: Columns?, calendar: Calendar) -> Line {
 data Columns {
   header: Header,
   date: Int?,
+  weekday: Int?,
   memo: Int?,
   balance: Int?,
   types: List<Int>,
@@ -216,6 +216,7 @@ fn Columns.new(header: Header) -> Columns {
   Columns {
     header,
     date: header.date(),
+    weekday: header.weekday(),
     memo: header.find(memo_names),
     balance: header.find(["balance", "bal"]),
     types: header.all_where(it => words.mentions(it, type_names)),
@@ -227,13 +228,12 @@ fn Columns.new(header: Header) -> Columns {
 }
 
 fn read_columns(row: Row, columns: Columns, calendar: Calendar) -> Line {
-  var date_words = words.split([Text(row.cell(columns.date))])
-  day = dates.take_date(edit date_words, calendar)
+  date = row.date(columns.date, columns.weekday, calendar).0
   (memo, balance) = (row.cell(columns.memo), amounts.read(row.cell(columns.balance)))
-  if states_sum(row, memo, day) { return Line { row, day, balance } }
+  if states_sum(row, memo, date) { return Line { row, date, balance } }
 
   columns.header.check_width(row)
-  if day is none { fail Trouble.no_date }
+  if date is none { fail Trouble.no_date }
 
   // Money that came in may be under a name that the page doesn't know.
   is_unplaced =
@@ -255,7 +255,7 @@ fn read_columns(row: Row, columns: Columns, calendar: Calendar) -> Line {
 
   Line {
     row,
-    day,
+    date,
     amount,
     memo,
     balance,
@@ -265,10 +265,10 @@ fn read_columns(row: Row, columns: Columns, calendar: Calendar) -> Line {
 }
 
 // A dated row that only begins like a total may be from a processor such as Total Merchant.
-fn states_sum(row: Row, memo: Str, day: BookDay?) -> Bool {
+fn states_sum(row: Row, memo: Str, date: Dated?) -> Bool {
   if sums.is_bank_sum(row.text) or sums.is_bank_sum(memo) { return true }
   if not sums.begins_as_total(row.text) { return false }
-  if day is not none { fail Trouble.may_be_bank_sum }
+  if date is not none { fail Trouble.may_be_bank_sum }
   true
 }
 
@@ -279,17 +279,17 @@ fn has_outgoing_label(row: Row) -> Bool {
 fn read_loose(row: Row, calendar: Calendar) -> Line {
   all = row.loose_words()
   var rest = copy all
-  day = dates.take_leading(edit rest, calendar) else dates.take_date(edit rest, calendar)
+  date = dates.take_leading(edit rest, calendar) else dates.take_date(edit rest, calendar)
   time_at = take_sure_time(all, edit rest)
   found = figures.likeliest(rest)
   last = found.last().map(it => signed(rest, it))
   memo = memo_in(rest, found)
-  if states_sum(row, memo, day) {
+  if states_sum(row, memo, date) {
     has_balance = found.size > 1 or words.mentions(memo, ["balance", "bal", "forward"])
-    return Line { row, day, balance: if has_balance { last } else { none } }
+    return Line { row, date, balance: if has_balance { last } else { none } }
   }
 
-  if day is none { fail Trouble.no_date }
+  if date is none { fail Trouble.no_date }
 
   // In "0.00 72.90 1,072.90", the first is an empty column for money going out.
   leading = found.first() else fail Trouble.no_amount
@@ -305,7 +305,7 @@ fn read_loose(row: Row, calendar: Calendar) -> Line {
   is_marked_in = has_plus or words.lower_at(rest, first.end) == "cr"
   Line {
     row,
-    day,
+    date,
     amount: signed(rest, first),
     memo,
     balance: if found.size > 1 { last } else { none },

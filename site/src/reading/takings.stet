@@ -63,6 +63,7 @@ fn read_section(edit pasted: Pasted<Taking>, section: Section, calendar: Calenda
 
 data Columns {
   date: Int?,
+  weekday: Int?,
   time: Int?,
   client: Int?,
   service: Int?,
@@ -89,6 +90,7 @@ fn Columns.new(header: Header, rows: [Row], calendar: Calendar) -> Columns {
 
   Columns {
     date,
+    weekday: header.weekday(),
     time: if has_booking_date { of_visit.find(time_names) } else { header.find(time_names) },
     client: header.find(client_names),
     service: header.find(service_names),
@@ -128,9 +130,9 @@ fn read_row(row: Row, header: Header, columns: Columns, calendar: Calendar) -> L
   notes = columns.notes.map(it => Text(row.cell(it))).join(" ")
   columns.marks.check(row, columns.money.gives_payment(row))
 
-  var when = words.split([Text(row.cell(columns.date))])
-  day = sheet.past_day(dates.take_date(edit when, calendar), calendar)
-  var clock = words.split([Text(row.cell(columns.time))])
+  (date, beside_date) = row.date(columns.date, columns.weekday, calendar)
+  day = sheet.past_day(date, calendar)
+  var clock = words.split([Text(row.cell(columns.time))]), when = beside_date
   minute = times.take_time(edit clock) else times.take_time(edit when)
   if minute is none and columns.time != columns.date and not clock.is_empty() {
     fail Trouble.no_time

@@ -1,4 +1,4 @@
-import ../rules/days
+import ../rules/days { Weekday }
 import ./dates { Calendar }
 import ./statement
 import ./takings
@@ -78,8 +78,6 @@ fn pastes_of(date: Str) -> List<(Text, Bool)> {
     + statement_layouts.map(it => (it.replace("#", plain), true))
 }
 
-type Weekday = Int where 0 <= it < 7
-
 test "no line is filed under a day that isn't the weekday that it gives" (
   day: PastDay,
   weekday: Weekday,
@@ -100,4 +98,42 @@ test "a date in a sheet keeps its year, however that's written" (day: PastDay) {
       expect (text, days_in(text, is_statement, march)) == (text, [Int(day)])
     }
   }
+}
+
+test "a recent date whose weekday fits is read" (day: PastDay) {
+  that_day = Calendar { ..march, today: day }
+  for wording in ["W M D", "W N/D", "W M D, Y"] {
+    for (text, is_statement) in pastes_of(written(wording, day, days.weekday(day))) {
+      expect (text, days_in(text, is_statement, that_day)) == (text, [Int(day)])
+    }
+  }
+}
+
+test "every line under a weekday that doesn't fit is pointed out, until the next date" {
+  notes = "Mon Jan 5\nAna 65\nJan 5 Bo 40\nCy 1/5 30\nDi 20\nWeds Jan 6\nEd 50\n- Thu Flo 10"
+  expect filed(notes) == ["2027-01-06"] and pointed_out(notes) == [1, 2, 3, 4, 5, 8]
+  expect pointed_out("Jan 5\nAna 65\nMon Jan 5 Bo 40\nCy 30") == [3, 4]
+  expect pointed_out("Mon 2027-01-05T09:30 Ana 65") == [1]
+}
+
+test "such lines aren't taken for a title above the column names" {
+  expect pointed_out("Mon Jan 5\nAna 65\nDate,Amount\n2/16,40") == [1, 2]
+}
+
+test "a row with the wrong weekday still shows the balance before the next" {
+  pasted = statement.read("Mon Jan 5 Square 63.16 1,063.16\nJan 6 Rent 300.00 763.16", march)
+  expect pasted.items == [] and pasted.problems.map(it => it.line) == [1] and pasted.skipped == 1
+}
+
+test "Sun and Frida are clients, and an hour isn't a year" {
+  text = each(
+    "Feb 16 Sun 65",
+    "Feb 16 Sun Li 65",
+    "Sun Li 2/16 65",
+    "Feb 16 Frida 65",
+    "Frida 2/16 65",
+    "Date,Client,Amount\n2/16,Sun,65",
+    "Date,Amount\nFeb 16 10 am,65",
+  )
+  expect filed(text) == ["2027-02-16"]
 }

@@ -12,6 +12,9 @@ pub const minutes_per_day = 24 * 60
 // Minutes since midnight.
 pub type Minute = Int where 0 <= it < minutes_per_day
 
+// Monday is 0, and Sunday is 6.
+pub type Weekday = Int where 0 <= it < 7
+
 pub const weekday_names: [Str; 7] = ["Mon", "Tue", "Wed", "Thu", "Fri", "Sat", "Sun"]
 
 // The claims' own calendar, which shares nothing with the code. Day 4 was a Monday.

@@ -67,7 +67,7 @@ view Problems(problems: [Problem]) {
     <strong>"{problems.size.with_noun("line", "lines")} will be left out"</strong>
     <ul tabindex="0" aria-label="Lines that will be left out">
       for problem in problems key problem.line {
-        <li>"Line {problem.line} {problem.reason}: "<code>{problem.text.first_chars(60)}</code></li>
+        <li>"Line {problem.line} {sheet.reason(problem.trouble)}: "<code>{problem.text.first_chars(60)}</code></li>
       }
     </ul>
   </div>
