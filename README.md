@@ -69,11 +69,13 @@ Next week, choose *Paste more*. Lines that you already have aren't added twice. 
 
 These must always hold:
 - Money that a pasted line says a client paid is counted once, or the line is pointed out before she adds it.
-- A line is filed under the day that the paste gives it, or is pointed out. It's never added under a date that its own weekday contradicts.
+- A line is filed under the day that the paste gives it, or is pointed out. It's never added under a date that its own weekday, or the year that she chose for it, contradicts.
 - A total, a balance or a time of day is never taken for a payment or a deposit.
 - What the statement shows as money going out is never a deposit.
 
 **Days.** A line that begins with a date has that day. In notes, a line with only a date is a heading for those under it, until a line names another day or could be a heading that can't be read. The lines after that are pointed out. So is one under a heading that has another date further along, as in `Ana color 7/1 85`, and `April 25` if that's over two weeks from the day before, since it may be a client. `1/2 head` isn't a date. A sheet's Date Booked or Created date is used only if it has no date for the visit or the payment.
+
+**Years.** If a box has dates with no year, she can choose one year for them all. Until she does, each is the latest that's no more than a month from now. Under a sheet's Date, `16 Feb 26` has its year.
 
 **Weekdays.** A date whose weekday doesn't fit is pointed out, and so are the lines under it. Its weekday is one that comes before it on its line or just after it, or is under a column such as Day. `Feb 16 Sun Li 65` and `Feb 16 Sun 65` have a client called Sun.
 
@@ -87,7 +89,7 @@ These must always hold:
 
 **Other figures in notes.** A line with a figure that isn't added to its price, as in `$65 shampoo 20` or `930 Ana $65`, is pointed out. Written as `65 + 20`, it's added. A single digit is taken for a count, though, if it's 1, begins the line or comes before a plural, as in `2 foils`, and a figure that's joined to letters, such as `10N`, for a name. Nor is a percentage, an amount off, a list's numbering or a card's last four digits taken for money.
 
-**Column names** may each have one digit, as in Card last 4. Several exports can be pasted together, and each is read by its own names. If anything above the first names reads as money, the lines there are pointed out.
+**Column names** may each have one digit, as in Card last 4. Several exports can be pasted together, and each is read by its own names. If anything above the first names reads as money, or has the wrong weekday or a date after today, the lines there are pointed out.
 
 **A sheet's amount** is what was paid, as under Amount Paid, and is the price only if no column says that. A row that has a price and leaves that column blank is pointed out.
 

@@ -3,11 +3,11 @@ import time
 import ../rules/days { BookDay, Day, Weekday }
 import ./words { Word }
 
-// What's needed to read 3/4, which doesn't say its order or its year.
-pub data Calendar { is_month_first: Bool, today: Day }
+// What's needed to read 3/4, which doesn't say its order or its year. She may have chosen one.
+pub data Calendar { is_month_first: Bool, today: Day, year: Int? = none }
 
 // A date in a paste, and the weekday that it's said to be, which may not fit.
-pub data Dated { day: BookDay, weekday: Weekday? = none }
+pub data Dated { day: BookDay, has_year: Bool, weekday: Weekday? = none }
 
 const separators = ascii_set("/-.")
 
@@ -39,17 +39,17 @@ fn take_joined(edit row: List<Word>, at: Int, calendar: Calendar) -> Dated? {
   if row[at].text.cut('T') is (date, some(clock)) and time.Date.parse(date) is some(parsed) {
     day = try BookDay.of(parsed.day_number())
     row[at].text = Text(clock)
-    return Dated { day, weekday: weekday_beside(row, at, at + 1) }
+    return Dated { day, has_year: true, weekday: weekday_beside(row, at, at + 1) }
   }
 
   if is_fraction(row, at) { return none }
-  day = try read_joined(bare_at(row, at), calendar)
-  Dated { day, weekday: remove(edit row, at, at + 1) }
+  date = try read_joined(bare_at(row, at), calendar)
+  Dated { ..date, weekday: remove(edit row, at, at + 1) }
 }
 
 fn take_spaced(edit row: List<Word>, at: Int, calendar: Calendar, is_date_cell: Bool) -> Dated? {
-  (day, size) = try read_spaced(row, at, calendar, is_date_cell)
-  Dated { day, weekday: remove(edit row, at, at + size) }
+  (date, size) = try read_spaced(row, at, calendar, is_date_cell)
+  Dated { ..date, weekday: remove(edit row, at, at + size) }
 }
 
 const decoration = ascii_set("*_#:()[]")
@@ -138,30 +138,30 @@ fn abbreviates(word: Str, name: Str) -> Bool {
 }
 
 // Reads 2026-12-14, 12/14/26, 14.12.2026, 12/14 or 14-Dec-26.
-fn read_joined(word: Str, calendar: Calendar) -> BookDay? {
+fn read_joined(word: Str, calendar: Calendar) -> Dated? {
   parts = word.split_in(separators)
   if not 2 <= parts.size <= 3 { return none }
   year = if parts.size == 3 { some(try read_year(parts[2])) } else { none }
   if read_month(parts[1]) is some(month) {
-    return day_of(year, month, try number(parts[0]), calendar)
+    return dated(year, month, try number(parts[0]), calendar)
   }
 
   // Two numbers with a point or a dash between them are more likely a price or a range.
   if parts.size == 2 and not word.has('/') { return none }
   (first, second) = (try number(parts[0]), try number(parts[1]))
   if parts[0].size == 4 {
-    return day_of(first, second, try number(try parts.get(2)), calendar)
+    return dated(first, second, try number(try parts.get(2)), calendar)
   }
 
   if calendar.is_month_first {
-    day_of(year, first, second, calendar)
+    dated(year, first, second, calendar)
   } else {
-    day_of(year, second, first, calendar)
+    dated(year, second, first, calendar)
   }
 }
 
 // Reads "Dec 14, 2026" or "14th December", and says how many words that took.
-fn read_spaced(row: [Word], at: Int, calendar: Calendar, is_date_cell: Bool) -> (BookDay, Int)? {
+fn read_spaced(row: [Word], at: Int, calendar: Calendar, is_date_cell: Bool) -> (Dated, Int)? {
   (first, second) = (bare_at(row, at), bare_at(row, at + 1))
   if row.get(at + 1)?.cell != row[at].cell { return none }
   (month, day) = if read_month(first) is some(month) {
@@ -178,7 +178,7 @@ fn read_spaced(row: [Word], at: Int, calendar: Calendar, is_date_cell: Bool) -> 
   is_hour = bare_at(row, at + 3).replace(".", "") is "am" | "pm"
   is_short_year = (ends_cell and has_columns) or (is_date_cell and digits.size == 2 and not is_hour)
   year = if is_long_year(third) or is_short_year { read_year(digits) } else { none }
-  (try day_of(year, month, day, calendar), if year is none { 2 } else { 3 })
+  (try dated(year, month, day, calendar), if year is none { 2 } else { 3 })
 }
 
 fn is_long_year(word: Str) -> Bool {
@@ -203,15 +203,16 @@ fn read_ordinal(word: Str) -> Int? {
   number(word.trim_suffix("st").trim_suffix("nd").trim_suffix("rd").trim_suffix("th"))
 }
 
-// A date with no year is the latest that's no more than a month from now.
-fn day_of(year: Int?, month: Int, day: Int, calendar: Calendar) -> BookDay? {
-  if year is some(given) {
-    return BookDay.of((try time.Date.of(given, month, day)).day_number())
-  }
+fn dated(written_year: Int?, month: Int, day: Int, calendar: Calendar) -> Dated? {
+  year = written_year else calendar.year else recent_year(month, day, calendar.today)
+  date = try time.Date.of(year, month, day)
+  Dated { day: try BookDay.of(date.day_number()), has_year: written_year is not none }
+}
 
-  limit = days.date_of(calendar.today + 31)
-  is_this_year = (month, day) <= (Int(limit.month), Int(limit.day))
-  day_of(if is_this_year { limit.year } else { limit.year - 1 }, month, day, calendar)
+// The latest year in which a date is no more than a month from now.
+fn recent_year(month: Int, day: Int, today: Day) -> Int {
+  limit = days.date_of(today + 31)
+  if (month, day) <= (Int(limit.month), Int(limit.day)) { limit.year } else { limit.year - 1 }
 }
 
 pub type Order = month_first | day_first | unclear | irrelevant

@@ -22,6 +22,7 @@ pub fn read(rows: [Row], calendar: Calendar) -> Pasted<Taking> {
     own = headings.take_day(edit rest, heading, calendar)
     minute = take_time(line, edit rest)
     if minute is none and states_sum(rest) { continue }
+    if own is :sure(date) { pasted.note_date(date) }
     if own is :sure(date) and minute is none and rest.all(it => words.is_mark(it.text)) {
       heading = Heading { date }
       _ = sheet.fitting_day(date) catch trouble { pasted.note(row, trouble) }

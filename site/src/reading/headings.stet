@@ -34,7 +34,8 @@ pub fn take_day(edit line: List<Word>, heading: Heading?, calendar: Calendar) ->
 // A line that repeats its heading's date has that heading's weekday.
 fn under(heading: Heading?, date: Dated) -> Dated {
   above = heading else return date
-  if above.date.day == date.day and date.weekday is none { above.date } else { date }
+  if above.date.day != date.day { return date }
+  Dated { ..date, weekday: date.weekday else above.date.weekday }
 }
 
 // What's left of a heading after a line that isn't one itself.

@@ -19,6 +19,8 @@ pub data Pasted<T: Owned> {
   skipped: Int = 0,
   // The names of the columns that were added up for each amount, if the paste has names.
   summed: List<Text> = [],
+  // Whether any of its dates has no year.
+  lacks_year: Bool = false,
 }
 
 pub type Trouble =
@@ -46,6 +48,10 @@ pub type Trouble =
   | extra_cells
   | above_names
   | may_be_bank_sum
+
+pub fn Pasted.note_date<T: Owned>(edit self, date: Dated?) {
+  if date?.has_year == false { @lacks_year = true }
+}
 
 pub fn Pasted.note<T: Owned>(edit self, row: Row, trouble: Trouble) {
   if trouble == :unwanted {
@@ -218,7 +224,7 @@ fn is_name(cell: Str) -> Bool {
 
 // What's above the column names is a title, unless some of it reads as money.
 pub fn Pasted.note_above<T: Owned>(edit self, above: [Row], as_read: Pasted<T>) {
-  has_misdated = as_read.problems.any(it => it.trouble is :wrong_weekday(_, _))
+  has_misdated = as_read.problems.any(it => it.trouble is :wrong_weekday(_, _) | :in_future)
   if as_read.items.is_empty() and not has_misdated { return }
   for row in above.filter(it => it.has_figures()) { @note(row, :above_names) }
 }

@@ -174,6 +174,7 @@ fn read_lines(rows: [Placed], calendar: Calendar, edit pasted: Pasted<Credit>) -
       continue
     }
 
+    if line.amount is not none { pasted.note_date(line.date) }
     line.hinted = heading else line.hinted
     lines.push(line)
   }

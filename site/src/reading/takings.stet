@@ -52,6 +52,7 @@ fn read_section(edit pasted: Pasted<Taking>, section: Section, calendar: Calenda
   pasted.summed = columns.money.summed().map(it => header.names[it])
   for row in section.rows {
     if not row.has_figures() or is_total(row, columns, calendar) { continue }
+    pasted.note_date(row.date(columns.date, columns.weekday, calendar).0)
     found = read_row(row, header, columns, calendar) catch trouble {
       pasted.note(row, trouble)
       continue

@@ -137,3 +137,35 @@ test "Sun and Frida are clients, and an hour isn't a year" {
   )
   expect filed(text) == ["2027-02-16"]
 }
+
+test "a date with no year has the one that she chose, and any other keeps its own" (
+  day: PastDay,
+  other: PastDay,
+) {
+  for (wording, year_from) in [
+    ("M Dth", day),
+    ("D M", day),
+    ("W N/D", day),
+    ("D-M", day),
+    ("M D Y", other),
+    ("N/D/y", other),
+  ] {
+    calendar = Calendar { ..march, year: days.date_of(year_from).year }
+    for (text, is_statement) in pastes_of(written(wording, day, days.weekday(day))) {
+      lacks_year = if is_statement {
+        statement.read(text, calendar).lacks_year
+      } else {
+        takings.read(text, calendar).lacks_year
+      }
+
+      expect (text, days_in(text, is_statement, calendar)) == (text, [Int(day)])
+      expect (text, lacks_year) == (text, not wording.lower_ascii().has('y'))
+    }
+  }
+}
+
+test "a date that her year doesn't have, or hasn't reached, is pointed out" {
+  text = each("Feb 28\nFeb 29\nAna 65", "\nDec 15\nAna 65", "\nDec 15\nAna 65\nDate,Amount")
+  pasted = takings.read(text, Calendar { ..march, year: 2027 })
+  expect pasted.items == [] and pasted.problems.last()?.line == 3
+}

@@ -7,6 +7,8 @@ pub type Day = Int
 // The days that a payment or a deposit can have, which run from 2000 to 2099.
 pub type BookDay = Int where 10_957 <= it <= 47_481
 
+pub const first_year = 2_000
+
 pub const minutes_per_day = 24 * 60
 
 // Minutes since midnight.

@@ -11,31 +11,36 @@ import ../rules/money { Currency }
 import ../rules/repeats
 import ../store { Addition }
 import ./fee_fields { FeeFields, Fixed, Percent, fee_from }
-import ./paste_box { PasteBox }
+import ./paste_box { Paste, PasteBox }
 
 // These outlive the form, so that closing it by mistake loses nothing.
-var takings_text = ""
-var statement_text = ""
+var takings_box = Paste {}
+var statement_box = Paste {}
 var chosen_month_first: Bool? = none
 
-live orders = [dates.order_in(@takings_text), dates.order_in(@statement_text)]
+live orders = [dates.order_in(@takings_box.text), dates.order_in(@statement_box.text)]
 live known_order = @orders.first_where(it => it is :month_first | :day_first)
 
 live is_month_first =
   @chosen_month_first else @known_order.map(it => it == :month_first) else locale.is_month_first()
 
 // A paste that shows its own order is read that way, since her bank and her app may differ.
-fn calendar_for(order: dates.Order) -> Calendar {
+fn calendar_for(order: dates.Order, year: Int?) -> Calendar {
   month_first = order == :month_first or (order != :day_first and @is_month_first)
-  Calendar { is_month_first: month_first, today: analysis.today }
+  Calendar { is_month_first: month_first, today: analysis.today, year }
 }
 
-live pasted_takings = takings.read(@takings_text, calendar_for(@orders[0]))
-live pasted_credits = statement.read(@statement_text, calendar_for(@orders[1]))
+live pasted_takings = takings.read(@takings_box.text, calendar_for(@orders[0], @takings_box.year))
+
+live pasted_credits =
+  statement.read(@statement_box.text, calendar_for(@orders[1], @statement_box.year))
+
 live new_takings = repeats.new_takings(store.book, @pasted_takings.items)
 live lookalikes = repeats.lookalikes(store.book, @pasted_takings.items)
 live new_credits = repeats.new_credits(store.book, @pasted_credits.items)
-live pasted_currency = amounts.currency_in(@statement_text) else amounts.currency_in(@takings_text)
+
+live pasted_currency =
+  amounts.currency_in(@statement_box.text) else amounts.currency_in(@takings_box.text)
 
 live currency: Currency = if store.book.is_empty() {
   @pasted_currency else :dollar
@@ -63,7 +68,7 @@ pub view PasteForm(children: view(), on.added) {
     payments = @new_takings.size.with_noun("payment", "payments")
     toasts.show("Added {payments} and {@new_credits.size.with_noun("deposit", "deposits")}.")
     store.add(addition)
-    (@takings_text, @statement_text, @chosen_month_first) = ("", "", none)
+    (@takings_box, @statement_box, @chosen_month_first) = (Paste {}, Paste {}, none)
     on.added()
   }
 
@@ -73,7 +78,8 @@ pub view PasteForm(children: view(), on.added) {
         title="Your takings"
         hint="From your booking app, a spreadsheet or your notes"
         placeholder={takings_sample}
-        text={edit @takings_text}
+        paste={edit @takings_box}
+        lacks_year={@pasted_takings.lacks_year}
         problems={@pasted_takings.problems}
       >
         <TakingsRead/>
@@ -82,7 +88,8 @@ pub view PasteForm(children: view(), on.added) {
         title="Your bank deposits"
         hint="From your statement. Money going out is ignored"
         placeholder={statement_sample}
-        text={edit @statement_text}
+        paste={edit @statement_box}
+        lacks_year={@pasted_credits.lacks_year}
         problems={@pasted_credits.problems}
       >
         <CreditsRead/>

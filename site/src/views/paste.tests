@@ -190,3 +190,40 @@ test "in either form and either box, a file replaces her text only if she agrees
     expect tab.value(box) == text
   }
 }
+
+test "she can choose the year of each box's dates" {
+  tab = open_tab("/")
+  tab.type("Your takings", "Mon Jan 5\n9:00 Ana 65\nTue Dec 15\n9:00 Di 50")
+  tab.type("Your bank deposits", "01/06 Square 63.16\n12/16 Square 48.55")
+  expect read(tab, ".problems li") == [
+    "Line 1 is dated a Monday, but Jan 5, 2027 is a Tuesday, so check its year: Mon Jan 5",
+    "Line 2 is dated a Monday, but Jan 5, 2027 is a Tuesday, so check its year: 9:00 Ana 65",
+  ]
+  tab.type("Year of your bank deposits", "2026")
+  expect read(tab, ".understood strong")
+    == ["1 payment, Dec 15, 2026", "2 deposits, Jan 6 to Dec 16, 2026"]
+  tab.type("Year of your takings", "2026")
+  expect read(tab, ".understood > *, .problems li") == [
+    "2 payments, Jan 5 to Dec 15, 2026",
+    "$115.00 by card and $0.00 in cash.",
+    "2 deposits, Jan 6 to Dec 16, 2026",
+    "$111.71 in all.",
+  ]
+  tab.type("Card fee in percent", "2.6")
+  tab.type("Plus, on each payment", "0.15")
+  tab.click("Match them up")
+  expect read(tab, "h1") == ["2 of 2 deposits add up to the cent"]
+}
+
+test "a year is asked for only if a date has none, and goes when its box is emptied" {
+  tab = open_tab("/")
+  tab.type("Your takings", "2027-01-05 Ana 65")
+  expect not tab.is_visible("Year of your takings")
+  tab.type("Your takings", "Jan 5 Ana 65")
+  tab.type("Year of your takings", "2025")
+  tab.type("Your takings", "Jan 6 Ana 65")
+  expect read(tab, ".understood strong") == ["1 payment, Jan 6, 2025"]
+  tab.type("Your takings", "")
+  tab.type("Your takings", "Jan 6 Ana 65")
+  expect read(tab, ".understood strong") == ["1 payment, Jan 6, 2027"]
+}

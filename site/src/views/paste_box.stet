@@ -2,13 +2,19 @@
 import icons { Icon }
 import uploads
 import widgets/dialog
+import ../analysis
 import ../reading/sheet { Problem }
+import ../rules/days
+
+// What's in a box, and what she has chosen for it.
+pub data Paste { text: Text = "", year: Int? = none }
 
 pub view PasteBox(
   title: Str,
   hint: Str,
   placeholder: Str,
-  edit text: Text,
+  edit paste: Paste,
+  lacks_year: Bool,
   problems: [Problem],
   children: view(),
 ) {
@@ -20,7 +26,7 @@ pub view PasteBox(
     content = await Files.read_text(files.first() else return)
     @is_file_refused = content is none
     lines = content else return
-    is_wanted = @text.is_blank()
+    is_wanted = @paste.text.is_blank()
       or await dialog.confirm(
         "Replace what's in this box?",
         detail: "Those lines haven't been added yet.",
@@ -28,7 +34,12 @@ pub view PasteBox(
         decline: "Keep it",
       )
 
-    if is_wanted { @text = lines }
+    if is_wanted { @paste = Paste { text: lines } }
+  }
+
+  fn set_text(text: Str) {
+    @is_file_refused = false
+    @paste = if text.is_blank() { Paste { text } } else { Paste { ..@paste, text } }
   }
 
   <uploads.DropZone class="paste-box" on.files={open(value)}>
@@ -49,17 +60,30 @@ pub view PasteBox(
       placeholder={placeholder}
       spellcheck="false"
       wrap="off"
-      value={edit @text}
-      on.input={@is_file_refused = false}
+      value={@paste.text}
+      on.input={set_text(value)}
     ></textarea>
     if @is_file_refused {
       <p class="danger" role="alert">
         "That file isn't plain text. Open it, and copy its rows here."
       </p>
     }
-    if not @text.is_blank() { children() }
+    if lacks_year or @paste.year is not none { <YearChoice title={title} year={edit @paste.year}/> }
+    if not @paste.text.is_blank() { children() }
     if not problems.is_empty() { <Problems problems={problems}/> }
   </uploads.DropZone>
+}
+
+view YearChoice(title: Str, edit year: Int?) {
+  <label class="choice">
+    "Year of the dates that have none"
+    <select aria-label="Year of {title.lower_ascii()}" value={edit @year}>
+      <option value="">"Most recent"</option>
+      for year in reverse days.first_year..=Int(days.date_of(analysis.today).year) {
+        <option value="{year}">"{year}"</option>
+      }
+    </select>
+  </label>
 }
 
 view Problems(problems: [Problem]) {
