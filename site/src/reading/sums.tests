@@ -1,4 +1,5 @@
-import ./pastes { Price, is_pointed_out, jotted, paid, pick }
+import ./pastes { Price, calendar, is_pointed_out, jotted, paid, pick }
+import ./takings
 
 const labels: [Str] = [
   "Total", "Day total", "Week:", "MONTH", "Card total", "Total cash", "Cash for the day", "Weekly",
@@ -75,4 +76,20 @@ test "a sum needs no date, and the dates in it don't end a heading" {
 
 test "a heading that can't be read isn't passed over as a sum" {
   expect is_pointed_out("Dec 14 2026\nToday Dec 15")
+}
+
+// The amounts that are counted, and the numbers of the lines that are pointed out.
+fn outcome(text: Str) -> (List<Int>, List<Int>) {
+  pasted = takings.read(text, calendar)
+  (pasted.items.map(it => Int(it.amount)), pasted.problems.map(it => it.line))
+}
+
+test "a bare sum doesn't double her day" {
+  text = each(
+    "Feb 16 2026\n9:00 Ana 65\n10:00 Bo 80\n#",
+    "Feb 16 2026\n9:00 Ana 65\n10:00 Bo 80\n= #",
+    "Date,Client,Amount\n2026-02-16,Ana,65\n2026-02-16,Bo,80\n2026-02-16,,#",
+  )
+  expect outcome(text.replace("#", "145")) == ([6_500, 8_000], [4])
+  expect outcome(text.replace("#", "40")) == ([6_500, 8_000, 4_000], [])
 }
