@@ -93,3 +93,56 @@ test "a bare sum doesn't double her day" {
   expect outcome(text.replace("#", "145")) == ([6_500, 8_000], [4])
   expect outcome(text.replace("#", "40")) == ([6_500, 8_000, 4_000], [])
 }
+
+// With so few amounts, a line often equals a sum by chance.
+type Few = Int where 1 <= it <= 6
+type Jotting = named(Few) | bare(Few) | sum_of_last(Few)
+
+// What's at the top, and how a named payment and a bare figure are written under it.
+const layouts: [(Str, Str, Str)] = [
+  ("Dec 15 2026", "9:00 Ana #", "#"),
+  ("Dec 15 2026", "Зоя # cash", "= $#"),
+  ("Dec 15 2026", "Ana #", "Card #"),
+  ("My notes", "12/15 Ana #", "12/15 #"),
+  ("Date,Client,Amount", "12/15,Ana,#", "12/15,,#"),
+  ("Date,Time,Service,Amount", "12/15,9:00,Cut,#", "12/15,,-,#"),
+  ("Date,Client,Card,Cash", "12/15,Ana,#,", "12/15,,,#"),
+]
+
+test "a bare figure is pointed out just if it adds up named payments just above it" (
+  jottings: List<Jotting>,
+) {
+  for (top, named, bare) in layouts {
+    var lines: List<Text> = [top], above = List<Int>()
+    var counted = List<Int>(), pointed_out = List<Int>()
+    for jotting in jottings {
+      (wording, cents) = match jotting {
+        :named(tens) => (named, tens * 1_000)
+        :bare(tens) => (bare, tens * 1_000)
+        :sum_of_last(count) => (bare, max(above.last_items(count).sum(), 500))
+      }
+
+      lines.push(wording.replace("#", jotted(cents)))
+      sums = List.filled_by(max(above.size - 1, 0), start => above[start..].sum())
+      if wording == bare and sums.has(cents) {
+        pointed_out.push(lines.size)
+        continue
+      }
+
+      counted.push(cents)
+      if wording == bare { above.clear() } else { above.push(cents) }
+    }
+
+    expect (bare, outcome(lines.join("\n"))) == (bare, (counted, pointed_out))
+  }
+}
+
+test "her sum isn't added while a payment that's in it is left out" (prices: (Price, Price)) {
+  (ana, bo, sum) = (jotted(prices.0), jotted(prices.1), jotted(prices.0 + prices.1))
+  for text in [
+    "Dec 15 2026\nAna {ana}\nBo {bo} (10 tip)\n{sum}",
+    "Date,Client,Price,Auth\n12/15,Ana,{ana},\n12/15,Bo,{bo},88123\n12/15,,{sum},",
+  ] {
+    expect outcome(text) == ([Int(prices.0)], [3, 4])
+  }
+}
