@@ -81,6 +81,8 @@ These must always hold:
 
 **Her own sums.** In notes, a line with no time whose only words are ones such as total, day, week or month, perhaps with card or cash, is passed over. So is a sheet's Total row, with or without a date. `Ana 75 total` is a payment. A line that could be either, such as `Salon total 900`, `Takings 900`, `Tuesday 185` or `Balance from Ana 40`, is pointed out.
 
+**A bare sum.** In notes and sheets, a line with no client, service or time is pointed out if it's the sum of two or more named payments just above it, and has no heading just above it. While one of those payments is itself pointed out, so is any bare figure that's more than the rest of them.
+
 **Times.** A figure such as `9.30`, at the start of a line or just after its date, is the time if the line has another amount. With no other, as in `9.30 Ana`, it's the price. A length such as `30 min` isn't an amount. Where that leaves a doubt, as in `Ana 9.30 65`, `12.50 + 2 tip` or `930 Ana 65`, the line is pointed out. On a statement, such a figure is the amount if the running balance bears that out, and the row is pointed out if its other figure may be a balance.
 
 **How it was paid.** Cash, Venmo, Zelle and PayPal count before the amount as well as after it, though a capitalized Cash after a name is a surname. `Ana check 65` and `Ana gift card 65` are pointed out, as is a card beside any other way of paying. In a sheet, a method of Other is cash, and a cell that only names a way of paying counts under Paid, Notes and the like.

@@ -15,7 +15,7 @@ import ./words { Word }
 
 // A line that has only a date is a heading, and gives its date to the lines under it.
 pub fn read(rows: [Row], calendar: Calendar) -> Pasted<Taking> {
-  var pasted = Pasted<Taking> {}, heading: Heading? = none
+  var pasted = Pasted<Taking> {}, heading: Heading? = none, run = sums.Run()
   for row in rows {
     line = row.loose_words()
     var rest = copy line
@@ -25,6 +25,7 @@ pub fn read(rows: [Row], calendar: Calendar) -> Pasted<Taking> {
     if own is :sure(date) { pasted.note_date(date) }
     if own is :sure(date) and minute is none and rest.all(it => words.is_mark(it.text)) {
       heading = Heading { date }
+      run.add_heading()
       _ = sheet.fitting_day(date) catch trouble { pasted.note(row, trouble) }
       continue
     }
@@ -37,8 +38,9 @@ pub fn read(rows: [Row], calendar: Calendar) -> Pasted<Taking> {
     }
 
     date = headings.date_of(own, heading)
-    taking = read_entry(rest, sheet.past_day(date, calendar), minute) catch trouble {
+    taking = read_entry(rest, sheet.past_day(date, calendar), minute, edit run) catch trouble {
       pasted.note(row, trouble)
+      run.add_unread(trouble, words.spelled(words.cells(rest).join(" ")).join(" "))
       if minute is none and may_be_heading(row, trouble) { heading = heading.map(it => it.ended()) }
       continue
     }
@@ -75,7 +77,7 @@ fn states_sum(rest: [Word]) -> Bool {
   sums.is_sum(text) and (text.bytes.any(it => it.is_digit()) or sums.is_total(text))
 }
 
-fn read_entry(rest: [Word], day: BookDay, minute: Minute?) -> Taking {
+fn read_entry(rest: [Word], day: BookDay, minute: Minute?, edit run: sums.Run) -> Taking {
   whole_line = words.cells(rest).join(" ")
 
   // With a time it's an appointment, even for someone called Day, unless it's labeled a total.
@@ -92,7 +94,7 @@ fn read_entry(rest: [Word], day: BookDay, minute: Minute?) -> Taking {
   (names, stated) = names_and_method(rest, charge)
   method = with_cash_before(rest[..charge.start], stated)
   if tenders.is_split(method) { fail Trouble.split_tender }
-  Taking {
+  taking = Taking {
     day,
     minute,
     client: names.get(0) else "",
@@ -100,6 +102,9 @@ fn read_entry(rest: [Word], day: BookDay, minute: Minute?) -> Taking {
     amount: refunds.signed(charge.paid, whole_line),
     tender: tenders.named_in(method) else :card,
   }
+
+  run.add([taking])
+  taking
 }
 
 // Adds to the way of paying any that comes before the price, as in "Ana venmo 65".

@@ -36,6 +36,7 @@ pub type Trouble =
   | split_tender
   | unclear_method
   | may_be_sum
+  | bare_sum
   | unplaced_money
   | unknown_column(Text)
   | discounted
@@ -74,6 +75,7 @@ pub table reason(trouble: Trouble) -> Text {
   :split_tender             => "was paid in two ways, so it needs a line for each"
   :unclear_method           => "may say how it was paid, so put that after the amount, like “65 card” or “65 check”"
   :may_be_sum               => "looks like a total, so if it's a payment, begin it with the client's full name"
+  :bare_sum => "may be the sum of the lines above it, so if it's a payment, give it a name or a time"
   :unplaced_money           => "has amounts that don't add up to a payment, so fill in what was paid"
   :unknown_column(name)     => "has a figure under “{name}” that isn't counted, so add a Total Paid column, or delete that one if it isn't a payment"
   :discounted               => "has a discount, so add a Total Paid column, or delete the discount if it has come off already"

@@ -146,3 +146,18 @@ test "her sum isn't added while a payment that's in it is left out" (prices: (Pr
     expect outcome(text) == ([Int(prices.0)], [3, 4])
   }
 }
+
+test "a figure with a name, a time or no named payments above it isn't their sum" {
+  expect outcome("Date,Amount\n12/15,40\n12/15,40\n12/15,80") == ([4_000, 4_000, 8_000], [])
+  last = each("Cy 145", "11:00 145", "Dec 16\n145")
+  expect outcome("Dec 15\nAna 65\nBo 80\n{last}") == ([6_500, 8_000, 14_500], [])
+
+  // This is less than Ana's alone, whatever Bo paid.
+  expect outcome("Dec 15\nAna 65\nBo 80 (10 tip)\n40") == ([6_500, 4_000], [3])
+}
+
+test "a sum may have tips, refunds, both ways of paying and several days in it" {
+  expect outcome("Dec 15\nAna 65 + 10 tip\nDec 16\nBo refund 20\nTotal 55\n55").1 == [6]
+  expect outcome("Date,Client,Card,Cash\n12/15,Ana,65,10\n12/16,Bo,,20\n12/16,,65,30").1 == [4]
+  expect outcome("Date,Client,Card,Cash\n12/15,Ana,65,10\n12/15,,75,").1 == []
+}

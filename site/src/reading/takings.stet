@@ -50,11 +50,13 @@ fn read_section(edit pasted: Pasted<Taking>, section: Section, calendar: Calenda
   header = section.header
   columns = Columns(header, section.rows, calendar)
   pasted.summed = columns.money.summed().map(it => header.names[it])
+  var run = sums.Run()
   for row in section.rows {
     if not row.has_figures() or is_total(row, columns, calendar) { continue }
     pasted.note_date(row.date(columns.date, columns.weekday, calendar).0)
-    found = read_row(row, header, columns, calendar) catch trouble {
+    found = read_row(row, header, columns, calendar, edit run) catch trouble {
       pasted.note(row, trouble)
+      run.add_unread(trouble, "{row.cell(columns.client)} {row.cell(columns.service)}")
       continue
     }
 
@@ -126,7 +128,13 @@ fn is_total(row: Row, columns: Columns, calendar: Calendar) -> Bool {
   sums.begins_as_total(row.text) and not has_date(row.cell(columns.date), calendar)
 }
 
-fn read_row(row: Row, header: Header, columns: Columns, calendar: Calendar) -> List<Taking> {
+fn read_row(
+  row: Row,
+  header: Header,
+  columns: Columns,
+  calendar: Calendar,
+  edit run: sums.Run,
+) -> List<Taking> {
   header.check_width(row)
   notes = columns.notes.map(it => Text(row.cell(it))).join(" ")
   columns.marks.check(row, columns.money.gives_payment(row))
@@ -147,9 +155,12 @@ fn read_row(row: Row, header: Header, columns: Columns, calendar: Calendar) -> L
   remarks = "{notes} {service} {refund_marks(row, columns)}"
   parts = payments.in_row(row, columns.money, method_in(row, columns))
   if parts.is_empty() { fail Trouble.unwanted }
-  parts.map(((amount, tender)) => {
+  found = parts.map(((amount, tender)) => {
     Taking { day, minute, client, service, amount: refunds.signed(amount, remarks), tender }
   })
+
+  run.add(found)
+  found
 }
 
 fn method_in(row: Row, columns: Columns) -> Text {
