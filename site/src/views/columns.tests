@@ -1,0 +1,36 @@
+import test_tabs { BrowserTab, open_tab }
+import ../salon { read }
+
+with test_tabs
+
+fn open_sheet(text: Str) -> BrowserTab {
+  tab = open_tab("/")
+  tab.type("Your takings", text)
+  tab
+}
+
+fn summary(tab: BrowserTab) -> Text? { read(tab, ".understood span").first() }
+
+test "an export with Amt paid beside CC is read once she ignores that column" {
+  tab = open_sheet("Date,Client,Price,Tip,Amt paid,Cash,CC\n2027-02-16,Ana,65,10,75,,75")
+  expect read(tab, ".doubts label > span") == ["Amt paid"] and read(tab, ".problems li").size == 1
+  tab.type("Amt paid", "Ignore it")
+  expect read(tab, ".understood > *, .problems li")
+    == ["1 payment, Feb 16, 2027", "$75.00 by card and $0.00 in cash."]
+}
+
+test "a row waits for a choice on each doubtful column, and the summary follows them" {
+  tab = open_sheet("Date,Client,Price,Retail,Discount,Auth\n2027-02-16,Ana,100,20,15,88123")
+  for (name, use) in [("Retail", "Add it"), ("Discount", "Take it off"), ("Auth", "Ignore it")] {
+    expect read(tab, ".problems li").size == 1 and tab.is_disabled("Match them up")
+    tab.type(name, use)
+  }
+
+  expect summary(tab) == "$105.00 by card and $0.00 in cash." and read(tab, ".problems li") == []
+  tab.type("Discount", "Ignore it")
+  expect summary(tab) == "$120.00 by card and $0.00 in cash."
+  expect read(tab, ".doubts label > span") == ["Retail", "Discount", "Auth"]
+  tab.click("Match them up")
+  tab.click("Payments")
+  expect read(tab, "tbody td").has("$120.00")
+}
