@@ -1,4 +1,5 @@
 import test_tabs { BrowserTab, open_tab }
+import ../rules/money { Currency }
 import ../salon { read }
 
 with test_tabs
@@ -33,4 +34,26 @@ test "a row waits for a choice on each doubtful column, and the summary follows 
   tab.click("Match them up")
   tab.click("Payments")
   expect read(tab, "tbody td").has("$120.00")
+}
+
+type Letter = Int where 0 <= it < 26
+type Dollars = Int where 1 <= it <= 40
+
+table Answer | option: Str   | sign: Int {
+  plus       | "Add it"      | 1
+  minus      | "Take it off" | -1
+  nothing    | "Ignore it"   | 0
+}
+
+test "whatever its columns are called, she can have a sheet counted as she means it" (
+  extras: [(Letter, Dollars, Answer); 2],
+) {
+  set_time_limit(120s)
+  names = List.filled_by(2, at => "{["Za", "Zo"][at]}{Char(u8(97 + extras[at].0))}")
+  cells = extras.map(it => "{it.1}")
+  tab = open_sheet("Date,Client,Price,{names.join(",")}\n2027-02-16,Ana,100,{cells.join(",")}")
+  expect read(tab, ".doubts label > span") == names
+  for at, name in names { tab.type(name, extras[at].2.option) }
+  cents = 100 * (100 + extras.sum(it => it.1 * it.2.sign))
+  expect summary(tab) == "{Currency.dollar.show(cents)} by card and $0.00 in cash."
 }
