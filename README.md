@@ -70,6 +70,7 @@ Next week, choose *Paste more*. Lines that you already have aren't added twice. 
 These must always hold:
 - Money that a pasted line says a client paid is counted once, or the line is pointed out before she adds it.
 - A line is filed under the day that the paste gives it, or is pointed out. It's never added under a date that its own weekday, or the year that she chose for it, contradicts.
+- A figure in a doubtful column is counted just as she chose, once, or its row is pointed out.
 - A total, a balance or a time of day is never taken for a payment or a deposit.
 - What the statement shows as money going out is never a deposit.
 
@@ -103,6 +104,13 @@ These must always hold:
 - Two or more columns that add up to the Amount on every row only itemize it, and a column such as a lone Card may repeat the payment.
 
 A column is passed over if its name shows that it isn't a client's money, as Booking ID, Duration, Card Fee, Net Total and Commission do. A discount beside a bare price is pointed out. In a cell of text, a figure is noticed under Retail or Products as it would be in notes. Under other names it's noticed only if it has a currency's sign, and never in the service's name.
+
+**Doubtful columns.** For each column that has rows pointed out in this way, a discount included, the form asks what to do, and those rows wait for her answer. Exports with different column names are asked about separately, and editing the names asks again.
+- *Add it* adds the figure to the row's payment, or to its card part if it has two. A row whose total is shown to have the figure already stays as it is.
+- *Take it off* makes that payment smaller, whatever the figure's sign, unless the price and the total show that it has come off already. A row is pointed out if that's more than was paid.
+- *Ignore it* gives what deleting the column gives.
+
+A cell that's to be added or taken off has to hold one amount, so `10%` and `2 gels at 20` are pointed out.
 
 **A sheet's tips.** A tip is added to its row's payment, and to the card part if the row has both, unless the total or the price shows that it's already included. A total is taken to include the tips, unless it's just the price with its tax and discount. A card tip goes on the card, and a cash tip beside a card payment is a cash payment of its own. A tip that's given only as a percentage is pointed out.
 

@@ -119,6 +119,11 @@ pub fn MoneyColumns.new(header: Header, rows: [Row]) -> MoneyColumns {
     }
   }
 
+  is_bare = found.by_tender.is_empty() and paid is none and total is none
+  if is_bare and found.discount is some(at) {
+    found.others.push(OtherColumn { at, name: header.names[at], kind: :discount, is_purchase: false })
+  }
+
   found
 }
 

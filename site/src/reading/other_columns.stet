@@ -2,20 +2,23 @@
 // paid, such as Retail, unless the column's name shows that it's something else.
 import ../rules/money { Cents }
 import ./amounts
+import ./doubts { Use }
 import ./money_columns { is_plain }
 import ./prices
-import ./sheet { Header, Row }
+import ./sheet { Header, Row, Trouble }
 import ./sums
 import ./words
 
 pub type Kind =
   | unknown
-  | label    // A number such as Booking ID or Duration, unless it has a currency's sign.
-  | service  // Its text may quote a price, but a cell that's only a figure may be money.
-  | echo     // It may just repeat the payment, as a lone Card column does.
-  | card     // The same, or else it has the card's last four digits.
+  | label     // A number such as Booking ID or Duration, unless it has a currency's sign.
+  | service   // Its text may quote a price, but a cell that's only a figure may be money.
+  | echo      // It may just repeat the payment, as a lone Card column does.
+  | card      // The same, or else it has the card's last four digits.
+  | discount  // A bare price doesn't say whether it has come off yet.
 
-pub data OtherColumn { at: Int, name: Text, kind: Kind, is_purchase: Bool }
+// `use` is what she chose for it. One that she ignores isn't in the sheet any more.
+pub data OtherColumn { at: Int, name: Text, kind: Kind, is_purchase: Bool, use: Use? = none }
 
 // A name is a label if it has one of the first words, or ends in one of the others.
 const label_words: [Str] = ["id", "number", "phone", "duration", "qty", "quantity"]
@@ -111,8 +114,32 @@ fn is_unpaid(name: Str) -> Bool {
         .all(it => is_plain(it) or unpaid_words.has(it) or unpaid_qualifiers.has(it)))
 }
 
-// The money that a row may have in this column.
+pub fn OtherColumn.has_figure(self, row: Row) -> Bool {
+  if @kind != :discount and @use is none { return @noticed_in(row) != 0 }
+  row.cell(@at).bytes.any(it => it is '1'..='9')
+}
+
+// The money that a row has in this column. If she has chosen to count it, it has to be plain.
 pub fn OtherColumn.money_in(self, row: Row) -> Cents {
+  if @use is none or not @has_figure(row) { return @noticed_in(row) }
+  @sole_amount(row) else fail Trouble.not_an_amount(self)
+}
+
+// "Shampoo 20" has just one amount, but "10%" and "2 gels at 20" don't.
+fn OtherColumn.sole_amount(self, row: Row) -> Cents? {
+  is_rate = @name.has('%') or words.mentions(@name, ["percent", "percentage", "pct", "rate"])
+  if @kind == :discount and is_rate { return none }
+  cell = row.cell(@at)
+  if amounts.read(cell) is some(cents) { return cents }
+
+  [figure] =
+    cell.words().list().filter(word => word.bytes.any(it => it.is_digit())) else return none
+  has_minus = ["-", "−", "–"].any(it => figure.contains(it))
+  if has_minus or @noticed_in(row) == 0 { none } else { @noticed_in(row) }
+}
+
+// The money that a row may have in this column.
+fn OtherColumn.noticed_in(self, row: Row) -> Cents {
   cell = row.cell(@at)
   if not cell.bytes.any(it => it.is_digit()) { return 0 }
   has_sign = amounts.currency_in(cell) is not none
@@ -140,10 +167,10 @@ pub fn is_whole_bill(name: Str) -> Bool { words.mentions(name, bill_words) }
 // them, and every row, since one figure may equal another by chance.
 pub fn only_itemize(others: [OtherColumn], amount: Int, rows: [Row]) -> Bool {
   items = others.filter(
-    column => column.kind is :unknown | :service and rows.any(it => column.money_in(it) != 0)
+    column => column.kind is :unknown | :service and rows.any(it => column.noticed_in(it) != 0)
   )
   items.size > 1
     and rows.all(
-      row => items.sum(it => it.money_in(row)) == (amounts.read(row.cell(amount)) else 0)
+      row => items.sum(it => it.noticed_in(row)) == (amounts.read(row.cell(amount)) else 0)
     )
 }

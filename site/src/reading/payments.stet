@@ -3,6 +3,7 @@ import ../rules/money { Amount, Cents }
 import ../rules/records { Tender }
 import ./amounts
 import ./money_columns { MoneyColumns }
+import ./other_columns { OtherColumn }
 import ./sheet { Row, Trouble }
 import ./tenders
 
@@ -18,7 +19,10 @@ pub fn in_row(row: Row, columns: MoneyColumns, method: Str) -> List<(Amount, Ten
   (written, tips) = (parts.sum(it => it.cents), tips_in(row, columns))
   total = stated(row, columns.total)
   if parts.is_empty() and has_stray_money(row, columns) { fail Trouble.unplaced_money }
-  if not parts.is_empty() and may_lack_discount(row, columns) { fail Trouble.discounted }
+
+  // A discount has nothing to come off a visit that was free.
+  var others = columns.others.filter(it => it.has_figure(row))
+  if parts.is_empty() and others.all(it => it.kind == :discount) { others.clear() }
 
   // The card is charged for the tax too, and anything but a bare price usually has it already.
   lacks_tax = if columns.by_tender.is_empty() {
@@ -28,14 +32,9 @@ pub fn in_row(row: Row, columns: MoneyColumns, method: Str) -> List<(Amount, Ten
   }
 
   tax = if lacks_tax { row.amount(columns.tax) } else { 0 }
-  included = tips_included(row, columns, written + tax, tips)
+  included = tips_included(row, columns, others, written + tax, tips)
 
-  main: Tender = if parts.any(it => it.tender == :card) {
-    :card
-  } else {
-    parts.first()?.tender else tenders.named_in(method) else :card
-  }
-
+  main = main_tender(parts, method)
   add(edit parts, tax + tips.plain - included.plain, main)
   for (tender, tip, inside) in [
     (Tender.card, tips.card, included.card),
@@ -55,7 +54,12 @@ pub fn in_row(row: Row, columns: MoneyColumns, method: Str) -> List<(Amount, Ten
     fail Trouble.unplaced_money
   }
 
-  check_others(row, columns, parts.sum(it => it.cents), tips.sum())
+  paid = parts.sum(it => it.cents)
+  unplaced = unplaced_columns(row, columns, others, paid, tips.sum())
+  doubtful = others.filter(it => unplaced.has(it) or it.use == some(:take_off))
+  placed = extras_in(row, others.filter(it => not doubtful.has(it)))
+  beyond = bill(row, columns).map(it => paid - tips.sum() - it - placed) else 0
+  apply_choices(edit parts, row, doubtful, method, beyond)
   parts
     .filter(it => it.cents != 0)
     .map(it => (Amount.of(it.cents) else fail Trouble.no_amount, it.tender))
@@ -68,6 +72,12 @@ fn written_parts(row: Row, columns: MoneyColumns, method: Str) -> List<Part> {
 
   if tenders.is_split(method) { fail Trouble.split_tender }
   [Part { cents: row.amount(columns.amount), tender: tenders.named_in(method) else :card }]
+}
+
+// What's added to a payment goes on the card, if any of it was paid that way.
+fn main_tender(parts: [Part], method: Str) -> Tender {
+  used = parts.filter(it => it.cents != 0).map(it => it.tender)
+  if used.has(:card) { :card } else { used.first() else tenders.named_in(method) else :card }
 }
 
 fn add(edit parts: List<Part>, cents: Cents, tender: Tender) {
@@ -84,17 +94,16 @@ fn stated(row: Row, column: Int?) -> Cents? {
   if cents == 0 { none } else { cents }
 }
 
-// A bare price doesn't say whether a discount has come off it yet.
-fn may_lack_discount(row: Row, columns: MoneyColumns) -> Bool {
-  is_bare = columns.by_tender.is_empty() and columns.paid is none and columns.total is none
-  is_bare and row.cell(columns.discount).bytes.any(it => it is '1'..='9')
-}
-
 // What the client owed before any tip.
 fn bill(row: Row, columns: MoneyColumns) -> Cents? {
   if columns.price == columns.amount { return none }
   (tax, discount) = (stated(row, columns.tax) else 0, stated(row, columns.discount) else 0)
   (try stated(row, columns.price)) + tax - discount.abs()
+}
+
+// What may have been charged on top of that.
+fn extras_in(row: Row, others: [OtherColumn]) -> Cents {
+  others.filter(it => it.kind is :unknown | :service).sum(it => it.money_in(row))
 }
 
 fn tips_in(row: Row, columns: MoneyColumns) -> Tips {
@@ -119,16 +128,25 @@ fn tips_in(row: Row, columns: MoneyColumns) -> Tips {
 }
 
 // Which tips the amount paid already has. It has none unless the bill or the total shows it.
-fn tips_included(row: Row, columns: MoneyColumns, paid: Cents, tips: Tips) -> Tips {
+fn tips_included(
+  row: Row,
+  columns: MoneyColumns,
+  others: [OtherColumn],
+  paid: Cents,
+  tips: Tips,
+) -> Tips {
   if tips.sum() == 0 { return tips }
   (owed, total) = (bill(row, columns), stated(row, columns.total))
   choices = [tips, Tips { ..tips, cash: 0 }, Tips {}]
 
   // The price doesn't overrule a final total, which can lack only a tip that was handed to her.
   by_bill = choices[..if columns.is_total_final and paid == total { 2 } else { 3 }]
-  extras = columns.others.filter(it => it.kind is :unknown | :service).sum(it => it.money_in(row))
-  for due in [owed.map(it => it + extras), owed] {
-    if by_bill.first_where(it => paid - it.sum() == due) is some(found) { return found }
+  if owed is some(bare) {
+    extras = extras_in(row, others.filter(it => it.use is none))
+    changes = others.filter(it => it.use is not none).map(it => change(it, row, paid < 0))
+    for due in sums_of_some(changes).map(it => bare + extras + it) + [bare] {
+      if by_bill.first_where(it => paid - it.sum() == due) is some(found) { return found }
+    }
   }
 
   if total is none { return Tips {} }
@@ -144,19 +162,24 @@ fn has_stray_money(row: Row, columns: MoneyColumns) -> Bool {
   })
 }
 
-// Fails if a row has money in another column, unless something shows that `paid` includes it.
-fn check_others(row: Row, columns: MoneyColumns, paid: Cents, tips: Cents) {
+// Those of a row's other columns whose money isn't shown to be in `paid`.
+fn unplaced_columns(
+  row: Row,
+  columns: MoneyColumns,
+  others: [OtherColumn],
+  paid: Cents,
+  tips: Cents,
+) -> List<OtherColumn> {
   is_by_tender = not columns.by_tender.is_empty()
   repeated = [paid, paid - tips, stated(row, columns.price) else 0]
-  unplaced = columns.others.filter(column => {
-    cents = column.money_in(row)
-    is_repeat = column.kind is :echo | :card and repeated.has(cents)
+  unplaced = others.filter(column => {
+    is_repeat =
+      column.use is none and column.kind is :echo | :card and repeated.has(column.money_in(row))
 
     // Whatever was bought, it was paid for in one of the ways that have a column.
-    cents != 0 and not is_repeat and not (column.is_purchase and is_by_tender and paid != 0)
+    not is_repeat and not (column.is_purchase and is_by_tender and paid != 0)
   })
 
-  first = unplaced.first() else return
   has_total = stated(row, columns.total) is not none
   is_included = if has_total and (columns.is_total_final or is_by_tender) {
     true
@@ -167,5 +190,46 @@ fn check_others(row: Row, columns: MoneyColumns, paid: Cents, tips: Cents) {
     has_total and paid != tips
   }
 
-  if not is_included { fail Trouble.unknown_column(first.name) }
+  if is_included { [] } else { unplaced }
+}
+
+// Adds each column's figure or takes it off, as she chose. If some of those changes come to just
+// what the payment has `beyond` its bill, they've been made already.
+fn apply_choices(
+  edit parts: List<Part>,
+  row: Row,
+  doubtful: [OtherColumn],
+  method: Str,
+  beyond: Cents,
+) {
+  if doubtful.is_empty() { return }
+  waiting = doubtful.filter(it => it.use is none)
+  if not waiting.is_empty() { fail Trouble.doubtful(waiting) }
+
+  parts.retain(it => it.cents != 0)
+  tender = main_tender(parts, method)
+  before = parts.first_where(it => it.tender == tender)?.cents else 0
+  changes = doubtful.map(it => change(it, row, before < 0))
+  is_made = beyond != 0 and sums_of_some(changes).has(beyond)
+  after = before + changes.sum() - if is_made { beyond } else { 0 }
+
+  is_reversed = after != 0 and (after < 0) != (before < 0)
+  if is_reversed and doubtful.any(it => it.use == some(:take_off)) { fail Trouble.too_much_off }
+  add(edit parts, after - before, tender)
+}
+
+// What's taken off makes a sale or a refund smaller, whatever sign it's written with.
+fn change(column: OtherColumn, row: Row, is_refund: Bool) -> Cents {
+  cents = column.money_in(row)
+  if column.use == some(:add) { cents } else if is_refund { cents.abs() } else { -cents.abs() }
+}
+
+// What any few of these come to, beginning with all of them.
+fn sums_of_some(changes: [Cents]) -> List<Cents> {
+  var sums = Set.of([changes.sum()])
+  for cents in changes {
+    for sum in copy sums { sums.add(sum - cents) }
+  }
+
+  sums.keys()
 }

@@ -5,6 +5,8 @@ import ../rules/days { BookDay, Weekday }
 import ../rules/money { Amount }
 import ./amounts
 import ./dates { Calendar, Dated }
+import ./doubts { Doubt }
+import ./other_columns { OtherColumn }
 import ./words { Word }
 
 pub data Row { number: Int, text: Text, cells: List<Text> }
@@ -19,6 +21,8 @@ pub data Pasted<T: Owned> {
   skipped: Int = 0,
   // The names of the columns that were added up for each amount, if the paste has names.
   summed: List<Text> = [],
+  // The columns that she has to make a choice for, or has made one for.
+  doubts: List<Doubt> = [],
   // Whether any of its dates has no year.
   lacks_year: Bool = false,
 }
@@ -38,8 +42,9 @@ pub type Trouble =
   | may_be_sum
   | bare_sum
   | unplaced_money
-  | unknown_column(Text)
-  | discounted
+  | doubtful(List<OtherColumn>)
+  | not_an_amount(OtherColumn)
+  | too_much_off
   | tip_in_percent
   | time_or_amount
   | unclear_tip
@@ -75,10 +80,11 @@ pub table reason(trouble: Trouble) -> Text {
   :split_tender             => "was paid in two ways, so it needs a line for each"
   :unclear_method           => "may say how it was paid, so put that after the amount, like “65 card” or “65 check”"
   :may_be_sum               => "looks like a total, so if it's a payment, begin it with the client's full name"
-  :bare_sum => "may be the sum of the lines above it, so if it's a payment, give it a name or a time"
+  :bare_sum                 => "may be the sum of the lines above it, so if it's a payment, give it a name or a time"
   :unplaced_money           => "has amounts that don't add up to a payment, so fill in what was paid"
-  :unknown_column(name)     => "has a figure under “{name}” that isn't counted, so add a Total Paid column, or delete that one if it isn't a payment"
-  :discounted               => "has a discount, so add a Total Paid column, or delete the discount if it has come off already"
+  :doubtful(columns)        => "has a figure under {quoted(columns)} that isn't counted, so choose above what to do with it"
+  :not_an_amount(column)    => "has something other than one amount under {quoted([column])}, so write just the amount there"
+  :too_much_off             => "has more to take off than was paid"
   :tip_in_percent           => "gives its tip as a percentage, so it needs a Tip column with the amount"
   :time_or_amount           => "has a figure that could be a time or an amount, so write it like 9:30 or $9.30"
   :unclear_tip              => "doesn't make its tip clear, so write it like “65 + 10 tip” or “75 incl 10 tip”"
@@ -88,6 +94,12 @@ pub table reason(trouble: Trouble) -> Text {
   :extra_cells              => "has more cells than there are column names"
   :above_names              => "is above the column names, so paste it by itself"
   :may_be_bank_sum          => "looks like a total, so if it's a deposit, take out its first word"
+}
+
+fn quoted(columns: [OtherColumn]) -> Text {
+  columns
+    .map(it => if it.name.is_empty() { "a column with no name" } else { "“{it.name}”" })
+    .join(" and ")
 }
 
 // A weekday that doesn't fit its date usually means that it's from another year.
@@ -186,8 +198,28 @@ pub fn Row.amount(self, column: Int?) -> Amount {
 // A row of column names.
 pub data Header { names: List<Text> }
 
-// Column names, and the rows under them.
-pub data Section { header: Header, rows: List<Row> }
+// Column names, the line that they're on, and the rows under them.
+pub data Section { header: Header, line: Int, rows: List<Row> }
+
+// The same section, as if she had deleted these columns from it.
+pub fn Section.without(self, columns: [Int]) -> Section {
+  if columns.is_empty() { return self }
+  rows = @rows.map(row => {
+    cells = deleted(row.cells, columns)
+    Row { ..row, text: cells.join(","), cells }
+  })
+
+  Section { header: Header { names: deleted(@header.names, columns) }, line: @line, rows }
+}
+
+fn deleted(cells: [Text], columns: [Int]) -> List<Text> {
+  var kept = List<Text>()
+  for at, cell in cells {
+    if not columns.has(at) { kept.push(cell) }
+  }
+
+  kept
+}
 
 // The rows above any column names, and then a section for each export in the paste. The first
 // names have to be near the top, under no more than a title.
@@ -196,7 +228,7 @@ pub fn sections(all: [Row], amount_names: [Str]) -> (List<Row>, List<Section>) {
   for at, row in all {
     may_be_names = at < 10 or not found.is_empty()
     if may_be_names and is_header(row, amount_names, found.is_empty()) {
-      found.push(Section { header: Header { names: row.cells }, rows: [] })
+      found.push(Section { header: Header { names: row.cells }, line: row.number, rows: [] })
     } else if found.is_empty() {
       above.push(row)
     } else {

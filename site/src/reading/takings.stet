@@ -3,6 +3,7 @@ import ../rules/records { Taking }
 import ./amounts
 import ./dates { Calendar }
 import ./diary
+import ./doubts { Choices, Column, Doubt }
 import ./money_columns { MoneyColumns, price_names, total_names }
 import ./payments
 import ./refunds
@@ -32,36 +33,63 @@ const method_words: [Str] = [
   "notes",
 ]
 
-pub fn read(text: Str, calendar: Calendar) -> Pasted<Taking> {
+pub fn read(text: Str, calendar: Calendar, choices: Choices = Map()) -> Pasted<Taking> {
   (above, sections) = sheet.sections(sheet.rows(text), total_names + price_names)
   notes = diary.read(above, calendar)
   if sections.is_empty() { return notes }
 
   var pasted = Pasted<Taking> {}
   pasted.note_above(above, notes)
-  for section in sections { read_section(edit pasted, section, calendar) }
+  is_mixed = sections.any(it => it.header != sections[0].header)
+  for section in sections {
+    for column in read_section(edit pasted, section, calendar, choices) {
+      if pasted.doubts.any(it => it.column == column) { continue }
+      pasted.doubts.push(Doubt(column, if is_mixed { section.line } else { none }))
+    }
+  }
 
   // No one sum describes exports that have different columns.
-  if sections.any(it => it.header != sections[0].header) { pasted.summed = [] }
+  if is_mixed { pasted.summed = [] }
   pasted
 }
 
-fn read_section(edit pasted: Pasted<Taking>, section: Section, calendar: Calendar) {
-  header = section.header
-  columns = Columns(header, section.rows, calendar)
+// Returns the columns that she has to make a choice for, or has made one for.
+fn read_section(
+  edit pasted: Pasted<Taking>,
+  whole: Section,
+  calendar: Calendar,
+  choices: Choices,
+) -> List<Column> {
+  all = List.filled_by(whole.header.names.size, at => Column { header: whole.header, at })
+  ignored = all.filter(it => choices.get(it) == some(:ignore)).map(it => it.at)
+  kept = all.filter(it => not ignored.has(it.at))
+  Section { header, rows, .. } = whole.without(ignored)
+
+  var columns = Columns(header, rows, calendar), doubtful = Set.of(ignored)
+  for edit other in columns.money.others {
+    other.use = choices.get(kept[other.at])
+    if other.use is not none { doubtful.add(kept[other.at].at) }
+  }
+
   pasted.summed = columns.money.summed().map(it => header.names[it])
   var run = sums.Run()
-  for row in section.rows {
+  for number, row in rows {
     if not row.has_figures() or is_total(row, columns, calendar) { continue }
     pasted.note_date(row.date(columns.date, columns.weekday, calendar).0)
     found = read_row(row, header, columns, calendar, edit run) catch trouble {
-      pasted.note(row, trouble)
+      pasted.note(whole.rows[number], trouble)
+      if trouble is :doubtful(others) {
+        for other in others { doubtful.add(kept[other.at].at) }
+      }
+
       run.add_unread(trouble, "{row.cell(columns.client)} {row.cell(columns.service)}")
       continue
     }
 
     pasted.items.append(found)
   }
+
+  all.filter(it => doubtful.has(it.at))
 }
 
 data Columns {

@@ -30,7 +30,11 @@ fn calendar_for(order: dates.Order, year: Int?) -> Calendar {
   Calendar { is_month_first: month_first, today: analysis.today, year }
 }
 
-live pasted_takings = takings.read(@takings_box.text, calendar_for(@orders[0], @takings_box.year))
+live pasted_takings = takings.read(
+  @takings_box.text,
+  calendar_for(@orders[0], @takings_box.year),
+  choices: @takings_box.choices,
+)
 
 live pasted_credits =
   statement.read(@statement_box.text, calendar_for(@orders[1], @statement_box.year))
@@ -80,6 +84,7 @@ pub view PasteForm(children: view(), on.added) {
         placeholder={takings_sample}
         paste={edit @takings_box}
         lacks_year={@pasted_takings.lacks_year}
+        doubts={@pasted_takings.doubts}
         problems={@pasted_takings.problems}
       >
         <TakingsRead/>

@@ -147,7 +147,7 @@ test "a column that isn't counted is named before she adds its row, and a total 
   tab = open_tab("/")
   tab.type("Your takings", "Date,Client,Price,Retail,Method\n2026-12-15,Ana,65,20,Card")
   expect read(tab, ".problems li") == [
-    "Line 2 has a figure under “Retail” that isn't counted, so add a Total Paid column, or delete that one if it isn't a payment: 2026-12-15,Ana,65,20,Card",
+    "Line 2 has a figure under “Retail” that isn't counted, so choose above what to do with it: 2026-12-15,Ana,65,20,Card",
   ]
   expect tab.is_disabled("Match them up")
   tab.type("Your takings", "Date,Client,Price,Retail,Total Paid\n2026-12-15,Ana,65,20,85")

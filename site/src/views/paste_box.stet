@@ -3,11 +3,12 @@ import icons { Icon }
 import uploads
 import widgets/dialog
 import ../analysis
+import ../reading/doubts { Choices, Column, Doubt, Use }
 import ../reading/sheet { Problem }
 import ../rules/days
 
 // What's in a box, and what she has chosen for it.
-pub data Paste { text: Text = "", year: Int? = none }
+pub data Paste { text: Text = "", year: Int? = none, choices: Choices = Map() }
 
 pub view PasteBox(
   title: Str,
@@ -15,6 +16,7 @@ pub view PasteBox(
   placeholder: Str,
   edit paste: Paste,
   lacks_year: Bool,
+  doubts: [Doubt] = [],
   problems: [Problem],
   children: view(),
 ) {
@@ -69,6 +71,7 @@ pub view PasteBox(
       </p>
     }
     if lacks_year or @paste.year is not none { <YearChoice title={title} year={edit @paste.year}/> }
+    if not doubts.is_empty() { <ColumnChoices doubts={doubts} choices={edit @paste.choices}/> }
     if not @paste.text.is_blank() { children() }
     if not problems.is_empty() { <Problems problems={problems}/> }
   </uploads.DropZone>
@@ -84,6 +87,25 @@ view YearChoice(title: Str, edit year: Int?) {
       }
     </select>
   </label>
+}
+
+view ColumnChoices(doubts: [Doubt], edit choices: Choices) {
+  fn choose(column: Column, chosen: Use?) {
+    if chosen is some(use) { @choices[column] = use } else { @choices.swap_remove(column) }
+  }
+
+  <fieldset class="doubts">
+    <legend>"What should each of these columns do to a payment?"</legend>
+    for doubt in doubts key doubt.column {
+      <label class="choice">
+        <span>{doubt.label}</span>
+        <select value={@choices.get(doubt.column)} on.change={choose(doubt.column, value)}>
+          <option value="">"Choose…"</option>
+          for use in Use.all { <option value={use.name}>{use.label}</option> }
+        </select>
+      </label>
+    }
+  </fieldset>
 }
 
 view Problems(problems: [Problem]) {
