@@ -178,3 +178,33 @@ test "a choice for one export leaves another's column of that name alone" {
   text = "{row_of("Price,Card", "65,85")}\n{row_of("Card,Cash", "40,")}"
   expect paid(text, [("Card, on line 1", :ignore)]) == [(6_500, :card), (4_000, :card)]
 }
+
+test "a column is asked about if its figure may be all of a payment, or the rest of it" (
+  card: Price,
+  other: Price,
+  tip: Tip?,
+) {
+  (a, b, t) = (jotted(card), jotted(other), tip.map(it => jotted(it)) else "")
+  (alone, both) = (other + (tip else 0), card + other + (tip else 0))
+  for (names, cells, due) in [
+    ("Price,Tip,Zed", ",{t},{b}", alone),
+    ("Price,Tip,Zed,Tax,Fee", ",{t},{b},2,1", alone + 200),
+    ("Card,Cash,Tip,Zed", ",,{t},{b}", alone),
+    ("Price,Card,Cash,Tip,Zed", "{b},,,{t},{b}", alone),
+    ("Card,Cash,Tip,Zed,Total", "{a},,{t},{b},{jotted(both)}", both),
+  ] {
+    text = row_of(names, cells)
+    expect (text, asked(text), is_pointed_out(text, [])) == (text, ["Zed"], true)
+    expect (text, paid(text, [("Zed", :add)])) == (text, [(due, :card)])
+  }
+}
+
+test "no choice stands in for a price or a total that wasn't paid" {
+  (names, cells) = each(
+    ("Price,Amount Paid,Zed", "30,,45"),
+    ("Price,Card,Cash,Zed", "65,,,20"),
+    ("Card,Cash,Zed,Total", "50,,20,80"),
+  )
+
+  expect is_pointed_out(row_of(names, cells), [("Zed", each(Use.add, Use.take_off, Use.ignore))])
+}

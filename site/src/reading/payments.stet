@@ -16,13 +16,52 @@ fn Tips.sum(self) -> Cents { @plain + @card + @cash }
 
 pub fn in_row(row: Row, columns: MoneyColumns, method: Str) -> List<(Amount, Tender)> {
   var parts = written_parts(row, columns, method).filter(it => it.cents != 0)
-  (written, tips) = (parts.sum(it => it.cents), tips_in(row, columns))
-  total = stated(row, columns.total)
-  if parts.is_empty() and has_stray_money(row, columns) { fail Trouble.unplaced_money }
+  tips = tips_in(row, columns)
+  is_blank = parts.is_empty() and row.is_blank(columns.amount else columns.total)
+  unpaid_price = if is_blank { stated(row, columns.price) } else { none }
+  due = stated(row, columns.total) else unpaid_price else 0
 
   // A discount has nothing to come off a visit that was free.
   var others = columns.others.filter(it => it.has_figure(row))
   if parts.is_empty() and others.all(it => it.kind == :discount) { others.clear() }
+
+  // If the payment is missing, or falls short of the total, the rest may be under another name.
+  at_most = parts.sum(it => it.cents) + tips.sum() + (stated(row, columns.tax) else 0)
+  missing = others.filter(column => if columns.by_tender.is_empty() {
+    is_blank and due == 0
+  } else {
+    (is_blank or at_most.abs() < due.abs()) and not column.is_purchase
+  })
+
+  apply_choices(edit parts, row, missing, method, 0)
+  others.retain(it => not missing.has(it))
+  if is_blank and missing.is_empty() and has_stray_money(row, columns) {
+    fail Trouble.unplaced_money
+  }
+
+  add_tax_and_tips(edit parts, row, columns, others, tips, method)
+  paid = parts.sum(it => it.cents)
+  if not columns.by_tender.is_empty() and paid.abs() < due.abs() { fail Trouble.unplaced_money }
+
+  unplaced = unplaced_columns(row, columns, others, paid, tips.sum())
+  doubtful = others.filter(it => unplaced.has(it) or it.use == some(:take_off))
+  placed = extras_in(row, others.filter(it => not doubtful.has(it)))
+  beyond = bill(row, columns).map(it => paid - tips.sum() - it - placed) else 0
+  apply_choices(edit parts, row, doubtful, method, beyond)
+  parts
+    .filter(it => it.cents != 0)
+    .map(it => (Amount.of(it.cents) else fail Trouble.no_amount, it.tender))
+}
+
+fn add_tax_and_tips(
+  edit parts: List<Part>,
+  row: Row,
+  columns: MoneyColumns,
+  others: [OtherColumn],
+  tips: Tips,
+  method: Str,
+) {
+  (written, total) = (parts.sum(it => it.cents), stated(row, columns.total))
 
   // The card is charged for the tax too, and anything but a bare price usually has it already.
   lacks_tax = if columns.by_tender.is_empty() {
@@ -49,20 +88,6 @@ pub fn in_row(row: Row, columns: MoneyColumns, method: Str) -> List<(Amount, Ten
 
     add(edit parts, tip, tender)
   }
-
-  if not columns.by_tender.is_empty() and parts.sum(it => it.cents).abs() < (total else 0).abs() {
-    fail Trouble.unplaced_money
-  }
-
-  paid = parts.sum(it => it.cents)
-  unplaced = unplaced_columns(row, columns, others, paid, tips.sum())
-  doubtful = others.filter(it => unplaced.has(it) or it.use == some(:take_off))
-  placed = extras_in(row, others.filter(it => not doubtful.has(it)))
-  beyond = bill(row, columns).map(it => paid - tips.sum() - it - placed) else 0
-  apply_choices(edit parts, row, doubtful, method, beyond)
-  parts
-    .filter(it => it.cents != 0)
-    .map(it => (Amount.of(it.cents) else fail Trouble.no_amount, it.tender))
 }
 
 fn written_parts(row: Row, columns: MoneyColumns, method: Str) -> List<Part> {
@@ -156,7 +181,7 @@ fn tips_included(
 
 // Whether a row that leaves its payment blank has money in a column that isn't counted.
 fn has_stray_money(row: Row, columns: MoneyColumns) -> Bool {
-  row.is_blank(columns.amount else columns.total) and columns.possible.any(column => {
+  columns.possible.any(column => {
     is_tip = column == columns.tip_total or columns.tips.any(it => it.0 == column)
     not is_tip and stated(row, column) is not none
   })
