@@ -76,3 +76,20 @@ test "she's warned of a payment that fell due before her statement begins" {
   show_outstanding(tab)
   expect tab.has_text(css(".overdue .alert"), "1 of these fell due outside")
 }
+
+test "she's warned that a week may be missing from the middle of her statement" {
+  taken = "2027-02-04 10:00 Di 50\n2027-02-08 10:00 Ed 90\n2027-02-16 10:00 Gus 40"
+  banked = "2027-02-05 Square 48.55\n2027-02-17 Square 38.81"
+  tab = open_with(taken, banked)
+  show_outstanding(tab)
+  expect read(tab, ".overdue .who, .overdue .net") == ["Ed's $90.00", "$87.51"]
+  expect read(tab, ".overdue .alert") == [
+    "You have no deposits between Feb 5 and Feb 17, 2027, when some of these fell due. Your statement may be missing those days, so check it before you chase them.",
+  ]
+
+  tab.click("Paste more")
+  tab.type("Your takings", "2027-02-11 10:00 Flo 70")
+  tab.type("Your bank deposits", "2027-02-12 Square 68.03")
+  tab.click("Add them")
+  expect read(tab, ".overdue .who") == ["Ed's $90.00"] and read(tab, ".overdue .alert") == []
+}
