@@ -93,3 +93,28 @@ test "she's warned that a week may be missing from the middle of her statement" 
   tab.click("Add them")
   expect read(tab, ".overdue .who") == ["Ed's $90.00"] and read(tab, ".overdue .alert") == []
 }
+
+type InJanuary = Int where 1 <= it <= 28
+
+test "just the long gaps in which a payment fell due are named, in any statement" (
+  deposits: [InJanuary; 3],
+  payments: [InJanuary; 2],
+) {
+  set_time_limit(120s)
+  tab = open_with(
+    payments.map(it => "1/{it}/2027 Ana 50").join("\n"),
+    deposits.map(it => "1/{it}/2027 Mom 900").join("\n"),
+  )
+
+  show_outstanding(tab)
+  (details, warnings) = (read(tab, ".overdue small"), read(tab, ".overdue .alert").join(" "))
+  expect details.size == 2
+  for start in deposits {
+    for end in deposits {
+      inside = List.filled_by(max(end - start - 1, 0), it => start + 1 + it)
+      is_gap = inside.size >= 7 and not inside.any(day => deposits.any(it => it == day))
+      has_due = inside.any(day => details.any(it => it.contains("due Jan {day},")))
+      expect warnings.contains("between Jan {start} and Jan {end},") == (is_gap and has_due)
+    }
+  }
+}
