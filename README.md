@@ -57,7 +57,7 @@ Next week, choose *Paste more*. Lines that you already have aren't added twice. 
 
 ## Where the brief is silent
 
-- **Overdue** means more than two business days after the day that a payment was due, by today's date. The page warns if that day is before the first deposit or after the last.
+- **Overdue** means more than two business days after the day that a payment was due, by today's date. The page warns if that day is before the first deposit or after the last, or between two successive deposits that are more than seven days apart. A deposit that she has set aside counts for this, and the payment stays overdue.
 - **Schedules.** It tries a cutoff every 15 minutes, delays of up to five days, four ways of treating weekends, and weekly payouts, on the latest 40 deposits. She can overrule it. It knows no bank holidays, and finds their batches as late ones.
 - **Groups.** Beyond whole batches it tries runs of appointments, and up to two payments missing or released, from as much as 120 days before. Failing that, it offers the scheduled batch if that's within a fifth of the deposit. An outstanding payment of any age can be picked by hand.
 - **Fees** are charged on each payment at one rate. A confirmed group keeps its fee when the rate changes. A processor that rounds on the day's total, or has a rate for each kind of card, will leave small differences.

@@ -84,14 +84,14 @@ pub fn show_date(day: Day) -> Text {
 pub fn show_day(day: Day) -> Text { "{weekday_names[weekday(day)]} {show_date(day)}" }
 
 // As in "Dec 14 to Dec 20, 2026".
-pub fn show_span(first: Day, last: Day) -> Text {
+pub fn show_span(first: Day, last: Day, joined_by: Str = "to") -> Text {
   (since, until) = (date_of(first).year, date_of(last).year)
   end = "{show_date(last)}, {until}"
   if first == last { return end }
   if since == until {
-    "{show_date(first)} to {end}"
+    "{show_date(first)} {joined_by} {end}"
   } else {
-    "{show_date(first)}, {since} to {end}"
+    "{show_date(first)}, {since} {joined_by} {end}"
   }
 }
 

@@ -3,6 +3,7 @@ import icons { Icon }
 import widgets/toasts
 import ../analysis
 import ../rules/days { Day }
+import ../rules/gaps
 import ../rules/standing { Line, grace_days }
 import ../store
 import ./payment_dialog
@@ -24,7 +25,8 @@ pub view Outstanding() {
         <p class="muted">
           "These are more than {grace_days} business days late. Any that was really cash can be marked so."
         </p>
-        <GapInStatement/>
+        <OutsideStatement/>
+        <GapsInStatement/>
         <UnmatchedDeposits/>
         <ul class="list">
           for line in analysis.overdue key line.payment.id {
@@ -111,7 +113,7 @@ view Item(line: Line, detail: Str, children: view()) {
 }
 
 // A payment only looks overdue if its deposit is in a part of the statement that she didn't paste.
-view GapInStatement() {
+view OutsideStatement() {
   first = analysis.deposits.first()?.credit.day
   last = analysis.deposits.last()?.credit.day
 
@@ -125,6 +127,20 @@ view GapInStatement() {
     }
   } else {
     <p class="alert warning">"You haven't pasted any deposits yet."</p>
+  }
+}
+
+view GapsInStatement() {
+  live spans = gaps.around_any(
+    analysis.overdue.map(due),
+    analysis.deposits.map(it => Int(it.credit.day)),
+  ).map(it => "between {days.show_span(it.start, it.end, joined_by: "and")}")
+
+  if not @spans.is_empty() {
+    <p class="alert warning">
+      "You have no deposits {@spans.join(", or ")}, when some of these fell due. "
+      "Your statement may be missing those days, so check it before you chase them."
+    </p>
   }
 }
 
