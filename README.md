@@ -27,6 +27,8 @@ The brief doesn't settle these, and each can give her a wrong figure or lose som
 2. **Check** each deposit. A strand joins each payment to its deposit, and a receipt shows the sum. Confirm the plain matches together, and then look at the flagged ones. You can mark a payment as cash, correct an amount, pick a group by hand, or set aside a deposit that isn't card takings.
 3. **Read** what's outstanding, your fees and your income, and download them as CSV.
 
+If any lines were left out, the page says how many, and their box keeps its whole text and your choices, so that you can mend them under *Paste more*. A reload empties the boxes, and so does *Erase everything*.
+
 Next week, choose *Paste more*. Lines that you already have aren't added twice. *Undo* takes back any of the last 50 changes, until the page is reloaded or another tab saves.
 
 ## The rules, and what's proved
@@ -73,6 +75,7 @@ These must always hold:
 - A figure in a doubtful column is counted just as she chose, once, or its row is pointed out.
 - A total, a balance or a time of day is never taken for a payment or a deposit.
 - What the statement shows as money going out is never a deposit.
+- Adding a paste never discards a line that was pointed out.
 
 **Days.** A line that begins with a date has that day. In notes, a line with only a date is a heading for those under it, until a line names another day or could be a heading that can't be read. The lines after that are pointed out. So is one under a heading that has another date further along, as in `Ana color 7/1 85`, and `April 25` if that's over two weeks from the day before, since it may be a client. `1/2 head` isn't a date. A sheet's Date Booked or Created date is used only if it has no date for the visit or the payment.
 

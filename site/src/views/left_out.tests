@@ -8,7 +8,7 @@ const notes = "Feb 16\n9:00 Ana 65\n10:00 Bo 65 (10 tip)"
 test "a line that was left out waits under Paste more, until she mends it" {
   tab = open_with(notes, "")
   expect tab.is_visible(
-    "Added 1 payment and 0 deposits. 1 line was left out, and is under Paste more."
+    "Added 1 payment and 0 deposits. 1 line was left out, which you can mend under Paste more."
   )
   tab.click("Paste more")
   expect tab.value("Your takings") == notes

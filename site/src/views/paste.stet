@@ -55,6 +55,39 @@ live currency: Currency = if store.book.is_empty() {
 const takings_sample = "Date,Time,Client,Amount,Method\n12/14,9:30 AM,Maya,75.00,Card\n12/14,11:00 AM,Priya,48.00,Cash\n\nor just your notes:\n\nMon Dec 14\n9:30 Maya 65 + 10 tip\n11:00 Priya 48 cash"
 const statement_sample = "Date,Description,Amount\n12/16,CARD PAYOUT,466.92\n12/17,CARD PAYOUT,365.62\n\nor just:\n\nDec 16 466.92\nDec 17 365.62"
 
+pub fn empty_boxes() {
+  (@takings_box, @statement_box, @chosen_month_first) = (Paste {}, Paste {}, none)
+}
+
+// A box with lines that were left out stays for her to mend. It has to go on reading as it did,
+// or its other lines would be added again, and the order of its dates may be from the other box.
+fn empty_finished_boxes() {
+  is_kept = [not @pasted_takings.problems.is_empty(), not @pasted_credits.problems.is_empty()]
+  kept_orders = [0, 1].filter(it => is_kept[it]).map(it => @orders[it])
+  order = kept_orders.first_where(it => it == :unclear)
+    else kept_orders.first_where(it => it != :irrelevant)
+
+  @chosen_month_first = order.map(it => calendar_for(it, none).is_month_first)
+  if not is_kept[0] { @takings_box = Paste {} }
+  if not is_kept[1] { @statement_box = Paste {} }
+}
+
+fn report_adding() {
+  payments = @new_takings.size.with_noun("payment", "payments")
+  added = "Added {payments} and {@new_credits.size.with_noun("deposit", "deposits")}."
+  left_out = @pasted_takings.problems.size + @pasted_credits.problems.size
+  if left_out == 0 {
+    toasts.show(added)
+  } else {
+    lines = left_out.with_noun("line was", "lines were")
+    toasts.show(
+      "{added} {lines} left out, which you can mend under Paste more.",
+      kind: :warning,
+      duration: 15s,
+    )
+  }
+}
+
 // `children` is drawn beside the form's own button.
 pub view PasteForm(children: view(), on.added) {
   var percent: Percent? = none
@@ -69,10 +102,9 @@ pub view PasteForm(children: view(), on.added) {
       currency: @pasted_currency,
     }
 
-    payments = @new_takings.size.with_noun("payment", "payments")
-    toasts.show("Added {payments} and {@new_credits.size.with_noun("deposit", "deposits")}.")
+    report_adding()
     store.add(addition)
-    (@takings_box, @statement_box, @chosen_month_first) = (Paste {}, Paste {}, none)
+    empty_finished_boxes()
     on.added()
   }
 

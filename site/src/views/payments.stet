@@ -13,6 +13,7 @@ import ../rules/records { PaymentId }
 import ../rules/standing { Line, Place }
 import ../spreadsheet
 import ../store
+import ./paste
 import ./payment_dialog
 import ./wording
 
@@ -63,6 +64,7 @@ action erase() {
     is_destructive: true,
   ) {
     store.erase_with_copies()
+    paste.empty_boxes()
   }
 }
 
