@@ -1,3 +1,4 @@
+import ../rules/days
 import ../rules/money
 import ./pastes { Price, Tip, calendar, is_pointed_out, jotted, paid, pick }
 import ./sheet
@@ -130,4 +131,13 @@ test "a count, a length, a shade or a card's digits isn't a second sum" {
     "12. Ana $65",
   )
   expect paid("Dec 15 2026\n{line}") == [(6_500, :card)]
+}
+
+fn times_in(text: Str) -> List<Text> {
+  takings.read(text, calendar).items.map(it => days.show_time(it.minute else 0))
+}
+
+test "an evening client isn't put in the morning" {
+  expect times_in("Feb 16\n7:30 Al 30\n5:30 Cy 80\n7:00 Di 90\nFeb 17\n8:00 Ed 40")
+    == ["7:30 AM", "5:30 PM", "7:00 PM", "8:00 AM"]
 }
