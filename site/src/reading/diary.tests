@@ -141,3 +141,27 @@ test "an evening client isn't put in the morning" {
   expect times_in("Feb 16\n7:30 Al 30\n5:30 Cy 80\n7:00 Di 90\nFeb 17\n8:00 Ed 40")
     == ["7:30 AM", "5:30 PM", "7:00 PM", "8:00 AM"]
 }
+
+type Daytime = Int where 7 * 60 <= it < 21 * 60
+
+test "in a day's notes, each visit has its true time on a twelve-hour clock" (
+  workdays: List<(Daytime, List<Daytime>)>,
+  style: u8,
+) {
+  var lines = List<Text>(), truth = List<Text>()
+  for at, (afternoon, others) in workdays.first_items(28) {
+    lines.push("Dec {at + 1}")
+    for minute in ([12 * 60 + afternoon % (7 * 60)] + others.map(it => Int(it))).sorted() {
+      truth.push(days.show_time(minute))
+      clock = Text(days.show_time(minute).cut(' ').0)
+      lines.push(pick(style, [
+        "{clock} Ana 65",
+        "{clock.replace(":", ".")} Ana 65",
+        "12/{at + 1} {clock} Ana 65",
+        "Ana 65 at {clock}",
+      ]))
+    }
+  }
+
+  expect times_in(lines.join("\n")) == truth
+}
