@@ -65,7 +65,7 @@ Next week, choose *Paste more*. Lines that you already have aren't added twice. 
 - **Fees** are charged on each payment at one rate. A confirmed group keeps its fee when the rate changes. A processor that rounds on the day's total, or has a rate for each kind of card, will leave small differences.
 - **A group that's off** can be confirmed, but is never called exact. Its difference counts in her income, on a line of its own. A processor that keeps back part of a payment shows up this way, and not as outstanding.
 - **Cash** stands for anything that skips the processor, such as a transfer or a gift card. A payment with no method, or one that the page doesn't know, is taken to be by card.
-- **Pasted lines.** One with no figures in it is passed over. One that's dated after today is refused. A sheet's canceled or unpaid row is skipped, and so is money going out of the bank, so a refund that's debited by itself stays outstanding. A time from 1:00 to 6:59 with no AM or PM is in the afternoon. A payment is a repeat if its day, time, client and amount match one that's saved.
+- **Pasted lines.** One with no figures in it is passed over. One that's dated after today is refused. A sheet's canceled or unpaid row is skipped, and so is money going out of the bank, so a refund that's debited by itself stays outstanding. A time from 1:00 to 6:59 with no AM or PM is in the afternoon. In notes, one from 7:00 to 8:59 with no AM, PM or leading zero is in the evening if an earlier line of that day is at noon or later. A payment is a repeat if its day, time, client and amount match one that's saved.
 
 ## How a paste is read
 

@@ -16,11 +16,13 @@ import ./words { Word }
 // A line that has only a date is a heading, and gives its date to the lines under it.
 pub fn read(rows: [Row], calendar: Calendar) -> Pasted<Taking> {
   var pasted = Pasted<Taking> {}, heading: Heading? = none, run = sums.Run()
+  var past_noon = Set<BookDay>()
   for row in rows {
     line = row.loose_words()
     var rest = copy line
     own = headings.take_day(edit rest, heading, calendar)
-    minute = take_time(line, edit rest)
+    is_late = headings.date_of(own, heading) is some(so_far) and past_noon.has(so_far.day)
+    minute = take_time(line, edit rest, is_late)
     if minute is none and states_sum(rest) { continue }
     if own is :sure(date) { pasted.note_date(date) }
     if own is :sure(date) and minute is none and rest.all(it => words.is_mark(it.text)) {
@@ -38,6 +40,7 @@ pub fn read(rows: [Row], calendar: Calendar) -> Pasted<Taking> {
     }
 
     date = headings.date_of(own, heading)
+    if date is some(found) and (minute else 0) >= times.noon { past_noon.add(found.day) }
     taking = read_entry(rest, sheet.past_day(date, calendar), minute, edit run) catch trouble {
       pasted.note(row, trouble)
       run.add_unread(trouble, words.spelled(words.cells(rest).join(" ")).join(" "))
@@ -57,18 +60,18 @@ fn may_be_heading(row: Row, trouble: Trouble) -> Bool {
 }
 
 // A leading figure such as 9.30 is the time if the line has another amount.
-fn take_time(line: [Word], edit rest: List<Word>) -> Minute? {
+fn take_time(line: [Word], edit rest: List<Word>, is_late: Bool) -> Minute? {
   if times.find_leading(line, rest) is some(at) {
     var timed = copy rest
     timed[at].text = rest[at].text.replace(".", ":")
-    minute = times.take_time(edit timed)
+    minute = times.take_time(edit timed, is_late: is_late)
     if prices.is_in(timed) {
       rest = timed
       return minute
     }
   }
 
-  times.take_time(edit rest)
+  times.take_time(edit rest, is_late: is_late)
 }
 
 // With no figure left, as in "Today Dec 15", it was meant for a heading and mustn't go unnoticed.

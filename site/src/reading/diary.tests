@@ -165,3 +165,16 @@ test "in a day's notes, each visit has its true time on a twelve-hour clock" (
 
   expect times_in(lines.join("\n")) == truth
 }
+
+test "after noon, only a bare 7:00 to 8:59 in notes moves to the evening" {
+  expect times_in(
+    "Dec 15\n12:00 A 5\n8:59 B 5\n9:00 C 5\n07:00 D 5\n7:00 am E 5\n7am F 5\n6:00-7:00 G 5"
+  )[1..] == ["8:59 PM", "9:00 AM", "7:00 AM", "7:00 AM", "7:00 AM", "7:00 PM"]
+  expect times_in("Dec 15\n11:59 A 5\n7:00 B 5") == ["11:59 AM", "7:00 AM"]
+  expect times_in("Date,Time,Amount\n12/15,5:30,5\n12/15,7:00,5") == ["5:30 PM", "7:00 AM"]
+}
+
+test "the afternoon's line counts even if it's left out, or another day comes between" {
+  above = each("5:30 Cy 80 (10 tip)", "1:00 lunch", "5:30 Cy 80\nDec 16\n9:00 Bo 40\nDec 15")
+  expect times_in("Dec 15\n{above}\n7:00 Di 90").last() == "7:00 PM"
+}

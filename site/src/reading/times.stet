@@ -5,13 +5,16 @@ import ./words { Word }
 const separators = ascii_set(":.h")
 const zone_marks = ascii_set("z+")
 
+pub const noon = 12 * 60
+
 // Removes the times from a row's words, and returns the last, since a client pays as she leaves.
-pub fn take_time(edit row: List<Word>) -> Minute? {
+// `is_late` says that the morning is over, so that a bare 7:00 is in the evening.
+pub fn take_time(edit row: List<Word>, is_late: Bool = false) -> Minute? {
   var found: Minute? = none, at = 0
   while at < row.size {
     (word, next) = (words.lower_at(row, at), words.lower_at(row, at + 1).replace(".", ""))
     size = if next == "am" or next == "pm" { 2 } else { 1 }
-    if read_range(if size == 2 { word + next } else { word }) is some(minute) {
+    if read_range(if size == 2 { word + next } else { word }, is_late) is some(minute) {
       found = minute
       row.remove_range(at, at + size)
     } else {
@@ -26,7 +29,7 @@ pub fn take_time(edit row: List<Word>) -> Minute? {
 pub fn is_dotted(word: Str) -> Bool {
   word.count(".") == 1
     and word.bytes.all(it => it.is_digit() or it == '.')
-    and read(word.replace(".", ":")) is not none
+    and read(word.replace(".", ":"), false) is not none
 }
 
 // Finds such a word at the start of a line, or just after its date. `rest` is the line less its
@@ -41,16 +44,17 @@ pub fn find_leading(line: [Word], rest: [Word]) -> Int? {
   none
 }
 
-fn read_range(word: Str) -> Minute? {
+fn read_range(word: Str, is_late: Bool) -> Minute? {
   plain = word.replace("–", "-")
-  (start, some(end)) = plain.cut('-') else return read(plain)
+  (start, some(end)) = plain.cut('-') else return read(plain, is_late)
+  if start.is_empty() { return none }
 
   // After a time with seconds, a dash begins a zone's offset and not the end of a range.
-  if start.count(":") == 2 { read(start) } else if start.is_empty() { none } else { read(end) }
+  read(if start.count(":") == 2 { start } else { end }, is_late)
 }
 
 // Reads 17:30, 17:30:05Z, 5:30pm, 5.30pm, 5pm or 17h30.
-fn read(word: Str) -> Minute? {
+fn read(word: Str, is_late: Bool) -> Minute? {
   (is_am, is_pm) = (word.ends_with("am"), word.ends_with("pm"))
   digits = word.trim_suffix("am").trim_suffix("pm").cut_in(zone_marks).0
   if not (is_am or is_pm or digits.has(':') or digits.has('h')) { return none }
@@ -63,7 +67,7 @@ fn read(word: Str) -> Minute? {
   if is_am { return Minute.of(hour % 12 * 60 + minute) }
 
   // Nobody has a haircut at 2:30 in the night.
-  is_afternoon = is_pm or (parts[0].size == 1 and 1 <= hour <= 6)
+  is_afternoon = is_pm or (parts[0].size == 1 and 1 <= hour <= (if is_late { 8 } else { 6 }))
   Minute.of((if is_afternoon { hour % 12 + 12 } else { hour }) * 60 + minute)
 }
 
