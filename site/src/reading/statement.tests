@@ -273,3 +273,15 @@ test "no jumble of likely pieces makes the reader panic" (jumble: List<u8>) {
   ]
   _ = read(jumble.map(it => pastes.pick(it, pieces)).join(" "), calendar)
 }
+
+test "a row that's pending or reverted isn't a deposit" {
+  text = """
+    Date,Description,Amount,Status
+    2026-02-17,Square,72.90,Posted
+    2026-02-18,Square,50.00,Reverted
+    2026-02-26,Square,40.00,Pending
+    """
+  pasted = read(text, calendar)
+  expect pasted.items.map(it => Int(it.amount)) == [7_290]
+  expect pasted.problems.map(it => it.line) == [3, 4]
+}

@@ -257,3 +257,12 @@ test "no jumble of tips, times and sums makes the reader panic" (jumble: List<u8
   top = each("Dec 15 2026\n", "Date,Price,Card,Venmo,Cash Tip,Total\n12/15,")
   _ = read(top + jumble.map(it => pastes.pick(it, pieces)).join(" "), calendar)
 }
+
+test "two at a price of 20 isn't $20" {
+  text = "Date,Client,Item,Qty,Price\n2026-02-16,Ana,Shampoo,2,20\n2026-02-16,Bo,Cut,1,65"
+  expect read(text, calendar).items.map(describe) == ["Feb 16 - Bo/Cut 65.00 card"]
+  expect lines_refused(text) == [2]
+
+  totaled = text.replace("Price", "Price,Total").replace(",20\n", ",20,40\n") + ",65"
+  expect pastes.paid(totaled) == [(4_000, :card), (6_500, :card)]
+}
