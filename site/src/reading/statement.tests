@@ -285,3 +285,34 @@ test "a row that's pending or reverted isn't a deposit" {
   expect pasted.items.map(it => Int(it.amount)) == [7_290]
   expect pasted.problems.map(it => it.line) == [3, 4]
 }
+
+const arrived: [Str] = ["Posted", "Completed", "Cleared", ""]
+const not_arrived: [Str] = ["Pending", "PENDING", "Reverted", "failed", "Declined", "(Pending)"]
+
+data Attempt { cents: pastes.Price, is_out: Bool, has_arrived: Bool, status: u8 }
+
+test "only money that arrived is a deposit, and any that didn't is pointed out" (
+  attempts: List<Attempt>,
+) {
+  for (names, layout) in [
+    ("Date,Description,Amount,Status", "12/16,Acme,#,@"),
+    ("State,Started Date,Amount", "@,12/16,#"),
+    ("Date,Amount,Transaction status", "12/16,#,@ at the bank"),
+    ("Date,Description,Type,Amount", "12/16,Acme,@,#"),
+    ("My bank", "12/16,Acme,#,@"),
+    ("My bank", "@ 12/16 Acme #"),
+  ] {
+    var lines: List<Text> = [names], deposits = List<Int>(), pointed_out = List<Int>()
+    for Attempt { cents, is_out, has_arrived, status } in attempts {
+      amount = money.plain(if is_out { -cents } else { cents })
+      word = pastes.pick(status, if has_arrived { arrived } else { not_arrived })
+      lines.push(layout.replace("#", amount).replace("@", word))
+      if is_out { continue }
+      if has_arrived { deposits.push(cents) } else { pointed_out.push(lines.size) }
+    }
+
+    pasted = read(lines.join("\n"), calendar)
+    expect (layout, pasted.items.map(it => Int(it.amount)), pasted.problems.map(it => it.line))
+      == (layout, deposits, pointed_out)
+  }
+}

@@ -266,3 +266,36 @@ test "two at a price of 20 isn't $20" {
   totaled = text.replace("Price", "Price,Total").replace(",20\n", ",20,40\n") + ",65"
   expect pastes.paid(totaled) == [(4_000, :card), (6_500, :card)]
 }
+
+type Count = Int where 1 <= it <= 12
+
+test "a row that sold several is counted in full, or is pointed out" (
+  count: Count,
+  price: pastes.Price,
+  styles: (u8, u8),
+) {
+  quantity = pastes.pick(styles.0, ["#", "#.0", "#.000", "x#", "# pcs"]).replace("#", "{count}")
+  title = pastes.pick(styles.1, ["Qty", "Quantity", "Qty sold", "Item quantity"])
+  (one, all) = (pastes.jotted(price), pastes.jotted(count * price))
+  for name in ["Price", "Unit Price", "Price each", "Cost"] {
+    text = "Date,{title},{name}\n12/15,{quantity},{one}"
+    expect if count > 1 {
+      pastes.is_pointed_out(text)
+    } else {
+      pastes.paid(text) == [(count * price, :card)]
+    }
+  }
+
+  for (names, cells) in [
+    ("Price,Total", "{one},{all}"),
+    ("Price,Amount", "{one},{all}"),
+    ("Price,Amount Paid", "{one},{all}"),
+    ("Price,Card,Cash", "{one},{all},"),
+    ("Unit Price,Price", "{one},{all}"),
+    ("Total Price", all),
+    ("Gross Sales", all),
+  ] {
+    text = "Date,{title},{names}\n12/15,{quantity},{cells}"
+    expect (names, pastes.paid(text)) == (names, [(count * price, :card)])
+  }
+}
