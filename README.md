@@ -97,7 +97,7 @@ These must always hold:
 
 **Column names** may each have one digit, as in Card last 4. Several exports can be pasted together, and each is read by its own names. If anything above the first names reads as money, or has the wrong weekday or a date after today, the lines there are pointed out.
 
-**A sheet's amount** is what was paid, as under Amount Paid, and is the price only if no column says that. A row that has a price and leaves that column blank is pointed out.
+**A sheet's amount** is what was paid, as under Amount Paid, and is the price only if no column says that. A row that has a price and leaves that column blank is pointed out. So is one with a quantity over 1, if its amount would come from a Price or a Cost alone. An Amount, a Total Price, and a Price beside a Unit Price are for the whole row.
 
 **A sheet's ways of paying.** Beside a Card column, one for any way of paying that skips the processor, such as Venmo, Check, Gift Card or Other Tender, is cash. A row is pointed out if these come to less than its total.
 
@@ -121,7 +121,7 @@ A column is also asked about if its figure may be a payment that's left blank, o
 
 **Refunds.** A negative amount is a refund, and so is a row whose status or type is Refund. In notes, `(65)` and `65-` are pointed out unless the line says Refund. A positive amount that's marked Refunded or Partially refunded, in a sheet or in notes, doesn't say when the money went back. It's pointed out as needing a line for the sale and a line for the refund.
 
-**A statement.** A line that only states a balance or a total is passed over, and a dated one that merely begins like one is pointed out. The first of these that applies gives a row's direction:
+**A statement.** A line that only states a balance or a total is passed over, and a dated one that merely begins like one is pointed out. So is money coming in whose status is Pending, Reverted, Failed or Declined. With no column for the status, that's a cell with just such a word, and with no column names, such a word anywhere on the row. The first of these that applies gives a row's direction:
 1. A sign, a column for money in or out, or a type such as Deposit, Withdrawal, Debit or D.
 2. The running balance, with or without column names. A row that lowers it by its own amount is money going out, whether the newest or the oldest comes first. Where a balance is given only now and then, it settles up to eight rows at a time, if they fit it in just one way.
 3. A dash before the amount, if other rows have a plus.

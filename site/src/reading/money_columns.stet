@@ -53,6 +53,8 @@ pub data MoneyColumns {
   tips: List<(Int, Tender?)>,
   tip_total: Int?,
   tip_percent: Int?,
+  // How many were sold, if the amount may be only the price of one.
+  quantities: List<Int> = [],
   // Every column in which a number might be money.
   possible: List<Int>,
   // Those that aren't added to a payment, though a client may have paid what's in them.
@@ -124,6 +126,10 @@ pub fn MoneyColumns.new(header: Header, rows: [Row]) -> MoneyColumns {
     found.others.push(OtherColumn { at, name: header.names[at], kind: :discount, is_purchase: false })
   }
 
+  if is_bare and price is some(at) and may_be_for_one(header, at) {
+    found.quantities = header.all_where(it => words.mentions(it, ["qty", "quantity"]))
+  }
+
   found
 }
 
@@ -137,6 +143,14 @@ pub fn MoneyColumns.summed(self) -> List<Int> {
 pub fn MoneyColumns.gives_payment(self, row: Row) -> Bool {
   columns = [@paid] + @by_tender.map(it => some(it.0))
   columns.any(it => (amounts.read(row.cell(it)) else 0) != 0)
+}
+
+// An Amount or a Total Price is for the whole row, and so is a Price beside a Unit Price.
+fn may_be_for_one(header: Header, price: Int) -> Bool {
+  name = header.names[price]
+  words.mentions(name, ["price", "cost", "unit", "each"])
+    and not words.mentions(name, ["total"])
+    and header.without([price]).find_exactly(["unit price"]) is none
 }
 
 fn paid_column(header: Header, rows: [Row]) -> Int? {

@@ -112,7 +112,7 @@ test "columns that add up to the amount on every row only itemize it" {
 }
 
 const quiet_titles: [Str] = [
-  "Booking ID", "Invoice No.", "Check #", "Phone", "Duration (min)", "Length", "Qty", "Chair",
+  "Booking ID", "Invoice No.", "Check #", "Phone", "Duration (min)", "Length", "Chair",
   "Card last four", "PAN Suffix", "Loyalty points", "Number of visits", "Fee", "Processing Fee",
   "Fee Percentage Rate", "Net Total", "Commission", "Balance", "Change", "Running Total", "Cost",
 ]

@@ -16,6 +16,10 @@ fn Tips.sum(self) -> Cents { @plain + @card + @cash }
 
 pub fn in_row(row: Row, columns: MoneyColumns, method: Str) -> List<(Amount, Tender)> {
   var parts = written_parts(row, columns, method).filter(it => it.cents != 0)
+  if not parts.is_empty() and columns.quantities.any(it => is_over_one(row.cell(it))) {
+    fail Trouble.several_sold
+  }
+
   tips = tips_in(row, columns)
   is_blank = parts.is_empty() and row.is_blank(columns.amount else columns.total)
   unpaid_price = if is_blank { stated(row, columns.price) } else { none }
@@ -111,6 +115,12 @@ fn add(edit parts: List<Part>, cents: Cents, tender: Tender) {
   } else {
     parts.push(Part { cents, tender })
   }
+}
+
+// As in "2", "1.5" or "x2". As an amount, "1.000" would be a thousand.
+fn is_over_one(quantity: Str) -> Bool {
+  if quantity.to_float() is some(number) { return number.abs() > 1.0 }
+  (amounts.read_within(quantity) else 0) > 100
 }
 
 // A figure that only explains the others, so a cell that's empty or can't be read says nothing.

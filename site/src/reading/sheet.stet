@@ -45,6 +45,7 @@ pub type Trouble =
   | doubtful(List<OtherColumn>)
   | not_an_amount(OtherColumn)
   | too_much_off
+  | several_sold
   | tip_in_percent
   | time_or_amount
   | unclear_tip
@@ -54,6 +55,7 @@ pub type Trouble =
   | extra_cells
   | above_names
   | may_be_bank_sum
+  | not_arrived
 
 pub fn Pasted.note_date<T: Owned>(edit self, date: Dated?) {
   if date?.has_year == false { @lacks_year = true }
@@ -85,6 +87,7 @@ pub table reason(trouble: Trouble) -> Text {
   :doubtful(columns)        => "has a figure under {quoted(columns)} that isn't counted, so choose above what to do with it"
   :not_an_amount(column)    => "has something other than one amount under {quoted([column])}, so write just the amount there"
   :too_much_off             => "has more to take off than was paid"
+  :several_sold             => "has a quantity over 1 and only a price, so add a Total column, or write the whole price with a quantity of 1"
   :tip_in_percent           => "gives its tip as a percentage, so it needs a Tip column with the amount"
   :time_or_amount           => "has a figure that could be a time or an amount, so write it like 9:30 or $9.30"
   :unclear_tip              => "doesn't make its tip clear, so write it like “65 + 10 tip” or “75 incl 10 tip”"
@@ -94,6 +97,7 @@ pub table reason(trouble: Trouble) -> Text {
   :extra_cells              => "has more cells than there are column names"
   :above_names              => "is above the column names, so paste it by itself"
   :may_be_bank_sum          => "looks like a total, so if it's a deposit, take out its first word"
+  :not_arrived              => "is pending or didn't go through, so paste it again once it has reached your account"
 }
 
 fn quoted(columns: [OtherColumn]) -> Text {
@@ -258,8 +262,9 @@ fn is_name(cell: Str) -> Bool {
 
 // What's above the column names is a title, unless some of it reads as money.
 pub fn Pasted.note_above<T: Owned>(edit self, above: [Row], as_read: Pasted<T>) {
-  has_misdated = as_read.problems.any(it => it.trouble is :wrong_weekday(_, _) | :in_future)
-  if as_read.items.is_empty() and not has_misdated { return }
+  has_money = not as_read.items.is_empty()
+    or as_read.problems.any(it => it.trouble is :wrong_weekday(_, _) | :in_future | :not_arrived)
+  if not has_money { return }
   for row in above.filter(it => it.has_figures()) { @note(row, :above_names) }
 }
 

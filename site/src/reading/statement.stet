@@ -25,6 +25,8 @@ const type_names: [Str] = [
   "type", "direction", "debit credit", "credit debit", "dr cr", "cr dr", "d c",
 ]
 
+const not_arrived_words: [Str] = ["pending", "reverted", "failed", "declined"]
+
 // A row by itself. Whether it's a deposit may depend on the rows around it.
 data Line {
   row: Row,
@@ -33,6 +35,7 @@ data Line {
   amount: Amount? = none,
   memo: Text = "",
   balance: Amount?,
+  has_arrived: Bool = true,
   // What a sign, a column or a label says outright, and what the wording only suggests.
   stated: Direction? = none,
   hinted: Direction? = none,
@@ -102,6 +105,7 @@ fn read_rows(rows: [Placed], calendar: Calendar) -> Pasted<Credit> {
 fn deposit(line: Line, amount: Amount, direction: Direction, calendar: Calendar) -> Credit {
   day = sheet.past_day(line.date, calendar)
   if amount <= 0 or direction == :money_out { fail Trouble.unwanted }
+  if not line.has_arrived { fail Trouble.not_arrived }
   Credit { day, amount, memo: line.memo }
 }
 
@@ -175,11 +179,22 @@ fn read_lines(rows: [Placed], calendar: Calendar, edit pasted: Pasted<Credit>) -
     }
 
     if line.amount is not none { pasted.note_date(line.date) }
+    line.has_arrived = not words.mentions(status_of(row, columns), not_arrived_words)
     line.hinted = heading else line.hinted
     lines.push(line)
   }
 
   lines
+}
+
+// With no column for it, a status may have any cell to itself. With no names, it may be anywhere.
+fn status_of(row: Row, columns: Columns?) -> Text {
+  named = columns else return row.text
+  if named.statuses.is_empty() {
+    row.cells.filter(it => words.spelled(it).size == 1).join(" ")
+  } else {
+    named.statuses.map(it => Text(row.cell(it))).join(" ")
+  }
 }
 
 // A printed statement lists its deposits under one heading, and its withdrawals under another.
@@ -204,6 +219,7 @@ data Columns {
   memo: Int?,
   balance: Int?,
   types: List<Int>,
+  statuses: List<Int>,
   amount: Int?,
   // Some banks have an amount for each direction.
   is_amount_incoming: Bool,
@@ -221,6 +237,7 @@ fn Columns.new(header: Header) -> Columns {
     memo: header.find(memo_names),
     balance: header.find(["balance", "bal"]),
     types: header.all_where(it => words.mentions(it, type_names)),
+    statuses: header.all_where(it => words.mentions(it, ["status", "state"])),
     amount,
     is_amount_incoming: amount is some(at)
       and directions.of_title(header.names[at]) == some(:money_in),

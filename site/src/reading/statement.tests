@@ -316,3 +316,9 @@ test "only money that arrived is a deposit, and any that didn't is pointed out" 
       == (layout, deposits, pointed_out)
   }
 }
+
+test "a description isn't a status, and a pending row isn't a title" {
+  names = "Date,Description,Amount{each("", ",Status")}"
+  expect credits("{names}\n12/16,Pending Solutions,72.90") == ["Dec 16 72.90 Pending Solutions"]
+  expect read("12/16 Square 40.00 Pending\n{names}", calendar).problems.map(it => it.line) == [1]
+}
