@@ -114,6 +114,7 @@ test "every line under a weekday that doesn't fit is pointed out, until the next
   expect filed(notes) == ["2027-01-06"] and pointed_out(notes) == [1, 2, 3, 4, 5, 8]
   expect pointed_out("Jan 5\nAna 65\nMon Jan 5 Bo 40\nCy 30") == [3, 4]
   expect pointed_out("Mon 2027-01-05T09:30 Ana 65") == [1]
+  expect pointed_out(",Date,Amount\nMon,1/5,65") == [2]
 }
 
 test "such lines aren't taken for a title above the column names" {
@@ -134,6 +135,7 @@ test "Sun and Frida are clients, and an hour isn't a year" {
     "Frida 2/16 65",
     "Date,Client,Amount\n2/16,Sun,65",
     "Date,Amount\nFeb 16 10 am,65",
+    "Date,Amount\nFeb 16 10 - 11am,65",
   )
   expect filed(text) == ["2027-02-16"]
 }

@@ -57,3 +57,13 @@ test "whatever its columns are called, she can have a sheet counted as she means
   cents = 100 * (100 + extras.sum(it => it.1 * it.2.sign))
   expect summary(tab) == "{Currency.dollar.show(cents)} by card and $0.00 in cash."
 }
+
+test "the summary says how each amount is made up, with her choices" {
+  tab = open_sheet("Date,Client,Price,Tip,Retail,Discount\n2027-02-16,Ana,100,10,20,15")
+  tab.type("Retail", "Add it")
+  tab.type("Discount", "Take it off")
+  expect read(tab, ".understood span")
+    == ["$115.00 by card and $0.00 in cash.", "Each amount is Price + Tip + Retail − Discount."]
+  tab.type("Retail", "Ignore it")
+  expect read(tab, ".understood span")[1] == "Each amount is Price + Tip − Discount."
+}
