@@ -170,13 +170,13 @@ fn read_spaced(row: [Word], at: Int, calendar: Calendar, is_date_cell: Bool) -> 
     (try read_month(second), try read_ordinal(first))
   }
 
-  // A short year could as well be a price, unless it's under Date or ends a cell among others.
+  // A short year could as well be a price, unless it ends a cell that others follow. Under a
+  // column such as Date, it could only be an hour.
   third = bare_at(row, at + 2)
   ends_cell = row.get(at + 2)?.cell == row[at].cell and row.get(at + 3)?.cell != row[at].cell
   has_columns = row[0].cell != row[row.size - 1].cell
   digits = third.trim_prefix("'").trim_prefix("’")
-  is_hour = bare_at(row, at + 3).replace(".", "") is "am" | "pm"
-  is_short_year = (ends_cell and has_columns) or (is_date_cell and digits.size == 2 and not is_hour)
+  is_short_year = (ends_cell and has_columns) or (is_date_cell and number(digits) is some(13..=99))
   year = if is_long_year(third) or is_short_year { read_year(digits) } else { none }
   (try dated(year, month, day, calendar), if year is none { 2 } else { 3 })
 }

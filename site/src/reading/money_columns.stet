@@ -1,6 +1,7 @@
 // Which of a sheet's columns hold money, and what each one means.
 import ../rules/records { Tender }
 import ./amounts
+import ./doubts { Use }
 import ./other_columns { OtherColumn }
 import ./sheet { Header, Row }
 import ./tenders
@@ -136,7 +137,11 @@ pub fn MoneyColumns.new(header: Header, rows: [Row]) -> MoneyColumns {
 // The columns that are added up for each row, unless a total has them already.
 pub fn MoneyColumns.summed(self) -> List<Int> {
   if @amount is none or @total is not none { return [] }
-  ([@amount] + @tips.map(it => some(it.0)) + [@tax]).filter_map(it => it)
+  ([@amount] + @tips.map(it => some(it.0)) + [@tax]).filter_map(it => it) + @chosen(:add)
+}
+
+pub fn MoneyColumns.chosen(self, use: Use) -> List<Int> {
+  @others.filter(it => it.use == use).map(it => it.at)
 }
 
 // Whether a row has money under a name that says it was paid, as a price or a bare total doesn't.

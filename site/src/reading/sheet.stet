@@ -19,8 +19,9 @@ pub data Pasted<T: Owned> {
   items: List<T> = [],
   problems: List<Problem> = [],
   skipped: Int = 0,
-  // The names of the columns that were added up for each amount, if the paste has names.
+  // The names of the columns that were added up for each amount, and taken off it, if it has names.
   summed: List<Text> = [],
+  taken_off: List<Text> = [],
   // The columns that she has to make a choice for, or has made one for.
   doubts: List<Doubt> = [],
   // Whether any of its dates has no year.
@@ -271,7 +272,7 @@ pub fn Pasted.note_above<T: Owned>(edit self, above: [Row], as_read: Pasted<T>) 
 pub fn Header.date(self) -> Int? { @find(["date", "day", "when", "posted", "start", "created"]) }
 
 pub fn Header.weekday(self) -> Int? {
-  @find_exactly(["weekday", "day of week", "day of the week", "dow", "day"])
+  @find_exactly(["weekday", "day of week", "day of the week", "dow", "day", ""])
 }
 
 // These words turn a column into something else, as in "Net total" or "Tip amount".

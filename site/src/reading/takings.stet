@@ -72,6 +72,7 @@ fn read_section(
   }
 
   pasted.summed = columns.money.summed().map(it => header.names[it])
+  pasted.taken_off = columns.money.chosen(:take_off).map(it => header.names[it])
   var run = sums.Run()
   for number, row in rows {
     if not row.has_figures() or is_total(row, columns, calendar) { continue }

@@ -178,8 +178,9 @@ view TakingsRead() {
     if not @items.is_empty() {
       <span>"{@currency.show(@by_card)} by card and {@currency.show(@in_cash)} in cash."</span>
     }
-    if @pasted_takings.summed.size > 1 {
-      <span>"Each amount is {@pasted_takings.summed.join(" + ")}."</span>
+    (summed, taken_off) = (@pasted_takings.summed, @pasted_takings.taken_off)
+    if not summed.is_empty() and summed.size + taken_off.size > 1 {
+      <span>"Each amount is {([summed.join(" + ")] + taken_off).join(" − ")}."</span>
     }
     <LeftOut
       known={@items.size - @new_takings.size}
