@@ -9,27 +9,29 @@ It's written in Stet, whose pages are experimental. It has only been tried in Ch
     stet prove          # proves the claims
     stet release        # writes the site to site/dist
 
-## Questions for the owner
-
-The brief doesn't settle these, and each can give her a wrong figure or lose some typing.
-
-1. **Should part of a payment that's kept back be outstanding?** It's a confirmed difference, which lowers her income, and the deposit that releases it matches nothing. The alternative is a reserve that she marks and later clears.
-2. **Should a refund that the bank debits by itself be matched?** It stays outstanding and lowers the Overdue total, until she marks it as cash. The alternative is to keep debits in the book.
-3. **Should the page remember which days of the statement she pasted?** If she skips a week in the middle, its payments are overdue with no warning.
-4. **Should it ask for the year?** A date with none is a recent one, even if its weekday disagrees. So on January 9, last year's `Mon Jan 5` is read as this year's.
-5. **Should it point out more lines, at the cost of more editing?** It now counts a sheet's unlabeled sum as a client, and any line of notes with one figure, such as `Rent 300`. It ignores Qty, and `gel 20` under Notes. It takes a method such as Revolut for a card, and `7:00` for the morning. It keeps a deposit that's marked as pending or reverted.
-6. **Should it remember what she deleted?** A deleted line comes back with an overlapping paste.
-7. **Should it keep what she hasn't added?** The boxes are emptied by a reload, and by adding, along with any lines that were left out. A browser that's killed can also lose its last minute of saves.
-
 ## Using it
 
-1. **Paste** takings beside bank deposits and enter the card fee, or choose *See an example*. A CSV export, a spreadsheet's rows and notes such as `9:30 Maya 65 + 10 tip` all work. A line that can't be read is pointed out. If the fee is blank or wrong, the page looks for one that fits.
+1. **Paste** takings beside bank deposits and enter the card fee, or choose *See an example*. A CSV export, a spreadsheet's rows and notes such as `9:30 Maya 65 + 10 tip` all work. A line that can't be read is pointed out. The form asks about dates that have no year and columns that it can't place. If the fee is blank or wrong, the page looks for one that fits.
 2. **Check** each deposit. A strand joins each payment to its deposit, and a receipt shows the sum. Confirm the plain matches together, and then look at the flagged ones. You can mark a payment as cash, correct an amount, pick a group by hand, or set aside a deposit that isn't card takings.
 3. **Read** what's outstanding, your fees and your income, and download them as CSV.
 
 If any lines were left out, the page says how many, and their box keeps its whole text and your choices, so that you can mend them under *Paste more*. A reload empties the boxes, and so does *Erase everything*.
 
 Next week, choose *Paste more*. Lines that you already have aren't added twice. *Undo* takes back any of the last 50 changes, until the page is reloaded or another tab saves.
+
+## Limits
+
+Each of these can still give her a wrong figure or lose some typing.
+
+- **Part of a payment that's kept back** is a confirmed difference, which lowers her income. It isn't outstanding, and the deposit that releases it matches nothing.
+- **A refund that the bank debits by itself** stays outstanding and lowers the Overdue total, until she marks it as cash.
+- **Deleted lines aren't remembered,** so one comes back with an overlapping paste, or from a box that was kept.
+- **Nor are the days that she pasted.** If days are missing between two deposits that are at most seven days apart, their payments are overdue with no warning.
+- **Some lines are taken at their word.** Any line of notes with a name and one figure is a client, even `Rent 300`. `gel 20` under Notes is ignored. A method such as Revolut is a card, and PayPal is cash.
+- **A date with no year and no weekday** is a recent one until she chooses a year. If she adds it first and chooses afterward, it's added again, and she has to delete the first.
+- **A bare sum is still a payment** if it leaves out the tips, or has an unnamed payment in it.
+- **An evening with nothing before it** is the morning, as in a day whose first line is `7:00` or `5:30-7:00`. So is `7:00` in a sheet.
+- **What she hasn't added** is lost at a reload. A browser that's killed can also lose its last minute of saves.
 
 ## The rules, and what's proved
 
@@ -43,15 +45,17 @@ Next week, choose *Paste more*. Lines that you already have aren't added twice. 
 | A sale's fee is the percentage and the fixed part, to the nearest cent, and never more than the sale. Half a cent goes up or to the even cent, and a refund returns none of the fee, its percentage or all of it, as the fee's small print says. A refund never earns money. | rules/fee.stet |
 | The search adds no payment or deposit, never alters or removes one, never moves a payment into or out of a confirmed group, and confirms nothing itself. | rules/matcher.stet |
 | Takings, less refunds and fees, plus confirmed differences, equal the sum of what's in cash, in the bank, matched, pending and overdue. The takings and refunds are the book's, each counted once. The differences are what each confirmed deposit brought beyond its payments, and what's in the bank is the sum of the confirmed deposits. | rules/totals.stet |
+| A day is in a gap in her statement just when it falls between two successive deposits that are more than seven days apart, and the gap has those two days. Warning of each gap that an overdue payment fell due in is only tested. | rules/gaps.stet |
+| A date that was read is accepted just when it isn't after today and fits any weekday that was found for it. Finding the date and its weekday, and passing each line through this check, are only tested. | `past_day`, in reading/sheet.stet |
 | A paste of her own never becomes part of the example, which is erased without asking. | store.stet |
 
 **Where the proofs stop.** They start from the book, the schedule, the fee and today's date, whatever those are, and end at the lines, groups and totals. They don't say that the search finds the right group, or any. They cover calls that return, so they don't rule out a panic. A saved book is checked against the first rule as it's loaded, and isn't shown if it breaks it.
 
 **These are only tested:**
-- Reading pasted text, which covers all of "How a paste is read", and leaving out repeats. The tests draw what was really paid, write it down in many ways, and expect the same money back. Some have columns with misleading or made-up names.
+- Reading pasted text, which covers the rest of "How a paste is read", her choices of year and columns, and leaving out repeats. The tests draw what was really paid, write it down in many ways, and expect the same money back. Some have columns with misleading or made-up names.
 - Finding the schedule, the fee and the groups. The tests compare them with a pretend processor's, and with two weeks that were worked out by hand.
 - That the page passes the saved book through those rules. After each event in a page test, three claims in analysis.stet check its totals and lists against what's saved.
-- That each button makes the change that it names, and Undo.
+- That each button makes the change that it names, that a box with lines left out is kept, and Undo.
 - The monthly figures and the download, which are compared with plain sums on drawn books.
 - The order of the lists, apart from payments being in order of their days, the notes on a group, and all that the page draws.
 
@@ -79,9 +83,9 @@ These must always hold:
 
 **Days.** A line that begins with a date has that day. In notes, a line with only a date is a heading for those under it, until a line names another day or could be a heading that can't be read. The lines after that are pointed out. So is one under a heading that has another date further along, as in `Ana color 7/1 85`, and `April 25` if that's over two weeks from the day before, since it may be a client. `1/2 head` isn't a date. A sheet's Date Booked or Created date is used only if it has no date for the visit or the payment.
 
-**Years.** If a box has dates with no year, she can choose one year for them all. Until she does, each is the latest that's no more than a month from now. Under a sheet's Date, `16 Feb 26` has its year.
+**Years.** If a box has dates with no year, she can choose one year for them all. Until she does, each is the latest that's no more than a month from now. Her choices for a box last until it's emptied or she opens a file in it. Under a sheet's Date, `16 Feb 26` has its year.
 
-**Weekdays.** A date whose weekday doesn't fit is pointed out, and so are the lines under it. Its weekday is one that comes before it on its line or just after it, or is under a column such as Day. `Feb 16 Sun Li 65` and `Feb 16 Sun 65` have a client called Sun.
+**Weekdays.** A date whose weekday doesn't fit is pointed out, and so are the lines under it. Its weekday is one of three or more letters that comes before it on its line or just after it, or is under a column such as Day. `Feb 16 Sun Li 65` and `Feb 16 Sun 65` have a client called Sun.
 
 **Her own sums.** In notes, a line with no time whose only words are ones such as total, day, week or month, perhaps with card or cash, is passed over. So is a sheet's Total row, with or without a date. `Ana 75 total` is a payment. A line that could be either, such as `Salon total 900`, `Takings 900`, `Tuesday 185` or `Balance from Ana 40`, is pointed out.
 
@@ -135,4 +139,4 @@ A column is also asked about if its figure may be a payment that's left blank, o
 
 In site/src, rules/ has the rules and the searches, with the longer proofs in rules/proofs/, reading/ reads pasted text, and views/ has the screens. store.stet holds what's saved, and analysis.stet derives the rest from it.
 
-The page uses Stet's look, data tables, dialogs, tabs, toasts, tooltips, uploads, icons and undo. *Pick by hand* is a list of checkboxes and not extra/data_table, since it's a short form that opens with some rows ticked and has nothing to sort. A receipt is a plain list for the same reason. Dates and amounts are read by the page's own code, since extra/typed_date and extra/intl weren't in this copy of Stet.
+The page uses Stet's look, data tables, dialogs, tabs, toasts, tooltips, uploads, icons and undo. *Pick by hand* is a list of checkboxes and not extra/data_table, since it's a short form that opens with some rows ticked and has nothing to sort. A receipt is a plain list for the same reason. The year and the columns are chosen in plain selects and not widgets/combobox, since there's nothing to search. Dates and amounts are read by the page's own code, since extra/typed_date and extra/intl weren't in this copy of Stet.
