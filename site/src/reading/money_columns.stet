@@ -124,7 +124,12 @@ pub fn MoneyColumns.new(header: Header, rows: [Row]) -> MoneyColumns {
 
   is_bare = found.by_tender.is_empty() and paid is none and total is none
   if is_bare and found.discount is some(at) {
-    found.others.push(OtherColumn { at, name: header.names[at], kind: :discount, is_purchase: false })
+    found.others.push(OtherColumn {
+      at,
+      name: header.names[at],
+      kind: :discount,
+      is_purchase: false,
+    })
   }
 
   if is_bare and price is some(at) and may_be_for_one(header, at) {

@@ -71,7 +71,9 @@ pub view PasteBox(
       </p>
     }
     if lacks_year or @paste.year is not none { <YearChoice title={title} year={edit @paste.year}/> }
-    if not doubts.is_empty() { <ColumnChoices doubts={doubts} choices={edit @paste.choices}/> }
+    if not doubts.is_empty() {
+      <ColumnChoices doubts={doubts} choices={edit @paste.choices}/>
+    }
     if not @paste.text.is_blank() { children() }
     if not problems.is_empty() { <Problems problems={problems}/> }
   </uploads.DropZone>
@@ -113,7 +115,10 @@ view Problems(problems: [Problem]) {
     <strong>"{problems.size.with_noun("line", "lines")} will be left out"</strong>
     <ul tabindex="0" aria-label="Lines that will be left out">
       for problem in problems key problem.line {
-        <li>"Line {problem.line} {sheet.reason(problem.trouble)}: "<code>{problem.text.first_chars(60)}</code></li>
+        <li>
+          "Line {problem.line} {sheet.reason(problem.trouble)}: "
+          <code>{problem.text.first_chars(60)}</code>
+        </li>
       }
     </ul>
   </div>
