@@ -24,6 +24,7 @@ Next week, choose *Paste more*. Lines that you already have aren't added twice. 
 Each of these can still give her a wrong figure or lose some typing.
 
 - **Part of a payment that's kept back** is a confirmed difference, which lowers her income. It isn't outstanding, and the deposit that releases it matches nothing.
+- **Monthly bills, and fees that are rounded on a day's total,** leave differences.
 - **A refund that the bank debits by itself** stays outstanding and lowers the Overdue total, until she marks it as cash.
 - **Deleted lines aren't remembered,** so one comes back with an overlapping paste, or from a box that was kept.
 - **Nor are the days that she pasted.** If days are missing between two deposits that are at most seven days apart, their payments are overdue with no warning.
@@ -66,10 +67,28 @@ Each of these can still give her a wrong figure or lose some typing.
 - **Overdue** means more than two business days after the day that a payment was due, by today's date. The page warns if that day is before the first deposit or after the last, or between two successive deposits that are more than seven days apart. A deposit that she has set aside counts for this, and the payment stays overdue.
 - **Schedules.** It tries a cutoff every 15 minutes, delays of up to five days, four ways of treating weekends, and weekly payouts, on the latest 40 deposits. She can overrule it. It knows no bank holidays, and finds their batches as late ones.
 - **Groups.** Beyond whole batches it tries runs of appointments, and up to two payments missing or released, from as much as 120 days before. Failing that, it offers the scheduled batch if that's within a fifth of the deposit. An outstanding payment of any age can be picked by hand.
-- **Fees** are charged on each payment at one rate. A confirmed group keeps its fee when the rate changes. A processor that rounds on the day's total, or has a rate for each kind of card, will leave small differences.
 - **A group that's off** can be confirmed, but is never called exact. Its difference counts in her income, on a line of its own. A processor that keeps back part of a payment shows up this way, and not as outstanding.
 - **Cash** stands for anything that skips the processor, such as a transfer or a gift card. A payment with no method, or one that the page doesn't know, is taken to be by card.
 - **Pasted lines.** One with no figures in it is passed over. One that's dated after today is refused. A sheet's canceled or unpaid row is skipped, and so is money going out of the bank, so a refund that's debited by itself stays outstanding. A time from 1:00 to 6:59 with no AM or PM is in the afternoon. In notes, one from 7:00 to 8:59 with no AM, PM or leading zero is in the evening if an earlier line of that day is at noon or later. A payment is a repeat if its day, time, client and amount match one that's saved.
+
+## Fees
+
+These must always hold:
+- Each fee counts once. Her receipts and outstanding payments, Income, its months and the download agree on her fees to the cent.
+- Every fee comes from a rate or a stated figure, and is never invented to make a group exact.
+- No change to her rates alters a confirmed group. It keeps each rate's name and figures, even if she removes the rate.
+
+**Other rates.** Under *Card fee* she can enter, change and remove up to two rates beside her usual one, each with a name, a percentage and a fixed part. They share its small print. She can set or unset any card payment's rate, which undoes its group as any correction does. Outside a group, a payment has its stated fee, or the rate that she set, or else the usual one. Removing a rate unsets it outside confirmed groups, and in one as soon as it's reopened. A rate that she enters later never takes its place.
+
+**Finding them.** If a deposit's scheduled batch isn't exact, the page tries up to three of its sales at other rates, leaving alone any with a stated fee or a rate that she set. It offers that only if it's exact, and then as a plain match. If several choices fit, it takes the one with the fewest such sales, and then the earliest, and the receipt says that another fits too. It tries the same on the payments that she picks by hand. Reopening a group forgets the page's choices, and keeps hers.
+
+**Stated fees.** The form asks whether a sheet's column such as Fees or Processing Fee is the card fee, though not one such as Late Fee or Fee Rate. Until she says so, it's like any other column. Then its figure, whatever its sign, is the fee on that row's card payment, or on a refund the fee that came back. A blank means her rates, and a row that's all cash has no fee, whatever is in its cell. A row is pointed out if the cell isn't one amount, or is more than its card payment. If she says so of several columns, they're added up. If a row has two card payments, the larger has the whole fee. A stated fee stands until she corrects that payment's amount or sets its rate, so it comes back if she marks the payment as cash and then as card. A repeat leaves the saved payment alone.
+
+**Instant payouts.** She can enter a percentage for these. That fee is on what the whole group would otherwise bring, to the nearest cent, with half going up, and is nothing if the group would bring nothing. For a deposit that isn't otherwise exact, the page tries runs of unmatched payments, starting at the first that's due on its day, or the first due later. It offers that only if it's exact, and flags it. The rest of that batch is matched in its ordinary deposit, which isn't flagged for lacking them. Other rates are tried in both. Once she has entered the percentage, she can also mark a group as instant, or not, when she picks it by hand.
+
+**What she sees.** A receipt names each fee that isn't the usual one, and gives an instant fee its own line. All these are fees, and never differences. Income shows instant fees apart, and counts each in its deposit's month, whether or not she has confirmed it yet. The download's last column names each card payment's rate, or says that its fee was stated, and each instant fee has a row.
+
+**The schedule and the small print** are searched for with all these fees allowed for. An instant payout that she has confirmed is left out of the search for the schedule, along with its payments.
 
 ## How a paste is read
 
