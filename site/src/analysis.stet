@@ -7,6 +7,7 @@ import ./rules/fee_search
 import ./rules/group { Group }
 import ./rules/matcher
 import ./rules/notes as group_notes { Note }
+import ./rules/rates as all_rates { Rates }
 import ./rules/records { Deposit, DepositId }
 import ./rules/schedule as schedules
 import ./rules/standing
@@ -28,18 +29,19 @@ task follow_the_date {
   }
 }
 
-pub live evidence = Evidence(store.book, store.entered_fee)
+pub live evidence = Evidence(store.book, store.entered_rates)
 pub live trials = discovery.try_all(@evidence)
 pub live best = discovery.best(@trials)
 pub live schedule = store.chosen_schedule else @best?.schedule else schedules.usual
-pub live fee = fee_search.with_small_print(store.book, @schedule, store.entered_fee)
+pub live fee = fee_search.with_small_print(store.book, @schedule, store.entered_rates.usual)
+pub live rates = Rates { ..store.entered_rates, usual: @fee }
 pub live fee_hint = fee_search.better_fee(store.book, @schedule, @fee)
 
 // The book with the page's suggestions in it.
-pub live draft = matcher.suggest(store.book, @schedule, @fee)
+pub live draft = matcher.suggest(store.book, @schedule, @rates)
 pub live deposits = @draft.deposits_by_day()
 pub live groups = group.all_in(@draft)
-pub live lines = standing.lines(@draft, @schedule, @fee, @today)
+pub live lines = standing.lines(@draft, @schedule, @rates, @today)
 pub live totals = sums.add_up(@lines, @groups)
 pub live pending = @lines.filter(it => it.standing is :pending(_))
 pub live overdue = @lines.filter(it => it.standing is :overdue(_))
@@ -57,7 +59,7 @@ tested claim @groups.sum(it => it.payments.size) + @pending.size + @overdue.size
   == store.book.payments.count((_, payment) => payment.taking.tender == :card)
 
 live groups_by_id = Map.of(@groups, it => (it.deposit.id, it))
-live notes = group_notes.for_groups(@draft, @groups, @schedule)
+live notes = group_notes.for_groups(@draft, @groups, @schedule, @rates)
 
 pub fn group_of(id: DepositId) -> Group? { @groups_by_id.get(id) }
 

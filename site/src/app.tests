@@ -45,6 +45,32 @@ test "a saved book that has been damaged isn't shown" {
   expect tab.has_text(css("main"), "What was saved in this browser couldn't be read")
 }
 
+// The page saved this when a group had just one fee. Its first deposit was confirmed $0.72 short.
+const one_fee_book = concat([
+  `{"book":{"payments":[`,
+  `[1,{"id":1,"taking":{"day":20865,"minute":540,"client":"Ana","service":"","amount":6000,"tender":"card"},"pasted_amount":6000,"deposit":6}],`,
+  `[2,{"id":2,"taking":{"day":20865,"minute":660,"client":"Bo","service":"","amount":8000,"tender":"card"},"pasted_amount":8000,"deposit":6}],`,
+  `[3,{"id":3,"taking":{"day":20865,"minute":840,"client":"Cy","service":"","amount":12000,"tender":"card"},"pasted_amount":12000,"deposit":6}],`,
+  `[4,{"id":4,"taking":{"day":20867,"minute":540,"client":"Di","service":"","amount":5000,"tender":"card"},"pasted_amount":5000}],`,
+  `[5,{"id":5,"taking":{"day":20875,"minute":540,"client":"Ed","service":"","amount":6500,"tender":"card"},"pasted_amount":6500}]],`,
+  `"deposits":[[6,{"id":6,"credit":{"day":20866,"amount":25207,"memo":"Square"},`,
+  `"status":{"confirmed":{"rate":260,"fixed":15,"rounding":"half_up","refunding":"fee_kept"}}}],`,
+  `[7,{"id":7,"credit":{"day":20868,"amount":4855,"memo":"Square"},"status":"open"}]],"next_id":8},`,
+  `"fee":{"rate":260,"fixed":15,"rounding":"half_up","refunding":"fee_kept"},"currency":"dollar","is_example":false}`,
+]).utf8_lossy()
+
+test "a book from before there were other rates has the same groups and figures" {
+  set_time_limit(120s)
+  tab = open_tab("/")
+  tab.store(:local, "book", one_fee_book)
+  tab.reload()
+  expect tab.is_visible("Feb 17, $252.07, $0.72 short, confirmed")
+  expect tab.is_visible("Feb 19, $48.55, Exact")
+  tab.click("Income")
+  expect read(tab, ".statement dd") == ["$375.00", "$0.00", "$0.00", "−$10.50", "−$0.72", "$363.78"]
+  expect read(tab, ".places dd") == ["$252.07", "$48.55", "$63.16", "$0.00", "$0.00"]
+}
+
 test "random clicking breaks nothing" {
   set_time_limit(120s)
   open_salon().run_random_steps(60)

@@ -5,6 +5,7 @@ import ./rules/book { Book }
 import ./rules/discovery { Evidence }
 import ./rules/group
 import ./rules/matcher
+import ./rules/rates { Rates }
 import ./rules/repeats
 
 test "on any day of the week, the example's schedule and incidents are found" {
@@ -13,9 +14,10 @@ test "on any day of the week, the example's schedule and incidents are found" {
   var book = Book()
   credits = bank.read(example.statement, calendar).items
   repeats.add_new(edit book, takings.read(example.takings, calendar).items, credits)
-  expect discovery.best(discovery.try_all(Evidence(book, card_fee)))?.schedule == payouts
+  expect discovery.best(discovery.try_all(Evidence(book, Rates { usual: card_fee })))?.schedule
+    == payouts
 
-  draft = matcher.suggest(book, payouts, card_fee)
+  draft = matcher.suggest(book, payouts, Rates { usual: card_fee })
   expect group.all_in(draft).map(it => it.verdict).filter(it => it != :exact)
     == [group.Verdict.over(974)]
   unexplained = draft.deposits_by_day().filter(it => it.status == :open)

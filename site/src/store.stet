@@ -6,6 +6,7 @@ import ./rules/book { Book }
 import ./rules/fee { Fee }
 import ./rules/group { Group }
 import ./rules/money { Amount, Cents, Currency }
+import ./rules/rates { Rates }
 import ./rules/records { Credit, DepositId, Payment, PaymentId, Taking, Tender }
 import ./rules/repeats
 import ./rules/schedule { Schedule }
@@ -27,7 +28,7 @@ var history = undo.History<Saved>.new(max_steps: 50)
 live slot = storage.slot("book", Saved { book: Book() }, on.outside_change: @history.clear())
 
 pub live book = @slot.value.book
-pub live entered_fee = @slot.value.fee
+pub live entered_rates = Rates { usual: @slot.value.fee }
 pub live currency = @slot.value.currency
 pub live chosen_schedule = @slot.value.schedule
 pub live is_example = @slot.value.is_example
@@ -93,7 +94,7 @@ pub fn erase_with_copies() {
 pub fn confirm(groups: [Group]) {
   change(saved => {
     for group in groups {
-      _ = saved.book.gather(group.deposit.id, group.payments.map(it => it.id), group.fee, true)
+      _ = saved.book.gather(group.deposit.id, group.payments.map(it => it.id), group.terms, true)
     }
   })
 }
@@ -107,7 +108,7 @@ pub fn remove_deposit(id: DepositId) { change(saved => saved.book.remove_deposit
 pub fn correct(id: PaymentId, amount: Amount, tender: Tender) {
   change(saved => {
     payment = saved.book.payments.get(id) else return
-    saved.book.amend(id, Taking { ..payment.taking, amount, tender })
+    saved.book.amend(id, Taking { ..payment.taking, amount, tender }, payment.rate)
   })
 }
 

@@ -1,4 +1,4 @@
-import ./rules/fixtures { book_of, card_fee, confirm, credit, monday, sale }
+import ./rules/fixtures { book_of, one_rate, confirm, credit, monday, sale }
 import ./rules/records { Taking }
 import ./rules/schedule
 import ./rules/standing
@@ -6,7 +6,7 @@ import ./rules/standing
 fn layout_of(takings: [Taking]) -> Layout {
   var book = book_of(takings, [credit(2, 14_093), credit(2, 100), credit(400, 100)])
   expect confirm(edit book, 0, ["Ana", "Bo"])
-  arrange(standing.lines(book, schedule.usual, card_fee, monday), book.deposits_by_day())
+  arrange(standing.lines(book, schedule.usual, one_rate, monday), book.deposits_by_day())
 }
 
 const three = [sale("Ana", 0, 9, 6_500), sale("Bo", 1, 13, 8_000), sale("Cy", 1, 13, 5_000)]

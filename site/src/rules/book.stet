@@ -1,8 +1,9 @@
 // Every payment and deposit, and which belongs to which. Only the functions here can change a
 // book, and each is proved to keep its claims. The page's own suggestions go through them too.
 import json { Json }
-import ./fee { Fee }
+import ./rates { Charge, RateChoice, Rates }
 import ./records { Credit, Deposit, DepositId, Payment, PaymentId, Status, Taking }
+import ./terms { Terms }
 
 pub type Book {
   pub readonly payments: Map<PaymentId, Payment>,
@@ -15,7 +16,7 @@ pub type Book {
       payment.taking.tender == :card
         and @deposits.has(id)
         and @deposits[id].credit.day >= payment.taking.day
-        and @deposits[id].fee() is not none
+        and @deposits[id].terms() is not none
     }
   }
   // Nothing is listed twice, and no id is used again.
@@ -100,7 +101,7 @@ pub fn Book.gather(
   edit self,
   id: DepositId,
   members: [PaymentId],
-  fee: Fee,
+  terms: Terms,
   is_confirmed: Bool,
 ) -> Bool {
   spec is_open = old @deposits.has(id) and (old @deposits)[id].status == :open
@@ -121,11 +122,12 @@ pub fn Book.gather(
   claim every other, payment in old @payments {
     @payments[other].taking == payment.taking
       and @payments[other].pasted_amount == payment.pasted_amount
+      and @payments[other].rate == payment.rate
       and (members.has(other) or @payments[other].deposit == payment.deposit)
   }
 
   // The deposit's status is all else that changes.
-  spec status = if is_confirmed { Status.confirmed(fee) } else { Status.suggested(fee) }
+  spec status = if is_confirmed { Status.confirmed(terms) } else { Status.suggested(terms) }
   claim every other, earlier in old @deposits {
     @deposits.get(other)
       == if result and other == id { Deposit { ..earlier, status } } else { earlier }
@@ -139,7 +141,7 @@ pub fn Book.gather(
   if deposit.status != :open or members.is_empty() { return false }
   if not members.all(member => @can_join(member, deposit)) { return false }
 
-  @deposits[id].status = if is_confirmed { :confirmed(fee) } else { :suggested(fee) }
+  @deposits[id].status = if is_confirmed { :confirmed(terms) } else { :suggested(terms) }
   for member in members { @payments[member].deposit = id }
   true
 }
@@ -186,15 +188,18 @@ pub fn Book.remove_deposit(edit self, id: DepositId) {
   @deposits.swap_remove(id)
 }
 
-// Corrects a payment. The group that it was in no longer says what she agreed to, so that's undone.
-pub fn Book.amend(edit self, id: PaymentId, taking: Taking) {
-  claim if old @payments.has(id) { @payments[id].taking == taking }
+// Corrects a payment, or the rate that she set for it. The group that it was in no longer says what
+// she agreed to, so that's undone.
+pub fn Book.amend(edit self, id: PaymentId, taking: Taking, rate: RateChoice?) {
+  claim if old @payments.has(id) {
+    @payments[id].taking == taking and @payments[id].rate == rate
+  }
 
   spec before = old @payments.get(id)
-  spec is_changed = before is some(was) and was.taking != taking
+  spec is_changed = before is some(was) and (was.taking != taking or was.rate != rate)
   claim if not is_changed { identical(self, old self) }
   claim if is_changed and before is some(was) {
-    @payments.get(id) == Payment { ..was, taking, deposit: none }
+    @payments.get(id) == Payment { ..was, taking, rate, deposit: none }
   }
 
   // Its own group is undone, and every other payment and group is left alone.
@@ -208,9 +213,9 @@ pub fn Book.amend(edit self, id: PaymentId, taking: Taking) {
   }
 
   payment = @payments.get(id) else return
-  if payment.taking == taking { return }
+  if payment.taking == taking and payment.rate == rate { return }
   if payment.deposit is some(deposit) { @reopen(deposit) }
-  @payments[id] = Payment { id, taking, pasted_amount: payment.pasted_amount }
+  @payments[id] = Payment { id, taking, pasted_amount: payment.pasted_amount, rate }
 }
 
 pub fn Book.remove_payment(edit self, id: PaymentId) {
@@ -240,8 +245,8 @@ pub fn Book.deposits_by_day(self) -> List<Deposit> {
   @deposits.values().sorted_by(it => (it.credit.day, Int(it.id)))
 }
 
-// The fee that a payment's group was made with, or else the current one.
-pub fn Book.fee_for(self, payment: Payment, current: Fee) -> Fee {
-  id = payment.deposit else return current
-  @deposits[id].fee() else current
+// A card payment's charge under its group's terms, or else under today's rates.
+pub fn Book.charge(self, payment: Payment, current: Rates) -> Charge {
+  id = payment.deposit else return current.charge(payment)
+  @deposits[id].terms()?.charge(payment) else current.charge(payment)
 }

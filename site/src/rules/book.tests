@@ -1,4 +1,4 @@
-import ./fixtures { book_of, confirm, credit, grouping, id_of, nth_deposit, sale }
+import ./fixtures { book_of, confirm, credit, grouping, id_of, nth_deposit, sale, set_rate }
 
 fn small_book() -> Book {
   cash = Taking { ..sale("Di", 0, 15, 5_000), tender: :cash }
@@ -29,12 +29,22 @@ test "cash can't join a deposit, and nothing can join one that's set aside" {
 test "correcting or removing a payment undoes its group and no other" {
   var book = small_book()
   expect confirm(edit book, 0, ["Ana", "Bo"]) and confirm(edit book, 1, ["Cy"])
-  book.amend(id_of(book, "Ana"), sale("Ana", 0, 10, 6_500))
+  book.amend(id_of(book, "Ana"), sale("Ana", 0, 10, 6_500), none)
   expect grouping(book) == "Ana Bo | Cy"
-  book.amend(id_of(book, "Ana"), sale("Ana", 0, 10, 7_000))
+  book.amend(id_of(book, "Ana"), sale("Ana", 0, 10, 7_000), none)
   expect grouping(book) == " | Cy"
   book.remove_payment(id_of(book, "Cy"))
   expect book.deposits_by_day().all(it => it.status == :open)
+}
+
+test "setting or unsetting a payment's rate undoes its group and no other" {
+  var book = small_book()
+  expect confirm(edit book, 1, ["Cy"])
+  for rate in [some(RateChoice.usual), none] {
+    expect confirm(edit book, 0, ["Ana", "Bo"])
+    set_rate(edit book, "Bo", rate)
+    expect grouping(book) == " | Cy"
+  }
 }
 
 test "removing a deposit frees its payments" {

@@ -1,8 +1,8 @@
 // Tries every cutoff, delay and rhythm against the deposits, to find the processor's schedule.
 import ./book { Book }
 import ./days { Day, Minute, minutes_per_day }
-import ./fee { Fee }
 import ./money { Amount, Cents }
+import ./rates { Rates }
 import ./schedule { Cutoff, Rhythm, Schedule }
 
 // Processors close their day on a quarter of an hour.
@@ -19,7 +19,7 @@ data Sale { day: Day, minute: Minute?, amount: Amount, net: Cents }
 // The part of a book that the search looks at. The sales are in the order that they were taken.
 pub type Evidence { sales: List<Sale>, deposits: Map<Day, List<Cents>>, pub readonly size: Int }
 
-pub fn Evidence.new(book: Book, fee: Fee) -> Evidence {
+pub fn Evidence.new(book: Book, current: Rates) -> Evidence {
   payments = book.card_payments()
   first = payments.first()?.taking.day else 0
   last = payments.last()?.taking.day else 0
@@ -37,7 +37,7 @@ pub fn Evidence.new(book: Book, fee: Fee) -> Evidence {
   since = (latest.first()?.credit.day else last) - longest_wait
   sales = payments.filter(it => it.taking.day >= since).map(payment => {
     taking = payment.taking
-    net = book.fee_for(payment, fee).net(taking.amount)
+    net = taking.amount - book.charge(payment, current).on(taking.amount)
     Sale { day: taking.day, minute: taking.minute, amount: taking.amount, net }
   })
 

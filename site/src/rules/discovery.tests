@@ -1,7 +1,8 @@
-import ./fixtures { book_of, card_fee, credit, sale }
+import ./fee { Fee }
+import ./fixtures { book_of, card_fee, credit, one_rate, sale }
 import ./processor { busy_weeks, pay_on_time }
 
-fn discover(book: Book, fee: Fee) -> Trial? { best(try_all(Evidence(book, fee))) }
+fn discover(book: Book, fee: Fee) -> Trial? { best(try_all(Evidence(book, Rates { usual: fee }))) }
 
 test "the schedule that's found pays every payment on its true day" (rhythm: Rhythm) {
   delay = each(0, 2, 5)
@@ -15,7 +16,7 @@ test "the schedule that's found pays every payment on its true day" (rhythm: Rhy
 
 test "the cutoff is known only to lie between two payments" {
   takings = [sale("Ana", 0, 16, 6_500), sale("Bo", 0, 18, 8_000), sale("Cy", 1, 10, 5_000)]
-  trials = try_all(Evidence(book_of(takings, [credit(1, 6_316), credit(2, 12_632)]), card_fee))
+  trials = try_all(Evidence(book_of(takings, [credit(1, 6_316), credit(2, 12_632)]), one_rate))
   found = best(trials) else panic("nothing was found")
   expect found.schedule == Schedule { cutoff: 18 * 60, delay: 1, rhythm: :with_friday }
   expect cutoff_range(trials, found) == (16 * 60 + 15, 18 * 60)

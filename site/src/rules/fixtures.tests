@@ -2,12 +2,19 @@
 import ./book { Book }
 import ./fee { Fee }
 import ./money { Amount }
+import ./rates { OtherRate, RateChoice, RateId, Rates }
 import ./records { Credit, DepositId, PaymentId, Taking }
+import ./terms { Terms }
 
 pub const monday = 20_801
 
 // Under this fee, $50 brings $48.55, $65 brings $63.16, $80 brings $77.77 and $120 brings $116.73.
 pub const card_fee = Fee { rate: 260, fixed: 15 }
+pub const one_rate = Rates { usual: card_fee }
+
+// This costs $0.54 more on $60, $0.72 more on $80 and $1.08 more on $120.
+pub const on_file = OtherRate { id: RateId(1), name: "Card on file", rate: 350, fixed: 15 }
+pub const two_rates = Rates { usual: card_fee, others: [on_file] }
 
 pub fn sale(client: Str, day: Int, hour: Int, amount: Amount) -> Taking {
   Taking { day: monday + day, minute: hour * 60, client, service: "", amount, tender: :card }
@@ -28,10 +35,16 @@ pub fn id_of(from: Book, client: Str) -> PaymentId {
 
 pub fn nth_deposit(from: Book, index: Int) -> DepositId { from.deposits_by_day()[index].id }
 
+pub fn set_rate(edit into: Book, client: Str, rate: RateChoice?) {
+  id = id_of(into, client)
+  into.amend(id, copy into.payments[id].taking, rate)
+}
+
 // Confirms that some clients' payments are behind the deposit at this position.
-pub fn confirm(edit into: Book, index: Int, clients: [Str]) -> Bool {
+pub fn confirm(edit into: Book, index: Int, clients: [Str], current: Rates = one_rate) -> Bool {
   members = clients.map(it => id_of(into, it))
-  into.gather(nth_deposit(into, index), members, card_fee, true)
+  terms = Terms.of(members.map(it => into.payments[it]), current)
+  into.gather(nth_deposit(into, index), members, terms, true)
 }
 
 // The clients behind each deposit, as in "Ana Bo | Cy".

@@ -1,22 +1,22 @@
 // A deposit with the payments behind it, and whether they add up to it.
 import ./book { Book }
-import ./fee { Fee }
 import ./money { Cents }
 import ./records { Deposit, Payment }
+import ./terms { Terms }
 
 // The sum on a receipt. Refunds are counted as a positive number.
 pub data Tally { sales: Cents, refunds: Cents, fees: Cents, deposited: Cents }
 
-fn add_up(payments: [Payment], fee: Fee, deposited: Cents) -> Tally {
+fn add_up(payments: [Payment], terms: Terms, deposited: Cents) -> Tally {
   claim result.sales == payments.sum(it => max(Int(it.taking.amount), 0))
   claim result.sales - result.refunds == payments.sum(it => Int(it.taking.amount))
-  claim result.fees == payments.sum(it => fee.on(it.taking.amount))
+  claim result.fees == payments.sum(it => terms.on(it))
 
   var sum = Tally { sales: 0, refunds: 0, fees: 0, deposited }
   for payment in payments {
     amount = payment.taking.amount
     if amount >= 0 { sum.sales += amount } else { sum.refunds -= amount }
-    sum.fees += fee.on(amount)
+    sum.fees += terms.on(payment)
   }
 
   sum
@@ -39,7 +39,7 @@ pub fn Tally.verdict(self) -> Verdict {
 // Only `of` makes a group, so its verdict can't be out of step with its payments.
 pub type Group {
   pub readonly deposit: Deposit,
-  pub readonly fee: Fee,
+  pub readonly terms: Terms,
   pub readonly payments: List<Payment>,
   pub readonly tally: Tally,
   pub readonly verdict: Verdict,
@@ -47,7 +47,7 @@ pub type Group {
   // It's exact just when the payments, less refunds and fees, equal the deposit to the cent.
   // Otherwise it says by how much they miss.
   claim {
-    net = @payments.sum(it => it.taking.amount - @fee.on(it.taking.amount))
+    net = @payments.sum(it => it.taking.amount - @terms.on(it))
     match @verdict {
       :exact => net == @deposit.credit.amount
       :short(cents) => cents > 0 and net - cents == @deposit.credit.amount
@@ -57,35 +57,35 @@ pub type Group {
   // Its receipt has those same payments' figures.
   claim @tally.sales == @payments.sum(it => max(Int(it.taking.amount), 0))
   claim @tally.sales - @tally.refunds == @payments.sum(it => Int(it.taking.amount))
-  claim @tally.fees == @payments.sum(it => @fee.on(it.taking.amount))
+  claim @tally.fees == @payments.sum(it => @terms.on(it))
   claim @tally.deposited == @deposit.credit.amount
 
-// Whether a group has the fee and just the payments that the book has for its deposit.
+// Whether a group has the terms and just the payments that the book has for its deposit.
 pub spec fn Group.agrees_with(self, book: Book) -> Bool {
-  @fee == @deposit.fee()
+  @terms == @deposit.terms()
     and is_permutation(@payments, book.payments.values().filter(it => it.deposit == @deposit.id))
 }
 
-pub fn Group.of(deposit: Deposit, payments: [Payment], fee: Fee) -> Group {
-  claim result.deposit == deposit and result.payments == payments and result.fee == fee
+pub fn Group.of(deposit: Deposit, payments: [Payment], terms: Terms) -> Group {
+  claim result.deposit == deposit and result.payments == payments and result.terms == terms
 
-  sum = add_up(payments, fee, deposit.credit.amount)
-  Group { deposit, fee, payments, tally: sum, verdict: sum.verdict() }
+  sum = add_up(payments, terms, deposit.credit.amount)
+  Group { deposit, terms, payments, tally: sum, verdict: sum.verdict() }
 }
 
 // The group that the book has for a deposit, if it has one.
 pub fn behind(book: Book, deposit: Deposit) -> Group? {
-  claim (result is none) == (deposit.fee() is none)
+  claim (result is none) == (deposit.terms() is none)
   claim if result is some(group) { group.deposit == deposit and group.agrees_with(book) }
 
-  fee = try deposit.fee()
+  terms = try deposit.terms()
   var members = List<Payment>()
   for _, payment in book.payments {
     if payment.deposit == deposit.id { members.push(payment) }
   }
 
   members.sort_by(it => it.order())
-  Group.of(deposit, members, fee)
+  Group.of(deposit, members, terms)
 }
 
 // Every group in the book, in the order of their deposits.
@@ -93,7 +93,7 @@ pub fn all_in(book: Book) -> List<Group> {
   // No group is listed twice or left out, and each has its own payments.
   claim is_permutation(
     result.map(it => it.deposit),
-    book.deposits.values().filter(it => it.fee() is not none),
+    book.deposits.values().filter(it => it.terms() is not none),
   )
   claim every group in result { group.agrees_with(book) }
 
@@ -115,18 +115,18 @@ pub fn all_in(book: Book) -> List<Group> {
   deposits = book.deposits_by_day()
   var found = List<Group>()
   for at, deposit in deposits {
-    invariant found.map(it => it.deposit) == deposits[..at].filter(it => it.fee() is not none)
+    invariant found.map(it => it.deposit) == deposits[..at].filter(it => it.terms() is not none)
     invariant every group in found { group.agrees_with(book) }
 
     if behind(book, deposit) is some(group) { found.push(group) }
   }
 
-  proof permutation_filter(deposits, book.deposits.values(), it => it.fee() is not none)
+  proof permutation_filter(deposits, book.deposits.values(), it => it.terms() is not none)
 
   // Two groups have different deposits, and each payment names just one.
   proof permutation_distinct(deposits, book.deposits.values(), it => it.id)
   prove deposits.all_distinct(it => it.id)
-  prove deposits.filter(it => it.fee() is not none).all_distinct(it => it.id)
+  prove deposits.filter(it => it.terms() is not none).all_distinct(it => it.id)
   prove found.map(it => it.deposit).all_distinct(it => it.id)
   prove every later, second in found {
     every first in found[..later] { first.deposit.id != second.deposit.id }

@@ -1,17 +1,18 @@
 // Suggests a group for each open deposit. The search only proposes: the book refuses a group that
 // breaks a rule, and group.stet alone says whether one is exact.
 import ./book { Book }
-import ./fee { Fee }
+import ./rates { Rates }
 import ./records { Deposit }
 import ./schedule { Schedule }
 import ./tactics { Loose, Tactic }
+import ./terms { Terms }
 
 // A payment that's older than this is no longer looked for.
 pub const longest_hold = 120
 
 // Nothing is added, nothing that she pasted is altered, no group that she confirmed gains or loses
-// a payment, and nothing is confirmed for her. Each suggestion is made with the current fee.
-spec fn respects(draft: Book, book: Book, fee: Fee) -> Bool {
+// a payment, and nothing is confirmed for her. Each suggestion is made with today's rates.
+spec fn respects(draft: Book, book: Book, current: Rates) -> Bool {
   adds_no_payment = every id, _ in draft.payments { book.payments.has(id) }
   adds_no_deposit = every id, _ in draft.deposits { book.deposits.has(id) }
 
@@ -19,6 +20,7 @@ spec fn respects(draft: Book, book: Book, fee: Fee) -> Bool {
     draft.payments.get(id) is some(now)
       and now.taking == payment.taking
       and now.pasted_amount == payment.pasted_amount
+      and now.rate == payment.rate
       and (now.deposit == payment.deposit
         or (payment.deposit is none
           and now.deposit is some(joined)
@@ -30,29 +32,32 @@ spec fn respects(draft: Book, book: Book, fee: Fee) -> Bool {
     draft.deposits.get(id) is some(now)
       and now.credit == deposit.credit
       and (now.status == deposit.status
-        or (deposit.status == :open and now.status == :suggested(fee)))
+        or (deposit.status == :open
+          and now.status is :suggested(terms)
+          and terms.are_from(current)))
   }
 
   adds_no_payment and adds_no_deposit and keeps_payments and keeps_deposits
 }
 
 // Returns the book with the suggestions added.
-pub fn suggest(book: Book, by: Schedule, fee: Fee) -> Book {
-  claim respects(result, book, fee)
+pub fn suggest(book: Book, by: Schedule, current: Rates) -> Book {
+  claim respects(result, book, current)
 
   var draft = copy book
-  var loose = loose_payments(book, by, fee)
+  var loose = loose_payments(book, by, current)
   var waiting = book.deposits_by_day().filter(it => it.status == :open)
 
   // Every deposit gets its turn at one tactic before any tries the next, so that a lucky sum
   // can't take a payment from a deposit that plainly has it.
   for tactic in Tactic.all {
-    invariant respects(draft, book, fee)
+    invariant respects(draft, book, current)
 
     var still_waiting = List<Deposit>()
     for deposit in waiting {
       group = find(tactic, loose, deposit)
-      if draft.gather(deposit.id, group.map(it => it.id), fee, false) {
+      terms = Terms.of(group.map(it => book.payments[it.id]), current)
+      if draft.gather(deposit.id, group.map(it => it.id), terms, false) {
         loose.retain(it => not group.has(it))
       } else {
         still_waiting.push(deposit)
@@ -65,11 +70,11 @@ pub fn suggest(book: Book, by: Schedule, fee: Fee) -> Book {
   draft
 }
 
-fn loose_payments(book: Book, by: Schedule, fee: Fee) -> List<Loose> {
+fn loose_payments(book: Book, by: Schedule, current: Rates) -> List<Loose> {
   book.card_payments().filter(it => it.deposit is none).map(payment => {
     taking = payment.taking
     (batch, due) = (taking.batch_day(by), taking.due(by))
-    Loose { id: payment.id, day: taking.day, batch, due, net: fee.net(taking.amount) }
+    Loose { id: payment.id, day: taking.day, batch, due, net: current.net(payment) }
   })
 }
 

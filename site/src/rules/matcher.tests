@@ -1,4 +1,5 @@
-import ./fixtures { book_of, card_fee, confirm, credit, grouping, monday, sale }
+import ./fixtures { book_of, card_fee, confirm, credit, grouping, monday, one_rate, sale }
+import ./fee
 import ./group
 import ./processor { busy_weeks, pay_on_time, pay_out }
 import ./records { Credit, Taking }
@@ -17,7 +18,7 @@ fn two_days() -> List<Taking> {
 }
 
 fn matched(takings: [Taking], credits: [Credit]) -> Text {
-  grouping(suggest(book_of(takings, credits), next_day, card_fee))
+  grouping(suggest(book_of(takings, credits), next_day, one_rate))
 }
 
 test "a payment after the cutoff goes with the next day's" {
@@ -76,7 +77,7 @@ test "a sum that fits isn't taken from a later day" {
 test "a confirmed group is left as it is, even where another would fit better" {
   var book = book_of(two_days(), [credit(1, 18_948), credit(2, 16_041)])
   expect confirm(edit book, 1, ["Ana"])
-  expect grouping(suggest(book, next_day, card_fee)) == " | Ana"
+  expect grouping(suggest(book, next_day, one_rate)) == " | Ana"
 }
 
 fn count_exact(book: Book) -> Int {
@@ -92,7 +93,7 @@ test "a month with cash marked as card, a hold and a holiday is explained in ful
     if due == monday + 17 { due + 1 } else { due }
   })
 
-  draft = suggest(book_of(takings, credits), next_day, card_fee)
+  draft = suggest(book_of(takings, credits), next_day, one_rate)
   expect count_exact(draft) == credits.size
   left_over = draft.card_payments().filter(it => it.deposit is none)
   expect left_over.map(it => it.taking.amount) == [cash.amount]
@@ -102,7 +103,7 @@ test "runs are found from the order of the paste where there are no times" {
   takings = busy_weeks(each(0..20), 3)
   credits = pay_on_time(takings, card_fee, next_day)
   book = book_of(takings.map(it => Taking { ..it, minute: none }), credits)
-  expect count_exact(suggest(book, Schedule { ..schedule.usual, delay: 1 }, card_fee))
+  expect count_exact(suggest(book, Schedule { ..schedule.usual, delay: 1 }, one_rate))
     == credits.size
 }
 
@@ -117,7 +118,7 @@ test "whatever is pasted, no deposit has a later payment, and exact means to the
 ) {
   takings = sales.map(((day, hour, price)) => sale("", day, hour + 10, price * 1_000))
   credits = sums.map(((day, size)) => credit(day, (size + 1) * 980))
-  draft = suggest(book_of(takings, credits), by, Fee { rate: 200, fixed: 0 })
+  draft = suggest(book_of(takings, credits), by, Rates { usual: fee.Fee { rate: 200, fixed: 0 } })
   for deposit in draft.deposits_by_day() {
     found = group.behind(draft, deposit) else continue
     expect found.payments.all(it => it.taking.day <= deposit.credit.day)

@@ -4,6 +4,7 @@ import ./book { Book }
 import ./days { Day }
 import ./group { Group }
 import ./money { Amount, Cents }
+import ./rates { Charge, Rates }
 import ./records { DepositId, Payment }
 import ./schedule { Schedule }
 
@@ -21,14 +22,21 @@ pub type Note =
   // The group would be exact with this payment, which is marked as cash.
   | really_card(Payment)
 
-pub fn for_groups(book: Book, groups: [Group], by: Schedule) -> Map<DepositId, List<Note>> {
+pub fn for_groups(
+  book: Book,
+  groups: [Group],
+  by: Schedule,
+  current: Rates,
+) -> Map<DepositId, List<Note>> {
   var notes = Map.of(groups, it => (it.deposit.id, List<Note>()))
   for batch in book.card_payments().chunks_by(it => it.taking.batch_day(by)) {
     note_batch(edit notes, book, batch, batch[0].taking.due(by))
   }
 
   for group in groups {
-    if explain_difference(book, group, by) is some(note) { notes[group.deposit.id].push(note) }
+    if explain_difference(book, group, by, current) is some(note) {
+      notes[group.deposit.id].push(note)
+    }
   }
 
   notes
@@ -58,24 +66,29 @@ fn home_of(book: Book, batch: [Payment], due: Day) -> DepositId? {
   owners.min_by(id => ((book.deposits[id].credit.day - due).abs(), -owners.count(it => it == id)))
 }
 
-fn explain_difference(book: Book, group: Group, by: Schedule) -> Note? {
+fn explain_difference(book: Book, group: Group, by: Schedule, current: Rates) -> Note? {
   if group.verdict == :exact { return none }
-  (gap, fee) = (group.tally.difference(), group.fee)
+  gap = group.tally.difference()
+  as_made = Rates { ..current, usual: group.terms.usual_fee() }
   for _, payment in book.payments {
     taking = payment.taking
     is_due = taking.tender == :cash and taking.due(by) == group.deposit.credit.day
-    if is_due and fee.net(taking.amount) == gap { return :really_card(payment) }
+    if is_due and as_made.net(payment) == gap { return :really_card(payment) }
+  }
+
+  extras =
+    group.payments.filter_map(it => round_extra(it.taking.amount, group.terms.charge(it), gap))
+  :misrecorded(try extras.first())
+}
+
+// The whole dollars that a sale would have to gain, to bring `gap` more.
+fn round_extra(amount: Amount, charge: Charge, gap: Cents) -> Cents? {
+  fee = match charge {
+    :usual(fee) | :other(_, fee) => fee
   }
 
   // This undoes the percentage, and rounds to a whole dollar.
   extra = (gap * 10_000 / (10_000 - fee.rate) + 50).floor_div(100) * 100
-  fits = group.payments.any(payment => {
-    amount = payment.taking.amount
-    amount > 0
-      and Amount.of(amount + extra) is some(larger)
-      and larger > 0
-      and fee.net(larger) - fee.net(amount) == gap
-  })
-
-  if fits { :misrecorded(extra) } else { none }
+  larger = try Amount.of(amount + extra)
+  if amount > 0 and larger > 0 and fee.net(larger) - fee.net(amount) == gap { extra } else { none }
 }

@@ -1,4 +1,4 @@
-import ./fixtures { book_of, card_fee, credit, monday, sale }
+import ./fixtures { book_of, one_rate, credit, monday, sale }
 import ./matcher
 import ./records { Credit, Taking }
 
@@ -17,8 +17,8 @@ fn describe(note: Note) -> Text {
 }
 
 fn notes_for(takings: [Taking], credits: [Credit]) -> List<Text> {
-  draft = matcher.suggest(book_of(takings, credits), schedule.usual, card_fee)
-  for_groups(draft, group.all_in(draft), schedule.usual)
+  draft = matcher.suggest(book_of(takings, credits), schedule.usual, one_rate)
+  for_groups(draft, group.all_in(draft), schedule.usual, one_rate)
     .map((_, notes) => notes.map(describe).join(", "))
 }
 

@@ -1,9 +1,10 @@
 // The two things that a stylist pastes: what her clients paid, and what reached her bank.
 import json { Json }
 import ./days { BookDay, Day, Minute }
-import ./fee { Fee }
 import ./money { Amount }
+import ./rates { RateChoice }
 import ./schedule { Schedule }
+import ./terms { Terms }
 
 pub type PaymentId = distinct Int
 pub type DepositId = distinct Int
@@ -34,20 +35,22 @@ pub data Payment {
   // The amount before any correction, by which the same line is known if it's pasted again.
   pasted_amount: Amount,
   deposit: DepositId? = none,
+  // The rate that she set. Those that the page finds are kept only in a group's terms.
+  rate: RateChoice? = none,
 }
 
-// A group keeps the fee that it was made with, so a later price rise doesn't unsettle it.
-pub type Status = open | suggested(Fee) | confirmed(Fee) | set_aside
+// A group keeps the fees that it was made with, so a later price rise doesn't unsettle it.
+pub type Status = open | suggested(Terms) | confirmed(Terms) | set_aside
 
 pub data Deposit { key id: DepositId, credit: Credit, status: Status = :open }
 
 pub Payment is Json
 pub Deposit is Json
 
-// The fee of a deposit that has a group of payments.
-pub fn Deposit.fee(self) -> Fee? {
+// The terms of a deposit that has a group of payments.
+pub fn Deposit.terms(self) -> Terms? {
   match @status {
-    :suggested(fee) | :confirmed(fee) => fee
+    :suggested(kept) | :confirmed(kept) => kept
     :open | :set_aside => none
   }
 }

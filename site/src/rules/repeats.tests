@@ -17,7 +17,7 @@ test "a second line that's just like the first is new" {
 
 test "a corrected payment is known by either amount" {
   var book = book_of([sale("Ana", 0, 9, 6_500)], [])
-  book.amend(id_of(book, "Ana"), Taking { ..sale("Ana", 0, 9, 7_500), tender: :cash })
+  book.amend(id_of(book, "Ana"), Taking { ..sale("Ana", 0, 9, 7_500), tender: :cash }, none)
   expect new_takings(book, [sale("Ana", 0, 9, each(6_500, 7_500))]) == []
   expect new_takings(book, [sale("Ana", 0, 9, -6_500)]).size == 1
 }
@@ -48,7 +48,7 @@ test "notes with no times are lookalikes of an export that has them" {
 
 test "a corrected payment doesn't take the place of another that has its new amount" {
   var book = book_of([sale("", 0, 9, 6_500), sale("", 0, 9, 7_500)], [])
-  book.amend(id_of(book, ""), sale("", 0, 9, 7_500))
+  book.amend(id_of(book, ""), sale("", 0, 9, 7_500), none)
   expect new_takings(book, [sale("", 0, 9, 7_500), sale("", 0, 9, 6_500)]) == []
 }
 
@@ -87,7 +87,7 @@ test "whatever she has corrected, the same lines in any order add nothing" (
   visits: List<(Few, Few, u8)>,
 ) {
   var book = book_of(visits.map(it => sale("", 0, 9, it.0)), [])
-  for at, id in book.payments.keys() { book.amend(id, sale("", 0, 9, visits[at].1)) }
+  for at, id in book.payments.keys() { book.amend(id, sale("", 0, 9, visits[at].1), none) }
   shuffled = visits.sorted_by(it => it.2)
   expect new_takings(book, shuffled.map(it => sale("", 0, 9, it.0))) == []
   expect new_takings(book, shuffled.map(it => sale("", 0, 9, it.1))) == []

@@ -1,8 +1,8 @@
 // Where each payment's money is today.
 import ./book { Book }
 import ./days { Day }
-import ./fee { Fee }
 import ./money { Cents }
+import ./rates { Charge, Rates }
 import ./records { Payment }
 import ./schedule { Schedule }
 
@@ -36,7 +36,8 @@ pub fn Standing.paid_on(self) -> Day? {
   if self is :banked(day) | :matched(day) { day } else { none }
 }
 
-pub data Line { payment: Payment, fee: Cents, standing: Standing }
+// Cash has no charge.
+pub data Line { payment: Payment, charge: Charge?, fee: Cents, standing: Standing }
 
 pub fn Line.net(self) -> Cents { @payment.taking.amount - @fee }
 
@@ -53,25 +54,30 @@ pub fn deadline(due: Day) -> Day {
 }
 
 // Whether a line agrees with the book. A payment in a group has that deposit's day and that
-// group's fee, and any other card payment has the current fee.
-pub spec fn Line.agrees_with(self, book: Book, current: Fee) -> Bool {
-  amount = @payment.taking.amount
-  if @payment.taking.tender == :cash { return @standing == :cash and @fee == 0 }
+// group's terms, and any other card payment has today's rates.
+pub spec fn Line.agrees_with(self, book: Book, current: Rates) -> Bool {
+  if @payment.taking.tender == :cash { return @standing == :cash and @fee == 0 and @charge is none }
   id = @payment.deposit
-    else return @standing is :pending(_) | :overdue(_) and @fee == current.on(amount)
+    else return @standing is :pending(_) | :overdue(_) and @has_charge(current.charge(@payment))
 
   deposit = book.deposits.get(id) else return false
   match deposit.status {
-    :confirmed(kept) => @standing == :banked(deposit.credit.day) and @fee == kept.on(amount)
-    :suggested(kept) => @standing == :matched(deposit.credit.day) and @fee == kept.on(amount)
+    :confirmed(kept) =>
+      @standing == :banked(deposit.credit.day) and @has_charge(kept.charge(@payment))
+    :suggested(kept) =>
+      @standing == :matched(deposit.credit.day) and @has_charge(kept.charge(@payment))
     :open | :set_aside => false
   }
 }
 
-pub fn line_for(book: Book, payment: Payment, by: Schedule, fee: Fee, today: Day) -> Line {
+spec fn Line.has_charge(self, charge: Charge) -> Bool {
+  @charge == charge and @fee == charge.on(@payment.taking.amount)
+}
+
+pub fn line_for(book: Book, payment: Payment, by: Schedule, current: Rates, today: Day) -> Line {
   spec taking = payment.taking
   claim result.payment == payment
-  claim if book.payments.get(payment.id) == payment { result.agrees_with(book, fee) }
+  claim if book.payments.get(payment.id) == payment { result.agrees_with(book, current) }
 
   // A card payment that's in no deposit is pending until its deadline, and overdue after it.
   claim result.is_outstanding() == (taking.tender == :card and payment.deposit is none)
@@ -93,9 +99,13 @@ pub fn line_for(book: Book, payment: Payment, by: Schedule, fee: Fee, today: Day
 
   claim if taking.tender == :cash { result.standing == :cash and result.fee == 0 }
 
-  if payment.taking.tender == :cash { return Line { payment, fee: 0, standing: :cash } }
-  charged = book.fee_for(payment, fee).on(payment.taking.amount)
-  Line { payment, fee: charged, standing: card_standing(book, payment, by, today) }
+  if payment.taking.tender == :cash {
+    return Line { payment, charge: none, fee: 0, standing: :cash }
+  }
+
+  charge = book.charge(payment, current)
+  fee = charge.on(payment.taking.amount)
+  Line { payment, charge, fee, standing: card_standing(book, payment, by, today) }
 }
 
 fn card_standing(book: Book, payment: Payment, by: Schedule, today: Day) -> Standing {
@@ -110,19 +120,19 @@ fn card_standing(book: Book, payment: Payment, by: Schedule, today: Day) -> Stan
 }
 
 // A line for every payment, in the order that they were taken.
-pub fn lines(book: Book, by: Schedule, fee: Fee, today: Day) -> List<Line> {
+pub fn lines(book: Book, by: Schedule, current: Rates, today: Day) -> List<Line> {
   claim result.size == book.payments.size
 
   // No payment is listed twice or left out, and each has its own line.
   claim is_permutation(result.map(it => it.payment), book.payments.values())
-  claim every line in result { line.agrees_with(book, fee) }
-  claim every line in result { line == line_for(book, line.payment, by, fee, today) }
+  claim every line in result { line.agrees_with(book, current) }
+  claim every line in result { line == line_for(book, line.payment, by, current, today) }
   claim every at in 1..result.size {
     result[at - 1].payment.taking.day <= result[at].payment.taking.day
   }
 
   payments = book.payments.values().sorted_by(it => it.order())
-  payments.map(payment => line_for(book, payment, by, fee, today))
+  payments.map(payment => line_for(book, payment, by, current, today))
 }
 
 // How late a payment was, if it reached the bank only after it had become overdue.

@@ -2,9 +2,9 @@
 import time
 import ./book { Book }
 import ./days { Day }
-import ./fee { Fee }
 import ./group { Group }
 import ./money { Cents }
+import ./rates { Rates }
 import ./records { Deposit, Payment }
 import ./schedule { Schedule }
 import ./standing { Line }
@@ -30,7 +30,7 @@ pub fn Totals.outstanding(self) -> Cents { @pending + @overdue }
 
 // What a group's payments should have brought to the bank.
 spec fn worth(group: Group) -> Int {
-  group.payments.sum(it => it.taking.amount - group.fee.on(it.taking.amount))
+  group.payments.sum(it => it.taking.amount - group.terms.on(it))
 }
 
 // What came beyond that, once she has confirmed it.
@@ -69,28 +69,36 @@ pub fn add_up(lines: [Line], groups: [Group]) -> Totals {
 }
 
 // These two go from a book to her figures, by the same three calls that the page makes.
-pub proof fn banked_is_the_confirmed_deposits(book: Book, by: Schedule, fee: Fee, today: Day) {
-  claim if standing.lines(book, by, fee, today) returns lines
+pub proof fn banked_is_the_confirmed_deposits(
+  book: Book,
+  by: Schedule,
+  current: Rates,
+  today: Day,
+) {
+  claim if standing.lines(book, by, current, today) returns lines
       and group.all_in(book) returns groups
       and add_up(lines, groups) returns totals {
     totals.banked == book.deposits.values().sum(confirmed_amount)
   }
 
-  if standing.lines(book, by, fee, today) returns listed { lines_are_the_rows(book, listed, fee) }
+  if standing.lines(book, by, current, today) returns listed {
+    lines_are_the_rows(book, listed, current)
+  }
+
   if group.all_in(book) returns listed { groups_are_the_columns(book, listed) }
   rows_are_the_columns(book)
 }
 
-pub proof fn each_payment_counts_once(book: Book, by: Schedule, fee: Fee, today: Day) {
+pub proof fn each_payment_counts_once(book: Book, by: Schedule, current: Rates, today: Day) {
   spec payments = book.payments.values()
-  claim if standing.lines(book, by, fee, today) returns lines
+  claim if standing.lines(book, by, current, today) returns lines
       and group.all_in(book) returns groups
       and add_up(lines, groups) returns totals {
     totals.sales == payments.sum(it => max(Int(it.taking.amount), 0))
       and totals.refunds == payments.sum(it => max(-Int(it.taking.amount), 0))
   }
 
-  if standing.lines(book, by, fee, today) returns listed {
+  if standing.lines(book, by, current, today) returns listed {
     permutation_sum(listed.map(it => it.payment), payments, it => max(Int(it.taking.amount), 0))
     permutation_sum(listed.map(it => it.payment), payments, it => max(-Int(it.taking.amount), 0))
   }

@@ -1,9 +1,11 @@
 import csv
 import ../spreadsheet
 import ./book { Book }
-import ./fixtures { book_of, card_fee, confirm, credit, id_of, monday, nth_deposit, sale }
+import ./fee { Fee }
+import ./fixtures { book_of, one_rate, confirm, credit, id_of, monday, nth_deposit, sale }
 import ./records { Taking }
 import ./schedule
+import ./terms { Terms }
 
 // Ana and Bo's deposit comes in January, and is a dollar over.
 fn mixed_book() -> Book {
@@ -17,12 +19,12 @@ fn mixed_book() -> Book {
   ]
   var book = book_of(takings, [credit(18, 6_773), credit(23, 6_000)])
   expect confirm(edit book, 0, ["Ana", "Bo"])
-  expect book.gather(nth_deposit(book, 1), [id_of(book, "Ed")], card_fee, false)
+  expect book.gather(nth_deposit(book, 1), [id_of(book, "Ed")], Terms.of([], one_rate), false)
   book
 }
 
 fn lines_of(book: Book) -> List<Line> {
-  standing.lines(book, schedule.usual, card_fee, monday + 25)
+  standing.lines(book, schedule.usual, one_rate, monday + 25)
 }
 
 test "income is the takings less refunds and fees, and each part of it has a place" {
@@ -55,7 +57,7 @@ type Dollars = Int where -50 <= it <= 200
 data Visit { day: Soon, dollars: Dollars, is_cash: Bool, deposit: u8 }
 data Payout { day: Soon, cents: u16, is_confirmed: Bool }
 
-const two_percent = Fee { rate: 200, fixed: 0 }
+const two_percent = Rates { usual: Fee { rate: 200, fixed: 0 } }
 
 fn drawn_book(visits: [Visit], payouts: [Payout]) -> Book {
   takings = visits.map(it => {
@@ -76,7 +78,7 @@ fn drawn_book(visits: [Visit], payouts: [Payout]) -> Book {
       }
     }
 
-    expect book.gather(deposits[at], members, two_percent, payout.is_confirmed)
+    expect book.gather(deposits[at], members, Terms.of([], two_percent), payout.is_confirmed)
       == (members.size > 0)
   }
 

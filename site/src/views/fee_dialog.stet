@@ -5,8 +5,8 @@ import ../store
 import ./fee_fields { FeeFields, Fixed, Hundredths, Percent, fee_from }
 
 pub view FeeDialog(on.close) {
-  var percent: Percent? = Hundredths.units(store.entered_fee.rate)
-  var fixed: Fixed? = Hundredths.units(store.entered_fee.fixed)
+  var percent: Percent? = Hundredths.units(store.entered_rates.usual.rate)
+  var fixed: Fixed? = Hundredths.units(store.entered_rates.usual.fixed)
   var currency = store.currency
 
   fn save() {

@@ -6,6 +6,7 @@ import ../rules/group { Group }
 import ../rules/matcher
 import ../rules/records { Deposit, PaymentId }
 import ../rules/standing { Line }
+import ../rules/terms { Terms }
 import ../store
 import ./wording
 
@@ -25,7 +26,7 @@ pub view GroupEditor(deposit: Deposit, on.close) {
   live offered = candidates(deposit)
   live picked = @offered.map(it => it.payment).filter(it => @ticked.has(it.id))
   live first_suggested = @offered.first_where(it => it.payment.deposit == deposit.id)?.payment.id
-  live trial = Group.of(deposit, @picked, analysis.fee)
+  live trial = Group.of(deposit, @picked, Terms.of(@picked, analysis.rates))
 
   fn tick(id: PaymentId, is_ticked: Bool) {
     if is_ticked { @ticked.add(id) } else { @ticked.swap_remove(id) }

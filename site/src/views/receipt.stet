@@ -87,7 +87,10 @@ view Sum(group: Group) {
     if tally.refunds != 0 {
       <div><dt>"Refunds"</dt><dd>{store.show(-tally.refunds)}</dd></div>
     }
-    <div><dt>"Fees at {group.fee.show(store.currency)}"</dt><dd>{store.show(-tally.fees)}</dd></div>
+    <div>
+      <dt>"Fees at {group.terms.usual_fee().show(store.currency)}"</dt>
+      <dd>{store.show(-tally.fees)}</dd>
+    </div>
     if group.verdict != :exact {
       <div class="gap"><dt>"Unexplained"</dt><dd>{store.show(tally.difference())}</dd></div>
     }

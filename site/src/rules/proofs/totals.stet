@@ -4,12 +4,8 @@ part of totals
 
 // One cell: what a payment brought to a deposit that she has confirmed.
 spec fn share(payment: Payment, deposit: Deposit) -> Int {
-  :confirmed(fee) = deposit.status else return 0
-  if payment.deposit == deposit.id {
-    payment.taking.amount - fee.on(payment.taking.amount)
-  } else {
-    0
-  }
+  :confirmed(terms) = deposit.status else return 0
+  if payment.deposit == deposit.id { payment.taking.amount - terms.on(payment) } else { 0 }
 }
 
 spec fn row_sum(book: Book, payment: Payment) -> Int {
@@ -20,8 +16,8 @@ spec fn column_sum(book: Book, deposit: Deposit) -> Int {
   book.payments.values().sum(it => share(it, deposit))
 }
 
-proof fn line_is_a_row(book: Book, line: Line, fee: Fee) {
-  require line.agrees_with(book, fee) and book.payments.get(line.payment.id) == line.payment
+proof fn line_is_a_row(book: Book, line: Line, current: Rates) {
+  require line.agrees_with(book, current) and book.payments.get(line.payment.id) == line.payment
   claim in_bank(line) == row_sum(book, line.payment)
 
   deposits = book.deposits.values()
@@ -36,13 +32,13 @@ proof fn group_is_a_column(book: Book, group: Group) {
     == confirmed_amount(group.deposit) - column_sum(book, group.deposit)
 }
 
-proof fn lines_are_the_rows(book: Book, lines: [Line], fee: Fee) {
+proof fn lines_are_the_rows(book: Book, lines: [Line], current: Rates) {
   require is_permutation(lines.map(it => it.payment), book.payments.values())
-  require every line in lines { line.agrees_with(book, fee) }
+  require every line in lines { line.agrees_with(book, current) }
   claim lines.sum(in_bank) == book.payments.values().sum(it => row_sum(book, it))
 
   prove every line in lines { in_bank(line) == row_sum(book, line.payment) } by {
-    line_is_a_row(book, line, fee)
+    line_is_a_row(book, line, current)
   }
 
   permutation_sum(lines.map(it => it.payment), book.payments.values(), it => row_sum(book, it))
@@ -51,7 +47,7 @@ proof fn lines_are_the_rows(book: Book, lines: [Line], fee: Fee) {
 proof fn groups_are_the_columns(book: Book, groups: [Group]) {
   require is_permutation(
     groups.map(it => it.deposit),
-    book.deposits.values().filter(it => it.fee() is not none),
+    book.deposits.values().filter(it => it.terms() is not none),
   )
   require every group in groups { group.agrees_with(book) }
   claim groups.sum(confirmed_difference)
@@ -66,11 +62,11 @@ proof fn groups_are_the_columns(book: Book, groups: [Group]) {
 
   permutation_sum(
     groups.map(it => it.deposit),
-    deposits.filter(it => it.fee() is not none),
+    deposits.filter(it => it.terms() is not none),
     it => confirmed_amount(it) - column_sum(book, it),
   )
   prove every deposit in deposits {
-    if deposit.fee() is none { column_sum(book, deposit) == 0 }
+    if deposit.terms() is none { column_sum(book, deposit) == 0 }
   }
 }
 

@@ -1,0 +1,52 @@
+// The rates that she has entered today, and which of them a payment pays.
+import ./fee { Fee, FixedPart, Rate }
+import ./money { Amount, Cents }
+import ./records { Payment }
+
+pub const max_others = 2
+
+// No id is used again, so a payment that was set to a rate that she has removed has none set.
+pub type RateId = distinct Int
+
+// A rate beside the usual one, such as Card on file.
+pub data OtherRate { id: RateId, name: Text, rate: Rate, fixed: FixedPart }
+
+// What she can set a payment's rate to.
+pub type RateChoice = usual | other(RateId)
+
+pub data Rates { usual: Fee, others: List<OtherRate> = [] }
+
+// Where a card payment's fee comes from.
+pub type Charge = usual(Fee) | other(name: Text, Fee)
+
+pub fn Charge.on(self, amount: Amount) -> Cents {
+  match self {
+    :usual(fee) | :other(_, fee) => fee.on(amount)
+  }
+}
+
+// It shares the usual fee's small print.
+pub fn OtherRate.fee(self, usual: Fee) -> Fee { Fee { ..usual, rate: @rate, fixed: @fixed } }
+
+// The charge on a payment that's at another rate, or at none.
+pub fn charge_at(usual: Fee, other: OtherRate?) -> Charge {
+  if other is some(rate) { :other(rate.name, rate.fee(usual)) } else { :usual(usual) }
+}
+
+// The other rate that she set for a payment, if she still has it.
+pub fn Rates.other_for(self, payment: Payment) -> OtherRate? {
+  some(:other(id)) = payment.rate else return none
+  @others.first_where(it => it.id == id)
+}
+
+// The rate that she set for a payment, if she still has it.
+pub fn Rates.choice_for(self, payment: Payment) -> RateChoice? {
+  if payment.rate is some(:other(_)) and @other_for(payment) is none { none } else { payment.rate }
+}
+
+// The charge on a card payment that's in no group.
+pub fn Rates.charge(self, payment: Payment) -> Charge { charge_at(@usual, @other_for(payment)) }
+
+pub fn Rates.on(self, payment: Payment) -> Cents { @charge(payment).on(payment.taking.amount) }
+
+pub fn Rates.net(self, payment: Payment) -> Cents { payment.taking.amount - @on(payment) }

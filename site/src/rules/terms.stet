@@ -1,0 +1,39 @@
+// The fees that a group was made with. It has its own copy of each rate, so that no later change to
+// her rates can unsettle it, and reopening it forgets them all.
+import format
+import ./fee { Fee }
+import ./money { Cents }
+import ./rates { Charge, OtherRate, Rates }
+import ./records { Payment, PaymentId }
+
+// A payment that isn't at the usual rate.
+pub data Rated { payment: PaymentId, rate: OtherRate }
+
+pub data Terms {
+  // This is saved inline, since it was once all that a group had.
+  usual: format.Flat<Fee>,
+  others: List<Rated> = [],
+}
+
+// Whether these have no rate that she hasn't entered.
+pub spec fn Terms.are_from(self, current: Rates) -> Bool {
+  @usual_fee() == current.usual and every other in @others { current.others.has(other.rate) }
+}
+
+// The terms for some payments at today's rates.
+pub fn Terms.of(payments: [Payment], current: Rates) -> Terms {
+  claim result.are_from(current)
+
+  others = payments.filter_map(it => Rated { payment: it.id, rate: try current.other_for(it) })
+  Terms { usual: format.Flat(current.usual), others }
+}
+
+pub fn Terms.usual_fee(self) -> Fee { @usual.value }
+
+pub fn Terms.charge(self, payment: Payment) -> Charge {
+  rates.charge_at(@usual_fee(), @others.first_where(it => it.payment == payment.id)?.rate)
+}
+
+pub fn Terms.on(self, payment: Payment) -> Cents { @charge(payment).on(payment.taking.amount) }
+
+pub fn Terms.net(self, payment: Payment) -> Cents { payment.taking.amount - @on(payment) }
