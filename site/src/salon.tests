@@ -4,6 +4,7 @@
 //
 // Gus's payment was held back, Jo really paid cash, and Pam left a $10 tip that wasn't written
 // down.
+import csv
 import test_tabs { BrowserTab, css, open_tab }
 
 pub const takings = """
@@ -57,4 +58,58 @@ pub fn open_salon() -> BrowserTab { open_with(takings, statement) }
 // The text of each match, with its line breaks and runs of spaces as one space.
 pub fn read(tab: BrowserTab, selector: Str) -> List<Text> {
   tab.texts(css(selector)).map(text => text.words().list().map(it => Text(it)).join(" "))
+}
+
+// At the usual rate, these pay $1.71, $2.23 and $3.27.
+pub const the_day = "Feb 16\n9:00 Ana 60\n11:00 Bo 80\n2:00 Cy 120"
+
+pub fn choose_next_day(tab: BrowserTab) {
+  tab.click(css(".finding:first-child"))
+  tab.type("Cutoff", "5:00 PM")
+  tab.type("Delay", "1 day")
+  tab.type("Rhythm", "Weekends are paid with Friday")
+  tab.click("Use this schedule")
+}
+
+pub fn open_fees(tab: BrowserTab) { tab.click(css(".finding:nth-child(3)")) }
+
+pub fn add_rate(tab: BrowserTab, name: Str, percent: Str) {
+  open_fees(tab)
+  tab.click("Add another rate")
+  number = tab.count(css("dialog .rate"))
+  tab.type("Name of rate {number}", name)
+  tab.type("Percent of rate {number}", percent)
+  tab.type("Fixed part of rate {number}", "0.15")
+  tab.click("Save")
+}
+
+pub fn open_with_rates(taken: Str, banked: Str) -> BrowserTab {
+  tab = open_with(taken, banked)
+  choose_next_day(tab)
+  add_rate(tab, "Card on file", "3.5")
+  tab
+}
+
+pub const at_usual = "Usual rate, 2.6% + $0.15"
+pub const at_on_file = "Card on file, 3.5% + $0.15"
+
+pub fn set_rate(tab: BrowserTab, whose: Str, rate: Str) {
+  tab.click("Correct {whose}")
+  tab.type("Rate", rate)
+  tab.click("Save")
+}
+
+// The receipt's verdict, and then its lines from the first fee up to the deposit.
+pub fn receipt(tab: BrowserTab) -> List<Text> {
+  (names, figures) = (read(tab, ".sum dt"), read(tab, ".sum dd"))
+  lines = List.filled_by(names.size, at => "{names[at]} {figures[at]}")
+  read(tab, ".verdict .badge") + lines[1..lines.size - 1]
+}
+
+// The download's rows, under its column names.
+pub fn download(tab: BrowserTab) -> List<Text> {
+  tab.click("Payments")
+  tab.click("Download CSV")
+  file = tab.downloads().last() else panic("nothing was downloaded")
+  csv.rows(file.text(), ',')[1..].map(it => it.join(","))
 }

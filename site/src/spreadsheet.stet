@@ -3,6 +3,7 @@ import csv
 import ./rules/days
 import ./rules/group { Group }
 import ./rules/money
+import ./rules/rates { Charge }
 import ./rules/standing { Line }
 
 // A confirmed difference gets a row of its own, so that the Net column adds up to her income.
@@ -10,6 +11,7 @@ pub fn write(lines: [Line], groups: [Group]) -> Text {
   var out = csv.Writer.for_people(',')
   out.write_row([
     "Date", "Time", "Client", "Service", "Method", "Amount", "Fee", "Net", "Status", "Deposit date",
+    "Rate",
   ])
   for line in lines { out.write_row(payment_row(line)) }
   for group in groups {
@@ -35,11 +37,17 @@ fn payment_row(line: Line) -> List<Text> {
     money.plain(line.net()),
     line.standing.place().label,
     line.standing.paid_on().map(it => "{days.date_of(it)}") else "",
+    line.charge.map(it => rate_name(it)) else "",
   ]
+}
+
+table rate_name(charge: Charge) -> Text {
+  :usual(_)       => "Usual rate"
+  :other(name, _) => name
 }
 
 fn difference_row(group: Group) -> List<Text> {
   date = "{days.date_of(group.deposit.credit.day)}"
   net = money.plain(group.tally.difference())
-  [date, "", "", "Unexplained difference", "Card", "", "", net, "Confirmed", date]
+  [date, "", "", "Unexplained difference", "Card", "", "", net, "Confirmed", date, ""]
 }

@@ -3,10 +3,10 @@ import json { Json }
 import storage
 import extra/undo
 import ./rules/book { Book }
-import ./rules/fee { Fee }
+import ./rules/fee { Fee, FixedPart, Rate }
 import ./rules/group { Group }
 import ./rules/money { Amount, Cents, Currency }
-import ./rules/rates { Rates }
+import ./rules/rates { OtherRate, RateChoice, RateId, Rates }
 import ./rules/records { Credit, DepositId, Payment, PaymentId, Taking, Tender }
 import ./rules/repeats
 import ./rules/schedule { Schedule }
@@ -14,6 +14,8 @@ import ./rules/schedule { Schedule }
 data Saved {
   book: Book,
   fee: Fee = Fee { rate: 0, fixed: 0 },
+  other_rates: List<OtherRate> = [],
+  next_rate_id: Int = 1,
   currency: Currency = :dollar,
   // A schedule that she chose, in place of the one that fits best.
   schedule: Schedule? = none,
@@ -28,7 +30,7 @@ var history = undo.History<Saved>.new(max_steps: 50)
 live slot = storage.slot("book", Saved { book: Book() }, on.outside_change: @history.clear())
 
 pub live book = @slot.value.book
-pub live entered_rates = Rates { usual: @slot.value.fee }
+pub live entered_rates = Rates { usual: @slot.value.fee, others: @slot.value.other_rates }
 pub live currency = @slot.value.currency
 pub live chosen_schedule = @slot.value.schedule
 pub live is_example = @slot.value.is_example
@@ -105,21 +107,44 @@ pub fn set_aside(id: DepositId) { change(saved => saved.book.set_aside(id)) }
 
 pub fn remove_deposit(id: DepositId) { change(saved => saved.book.remove_deposit(id)) }
 
-pub fn correct(id: PaymentId, amount: Amount, tender: Tender) {
+pub fn correct(id: PaymentId, amount: Amount, tender: Tender, rate: RateChoice?) {
   change(saved => {
     payment = saved.book.payments.get(id) else return
-    saved.book.amend(id, Taking { ..payment.taking, amount, tender }, payment.rate)
+    saved.book.amend(id, Taking { ..payment.taking, amount, tender }, rate)
   })
 }
 
 pub fn set_tender(payment: Payment, tender: Tender) {
-  correct(payment.id, payment.taking.amount, tender)
+  correct(payment.id, payment.taking.amount, tender, payment.rate)
 }
 
 pub fn remove_payment(id: PaymentId) { change(saved => saved.book.remove_payment(id)) }
 
-pub fn set_fee(fee: Fee, currency: Currency) {
-  change(saved => (saved.fee, saved.currency) = (fee, currency))
+pub fn set_fee(fee: Fee) { change(saved => saved.fee = fee) }
+
+// Another rate as she entered it. A new one has no id yet.
+pub data EnteredRate { id: RateId?, name: Text, rate: Rate, fixed: FixedPart }
+
+fn Saved.set_rates(edit self, usual: Fee, others: [EnteredRate]) {
+  // So no change to her rates alters a confirmed group, which has its own copy of them.
+  claim identical(@book, old @book)
+
+  var kept = List<OtherRate>()
+  for EnteredRate { id, name, rate, fixed } in others {
+    // One that another tab has removed meanwhile is new again.
+    known = @other_rates.first_where(it => it.id == id)?.id
+    kept.push(OtherRate { id: known else RateId(@next_rate_id), name, rate, fixed })
+    if known is none { @next_rate_id += 1 }
+  }
+
+  (@fee, @other_rates) = (usual, kept)
+}
+
+pub fn set_rates(usual: Fee, others: [EnteredRate], currency: Currency) {
+  change(saved => {
+    saved.set_rates(usual, others)
+    saved.currency = currency
+  })
 }
 
 pub fn choose_schedule(chosen: Schedule?) { change(saved => saved.schedule = chosen) }

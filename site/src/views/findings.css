@@ -17,4 +17,4 @@
 .finding:hover { border-color: var(--ring); }
 .name { display: flex; align-items: center; justify-content: space-between; color: var(--muted-foreground); font-size: 0.8125rem; }
 .finding strong { color: var(--primary-text); font: 600 clamp(1.2rem, 2.4vw, 1.6rem) / 1.2 var(--font-heading); }
-.finding small { color: var(--muted-foreground); font-size: 0.75rem; }
+.finding small { color: var(--muted-foreground); font-size: 0.75rem; overflow-wrap: anywhere; }

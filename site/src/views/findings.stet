@@ -7,6 +7,7 @@ import ../screen
 import ../store
 import ./fee_dialog { FeeDialog }
 import ./schedule_dialog { ScheduleDialog }
+import ./wording
 
 // With fewer deposits than this to go on, some schedule will fit by luck.
 const least_proof = 3
@@ -39,7 +40,7 @@ pub view Findings() {
     <Finding
       name="Card fee"
       value={analysis.fee.show(store.currency)}
-      detail={fee_detail()}
+      detail={([fee_detail()] + other_fees()).join(" · ")}
       on.open={@is_editing_fee = true}
     />
     <Finding
@@ -89,6 +90,8 @@ fn fee_detail() -> Text {
   if fee.rounding == :half_even { "Half a cent rounds to even" } else { "On each payment" }
 }
 
+fn other_fees() -> List<Text> { analysis.rates.others.map(it => wording.rate_text(it)) }
+
 fn held_text() -> Text {
   if analysis.held_back.is_empty() { return "None found" }
   store.show(analysis.held_back.sum(it => it.net()))
@@ -112,8 +115,6 @@ view FeeHint() {
       "A fee of "<strong>{hint.fee.show(store.currency)}</strong>
       " would make at least {hint.exact} deposits add up to the cent."
     </span>
-    <button class="small primary" on.click={store.set_fee(hint.fee, store.currency)}>
-      "Use that fee"
-    </button>
+    <button class="small primary" on.click={store.set_fee(hint.fee)}>"Use that fee"</button>
   </div>
 }

@@ -1,6 +1,8 @@
-// Corrects one payment's amount, or how it was paid.
+// Corrects one payment's amount, how it was paid, or its rate.
 import widgets/dialog
+import ../analysis
 import ../rules/money { Amount }
+import ../rules/rates { RateChoice }
 import ../rules/records { Payment, PaymentId, Tender }
 import ../store
 import ./fee_fields { Hundredths }
@@ -23,13 +25,32 @@ pub view PaymentDialog() {
   </dialog.Dialog>
 }
 
+// What she can set a payment's rate to, or leave it at, each with its label.
+fn rate_options(payment: Payment) -> List<(RateChoice?, Text)> {
+  var options: List<(RateChoice?, Text)> = [
+    (none, "Not set"),
+    (:usual, "Usual rate, {analysis.fee.show(store.currency)}"),
+  ]
+  for rate in analysis.rates.others { options.push((:other(rate.id), wording.rate_text(rate))) }
+
+  // A confirmed group keeps a rate that she has removed.
+  if not options.any(it => it.0 == payment.rate)
+      and store.book.charge(payment, analysis.rates) is :other(name, _) {
+    options.push((payment.rate, "{name}, which you removed"))
+  }
+
+  options
+}
+
 view PaymentForm(payment: Payment) {
   var typed: Typed? = Hundredths.units(payment.taking.amount)
   var tender = payment.taking.tender
+  var rate = payment.rate
+  live options = rate_options(payment)
   live amount: Amount = @typed?.units else 0
 
   fn save() {
-    store.correct(payment.id, @amount, @tender)
+    store.correct(payment.id, @amount, @tender, @rate)
     close()
   }
 
@@ -58,6 +79,18 @@ view PaymentForm(payment: Payment) {
     <small class="muted">
       "A refund has a minus sign. Cash covers anything that skips your card processor."
     </small>
+    if @tender == :card {
+      <label>
+        "Rate"
+        <select
+          aria-label="Rate"
+          value={@options.find_where(it => it.0 == @rate) else 0}
+          on.change={@rate = @options[value].0}
+        >
+          for at, (_, label) in @options key at { <option value="{at}">{label}</option> }
+        </select>
+      </label>
+    }
     if payment.deposit is not none {
       <p class="alert warning">
         "This is in a group that you confirmed. Changing it reopens that group."

@@ -25,10 +25,10 @@ test "the download has every payment and confirmed difference, and runs no formu
   tab.click("Download CSV")
   rows = csv.rows(tab.downloads()[0].text(), ',')
   expect rows[1..].map(it => it.join(",")) == [
-    "2027-02-15,,Bo,,Cash,40.00,0.00,40.00,Cash,",
-    "2027-02-15,9:00 AM,'=Ana,,Card,65.00,1.84,63.16,Confirmed,2027-02-17",
-    "2027-02-26,,Cy,,Card,-20.00,0.00,-20.00,Pending,",
-    "2027-02-17,,,Unexplained difference,Card,,,1.00,Confirmed,2027-02-17",
+    "2027-02-15,,Bo,,Cash,40.00,0.00,40.00,Cash,,",
+    "2027-02-15,9:00 AM,'=Ana,,Card,65.00,1.84,63.16,Confirmed,2027-02-17,Usual rate",
+    "2027-02-26,,Cy,,Card,-20.00,0.00,-20.00,Pending,,Usual rate",
+    "2027-02-17,,,Unexplained difference,Card,,,1.00,Confirmed,2027-02-17,",
   ]
 }
 

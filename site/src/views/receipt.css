@@ -18,6 +18,8 @@ hgroup p { margin: 0.2rem 0 0; color: var(--muted-foreground); font-size: 0.8125
 .sum { display: grid; grid-template-columns: 1fr; gap: 0.3rem; margin: 0; }
 .sum div { display: flex; justify-content: space-between; gap: 1rem; }
 .sum dt, .sum dd { margin: 0; color: inherit; font: inherit; }
+.sum dt { min-width: 0; overflow-wrap: anywhere; }
+.sum dd { white-space: nowrap; }
 .sum .gap { color: var(--warning); font-weight: 600; }
 .sum .total { margin-top: 0.2rem; padding-top: 0.5rem; border-top: 1px solid var(--foreground); font-weight: 700; }
 

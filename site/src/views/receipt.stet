@@ -81,16 +81,23 @@ view Payments(group: Group) {
 
 view Sum(group: Group) {
   tally = group.tally
+  at_usual = group.payments.filter(it => group.terms.charge(it) is :usual(_))
 
   <dl class="sum">
     <div><dt>"Card payments"</dt><dd>{store.show(tally.sales)}</dd></div>
     if tally.refunds != 0 {
       <div><dt>"Refunds"</dt><dd>{store.show(-tally.refunds)}</dd></div>
     }
-    <div>
-      <dt>"Fees at {group.terms.usual_fee().show(store.currency)}"</dt>
-      <dd>{store.show(-tally.fees)}</dd>
-    </div>
+    if not at_usual.is_empty() {
+      <div>
+        <dt>"Fees at {group.terms.usual_fee().show(store.currency)}"</dt>
+        <dd>{store.show(-at_usual.sum(it => group.terms.on(it)))}</dd>
+      </div>
+    }
+    for payment in group.payments {
+      name = wording.unusual_fee(payment.taking, group.terms.charge(payment)) else continue
+      <div><dt>{name}</dt><dd>{store.show(-group.terms.on(payment))}</dd></div>
+    }
     if group.verdict != :exact {
       <div class="gap"><dt>"Unexplained"</dt><dd>{store.show(tally.difference())}</dd></div>
     }

@@ -1,6 +1,8 @@
 // Phrases that several screens use.
+import ../analysis
 import ../rules/days
 import ../rules/group { Verdict }
+import ../rules/rates { Charge, OtherRate }
 import ../rules/records { Taking }
 import ../rules/standing { Standing }
 import ../store
@@ -32,4 +34,17 @@ pub fn when_taken(taking: Taking) -> Text {
 // As in "Ana's $65.00", or "Ana's $20.00 refund".
 pub fn whose(taking: Taking) -> Text {
   "{taking.name()}'s {store.show(taking.amount.abs())}{if taking.amount < 0 { " refund" } else { "" }}"
+}
+
+// As in "Card on file, 3.5% + $0.15".
+pub fn rate_text(rate: OtherRate) -> Text {
+  "{rate.name}, {rate.fee(analysis.fee).show(store.currency)}"
+}
+
+// As in "Bo at Card on file". It's none for the usual fee.
+pub fn unusual_fee(taking: Taking, charge: Charge) -> Text? {
+  match charge {
+    :usual(_) => none
+    :other(name, _) => "{taking.name()} at {name}"
+  }
 }
