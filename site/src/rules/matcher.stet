@@ -1,11 +1,12 @@
 // Suggests a group for each open deposit. The search only proposes: the book refuses a group that
 // breaks a rule, and group.stet alone says whether one is exact.
 import ./book { Book }
+import ./rate_search
 import ./rates { Rates }
-import ./records { Deposit }
+import ./records { Deposit, Payment }
 import ./schedule { Schedule }
-import ./tactics { Loose, Tactic }
-import ./terms { Terms }
+import ./tactics { Found, Loose, Tactic }
+import ./terms { Guess, Terms }
 
 // A payment that's older than this is no longer looked for.
 pub const longest_hold = 120
@@ -45,7 +46,8 @@ pub fn suggest(book: Book, by: Schedule, current: Rates) -> Book {
   claim respects(result, book, current)
 
   var draft = copy book
-  var loose = loose_payments(book, by, current)
+  var loose =
+    book.card_payments().filter(it => it.deposit is none).map(it => loosen(it, by, current))
   var waiting = book.deposits_by_day().filter(it => it.status == :open)
 
   // Every deposit gets its turn at one tactic before any tries the next, so that a lucky sum
@@ -55,10 +57,11 @@ pub fn suggest(book: Book, by: Schedule, current: Rates) -> Book {
 
     var still_waiting = List<Deposit>()
     for deposit in waiting {
-      group = find(tactic, loose, deposit)
-      terms = Terms.of(group.map(it => book.payments[it.id]), current)
-      if draft.gather(deposit.id, group.map(it => it.id), terms, false) {
-        loose.retain(it => not group.has(it))
+      Found { payments, guess } = find(tactic, loose, deposit)
+      members = payments.map(it => it.id)
+      terms = Terms.of(members.map(it => book.payments[it]), current, guess)
+      if draft.gather(deposit.id, members, terms, false) {
+        loose.retain(it => not members.has(it.id))
       } else {
         still_waiting.push(deposit)
       }
@@ -70,18 +73,26 @@ pub fn suggest(book: Book, by: Schedule, current: Rates) -> Book {
   draft
 }
 
-fn loose_payments(book: Book, by: Schedule, current: Rates) -> List<Loose> {
-  book.card_payments().filter(it => it.deposit is none).map(payment => {
-    taking = payment.taking
-    (batch, due) = (taking.batch_day(by), taking.due(by))
-    Loose { id: payment.id, day: taking.day, batch, due, net: current.net(payment) }
-  })
+// The terms for payments that she has picked by hand. They're tried at other rates as a batch is.
+pub fn terms_for(picked: [Payment], deposit: Deposit, by: Schedule, current: Rates) -> Terms {
+  claim result.are_from(current)
+
+  group = picked.sorted_by(it => it.order()).map(it => loosen(it, by, current))
+  found = tactics.at_any_rates([group], deposit.credit.amount, deposit.credit.amount)
+  Terms.of(picked, current, found?.guess else Guess {})
+}
+
+fn loosen(payment: Payment, by: Schedule, current: Rates) -> Loose {
+  taking = payment.taking
+  (batch, due) = (taking.batch_day(by), taking.due(by))
+  extras = rate_search.extras(payment, current)
+  Loose { id: payment.id, day: taking.day, batch, due, net: current.net(payment), extras }
 }
 
 // The group is empty if the tactic finds nothing.
-fn find(tactic: Tactic, loose: [Loose], deposit: Deposit) -> List<Loose> {
+fn find(tactic: Tactic, loose: [Loose], deposit: Deposit) -> Found {
   day = deposit.credit.day
   start = loose.partition_point(it => it.day < day - longest_hold)
   end = loose.partition_point(it => it.day <= day)
-  tactic.find(loose[start..end], day, deposit.credit.amount) else []
+  tactic.find(loose[start..end], day, deposit.credit.amount) else Found { payments: [] }
 }

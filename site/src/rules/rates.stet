@@ -40,8 +40,13 @@ pub fn Rates.other_for(self, payment: Payment) -> OtherRate? {
 }
 
 // The rate that she set for a payment, if she still has it.
-pub fn Rates.choice_for(self, payment: Payment) -> RateChoice? {
+fn Rates.choice_for(self, payment: Payment) -> RateChoice? {
   if payment.rate is some(:other(_)) and @other_for(payment) is none { none } else { payment.rate }
+}
+
+// Whether the page may try a payment at other rates.
+pub fn Rates.may_choose(self, payment: Payment) -> Bool {
+  payment.taking.amount > 0 and @choice_for(payment) is none
 }
 
 // The charge on a card payment that's in no group.

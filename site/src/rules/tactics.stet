@@ -2,14 +2,19 @@
 // search would find sums by luck, so each tactic tries only what a processor might really do.
 import ./days { Day }
 import ./money { Cents }
+import ./rate_search
 import ./records { PaymentId }
+import ./terms { Guess }
 
-// A card payment that no deposit has yet.
-pub data Loose { id: PaymentId, day: Day, batch: Day, due: Day, net: Cents }
+// A card payment that no deposit has yet, and what each other rate would add to its fee.
+pub data Loose { id: PaymentId, day: Day, batch: Day, due: Day, net: Cents, extras: List<Cents> }
+
+pub data Found { payments: List<Loose>, guess: Guess = Guess {} }
 
 // These are listed from the most convincing to the least, which is the order that they're tried in.
 pub type Tactic =
   | on_time        // Just what the schedule says.
+  | other_rates    // The same, with a few of its sales at other rates.
   | whole_batches  // Batches that came late, as after a bank holiday, or came together.
   | rounded        // What the schedule says, but for a cent or so on each payment.
   | nearby_run     // A few payments at either end fell on the other side of the cutoff.
@@ -26,10 +31,11 @@ const run_reach = 3
 const max_stragglers = 20
 
 // Looks among `pool`, which is in the order that the payments were taken, for a group.
-pub fn Tactic.find(self, pool: [Loose], day: Day, amount: Cents) -> List<Loose>? {
+pub fn Tactic.find(self, pool: [Loose], day: Day, amount: Cents) -> Found? {
   expected = scheduled(pool, day)
-  match self {
+  payments = try match self {
     :on_time => within(expected, amount, _ => 0)
+    :other_rates => return at_any_rates(expected, amount, amount)
     :whole_batches => whole_batches(pool, day, amount)
     :rounded => within(expected, amount, group => group.size)
     :nearby_run => nearby_run(pool, day, amount)
@@ -40,6 +46,20 @@ pub fn Tactic.find(self, pool: [Loose], day: Day, amount: Cents) -> List<Loose>?
     :swap => changed(expected, pool, day, amount, swap_one)
     :closest => within(expected, amount, _ => amount / 5)
   }
+
+  Found { payments }
+}
+
+// The group that needs the fewest sales at other rates to bring from `least` to `most`.
+pub fn at_any_rates(groups: [List<Loose>], least: Cents, most: Cents) -> Found? {
+  fits = groups.flat_map(group => {
+    net = net_of(group)
+    rate_search.ways(group.map(it => it.extras), net - most, net - least).map(it => (group, it))
+  })
+
+  (payments, way) = try fits.min_by(it => it.1.size)
+  others = Map.of(way, it => (payments[it.sale].id, it.other))
+  Found { payments, guess: Guess { others, has_rival: fits.size > 1 } }
 }
 
 fn net_of(group: [Loose]) -> Cents { group.sum(it => it.net) }

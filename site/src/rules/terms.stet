@@ -13,6 +13,8 @@ pub data Terms {
   // This is saved inline, since it was once all that a group had.
   usual: format.Flat<Fee>,
   others: List<Rated> = [],
+  // Whether another of the page's choices would have made the same sum.
+  has_rival: Bool = false,
 }
 
 // Whether these have no rate that she hasn't entered.
@@ -20,12 +22,21 @@ pub spec fn Terms.are_from(self, current: Rates) -> Bool {
   @usual_fee() == current.usual and every other in @others { current.others.has(other.rate) }
 }
 
-// The terms for some payments at today's rates.
-pub fn Terms.of(payments: [Payment], current: Rates) -> Terms {
+// What the page has chosen for a group. Each number is the position of one of her other rates.
+pub data Guess { others: Map<PaymentId, Int> = Map(), has_rival: Bool = false }
+
+// The terms for some payments at today's rates. A guess can't overrule a rate that she set.
+pub fn Terms.of(payments: [Payment], current: Rates, guess: Guess = Guess {}) -> Terms {
   claim result.are_from(current)
 
-  others = payments.filter_map(it => Rated { payment: it.id, rate: try current.other_for(it) })
-  Terms { usual: format.Flat(current.usual), others }
+  others =
+    payments.filter_map(it => Rated { payment: it.id, rate: try rate_for(it, current, guess) })
+  Terms { usual: format.Flat(current.usual), others, has_rival: guess.has_rival }
+}
+
+fn rate_for(payment: Payment, current: Rates, guess: Guess) -> OtherRate? {
+  if not current.may_choose(payment) { return current.other_for(payment) }
+  current.others[try guess.others.get(payment.id)]
 }
 
 pub fn Terms.usual_fee(self) -> Fee { @usual.value }

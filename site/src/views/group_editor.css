@@ -4,3 +4,4 @@
 .who { flex: 1; }
 .who small { display: block; color: var(--muted-foreground); }
 .running { display: flex; flex-wrap: wrap; justify-content: space-between; gap: 0.5rem; margin: 0; font-weight: 600; }
+.unusual { overflow-wrap: anywhere; }

@@ -6,7 +6,6 @@ import ../rules/group { Group }
 import ../rules/matcher
 import ../rules/records { Deposit, PaymentId }
 import ../rules/standing { Line }
-import ../rules/terms { Terms }
 import ../store
 import ./wording
 
@@ -26,7 +25,10 @@ pub view GroupEditor(deposit: Deposit, on.close) {
   live offered = candidates(deposit)
   live picked = @offered.map(it => it.payment).filter(it => @ticked.has(it.id))
   live first_suggested = @offered.first_where(it => it.payment.deposit == deposit.id)?.payment.id
-  live trial = Group.of(deposit, @picked, Terms.of(@picked, analysis.rates))
+  live terms = matcher.terms_for(@picked, deposit, analysis.schedule, analysis.rates)
+  live unusual =
+    @picked.reversed().filter_map(it => wording.unusual_fee(it.taking, @terms.charge(it)))
+  live trial = Group.of(deposit, @picked, @terms)
 
   fn tick(id: PaymentId, is_ticked: Bool) {
     if is_ticked { @ticked.add(id) } else { @ticked.swap_remove(id) }
@@ -71,6 +73,9 @@ pub view GroupEditor(deposit: Deposit, on.close) {
           }
         </span>
       </p>
+      if not @unusual.is_empty() {
+        <small class="muted unusual">"With {@unusual.join(", ")}."</small>
+      }
       <footer>
         <button type="button" on.click={on.close()}>"Cancel"</button>
         <button class="primary" disabled={@picked.is_empty()}>

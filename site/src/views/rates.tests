@@ -1,7 +1,7 @@
 import test_tabs { BrowserTab, css, open_tab }
 import ../salon {
-  add_rate, at_on_file, at_usual, download, open_fees, open_with_rates, read, receipt, set_rate,
-  the_day,
+  add_rate, choose_next_day, open_with, at_on_file, at_usual, download, open_fees, open_with_rates,
+  read, receipt, set_rate, the_day,
 }
 
 with test_tabs
@@ -101,4 +101,68 @@ test "a rate that another tab removes while she edits it comes back as a new one
   remove_rate(open_tab("/"))
   first.click("Save")
   expect first.has_text(css(".finding:nth-child(3)"), at_on_file) and receipt(first) == all_usual
+}
+
+const bo_on_file: List<Text> = ["Fees at 2.6% + $0.15 −$4.98", "Bo at Card on file −$2.95"]
+
+test "a batch that's short is a plain match once she enters the rate that explains it" {
+  set_time_limit(120s)
+  tab = open_with(the_day, "Feb 17 Square 252.07")
+  choose_next_day(tab)
+  expect receipt(tab)[0] == "$0.72 short"
+  add_rate(tab, "Card on file", "3.5")
+  expect receipt(tab) == ["Exact"] + bo_on_file
+  expect read(tab, ".progress p, .rival") == ["1 left to confirm."]
+  tab.click("Income")
+  expect read(tab, ".statement dd") == ["$260.00", "$0.00", "$0.00", "−$7.93", "$252.07"]
+}
+
+test "the page leaves alone a sale whose rate she set" {
+  tab = open_with_rates(the_day, "Feb 17 Square 252.07")
+  set_rate(tab, "Bo's $80.00", at_usual)
+  expect receipt(tab)[0] == "$0.72 short"
+  set_rate(tab, "Bo's $80.00", "Not set")
+  expect receipt(tab) == ["Exact"] + bo_on_file
+}
+
+test "of several choices, the one with the fewest sales is taken, and then the earliest" {
+  (banked, fees) = each(
+    ("232.23", ["Fees at 2.6% + $0.15 −$3.42", "Cy at Card on file −$4.35"]),
+    ("232.77", ["Fees at 2.6% + $0.15 −$4.98", "Ana at Card on file −$2.25"]),
+  )
+
+  tab = open_with_rates(the_day.replace("Bo 80", "Bo 60"), "Feb 17 Square {banked}")
+  expect receipt(tab) == ["Exact", fees[0], fees[1]]
+  expect tab.has_text(css(".rival"), "Another choice of sales and rates fits too.")
+  expect read(tab, ".progress p") == ["1 left to confirm."]
+}
+
+test "a confirmed group keeps a rate that the page found, until she reopens it" {
+  tab = open_with_rates(the_day, "Feb 17 Square 252.07")
+  tab.click("Confirm")
+  confirmed = receipt(tab)
+  expect confirmed == ["Exact", "Confirmed"] + bo_on_file
+  open_fees(tab)
+  tab.type("Percent of rate 1", "3.9")
+  tab.click("Save")
+  expect receipt(tab) == confirmed
+  remove_rate(tab)
+  expect receipt(tab) == confirmed
+  tab.reload()
+  expect receipt(tab) == confirmed
+  tab.click("Reopen")
+  expect receipt(tab)[0] == "$0.72 short"
+}
+
+test "payments that she picks by hand are at other rates only if that makes them exact" {
+  tab = open_with_rates(the_day, "Feb 22 Square 252.07")
+  tab.click("Pick by hand")
+  for whose in ["Bo's $80.00", "Cy's $120.00"] { tab.click(whose) }
+  expect read(tab, ".running > *, .unusual")
+    == ["2 ticked, worth $194.50 after fees", "Deposit is $57.57 over"]
+  tab.click("Ana's $60.00")
+  expect read(tab, ".running > *, .unusual")
+    == ["3 ticked, worth $252.07 after fees", "Exact", "With Bo at Card on file."]
+  tab.click("Confirm these")
+  expect receipt(tab) == ["Exact", "Confirmed"] + bo_on_file
 }

@@ -5,6 +5,7 @@ hgroup { flex: 1 1 9rem; min-width: 0; }
 h2 { margin: 0; font-size: 2rem; line-height: 1.1; }
 hgroup p { margin: 0.2rem 0 0; color: var(--muted-foreground); font-size: 0.8125rem; overflow-wrap: anywhere; }
 .verdict { display: grid; justify-items: end; gap: 0.25rem; padding-top: 0.3rem; }
+.rival { margin: 0; color: var(--muted-foreground); font-size: 0.8125rem; }
 .no-group { margin: 0; padding-block: 0.5rem; color: var(--muted-foreground); }
 
 .payments { margin: 0; padding: 0.5rem 0; border-block: 1px dashed var(--input); list-style: none; }

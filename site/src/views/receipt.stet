@@ -37,6 +37,11 @@ pub view Receipt(deposit: Deposit) {
     if @found is some(group) {
       <Payments group={group}/>
       <Sum group={group}/>
+      if group.terms.has_rival {
+        <p class="rival">
+          "Another choice of sales and rates fits too. If you know a sale's rate, choose that client above to set it."
+        </p>
+      }
       <GroupNotes group={group} notes={analysis.notes_on(deposit.id)}/>
     } else {
       <p class="no-group">{why_no_group(deposit)}</p>
