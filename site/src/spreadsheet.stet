@@ -44,6 +44,7 @@ fn payment_row(line: Line) -> List<Text> {
 table rate_name(charge: Charge) -> Text {
   :usual(_)       => "Usual rate"
   :other(name, _) => name
+  :stated(_)      => "Stated fee"
 }
 
 fn difference_row(group: Group) -> List<Text> {

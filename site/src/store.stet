@@ -110,7 +110,7 @@ pub fn remove_deposit(id: DepositId) { change(saved => saved.book.remove_deposit
 pub fn correct(id: PaymentId, amount: Amount, tender: Tender, rate: RateChoice?) {
   change(saved => {
     payment = saved.book.payments.get(id) else return
-    saved.book.amend(id, Taking { ..payment.taking, amount, tender }, rate)
+    saved.book.amend(id, payment.taking.corrected(amount, tender, rate is not none), rate)
   })
 }
 

@@ -24,6 +24,8 @@ pub data Pasted<T: Owned> {
   taken_off: List<Text> = [],
   // The columns that she has to make a choice for, or has made one for.
   doubts: List<Doubt> = [],
+  // The columns that may be the card fee.
+  fee_columns: List<Doubt> = [],
   // Whether any of its dates has no year.
   lacks_year: Bool = false,
 }
@@ -46,6 +48,8 @@ pub type Trouble =
   | doubtful(List<OtherColumn>)
   | not_an_amount(OtherColumn)
   | too_much_off
+  | unclear_fee
+  | fee_over_payment
   | several_sold
   | tip_in_percent
   | time_or_amount
@@ -88,6 +92,8 @@ pub table reason(trouble: Trouble) -> Text {
   :doubtful(columns)        => "has a figure under {quoted(columns)} that isn't counted, so choose above what to do with it"
   :not_an_amount(column)    => "has something other than one amount under {quoted([column])}, so write just the amount there"
   :too_much_off             => "has more to take off than was paid"
+  :unclear_fee              => "has something other than one amount as its card fee, so write just the fee there, or leave it blank"
+  :fee_over_payment         => "has a card fee that's more than its card payment"
   :several_sold             => "has a quantity over 1 and only a price, so add a Total column, or write the whole price with a quantity of 1"
   :tip_in_percent           => "gives its tip as a percentage, so it needs a Tip column with the amount"
   :time_or_amount           => "has a figure that could be a time or an amount, so write it like 9:30 or $9.30"

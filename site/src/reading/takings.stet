@@ -8,6 +8,7 @@ import ./money_columns { MoneyColumns, price_names, total_names }
 import ./payments
 import ./refunds
 import ./sheet { Header, Pasted, Row, Section, Trouble }
+import ./stated_fees
 import ./sums
 import ./tenders
 import ./times
@@ -33,7 +34,13 @@ const method_words: [Str] = [
   "notes",
 ]
 
-pub fn read(text: Str, calendar: Calendar, choices: Choices = Map()) -> Pasted<Taking> {
+// `card_fees` has the columns that she says are the card fee.
+pub fn read(
+  text: Str,
+  calendar: Calendar,
+  choices: Choices = Map(),
+  card_fees: Set<Column> = Set(),
+) -> Pasted<Taking> {
   (above, sections) = sheet.sections(sheet.rows(text), total_names + price_names)
   notes = diary.read(above, calendar)
   if sections.is_empty() { return notes }
@@ -42,9 +49,13 @@ pub fn read(text: Str, calendar: Calendar, choices: Choices = Map()) -> Pasted<T
   pasted.note_above(above, notes)
   is_mixed = sections.any(it => it.header != sections[0].header)
   for section in sections {
-    for column in read_section(edit pasted, section, calendar, choices) {
-      if pasted.doubts.any(it => it.column == column) { continue }
-      pasted.doubts.push(Doubt(column, if is_mixed { section.line } else { none }))
+    line = if is_mixed { some(section.line) } else { none }
+    for column in read_section(edit pasted, section, calendar, choices, card_fees) {
+      ask_once(edit pasted.doubts, column, line)
+    }
+
+    for at in section.header.all_where(stated_fees.may_be_card_fee) {
+      ask_once(edit pasted.fee_columns, Column { header: copy section.header, at }, line)
     }
   }
 
@@ -53,17 +64,26 @@ pub fn read(text: Str, calendar: Calendar, choices: Choices = Map()) -> Pasted<T
   pasted
 }
 
+fn ask_once(edit asked: List<Doubt>, column: Column, line: Int?) {
+  if not asked.any(it => it.column == column) { asked.push(Doubt(column, line)) }
+}
+
 // Returns the columns that she has to make a choice for, or has made one for.
 fn read_section(
   edit pasted: Pasted<Taking>,
   whole: Section,
   calendar: Calendar,
   choices: Choices,
+  card_fees: Set<Column>,
 ) -> List<Column> {
   all = List.filled_by(whole.header.names.size, at => Column { header: whole.header, at })
-  ignored = all.filter(it => choices.get(it) == some(:ignore)).map(it => it.at)
-  kept = all.filter(it => not ignored.has(it.at))
-  Section { header, rows, .. } = whole.without(ignored)
+  fees = all.filter(it => card_fees.has(it)).map(it => it.at)
+  ignored =
+    all.filter(it => choices.get(it) == some(:ignore) and not fees.has(it.at)).map(it => it.at)
+
+  // The card fee is no part of what a client paid, so that's read without it.
+  kept = all.filter(it => not ignored.has(it.at) and not fees.has(it.at))
+  Section { header, rows, .. } = whole.without(ignored + fees)
 
   var columns = Columns(header, rows, calendar), doubtful = Set.of(ignored)
   for edit other in columns.money.others {
@@ -77,7 +97,13 @@ fn read_section(
   for number, row in rows {
     if not row.has_figures() or is_total(row, columns, calendar) { continue }
     pasted.note_date(row.date(columns.date, columns.weekday, calendar).0)
-    found = read_row(row, header, columns, calendar, edit run) catch trouble {
+    found = {
+      var paid = read_row(row, header, columns, calendar)
+      stated_fees.apply(edit paid, whole.rows[number], fees)
+      if paid.is_empty() { fail Trouble.unwanted }
+      run.add(paid)
+      paid
+    } catch trouble {
       pasted.note(whole.rows[number], trouble)
       if trouble is :doubtful(others) {
         for other in others { doubtful.add(kept[other.at].at) }
@@ -157,13 +183,7 @@ fn is_total(row: Row, columns: Columns, calendar: Calendar) -> Bool {
   sums.begins_as_total(row.text) and not has_date(row.cell(columns.date), calendar)
 }
 
-fn read_row(
-  row: Row,
-  header: Header,
-  columns: Columns,
-  calendar: Calendar,
-  edit run: sums.Run,
-) -> List<Taking> {
+fn read_row(row: Row, header: Header, columns: Columns, calendar: Calendar) -> List<Taking> {
   header.check_width(row)
   notes = columns.notes.map(it => Text(row.cell(it))).join(" ")
   columns.marks.check(row, columns.money.gives_payment(row))
@@ -183,13 +203,9 @@ fn read_row(
 
   remarks = "{notes} {service} {refund_marks(row, columns)}"
   parts = payments.in_row(row, columns.money, method_in(row, columns))
-  if parts.is_empty() { fail Trouble.unwanted }
-  found = parts.map(((amount, tender)) => {
+  parts.map(((amount, tender)) => {
     Taking { day, minute, client, service, amount: refunds.signed(amount, remarks), tender }
   })
-
-  run.add(found)
-  found
 }
 
 fn method_in(row: Row, columns: Columns) -> Text {

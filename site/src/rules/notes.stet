@@ -83,9 +83,7 @@ fn explain_difference(book: Book, group: Group, by: Schedule, current: Rates) ->
 
 // The whole dollars that a sale would have to gain, to bring `gap` more.
 fn round_extra(amount: Amount, charge: Charge, gap: Cents) -> Cents? {
-  fee = match charge {
-    :usual(fee) | :other(_, fee) => fee
-  }
+  :usual(fee) | :other(_, fee) = charge else return none
 
   // This undoes the percentage, and rounds to a whole dollar.
   extra = (gap * 10_000 / (10_000 - fee.rate) + 50).floor_div(100) * 100

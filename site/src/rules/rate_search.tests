@@ -3,6 +3,7 @@ import ./fixtures { book_of, card_fee, credit, id_of, on_file, sale, set_rate, t
 import ./group { Group }
 import ./matcher
 import ./rates { OtherRate, RateChoice, RateId }
+import ./records
 import ./schedule
 
 // One rate costs more than the usual one, and the other costs less on most sales.
@@ -109,4 +110,12 @@ test "the earliest sales win, whichever rates they need" {
   sales: List<List<Cents>> = [[10, 20], [30, 99], [40, 99]]
   expect ways(sales, 50, 50).map(way => way.map(it => (it.sale, it.other)))
     == [[(0, 1), (1, 0)], [(0, 0), (2, 0)]]
+}
+
+test "a sale with a stated fee isn't tried at other rates" {
+  stated = records.Taking { ..sale("Ana", 0, 9, 6_000), stated_fee: 171 }
+  book = book_of([stated, sale("Bo", 0, 10, 6_000)], [credit(2, 2 * 5_829 - 54)])
+  found = group.all_in(matcher.suggest(book, schedule.usual, two_rates))[0]
+  expect found.terms.others.map(it => it.payment) == [id_of(book, "Bo")]
+    and not found.terms.has_rival
 }

@@ -17,19 +17,21 @@ pub type RateChoice = usual | other(RateId)
 pub data Rates { usual: Fee, others: List<OtherRate> = [] }
 
 // Where a card payment's fee comes from.
-pub type Charge = usual(Fee) | other(name: Text, Fee)
+pub type Charge = usual(Fee) | other(name: Text, Fee) | stated(Amount)
 
 pub fn Charge.on(self, amount: Amount) -> Cents {
   match self {
     :usual(fee) | :other(_, fee) => fee.on(amount)
+    :stated(cents) => if amount < 0 { -cents } else { cents }
   }
 }
 
 // It shares the usual fee's small print.
 pub fn OtherRate.fee(self, usual: Fee) -> Fee { Fee { ..usual, rate: @rate, fixed: @fixed } }
 
-// The charge on a payment that's at another rate, or at none.
-pub fn charge_at(usual: Fee, other: OtherRate?) -> Charge {
+// The charge on a payment that's at another rate, or at none. A stated fee comes before any rate.
+pub fn charge_at(payment: Payment, usual: Fee, other: OtherRate?) -> Charge {
+  if payment.taking.stated_fee is some(cents) { return :stated(cents) }
   if other is some(rate) { :other(rate.name, rate.fee(usual)) } else { :usual(usual) }
 }
 
@@ -46,11 +48,13 @@ fn Rates.choice_for(self, payment: Payment) -> RateChoice? {
 
 // Whether the page may try a payment at other rates.
 pub fn Rates.may_choose(self, payment: Payment) -> Bool {
-  payment.taking.amount > 0 and @choice_for(payment) is none
+  payment.taking.amount > 0 and payment.taking.stated_fee is none and @choice_for(payment) is none
 }
 
 // The charge on a card payment that's in no group.
-pub fn Rates.charge(self, payment: Payment) -> Charge { charge_at(@usual, @other_for(payment)) }
+pub fn Rates.charge(self, payment: Payment) -> Charge {
+  charge_at(payment, @usual, @other_for(payment))
+}
 
 pub fn Rates.on(self, payment: Payment) -> Cents { @charge(payment).on(payment.taking.amount) }
 

@@ -23,7 +23,9 @@ pub data Taking {
   service: Text,
   amount: Amount,
   tender: Tender,
-}
+  // The fee that her sheet gave for it, or on a refund the fee that came back.
+  stated_fee: Amount? = none,
+} where 0 <= (stated_fee else 0) <= amount.abs()
 
 // One sum that came into the bank.
 pub data Credit { day: BookDay, amount: Amount, memo: Text } where amount > 0
@@ -62,6 +64,16 @@ pub fn Payment.order(self) -> (Int, Int, Int) { (@taking.day, @taking.minute els
 
 pub fn Taking.name(self) -> Str {
   if @client.is_empty() { "Unnamed client" } else { @client }
+}
+
+// A stated fee stands until she corrects the amount or sets a rate.
+pub fn Taking.corrected(self, amount: Amount, tender: Tender, has_rate: Bool) -> Taking {
+  Taking {
+    ..self,
+    amount,
+    tender,
+    stated_fee: if amount == @amount and not has_rate { @stated_fee } else { none },
+  }
 }
 
 // The day whose batch this joins.

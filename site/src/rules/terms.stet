@@ -42,7 +42,7 @@ fn rate_for(payment: Payment, current: Rates, guess: Guess) -> OtherRate? {
 pub fn Terms.usual_fee(self) -> Fee { @usual.value }
 
 pub fn Terms.charge(self, payment: Payment) -> Charge {
-  rates.charge_at(@usual_fee(), @others.first_where(it => it.payment == payment.id)?.rate)
+  rates.charge_at(payment, @usual_fee(), @others.first_where(it => it.payment == payment.id)?.rate)
 }
 
 pub fn Terms.on(self, payment: Payment) -> Cents { @charge(payment).on(payment.taking.amount) }

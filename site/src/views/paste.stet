@@ -34,6 +34,7 @@ live pasted_takings = takings.read(
   @takings_box.text,
   calendar_for(@orders[0], @takings_box.year),
   choices: @takings_box.choices,
+  card_fees: @takings_box.card_fees,
 )
 
 live pasted_credits =
@@ -117,6 +118,7 @@ pub view PasteForm(children: view(), on.added) {
         paste={edit @takings_box}
         lacks_year={@pasted_takings.lacks_year}
         doubts={@pasted_takings.doubts}
+        fee_columns={@pasted_takings.fee_columns}
         problems={@pasted_takings.problems}
       >
         <TakingsRead/>

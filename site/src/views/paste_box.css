@@ -27,7 +27,8 @@ textarea::placeholder { opacity: 0.7; }
 
 .choice { display: flex; align-items: center; justify-content: space-between; gap: 0.75rem; font-size: 0.875rem; }
 .choice select { flex: none; width: auto; }
-.doubts { display: grid; gap: 0.375rem; min-width: 0; margin: 0; overflow-wrap: anywhere; }
+.fee-columns label { font-size: 0.875rem; }
+.doubts, .fee-columns { display: grid; gap: 0.375rem; min-width: 0; margin: 0; overflow-wrap: anywhere; }
 
 .problems { padding: 0.625rem 0.75rem; border-radius: var(--radius); background: var(--warning-soft); font-size: 0.875rem; }
 .problems ul { max-height: 12rem; overflow-y: auto; margin: 0.25rem 0 0; padding: 0; list-style: none; overflow-wrap: anywhere; }

@@ -8,7 +8,12 @@ import ../reading/sheet { Problem }
 import ../rules/days
 
 // What's in a box, and what she has chosen for it.
-pub data Paste { text: Text = "", year: Int? = none, choices: Choices = Map() }
+pub data Paste {
+  text: Text = "",
+  year: Int? = none,
+  choices: Choices = Map(),
+  card_fees: Set<Column> = Set(),
+}
 
 pub view PasteBox(
   title: Str,
@@ -17,6 +22,7 @@ pub view PasteBox(
   edit paste: Paste,
   lacks_year: Bool,
   doubts: [Doubt] = [],
+  fee_columns: [Doubt] = [],
   problems: [Problem],
   children: view(),
 ) {
@@ -71,6 +77,9 @@ pub view PasteBox(
       </p>
     }
     if lacks_year or @paste.year is not none { <YearChoice title={title} year={edit @paste.year}/> }
+    if not fee_columns.is_empty() {
+      <FeeChoices columns={fee_columns} card_fees={edit @paste.card_fees}/>
+    }
     if not doubts.is_empty() {
       <ColumnChoices doubts={doubts} choices={edit @paste.choices}/>
     }
@@ -89,6 +98,26 @@ view YearChoice(title: Str, edit year: Int?) {
       }
     </select>
   </label>
+}
+
+view FeeChoices(columns: [Doubt], edit card_fees: Set<Column>) {
+  fn choose(column: Column, is_card_fee: Bool) {
+    if is_card_fee { @card_fees.add(column) } else { @card_fees.swap_remove(column) }
+  }
+
+  <fieldset class="fee-columns">
+    <legend>"Does your sheet have the fee that your card processor kept?"</legend>
+    for asked in columns key asked.column {
+      <label>
+        <input
+          type="checkbox"
+          checked={@card_fees.has(asked.column)}
+          on.change={choose(asked.column, checked)}
+        />
+        <span>"{asked.label} is the card fee"</span>
+      </label>
+    }
+  </fieldset>
 }
 
 view ColumnChoices(doubts: [Doubt], edit choices: Choices) {

@@ -26,9 +26,10 @@ pub view PaymentDialog() {
 }
 
 // What she can set a payment's rate to, or leave it at, each with its label.
-fn rate_options(payment: Payment) -> List<(RateChoice?, Text)> {
+fn rate_options(payment: Payment, amount: Amount) -> List<(RateChoice?, Text)> {
+  stated = payment.taking.corrected(amount, :card, false).stated_fee
   var options: List<(RateChoice?, Text)> = [
-    (none, "Not set"),
+    (none, stated.map(it => "Stated fee, {store.show(it)}") else "Not set"),
     (:usual, "Usual rate, {analysis.fee.show(store.currency)}"),
   ]
   for rate in analysis.rates.others { options.push((:other(rate.id), wording.rate_text(rate))) }
@@ -46,8 +47,8 @@ view PaymentForm(payment: Payment) {
   var typed: Typed? = Hundredths.units(payment.taking.amount)
   var tender = payment.taking.tender
   var rate = payment.rate
-  live options = rate_options(payment)
   live amount: Amount = @typed?.units else 0
+  live options = rate_options(payment, @amount)
 
   fn save() {
     store.correct(payment.id, @amount, @tender, @rate)

@@ -46,5 +46,6 @@ pub fn unusual_fee(taking: Taking, charge: Charge) -> Text? {
   match charge {
     :usual(_) => none
     :other(name, _) => "{taking.name()} at {name}"
+    :stated(_) => "{taking.name()}'s stated fee"
   }
 }
