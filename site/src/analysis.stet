@@ -58,6 +58,10 @@ tested claim @totals.sales - @totals.refunds
 tested claim @groups.sum(it => it.payments.size) + @pending.size + @overdue.size
   == store.book.payments.count((_, payment) => payment.taking.tender == :card)
 
+tested claim @totals.all_fees()
+  == @groups.sum(it => it.tally.fees + it.tally.instant_fee)
+    + (@pending + @overdue).sum(it => it.fee)
+
 live groups_by_id = Map.of(@groups, it => (it.deposit.id, it))
 live notes = group_notes.for_groups(@draft, @groups, @schedule, @rates)
 

@@ -87,6 +87,7 @@ pub fn open_with_rates(taken: Str, banked: Str) -> BrowserTab {
   tab = open_with(taken, banked)
   choose_next_day(tab)
   add_rate(tab, "Card on file", "3.5")
+  set_instant(tab, "1.75")
   tab
 }
 
@@ -112,4 +113,10 @@ pub fn download(tab: BrowserTab) -> List<Text> {
   tab.click("Download CSV")
   file = tab.downloads().last() else panic("nothing was downloaded")
   csv.rows(file.text(), ',')[1..].map(it => it.join(","))
+}
+
+pub fn set_instant(tab: BrowserTab, percent: Str) {
+  open_fees(tab)
+  tab.type("Instant payout in percent", percent)
+  tab.click("Save")
 }

@@ -1,12 +1,14 @@
 // Her payments as a CSV file, for her own records or an accountant's.
 import csv
 import ./rules/days
+import ./rules/fee { Rate, show_rate }
 import ./rules/group { Group }
 import ./rules/money
 import ./rules/rates { Charge }
-import ./rules/standing { Line }
+import ./rules/standing { Line, Place }
 
-// A confirmed difference gets a row of its own, so that the Net column adds up to her income.
+// An instant fee and a confirmed difference each get a row, so that the Fee column adds up to her
+// fees, and the Net column to her income.
 pub fn write(lines: [Line], groups: [Group]) -> Text {
   var out = csv.Writer.for_people(',')
   out.write_row([
@@ -15,6 +17,7 @@ pub fn write(lines: [Line], groups: [Group]) -> Text {
   ])
   for line in lines { out.write_row(payment_row(line)) }
   for group in groups {
+    if group.terms.instant is some(rate) { out.write_row(instant_row(group, rate)) }
     if group.deposit.is_confirmed() and group.verdict != :exact {
       out.write_row(difference_row(group))
     }
@@ -45,6 +48,13 @@ table rate_name(charge: Charge) -> Text {
   :usual(_)       => "Usual rate"
   :other(name, _) => name
   :stated(_)      => "Stated fee"
+}
+
+fn instant_row(group: Group, rate: Rate) -> List<Text> {
+  date = "{days.date_of(group.deposit.credit.day)}"
+  (kept, net) = (money.plain(group.tally.instant_fee), money.plain(-group.tally.instant_fee))
+  place = if group.deposit.is_confirmed() { Place.banked } else { :matched }
+  [date, "", "", "Instant payout fee", "Card", "", kept, net, place.label, date, show_rate(rate)]
 }
 
 fn difference_row(group: Group) -> List<Text> {

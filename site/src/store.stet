@@ -16,6 +16,7 @@ data Saved {
   fee: Fee = Fee { rate: 0, fixed: 0 },
   other_rates: List<OtherRate> = [],
   next_rate_id: Int = 1,
+  instant_rate: Rate? = none,
   currency: Currency = :dollar,
   // A schedule that she chose, in place of the one that fits best.
   schedule: Schedule? = none,
@@ -30,7 +31,13 @@ var history = undo.History<Saved>.new(max_steps: 50)
 live slot = storage.slot("book", Saved { book: Book() }, on.outside_change: @history.clear())
 
 pub live book = @slot.value.book
-pub live entered_rates = Rates { usual: @slot.value.fee, others: @slot.value.other_rates }
+
+pub live entered_rates = Rates {
+  usual: @slot.value.fee,
+  others: @slot.value.other_rates,
+  instant: @slot.value.instant_rate,
+}
+
 pub live currency = @slot.value.currency
 pub live chosen_schedule = @slot.value.schedule
 pub live is_example = @slot.value.is_example
@@ -125,7 +132,7 @@ pub fn set_fee(fee: Fee) { change(saved => saved.fee = fee) }
 // Another rate as she entered it. A new one has no id yet.
 pub data EnteredRate { id: RateId?, name: Text, rate: Rate, fixed: FixedPart }
 
-fn Saved.set_rates(edit self, usual: Fee, others: [EnteredRate]) {
+fn Saved.set_rates(edit self, usual: Fee, others: [EnteredRate], instant: Rate?) {
   // So no change to her rates alters a confirmed group, which has its own copy of them.
   claim identical(@book, old @book)
 
@@ -137,12 +144,12 @@ fn Saved.set_rates(edit self, usual: Fee, others: [EnteredRate]) {
     if known is none { @next_rate_id += 1 }
   }
 
-  (@fee, @other_rates) = (usual, kept)
+  (@fee, @other_rates, @instant_rate) = (usual, kept, instant)
 }
 
-pub fn set_rates(usual: Fee, others: [EnteredRate], currency: Currency) {
+pub fn set_rates(usual: Fee, others: [EnteredRate], instant: Rate?, currency: Currency) {
   change(saved => {
-    saved.set_rates(usual, others)
+    saved.set_rates(usual, others, instant)
     saved.currency = currency
   })
 }

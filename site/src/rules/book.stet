@@ -250,3 +250,9 @@ pub fn Book.charge(self, payment: Payment, current: Rates) -> Charge {
   id = payment.deposit else return current.charge(payment)
   @deposits[id].terms()?.charge(payment) else current.charge(payment)
 }
+
+// Whether a payment is in an instant payout.
+pub fn Book.was_instant(self, payment: Payment) -> Bool {
+  id = payment.deposit else return false
+  @deposits[id].terms()?.instant is not none
+}

@@ -71,12 +71,41 @@ fn round(fine: Int, rounding: Rounding) -> Cents {
   if rest < 5_000 or stays_even { cents } else { cents + 1 }
 }
 
+// Whether some cents are an instant payout's fee on a sum: its percentage to the nearest cent, with
+// half going up. A payout that isn't instant has none, and nor does a sum that's less than nothing.
+pub spec fn is_instant_fee(instant: Rate?, sum: Int, cents: Int) -> Bool {
+  if instant is some(rate) and sum > 0 {
+    -5_000 < cents * 10_000 - sum * rate <= 5_000
+  } else {
+    cents == 0
+  }
+}
+
+pub fn instant_fee(instant: Rate?, sum: Cents) -> Cents {
+  claim is_instant_fee(instant, sum, result)
+
+  // It never earns her money, or costs more than the payout.
+  claim 0 <= result <= max(sum, 0)
+
+  round(max(sum, 0) * (instant else 0), :half_up)
+}
+
+// The least and the most that a group can be worth, if this much is left after any instant fee.
+pub fn before_instant_fee(instant: Rate?, left: Cents) -> (Cents, Cents) {
+  require left > 0
+
+  kept = 10_000 - (instant else 0)
+  ((left * 10_000 - 5_000) / kept + 1, (left * 10_000 + 5_000) / kept)
+}
+
 // What reaches the bank from one payment.
 pub fn Fee.net(self, amount: Amount) -> Cents { amount - @on(amount) }
 
+pub fn show_rate(rate: Rate) -> Text { "{money.plain(rate).without_trailing_zeros()}%" }
+
 // Writes the fee as in "2.6% + $0.15".
 pub fn Fee.show(self, currency: Currency) -> Text {
-  percent = "{money.plain(@rate).without_trailing_zeros()}%"
+  percent = show_rate(@rate)
   if @fixed == 0 { percent } else { "{percent} + {currency.show(@fixed)}" }
 }
 
@@ -99,4 +128,15 @@ test "half a cent is rounded as the processor does" {
 test "a refund brings back none, some or all of the fee" {
   fees = Refunding.all.map(refunding => Fee { rate: 260, fixed: 15, refunding }.on(-6_500))
   expect fees == [0, -169, -184]
+}
+
+// 1.75% of $6 is 10.5 cents.
+expect [600, 599, 13_606, -600].map(it => instant_fee(175, it)) == [11, 10, 238, 0]
+
+test "a payout leads back to just the sums that would leave it" (instant: Rate?, cents: u16) {
+  left = Int(cents) + 1
+  (least, most) = before_instant_fee(instant, left)
+  for sum in least - 2..=most + 2 {
+    expect (sum - instant_fee(instant, sum) == left) == (least <= sum <= most)
+  }
 }

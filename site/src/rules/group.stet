@@ -1,16 +1,28 @@
 // A deposit with the payments behind it, and whether they add up to it.
 import ./book { Book }
+import ./fee { instant_fee, is_instant_fee }
 import ./money { Cents }
 import ./records { Deposit, Payment }
 import ./terms { Terms }
 
-// The sum on a receipt. Refunds are counted as a positive number.
-pub data Tally { sales: Cents, refunds: Cents, fees: Cents, deposited: Cents }
+// The sum on a receipt. Refunds are counted as a positive number, and `fees` are the payments' own.
+pub data Tally {
+  sales: Cents,
+  refunds: Cents,
+  fees: Cents,
+  instant_fee: Cents = 0,
+  deposited: Cents,
+}
 
 fn add_up(payments: [Payment], terms: Terms, deposited: Cents) -> Tally {
   claim result.sales == payments.sum(it => max(Int(it.taking.amount), 0))
   claim result.sales - result.refunds == payments.sum(it => Int(it.taking.amount))
   claim result.fees == payments.sum(it => terms.on(it))
+  claim is_instant_fee(
+    terms.instant,
+    result.sales - result.refunds - result.fees,
+    result.instant_fee,
+  )
 
   var sum = Tally { sales: 0, refunds: 0, fees: 0, deposited }
   for payment in payments {
@@ -19,11 +31,12 @@ fn add_up(payments: [Payment], terms: Terms, deposited: Cents) -> Tally {
     sum.fees += terms.on(payment)
   }
 
+  sum.instant_fee = instant_fee(terms.instant, sum.sales - sum.refunds - sum.fees)
   sum
 }
 
 // What the payments should have brought to the bank.
-pub fn Tally.net(self) -> Cents { @sales - @refunds - @fees }
+pub fn Tally.net(self) -> Cents { @sales - @refunds - @fees - @instant_fee }
 
 // How much more than that arrived. It's negative if the deposit is short.
 pub fn Tally.difference(self) -> Cents { @deposited - @net() }
@@ -47,7 +60,7 @@ pub type Group {
   // It's exact just when the payments, less refunds and fees, equal the deposit to the cent.
   // Otherwise it says by how much they miss.
   claim {
-    net = @payments.sum(it => it.taking.amount - @terms.on(it))
+    net = @payments.sum(it => it.taking.amount - @terms.on(it)) - @tally.instant_fee
     match @verdict {
       :exact => net == @deposit.credit.amount
       :short(cents) => cents > 0 and net - cents == @deposit.credit.amount
@@ -58,7 +71,14 @@ pub type Group {
   claim @tally.sales == @payments.sum(it => max(Int(it.taking.amount), 0))
   claim @tally.sales - @tally.refunds == @payments.sum(it => Int(it.taking.amount))
   claim @tally.fees == @payments.sum(it => @terms.on(it))
+  claim is_instant_fee(
+    @terms.instant,
+    @tally.sales - @tally.refunds - @tally.fees,
+    @tally.instant_fee,
+  )
   claim @tally.deposited == @deposit.credit.amount
+
+pub fn Group.is_instant(self) -> Bool { @terms.instant is not none }
 
 // Whether a group has the terms and just the payments that the book has for its deposit.
 pub spec fn Group.agrees_with(self, book: Book) -> Bool {

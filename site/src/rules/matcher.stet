@@ -74,12 +74,19 @@ pub fn suggest(book: Book, by: Schedule, current: Rates) -> Book {
 }
 
 // The terms for payments that she has picked by hand. They're tried at other rates as a batch is.
-pub fn terms_for(picked: [Payment], deposit: Deposit, by: Schedule, current: Rates) -> Terms {
+pub fn terms_for(
+  picked: [Payment],
+  deposit: Deposit,
+  by: Schedule,
+  current: Rates,
+  is_instant: Bool,
+) -> Terms {
   claim result.are_from(current)
 
   group = picked.sorted_by(it => it.order()).map(it => loosen(it, by, current))
-  found = tactics.at_any_rates([group], deposit.credit.amount, deposit.credit.amount)
-  Terms.of(picked, current, found?.guess else Guess {})
+  instant = if is_instant { current.instant } else { none }
+  found = tactics.at_any_rates([group], deposit.credit.amount, instant)
+  Terms.of(picked, current, found?.guess else Guess { is_instant })
 }
 
 fn loosen(payment: Payment, by: Schedule, current: Rates) -> Loose {

@@ -9,6 +9,8 @@ import ./records { DepositId, Payment }
 import ./schedule { Schedule }
 
 pub type Note =
+  // The group was paid out at once, and so isn't compared with the schedule.
+  | instant
   // The whole of a batch was due on another day.
   | off_schedule(due: Day)
   // This is in the group, though the rest of its batch was paid at another time.
@@ -29,7 +31,12 @@ pub fn for_groups(
   current: Rates,
 ) -> Map<DepositId, List<Note>> {
   var notes = Map.of(groups, it => (it.deposit.id, List<Note>()))
-  for batch in book.card_payments().chunks_by(it => it.taking.batch_day(by)) {
+  for group in groups {
+    if group.is_instant() { notes[group.deposit.id].push(:instant) }
+  }
+
+  scheduled = book.card_payments().filter(it => not book.was_instant(it))
+  for batch in scheduled.chunks_by(it => it.taking.batch_day(by)) {
     note_batch(edit notes, book, batch, batch[0].taking.due(by))
   }
 
@@ -67,7 +74,7 @@ fn home_of(book: Book, batch: [Payment], due: Day) -> DepositId? {
 }
 
 fn explain_difference(book: Book, group: Group, by: Schedule, current: Rates) -> Note? {
-  if group.verdict == :exact { return none }
+  if group.verdict == :exact or group.is_instant() { return none }
   gap = group.tally.difference()
   as_made = Rates { ..current, usual: group.terms.usual_fee() }
   for _, payment in book.payments {

@@ -7,6 +7,7 @@ const three = [sale("Ana", 0, 9, 6_500), sale("Bo", 0, 11, 8_000), sale("Cy", 0,
 
 fn describe(note: Note) -> Text {
   match note {
+    :instant => "instant"
     :off_schedule(due) => "due {due - monday}"
     :joined(payment, due) => "{payment.taking.client} from {due - monday}"
     :elsewhere(payment, paid) => "{payment.taking.client} on {paid - monday}"

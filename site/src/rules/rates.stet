@@ -14,7 +14,8 @@ pub data OtherRate { id: RateId, name: Text, rate: Rate, fixed: FixedPart }
 // What she can set a payment's rate to.
 pub type RateChoice = usual | other(RateId)
 
-pub data Rates { usual: Fee, others: List<OtherRate> = [] }
+// `instant` is the percentage for an instant payout.
+pub data Rates { usual: Fee, others: List<OtherRate> = [], instant: Rate? = none }
 
 // Where a card payment's fee comes from.
 pub type Charge = usual(Fee) | other(name: Text, Fee) | stated(Amount)

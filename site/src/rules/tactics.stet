@@ -1,6 +1,7 @@
 // Ways to find the payments behind one deposit. Prices repeat so much in a salon that a free
 // search would find sums by luck, so each tactic tries only what a processor might really do.
 import ./days { Day }
+import ./fee { Rate }
 import ./money { Cents }
 import ./rate_search
 import ./records { PaymentId }
@@ -35,7 +36,7 @@ pub fn Tactic.find(self, pool: [Loose], day: Day, amount: Cents) -> Found? {
   expected = scheduled(pool, day)
   payments = try match self {
     :on_time => within(expected, amount, _ => 0)
-    :other_rates => return at_any_rates(expected, amount, amount)
+    :other_rates => return at_any_rates(expected, amount, none)
     :whole_batches => whole_batches(pool, day, amount)
     :rounded => within(expected, amount, group => group.size)
     :nearby_run => nearby_run(pool, day, amount)
@@ -50,8 +51,9 @@ pub fn Tactic.find(self, pool: [Loose], day: Day, amount: Cents) -> Found? {
   Found { payments }
 }
 
-// The group that needs the fewest sales at other rates to bring from `least` to `most`.
-pub fn at_any_rates(groups: [List<Loose>], least: Cents, most: Cents) -> Found? {
+// The group that needs the fewest sales at other rates to make the amount, after any instant fee.
+pub fn at_any_rates(groups: [List<Loose>], amount: Cents, instant: Rate?) -> Found? {
+  (least, most) = fee.before_instant_fee(instant, amount)
   fits = groups.flat_map(group => {
     net = net_of(group)
     rate_search.ways(group.map(it => it.extras), net - most, net - least).map(it => (group, it))
@@ -59,7 +61,10 @@ pub fn at_any_rates(groups: [List<Loose>], least: Cents, most: Cents) -> Found? 
 
   (payments, way) = try fits.min_by(it => it.1.size)
   others = Map.of(way, it => (payments[it.sale].id, it.other))
-  Found { payments, guess: Guess { others, has_rival: fits.size > 1 } }
+  Found {
+    payments,
+    guess: Guess { others, is_instant: instant is not none, has_rival: fits.size > 1 },
+  }
 }
 
 fn net_of(group: [Loose]) -> Cents { group.sum(it => it.net) }

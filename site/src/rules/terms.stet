@@ -1,7 +1,7 @@
 // The fees that a group was made with. It has its own copy of each rate, so that no later change to
 // her rates can unsettle it, and reopening it forgets them all.
 import format
-import ./fee { Fee }
+import ./fee { Fee, Rate }
 import ./money { Cents }
 import ./rates { Charge, OtherRate, Rates }
 import ./records { Payment, PaymentId }
@@ -13,17 +13,25 @@ pub data Terms {
   // This is saved inline, since it was once all that a group had.
   usual: format.Flat<Fee>,
   others: List<Rated> = [],
+  // The percentage that it paid, if it's an instant payout.
+  instant: Rate? = none,
   // Whether another of the page's choices would have made the same sum.
   has_rival: Bool = false,
 }
 
 // Whether these have no rate that she hasn't entered.
 pub spec fn Terms.are_from(self, current: Rates) -> Bool {
-  @usual_fee() == current.usual and every other in @others { current.others.has(other.rate) }
+  @usual_fee() == current.usual
+    and (@instant is none or @instant == current.instant)
+    and every other in @others { current.others.has(other.rate) }
 }
 
 // What the page has chosen for a group. Each number is the position of one of her other rates.
-pub data Guess { others: Map<PaymentId, Int> = Map(), has_rival: Bool = false }
+pub data Guess {
+  others: Map<PaymentId, Int> = Map(),
+  is_instant: Bool = false,
+  has_rival: Bool = false,
+}
 
 // The terms for some payments at today's rates. A guess can't overrule a rate that she set.
 pub fn Terms.of(payments: [Payment], current: Rates, guess: Guess = Guess {}) -> Terms {
@@ -31,7 +39,8 @@ pub fn Terms.of(payments: [Payment], current: Rates, guess: Guess = Guess {}) ->
 
   others =
     payments.filter_map(it => Rated { payment: it.id, rate: try rate_for(it, current, guess) })
-  Terms { usual: format.Flat(current.usual), others, has_rival: guess.has_rival }
+  instant = if guess.is_instant { current.instant } else { none }
+  Terms { usual: format.Flat(current.usual), others, instant, has_rival: guess.has_rival }
 }
 
 fn rate_for(payment: Payment, current: Rates, guess: Guess) -> OtherRate? {

@@ -14,7 +14,9 @@ part proofs/totals
 pub data Totals {
   sales: Cents = 0,
   refunds: Cents = 0,
+  // Each payment's own fee, and then those that are on a whole payout.
   fees: Cents = 0,
+  instant_fees: Cents = 0,
   // What confirmed deposits brought beyond their payments, or fell short by.
   differences: Cents = 0,
   cash: Cents = 0,
@@ -24,18 +26,33 @@ pub data Totals {
   overdue: Cents = 0,
 }
 
-pub fn Totals.income(self) -> Cents { @sales - @refunds - @fees + @differences }
+pub fn Totals.all_fees(self) -> Cents { @fees + @instant_fees }
+
+pub fn Totals.income(self) -> Cents { @sales - @refunds - @all_fees() + @differences }
 
 pub fn Totals.outstanding(self) -> Cents { @pending + @overdue }
 
-// What a group's payments should have brought to the bank.
+// What a group's payments come to, before any instant fee.
 spec fn worth(group: Group) -> Int {
   group.payments.sum(it => it.taking.amount - group.terms.on(it))
 }
 
 // What came beyond that, once she has confirmed it.
-spec fn confirmed_difference(group: Group) -> Int {
+spec fn beyond_worth(group: Group) -> Int {
   if group.deposit.status is :confirmed(_) { group.deposit.credit.amount - worth(group) } else { 0 }
+}
+
+// An instant fee is a fee, and never a difference.
+spec fn confirmed_difference(group: Group) -> Int {
+  if group.deposit.status is :confirmed(_) {
+    beyond_worth(group) + group.tally.instant_fee
+  } else {
+    0
+  }
+}
+
+spec fn unconfirmed_instant_fee(group: Group) -> Int {
+  if group.deposit.status is :confirmed(_) { 0 } else { group.tally.instant_fee }
 }
 
 spec fn in_bank(line: Line) -> Int {
@@ -50,20 +67,23 @@ pub fn add_up(lines: [Line], groups: [Group]) -> Totals {
   claim result.sales == lines.sum(it => max(Int(it.payment.taking.amount), 0))
   claim result.refunds == lines.sum(it => max(-Int(it.payment.taking.amount), 0))
   claim result.fees == lines.sum(it => it.fee)
+  claim result.instant_fees == groups.sum(it => it.tally.instant_fee)
   claim result.cash == lines.sum(it => if it.standing == :cash { it.net() } else { 0 })
-  claim result.matched == lines.sum(it => if it.standing is :matched(_) { it.net() } else { 0 })
+  claim result.matched
+    == lines.sum(it => if it.standing is :matched(_) { it.net() } else { 0 })
+      - groups.sum(unconfirmed_instant_fee)
   claim result.pending == lines.sum(it => if it.standing is :pending(_) { it.net() } else { 0 })
   claim result.overdue == lines.sum(it => if it.standing is :overdue(_) { it.net() } else { 0 })
   claim result.differences == groups.sum(confirmed_difference)
-  claim result.banked == lines.sum(in_bank) + groups.sum(confirmed_difference)
+  claim result.banked == lines.sum(in_bank) + groups.sum(beyond_worth)
 
   // Every cent of income is in just one place.
-  claim result.sales - result.refunds - result.fees + result.differences
+  claim result.sales - result.refunds - result.fees - result.instant_fees + result.differences
     == result.cash + result.banked + result.matched + result.pending + result.overdue
   claim result.income() == result.cash + result.banked + result.matched + result.outstanding()
 
-  differences = groups.filter(it => it.deposit.is_confirmed()).sum(it => it.tally.difference())
-  var totals = Totals { differences, banked: differences }
+  var totals = Totals {}
+  for group in groups { totals.add_group(group) }
   for line in lines { totals.add(line) }
   totals
 }
@@ -104,6 +124,17 @@ pub proof fn each_payment_counts_once(book: Book, by: Schedule, current: Rates, 
   }
 }
 
+// Adds what a group has that its payments' lines don't.
+fn Totals.add_group(edit self, group: Group) {
+  @instant_fees += group.tally.instant_fee
+  if group.deposit.is_confirmed() {
+    @differences += group.tally.difference()
+    @banked += group.tally.difference() - group.tally.instant_fee
+  } else {
+    @matched -= group.tally.instant_fee
+  }
+}
+
 fn Totals.add(edit self, line: Line) {
   amount = line.payment.taking.amount
   if amount >= 0 { @sales += amount } else { @refunds -= amount }
@@ -119,11 +150,13 @@ fn Totals.add(edit self, line: Line) {
 
 pub data Month { month: time.YearMonth, totals: Totals }
 
-// A payment counts in the month that it was taken, and a difference in the month of its deposit.
+// A payment counts in the month that it was taken, and a difference or an instant fee in the month
+// of its deposit.
 pub fn by_month(lines: [Line], groups: [Group]) -> List<Month> {
   taken = lines.group_by(it => month_of(it.payment.taking.day))
-  confirmed = groups.filter(it => it.deposit.is_confirmed() and it.verdict != :exact)
-  arrived = confirmed.group_by(it => month_of(it.deposit.credit.day))
+  counted =
+    groups.filter(it => it.is_instant() or (it.deposit.is_confirmed() and it.verdict != :exact))
+  arrived = counted.group_by(it => month_of(it.deposit.credit.day))
   months = taken.keys() + arrived.keys().filter(it => not taken.has(it))
   months.sorted_by(it => (it.year, it.month)).map(month => {
     Month { month, totals: add_up(taken.get(month) else [], arrived.get(month) else []) }

@@ -3,9 +3,10 @@ import ../spreadsheet
 import ./book { Book }
 import ./fee { Fee }
 import ./fixtures { book_of, one_rate, confirm, credit, id_of, monday, nth_deposit, sale }
+import ./rates { OtherRate, RateId }
 import ./records { Taking }
 import ./schedule
-import ./terms { Terms }
+import ./terms { Guess, Terms }
 
 // Ana and Bo's deposit comes in January, and is a dollar over.
 fn mixed_book() -> Book {
@@ -54,21 +55,35 @@ test "a payment counts in its own month, and a difference in its deposit's" {
 // These days run from December 14 into February, and a payment may be grouped with any deposit.
 type Soon = Int where 0 <= it <= 60
 type Dollars = Int where -50 <= it <= 200
-data Visit { day: Soon, dollars: Dollars, is_cash: Bool, deposit: u8 }
-data Payout { day: Soon, cents: u16, is_confirmed: Bool }
+type Paid = usual | five_percent | stated
+data Visit { day: Soon, dollars: Dollars, is_cash: Bool, paid: Paid, deposit: u8 }
+data Payout { day: Soon, cents: u16, is_confirmed: Bool, is_instant: Bool }
 
-const two_percent = Rates { usual: Fee { rate: 200, fixed: 0 } }
+const five_percent = OtherRate { id: RateId(1), name: "Keyed in", rate: 500, fixed: 0 }
+
+const drawn_rates = Rates {
+  usual: Fee { rate: 200, fixed: 0 },
+  others: [five_percent],
+  instant: 175,
+}
 
 fn drawn_book(visits: [Visit], payouts: [Payout]) -> Book {
   takings = visits.map(it => {
     Taking {
       ..sale("", it.day, 10, it.dollars * 100),
       tender: if it.is_cash { :cash } else { :card },
+      stated_fee: if it.paid == :stated { it.dollars.abs() * 7 } else { none },
     }
   })
 
   var book = book_of(takings, payouts.map(it => credit(it.day, Int(it.cents) + 1)))
   (payments, deposits) = (book.payments.keys(), book.deposits.keys())
+  for at, visit in visits {
+    if visit.paid == :five_percent {
+      book.amend(payments[at], takings[at], :other(five_percent.id))
+    }
+  }
+
   for at, payout in payouts {
     var members = List<records.PaymentId>()
     for index, visit in visits {
@@ -78,52 +93,68 @@ fn drawn_book(visits: [Visit], payouts: [Payout]) -> Book {
       }
     }
 
-    expect book.gather(deposits[at], members, Terms.of([], two_percent), payout.is_confirmed)
-      == (members.size > 0)
+    guess = Guess { is_instant: payout.is_instant }
+    terms = Terms.of(members.map(it => book.payments[it]), drawn_rates, guess)
+    expect book.gather(deposits[at], members, terms, payout.is_confirmed) == (members.size > 0)
   }
 
   book
 }
 
-fn plain_net(taking: Taking) -> Int {
-  if taking.tender == :card and taking.amount > 0 {
-    taking.amount / 100 * 98
-  } else {
-    taking.amount
-  }
+fn plain_fee(payment: Payment) -> Int {
+  dollars = payment.taking.amount / 100
+  if payment.taking.tender == :cash { return 0 }
+  if payment.taking.stated_fee is not none { return dollars * 7 }
+  max(dollars, 0) * if payment.rate is none { 2 } else { 5 }
 }
 
-// Her income from `first` up to the day before `end`, straight from the book.
-fn plain_income(book: Book, first: Day, end: Day) -> Int {
+fn plain_net(payment: Payment) -> Int { payment.taking.amount - plain_fee(payment) }
+
+// Her fees and her income from `first` up to the day before `end`, straight from the book.
+fn plain_figures(book: Book, first: Day, end: Day) -> (Int, Int) {
   payments = book.payments.values()
-  var income = payments.filter(it => first <= it.taking.day < end).sum(it => plain_net(it.taking))
+  taken = payments.filter(it => first <= it.taking.day < end)
+  var fees = taken.sum(plain_fee), income = taken.sum(plain_net)
   for id, deposit in book.deposits {
-    if deposit.status is :confirmed(_) and first <= deposit.credit.day < end {
-      income += deposit.credit.amount
-      income -= payments.filter(it => it.deposit == id).sum(it => plain_net(it.taking))
+    if not first <= deposit.credit.day < end { continue }
+    brought = payments.filter(it => it.deposit == id).sum(plain_net)
+    is_instant = deposit.terms()?.instant is not none and brought > 0
+    instant_fee = if is_instant { (brought * 7 + 200) / 400 } else { 0 }
+    fees += instant_fee
+    income += if deposit.status is :confirmed(_) {
+      deposit.credit.amount - brought
+    } else {
+      -instant_fee
     }
   }
 
-  income
+  (fees, income)
 }
 
-test "each month's income, and the download's, is what the book plainly says" (
+fn column_total(rows: [List<Text>], column: Int) -> Int {
+  filled = rows.map(it => it[column]).filter(it => it != "")
+  filled.sum(it => it.replace(".", "").to_int() else panic("that isn't an amount"))
+}
+
+test "each month's fees and income, and the download's, are what the book plainly says" (
   visits: List<Visit>,
   payouts: List<Payout>,
 ) {
   book = drawn_book(visits, payouts)
   (lines, groups) =
-    (standing.lines(book, schedule.usual, two_percent, monday + 60), group.all_in(book))
+    (standing.lines(book, schedule.usual, drawn_rates, monday + 60), group.all_in(book))
   months = by_month(lines, groups)
   spans = [("2026-12", 0, 18), ("2027-01", 18, 49), ("2027-02", 49, 61)]
   for (name, first, end) in spans {
     found = months.filter(it => "{it.month}" == name)
     expect found.size <= 1
-    expect found.sum(it => it.totals.income()) == plain_income(book, monday + first, monday + end)
+    expect (found.sum(it => it.totals.all_fees()), found.sum(it => it.totals.income()))
+      == plain_figures(book, monday + first, monday + end)
   }
 
   rows = csv.rows(spreadsheet.write(lines, groups), ',')[1..].list()
-  in_download = rows.sum(it => it[7].replace(".", "").to_int() else panic("Net isn't an amount"))
-  expect in_download == plain_income(book, monday, monday + 61)
+  in_all = plain_figures(book, monday, monday + 61)
+  expect (column_total(rows, 6), column_total(rows, 7)) == in_all and rows.all(it => it[7] != "")
+  expect (add_up(lines, groups).all_fees(), add_up(lines, groups).income()) == in_all
   expect rows.count(it => it[5] != "") == visits.size
 }

@@ -32,10 +32,12 @@ pub view FeeDialog(on.close) {
     Typed.of(at, store.entered_rates.others[at])
   })
 
+  var instant: Percent? = store.entered_rates.instant.map(it => Hundredths.units(it))
   var currency = store.currency
 
   fn save() {
-    store.set_rates(fee_from(@percent, @fixed), @others.map(it => it.entered()), @currency)
+    entered = @others.map(it => it.entered())
+    store.set_rates(fee_from(@percent, @fixed), entered, @instant?.units, @currency)
     on.close()
   }
 
@@ -60,6 +62,10 @@ pub view FeeDialog(on.close) {
           <Icon name={icons.plus}/>"Add another rate"
         </button>
       }
+      <label>
+        "Instant payout in percent"
+        <input inputmode="decimal" placeholder="Blank if you take none" value={edit @instant}/>
+      </label>
       <label>
         "Currency"
         <select value={edit @currency}>

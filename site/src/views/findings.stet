@@ -3,6 +3,7 @@ import icons { Icon }
 import ../analysis
 import ../rules/days { minutes_per_day }
 import ../rules/discovery
+import ../rules/fee { show_rate }
 import ../screen
 import ../store
 import ./fee_dialog { FeeDialog }
@@ -90,7 +91,10 @@ fn fee_detail() -> Text {
   if fee.rounding == :half_even { "Half a cent rounds to even" } else { "On each payment" }
 }
 
-fn other_fees() -> List<Text> { analysis.rates.others.map(it => wording.rate_text(it)) }
+fn other_fees() -> List<Text> {
+  instant = [analysis.rates.instant].filter_map(it => "Instant, {show_rate(try it)}")
+  analysis.rates.others.map(it => wording.rate_text(it)) + instant
+}
 
 fn held_text() -> Text {
   if analysis.held_back.is_empty() { return "None found" }

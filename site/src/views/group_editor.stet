@@ -22,10 +22,11 @@ fn candidates(deposit: Deposit) -> List<Line> {
 
 pub view GroupEditor(deposit: Deposit, on.close) {
   var ticked = Set.of(analysis.group_of(deposit.id)?.payments.map(it => it.id) else [])
+  var is_instant = analysis.group_of(deposit.id)?.is_instant() else false
   live offered = candidates(deposit)
   live picked = @offered.map(it => it.payment).filter(it => @ticked.has(it.id))
   live first_suggested = @offered.first_where(it => it.payment.deposit == deposit.id)?.payment.id
-  live terms = matcher.terms_for(@picked, deposit, analysis.schedule, analysis.rates)
+  live terms = matcher.terms_for(@picked, deposit, analysis.schedule, analysis.rates, @is_instant)
   live unusual =
     @picked.reversed().filter_map(it => wording.unusual_fee(it.taking, @terms.charge(it)))
   live trial = Group.of(deposit, @picked, @terms)
@@ -59,6 +60,11 @@ pub view GroupEditor(deposit: Deposit, on.close) {
           />
         }
       </div>
+      if analysis.rates.instant is not none {
+        <label>
+          <input type="checkbox" checked={edit @is_instant}/>"This was an instant payout"
+        </label>
+      }
       <p class="running" role="status">
         <span>"{@picked.size} ticked, worth {store.show(@trial.tally.net())} after fees"</span>
         <span

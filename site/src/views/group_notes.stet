@@ -38,6 +38,7 @@ view CashButtons(payments: [Payment]) {
 fn sentence(note: Note, group: Group) -> Text {
   arrived = group.deposit.credit.day
   match note {
+    :instant => "This is taken to be an instant payout, which has a fee of its own."
     :off_schedule(due) =>
       "Payments that were due on {days.show_day(due)} came {lateness(arrived - due)}."
     :joined(payment, due) => {

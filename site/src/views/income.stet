@@ -43,15 +43,19 @@ view Statement(sums: Totals) {
       <div><dt>"Cash takings"</dt><dd>{store.show(sums.sales - @card_sales)}</dd></div>
       <div><dt>"Refunds"</dt><dd>{store.show(-sums.refunds)}</dd></div>
       <div><dt>"Card fees"</dt><dd>{store.show(-sums.fees)}</dd></div>
+      if sums.instant_fees != 0 {
+        <div><dt>"Instant payout fees"</dt><dd>{store.show(-sums.instant_fees)}</dd></div>
+      }
       if sums.differences != 0 {
         <div><dt>"Differences that you confirmed"</dt><dd>{store.show(sums.differences)}</dd></div>
       }
       <div class="total"><dt>"Income"</dt><dd>{store.show(sums.income())}</dd></div>
     </dl>
     if @card_sales > 0 {
-      percent = money.plain((sums.fees * 10_000 + @card_sales / 2) / @card_sales)
+      percent = money.plain((sums.all_fees() * 10_000 + @card_sales / 2) / @card_sales)
+      in_all = if sums.instant_fees == 0 { "" } else { "{store.show(sums.all_fees())} in all, or " }
       <p class="muted">
-        "Fees come to {percent}% of your card takings, counting those on payments that are still outstanding."
+        "Fees come to {in_all}{percent}% of your card takings, counting those on payments that are still outstanding."
       </p>
     }
   </section>
@@ -100,6 +104,8 @@ pub data MonthRow {
   takings: Cents,
   refunds: Cents,
   fees: Cents,
+  instant_fees: Cents,
+  all_fees: Cents,
   differences: Cents,
   income: Cents,
 }
@@ -112,15 +118,20 @@ view Months() {
     takings: it.totals.sales,
     refunds: -it.totals.refunds,
     fees: -it.totals.fees,
+    instant_fees: -it.totals.instant_fees,
+    all_fees: -it.totals.all_fees(),
     differences: it.totals.differences,
     income: it.totals.income(),
   })
 
+  live has_no_instant = analysis.totals.instant_fees == 0
   live columns = [
     data_table.column("first_day", "Month"),
     data_table.column("takings", "Takings"),
     data_table.column("refunds", "Refunds"),
     data_table.column("fees", "Card fees"),
+    data_table.column("instant_fees", "Instant fees", hidden: @has_no_instant),
+    data_table.column("all_fees", "Fees in all", hidden: @has_no_instant),
     data_table.column("differences", "Differences"),
     data_table.column("income", "Income"),
   ]
@@ -138,6 +149,8 @@ view Months() {
         "takings" => "{store.show(row.takings)}"
         "refunds" => "{store.show(row.refunds)}"
         "fees" => "{store.show(row.fees)}"
+        "instant_fees" => "{store.show(row.instant_fees)}"
+        "all_fees" => "{store.show(row.all_fees)}"
         "differences" => "{store.show(row.differences)}"
         else => <strong>{store.show(row.income)}</strong>
       }

@@ -27,9 +27,10 @@ test "she can enter up to two other rates, each with a name, and change or remov
   tab.type("Percent of rate 1", "3.9")
   tab.click("Save")
   tab.reload()
-  expect read(tab, ".finding small")[2] == "On each payment · Card on file, 3.9% + $0.15 · Amex, 5%"
+  expect read(tab, ".finding small")[2]
+    == "On each payment · Card on file, 3.9% + $0.15 · Amex, 5% · Instant, 1.75%"
   remove_rate(tab)
-  expect read(tab, ".finding small")[2] == "On each payment · Amex, 5%"
+  expect read(tab, ".finding small")[2] == "On each payment · Amex, 5% · Instant, 1.75%"
   tab.click("Undo")
   expect tab.has_text(css(".finding:nth-child(3)"), "Card on file")
 }

@@ -2,6 +2,7 @@
 import icons { Icon }
 import ../analysis
 import ../rules/days
+import ../rules/fee { show_rate }
 import ../rules/group { Group }
 import ../rules/records { Deposit, DepositId }
 import ../selection
@@ -102,6 +103,11 @@ view Sum(group: Group) {
     for payment in group.payments {
       name = wording.unusual_fee(payment.taking, group.terms.charge(payment)) else continue
       <div><dt>{name}</dt><dd>{store.show(-group.terms.on(payment))}</dd></div>
+    }
+    if group.terms.instant is some(rate) {
+      <div>
+        <dt>"Instant payout at {show_rate(rate)}"</dt><dd>{store.show(-tally.instant_fee)}</dd>
+      </div>
     }
     if group.verdict != :exact {
       <div class="gap"><dt>"Unexplained"</dt><dd>{store.show(tally.difference())}</dd></div>

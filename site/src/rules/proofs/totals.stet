@@ -28,8 +28,7 @@ proof fn line_is_a_row(book: Book, line: Line, current: Rates) {
 
 proof fn group_is_a_column(book: Book, group: Group) {
   require group.agrees_with(book)
-  claim confirmed_difference(group)
-    == confirmed_amount(group.deposit) - column_sum(book, group.deposit)
+  claim beyond_worth(group) == confirmed_amount(group.deposit) - column_sum(book, group.deposit)
 }
 
 proof fn lines_are_the_rows(book: Book, lines: [Line], current: Rates) {
@@ -50,12 +49,12 @@ proof fn groups_are_the_columns(book: Book, groups: [Group]) {
     book.deposits.values().filter(it => it.terms() is not none),
   )
   require every group in groups { group.agrees_with(book) }
-  claim groups.sum(confirmed_difference)
+  claim groups.sum(beyond_worth)
     == book.deposits.values().sum(it => confirmed_amount(it) - column_sum(book, it))
 
   deposits = book.deposits.values()
   prove every group in groups {
-    confirmed_difference(group) == confirmed_amount(group.deposit) - column_sum(book, group.deposit)
+    beyond_worth(group) == confirmed_amount(group.deposit) - column_sum(book, group.deposit)
   } by {
     group_is_a_column(book, group)
   }
