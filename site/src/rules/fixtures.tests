@@ -15,6 +15,7 @@ pub const one_rate = Rates { usual: card_fee }
 // This costs $0.54 more on $60, $0.72 more on $80 and $1.08 more on $120.
 pub const on_file = OtherRate { id: RateId(1), name: "Card on file", rate: 350, fixed: 15 }
 pub const two_rates = Rates { usual: card_fee, others: [on_file] }
+pub const all_rates = Rates { ..two_rates, instant: 175 }
 
 pub fn sale(client: Str, day: Int, hour: Int, amount: Amount) -> Taking {
   Taking { day: monday + day, minute: hour * 60, client, service: "", amount, tender: :card }

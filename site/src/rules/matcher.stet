@@ -1,9 +1,10 @@
 // Suggests a group for each open deposit. The search only proposes: the book refuses a group that
 // breaks a rule, and group.stet alone says whether one is exact.
 import ./book { Book }
+import ./fee { Rate }
 import ./rate_search
 import ./rates { Rates }
-import ./records { Deposit, Payment }
+import ./records { Deposit, DepositId, Payment }
 import ./schedule { Schedule }
 import ./tactics { Found, Loose, Tactic }
 import ./terms { Guess, Terms }
@@ -48,29 +49,44 @@ pub fn suggest(book: Book, by: Schedule, current: Rates) -> Book {
   var draft = copy book
   var loose =
     book.card_payments().filter(it => it.deposit is none).map(it => loosen(it, by, current))
-  var waiting = book.deposits_by_day().filter(it => it.status == :open)
+  waiting = book.deposits_by_day().filter(it => it.status == :open)
 
   // Every deposit gets its turn at one tactic before any tries the next, so that a lucky sum
-  // can't take a payment from a deposit that plainly has it.
-  for tactic in Tactic.all {
+  // can't take a payment from a deposit that plainly has it. The next turn is at the end.
+  var turns = turns_at(tactics.in_order(current.instant), waiting)
+  while turns.pop() is some((tactic, id)) {
     invariant respects(draft, book, current)
 
-    var still_waiting = List<Deposit>()
-    for deposit in waiting {
-      Found { payments, guess } = find(tactic, loose, deposit)
-      members = payments.map(it => it.id)
-      terms = Terms.of(members.map(it => book.payments[it]), current, guess)
-      if draft.gather(deposit.id, members, terms, false) {
-        loose.retain(it => not members.has(it.id))
-      } else {
-        still_waiting.push(deposit)
-      }
+    if draft.deposits[id].status != :open { continue }
+    deposit = book.deposits[id]
+    Found { payments, guess } = find(tactic, loose, deposit, current.instant)
+    members = payments.map(it => it.id)
+    terms = Terms.of(members.map(it => book.payments[it]), current, guess)
+    if not draft.gather(id, members, terms, false) { continue }
+    loose.retain(it => not members.has(it.id))
+    if guess.is_instant {
+      turns.append(turns_after_instant(deposit, payments, waiting))
     }
-
-    waiting = still_waiting
   }
 
   draft
+}
+
+// Each deposit's turn at each tactic, with the first at the end.
+fn turns_at(order: [Tactic], deposits: [Deposit]) -> List<(Tactic, DepositId)> {
+  order.flat_map(tactic => deposits.map(it => (tactic, it.id))).reversed()
+}
+
+// What an instant payout leaves may be an ordinary deposit, or another instant one on the same day.
+fn turns_after_instant(
+  paid: Deposit,
+  run: [Loose],
+  waiting: [Deposit],
+) -> List<(Tactic, DepositId)> {
+  (first, last) = (paid.credit.day, run[run.size - 1].due)
+  affected = waiting.filter(it => first <= it.credit.day <= last)
+  turns_at([:instant], affected.filter(it => it.credit.day == first))
+    + turns_at([:on_time, :other_rates], affected)
 }
 
 // The terms for payments that she has picked by hand. They're tried at other rates as a batch is.
@@ -97,9 +113,9 @@ fn loosen(payment: Payment, by: Schedule, current: Rates) -> Loose {
 }
 
 // The group is empty if the tactic finds nothing.
-fn find(tactic: Tactic, loose: [Loose], deposit: Deposit) -> Found {
+fn find(tactic: Tactic, loose: [Loose], deposit: Deposit, instant: Rate?) -> Found {
   day = deposit.credit.day
   start = loose.partition_point(it => it.day < day - longest_hold)
   end = loose.partition_point(it => it.day <= day)
-  tactic.find(loose[start..end], day, deposit.credit.amount) else Found { payments: [] }
+  tactic.find(loose[start..end], day, deposit.credit.amount, instant) else Found { payments: [] }
 }

@@ -1,7 +1,9 @@
-import ./fixtures { book_of, card_fee, confirm, credit, grouping, monday, one_rate, sale }
-import ./fee
+import ./days
+import ./fixtures {
+  all_rates, book_of, card_fee, confirm, credit, grouping, monday, one_rate, sale,
+}
 import ./group
-import ./processor { busy_weeks, pay_on_time, pay_out }
+import ./processor { busy_weeks, pay_on_time, pay_out, pay_with_extras }
 import ./records { Credit, Taking }
 
 const next_day = Schedule { cutoff: 17 * 60, delay: 1, rhythm: :with_friday }
@@ -125,5 +127,68 @@ test "whatever is pasted, no deposit has a later payment, and exact means to the
     amounts = found.payments.map(it => Int(it.taking.amount))
     net = amounts.sum(it => if it > 0 { it * 98 / 100 } else { it })
     expect (found.verdict == :exact) == (net == deposit.credit.amount)
+  }
+}
+
+// The groups that are found with all her rates, with a star on each instant payout.
+fn starred(takings: [Taking], credits: [Credit]) -> Text {
+  groups = group.all_in(suggest(book_of(takings, credits), next_day, all_rates))
+  expect groups.all(it => it.verdict == :exact)
+  groups
+    .map(found => {
+      "{found.payments.map(it => it.taking.client).join(" ")}{if found.is_instant() { "*" } else { "" }}"
+    })
+    .join(" | ")
+}
+
+test "an instant payout starts at the first payment that's due on its day, or due later" {
+  expect starred(two_days(), [credit(1, 13_846), credit(1, 4_855)]) == "Ana Bo* | Cy"
+  expect starred(two_days(), [credit(1, 11_469), credit(2, 4_368)]) == "Di* | Ed"
+  expect starred(two_days(), [credit(0, 7_641)]) == ""
+}
+
+test "two instant payouts on one day are found in either order, and the rest at another rate" {
+  (first, second, rest) = (credit(0, 6_205), credit(0, 7_641), credit(1, 4_810))
+  expect starred(two_days(), [first, second, rest]) == "Ana* | Bo* | Cy"
+  expect starred(two_days(), [second, first, rest]) == "Bo* | Ana* | Cy"
+}
+
+test "a deposit that's otherwise exact isn't taken to be instant" {
+  // Bo's payment brings $62.05, and so would Ana's if it were paid at once.
+  expect starred([sale("Ana", 0, 9, 6_500), sale("Bo", 0, 11, 6_386)], [credit(1, 6_205)]) == "Bo"
+}
+
+test "what's left of a batch isn't found by luck among an instant payout's payments" {
+  takings = [sale("Ana", 0, 9, 6_500), sale("Bo", 0, 11, 8_000), sale("Cy", 0, 13, 6_500)]
+  expect starred(takings, [credit(0, 13_846), credit(1, 6_316)]) == "Ana Bo* | Cy"
+}
+
+test "a month with cards on file and instant payouts is explained in full" {
+  takings = busy_weeks(each(0..12), 4)
+  (by, every_nth) = (Schedule { ..next_day, delay: each(1, 2) }, each(1, 3, 100))
+  credits =
+    pay_with_extras(takings, card_fee, by, day => day % every_nth == 0 and days.weekday(day) < 5)
+  draft = suggest(book_of(takings, credits), by, all_rates)
+  expect count_exact(draft) == credits.size
+    and draft.card_payments().all(it => it.deposit is not none)
+  expect group.all_in(draft).all(it => it.is_instant() == (it.deposit.credit.memo == "instant"))
+}
+
+test "whatever is pasted, the page chooses another rate or an instant fee only if that's exact" (
+  sales: List<(Nearby, Nearby, Price)>,
+  sums: List<(Nearby, Nearby, Nearby, Bool)>,
+  by: Schedule,
+) {
+  takings = sales.map(((day, hour, price)) => sale("", day, hour + 10, price * 1_000))
+  credits = sums.map(((day, size, on_file, is_instant)) => {
+    net = (size + 1) * 980 - on_file * 10
+    credit(day, if is_instant { net * 9 / 10 } else { net })
+  })
+
+  other = rates.OtherRate { ..fixtures.on_file, rate: 300, fixed: 0 }
+  current = Rates { usual: fee.Fee { rate: 200, fixed: 0 }, others: [other], instant: 1_000 }
+  for found in group.all_in(suggest(book_of(takings, credits), by, current)) {
+    expect found.terms.others.size <= 3
+    if found.is_instant() or not found.terms.others.is_empty() { expect found.verdict == :exact }
   }
 }

@@ -39,3 +39,32 @@ pub fn pay_out(takings: [Taking], fee: Fee, paid_on: fn(Taking) -> Day?) -> List
 pub fn pay_on_time(takings: [Taking], fee: Fee, by: Schedule) -> List<Credit> {
   pay_out(takings, fee, it => it.due(by))
 }
+
+// What a processor pays if it charges 3.5% + $0.15 on one sale in seven, but no more than three of
+// those due on a day. On each day that `cashes_out`, she has the first two of its batch paid at
+// once, for 1.75%.
+pub fn pay_with_extras(
+  takings: [Taking],
+  fee: Fee,
+  by: Schedule,
+  cashes_out: fn(Day) -> Bool,
+) -> List<Credit> {
+  var sums = Map<(Day, Bool), Int>(), on_file = Map<Day, Int>()
+  for at, taking in takings {
+    (batch, due) = (taking.batch_day(by), taking.due(by))
+    is_on_file = at % 7 == 3 and (on_file.get(due) else 0) < 3
+    if is_on_file { on_file.increment(due) }
+    charged = if is_on_file { Fee { ..fee, rate: 350, fixed: 15 } } else { fee }
+    is_instant = cashes_out(batch) and takings[..at].count(it => it.batch_day(by) == batch) < 2
+    sums.get_or_insert((if is_instant { batch } else { due }, is_instant), 0) += charged.net(
+      taking.amount
+    )
+  }
+
+  credits = sums.map(((day, is_instant), sum) => {
+    instant_fee = if is_instant { (sum * 7 + 200) / 400 } else { 0 }
+    Credit { day, amount: sum - instant_fee, memo: if is_instant { "instant" } else { "" } }
+  })
+
+  credits.sorted_by(it => it.day)
+}

@@ -14,6 +14,11 @@ pub fn extras(payment: Payment, current: Rates) -> List<Cents> {
   current.others.map(it => it.fee(current.usual).on(amount) - current.usual.on(amount))
 }
 
+// The most that a group's fees could move, if no sale in it had larger extras than these.
+pub fn slack(largest: [Cents]) -> Cents {
+  max_switches * (largest.map(it => it.abs()).max() else 0)
+}
+
 // The sale at one position, at the other rate at another.
 pub data Switch { sale: Int, other: Int, extra: Cents }
 

@@ -17,6 +17,7 @@ pub type Tactic =
   | on_time        // Just what the schedule says.
   | other_rates    // The same, with a few of its sales at other rates.
   | whole_batches  // Batches that came late, as after a bank holiday, or came together.
+  | instant        // A run that she had paid out at once, less the fee for that.
   | rounded        // What the schedule says, but for a cent or so on each payment.
   | nearby_run     // A few payments at either end fell on the other side of the cutoff.
   | one_change     // One payment is missing, or an earlier one has been released.
@@ -31,13 +32,22 @@ const run_days = 14
 const run_reach = 3
 const max_stragglers = 20
 
+// The tactics in turn. An instant payout begins at the first payment that's unmatched, which any
+// later tactic may change, so it gets another turn after each of them.
+pub fn in_order(instant: Rate?) -> List<Tactic> {
+  ordinary = Tactic.all.filter(it => it != :instant)
+  if instant is none { return ordinary }
+  ordinary.flat_map(it => if it is :on_time | :other_rates { [it].list() } else { [it, :instant] })
+}
+
 // Looks among `pool`, which is in the order that the payments were taken, for a group.
-pub fn Tactic.find(self, pool: [Loose], day: Day, amount: Cents) -> Found? {
+pub fn Tactic.find(self, pool: [Loose], day: Day, amount: Cents, instant: Rate?) -> Found? {
   expected = scheduled(pool, day)
   payments = try match self {
     :on_time => within(expected, amount, _ => 0)
     :other_rates => return at_any_rates(expected, amount, none)
     :whole_batches => whole_batches(pool, day, amount)
+    :instant => return instant_run(pool, day, amount, try instant)
     :rounded => within(expected, amount, group => group.size)
     :nearby_run => nearby_run(pool, day, amount)
     :one_change => changed(expected + delayed(pool, day), pool, day, amount, change_one)
@@ -96,6 +106,36 @@ fn whole_batches(pool: [Loose], day: Day, amount: Cents) -> List<Loose>? {
 
   runs = runs_between(recent, edges, edges, amount)
   runs.min_by(run => (run[run.size - 1].due - day).abs())
+}
+
+fn instant_run(pool: [Loose], day: Day, amount: Cents, rate: Rate) -> Found? {
+  starts = [pool.find_where(it => it.due == day), pool.find_where(it => it.due > day)]
+  runs = starts.filter_map(it => it).flat_map(start => runs_near(pool[start..], amount, rate))
+  found = try at_any_rates(runs, amount, rate)
+  if is_otherwise_exact(pool, day, amount) { none } else { found }
+}
+
+// Whether the group that the other tactics would give a deposit is exact.
+fn is_otherwise_exact(pool: [Loose], day: Day, amount: Cents) -> Bool {
+  for tactic in in_order(none) {
+    found = tactic.find(pool, day, amount, none) else continue
+    return tactic == :other_rates or net_of(found.payments) == amount
+  }
+
+  false
+}
+
+// The runs from the first payment that are near enough to an instant payout to try at other rates.
+fn runs_near(payments: [Loose], amount: Cents, rate: Rate) -> List<List<Loose>> {
+  (least, most) = fee.before_instant_fee(rate, amount)
+  var runs = List<List<Loose>>(), net = 0, slack = 0
+  for at, payment in payments {
+    net += payment.net
+    slack = max(slack, rate_search.slack(payment.extras))
+    if least - slack <= net <= most + slack { runs.push(payments[..=at].list()) }
+  }
+
+  runs
 }
 
 fn nearby_run(pool: [Loose], day: Day, amount: Cents) -> List<Loose>? {
