@@ -1,6 +1,11 @@
+import ./days
 import ./fee { Fee }
-import ./fixtures { book_of, card_fee, credit, one_rate, sale }
-import ./processor { busy_weeks, pay_on_time }
+import ./fixtures {
+  all_rates, book_of, card_fee, credit, id_of, nth_deposit, one_rate, sale, set_rate,
+}
+import ./processor { busy_weeks, pay_on_time, pay_with_extras }
+import ./records { Taking }
+import ./terms { Guess, Terms }
 
 fn discover(book: Book, fee: Fee) -> Trial? { best(try_all(Evidence(book, Rates { usual: fee }))) }
 
@@ -38,4 +43,40 @@ test "batches that arrive on the same day may be separate deposits" {
 test "nothing is found where nothing fits" {
   expect discover(Book(), card_fee) is none
   expect discover(book_of([sale("Ana", 0, 10, 6_500)], [credit(1, 90_000)]), card_fee) is none
+}
+
+test "the schedule explains every deposit, with cards on file and instant payouts among them" {
+  set_time_limit(120s)
+  truth = Schedule { cutoff: 16 * 60, delay: each(1, 2), rhythm: :with_monday }
+  (takings, every_nth) = (busy_weeks(each(0..3), 3), each(1, 3, 100))
+  credits = pay_with_extras(
+    takings,
+    card_fee,
+    truth,
+    day => day % every_nth == 0 and days.weekday(day) is 1..=4,
+  )
+  found =
+    best(try_all(Evidence(book_of(takings, credits), all_rates))) else panic("nothing was found")
+  expect found.fits == credits.size
+  expect takings.all(it => it.due(found.schedule) == it.due(truth))
+}
+
+test "a stated fee and a rate that she set are allowed for, and neither is tried at other rates" {
+  takings = [Taking { ..sale("Ana", 0, 10, 6_000), stated_fee: 900 }, sale("Bo", 0, 11, 8_000)]
+  fits = [0, 72, -54].map(more => {
+    var book = book_of(takings, [credit(3, 5_100 + 7_705 + more)])
+    set_rate(edit book, "Bo", :other(all_rates.others[0].id))
+    best(try_all(Evidence(book, all_rates)))?.fits else 0
+  })
+
+  expect fits == [1, 0, 0]
+}
+
+test "a confirmed instant payout is left out, even once she has no percentage for it" {
+  takings = [sale("Ana", 0, 9, 6_000), sale("Bo", 0, 11, 8_000), sale("Cy", 0, 14, 12_000)]
+  var book = book_of(takings, [credit(0, 13_368), credit(3, 11_673)])
+  terms = Terms.of([], all_rates, Guess { is_instant: true })
+  expect book.gather(nth_deposit(book, 0), [id_of(book, "Ana"), id_of(book, "Bo")], terms, true)
+  found = discover(book, card_fee)
+  expect found?.fits == 1 and found?.schedule.delay == 3 and Evidence(book, one_rate).size == 1
 }

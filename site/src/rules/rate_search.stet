@@ -76,6 +76,23 @@ fn after(chosen: [Switch], switches: [Switch]) -> [Switch] {
   switches[switches.partition_point(it => it.sale <= latest)..]
 }
 
+// Whether there's any way. It stops at the first, and so suits a wide range.
+pub fn has_way(sales: [List<Cents>], least: Cents, most: Cents) -> Bool {
+  is_in_reach(sales, least, most) and can_add(sales, least, most, max_switches)
+}
+
+fn can_add(sales: [List<Cents>], least: Cents, most: Cents, left: Int) -> Bool {
+  if least <= 0 <= most { return true }
+  if left == 0 { return false }
+  for at, options in sales {
+    for extra in options {
+      if can_add(sales[at + 1..], least - extra, most - extra, left - 1) { return true }
+    }
+  }
+
+  false
+}
+
 // This rules out most groups without a search.
 fn is_in_reach(sales: [List<Cents>], least: Cents, most: Cents) -> Bool {
   lowest = sales.map(it => min(it.min() else 0, 0)).sorted().first_items(max_switches).sum()
