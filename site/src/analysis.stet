@@ -7,7 +7,6 @@ import ./rules/fee_search
 import ./rules/group { Group }
 import ./rules/matcher
 import ./rules/notes as group_notes { Note }
-import ./rules/rates as all_rates { Rates }
 import ./rules/records { Deposit, DepositId }
 import ./rules/schedule as schedules
 import ./rules/standing
@@ -33,9 +32,9 @@ pub live evidence = Evidence(store.book, store.entered_rates)
 pub live trials = discovery.try_all(@evidence)
 pub live best = discovery.best(@trials)
 pub live schedule = store.chosen_schedule else @best?.schedule else schedules.usual
-pub live fee = fee_search.with_small_print(store.book, @schedule, store.entered_rates.usual)
-pub live rates = Rates { ..store.entered_rates, usual: @fee }
-pub live fee_hint = fee_search.better_fee(store.book, @schedule, @fee)
+pub live rates = fee_search.with_small_print(store.book, @schedule, store.entered_rates)
+pub live fee = @rates.usual
+pub live fee_hint = fee_search.better_fee(@draft, @schedule, @rates)
 
 // The book with the page's suggestions in it.
 pub live draft = matcher.suggest(store.book, @schedule, @rates)
