@@ -175,7 +175,11 @@ fn first_instant(
   day = try waiting.first()?.day
   coming = left[left.partition_point(it => tried.payday(it.day) < day)..]
   on_its_day = coming[..coming.partition_point(it => tried.payday(it.day) == day)]
-  for due in coming.chunks_by(it => tried.payday(it.day)) {
+
+  // No run starts in a batch that's due after the next day's.
+  last_due = tried.payday(day + 1)
+  in_reach = coming[..coming.partition_point(it => tried.payday(it.day) <= last_due)]
+  for due in in_reach.chunks_by(it => tried.payday(it.day)) {
     amounts = deposits.get(tried.payday(due[0].day)) else []
     if amounts.any(it => evidence.fits(due, it)) { continue }
     unpaid =

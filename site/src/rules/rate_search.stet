@@ -54,8 +54,12 @@ fn add_ways(
 ) {
   if left > 1 {
     for next in after(chosen, all) {
+      longer = chosen.list() + [next]
+
+      // From here on, every way begins later than the two that are kept.
+      if found.size > 1 and longer.map(it => it.sale) > found[1].map(it => it.sale) { break }
       (low, high) = (least - next.extra, most - next.extra)
-      add_ways(edit found, chosen.list() + [next], all, by_extra, left - 1, low, high)
+      add_ways(edit found, longer, all, by_extra, left - 1, low, high)
     }
 
     return
