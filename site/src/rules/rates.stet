@@ -49,6 +49,10 @@ fn Rates.choice_for(self, payment: Payment) -> RateChoice? {
 
 // Whether the page may try a payment at other rates.
 pub fn Rates.may_choose(self, payment: Payment) -> Bool {
+  spec is_set = payment.rate == RateChoice.usual
+    or any other in @others { payment.rate == RateChoice.other(other.id) }
+  claim result == (payment.taking.amount > 0 and payment.taking.stated_fee is none and not is_set)
+
   payment.taking.amount > 0 and payment.taking.stated_fee is none and @choice_for(payment) is none
 }
 
@@ -57,6 +61,24 @@ pub fn Rates.charge(self, payment: Payment) -> Charge {
   charge_at(payment, @usual, @other_for(payment))
 }
 
-pub fn Rates.on(self, payment: Payment) -> Cents { @charge(payment).on(payment.taking.amount) }
+pub fn Rates.on(self, payment: Payment) -> Cents {
+  // It's the stated fee, or else at the rate that she set if she still has it, or else at the
+  // usual.
+  spec amount = payment.taking.amount
+  spec set = @others.first_where(it => payment.rate == RateChoice.other(it.id))
+  claim result
+    == if payment.taking.stated_fee is some(stated) {
+      if amount < 0 { -stated } else { stated }
+    } else if set is some(other) {
+      Fee { ..@usual, rate: other.rate, fixed: other.fixed }.on(amount)
+    } else {
+      @usual.on(amount)
+    }
+
+  // Whatever she enters or pastes, a sale never costs her money, and a refund never earns her any.
+  claim if amount >= 0 { 0 <= result <= amount } else { amount <= result <= 0 }
+
+  @charge(payment).on(payment.taking.amount)
+}
 
 pub fn Rates.net(self, payment: Payment) -> Cents { payment.taking.amount - @on(payment) }

@@ -36,6 +36,11 @@ pub data Guess {
 // The terms for some payments at today's rates. A guess can't overrule a rate that she set.
 pub fn Terms.of(payments: [Payment], current: Rates, guess: Guess = Guess {}) -> Terms {
   claim result.are_from(current)
+  claim if payments.all_distinct(it => it.id) {
+    every payment in payments {
+      if not current.may_choose(payment) { result.charge(payment) == current.charge(payment) }
+    }
+  }
 
   others =
     payments.filter_map(it => Rated { payment: it.id, rate: try rate_for(it, current, guess) })
@@ -54,6 +59,22 @@ pub fn Terms.charge(self, payment: Payment) -> Charge {
   rates.charge_at(payment, @usual_fee(), @others.first_where(it => it.payment == payment.id)?.rate)
 }
 
-pub fn Terms.on(self, payment: Payment) -> Cents { @charge(payment).on(payment.taking.amount) }
+pub fn Terms.on(self, payment: Payment) -> Cents {
+  // No fee is invented. It's the stated one, or at the rate kept for that payment, or at the usual.
+  spec amount = payment.taking.amount
+  spec kept = @others.first_where(it => it.payment == payment.id)
+  claim result
+    == if payment.taking.stated_fee is some(stated) {
+      if amount < 0 { -stated } else { stated }
+    } else if kept is some(other) {
+      Fee { ..@usual.value, rate: other.rate.rate, fixed: other.rate.fixed }.on(amount)
+    } else {
+      @usual.value.on(amount)
+    }
+
+  claim if amount >= 0 { 0 <= result <= amount } else { amount <= result <= 0 }
+
+  @charge(payment).on(payment.taking.amount)
+}
 
 pub fn Terms.net(self, payment: Payment) -> Cents { payment.taking.amount - @on(payment) }

@@ -9,6 +9,7 @@ import ./records { Deposit, Payment }
 import ./schedule { Schedule }
 import ./standing { Line }
 
+part proofs/fees
 part proofs/totals
 
 pub data Totals {
@@ -59,6 +60,10 @@ spec fn in_bank(line: Line) -> Int {
   if line.standing is :banked(_) { line.payment.taking.amount - line.fee } else { 0 }
 }
 
+spec fn outstanding_fee(line: Line) -> Int {
+  if line.standing is :pending(_) | :overdue(_) { line.fee } else { 0 }
+}
+
 spec fn confirmed_amount(deposit: Deposit) -> Int {
   if deposit.status is :confirmed(_) { deposit.credit.amount } else { 0 }
 }
@@ -88,7 +93,7 @@ pub fn add_up(lines: [Line], groups: [Group]) -> Totals {
   totals
 }
 
-// These two go from a book to her figures, by the same three calls that the page makes.
+// These three go from a book to her figures, by the same three calls that the page makes.
 pub proof fn banked_is_the_confirmed_deposits(
   book: Book,
   by: Schedule,
@@ -122,6 +127,25 @@ pub proof fn each_payment_counts_once(book: Book, by: Schedule, current: Rates, 
     permutation_sum(listed.map(it => it.payment), payments, it => max(Int(it.taking.amount), 0))
     permutation_sum(listed.map(it => it.payment), payments, it => max(-Int(it.taking.amount), 0))
   }
+}
+
+// Each fee counts once: her fees are those on her receipts and on what's outstanding.
+pub proof fn fees_are_the_receipts(book: Book, by: Schedule, current: Rates, today: Day) {
+  claim if standing.lines(book, by, current, today) returns lines
+      and group.all_in(book) returns groups
+      and add_up(lines, groups) returns totals {
+    totals.fees + totals.instant_fees
+      == groups.sum(it => it.tally.fees)
+        + groups.sum(it => it.tally.instant_fee)
+        + lines.sum(outstanding_fee)
+  }
+
+  if standing.lines(book, by, current, today) returns listed {
+    line_fees_are_the_rows(book, listed, current)
+  }
+
+  if group.all_in(book) returns listed { receipts_are_the_columns(book, listed) }
+  fee_rows_are_the_columns(book)
 }
 
 // Adds what a group has that its payments' lines don't.
