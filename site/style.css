@@ -62,7 +62,7 @@ h1, h2 { font-family: var(--font-heading); font-weight: 600; letter-spacing: -0.
   background: var(--card);
 }
 
-.pair { display: grid; grid-template-columns: 1fr 1fr; gap: 0.75rem; }
+.pair { display: grid; grid-template-columns: 1fr 1fr; align-items: end; gap: 0.75rem; }
 .pair input { min-width: 0; }
 input:user-invalid { border-color: var(--destructive); }
 

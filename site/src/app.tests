@@ -5,7 +5,7 @@ import ./rules/money
 import ./rules/processor { busy_weeks, pay_on_time }
 import ./rules/records { Taking }
 import ./rules/schedule { Schedule }
-import ./salon { open_salon, open_with, read }
+import ./salon { add_rate, open_salon, open_with, open_with_rates, read, the_day }
 
 with test_tabs
 
@@ -15,6 +15,28 @@ test "every screen fits a phone" {
   tab.resize(360, 740)
   expect not tab.overflows_horizontally(css("html"))
   tab.click("See an example")
+  for position in 1..=4 {
+    tab.click(css("[role=tab]:nth-child({position})"))
+    expect not tab.overflows_horizontally(css("html"))
+  }
+}
+
+test "other rates and an instant payout fit a phone, however long a rate's name is" {
+  set_time_limit(120s)
+  tab = open_with_rates(the_day, "Feb 16 Square 132.50\nFeb 17 Square 116.73")
+  add_rate(tab, "Keyedinbyhand".repeat(5), "4.1")
+  tab.resize(360, 740)
+  expect tab.has_text(css(".sum"), "Bo at Keyedinbyhand")
+  for opener in [
+    css(".finding:nth-child(3)"),
+    css(".payments li:first-child button"),
+    css(".receipt footer > :first-child"),
+  ] {
+    tab.click(opener)
+    expect not tab.overflows_horizontally(css("dialog"))
+    tab.click("Cancel")
+  }
+
   for position in 1..=4 {
     tab.click(css("[role=tab]:nth-child({position})"))
     expect not tab.overflows_horizontally(css("html"))
@@ -74,4 +96,9 @@ test "a book from before there were other rates has the same groups and figures"
 test "random clicking breaks nothing" {
   set_time_limit(120s)
   open_salon().run_random_steps(60)
+}
+
+test "random clicking breaks nothing with other rates and an instant payout" {
+  set_time_limit(120s)
+  open_with_rates(the_day, "Feb 16 Square 132.97\nFeb 17 Square 116.73").run_random_steps(60)
 }

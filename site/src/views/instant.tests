@@ -112,3 +112,13 @@ test "an instant fee counts in its deposit's month, and an outstanding payment h
     "February 2027", "$120.00", "$0.00", "−$4.35", "−$1.02", "−$5.37", "$0.00", "$114.63",
   ]
 }
+
+test "Undo takes back her percentage, and Income's columns for it" {
+  set_time_limit(120s)
+  tab = open_instant("Feb 16 Square 133.68")
+  tab.click("Income")
+  expect read(tab, "tbody td").size == 8
+  tab.click("Undo")
+  expect read(tab, "tbody td")
+    == ["February 2027", "$260.00", "$0.00", "−$7.21", "$0.00", "$252.79"]
+}
