@@ -11,8 +11,8 @@ It's written in Stet, whose pages are experimental. It has only been tried in Ch
 
 ## Using it
 
-1. **Paste** takings beside bank deposits and enter the card fee, or choose *See an example*. A CSV export, a spreadsheet's rows and notes such as `9:30 Maya 65 + 10 tip` all work. A line that can't be read is pointed out. The form asks about dates that have no year and columns that it can't place. If the fee is blank or wrong, the page looks for one that fits.
-2. **Check** each deposit. A strand joins each payment to its deposit, and a receipt shows the sum. Confirm the plain matches together, and then look at the flagged ones. You can mark a payment as cash, correct an amount, pick a group by hand, or set aside a deposit that isn't card takings.
+1. **Paste** takings beside bank deposits and enter the card fee, or choose *See an example*. A CSV export, a spreadsheet's rows and notes such as `9:30 Maya 65 + 10 tip` all work. A line that can't be read is pointed out. The form asks about dates that have no year, columns that it can't place, and any that may be the card fee. If the fee is blank or wrong, the page looks for one that fits. If you also pay other rates, or take instant payouts, add those afterward under *Card fee*.
+2. **Check** each deposit. A strand joins each payment to its deposit, and a receipt shows the sum. Confirm the plain matches together, and then look at the flagged ones. You can mark a payment as cash, correct an amount, set a payment's rate, pick a group by hand, or set aside a deposit that isn't card takings.
 3. **Read** what's outstanding, your fees and your income, and download them as CSV.
 
 If any lines were left out, the page says how many, and their box keeps its whole text and your choices, so that you can mend them under *Paste more*. A reload empties the boxes, and so does *Erase everything*.
@@ -25,6 +25,9 @@ Each of these can still give her a wrong figure or lose some typing.
 
 - **Part of a payment that's kept back** is a confirmed difference, which lowers her income. It isn't outstanding, and the deposit that releases it matches nothing.
 - **Monthly bills, and fees that are rounded on a day's total,** leave differences.
+- **Other rates** are found only on up to three sales of a batch that came on its day, or of an instant payout. For a late batch, or one with a payment missing, she picks the payments by hand, and for a fourth sale she sets a rate. If she doesn't, three other sales may fit by luck.
+- **An instant payout** is found only if it begins with the first unmatched payment that's due on its day, or the first due later. Its fee has no minimum or fixed part.
+- **A sheet that was added before she named its fee column** keeps her rates, since pasting it again is a repeat.
 - **A refund that the bank debits by itself** stays outstanding and lowers the Overdue total, until she marks it as cash.
 - **Deleted lines aren't remembered,** so one comes back with an overlapping paste, or from a box that was kept.
 - **Nor are the days that she pasted.** If days are missing between two deposits that are at most seven days apart, their payments are overdue with no warning.
@@ -39,34 +42,39 @@ Each of these can still give her a wrong figure or lose some typing.
 | Rule | Where |
 |-|-|
 | A payment belongs to at most one deposit, and never to one dated before it. Cash belongs to none. This holds for suggested groups as well as confirmed ones. | `Book`, in rules/book.stet |
-| Adding a payment or a deposit adds just that. Correcting or deleting one, or reopening a deposit or setting it aside, undoes its own group and leaves every other payment and group alone. No change to the book alters a group that stays confirmed. | rules/book.stet |
-| A group is exact just when its payments, less refunds and fees, equal the deposit to the cent. Otherwise it's short or over by just the difference. Its payments are all those that the book has for that deposit, and its receipt has their figures. | rules/group.stet |
-| Every payment is listed just once, with its group's fee and its deposit's day, or else with the current fee. Every group is listed just once, and no payment is in two of them. | `lines`, in rules/standing.stet, and `all_in`, in group.stet |
+| Adding a payment or a deposit adds just that. Correcting or deleting one, setting or unsetting a payment's rate, or reopening a deposit or setting it aside, undoes its own group and leaves every other payment and group alone. No change to the book alters a group that stays confirmed. | rules/book.stet |
+| A group is exact just when its payments, less refunds, their fees and any instant fee, equal the deposit to the cent. Otherwise it's short or over by just the difference. Its payments are all those that the book has for that deposit, and its receipt has their figures. | rules/group.stet |
+| Every payment is listed just once, with the fee that its group's own rates give and its deposit's day, or else with the fee that today's rates give. Every group is listed just once, and no payment is in two of them. | `lines`, in rules/standing.stet, and `all_in`, in group.stet |
 | A card payment that's in no deposit is pending until two whole business days have gone by since the day that it was due, and overdue from then on. It's due on the first day that the schedule can pay its batch, which is the next day's if it was taken at the cutoff or after. Whatever the schedule, it isn't overdue until more than two days past its payout delay, and isn't pending more than eleven days past it. | rules/standing.stet and schedule.stet |
 | A sale's fee is the percentage and the fixed part, to the nearest cent, and never more than the sale. Half a cent goes up or to the even cent, and a refund returns none of the fee, its percentage or all of it, as the fee's small print says. A refund never earns money. | rules/fee.stet |
+| A card payment's fee is its stated one if it has one. Otherwise, outside a group it's at the rate that she set, if she still has that rate, or else at the usual one. In a group it's at the rate that the group kept for it, or else at the group's usual one. Other rates have the usual one's small print. No fee is more than its sale. | `on`, in rules/rates.stet and terms.stet |
+| An instant fee is the group's percentage of what its payments would otherwise bring, to the nearest cent, with half going up. No other group has one. | rules/fee.stet and group.stet |
+| A group that's suggested or picked by hand has only rates that she has entered. The page's guess for a group can't change the rate of a refund, or of a payment with a stated fee or a rate that she set. Saving her rates leaves the book as it was, with each confirmed group's own copy of them. | rules/terms.stet and matcher.stet, and store.stet |
+| Each fee counts once. Her fees in all are those of every group, with its instant fee, and those on what's outstanding. An instant fee is never part of a difference. | rules/totals.stet |
 | The search adds no payment or deposit, never alters or removes one, never moves a payment into or out of a confirmed group, and confirms nothing itself. | rules/matcher.stet |
 | Takings, less refunds and fees, plus confirmed differences, equal the sum of what's in cash, in the bank, matched, pending and overdue. The takings and refunds are the book's, each counted once. The differences are what each confirmed deposit brought beyond its payments, and what's in the bank is the sum of the confirmed deposits. | rules/totals.stet |
 | A day is in a gap in her statement just when it falls between two successive deposits that are more than seven days apart, and the gap has those two days. Warning of each gap that an overdue payment fell due in is only tested. | rules/gaps.stet |
 | A date that was read is accepted just when it isn't after today and fits any weekday that was found for it. Finding the date and its weekday, and passing each line through this check, are only tested. | `past_day`, in reading/sheet.stet |
 | A paste of her own never becomes part of the example, which is erased without asking. | store.stet |
 
-**Where the proofs stop.** They start from the book, the schedule, the fee and today's date, whatever those are, and end at the lines, groups and totals. They don't say that the search finds the right group, or any. They cover calls that return, so they don't rule out a panic. A saved book is checked against the first rule as it's loaded, and isn't shown if it breaks it.
+**Where the proofs stop.** They start from the book, the schedule, her rates and today's date, whatever those are, and end at the lines, groups and totals. They don't say that the search finds the right group, or any. They cover calls that return, so they don't rule out a panic. A saved book is checked against the first rule as it's loaded, and isn't shown if it breaks it.
 
 **These are only tested:**
-- Reading pasted text, which covers the rest of "How a paste is read", her choices of year and columns, and leaving out repeats. The tests draw what was really paid, write it down in many ways, and expect the same money back. Some have columns with misleading or made-up names.
+- Reading pasted text, which covers the rest of "How a paste is read", her choices of year and columns, stated fees, and leaving out repeats. The tests draw what was really paid, write it down in many ways, and expect the same money back. Some have columns with misleading or made-up names.
 - Finding the schedule, the fee and the groups. The tests compare them with a pretend processor's, and with two weeks that were worked out by hand.
-- That the page passes the saved book through those rules. After each event in a page test, three claims in analysis.stet check its totals and lists against what's saved.
-- That each button makes the change that it names, that a box with lines left out is kept, and Undo.
-- The monthly figures and the download, which are compared with plain sums on drawn books.
-- The order of the lists, apart from payments being in order of their days, the notes on a group, and all that the page draws.
+- Finding other rates and instant payouts, and offering them only if they're exact. The choice of rates is compared with trying every choice, and the rest with the pretend processor.
+- That the page passes the saved book through those rules. After each event in a page test, four claims in analysis.stet check its totals and lists against what's saved.
+- That each button makes the change that it names, that a correction drops a stated fee, that a new rate never takes a removed one's place, that a box with lines left out is kept, and Undo.
+- The monthly figures and the download, fees included, which are compared with plain sums on drawn books.
+- The order of the lists, apart from payments being in order of their days, the notes on a group, and all that the page draws, such as a receipt's line for each fee.
 
-**Exact doesn't mean certain.** Prices repeat, so different payments can make the same sum. That's why she confirms each group, and why any that departs from the schedule is flagged.
+**Exact doesn't mean certain.** Prices repeat, so different payments can make the same sum, and so can different choices of rates. That's why she confirms each group, and why any that departs from the schedule is flagged.
 
 ## Where the brief is silent
 
 - **Overdue** means more than two business days after the day that a payment was due, by today's date. The page warns if that day is before the first deposit or after the last, or between two successive deposits that are more than seven days apart. A deposit that she has set aside counts for this, and the payment stays overdue.
 - **Schedules.** It tries a cutoff every 15 minutes, delays of up to five days, four ways of treating weekends, and weekly payouts, on the latest 40 deposits. She can overrule it. It knows no bank holidays, and finds their batches as late ones.
-- **Groups.** Beyond whole batches it tries runs of appointments, and up to two payments missing or released, from as much as 120 days before. Failing that, it offers the scheduled batch if that's within a fifth of the deposit. An outstanding payment of any age can be picked by hand.
+- **Groups.** Beyond whole batches, and the rates and instant payouts under "Fees", it tries runs of appointments, and up to two payments missing or released, from as much as 120 days before. Failing that, it offers the scheduled batch if that's within a fifth of the deposit. An outstanding payment of any age can be picked by hand.
 - **A group that's off** can be confirmed, but is never called exact. Its difference counts in her income, on a line of its own. A processor that keeps back part of a payment shows up this way, and not as outstanding.
 - **Cash** stands for anything that skips the processor, such as a transfer or a gift card. A payment with no method, or one that the page doesn't know, is taken to be by card.
 - **Pasted lines.** One with no figures in it is passed over. One that's dated after today is refused. A sheet's canceled or unpaid row is skipped, and so is money going out of the bank, so a refund that's debited by itself stays outstanding. A time from 1:00 to 6:59 with no AM or PM is in the afternoon. In notes, one from 7:00 to 8:59 with no AM, PM or leading zero is in the evening if an earlier line of that day is at noon or later. A payment is a repeat if its day, time, client and amount match one that's saved.
@@ -129,7 +137,7 @@ These must always hold:
 - What was bought, as under Retail or Service, is taken to be in the columns for the ways of paying.
 - Two or more columns that add up to the Amount on every row only itemize it, and a column such as a lone Card may repeat the payment.
 
-A column is passed over if its name shows that it isn't a client's money, as Booking ID, Duration, Card Fee, Net Total and Commission do. A discount beside a bare price is pointed out. In a cell of text, a figure is noticed under Retail or Products as it would be in notes. Under other names it's noticed only if it has a currency's sign, and never in the service's name.
+A column is passed over if its name shows that it isn't a client's money, as Booking ID, Duration, Card Fee, Net Total and Commission do, though she may say that one is the card fee. A discount beside a bare price is pointed out. In a cell of text, a figure is noticed under Retail or Products as it would be in notes. Under other names it's noticed only if it has a currency's sign, and never in the service's name.
 
 **Doubtful columns.** For each column that has rows pointed out in this way, a discount included, the form asks what to do, and those rows wait for her answer. Exports with different column names are asked about separately, and editing the names asks again.
 - *Add it* adds the figure to the row's payment, or to its card part if it has two. A row whose total is shown to have the figure already stays as it is.
@@ -158,4 +166,4 @@ A column is also asked about if its figure may be a payment that's left blank, o
 
 In site/src, rules/ has the rules and the searches, with the longer proofs in rules/proofs/, reading/ reads pasted text, and views/ has the screens. store.stet holds what's saved, and analysis.stet derives the rest from it.
 
-The page uses Stet's look, data tables, dialogs, tabs, toasts, tooltips, uploads, icons and undo. *Pick by hand* is a list of checkboxes and not extra/data_table, since it's a short form that opens with some rows ticked and has nothing to sort. A receipt is a plain list for the same reason. The year and the columns are chosen in plain selects and not widgets/combobox, since there's nothing to search. Dates and amounts are read by the page's own code, since extra/typed_date and extra/intl weren't in this copy of Stet.
+The page uses Stet's look, data tables, dialogs, tabs, toasts, tooltips, uploads, icons and undo. *Pick by hand* is a list of checkboxes and not extra/data_table, since it's a short form that opens with some rows ticked and has nothing to sort. A receipt is a plain list for the same reason. The year, the columns and a payment's rate are chosen in plain selects and not widgets/combobox, since there's nothing to search. Dates and amounts are read by the page's own code, since extra/typed_date and extra/intl weren't in this copy of Stet.
