@@ -88,7 +88,13 @@ pub fn add_up(lines: [Line], groups: [Group]) -> Totals {
   claim result.income() == result.cash + result.banked + result.matched + result.outstanding()
 
   var totals = Totals {}
-  for group in groups { totals.add_group(group) }
+  for at, group in groups {
+    invariant totals.banked == groups[..at].sum(beyond_worth)
+    invariant totals.differences == groups[..at].sum(confirmed_difference)
+
+    totals.add_group(group)
+  }
+
   for line in lines { totals.add(line) }
   totals
 }
