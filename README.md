@@ -12,7 +12,7 @@ It's written in Stet, whose pages are experimental. It has only been tried in Ch
 ## Using it
 
 1. **Paste** takings beside bank deposits and enter the card fee, or choose *See an example*. A CSV export, a spreadsheet's rows and notes such as `9:30 Maya 65 + 10 tip` all work. A line that can't be read is pointed out. The form asks about dates that have no year, columns that it can't place, and any that may be the card fee. If the fee is blank or wrong, the page looks for one that fits. If you also pay other rates, or take instant payouts, add those afterward under *Card fee*.
-2. **Check** each deposit. A strand joins each payment to its deposit, and a receipt shows the sum. Confirm the plain matches together, and then look at the flagged ones. You can mark a payment as cash, correct an amount, set a payment's rate, pick a group by hand, or set aside a deposit that isn't card takings.
+2. **Check** each deposit. A strand joins each payment to its deposit, and a receipt shows the sum. Confirm the plain matches together, and then look at the flagged ones. You can mark a payment as cash, correct its amount, day or time, set its rate, pick a group by hand, or set aside a deposit that isn't card takings.
 3. **Read** what's outstanding, your fees and your income, and download them as CSV.
 
 If any lines were left out, the page says how many, and their box keeps its whole text and your choices, so that you can mend them under *Paste more*. A reload empties the boxes, and so does *Erase everything*.
@@ -25,7 +25,7 @@ Each of these can still give her a wrong figure or lose some typing.
 
 - **Part of a payment that's kept back** is a confirmed difference, which lowers her income. It isn't outstanding, and the deposit that releases it matches nothing.
 - **Monthly bills, and fees that are rounded on a day's total,** leave differences.
-- **Other rates** are found only on up to three sales of a batch that came on its day, or of an instant payout. For a late batch, or one with a payment missing, she picks the payments by hand, and for a fourth sale she sets a rate. If she doesn't, three other sales may fit by luck.
+- **Other rates** are found only on up to three sales of a deposit that's whole batches, or an instant payout. For a batch that came early by itself, or one with a payment missing, she picks the payments by hand, and for a fourth sale she sets a rate. If she doesn't, three other sales may fit by luck.
 - **An instant payout** is found only if it begins with the first unmatched payment that's due on its day, or the first due later. Its fee has no minimum or fixed part.
 - **A sheet that was added before she named its fee column** keeps her rates, since pasting it again is a repeat.
 - **A refund that the bank debits by itself** stays outstanding and lowers the Overdue total, until she marks it as cash.
@@ -79,6 +79,20 @@ Each of these can still give her a wrong figure or lose some typing.
 - **Cash** stands for anything that skips the processor, such as a transfer or a gift card. A payment with no method, or one that the page doesn't know, is taken to be by card.
 - **Pasted lines.** One with no figures in it is passed over. One that's dated after today is refused. A sheet's canceled or unpaid row is skipped, and so is money going out of the bank, so a refund that's debited by itself stays outstanding. A time from 1:00 to 6:59 with no AM or PM is in the afternoon. In notes, one from 7:00 to 8:59 with no AM, PM or leading zero is in the evening if an earlier line of that day is at noon or later. A payment is a repeat if its day, time, client and amount match one that's saved.
 
+## Correcting when a payment was taken
+
+These must always hold:
+- Correcting a day or time never changes what any client paid.
+- Pasting the same lines again never adds a corrected payment twice.
+
+**The day and the time.** Where she corrects a payment, she can change its day, and change or clear its time. A time is typed as in `5:30 PM` or `17:30`, and one from 1:00 to 6:59 with no AM or PM is in the afternoon. The search, the picture, the due day, what's held back, Income's months and the download all go by the new ones. A correction takes one Undo.
+
+**Its group.** Changing only the day or time leaves a payment in its confirmed group, with the same fees and verdict, and it keeps any stated fee, or rate that she set. Changing its amount, method or rate undoes the group. If she changes only the day or time, she doesn't overwrite what another tab has meanwhile done to the other three, or the other way round.
+
+**Refusals.** The page says why, and saves none of the correction, if the amount is blank or zero, the time isn't real, or the day is missing, isn't real, is before 2000 or is after today. It also refuses a day after that of a confirmed deposit that the payment would stay in, since no deposit holds a later payment. She can reopen that deposit first.
+
+**Repeats.** A payment is known by its day and time as first pasted, or as they now stand, with either its first amount or its present one. It accounts for just one line of a paste. If a paste has both, it's the line as first pasted, and the other is new. The warning that she may have a payment already also goes by both days and times.
+
 ## Fees
 
 These must always hold:
@@ -86,9 +100,11 @@ These must always hold:
 - Every fee comes from a rate or a stated figure, and is never invented to make a group exact.
 - No change to her rates alters a confirmed group. It keeps each rate's name and figures, even if she removes the rate.
 
-**Other rates.** Under *Card fee* she can enter, change and remove up to two rates beside her usual one, each with a name, a percentage and a fixed part. They share its small print. She can set or unset any card payment's rate, which undoes its group as any correction does. Outside a group, a payment has its stated fee, or the rate that she set, or else the usual one. Removing a rate unsets it outside confirmed groups, and in one as soon as it's reopened. A rate that she enters later never takes its place.
+**Other rates.** Under *Card fee* she can enter, change and remove up to two rates beside her usual one, each with a name, a percentage and a fixed part. They share its small print. She can set or unset any card payment's rate, which undoes its group as correcting its amount does. Outside a group, a payment has its stated fee, or the rate that she set, or else the usual one. Removing a rate unsets it outside confirmed groups, and in one as soon as it's reopened. A rate that she enters later never takes its place.
 
 **Finding them.** If a deposit's scheduled batch isn't exact, the page tries up to three of its sales at other rates, leaving alone any with a stated fee or a rate that she set. It offers that only if it's exact, and then as a plain match. If several choices fit, it takes the one with the fewest such sales, and then the earliest, and the receipt says that another fits too. It tries the same on the payments that she picks by hand. Reopening a group forgets the page's choices, and keeps hers.
+
+**Late batches.** For a deposit that isn't otherwise exact, whole batches that came up to a week late, or together, are tried in the same way, with up to three such sales among them all. They're offered only if they're exact, and flagged as they would be at the usual rate. They aren't offered if another deposit needs one of their payments to be exact.
 
 **Stated fees.** The form asks whether a sheet's column such as Fees or Processing Fee is the card fee, though not one such as Late Fee or Fee Rate. Until she says so, it's like any other column. Then its figure, whatever its sign, is the fee on that row's card payment, or on a refund the fee that came back. A blank means her rates, and a row that's all cash has no fee, whatever is in its cell. A row is pointed out if the cell isn't one amount, or is more than its card payment. If she says so of several columns, they're added up. If a row has two card payments, the larger has the whole fee. A stated fee stands until she corrects that payment's amount or sets its rate, so it comes back if she marks the payment as cash and then as card. A repeat leaves the saved payment alone.
 
