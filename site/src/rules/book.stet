@@ -1,8 +1,9 @@
 // Every payment and deposit, and which belongs to which. Only the functions here can change a
 // book, and each is proved to keep its claims. The page's own suggestions go through them too.
 import json { Json }
+import ./days { Day }
 import ./rates { Charge, RateChoice, Rates }
-import ./records { Credit, Deposit, DepositId, Payment, PaymentId, Status, Taking }
+import ./records { Credit, Deposit, DepositId, Payment, PaymentId, Status, Taking, When }
 import ./terms { Terms }
 
 pub type Book {
@@ -22,20 +23,40 @@ pub type Book {
   // Nothing is listed twice, and no id is used again.
   claim every id, payment in @payments { payment.id == id and Int(id) < @next_id }
   claim every id, deposit in @deposits { deposit.id == id and Int(id) < @next_id }
-  // This covers every change, including one that's added later.
+  // These cover every change, including one that's added later.
   claim every method { keeps_groups_whole(old self, self) }
+  claim every method { remembers_pastes(old self, self) }
 
-// A group that stays confirmed is still just what she agreed to.
+// A group that stays confirmed is still just the money that she agreed to.
 spec fn keeps_groups_whole(before: Book, after: Book) -> Bool {
   every id, deposit in before.deposits {
     if deposit.is_confirmed() and after.deposits.get(id) is some(now) and now.is_confirmed() {
       now == deposit
         and (every key, payment in before.payments {
-          if payment.deposit == id { after.payments.get(key) == payment }
+          if payment.deposit == id {
+            after.payments.get(key) is some(found) and is_same_money(payment, found)
+          }
         })
         and (every key, payment in after.payments {
-          if payment.deposit == id { before.payments.get(key) == payment }
+          if payment.deposit == id {
+            before.payments.get(key) is some(found) and is_same_money(found, payment)
+          }
         })
+    }
+  }
+}
+
+// Whether a payment differs in nothing but when it was taken.
+pub spec fn is_same_money(was: Payment, now: Payment) -> Bool {
+  taking = Taking { ..was.taking, day: now.taking.day, minute: now.taking.minute }
+  now == Payment { ..was, taking, pasted_when: now.pasted_when }
+}
+
+// However often a payment is corrected, it has the day, time and amount that were first pasted.
+spec fn remembers_pastes(before: Book, after: Book) -> Bool {
+  every id, was in before.payments {
+    if after.payments.get(id) is some(now) {
+      now.when_as_pasted() == was.when_as_pasted() and now.pasted_amount == was.pasted_amount
     }
   }
 }
@@ -122,6 +143,7 @@ pub fn Book.gather(
   claim every other, payment in old @payments {
     @payments[other].taking == payment.taking
       and @payments[other].pasted_amount == payment.pasted_amount
+      and @payments[other].pasted_when == payment.pasted_when
       and @payments[other].rate == payment.rate
       and (members.has(other) or @payments[other].deposit == payment.deposit)
   }
@@ -188,9 +210,10 @@ pub fn Book.remove_deposit(edit self, id: DepositId) {
   @deposits.swap_remove(id)
 }
 
-// Corrects a payment, or the rate that she set for it. The group that it was in no longer says what
-// she agreed to, so that's undone.
+// Corrects what was paid, or the rate that she set for it. The group that it was in no longer says
+// what she agreed to, so that's undone.
 pub fn Book.amend(edit self, id: PaymentId, taking: Taking, rate: RateChoice?) {
+  require not @payments.has(id) or @payments[id].taking.when() == taking.when()
   claim if old @payments.has(id) {
     @payments[id].taking == taking and @payments[id].rate == rate
   }
@@ -215,7 +238,44 @@ pub fn Book.amend(edit self, id: PaymentId, taking: Taking, rate: RateChoice?) {
   payment = @payments.get(id) else return
   if payment.taking == taking and payment.rate == rate { return }
   if payment.deposit is some(deposit) { @reopen(deposit) }
-  @payments[id] = Payment { id, taking, pasted_amount: payment.pasted_amount, rate }
+  @payments[id] = Payment { ..payment, taking, rate, deposit: none }
+}
+
+// The day of a payment's deposit, if that came before some other day.
+pub fn Book.deposited_before(self, id: PaymentId, day: Day) -> Day? {
+  deposited = @deposits[try @payments.get(id)?.deposit].credit.day
+  if deposited < day { deposited } else { none }
+}
+
+// Corrects when a payment was taken. The money is the same, so it stays in its group. It returns
+// false, and changes nothing, if that group's deposit would then have come before it.
+pub fn Book.redate(edit self, id: PaymentId, when: When) -> Bool {
+  claim result
+    == (old @payments.get(id) is some(was)
+      and (if was.deposit is some(kept) { when.day <= (old @deposits)[kept].credit.day }))
+
+  claim if result {
+    @payments[id].taking.day == when.day and @payments[id].taking.minute == when.minute
+  } else {
+    identical(self, old self)
+  }
+
+  // It never changes what a client paid, a stated fee, a rate or a group.
+  claim identical(@deposits, old @deposits)
+  claim if old @payments.get(id) is some(was) { is_same_money(was, @payments[id]) }
+  claim every other: PaymentId {
+    other == id or @payments.get(other) == old @payments.get(other)
+  }
+
+  payment = @payments.get(id) else return false
+  if @deposited_before(id, when.day) is not none { return false }
+  @payments[id] = Payment {
+    ..payment,
+    taking: payment.taking.at(when),
+    pasted_when: payment.when_as_pasted(),
+  }
+
+  true
 }
 
 pub fn Book.remove_payment(edit self, id: PaymentId) {

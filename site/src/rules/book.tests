@@ -1,4 +1,4 @@
-import ./fixtures { book_of, confirm, credit, grouping, id_of, nth_deposit, sale, set_rate }
+import ./fixtures { book_of, confirm, credit, grouping, id_of, nth_deposit, redate, sale, set_rate }
 
 fn small_book() -> Book {
   cash = Taking { ..sale("Di", 0, 15, 5_000), tender: :cash }
@@ -45,6 +45,32 @@ test "setting or unsetting a payment's rate undoes its group and no other" {
     set_rate(edit book, "Bo", rate)
     expect grouping(book) == " | Cy"
   }
+}
+
+test "correcting when a payment was taken leaves it in its group" {
+  var book = small_book()
+  expect confirm(edit book, 0, ["Ana", "Bo"]) and confirm(edit book, 1, ["Cy"])
+  expect redate(edit book, "Ana", each(-30, 0, 1), 18)
+  expect grouping(book).words().list().sorted() == ["Ana", "Bo", "Cy", "|"]
+  expect book.deposits_by_day().all(it => it.is_confirmed())
+}
+
+test "a payment can't be moved past its deposit, until that's reopened" {
+  var book = small_book()
+  expect confirm(edit book, 0, ["Ana", "Bo"])
+  before = copy book
+  expect not redate(edit book, "Ana", 2, 10) and book == before
+  book.reopen(nth_deposit(book, 0))
+  expect redate(edit book, "Ana", 2, 10)
+}
+
+test "a payment's first day and time outlast later corrections, and are saved" {
+  var book = small_book()
+  ana = id_of(book, "Ana")
+  expect redate(edit book, "Ana", 1, 11) and redate(edit book, "Ana", 2, 12)
+  book.amend(ana, sale("Ana", 2, 12, 7_000), none)
+  expect book.payments[ana].when_as_pasted() == sale("Ana", 0, 10, 0).when()
+  expect json.try_decode<Book>(json.encode(book)) == book
 }
 
 test "removing a deposit frees its payments" {

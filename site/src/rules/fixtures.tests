@@ -41,6 +41,10 @@ pub fn set_rate(edit into: Book, client: Str, rate: RateChoice?) {
   into.amend(id, copy into.payments[id].taking, rate)
 }
 
+pub fn redate(edit into: Book, client: Str, day: Int, hour: Int) -> Bool {
+  into.redate(id_of(into, client), sale(client, day, hour, 0).when())
+}
+
 // Confirms that some clients' payments are behind the deposit at this position.
 pub fn confirm(edit into: Book, index: Int, clients: [Str], current: Rates = one_rate) -> Bool {
   members = clients.map(it => id_of(into, it))

@@ -22,6 +22,7 @@ spec fn respects(draft: Book, book: Book, current: Rates) -> Bool {
     draft.payments.get(id) is some(now)
       and now.taking == payment.taking
       and now.pasted_amount == payment.pasted_amount
+      and now.pasted_when == payment.pasted_when
       and now.rate == payment.rate
       and (now.deposit == payment.deposit
         or (payment.deposit is none

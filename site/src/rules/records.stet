@@ -15,6 +15,8 @@ pub table Tender | label: Str {
   cash           | "Cash"
 }
 
+pub data When { day: BookDay, minute: Minute? }
+
 // One appointment's payment, or a refund if the amount is negative.
 pub data Taking {
   day: BookDay,
@@ -36,6 +38,8 @@ pub data Payment {
   taking: Taking,
   // The amount before any correction, by which the same line is known if it's pasted again.
   pasted_amount: Amount,
+  // The same for its day and time, once she has corrected those.
+  pasted_when: When? = none,
   deposit: DepositId? = none,
   // The rate that she set. Those that the page finds are kept only in a group's terms.
   rate: RateChoice? = none,
@@ -61,6 +65,14 @@ pub fn Deposit.is_confirmed(self) -> Bool { @status is :confirmed(_) }
 
 // The order in which payments were taken. Those with no time stay in the order of the paste.
 pub fn Payment.order(self) -> (Int, Int, Int) { (@taking.day, @taking.minute else 0, Int(@id)) }
+
+pub fn Payment.when_as_pasted(self) -> When { @pasted_when else @taking.when() }
+
+pub fn Taking.when(self) -> When { When { day: @day, minute: @minute } }
+
+pub fn Taking.at(self, when: When) -> Taking {
+  Taking { ..self, day: when.day, minute: when.minute }
+}
 
 pub fn Taking.name(self) -> Str {
   if @client.is_empty() { "Unnamed client" } else { @client }
