@@ -2,39 +2,80 @@
 // a line, so that two clients who really did pay the same both count.
 import ./book { Book }
 import ./money { Amount }
-import ./records { Credit, Payment, Taking }
+import ./records { Credit, Payment, PaymentId, Taking, When }
 
 pub fn new_takings(book: Book, pasted: [Taking]) -> List<Taking> { unpaired(book, pasted).0 }
 
-// A saved payment, and the amount of the pasted line that it accounts for.
-data Known { payment: Payment, line: Amount? = none }
+// What a line is known by. The tender is left out, since she may have corrected that.
+data Identity { when: When, client: Text, amount: Amount }
 
-// What's only in the paste, and what's only in the book.
-fn unpaired(book: Book, pasted: [Taking]) -> (List<Taking>, List<Taking>) {
-  saved = book.payments.values().map(payment => Known { payment })
-  var known = saved.group_by(it => identity(it.payment.taking)), fresh = List<Taking>()
-  for taking in pasted {
-    var tried = Set<Amount>()
-    edit alike = known.get_or_insert(identity(taking), [])
-    if not pair(edit alike, taking.amount, edit tried) { fresh.push(taking) }
-  }
-
-  (fresh, known.values().flatten().filter(it => it.line is none).map(it => it.payment.taking))
+fn identity(taking: Taking) -> Identity {
+  Identity { when: taking.when(), client: taking.client.lower_ascii(), amount: taking.amount }
 }
 
-// A corrected payment is known by either amount, so an earlier line may have to move to another.
-fn pair(edit alike: List<Known>, amount: Amount, edit tried: Set<Amount>) -> Bool {
-  if tried.has(amount) { return false }
-  tried.add(amount)
-  if alike.find_where(it => it.line is none and it.fits(amount)) is some(at) {
-    alike[at].line = amount
+// The saved payments that each line could be.
+type Candidates = Map<Identity, List<PaymentId>>
+
+// What's only in the paste, and what's only in the book.
+fn unpaired(book: Book, pasted: [Taking]) -> (List<Taking>, List<Payment>) {
+  saved = book.payments.values()
+  var candidates = Candidates(), paired = Map<PaymentId, Identity>()
+
+  // Lines as first pasted have the first turn, so that it's never one of those that's added again.
+  for payment in saved { know(edit candidates, payment, payment.when_as_pasted()) }
+  rest = left_over(pasted, candidates, edit paired)
+  for payment in saved {
+    when = payment.taking.when()
+    if when != payment.when_as_pasted() { know(edit candidates, payment, when) }
+  }
+
+  fresh = left_over(rest, candidates, edit paired)
+  (fresh, saved.filter(it => not paired.has(it.id)))
+}
+
+// A corrected payment is known by either amount.
+fn know(edit candidates: Candidates, payment: Payment, when: When) {
+  line = identity(payment.taking.at(when))
+  candidates.get_or_insert(line, []).push(payment.id)
+  if payment.pasted_amount != line.amount {
+    candidates.get_or_insert(Identity { ..line, amount: payment.pasted_amount }, [])
+      .push(payment.id)
+  }
+}
+
+// Pairs as many lines as it can with saved payments, and returns the rest.
+fn left_over(
+  lines: [Taking],
+  candidates: Candidates,
+  edit paired: Map<PaymentId, Identity>,
+) -> List<Taking> {
+  var rest = List<Taking>()
+  for taking in lines {
+    var tried = Set<Identity>()
+    if not pair(identity(taking), candidates, edit paired, edit tried) { rest.push(taking) }
+  }
+
+  rest
+}
+
+// A corrected payment fits several lines, so an earlier line may have to move to another.
+fn pair(
+  line: Identity,
+  candidates: Candidates,
+  edit paired: Map<PaymentId, Identity>,
+  edit tried: Set<Identity>,
+) -> Bool {
+  if tried.has(line) { return false }
+  alike = candidates.get(line) else return false
+  tried.add(line)
+  if alike.first_where(it => not paired.has(it)) is some(id) {
+    paired[id] = line
     return true
   }
 
-  for at in 0..alike.size {
-    earlier = copy alike[at].line else continue
-    if alike[at].fits(amount) and pair(edit alike, earlier, edit tried) {
-      alike[at].line = amount
+  for id in alike {
+    if pair(copy paired[id], candidates, edit paired, edit tried) {
+      paired[id] = line
       return true
     }
   }
@@ -42,19 +83,19 @@ fn pair(edit alike: List<Known>, amount: Amount, edit tried: Set<Amount>) -> Boo
   false
 }
 
-fn Known.fits(self, amount: Amount) -> Bool {
-  amount == @payment.pasted_amount or amount == @payment.taking.amount
-}
-
 // Each new payment that may be a saved one with other figures, as when a tip was left off the
 // first time, along with that saved one.
 pub fn lookalikes(book: Book, pasted: [Taking]) -> List<(Taking, Taking)> {
   (fresh, saved) = unpaired(book, pasted)
-  var by_visit = saved.group_by(it => visit(it)), found = List<(Taking, Taking)>()
+  versions = saved.flat_map(it => [(it.id, it.taking), (it.id, it.taking.at(it.when_as_pasted()))])
+  by_visit = versions.group_by(it => visit(it.1))
+  var named = Set<PaymentId>(), found = List<(Taking, Taking)>()
   for taking in fresh {
-    edit alike = by_visit.get_or_insert(visit(taking), [])
-    at = alike.find_where(it => may_be_same(it, taking)) else continue
-    found.push((taking, alike.remove(at)))
+    alike = by_visit.get(visit(taking)) else continue
+    (id, _) =
+      alike.first_where(it => not named.has(it.0) and may_be_same(it.1, taking)) else continue
+    named.add(id)
+    found.push((taking, book.payments[id].taking))
   }
 
   found
@@ -67,11 +108,6 @@ fn may_be_same(a: Taking, b: Taking) -> Bool {
 
 fn visit(taking: Taking) -> (Int, Text, Bool) {
   (taking.day, taking.client.cut(' ').0.lower_ascii(), taking.amount < 0)
-}
-
-// The tender is left out, since she may have corrected that.
-fn identity(taking: Taking) -> (Int, Int?, Text) {
-  (taking.day, taking.minute, taking.client.lower_ascii())
 }
 
 // A bank words a line differently on its site and in its files, so the memo is ignored.

@@ -1,5 +1,5 @@
 import ./days { Minute }
-import ./fixtures { book_of, credit, id_of, sale }
+import ./fixtures { book_of, credit, id_of, redate, sale }
 
 test "pasting the same lines again adds nothing" (takings: List<Taking>, credits: List<Credit>) {
   var book = Book()
@@ -91,4 +91,83 @@ test "whatever she has corrected, the same lines in any order add nothing" (
   shuffled = visits.sorted_by(it => it.2)
   expect new_takings(book, shuffled.map(it => sale("", 0, 9, it.0))) == []
   expect new_takings(book, shuffled.map(it => sale("", 0, 9, it.1))) == []
+}
+
+// Cy's line said 2 PM on day 7. She moved it to day 3, and then to 10 AM on day 0.
+fn moved_book() -> Book {
+  var book = book_of([sale("Cy", 7, 14, 12_000)], [])
+  expect redate(edit book, "Cy", 3, 14) and redate(edit book, "Cy", 0, 10)
+  book
+}
+
+test "a payment is known by its day and time as first pasted, or as they now stand" {
+  var book = moved_book()
+  book.amend(id_of(book, "Cy"), sale("Cy", 0, 10, 13_000), none)
+  amount = each(12_000, 13_000)
+  known = [(7, 14), (0, 10), (3, 14), (7, 10), (0, 14)].map(((day, hour)) => {
+    new_takings(book, [sale("Cy", day, hour, amount)]).is_empty()
+  })
+
+  expect known == [true, true, false, false, false]
+}
+
+test "a moved payment accounts for one line, which is the one first pasted if that's there" {
+  (first, now) = (sale("Cy", 7, 14, 12_000), sale("Cy", 0, 10, 12_000))
+  expect new_takings(moved_book(), each([first, now], [now, first], [now, now])) == [now]
+}
+
+test "a moved payment is a lookalike on either day, but only once" {
+  now = sale("Cy", 0, 10, 12_000)
+  tipped = [sale("Cy", 7, 14, 13_000), sale("Cy", 0, 10, 13_000)]
+  for line in tipped { expect lookalikes(moved_book(), [line]) == [(line, now)] }
+  expect lookalikes(moved_book(), tipped) == [(tipped[0], now)]
+}
+
+data Jotting { day: Few, is_late: Bool, is_dear: Bool }
+
+fn taking_of(line: Jotting) -> Taking {
+  sale("", line.day, if line.is_late { 18 } else { 9 }, if line.is_dear { 8_000 } else { 6_500 })
+}
+
+// Each payment is given as it was pasted, and as she corrected it.
+fn corrected_book(payments: [(Jotting, Jotting)]) -> Book {
+  var book = book_of(payments.map(it => taking_of(it.0)), [])
+  for at, id in book.payments.keys() {
+    now = taking_of(payments[at].1)
+    expect book.redate(id, now.when())
+    book.amend(id, now, none)
+  }
+
+  book
+}
+
+test "whatever she has moved, the same lines add nothing, in any order and either form" (
+  visits: List<(Jotting, Jotting, u8, Bool)>,
+) {
+  book = corrected_book(visits.map(it => (it.0, it.1)))
+  shuffled = visits.sorted_by(it => it.2)
+  expect new_takings(book, shuffled.map(it => taking_of(it.0))) == []
+  expect new_takings(book, shuffled.map(it => taking_of(if it.3 { it.0 } else { it.1 }))) == []
+}
+
+// The most lines that the payments can account for, by trying every way.
+fn most_known(payments: [(Jotting, Jotting)], lines: [Jotting]) -> Int {
+  (first, now) = payments.first() else return 0
+  var most = most_known(payments[1..], lines)
+  for at, line in lines {
+    has_time = [first, now].any(it => it.day == line.day and it.is_late == line.is_late)
+    if has_time and [first, now].any(it => it.is_dear == line.is_dear) {
+      most = max(most, 1 + most_known(payments[1..], lines[..at].list() + lines[at + 1..].list()))
+    }
+  }
+
+  most
+}
+
+test "the repeats are as many as trying every pairing gives" (
+  payments: [(Jotting, Jotting); 4],
+  lines: [Jotting; 5],
+) {
+  fresh = new_takings(corrected_book(payments), lines.map(taking_of))
+  expect fresh.size == lines.size - most_known(payments, lines)
 }

@@ -202,6 +202,7 @@ view Lookalikes() {
         <li>
           "{pasted.name()}, {days.show_date(pasted.day)}: "
           "{@currency.show(pasted.amount)} here, and {@currency.show(saved.amount)} saved"
+          if saved.day != pasted.day { " on {days.show_date(saved.day)}" }
         </li>
       }
     </ul>
