@@ -43,6 +43,26 @@ test "other rates and an instant payout fit a phone, however long a rate's name 
   }
 }
 
+test "a correction and the reason that it's refused fit a phone" {
+  set_time_limit(120s)
+  tab = open_with(the_day, "Feb 17 Square 252.79")
+  tab.click("Confirm")
+  tab.resize(360, 740)
+  tab.click("Correct Bo's $80.00")
+  tab.type("Day", "2027-02-18")
+  expect tab.is_visible(css("dialog [role=alert]"))
+  expect not tab.overflows_horizontally(css("dialog"))
+  box = tab.bounding_box(css("dialog"))
+  expect box.x >= 0.0 and box.x + box.width <= 360.0
+
+  // This types February 30 over the field's day.
+  for key in ["left", "3", "0"] { tab.press(key) }
+  expect read(tab, "dialog [role=alert]") == ["The day is missing, or isn't a real one."]
+  tab.type("Day", "2027-02-15")
+  tab.click("Save")
+  expect read(tab, ".payments small")[0] == "Mon Feb 15, 11:00 AM"
+}
+
 test "a whole year is matched to the cent" {
   set_time_limit(120s)
   takings = busy_weeks(5, 52).map(it => Taking { ..it, day: it.day - 52 * 7 })

@@ -94,11 +94,13 @@ pub fn open_with_rates(taken: Str, banked: Str) -> BrowserTab {
 pub const at_usual = "Usual rate, 2.6% + $0.15"
 pub const at_on_file = "Card on file, 3.5% + $0.15"
 
-pub fn set_rate(tab: BrowserTab, whose: Str, rate: Str) {
+pub fn correct(tab: BrowserTab, whose: Str, field: Str, value: Str) {
   tab.click("Correct {whose}")
-  tab.type("Rate", rate)
+  tab.type(field, value)
   tab.click("Save")
 }
+
+pub fn set_rate(tab: BrowserTab, whose: Str, rate: Str) { correct(tab, whose, "Rate", rate) }
 
 // The receipt's verdict, and then its lines from the first fee up to the deposit.
 pub fn receipt(tab: BrowserTab) -> List<Text> {

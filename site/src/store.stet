@@ -3,10 +3,11 @@ import json { Json }
 import storage
 import extra/undo
 import ./rules/book { Book }
+import ./rules/correction { Correction, Money }
 import ./rules/fee { Fee, FixedPart, Rate }
 import ./rules/group { Group }
-import ./rules/money { Amount, Cents, Currency }
-import ./rules/rates { OtherRate, RateChoice, RateId, Rates }
+import ./rules/money { Cents, Currency }
+import ./rules/rates { OtherRate, RateId, Rates }
 import ./rules/records { Credit, DepositId, Payment, PaymentId, Taking, Tender }
 import ./rules/repeats
 import ./rules/schedule { Schedule }
@@ -114,15 +115,12 @@ pub fn set_aside(id: DepositId) { change(saved => saved.book.set_aside(id)) }
 
 pub fn remove_deposit(id: DepositId) { change(saved => saved.book.remove_deposit(id)) }
 
-pub fn correct(id: PaymentId, amount: Amount, tender: Tender, rate: RateChoice?) {
-  change(saved => {
-    payment = saved.book.payments.get(id) else return
-    saved.book.amend(id, payment.taking.corrected(amount, tender, rate is not none), rate)
-  })
+pub fn correct(id: PaymentId, entered: Correction) {
+  change(saved => entered.apply(edit saved.book, id))
 }
 
 pub fn set_tender(payment: Payment, tender: Tender) {
-  correct(payment.id, payment.taking.amount, tender, payment.rate)
+  correct(payment.id, Correction { money: Money { ..Money.of(payment), tender } })
 }
 
 pub fn remove_payment(id: PaymentId) { change(saved => saved.book.remove_payment(id)) }

@@ -25,6 +25,15 @@ pub fn take_time(edit row: List<Word>, is_late: Bool = false) -> Minute? {
   found
 }
 
+// Reads a field that has just a time, and so no range, seconds or zone.
+pub fn read_alone(text: Str) -> Minute? {
+  lower = text.trim().lower_ascii().replace("a.m.", "am").replace("p.m.", "pm")
+  figures = lower.strip_suffix("am") else lower.trim_suffix("pm")
+  parts = figures.trim().split_in(separators)
+  if parts.size > 2 or not parts.all(it => it.bytes.all(byte => byte.is_digit())) { return none }
+  read(lower.replace(" ", ""), false)
+}
+
 // Whether a word such as 9.30 could as well be a time as an amount.
 pub fn is_dotted(word: Str) -> Bool {
   word.count(".") == 1
@@ -85,4 +94,15 @@ test "times are read in the ways that they're written" {
 
 test "a price or a name isn't a time" {
   expect time_in(each("17.30", "65", "Pam", "2h", "25:00", "9:75", "13pm", "Ash")) is none
+}
+
+test "a time that the page shows reads back" {
+  for minute in 0..days.minutes_per_day { expect read_alone(days.show_time(minute)) == minute }
+}
+
+test "a field holds one real time, and nothing else" {
+  expect read_alone(each("17:30", " 5:30 PM ", "5.30pm", "17h30", "5:30", "5:30 p.m.")) == 1_050
+  expect read_alone(each("24:00", "9:60", "13:00 PM", "0:30 AM", "5:30:99", "5:3", "5")) is none
+  expect read_alone(each("4:00-5:30", "5:30z", "5:30 Ana", "1 1:00", "-5:30", ":30", "pm")) is none
+  expect read_alone(each("5:30 pmam", "5:30 am pm")) is none
 }

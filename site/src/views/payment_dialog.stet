@@ -1,9 +1,13 @@
-// Corrects one payment's amount, how it was paid, or its rate.
+// Corrects one payment's amount, how it was paid, its rate, or when it was taken.
+import time
 import widgets/dialog
 import ../analysis
+import ../reading/times
+import ../rules/correction { Correction, Money, Refusal }
+import ../rules/days
 import ../rules/money { Amount }
 import ../rules/rates { RateChoice }
-import ../rules/records { Payment, PaymentId, Tender }
+import ../rules/records { Payment, PaymentId, Tender, When }
 import ../store
 import ./fee_fields { Hundredths }
 import ./wording
@@ -43,16 +47,52 @@ fn rate_options(payment: Payment, amount: Amount) -> List<(RateChoice?, Text)> {
   options
 }
 
+type Form = ready(Correction) | refused(Refusal)
+
+// What she has changed in the form's fields since it was opened with `shown`.
+fn read_form(shown: Payment, money: Money, date: time.Date?, clock: Str) -> Form {
+  if money.amount == 0 { return :refused(:no_amount) }
+  day = correction.checked_day(date?.day_number(), analysis.today) catch e { return :refused(e) }
+  minute = times.read_alone(clock)
+  if minute is none and not clock.is_blank() { return :refused(:no_time) }
+
+  when = When { day, minute }
+  entered = Correction {
+    when: if when == shown.taking.when() { none } else { when },
+    money: if money == Money.of(shown) { none } else { money },
+  }
+
+  paid = entered.passed_deposit(store.book, shown.id) else return :ready(entered)
+  :refused(:after_deposit(paid))
+}
+
+table reason(refusal: Refusal) -> Text {
+  :no_amount           => "Enter an amount of up to a million that isn't zero."
+  :no_day              => "The day is missing, or isn't a real one."
+  :too_old             => "The day can't be before {days.first_year}."
+  :in_future           => "The day can't be after today."
+  :no_time             => "That isn't a real time. Write it like 5:30 PM, or leave it blank."
+  :after_deposit(paid) => "The day can't be after {days.show_date(paid)}, when its confirmed deposit came. To move it later, reopen that deposit first."
+}
+
 view PaymentForm(payment: Payment) {
+  var shown = copy payment
   var typed: Typed? = Hundredths.units(payment.taking.amount)
   var tender = payment.taking.tender
   var rate = payment.rate
+  var date: time.Date? = days.date_of(payment.taking.day)
+  var clock: Text = payment.taking.minute.map(it => days.show_time(it)) else ""
   live amount: Amount = @typed?.units else 0
   live options = rate_options(payment, @amount)
+  live money = Money { amount: @amount, tender: @tender, rate: @rate }
+  live form: Form = read_form(@shown, @money, @date, @clock)
 
   fn save() {
-    store.correct(payment.id, @amount, @tender, @rate)
-    close()
+    :ready(entered) = copy @form else return
+    store.correct(payment.id, entered)
+
+    // Another tab may have confirmed its group just now.
+    if @form is :ready(_) { close() }
   }
 
   fn remove() {
@@ -80,6 +120,15 @@ view PaymentForm(payment: Payment) {
     <small class="muted">
       "A refund has a minus sign. Cash covers anything that skips your card processor."
     </small>
+    <div class="pair">
+      <label>
+        "Day"<input type="date" max="{days.date_of(analysis.today)}" value={edit @date}/>
+      </label>
+      <label>
+        "Time"<input placeholder="e.g. 5:30 PM" autocomplete="off" value={edit @clock}/>
+      </label>
+    </div>
+    <small class="muted">"This is when the client paid. The time can be left blank."</small>
     if @tender == :card {
       <label>
         "Rate"
@@ -92,15 +141,17 @@ view PaymentForm(payment: Payment) {
         </select>
       </label>
     }
-    if payment.deposit is not none {
+    if @form is :refused(found) {
+      <p class="alert danger" role="alert">{reason(found)}</p>
+    } else if payment.deposit is not none {
       <p class="alert warning">
-        "This is in a group that you confirmed. Changing it reopens that group."
+        "This is in a group that you confirmed. Changing its amount, method or rate reopens that group."
       </p>
     }
     <footer>
       <button type="button" class="ghost danger apart" on.click={remove()}>"Delete payment"</button>
       <button type="button" on.click={close()}>"Cancel"</button>
-      <button class="primary" disabled={@amount == 0}>"Save"</button>
+      <button class="primary" disabled={@form is :refused(_)}>"Save"</button>
     </footer>
   </form>
 }

@@ -20,7 +20,7 @@ test "changing a confirmed payment reopens its group, and Cancel changes nothing
   tab = open_salon()
   tab.click("Confirm")
   tab.click("Correct Bo's $80.00")
-  expect tab.has_text(css("dialog"), "Changing it reopens that group.")
+  expect tab.has_text(css("dialog"), "Changing its amount, method or rate reopens that group.")
   tab.type("Amount with tip", "81")
   tab.click("Cancel")
   expect read(tab, ".verdict .badge") == ["Exact", "Confirmed"]

@@ -1,5 +1,5 @@
 import test_tabs { BrowserTab, open_tab }
-import ../salon { at_usual, choose_next_day, download, read, receipt, set_rate }
+import ../salon { at_usual, choose_next_day, correct, download, read, receipt, set_rate }
 
 with test_tabs
 
@@ -27,12 +27,6 @@ fn open_stated() -> BrowserTab {
 }
 
 const as_stated: List<Text> = ["Exact", "Fees at 2.6% + $0.15 −$2.23", "Ana's stated fee −$2.04"]
-
-fn correct(tab: BrowserTab, whose: Str, field: Str, value: Str) {
-  tab.click("Correct {whose}")
-  tab.type(field, value)
-  tab.click("Save")
-}
 
 test "a stated fee is charged once she says so, until she corrects the amount" {
   set_time_limit(120s)
@@ -73,4 +67,14 @@ test "a kept box keeps her answer, and a repeat leaves the saved payment alone" 
   expect receipt(tab) == as_stated
   tab.click("Outstanding")
   expect read(tab, ".pending .net") == ["$19.00"]
+}
+
+test "a stated fee outlasts a new day or time" {
+  set_time_limit(120s)
+  tab = open_stated()
+  tab.click("Confirm")
+  correct(tab, "Ana's $60.00", "Day", "2027-02-12")
+  correct(tab, "Ana's $60.00", "Time", "9:15")
+  expect download(tab)[0]
+    == "2027-02-12,9:15 AM,Ana,,Card,60.00,2.04,57.96,Confirmed,2027-02-17,Stated fee"
 }
