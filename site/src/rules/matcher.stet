@@ -1,6 +1,7 @@
 // Suggests a group for each open deposit. The search only proposes: the book refuses a group that
 // breaks a rule, and group.stet alone says whether one is exact.
 import ./book { Book }
+import ./days { Day }
 import ./fee { Rate }
 import ./rate_search
 import ./rates { Rates }
@@ -61,6 +62,7 @@ pub fn suggest(book: Book, by: Schedule, current: Rates) -> Book {
     if draft.deposits[id].status != :open { continue }
     deposit = book.deposits[id]
     Found { payments, guess } = find(tactic, loose, deposit, current.instant)
+    if tactic == :late_rates and is_needed(payments, loose, waiting, draft) { continue }
     members = payments.map(it => it.id)
     terms = Terms.of(members.map(it => book.payments[it]), current, guess)
     if not draft.gather(id, members, terms, false) { continue }
@@ -113,10 +115,30 @@ fn loosen(payment: Payment, by: Schedule, current: Rates) -> Loose {
   Loose { id: payment.id, day: taking.day, batch, due, net: current.net(payment), extras }
 }
 
+// Whether an open deposit would be exact with any of these payments, and has no others of the same
+// amounts to put in their place.
+fn is_needed(payments: [Loose], loose: [Loose], waiting: [Deposit], draft: Book) -> Bool {
+  if payments.is_empty() { return false }
+  waiting.any(deposit => {
+    if draft.deposits[deposit.id].status != :open { return false }
+    (day, amount) = (deposit.credit.day, deposit.credit.amount)
+    pool = in_reach(loose, day)
+    rest = pool.filter(other => not payments.any(it => it.id == other.id))
+    if rest.size == pool.size { return false }
+    own = tactics.plainly_exact(pool, day, amount) else return false
+    instead = tactics.plainly_exact(rest, day, amount) else return true
+    instead.map(it => it.net).sorted() != own.map(it => it.net).sorted()
+  })
+}
+
+// The payments that may be behind a deposit of some day.
+fn in_reach(loose: [Loose], day: Day) -> [Loose] {
+  start = loose.partition_point(it => it.day < day - longest_hold)
+  loose[start..loose.partition_point(it => it.day <= day)]
+}
+
 // The group is empty if the tactic finds nothing.
 fn find(tactic: Tactic, loose: [Loose], deposit: Deposit, instant: Rate?) -> Found {
   day = deposit.credit.day
-  start = loose.partition_point(it => it.day < day - longest_hold)
-  end = loose.partition_point(it => it.day <= day)
-  tactic.find(loose[start..end], day, deposit.credit.amount, instant) else Found { payments: [] }
+  tactic.find(in_reach(loose, day), day, deposit.credit.amount, instant) else Found { payments: [] }
 }

@@ -1,6 +1,5 @@
-import ./days
 import ./fixtures {
-  all_rates, book_of, card_fee, confirm, credit, grouping, monday, one_rate, sale,
+  all_rates, book_of, card_fee, confirm, credit, grouping, monday, one_rate, sale, two_rates,
 }
 import ./group
 import ./processor { busy_weeks, pay_on_time, pay_out, pay_with_extras }
@@ -191,4 +190,73 @@ test "whatever is pasted, the page chooses another rate or an instant fee only i
     expect found.terms.others.size <= 3
     if found.is_instant() or not found.terms.others.is_empty() { expect found.verdict == :exact }
   }
+}
+
+// Each deposit's group, with + on a sale at Card on file, and ? after a group that isn't exact.
+fn rated(takings: [Taking], credits: [Credit], current: Rates = two_rates) -> Text {
+  draft = suggest(book_of(takings, credits), next_day, current)
+  groups = draft.deposits_by_day().map(deposit => {
+    found = group.behind(draft, deposit) else return ""
+    names = found.payments.map(it => {
+      "{it.taking.client}{if found.terms.charge(it) is :other(_, _) { "+" } else { "" }}"
+    })
+
+    "{names.join(" ")}{if found.verdict == :exact { "" } else { "?" }}"
+  })
+
+  groups.join(" | ")
+}
+
+// Card on file costs Ana $0.59 more, Bo $0.72, Cy $0.45 and Di $1.08.
+test "batches that came late or together are tried at other rates" {
+  current = each(two_rates, all_rates)
+  expect rated(two_days(), [credit(2, 18_876), credit(3, 15_933)], current: current)
+    == "Ana Bo+ Cy | Di+ Ed"
+  expect rated(two_days(), [credit(each(1, 2), 34_809)], current: current) == "Ana Bo+ Cy Di+ Ed"
+  expect rated(two_days(), [credit(each(8, 15), 18_876)], current: current) == "Ana Bo+ Cy"
+}
+
+test "a fourth sale, a missing payment or a batch that's early or long overdue isn't" {
+  takings = two_days()[..4].list()
+  expect rated(takings, [credit(3, 30_621 - 59 - 72 - 45)]) == "Ana+ Bo+ Cy+ Di"
+  expect rated(takings, [credit(3, 30_621 - 59 - 72 - 45 - 108)]) == ""
+  expect rated(takings, [credit(3, 14_093 - 72), credit(9, 4_855)]) == " | Cy"
+  expect rated(takings, [credit(each(0, 16), 18_876)]) == ""
+}
+
+test "a late batch at other rates comes before a group that's a little off, but not an exact one" {
+  monday_only = two_days()[..3].list()
+
+  // The first brings $188.76, which is also what Monday's batch brings with Bo at Card on file.
+  (flo, nearly) = (sale("Flo", 1, 9, 19_395), sale("Flo", 1, 9, each(19_396, 19_500)))
+  expect rated(monday_only + [nearly], [credit(2, 18_876)]) == "Ana Bo+ Cy"
+  expect rated(monday_only + [flo, sale("Gus", 1, 10, 3_000)], [credit(2, 18_876)]) == "Flo"
+}
+
+test "a late batch at other rates doesn't take what another deposit needs to be exact" {
+  monday_only = two_days()[..3].list()
+  expect rated(monday_only, [credit(1, 14_093), credit(2, 18_876)]) == "Ana Bo | "
+
+  // A sum that happens to fit is no stand-in for them.
+  lucky = sale("Flo", -14, 9, 14_485)
+  expect rated([lucky] + monday_only, [credit(1, 14_093), credit(2, 18_876)]) == "Ana Bo | "
+
+  // The last deposit fits Cy's payment, but fits one that was held back as well.
+  held = sale("Flo", -14, 9, 5_000)
+  expect rated([held] + monday_only, [credit(2, 18_876), credit(20, 4_855)]) == "Ana Bo+ Cy | Flo"
+}
+
+test "a month with cards on file and a bank holiday is explained in full" {
+  takings = busy_weeks(each(0..20), 4)
+  (holiday, is_all_late) = (monday + 15, each(false, true))
+  var sums = Map<Int, Int>()
+  for paid in pay_with_extras(takings, card_fee, next_day, _ => false) {
+    is_late = paid.day == holiday or (is_all_late and holiday < paid.day < holiday + 3)
+    sums.get_or_insert(if is_late { paid.day + 1 } else { paid.day }, 0) += paid.amount
+  }
+
+  credits = sums.map((day, amount) => Credit { day, amount, memo: "" })
+  draft = suggest(book_of(takings, credits), next_day, two_rates)
+  expect count_exact(draft) == credits.size
+    and draft.card_payments().all(it => it.deposit is not none)
 }

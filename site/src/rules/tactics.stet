@@ -18,6 +18,7 @@ pub type Tactic =
   | other_rates    // The same, with a few of its sales at other rates.
   | whole_batches  // Batches that came late, as after a bank holiday, or came together.
   | instant        // A run that she had paid out at once, less the fee for that.
+  | late_rates     // Whole batches again, with a few of their sales at other rates.
   | rounded        // What the schedule says, but for a cent or so on each payment.
   | nearby_run     // A few payments at either end fell on the other side of the cutoff.
   | one_change     // One payment is missing, or an earlier one has been released.
@@ -37,7 +38,7 @@ const max_stragglers = 20
 pub fn in_order(instant: Rate?) -> List<Tactic> {
   ordinary = Tactic.all.filter(it => it != :instant)
   if instant is none { return ordinary }
-  ordinary.flat_map(it => if it is :on_time | :other_rates { [it].list() } else { [it, :instant] })
+  ordinary.flat_map(it => if it is :on_time | :other_rates | :late_rates { [it].list() } else { [it, :instant] })
 }
 
 // Looks among `pool`, which is in the order that the payments were taken, for a group.
@@ -46,8 +47,9 @@ pub fn Tactic.find(self, pool: [Loose], day: Day, amount: Cents, instant: Rate?)
   payments = try match self {
     :on_time => within(expected, amount, _ => 0)
     :other_rates => return at_any_rates(expected, amount, none)
-    :whole_batches => whole_batches(pool, day, amount)
+    :whole_batches => whole_batches(pool.filter(it => it.due >= day - days_late), day, amount).first()
     :instant => return instant_run(pool, day, amount, try instant)
+    :late_rates => return late_at_any_rates(pool, day, amount)
     :rounded => within(expected, amount, group => group.size)
     :nearby_run => nearby_run(pool, day, amount)
     :one_change => changed(expected + delayed(pool, day), pool, day, amount, change_one)
@@ -98,14 +100,25 @@ fn within(groups: [List<Loose>], amount: Cents, slack: fn([Loose]) -> Cents) -> 
   if (net_of(nearest) - amount).abs() <= slack(nearest) { nearest } else { none }
 }
 
-fn whole_batches(pool: [Loose], day: Day, amount: Cents) -> List<Loose>? {
-  recent = pool.filter(it => it.due >= day - days_late)
+// The runs of batches that make the amount, give or take `slack`, with those due nearest first.
+fn whole_batches(recent: [Loose], day: Day, amount: Cents, slack: Cents = 0) -> List<List<Loose>> {
   edges = positions(0, recent.size).filter(at => {
     at == 0 or at == recent.size or recent[at].batch != recent[at - 1].batch
   })
 
-  runs = runs_between(recent, edges, edges, amount)
-  runs.min_by(run => (run[run.size - 1].due - day).abs())
+  runs = runs_between(recent, edges, edges, amount, slack: slack)
+  runs.sorted_by(run => (run[run.size - 1].due - day).abs())
+}
+
+// This looks as far back as `any_run`, which finds such batches at the usual rate.
+fn late_at_any_rates(pool: [Loose], day: Day, amount: Cents) -> Found? {
+  recent = pool.filter(it => it.due >= day - run_days)
+  slack = rate_search.slack(recent.flat_map(it => it.extras))
+  if slack == 0 { return none }
+  runs = whole_batches(recent, day, amount, slack: slack)
+  late_or_together = runs.filter(run => run[0].due < day or run[0].batch != run[run.size - 1].batch)
+  found = try at_any_rates(late_or_together, amount, none)
+  if found.guess.others.is_empty() or is_otherwise_exact(pool, day, amount) { none } else { found }
 }
 
 fn instant_run(pool: [Loose], day: Day, amount: Cents, rate: Rate) -> Found? {
@@ -115,14 +128,19 @@ fn instant_run(pool: [Loose], day: Day, amount: Cents, rate: Rate) -> Found? {
   if is_otherwise_exact(pool, day, amount) { none } else { found }
 }
 
-// Whether the group that the other tactics would give a deposit is exact.
 fn is_otherwise_exact(pool: [Loose], day: Day, amount: Cents) -> Bool {
-  for tactic in in_order(none) {
+  plainly_exact(pool, day, amount) is not none
+}
+
+// The group that a deposit would get without `instant` and `late_rates`, if that's exact.
+pub fn plainly_exact(pool: [Loose], day: Day, amount: Cents) -> List<Loose>? {
+  for tactic in in_order(none).filter(it => it != :late_rates) {
     found = tactic.find(pool, day, amount, none) else continue
-    return tactic == :other_rates or net_of(found.payments) == amount
+    is_exact = tactic == :other_rates or net_of(found.payments) == amount
+    return if is_exact { found.payments } else { none }
   }
 
-  false
+  none
 }
 
 // The runs from the first payment that are near enough to an instant payout to try at other rates.
@@ -159,14 +177,14 @@ fn any_run(recent: [Loose], amount: Cents) -> List<Loose>? {
 }
 
 // The runs that make the amount, earliest first, since a processor pays the oldest money first.
-fn runs_between(pool: [Loose], starts: [Int], ends: [Int], amount: Cents) -> List<List<Loose>> {
+fn runs_between(pool: [Loose], starts: [Int], ends: [Int], amount: Cents, slack: Cents = 0) -> List<List<Loose>> {
   var totals: List<Cents> = [0]
   for at, payment in pool { totals.push(totals[at] + payment.net) }
 
   var runs = List<List<Loose>>()
   for start in starts {
     for end in ends {
-      if start < end and totals[end] - totals[start] == amount {
+      if start < end and (totals[end] - totals[start] - amount).abs() <= slack {
         runs.push(pool[start..end].list())
       }
     }

@@ -156,7 +156,7 @@ test "a confirmed group keeps a rate that the page found, until she reopens it" 
 }
 
 test "payments that she picks by hand are at other rates only if that makes them exact" {
-  tab = open_with_rates(the_day, "Feb 22 Square 252.07")
+  tab = open_with_rates(the_day.replace("Feb 16", "Feb 2"), "Feb 22 Square 252.07")
   tab.click("Pick by hand")
   for whose in ["Bo's $80.00", "Cy's $120.00"] { tab.click(whose) }
   expect read(tab, ".running > *, .unusual")
@@ -166,4 +166,18 @@ test "payments that she picks by hand are at other rates only if that makes them
     == ["3 ticked, worth $252.07 after fees", "Exact", "With Bo at Card on file."]
   tab.click("Confirm these")
   expect receipt(tab) == ["Exact", "Confirmed"] + bo_on_file
+}
+
+test "a batch that came late is found at another rate, and flagged as late" {
+  set_time_limit(120s)
+  banked = each("252.07", "252.00")
+  tab = open_with(the_day.replace("Feb 16", "Feb 12"), "Feb 16 Square {banked}")
+  choose_next_day(tab)
+  add_rate(tab, "Card on file", "3.5")
+  if banked == "252.00" {
+    expect read(tab, ".deposit small") == ["No match"]
+  } else {
+    expect receipt(tab) == ["Exact"] + bo_on_file
+    expect read(tab, ".note p") == ["Payments that were due on Mon Feb 15 came 1 day late."]
+  }
 }
