@@ -52,6 +52,13 @@ pub spec fn is_same_money(was: Payment, now: Payment) -> Bool {
   now == Payment { ..was, taking, pasted_when: now.pasted_when }
 }
 
+// Such a payment has the same fee, under any group's terms and outside a group.
+pub proof fn same_money_has_same_fee(was: Payment, now: Payment, terms: Terms, current: Rates) {
+  claim if is_same_money(was, now) {
+    terms.on(now) == terms.on(was) and current.on(now) == current.on(was)
+  }
+}
+
 // However often a payment is corrected, it has the day, time and amount that were first pasted.
 spec fn remembers_pastes(before: Book, after: Book) -> Bool {
   every id, was in before.payments {

@@ -29,6 +29,14 @@ pub fn checked_day(entered: Day?, today: Day) -> BookDay {
 
 // The day of a deposit that the payment would stay in, if the correction would move it past that.
 pub fn Correction.passed_deposit(self, book: Book, id: PaymentId) -> Day? {
+  // So a day up to the deposit's own is never refused, nor any day if the group is undone anyway.
+  claim (result is not none)
+    == (book.payments.get(id) is some(payment)
+      and (@money is none or @money == Money.of(payment))
+      and payment.deposit is some(kept)
+      and @when is some(when)
+      and when.day > book.deposits[kept].credit.day)
+
   if @money is some(entered) and entered != Money.of(try book.payments.get(id)) { return none }
   book.deposited_before(id, try @when?.day)
 }
@@ -43,10 +51,9 @@ pub fn Correction.apply(self, edit book: Book, id: PaymentId) {
 
   // Correcting a day or time never changes what any client paid, or any fee or group.
   claim if @money is none {
-    identical(book.deposits, (old book).deposits)
-      and every other, was in (old book).payments {
-        book.payments.get(other) is some(now) and is_same_money(was, now)
-      }
+    identical(book.deposits, (old book).deposits) and every other, was in (old book).payments {
+      book.payments.get(other) is some(now) and is_same_money(was, now)
+    }
   }
 
   payment = book.payments.get(id) else return

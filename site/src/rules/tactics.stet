@@ -38,7 +38,11 @@ const max_stragglers = 20
 pub fn in_order(instant: Rate?) -> List<Tactic> {
   ordinary = Tactic.all.filter(it => it != :instant)
   if instant is none { return ordinary }
-  ordinary.flat_map(it => if it is :on_time | :other_rates | :late_rates { [it].list() } else { [it, :instant] })
+  ordinary.flat_map(it => if it is :on_time | :other_rates | :late_rates {
+    [it].list()
+  } else {
+    [it, :instant]
+  })
 }
 
 // Looks among `pool`, which is in the order that the payments were taken, for a group.
@@ -47,7 +51,8 @@ pub fn Tactic.find(self, pool: [Loose], day: Day, amount: Cents, instant: Rate?)
   payments = try match self {
     :on_time => within(expected, amount, _ => 0)
     :other_rates => return at_any_rates(expected, amount, none)
-    :whole_batches => whole_batches(pool.filter(it => it.due >= day - days_late), day, amount).first()
+    :whole_batches =>
+      whole_batches(pool.filter(it => it.due >= day - days_late), day, amount).first()
     :instant => return instant_run(pool, day, amount, try instant)
     :late_rates => return late_at_any_rates(pool, day, amount)
     :rounded => within(expected, amount, group => group.size)
@@ -177,7 +182,13 @@ fn any_run(recent: [Loose], amount: Cents) -> List<Loose>? {
 }
 
 // The runs that make the amount, earliest first, since a processor pays the oldest money first.
-fn runs_between(pool: [Loose], starts: [Int], ends: [Int], amount: Cents, slack: Cents = 0) -> List<List<Loose>> {
+fn runs_between(
+  pool: [Loose],
+  starts: [Int],
+  ends: [Int],
+  amount: Cents,
+  slack: Cents = 0,
+) -> List<List<Loose>> {
   var totals: List<Cents> = [0]
   for at, payment in pool { totals.push(totals[at] + payment.net) }
 
