@@ -104,7 +104,7 @@ These must always hold:
 
 **Finding them.** If a deposit's scheduled batch isn't exact, the page tries up to three of its sales at other rates, leaving alone any with a stated fee or a rate that she set. It offers that only if it's exact, and then as a plain match. If several choices fit, it takes the one with the fewest such sales, and then the earliest, and the receipt says that another fits too. It tries the same on the payments that she picks by hand. Reopening a group forgets the page's choices, and keeps hers.
 
-**Late batches.** For a deposit that isn't otherwise exact, whole batches that came up to two weeks late, or together, are tried in the same way, with up to three such sales among them all. They're offered only if they're exact, and flagged as they would be at the usual rate. They're passed over if another deposit is seen to be exact with some of their payments, unless it has others of the same amounts.
+**Late batches.** For a deposit that isn't otherwise exact, whole batches that came up to two weeks late, or together, are tried in the same way, with up to three such sales among them all. They're offered only if they're exact, and flagged as they would be at the usual rate. They're passed over if one of the next twelve unmatched deposits would be exact with some of their payments, and has no others of the same amounts. So is a run that begins partway through one day's payout and ends partway through another's.
 
 **Stated fees.** The form asks whether a sheet's column such as Fees or Processing Fee is the card fee, though not one such as Late Fee or Fee Rate. Until she says so, it's like any other column. Then its figure, whatever its sign, is the fee on that row's card payment, or on a refund the fee that came back. A blank means her rates, and a row that's all cash has no fee, whatever is in its cell. A row is pointed out if the cell isn't one amount, or is more than its card payment. If she says so of several columns, they're added up. If a row has two card payments, the larger has the whole fee. A stated fee stands until she corrects that payment's amount or sets its rate, so it comes back if she marks the payment as cash and then as card. A repeat leaves the saved payment alone.
 

@@ -13,6 +13,10 @@ import ./terms { Guess, Terms }
 // A payment that's older than this is no longer looked for.
 pub const longest_hold = 120
 
+// How many open deposits are asked whether they need a late batch's payments. Asking them all is
+// slow in a book where every deposit is late.
+const max_rivals = 12
+
 // Nothing is added, nothing that she pasted is altered, no group that she confirmed gains or loses
 // a payment, and nothing is confirmed for her. Each suggestion is made with today's rates.
 spec fn respects(draft: Book, book: Book, current: Rates) -> Bool {
@@ -118,14 +122,14 @@ fn loosen(payment: Payment, by: Schedule, current: Rates) -> Loose {
 // Whether an open deposit would be exact with any of these payments, and has no others of the same
 // amounts to put in their place.
 fn is_needed(payments: [Loose], loose: [Loose], waiting: [Deposit], draft: Book) -> Bool {
-  if payments.is_empty() { return false }
-  waiting.any(deposit => {
-    if draft.deposits[deposit.id].status != :open { return false }
+  first = payments.first() else return false
+  later = waiting[waiting.partition_point(it => it.credit.day < first.day)..]
+  later.filter(it => draft.deposits[it.id].status == :open).first_items(max_rivals).any(deposit => {
     (day, amount) = (deposit.credit.day, deposit.credit.amount)
     pool = in_reach(loose, day)
-    rest = pool.filter(other => not payments.any(it => it.id == other.id))
-    if rest.size == pool.size { return false }
     own = tactics.plainly_exact(pool, day, amount) else return false
+    if not own.any(it => payments.has(it)) { return false }
+    rest = pool.filter(it => not payments.has(it))
     instead = tactics.plainly_exact(rest, day, amount) else return true
     instead.map(it => it.net).sorted() != own.map(it => it.net).sorted()
   })

@@ -260,3 +260,14 @@ test "a month with cards on file and a bank holiday is explained in full" {
   expect count_exact(draft) == credits.size
     and draft.card_payments().all(it => it.deposit is not none)
 }
+
+test "weekly payouts aren't both split to make a sum at other rates" {
+  weekly = Schedule { ..next_day, rhythm: :fridays }
+  takings =
+    [0, 1, 7, 8].map(day => sale("{day}", day, 9, [5_000, 8_000][day % 7] + day / 7 * 4_000))
+
+  // The sale of day 1 brings $77.05 at Card on file. The others bring $48.55, $87.51 and $116.73.
+  (amount, clients) = each((7_705 + 8_751, ""), (7_705 + 8_751 + 11_673, "1 7 8"))
+  draft = suggest(book_of(takings, [credit(14, amount)]), weekly, two_rates)
+  expect grouping(draft) == clients
+}

@@ -121,9 +121,16 @@ fn late_at_any_rates(pool: [Loose], day: Day, amount: Cents) -> Found? {
   slack = rate_search.slack(recent.flat_map(it => it.extras))
   if slack == 0 { return none }
   runs = whole_batches(recent, day, amount, slack: slack)
-  late_or_together = runs.filter(run => run[0].due < day or run[0].batch != run[run.size - 1].batch)
-  found = try at_any_rates(late_or_together, amount, none)
+  found = try at_any_rates(runs.filter(it => is_late_or_together(it, recent, day)), amount, none)
   if found.guess.others.is_empty() or is_otherwise_exact(pool, day, amount) { none } else { found }
+}
+
+fn is_late_or_together(run: [Loose], recent: [Loose], day: Day) -> Bool {
+  (first, last) = (run[0], run[run.size - 1])
+  if first.due == last.due { return first.due < day or first.batch != last.batch }
+
+  // A run that splits a payout at each end is luck, which weekly payouts would often have.
+  [first.due, last.due].any(due => run.count(it => it.due == due) == recent.count(it => it.due == due))
 }
 
 fn instant_run(pool: [Loose], day: Day, amount: Cents, rate: Rate) -> Found? {
