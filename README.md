@@ -25,7 +25,7 @@ Each of these can still give her a wrong figure or lose some typing.
 
 - **Part of a payment that's kept back** is a confirmed difference, which lowers her income. It isn't outstanding, and the deposit that releases it matches nothing.
 - **Monthly bills, and fees that are rounded on a day's total,** leave differences.
-- **Other rates** are found only on up to three sales of a deposit that's whole batches, or an instant payout. For a batch that came early by itself or over two weeks late, or one with a payment missing, she picks the payments by hand, and for a fourth sale she sets a rate. If she doesn't, three other sales may fit by luck.
+- **Other rates** are found only on up to three sales of a deposit that's whole batches, or an instant payout. For a batch that came early by itself or over two weeks late, or one with a payment missing, she picks the payments by hand, and for a fourth sale she sets a rate. If she doesn't, three other sales may fit by luck. So may late batches, most of all while her usual fee is wrong, and they're flagged.
 - **An instant payout** is found only if it begins with the first unmatched payment that's due on its day, or the first due later. Its fee has no minimum or fixed part.
 - **A sheet that was added before she named its fee column** keeps her rates, since pasting it again is a repeat.
 - **A refund that the bank debits by itself** stays outstanding and lowers the Overdue total, until she marks it as cash.
@@ -42,7 +42,9 @@ Each of these can still give her a wrong figure or lose some typing.
 | Rule | Where |
 |-|-|
 | A payment belongs to at most one deposit, and never to one dated before it. Cash belongs to none. This holds for suggested groups as well as confirmed ones. | `Book`, in rules/book.stet |
-| Adding a payment or a deposit adds just that. Correcting or deleting one, setting or unsetting a payment's rate, or reopening a deposit or setting it aside, undoes its own group and leaves every other payment and group alone. No change to the book alters a group that stays confirmed. | rules/book.stet |
+| Adding a payment or a deposit adds just that. Deleting one, correcting a payment's amount or method, setting or unsetting its rate, or reopening a deposit or setting it aside, undoes its own group and leaves every other payment and group alone. No change to the book alters a group that stays confirmed, apart from its payments' days and times. | rules/book.stet |
+| Correcting only a day or time changes nothing else: no amount, method, stated fee, rate or group in the book, and no fee under the same rates. Every payment keeps the day, time and amount that were first pasted. Using those to spot repeats is only tested. | rules/book.stet and correction.stet |
+| A correction's day, time, amount, method and rate are all saved, unless the payment would stay in a deposit that's before its new day, and then nothing is. A day passes the form's check just when it's there, is from 2000 to 2099 and isn't after today. | rules/correction.stet |
 | A group is exact just when its payments, less refunds, their fees and any instant fee, equal the deposit to the cent. Otherwise it's short or over by just the difference. Its payments are all those that the book has for that deposit, and its receipt has their figures. | rules/group.stet |
 | Every payment is listed just once, with the fee that its group's own rates give and its deposit's day, or else with the fee that today's rates give. Every group is listed just once, and no payment is in two of them. | `lines`, in rules/standing.stet, and `all_in`, in group.stet |
 | A card payment that's in no deposit is pending until two whole business days have gone by since the day that it was due, and overdue from then on. It's due on the first day that the schedule can pay its batch, which is the next day's if it was taken at the cutoff or after. Whatever the schedule, it isn't overdue until more than two days past its payout delay, and isn't pending more than eleven days past it. | rules/standing.stet and schedule.stet |
@@ -62,9 +64,10 @@ Each of these can still give her a wrong figure or lose some typing.
 **These are only tested:**
 - Reading pasted text, which covers the rest of "How a paste is read", her choices of year and columns, stated fees, and leaving out repeats. The tests draw what was really paid, write it down in many ways, and expect the same money back. Some have columns with misleading or made-up names.
 - Finding the schedule, the fee and the groups. The tests compare them with a pretend processor's, and with two weeks that were worked out by hand.
-- Finding other rates and instant payouts, and offering them only if they're exact. The choice of rates is compared with trying every choice, and the rest with the pretend processor.
+- Finding other rates, in late batches too, and instant payouts, and offering them only if they're exact. The choice of rates is compared with trying every choice, and the rest with the pretend processor.
 - That the page passes the saved book through those rules. After each event in a page test, four claims in analysis.stet check its totals and lists against what's saved.
-- That each button makes the change that it names, that a correction drops a stated fee, that a new rate never takes a removed one's place, that a box with lines left out is kept, and Undo.
+- Reading the day and time that she types, refusing a correction that has a bad one, and telling which parts she changed.
+- That each button makes the change that it names, that a new amount or rate drops a stated fee, that a new rate never takes a removed one's place, that a box with lines left out is kept, and Undo.
 - The monthly figures and the download, fees included, which are compared with plain sums on drawn books.
 - The order of the lists, apart from payments being in order of their days, the notes on a group, and all that the page draws, such as a receipt's line for each fee.
 
@@ -85,7 +88,7 @@ These must always hold:
 - Correcting a day or time never changes what any client paid.
 - Pasting the same lines again never adds a corrected payment twice.
 
-**The day and the time.** Where she corrects a payment, she can change its day, and change or clear its time. A time is typed as in `5:30 PM` or `17:30`, and one from 1:00 to 6:59 with no AM or PM is in the afternoon. The search, the picture, the due day, what's held back, Income's months and the download all go by the new ones. A correction takes one Undo.
+**The day and the time.** Where she corrects a payment, she can change its day, and change or clear its time. A time is typed as in `5:30 PM` or `17:30`, and one from 1:00 to 6:59 with no AM, PM or leading zero is in the afternoon. The search, the picture, the due day, what's held back, Income's months and the download all go by the new ones. A correction takes one Undo.
 
 **Its group.** Changing only the day or time leaves a payment in its confirmed group, with the same fees and verdict, and it keeps any stated fee, or rate that she set. Changing its amount, method or rate undoes the group. If she changes only the day or time, she doesn't overwrite what another tab has meanwhile done to the other three, or the other way round.
 
@@ -182,4 +185,4 @@ A column is also asked about if its figure may be a payment that's left blank, o
 
 In site/src, rules/ has the rules and the searches, with the longer proofs in rules/proofs/, reading/ reads pasted text, and views/ has the screens. store.stet holds what's saved, and analysis.stet derives the rest from it.
 
-The page uses Stet's look, data tables, dialogs, tabs, toasts, tooltips, uploads, icons and undo. *Pick by hand* is a list of checkboxes and not extra/data_table, since it's a short form that opens with some rows ticked and has nothing to sort. A receipt is a plain list for the same reason. The year, the columns and a payment's rate are chosen in plain selects and not widgets/combobox, since there's nothing to search. Dates and amounts are read by the page's own code, since extra/typed_date and extra/intl weren't in this copy of Stet.
+The page uses Stet's look, data tables, dialogs, tabs, toasts, tooltips, uploads, icons and undo. *Pick by hand* is a list of checkboxes and not extra/data_table, since it's a short form that opens with some rows ticked and has nothing to sort. A receipt is a plain list for the same reason. The year, the columns and a payment's rate are chosen in plain selects and not widgets/combobox, since there's nothing to search. A payment's day is corrected in the browser's own date field. Its time is a text field, so that it's easy to clear on a phone and the page can say what's wrong with it. Dates and amounts are otherwise read by the page's own code, since extra/typed_date and extra/intl weren't in this copy of Stet.
