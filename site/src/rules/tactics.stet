@@ -130,7 +130,9 @@ fn is_late_or_together(run: [Loose], recent: [Loose], day: Day) -> Bool {
   if first.due == last.due { return first.due < day or first.batch != last.batch }
 
   // A run that splits a payout at each end is luck, which weekly payouts would often have.
-  [first.due, last.due].any(due => run.count(it => it.due == due) == recent.count(it => it.due == due))
+  [first.due, last.due].any(
+    due => run.count(it => it.due == due) == recent.count(it => it.due == due)
+  )
 }
 
 fn instant_run(pool: [Loose], day: Day, amount: Cents, rate: Rate) -> Found? {
