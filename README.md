@@ -39,27 +39,39 @@ Each of these can still give her a wrong figure or lose some typing.
 
 ## The rules, and what's proved
 
+These are proved, apart from the parts that say they're only tested. *The book* is what's saved: her payments, her deposits and the groups that she has confirmed. A *group* is the payments behind one deposit. The page only suggests it until she confirms it.
+
 | Rule | Where |
 |-|-|
 | A payment belongs to at most one deposit, and never to one dated before it. Cash belongs to none. This holds for suggested groups as well as confirmed ones. | `Book`, in rules/book.stet |
-| Adding a payment or a deposit adds just that. Deleting one, correcting a payment's amount or method, setting or unsetting its rate, or reopening a deposit or setting it aside, undoes its own group and leaves every other payment and group alone. No change to the book alters a group that stays confirmed, apart from its payments' days and times. | rules/book.stet |
-| Correcting only a day or time changes nothing else: no amount, method, stated fee, rate or group in the book, and no fee under the same rates. Every payment keeps the day, time and amount that were first pasted. Using those to spot repeats is only tested. | rules/book.stet and correction.stet |
-| A correction's day, time, amount, method and rate are all saved, unless the payment would stay in a deposit that's before its new day, and then nothing is. A day passes the form's check just when it's there, is from 2000 to 2099 and isn't after today. | rules/correction.stet |
-| A group is exact just when its payments, less refunds, their fees and any instant fee, equal the deposit to the cent. Otherwise it's short or over by just the difference. Its payments are all those that the book has for that deposit, and its receipt has their figures. | rules/group.stet |
-| Every payment is listed just once, with the fee that its group's own rates give and its deposit's day, or else with the fee that today's rates give. Every group is listed just once, and no payment is in two of them. | `lines`, in rules/standing.stet, and `all_in`, in group.stet |
-| A card payment that's in no deposit is pending until two whole business days have gone by since the day that it was due, and overdue from then on. It's due on the first day that the schedule can pay its batch, which is the next day's if it was taken at the cutoff or after. Whatever the schedule, it isn't overdue until more than two days past its payout delay, and isn't pending more than eleven days past it. | rules/standing.stet and schedule.stet |
-| A sale's fee is the percentage and the fixed part, to the nearest cent, and never more than the sale. Half a cent goes up or to the even cent, and a refund returns none of the fee, its percentage or all of it, as the fee's small print says. A refund never earns money. | rules/fee.stet |
-| A card payment's fee is its stated one if it has one. Otherwise, outside a group it's at the rate that she set, if she still has that rate, or else at the usual one. In a group it's at the rate that the group kept for it, or else at the group's usual one. Other rates have the usual one's small print. No fee is more than its sale. | `on`, in rules/rates.stet and terms.stet |
-| An instant fee is the group's percentage of what its payments would otherwise bring, to the nearest cent, with half going up. No other group has one. | rules/fee.stet and group.stet |
-| A group that's suggested or picked by hand has only rates that she has entered. The page's guess for a group can't change the rate of a refund, or of a payment with a stated fee or a rate that she set. Saving her rates leaves the book as it was, with each confirmed group's own copy of them. | rules/terms.stet and matcher.stet, and store.stet |
-| Each fee counts once. Her fees in all are those of every group, with its instant fee, and those on what's outstanding. An instant fee is never part of a difference. | rules/totals.stet |
-| The search adds no payment or deposit, never alters or removes one, never moves a payment into or out of a confirmed group, and confirms nothing itself. | rules/matcher.stet |
-| Takings, less refunds and fees, plus confirmed differences, equal the sum of what's in cash, in the bank, matched, pending and overdue. The takings and refunds are the book's, each counted once. The differences are what each confirmed deposit brought beyond its payments, and what's in the bank is the sum of the confirmed deposits. | rules/totals.stet |
-| A day is in a gap in her statement just when it falls between two successive deposits that are more than seven days apart, and the gap has those two days. Warning of each gap that an overdue payment fell due in is only tested. | rules/gaps.stet |
+| Adding a payment or a deposit adds just that. Deleting one undoes its own group, and leaves the rest of the book alone. So does changing a payment's amount, method or rate, or reopening a deposit or setting it aside. | rules/book.stet |
+| While a group stays confirmed, nothing in it changes but its payments' days and times. | rules/book.stet |
+| Correcting only a day or time changes no amount, method, stated fee or rate that she set, and no confirmed group or its fees. | rules/book.stet and correction.stet |
+| Every payment remembers the day, time and amount that were first pasted. Using those to spot repeats is only tested. | rules/book.stet |
+| A correction is saved whole, unless it would leave the payment in a confirmed deposit that came before its new day. Then none of it is saved. The form's check accepts just the days from 2000 to 2099 that aren't after today. | rules/correction.stet |
+| A group is exact just when its payments, less refunds, their fees and any instant fee, equal the deposit to the cent. Otherwise it's short or over by just the difference. Its receipt adds up all that deposit's payments, and no others. | rules/group.stet |
+| Every payment is listed just once, and so is every group. A payment in a group has that group's rates and its deposit's day. Any other card payment has today's rates. | `lines`, in rules/standing.stet, and `all_in`, in group.stet |
+| A card payment is due on the first day that the schedule can pay its batch. One that's taken at the cutoff or after is in the next day's batch. | rules/schedule.stet and records.stet |
+| A card payment that's in no deposit is pending through the second business day after it was due, and overdue from then on. Business days are Monday to Friday, holidays included. Under any schedule, it isn't overdue until it's more than two days older than the payout delay, and isn't pending once it's more than eleven days older. | rules/standing.stet |
+| A sale's fee is the percentage and the fixed part, to the nearest cent. The fee's *small print* says whether half a cent goes up or to the even cent, and whether a refund returns none of the fee, its percentage or all of it. No fee is more than its sale, and a refund never earns money. | rules/fee.stet |
+| A card payment's fee is the one that her sheet stated, if there is one. Otherwise, in a group, it's at the rate that the group kept for it. Outside a group, it's at the rate that she set, if she still has that rate, or else at her usual one. All her rates share the same small print. | `on`, in rules/rates.stet and terms.stet |
+| An instant payout's fee is its percentage of what the group would otherwise bring, to the nearest cent, with half going up. No other group has one. | rules/fee.stet and group.stet |
+| A group that's suggested or picked by hand has only rates that she has entered. Saving new rates changes no confirmed group. | rules/matcher.stet, and store.stet |
+| The page never guesses a rate for a refund, or overrules a stated fee or a rate that she set. This is proved of the step that gives a group its rates. That the search and *Pick by hand* use that step rightly is only tested. | `Terms.of`, in rules/terms.stet |
+| Each fee counts once. Her fees in all are those of every group, with any instant fee, and those on what's outstanding. An instant fee is never part of a difference. | rules/totals.stet |
+| The search only suggests. It adds, alters and removes no payment or deposit, leaves confirmed groups alone, and confirms nothing. | rules/matcher.stet |
+| Her income is her takings, less refunds and fees, plus what confirmed deposits were over or short by. It equals what's in cash, in the bank, matched, pending and overdue. Each payment in the book counts once, and what's in the bank is the sum of the confirmed deposits. | rules/totals.stet |
+| A day is in a gap in her statement just when the nearest deposits on either side of it are more than seven days apart, and none came on that day. Warning of each gap that an overdue payment fell due in is only tested. | rules/gaps.stet |
 | A date that was read is accepted just when it isn't after today and fits any weekday that was found for it. Finding the date and its weekday, and passing each line through this check, are only tested. | `past_day`, in reading/sheet.stet |
 | A paste of her own never becomes part of the example, which is erased without asking. | store.stet |
 
-**Where the proofs stop.** They start from the book, the schedule, her rates and today's date, whatever those are, and end at the lines, groups and totals. They don't say that the search finds the right group, or any. They cover calls that return, so they don't rule out a panic. A saved book is checked against the first rule as it's loaded, and isn't shown if it breaks it.
+**Where the proofs stop.**
+- They take the book as it is. A line that was misread, dropped or added twice passes them all, and REVIEWS.md has some.
+- They don't say that the page guesses right, whether about the schedule, the small print, a group, or which sales paid another rate.
+- It guesses afresh after every change, so only confirmed groups are sure to stay as they are. Even correcting a day can change a suggested group, and the fees on payments that she hasn't confirmed.
+- They end at the figures, and don't cover drawing them, or rule out a crash.
+
+A saved book is checked against the first rule each time that it's loaded, and isn't shown if it breaks it.
 
 **These are only tested:**
 - Reading pasted text, which covers the rest of "How a paste is read", her choices of year and columns, stated fees, and leaving out repeats. The tests draw what was really paid, write it down in many ways, and expect the same money back. Some have columns with misleading or made-up names.
