@@ -65,3 +65,47 @@ The limits that README.md names did what it says. These hurt most:
 - **Lines that are taken at their word.** `Rent 300`, and a bare sum that leaves out the tips, are income. A client's `Jan 25` under `Jan 20` is a heading, so her $25 is lost and the lines under it move. `gel 20` under Notes is lost, `7:00` as a day's first line is the morning, and unsigned rent is a deposit.
 - **Things that aren't remembered.** A deleted line comes back with the next paste, a day that's missing from her statement makes its payments overdue with no warning, and a reload empties the boxes.
 - **Fees that it can't place.** A monthly bill, or a fee column that's named afterward, leaves a difference. An instant payout with a minimum fee, or a batch with both a missing payment and another rate, has no match.
+
+## January 9, 2027, a second review
+
+The first review was mostly about reading pastes, so this one is about what comes after: changes to a book that has confirmed groups, the searches, and the order of dates. I drove the page from page tests that aren't committed, and ran the searches on about 1,500 made-up books with cash marked as card, no times, transfers from clients and blank or wrong fees. I also tried double clicks, other languages, odd text in the fee's fields, and the largest and smallest amounts, fees and days. Nothing panicked. The search for a blank fee did well with one rate. No code has changed, so the bugs above still stand.
+
+The cases have the same today, fee, schedule and "the day" as above. In bugs 2, 3 and 5 she has chosen no schedule.
+
+### Bugs, worst first
+
+1. **Explaining a confirmed difference counts the money twice.** Each of these has `Feb 17 Square 301.34`, which is $48.55 over the day, and she chooses *Confirm anyway*. Once the page knows of Di's card payment, her income should be $301.34 with nothing outstanding, or it should tell her to reopen that deposit. It says $349.89, lists Di as $48.55 overdue, and says "It may have been cash, or it may be held back."
+   - The takings are the day and `3:00 Di 50 cash`. The confirmed receipt says that Di "would make this exact", and she chooses its own button, *Di paid by card*. The deposit stays $48.55 over.
+   - The takings are the day, and she later pastes the line that she forgot, `Feb 16` / `3:00 Di 50`.
+   - The takings are the day and `Feb 23` / `3:00 Di 50`, and she corrects Di's day to Feb 16.
+
+2. **A shade or a shop's name swaps days and months, and she can't swap them back.** "A line is filed under the day that the paste gives it, or is pointed out."
+   - In a British browser, paste `Date,Client,Service,Amount` / `01/02/2027,Ana,Toner 9/16,£60` / `02/02/2027,Bo,Cut,£80`, with `2 Feb 2027 SumUp £58.29` / `3 Feb 2027 SumUp £77.77`. Ana came on February 1. The page asks nothing, saves her on January 2, and shows £58.29 as held back for 29 days. If the statement's dates are figures too, it does ask, but choosing *3 April* leaves Ana in January.
+   - In an American one, the statement `Date,Description,Amount` / `02/01/2027,Square,252.79` / `02/01/2027,24/7 Fitness,-30.00` / `02/02/2027,Square,58.29` has its first deposit on January 2, with no question.
+
+3. **A wrong schedule is shown as found, and not as a guess.** It decides what's pending, overdue and held back. The truth in each case is 5 PM and 1 day.
+   - *With no times.* Paste `Feb 16` / `Ana 60` / `Bo 80` / `Cy 120` / `Feb 17` / `Di 50` / `Ed 65` / `Flo 95` / `Feb 18` / `Gus 70` / `Hal 110` / `Ivy 45` / `Feb 19` / `Jo 130` / `Kim 80` / `Feb 23` / `Lu 75`, with `Feb 17 Square 136.06` / `Feb 18 Square 228.44` / `Feb 19 Square 267.40` / `Feb 22 Square 247.92`. Cy, Flo and Ivy paid after the cutoff. The page says "Reaches your bank: 4 business days", though its own dialog says that this "explains 0 of 4", and its own groups came a day or two after their payments. Lu is overdue, and is called "too recent to worry about". The delay was wrong in 11 of 30 made-up months with no times.
+   - *With cash marked as card,* which SPEC.md says that the search allows for. Paste the tests' `processor.busy_weeks(1, 4)`, with `pay_on_time` deposits that leave out every fifth payment. The page says "3:00 PM, or any from 2:45 PM to 3:00 PM". It has 55 overdue where 25 are missing, and $177.94 held back where nothing was. Choosing 5 PM makes 19 of 20 deposits exact, and not 12.
+   - *With weekly payouts.* Do the same with `busy_weeks(4, 10)`, Fridays and every twentieth payment, and enter Card on file and 1.75% for instant payouts. The page says "12:00 PM" and "5 business days", and that $17,978.25 is overdue. Just $1,728.40 is missing. Of 30 seeds, 19 had a wrong schedule that wasn't called a guess.
+
+4. **Held or missing payments aren't found within the stated limits.** It tries "up to two payments missing or released, from as much as 120 days before". Each last deposit here should be exact. The page says "No run of appointments makes this sum", suggests setting it aside, and lists money that has reached her bank as overdue.
+   - *Two that are released together.* `Jan 19` / `9:00 Ana 60` / `11:00 Bo 300` / `2:00 Cy 120` / `Jan 20` / `9:00 Di 50` / `11:00 Ed 250` / `2:00 Flo 80`, with `Jan 20 Square 175.02` / `Jan 21 Square 126.32` / `Feb 19 Square 535.40`. The last is Bo and Ed.
+   - *One that was cash, after a bank holiday.* Date the day Feb 12, and add `Feb 15` / `9:00 Di 50` / `11:00 Ed 65` / `2:00 Flo 95`, with `Feb 16 Square 393.72`. That's both days without Ed.
+   - *Two that were cash, in a late batch.* Date the day Feb 12, and add `10:00 Di 50` / `1:00 Ed 65`, with `Feb 16 Square 252.79`.
+   - *One with twenty unmatched payments after it,* as when a week of her statement is missing. Take Jan 19's lines above, and four payments of $50 on each day from Jan 25 to 29, with `Jan 20 Square 175.02` / `Feb 19 Square 292.05`. The last is Bo. It's found once one of the twenty is marked as cash.
+
+5. **Moving from weekly to daily payouts turns her confirmed past into held-back money.** Paste `busy_weeks(1, 10)` up to Jan 6, paid on time on Fridays, and confirm the 4 plain matches. Nothing is held back. Then paste its days from Jan 11, paid on the next business day. Nothing was ever late, but the page says "Held back $4,988.03, 57 paid late". README.md doesn't give this as a limit.
+
+6. **A refund that returns its fee isn't matched unless some refund came on time.** Date the day Feb 12, and add `3:00 Di refund 50`. `Feb 15 Square 204.24` is exact, with "Refunds return the fee". The same deposit on Feb 16, after the bank holiday, has no match, and all four payments are overdue.
+   - A refund that's more than its day's sales does the same: `Feb 16` / `9:00 Ana 60` / `10:00 Di refund 100` / `Feb 17` / `11:00 Bo 80` / `2:00 Cy 120`, with `Feb 18 Square 155.54`. Picking all four by hand leaves it $2.75 over, and she has no way to say that the fee came back.
+
+7. **A deposit that lacks a whole day is a plain match.** "Any that departs from the schedule is flagged." Paste `Feb 19` / `9:00 Ana 60` / `11:00 Bo 80` / `Feb 20` / `2:00 Cy 120` / `Feb 22` / `9:00 Di 50`, with `Feb 22 Square 136.06` / `Feb 23 Square 48.55`. Cy was due in the first deposit and isn't in it. Its receipt has no flag or note, and it's one of the plain matches that are confirmed together, though Cy is listed as overdue. A weekly payout that lacks Wednesday's only client does the same.
+
+### For the owner to decide
+
+- **The same visits from a second source** are added again with no warning. After the day, `Date,Time,Total Collected` / `2027-02-16,09:00,60` / `2027-02-16,11:00,80` / `2027-02-16,14:00,120` doubles her income, since a processor's export may have no names. Mending `Ana` to `Anna` in her notes and pasting them again adds her twice too.
+- **Three missing payments can vanish.** `Feb 16` / `8:00 Ana 200` / `9:00 Bo 35` / `10:00 Cy 180` / `11:00 Di 42` / `12:00 Ed 210` / `1:00 Flo 51` / `2:00 Gus 190`, with `Feb 17 Square 759.12`, lacks Bo, Di and Flo. The deposit is flagged as $124.22 short, but before she has confirmed anything, Outstanding says "Nothing is outstanding".
+- **A sheet with a row for each service** pays the fixed fee on each row. If Ana's cut and color were one card payment, its deposit is $0.15 over, with no hint why.
+- **Undo has no Redo.** One press too many takes back her last paste, whose box has been emptied.
+- **Refunds count as held money.** A $50 refund that's taken a week late shows as "Held back −$50.00". The note to her processor asks when an overdue refund will be paid.
+- **Two tabs.** Saving *Card fee* in one removes a rate that the other added while it was open.
