@@ -122,3 +122,12 @@ pub fn set_instant(tab: BrowserTab, percent: Str) {
   tab.type("Instant payout in percent", percent)
   tab.click("Save")
 }
+
+// A screen's tab may have a count after its name.
+pub fn show(tab: BrowserTab, screen: Str) { tab.click(css("[role=tab]", showing: screen)) }
+
+pub fn paste_more(tab: BrowserTab, taken: Str) {
+  tab.click("Paste more")
+  tab.paste("Your takings", taken)
+  tab.click("Add them")
+}
