@@ -1,5 +1,7 @@
 import test_tabs { BrowserTab, css }
-import ../salon { choose_next_day, correct, open_with, paste_more, read, show, the_day }
+import ../rules/fixtures { card_fee }
+import ../rules/money
+import ../salon { choose_next_day, correct, open_with, paste_more, read, receipt, show, the_day }
 
 with test_tabs
 
@@ -82,4 +84,55 @@ test "she's told once a corrected day lets a payment join a confirmed deposit" {
   expect_warning(tab, ["Di's $50.00"])
   tab.click("Reopen the deposit of Feb 17")
   expect_counted_once(tab, "$301.34")
+}
+
+// What was wrong with a payment's line when she confirmed its deposit.
+type Slip = left_out | marked_as_cash | dated_later
+
+// A sale or a refund that the deposit of February 17 has, beside the day's three.
+data Extra { name: Text, dollars: Int, day: Int, slip: Slip }
+
+fn Extra.line(self, day: Int) -> Text { "Feb {day} 3:00 {@name} {@dollars}" }
+
+test "however a deposit's own payments come to light, she's told, and it stays confirmed" {
+  set_time_limit(120s)
+  at = each(0..3)
+  (slip, other_slip) = (Slip.all[at], Slip.all[(at + 1) % 3])
+  extras: List<Extra> = match each(0..3) {
+    0 => [Extra { name: "Di", dollars: 5, day: 1, slip }]
+    1 => [Extra { name: "Di", dollars: -20, day: 17, slip }]
+    else => [
+      Extra { name: "Di", dollars: 20, day: 9, slip },
+      Extra { name: "Ed", dollars: -7, day: 16, slip: other_slip },
+    ]
+  }
+
+  known = extras.filter_map(extra => match extra.slip {
+    :left_out => none
+    :marked_as_cash => some("{extra.line(extra.day)} cash")
+    :dated_later => some(extra.line(23))
+  })
+
+  deposit = money.plain(25_279 + extras.sum(it => card_fee.net(100 * it.dollars)))
+  tab = confirmed_anyway("{the_day}\n{known.join("\n")}", "Feb 17 Square {deposit}")
+  confirmed = (read(tab, ".payments .client"), receipt(tab))
+  var names = List<Text>()
+  show(tab, "Payments")
+  for extra in extras {
+    kind = if extra.dollars < 0 { " refund" } else { "" }
+    whose = "{extra.name}'s ${extra.dollars.abs()}.00{kind}"
+    names.push(whose)
+    match extra.slip {
+      :left_out => paste_more(tab, extra.line(extra.day))
+      :marked_as_cash => correct(tab, whose, "Paid by", "Card")
+      :dated_later => correct(tab, whose, "Day", "2027-02-{extra.day.zero_pad(2)}")
+    }
+  }
+
+  expect_warning(tab, names.map(it => it[..]))
+  show(tab, "Deposits")
+  expect (read(tab, ".payments .client"), receipt(tab)) == confirmed
+  tab.click("Reopen the deposit of Feb 17")
+  expect_no_warning(tab)
+  expect read(tab, "h1") == ["You earned ${deposit} after fees"]
 }
