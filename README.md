@@ -61,6 +61,7 @@ These are proved, apart from the parts that say they're only tested. *The book* 
 | Each fee counts once. Her fees in all are those of every group, with any instant fee, and those on what's outstanding. An instant fee is never part of a difference. | rules/totals.stet |
 | The search only suggests. It adds, alters and removes no payment or deposit, leaves confirmed groups alone, and confirms nothing. | rules/matcher.stet |
 | Her income is her takings, less refunds and fees, plus what confirmed deposits were over or short by. It equals what's in cash, in the bank, matched, pending and overdue. Each payment in the book counts once, and what's in the bank is the sum of the confirmed deposits. | rules/totals.stet |
+| A confirmed difference has a warning whenever one or two outstanding payments, taken by its deposit's day, would make it exact at the group's own usual fee, a stated fee or a rate that she set. A warning names only one or two such outstanding payments. That those do make it exact, the other fees that are tried, and showing the warning are only tested. | rules/double_counts.stet |
 | A day is in a gap in her statement just when the nearest deposits on either side of it are more than seven days apart, and none came on that day. Warning of each gap that an overdue payment fell due in is only tested. | rules/gaps.stet |
 | A date that was read is accepted just when it isn't after today and fits any weekday that was found for it. Finding the date and its weekday, and passing each line through this check, are only tested. | `past_day`, in reading/sheet.stet |
 | A paste of her own never becomes part of the example, which is erased without asking. | store.stet |
@@ -93,6 +94,14 @@ A saved book is checked against the first rule each time that it's loaded, and i
 - **A group that's off** can be confirmed, but is never called exact. Its difference counts in her income, on a line of its own. A processor that keeps back part of a payment shows up this way, and not as outstanding.
 - **Cash** stands for anything that skips the processor, such as a transfer or a gift card. A payment with no method, or one that the page doesn't know, is taken to be by card.
 - **Pasted lines.** One with no figures in it is passed over. One that's dated after today is refused. A sheet's canceled or unpaid row is skipped, and so is money going out of the bank, so a refund that's debited by itself stays outstanding. A time from 1:00 to 6:59 with no AM or PM is in the afternoon. In notes, one from 7:00 to 8:59 with no AM, PM or leading zero is in the evening if an earlier line of that day is at noon or later. A payment is a repeat if its day, time, client and amount match one that's saved.
+
+## Money that may be counted twice
+
+This must always hold: when an outstanding payment explains a confirmed difference, she's told, and no confirmed group changes unless she asks.
+
+**The warning.** If one or two outstanding payments or refunds, of any age up to a confirmed deposit's day, would make it exact, its receipt, Outstanding and Income name them and offer to reopen it. Each may have paid the group's fee, today's, or another of her rates. If just one or two were due on that day, the whole group is also tried afresh with them, as in *Pick by hand*. Those are named if they fit, or else the latest that do, along with any others of the same amount. Her income has both until she reopens the deposit, which is then searched for afresh. If that doesn't make it exact, she's told which payments to pick by hand.
+
+**A receipt's own button,** such as *Di paid by card*, also reopens its deposit, and one Undo takes back both.
 
 ## Correcting when a payment was taken
 

@@ -3,6 +3,7 @@ import locale
 import time
 import ./rules/days { Day }
 import ./rules/discovery { Evidence }
+import ./rules/double_counts as overlaps
 import ./rules/fee_search
 import ./rules/group { Group }
 import ./rules/matcher
@@ -45,6 +46,9 @@ pub live totals = sums.add_up(@lines, @groups)
 pub live pending = @lines.filter(it => it.standing is :pending(_))
 pub live overdue = @lines.filter(it => it.standing is :overdue(_))
 pub live held_back = @lines.filter(it => standing.days_held(it, @schedule) is not none)
+
+live outstanding = @lines.filter(it => it.is_outstanding()).map(it => it.payment)
+pub live double_counts = @groups.filter_map(it => overlaps.find(it, @outstanding, @schedule, @rates))
 
 // No proof covers how the rules are wired together here, so every page test checks these after
 // each event, against what's saved.

@@ -119,8 +119,18 @@ pub fn correct(id: PaymentId, entered: Correction) {
   change(saved => entered.apply(edit saved.book, id))
 }
 
-pub fn set_tender(payment: Payment, tender: Tender) {
-  correct(payment.id, Correction { money: Money { ..Money.of(payment), tender } })
+fn paid_by(payment: Payment, tender: Tender) -> Correction {
+  Correction { money: Money { ..Money.of(payment), tender } }
+}
+
+pub fn set_cash(payment: Payment) { correct(payment.id, paid_by(payment, :cash)) }
+
+// A deposit that stayed confirmed would have the payment's money as a difference too.
+pub fn set_card_and_reopen(payment: Payment, explained: DepositId) {
+  change(saved => {
+    paid_by(payment, :card).apply(edit saved.book, payment.id)
+    saved.book.reopen(explained)
+  })
 }
 
 pub fn remove_payment(id: PaymentId) { change(saved => saved.book.remove_payment(id)) }

@@ -136,3 +136,32 @@ test "however a deposit's own payments come to light, she's told, and it stays c
   expect_no_warning(tab)
   expect read(tab, "h1") == ["You earned ${deposit} after fees"]
 }
+
+test "each deposit has its own warning, and the offer reopens just that one" {
+  set_time_limit(120s)
+  taken = "{the_day}\nFeb 17\n9:00 Flo 200"
+  tab = confirmed_anyway(taken, "Feb 17 Square 301.34\nFeb 18 Square 223.72")
+  for label in ["Next", "Confirm anyway"] { tab.click(label) }
+  paste_more(tab, "Feb 16\n3:00 Di 50\nFeb 17\n3:00 Ed 30\n6:00 Gus 30")
+  expect warnings(tab).map(it => it.size) == [1, 2, 2]
+  expect read(tab, ".double-count p") == [
+    "Di's $50.00 of Feb 16 is outstanding, but would make the confirmed $301.34 deposit of Feb 17 exact. That money may be counted twice.",
+    "Ed's $30.00 of Feb 17 is outstanding, but would make the confirmed $223.72 deposit of Feb 18 exact. That money may be counted twice. It could be Gus's $30.00 of Feb 17 instead.",
+  ]
+  tab.double_click("Reopen the deposit of Feb 17")
+  expect tab.is_visible("That deposit is now exact, and waits for you to confirm it.")
+  expect warnings(tab).map(it => it.size) == [0, 1, 1]
+}
+
+test "where the search can't reach the payment, she's told to pick it by hand" {
+  set_time_limit(120s)
+  tab = confirmed_anyway(the_day, "Feb 17 Square 301.34")
+  paste_more(tab, "Sep 1 3:00 Di 50")
+  tab.click("Reopen the deposit of Feb 17")
+  expect tab.has_text(
+    css(".toasts"),
+    "Pick by hand on its receipt, and include Di's $50.00 of Sep 1",
+  )
+  for label in ["Pick by hand", "Di's $50.00", "Confirm these"] { tab.click(label) }
+  expect read(tab, ".verdict .badge") == ["Exact", "Confirmed"]
+}

@@ -17,7 +17,7 @@ pub view GroupNotes(group: Group, notes: [Note]) {
           if payment.taking.amount > 0 { <CashButtons payments={[payment] + twins}/> }
         }
         :really_card(payment) => {
-          <button class="small" on.click={store.set_tender(payment, :card)}>
+          <button class="small" on.click={store.set_card_and_reopen(payment, group.deposit.id)}>
             "{payment.taking.name()} paid by card"
           </button>
         }
@@ -29,7 +29,7 @@ pub view GroupNotes(group: Group, notes: [Note]) {
 
 view CashButtons(payments: [Payment]) {
   for payment in payments {
-    <button class="small" on.click={store.set_tender(payment, :cash)}>
+    <button class="small" on.click={store.set_cash(payment)}>
       "{payment.taking.name()} paid cash"
     </button>
   }
@@ -56,7 +56,10 @@ fn sentence(note: Note, group: Group) -> Text {
     :misrecorded(cents) => {
       "A payment that was written down {store.show(-cents)} too high would explain the difference."
     }
-    :really_card(payment) => "{whose(payment.taking)} is marked as cash, but would make this exact."
+    :really_card(payment) => {
+      fact = "{whose(payment.taking)} is marked as cash, but would make this exact."
+      if group.deposit.is_confirmed() { "{fact} Changing it here reopens this deposit." } else { fact }
+    }
   }
 }
 

@@ -9,12 +9,14 @@ import ../rules/standing { Place }
 import ../rules/totals { Totals }
 import ../selection
 import ../store
+import ./double_counts { DoubleCounts }
 
 pub view Income() {
   <hgroup class="lead">
     <h1>"You earned {store.show(analysis.totals.income())} after fees"</h1>
     <p>{scope()}</p>
   </hgroup>
+  <DoubleCounts all={analysis.double_counts}/>
   <div class="halves">
     <Statement sums={analysis.totals}/>
     <Places sums={analysis.totals}/>

@@ -6,6 +6,7 @@ import ../rules/days { Day }
 import ../rules/gaps
 import ../rules/standing { Line, grace_days }
 import ../store
+import ./double_counts { DoubleCounts }
 import ./payment_dialog
 import ./wording
 
@@ -16,6 +17,7 @@ pub view Outstanding() {
     <h1>{headline()}</h1>
     <p>"Card payments that are in no deposit yet. Each amount is what's left after its fee."</p>
   </hgroup>
+  <DoubleCounts all={analysis.double_counts}/>
   <div class="lists">
     <section class="sheet overdue">
       <header><h2>"Overdue"</h2><strong>{store.show(analysis.totals.overdue)}</strong></header>
@@ -37,7 +39,7 @@ pub view Outstanding() {
               <button
                 class="small"
                 aria-label="{wording.whose(line.payment.taking)} was cash"
-                on.click={store.set_tender(line.payment, :cash)}
+                on.click={store.set_cash(line.payment)}
               >
                 "It was cash"
               </button>

@@ -7,6 +7,7 @@ import ../rules/group { Group }
 import ../rules/records { Deposit, DepositId }
 import ../selection
 import ../store
+import ./double_counts { DoubleCounts }
 import ./group_editor { GroupEditor }
 import ./group_notes { GroupNotes }
 import ./payment_dialog
@@ -43,6 +44,7 @@ pub view Receipt(deposit: Deposit) {
           "Another choice of sales and rates fits too. If you know a sale's rate, choose that client above to set it."
         </p>
       }
+      <DoubleCounts all={analysis.double_counts.filter(it => it.deposit.id == deposit.id)}/>
       <GroupNotes group={group} notes={analysis.notes_on(deposit.id)}/>
     } else {
       <p class="no-group">{why_no_group(deposit)}</p>
