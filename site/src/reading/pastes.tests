@@ -27,3 +27,9 @@ pub fn is_pointed_out(text: Str) -> Bool {
   pasted = takings.read(text, calendar)
   pasted.items.is_empty() and pasted.problems.map(it => it.line) == [text.lines().size]
 }
+
+// The amounts that are counted, and the numbers of the lines that are pointed out.
+pub fn outcome(text: Str) -> (List<Int>, List<Int>) {
+  pasted = takings.read(text, calendar)
+  (pasted.items.map(it => Int(it.amount)), pasted.problems.map(it => it.line))
+}

@@ -1,5 +1,4 @@
-import ./pastes { Price, calendar, is_pointed_out, jotted, paid, pick }
-import ./takings
+import ./pastes { Price, is_pointed_out, jotted, outcome, paid, pick }
 
 const labels: [Str] = [
   "Total", "Day total", "Week:", "MONTH", "Card total", "Total cash", "Cash for the day", "Weekly",
@@ -76,12 +75,6 @@ test "a sum needs no date, and the dates in it don't end a heading" {
 
 test "a heading that can't be read isn't passed over as a sum" {
   expect is_pointed_out("Dec 14 2026\nToday Dec 15")
-}
-
-// The amounts that are counted, and the numbers of the lines that are pointed out.
-fn outcome(text: Str) -> (List<Int>, List<Int>) {
-  pasted = takings.read(text, calendar)
-  (pasted.items.map(it => Int(it.amount)), pasted.problems.map(it => it.line))
 }
 
 test "a bare sum doesn't double her day" {
