@@ -1,6 +1,6 @@
 import ../rules/fixtures { card_fee }
 import ../rules/money
-import ./pastes { calendar, outcome }
+import ./pastes { calendar, jotted, outcome }
 import ./takings
 
 const the_day = "Dec 15\n9:00 Ana 60\n11:00 Bo 80\n2:00 Cy 120"
@@ -32,4 +32,60 @@ test "such a line is still a payment if it isn't the total of named clients" {
     each("{the_day}\nCash 40", "{the_day}\nTips 25", "Dec 15\n65 card\n65 card\n40 cash\n40 cash")
   (counted, pointed_out) = outcome(text)
   expect counted.size == 4 and pointed_out == []
+}
+
+type Few = Int where 0 <= it <= 3
+type Way = by_card | in_cash | in_tips
+
+// A line of her own is the day's total so far, or misses it by a cent.
+type Jotting = client(tens: Few, tip: Few, is_cash: Bool) | own(Way, is_total: Bool) | next_day
+
+// What's at the top, a client by card and in cash, and her own line for each way. P is the price,
+// T the tip and # the two together, or her figure.
+const layouts: [(Str, List<Str>)] = [
+  ("Notes", [" 9:00 Ana P + T tip", " Eve P + T tip venmo", " Card #", " Cash #", " Tips #"]),
+  ("Notes", [" Ana # incl T tip", " Eve cash P tip T", " # card", " - # cash", " tip: #"]),
+  (
+    "Notes",
+    [" Ana # (T tip included)", " Eve # incl T tip cash", " Cards: #", " CASH #", " # tips"],
+  ),
+  (
+    "Date,Client,Amount,Tip,Method",
+    [",Ana,P,T,Card", ",Eve,P,T,Cash", ",,#,,Card", ",,#,,Cash", ",,,#,"],
+  ),
+  (
+    "Date,Client,Total,Tip,Method",
+    [",Ana,#,T,Visa", ",Eve,#,T,Zelle", ",Card,#,,", ",Cash,#,,", ",Tips,#,,Card"],
+  ),
+  ("Date,Client,Card,Cash,Tips", [",Ana,P,,T", ",Eve,,P,T", ",,#,,", ",,,#,", ",,,,#"]),
+]
+
+test "a line of her own is pointed out just if it's what that day's clients paid in that way" (
+  jottings: List<Jotting>,
+) {
+  for (top, wordings) in layouts {
+    var lines: List<Text> = [top], day = 1, totals = [0, 0, 0]
+    var counted = List<Int>(), pointed_out = List<Int>()
+    for jotting in jottings.first_items(30) {
+      match jotting {
+        :next_day => (day, totals) = (day + 1, [0, 0, 0])
+        :client(tens, dollars, is_cash) => {
+          (price, tip, way) = (1_000 + tens * 1_000, dollars * 100, if is_cash { 1 } else { 0 })
+          written = wordings[way].replace("P", jotted(price)).replace("T", jotted(tip))
+          lines.push("12/{day}{written.replace("#", jotted(price + tip))}")
+          counted.push(price + tip)
+          totals[way] += price + tip
+          totals[2] += tip
+        }
+        :own(way, is_total) => {
+          if totals[Int(way)] == 0 { continue }
+          cents = totals[Int(way)] + if is_total { 0 } else if way == :in_tips { 1 } else { -1 }
+          lines.push("12/{day}{wordings[2 + Int(way)].replace("#", "${jotted(cents)}")}")
+          if is_total { pointed_out.push(lines.size) } else { counted.push(cents) }
+        }
+      }
+    }
+
+    expect (lines, outcome(lines.join("\n"))) == (lines, (counted, pointed_out))
+  }
 }
