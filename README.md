@@ -33,7 +33,7 @@ Each of these can still give her a wrong figure or lose some typing.
 - **Nor are the days that she pasted.** If days are missing between two deposits that are at most seven days apart, their payments are overdue with no warning.
 - **Some lines are taken at their word.** Any line of notes with a name and one figure is a client, even `Rent 300`. `gel 20` under Notes is ignored. A method such as Revolut is a card, and PayPal is cash.
 - **A date with no year and no weekday** is a recent one until she chooses a year. If she adds it first and chooses afterward, it's added again, and she has to delete the first.
-- **A bare sum is still a payment** if it leaves out the tips, or has an unnamed payment in it.
+- **A bare sum, or a day's Card or Cash, is still a payment** if it leaves out the tips, has an unnamed payment in it, or comes above its clients.
 - **An evening with nothing before it** is the morning, as in a day whose first line is `7:00` or `5:30-7:00`. So is `7:00` in a sheet.
 - **What she hasn't added** is lost at a reload. A browser that's killed can also lose its last minute of saves.
 
@@ -157,6 +157,8 @@ These must always hold:
 **Her own sums.** In notes, a line with no time whose only words are ones such as total, day, week or month, perhaps with card or cash, is passed over. So is a sheet's Total row, with or without a date. `Ana 75 total` is a payment. A line that could be either, such as `Salon total 900`, `Takings 900`, `Tuesday 185` or `Balance from Ana 40`, is pointed out.
 
 **A bare sum.** In notes and sheets, a line with no client, service or time is pointed out if it's the sum of two or more named payments just above it, and has no heading just above it. While one of those payments is itself pointed out, so is any bare figure that's more than the rest of them.
+
+**A day's card, cash and tips.** In notes and sheets, a line with no time or service, and no name but Card, Cash or Tips, is pointed out if it's what that day's named clients above it paid in that way, with or without their refunds. A word such as Visa or Venmo stands for its way of paying, and a figure that doesn't say what it is may be any of the three. While one of those clients is pointed out, so is a Card, Cash or Tips line that's more than the rest of them.
 
 **Times.** A figure such as `9.30`, at the start of a line or just after its date, is the time if the line has another amount. With no other, as in `9.30 Ana`, it's the price. A length such as `30 min` isn't an amount. Where that leaves a doubt, as in `Ana 9.30 65`, `12.50 + 2 tip` or `930 Ana 65`, the line is pointed out. On a statement, such a figure is the amount if the running balance bears that out, and the row is pointed out if its other figure may be a balance.
 

@@ -89,3 +89,20 @@ test "a line of her own is pointed out just if it's what that day's clients paid
     expect (lines, outcome(lines.join("\n"))) == (lines, (counted, pointed_out))
   }
 }
+
+test "a total is of its own way of paying, and a bare figure may be of any" {
+  above = "Dec 15\nAna 60 + 10 tip\nEve 40 + 5 tip cash\nBo 80\nCy refund 20"
+  for last in ["150", "130", "45", "15", "CC 130", "Card tips 10", "Cash tips 5", "Card tips 15"] {
+    expect (last, outcome("{above}\n{last}").1) == (last, [6])
+  }
+
+  for last in ["Cash 150", "Card 45", "Tips 10", "Cash 15", "4:00 Cash 45", "Trim 45", "12/16 45"] {
+    expect (last, outcome("{above}\n{last}").1) == (last, [])
+  }
+}
+
+test "her total isn't added while one of that day's clients is left out" {
+  above = "Dec 15\nAna 60\nEve 40 cash\nBo 80 (10 tip)\nCard 20"
+  expect outcome("{above}\nCard 150\nTips 10\nDec 16\nCard 150")
+    == ([6_000, 4_000, 2_000, 15_000], [4, 6, 7])
+}

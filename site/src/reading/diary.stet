@@ -2,6 +2,7 @@
 import ../rules/days { BookDay, Minute }
 import ../rules/records { Taking }
 import ./dates { Calendar }
+import ./day_totals { DayTotals, Paid }
 import ./figures
 import ./headings { Heading }
 import ./prices { Charge }
@@ -16,7 +17,7 @@ import ./words { Word }
 // A line that has only a date is a heading, and gives its date to the lines under it.
 pub fn read(rows: [Row], calendar: Calendar) -> Pasted<Taking> {
   var pasted = Pasted<Taking> {}, heading: Heading? = none, run = sums.Run()
-  var past_noon = Set<BookDay>()
+  var past_noon = Set<BookDay>(), totals = DayTotals()
   for row in rows {
     line = row.loose_words()
     var rest = copy line
@@ -41,14 +42,21 @@ pub fn read(rows: [Row], calendar: Calendar) -> Pasted<Taking> {
 
     date = headings.date_of(own, heading)
     if date is some(found) and (minute else 0) >= times.noon { past_noon.add(found.day) }
-    taking = read_entry(rest, sheet.past_day(date, calendar), minute, edit run) catch trouble {
+    paid = {
+      entry = read_entry(rest, sheet.past_day(date, calendar), minute)
+      totals.add(entry)
+      run.add(entry.parts)
+      entry
+    } catch trouble {
       pasted.note(row, trouble)
-      run.add_unread(trouble, words.spelled(words.cells(rest).join(" ")).join(" "))
+      names = words.spelled(words.cells(rest).join(" ")).join(" ")
+      totals.add_unread(date?.day, trouble, names)
+      run.add_unread(trouble, names)
       if minute is none and may_be_heading(row, trouble) { heading = heading.map(it => it.ended()) }
       continue
     }
 
-    pasted.items.push(taking)
+    pasted.items.append(paid.parts)
   }
 
   pasted
@@ -80,7 +88,7 @@ fn states_sum(rest: [Word]) -> Bool {
   sums.is_sum(text) and (text.bytes.any(it => it.is_digit()) or sums.is_total(text))
 }
 
-fn read_entry(rest: [Word], day: BookDay, minute: Minute?, edit run: sums.Run) -> Taking {
+fn read_entry(rest: [Word], day: BookDay, minute: Minute?) -> Paid {
   whole_line = words.cells(rest).join(" ")
 
   // With a time it's an appointment, even for someone called Day, unless it's labeled a total.
@@ -106,8 +114,7 @@ fn read_entry(rest: [Word], day: BookDay, minute: Minute?, edit run: sums.Run) -
     tender: tenders.named_in(method) else :card,
   }
 
-  run.add([taking])
-  taking
+  Paid { parts: [taking], tips: charge.tip, has_method: not method.is_empty() }
 }
 
 // Adds to the way of paying any that comes before the price, as in "Ana venmo 65".

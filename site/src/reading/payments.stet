@@ -141,6 +141,8 @@ fn extras_in(row: Row, others: [OtherColumn]) -> Cents {
   others.filter(it => it.kind is :unknown | :service).sum(it => it.money_in(row))
 }
 
+pub fn tipped(row: Row, columns: MoneyColumns) -> Cents { tips_in(row, columns).sum() }
+
 fn tips_in(row: Row, columns: MoneyColumns) -> Tips {
   var tips = Tips {}
   for (column, tender) in columns.tips {

@@ -1,5 +1,5 @@
 // What one line of notes says was paid, tip and all.
-import ../rules/money { Amount }
+import ../rules/money { Amount, Cents }
 import ./amounts
 import ./figures { Figure }
 import ./sheet { Trouble }
@@ -7,8 +7,9 @@ import ./tenders
 import ./times
 import ./words { Word }
 
-// `start` is the place of the price, and `used` has every word that's about the money.
-pub data Charge { paid: Amount, start: Int, used: List<Int> }
+// `paid` has any tip in it. `start` is the place of the price, and `used` has every word that's
+// about the money.
+pub data Charge { paid: Amount, tip: Cents = 0, start: Int, used: List<Int> }
 
 const tip_words: [Str] = ["tipped", "tips", "tip", "gratuity"]
 const including_words: [Str] = ["incl", "including", "includes", "included", "inclusive"]
@@ -102,14 +103,19 @@ fn with_extra(row: [Word], plain: [Text]) -> Charge {
     used.append(
       [marker] + tip_figures + all.filter(it => it > price.start and plain[it] is "a" | "of")
     )
-    return Charge { paid: price.amount, start: price.start, used }
+
+    written = tip_figures.map(it => row[it].text).first_where(it => not it.has('%')) else ""
+    tip = extra?.amount else amounts.read_within(written) else 0
+    return Charge { paid: price.amount, tip: tip.abs(), start: price.start, used }
   }
 
   // In "65 + 10 tip (15%)", the tip is known already.
   if not unread.is_empty() and not (is_extra_a_tip and tips.size == 1) { fail Trouble.unclear_tip }
   if extra is some(second) { check_addition(row, price, second, is_extra_a_tip) }
   paid = Amount.of(found.sum(it => Int(it.amount))) else fail Trouble.no_amount
-  Charge { paid, start: price.start, used }
+  last = extra else price
+  tip = if tips.any(it => are_linked(row, it, last.start)) { last.amount } else { 0 }
+  Charge { paid, tip, start: price.start, used }
 }
 
 // The place of the word which says that the price has the tip in it.

@@ -89,7 +89,12 @@ pub fn Run.add(edit self, parts: [Taking]) {
 
 // Takes in a line that wasn't read, with any words on it that may name a client or a service.
 pub fn Run.add_unread(edit self, trouble: Trouble, names: Str) {
-  if trouble is not :unwanted | :may_be_sum and is_named(names) { @push(none) }
+  if may_be_payment(trouble) and is_named(names) { @push(none) }
+}
+
+// Whether a line that wasn't read may turn out to be in her sums, once she has mended it.
+pub fn may_be_payment(trouble: Trouble) -> Bool {
+  trouble is not :unwanted | :may_be_sum | :bare_sum
 }
 
 // A figure that's just under a heading adds up nothing. A later one may add up several days.

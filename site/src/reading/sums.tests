@@ -102,11 +102,11 @@ const layouts: [(Str, Str, Str)] = [
   ("Date,Client,Card,Cash", "12/15,Ana,#,", "12/15,,,#"),
 ]
 
-test "a bare figure is pointed out just if it adds up named payments just above it" (
+test "a bare figure is pointed out just if it adds up the named payments just above, or the day's" (
   jottings: List<Jotting>,
 ) {
   for (top, named, bare) in layouts {
-    var lines: List<Text> = [top], above = List<Int>()
+    var lines: List<Text> = [top], above = List<Int>(), day_total = 0
     var counted = List<Int>(), pointed_out = List<Int>()
     for jotting in jottings {
       (wording, cents) = match jotting {
@@ -117,13 +117,21 @@ test "a bare figure is pointed out just if it adds up named payments just above 
 
       lines.push(wording.replace("#", jotted(cents)))
       sums = List.filled_by(max(above.size - 1, 0), start => above[start..].sum())
-      if wording == bare and sums.has(cents) {
+
+      // In the last layout, the clients pay by card and the bare figure is cash.
+      is_day_total = cents == day_total and not top.ends_with("Cash")
+      if wording == bare and (sums.has(cents) or is_day_total) {
         pointed_out.push(lines.size)
         continue
       }
 
       counted.push(cents)
-      if wording == bare { above.clear() } else { above.push(cents) }
+      if wording == bare {
+        above.clear()
+      } else {
+        above.push(cents)
+        day_total += cents
+      }
     }
 
     expect (bare, outcome(lines.join("\n"))) == (bare, (counted, pointed_out))

@@ -2,6 +2,7 @@
 import ../rules/records { Taking }
 import ./amounts
 import ./dates { Calendar }
+import ./day_totals { DayTotals, Paid }
 import ./diary
 import ./doubts { Choices, Column, Doubt }
 import ./money_columns { MoneyColumns, price_names, total_names }
@@ -93,14 +94,21 @@ fn read_section(
 
   pasted.summed = columns.money.summed().map(it => header.names[it])
   pasted.taken_off = columns.money.chosen(:take_off).map(it => header.names[it])
-  var run = sums.Run()
+  var run = sums.Run(), totals = DayTotals()
   for number, row in rows {
     if not row.has_figures() or is_total(row, columns, calendar) { continue }
-    pasted.note_date(row.date(columns.date, columns.weekday, calendar).0)
+    date = row.date(columns.date, columns.weekday, calendar).0
+    pasted.note_date(date)
     found = {
       var paid = read_row(row, header, columns, calendar)
       stated_fees.apply(edit paid, whole.rows[number], fees)
       if paid.is_empty() { fail Trouble.unwanted }
+      totals.add(Paid {
+        parts: paid,
+        tips: payments.tipped(row, columns.money),
+        has_method: has_method(row, columns),
+      })
+
       run.add(paid)
       paid
     } catch trouble {
@@ -109,7 +117,9 @@ fn read_section(
         for other in others { doubtful.add(kept[other.at].at) }
       }
 
-      run.add_unread(trouble, "{row.cell(columns.client)} {row.cell(columns.service)}")
+      names = "{row.cell(columns.client)} {row.cell(columns.service)}"
+      totals.add_unread(date?.day, trouble, names)
+      run.add_unread(trouble, names)
       continue
     }
 
@@ -206,6 +216,10 @@ fn read_row(row: Row, header: Header, columns: Columns, calendar: Calendar) -> L
   parts.map(((amount, tender)) => {
     Taking { day, minute, client, service, amount: refunds.signed(amount, remarks), tender }
   })
+}
+
+fn has_method(row: Row, columns: Columns) -> Bool {
+  not columns.money.by_tender.is_empty() or tenders.named_in(method_in(row, columns)) is not none
 }
 
 fn method_in(row: Row, columns: Columns) -> Text {
