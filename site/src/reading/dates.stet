@@ -31,9 +31,12 @@ pub fn take_date(edit row: List<Word>, calendar: Calendar, is_date_cell: Bool = 
 
 // Removes the date that a row begins with, whatever else in it looks like one.
 pub fn take_leading(edit row: List<Word>, calendar: Calendar) -> Dated? {
-  at = try row.find_where(it => not words.is_mark(it.text) and read_weekday(it.text) is none)
+  at = try row.find_where(it => not is_filler(it.text))
   take_joined(edit row, at, calendar) else take_spaced(edit row, at, calendar, false)
 }
+
+// Whether a word is a mark or a weekday, which may stand beside a date without adding to it.
+pub fn is_filler(word: Str) -> Bool { words.is_mark(word) or read_weekday(word) is not none }
 
 fn take_joined(edit row: List<Word>, at: Int, calendar: Calendar) -> Dated? {
   if row[at].text.cut('T') is (date, some(clock)) and time.Date.parse(date) is some(parsed) {
@@ -213,25 +216,4 @@ fn dated(written_year: Int?, month: Int, day: Int, calendar: Calendar) -> Dated?
 fn recent_year(month: Int, day: Int, today: Day) -> Int {
   limit = days.date_of(today + 31)
   if (month, day) <= (Int(limit.month), Int(limit.day)) { limit.year } else { limit.year - 1 }
-}
-
-pub type Order = month_first | day_first | unclear | irrelevant
-
-const cell_marks = ascii_set(" \t\r\n,;|\"")
-
-// What a paste's own dates show about their order. One such as 12/14 settles it for them all.
-pub fn order_in(text: Str) -> Order {
-  var order = Order.irrelevant
-  for word in text.split_in(cell_marks) {
-    [by_month, by_day] = [true, false].map(is_month_first => {
-      read_joined(word, Calendar { is_month_first, today: 20_000 })
-    }) else continue
-
-    if by_month == by_day { continue }
-    if by_day is none { return :month_first }
-    if by_month is none { return :day_first }
-    order = :unclear
-  }
-
-  order
 }

@@ -28,10 +28,3 @@ test "a name or a price isn't taken for part of the date" {
 test "a date that can't be is refused" {
   expect read([each("2/30/2026", "13/13/26", "1999-12-31", "2100-01-01", "12.14", "Dec")]) == "none"
 }
-
-test "one date that can only be read one way settles the order" {
-  expect order_in("3/4/26 a\n14/4/26,b") == :day_first
-  expect order_in("3/4/26\t4/14/26") == :month_first
-  expect order_in("3/4/26 5/4/26") == :unclear
-  expect order_in("2026-03-04 4/4/26 3.04") == :irrelevant
-}

@@ -2,6 +2,7 @@
 import ../rules/money { Amount }
 import ../rules/records { Credit }
 import ./amounts
+import ./date_order { Order }
 import ./dates { Calendar, Dated }
 import ./directions { Direction, Step }
 import ./figures { Figure }
@@ -50,7 +51,7 @@ data Line {
 }
 
 pub fn read(text: Str, calendar: Calendar) -> Pasted<Credit> {
-  (above, sections) = sheet.sections(sheet.rows(text), amount_names + outgoing_names)
+  (above, sections) = sections_in(text)
   unnamed = above.map(it => Placed { row: it, columns: none })
   loose = read_rows(unnamed, calendar)
   if sections.is_empty() { return loose }
@@ -60,6 +61,16 @@ pub fn read(text: Str, calendar: Calendar) -> Pasted<Credit> {
   pasted.note_above(above, loose)
   pasted.problems.sort_by(it => it.line)
   pasted
+}
+
+fn sections_in(text: Str) -> (List<Row>, List<Section>) {
+  sheet.sections(sheet.rows(text), amount_names + outgoing_names)
+}
+
+pub fn order_in(text: Str) -> Order {
+  (above, sections) = sections_in(text)
+  if sections.is_empty() { return date_order.of_lines(above) }
+  date_order.of_all(sections.map(it => date_order.of_column(it.rows, it.header.date())))
 }
 
 // A row, and the columns that it's under.

@@ -1,6 +1,7 @@
 // Reads her takings from a paste of a booking app's export, a spreadsheet or plain notes.
 import ../rules/records { Taking }
 import ./amounts
+import ./date_order { Order }
 import ./dates { Calendar }
 import ./day_totals { DayTotals, Paid }
 import ./diary
@@ -42,7 +43,7 @@ pub fn read(
   choices: Choices = Map(),
   card_fees: Set<Column> = Set(),
 ) -> Pasted<Taking> {
-  (above, sections) = sheet.sections(sheet.rows(text), total_names + price_names)
+  (above, sections) = sections_in(text)
   notes = diary.read(above, calendar)
   if sections.is_empty() { return notes }
 
@@ -63,6 +64,18 @@ pub fn read(
   // No one sum describes exports that have different columns.
   if is_mixed { pasted.summed = [] }
   pasted
+}
+
+fn sections_in(text: Str) -> (List<Row>, List<Section>) {
+  sheet.sections(sheet.rows(text), total_names + price_names)
+}
+
+pub fn order_in(text: Str) -> Order {
+  (above, sections) = sections_in(text)
+  if sections.is_empty() { return date_order.of_lines(above) }
+  date_order.of_all(
+    sections.map(it => date_order.of_column(it.rows, date_column(it.header, it.rows)))
+  )
 }
 
 fn ask_once(edit asked: List<Doubt>, column: Column, line: Int?) {
@@ -86,7 +99,7 @@ fn read_section(
   kept = all.filter(it => not ignored.has(it.at) and not fees.has(it.at))
   Section { header, rows, .. } = whole.without(ignored + fees)
 
-  var columns = Columns(header, rows, calendar), doubtful = Set.of(ignored)
+  var columns = Columns(header, rows), doubtful = Set.of(ignored)
   for edit other in columns.money.others {
     other.use = choices.get(kept[other.at])
     if other.use is not none { doubtful.add(kept[other.at].at) }
@@ -147,12 +160,11 @@ data Columns {
   money: MoneyColumns,
 }
 
-fn Columns.new(header: Header, rows: [Row], calendar: Calendar) -> Columns {
+fn Columns.new(header: Header, rows: [Row]) -> Columns {
   note_names = ["status", "type", "event type", "transaction type", "method", "payment method"]
   notes = note_names.filter_map(name => header.find([name]))
   money = MoneyColumns(header, rows)
-  of_visit = header.without(header.all_where(it => words.mentions(it, booking_words)))
-  date = date_column(header, of_visit, rows, calendar)
+  (of_visit, date) = (without_booking(header), date_column(header, rows))
   dated = header.all_where(it => words.mentions(it, ["date"]))
   has_booking_date = dated.any(it => it != date and of_visit.names[it].is_empty())
 
@@ -172,12 +184,29 @@ fn Columns.new(header: Header, rows: [Row], calendar: Calendar) -> Columns {
   }
 }
 
+fn without_booking(header: Header) -> Header {
+  header.without(header.all_where(it => words.mentions(it, booking_words)))
+}
+
 // A date such as Date Booked is used only if the sheet has none for the visit.
-fn date_column(header: Header, of_visit: Header, rows: [Row], calendar: Calendar) -> Int? {
-  first = try header.date()
+fn date_column(header: Header, rows: [Row]) -> Int? {
+  (first, of_visit) = (try header.date(), without_booking(header))
   if not of_visit.names[first].is_empty() { return first }
   columns = visit_names.flat_map(name => of_visit.all_where(it => words.mentions(it, [name])))
-  columns.first_where(column => rows.any(it => has_date(it.cell(column), calendar))) else first
+  columns.first_where(column => holds_dates(header.names[column], rows, column)) else first
+}
+
+// A column such as Service or Appointment may have a shade such as "Toner 9/16" instead.
+fn holds_dates(name: Str, rows: [Row], column: Int) -> Bool {
+  is_for_dates = words.mentions(name, ["date", "day", "time", "start"])
+  if not is_for_dates and words.mentions(name, service_names + ["note", "notes"]) { return false }
+  rows.any(
+    row => date_order.shown_by(calendar => {
+      var (date, rest) = row.date(column, none, calendar)
+      has_time = times.take_time(edit rest) is not none
+      if is_for_dates or has_time or rest.all(it => dates.is_filler(it.text)) { date } else { none }
+    }) is not none
+  )
 }
 
 fn has_date(cell: Str, calendar: Calendar) -> Bool {

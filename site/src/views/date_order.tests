@@ -65,7 +65,7 @@ const layouts: [List<Str>] = [
 test "whatever a service or a description says, she's asked, and her answer gives the day" {
   set_time_limit(120s)
   (box, mention) =
-    (each(0, 1), each("Toner 9/16", "24/7 Fitness", "9/16", "Ref 13/1", "Feb 20 gloss"))
+    (each(0, 1), each("Toner 9/16", "24/7 Fitness", "9/16", "Ref 13/1", "Feb 20th gloss"))
   tab = open_tab("/")
   tab.paste(boxes[1 - box], "1/2 40")
   for layout in layouts[box] {

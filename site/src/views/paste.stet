@@ -3,6 +3,7 @@ import locale
 import widgets/toasts
 import ../analysis
 import ../reading/amounts
+import ../reading/date_order { Order }
 import ../reading/dates { Calendar }
 import ../reading/statement
 import ../reading/takings
@@ -18,14 +19,16 @@ var takings_box = Paste {}
 var statement_box = Paste {}
 var chosen_month_first: Bool? = none
 
-live orders = [dates.order_in(@takings_box.text), dates.order_in(@statement_box.text)]
+live takings_order = takings.order_in(@takings_box.text)
+live statement_order = statement.order_in(@statement_box.text)
+live orders = [@takings_order, @statement_order]
 live known_order = @orders.first_where(it => it is :month_first | :day_first)
 
 live is_month_first =
   @chosen_month_first else @known_order.map(it => it == :month_first) else locale.is_month_first()
 
 // A paste that shows its own order is read that way, since her bank and her app may differ.
-fn calendar_for(order: dates.Order, year: Int?) -> Calendar {
+fn calendar_for(order: Order, year: Int?) -> Calendar {
   month_first = order == :month_first or (order != :day_first and @is_month_first)
   Calendar { is_month_first: month_first, today: analysis.today, year }
 }
