@@ -1,4 +1,11 @@
 import test_tabs { BrowserTab, css }
+import ../reading/dates { Calendar }
+import ../reading/takings
+import ../rules/days
+import ../rules/fixtures { card_fee }
+import ../rules/money
+import ../rules/processor { pay_on_time }
+import ../rules/schedule { Schedule }
 import ../salon { choose_next_day, open_with, read, show }
 
 with test_tabs
@@ -38,4 +45,42 @@ test "a schedule is found once it explains three deposits, and more than half" {
   expect read(tab, ".fits strong") == ["This explains {explained}"]
   tab.click("Close")
   expect says_guess(tab) == [is_guess, is_guess]
+}
+
+// What's shown of the schedule: the delay, the dialog's count, any cutoff, and Outstanding.
+fn mentions(tab: BrowserTab) -> List<Text> {
+  show(tab, "Deposits")
+  cards = read(tab, ".finding")
+  var found = [cards[1]].list() + read(tab, ".axis strong")
+  if not cards[0].contains("Not found") { found.push(cards[0]) }
+  tab.click(css(".finding:first-child"))
+  found.append(read(tab, ".fits"))
+  tab.click("Close")
+  show(tab, "Outstanding")
+  found + read(tab, ".screen")
+}
+
+test "however many deposits fit, too few is a guess wherever it's shown, and her choice never is" {
+  set_time_limit(120s)
+  (fitting, stray) = (each(0..=4), each(0..=4))
+
+  // She has a client on each side of a 5 PM cutoff, from Monday to Thursday.
+  workdays = [1, 2, 3, 4, 8, 9, 10, 11]
+  taken = workdays.map(day => "Feb {day}\n10:00 Ana {40 + 7 * day}\n6:00 Bo {day * day + 20}")
+  payments = takings.read(taken.join("\n"), Calendar { is_month_first: true, today: 20_878 }).items
+  truth =
+    pay_on_time(payments, card_fee, Schedule { cutoff: 17 * 60, delay: 1, rhythm: :with_friday })
+  banked = List.filled_by(fitting + stray, at => {
+    "{days.date_of(truth[at].day)} {money.plain(if at < fitting { truth[at].amount } else { 99_900 })}"
+  })
+
+  tab = open_with(taken.join("\n"), banked.join("\n"))
+  is_guess = fitting < 3 or fitting <= stray
+  for shown in mentions(tab) { expect (shown, shown.contains("guess")) == (shown, is_guess) }
+  if is_guess {
+    show(tab, "Deposits")
+    tab.click(css(".finding:first-child"))
+    tab.click("Use this schedule")
+    for shown in mentions(tab) { expect (shown, shown.contains("guess")) == (shown, false) }
+  }
 }
