@@ -90,6 +90,7 @@ A saved book is checked against the first rule each time that it's loaded, and i
 
 - **Overdue** means more than two business days after the day that a payment was due, by today's date. The page warns if that day is before the first deposit or after the last, or between two successive deposits that are more than seven days apart. A deposit that she has set aside counts for this, and the payment stays overdue.
 - **Schedules.** It tries a cutoff every 15 minutes, delays of up to five days, four ways of treating weekends, and weekly payouts, on the latest 40 deposits. She can overrule it. It knows no bank holidays, and finds their batches as late ones.
+- **A schedule with too little behind it is always called a guess.** That's so unless it explains at least three of the deposits that were tried, and more than half of them. The page says so at the delay, at any cutoff that's shown, in the list of schedules and on Outstanding. One that she chose is never a guess, and she can choose the guessed one as it is.
 - **Groups.** Beyond whole batches, and the rates and instant payouts under "Fees", it tries runs of appointments, and up to two payments missing or released, from as much as 120 days before. Failing that, it offers the scheduled batch if that's within a fifth of the deposit. An outstanding payment of any age can be picked by hand.
 - **A group that's off** can be confirmed, but is never called exact. Its difference counts in her income, on a line of its own. A processor that keeps back part of a payment shows up this way, and not as outstanding.
 - **Cash** stands for anything that skips the processor, such as a transfer or a gift card. A payment with no method, or one that the page doesn't know, is taken to be by card.

@@ -33,6 +33,9 @@ pub live evidence = Evidence(store.book, store.entered_rates)
 pub live trials = discovery.try_all(@evidence)
 pub live best = discovery.best(@trials)
 pub live schedule = store.chosen_schedule else @best?.schedule else schedules.usual
+pub live is_schedule_a_guess =
+  store.chosen_schedule is none and not (@best?.is_convincing(@evidence) else false)
+
 pub live rates = fee_search.with_small_print(store.book, @schedule, store.entered_rates)
 pub live fee = @rates.usual
 pub live fee_hint = fee_search.better_fee(@draft, @schedule, @rates)

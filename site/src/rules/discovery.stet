@@ -107,6 +107,14 @@ pub data Trial { schedule: Schedule, fits: Int, near_misses: Int }
 // schedules, one deposit will often fit by luck, so the first fit counts for little more.
 fn Trial.points(self) -> Int { 2 * @near_misses + 3 * @fits + 5 * max(@fits - 1, 0) }
 
+// With fewer deposits than this to go on, some schedule will fit by luck.
+const least_proof = 3
+
+// Whether a schedule has enough behind it to be called found, and not a guess.
+pub fn Trial.is_convincing(self, evidence: Evidence) -> Bool {
+  @fits >= least_proof and 2 * @fits > evidence.size
+}
+
 // `start` is the position of its first sale.
 data Batch { day: Day, start: Int, count: Int, gross: Cents, net: Cents }
 

@@ -10,9 +10,6 @@ import ./fee_dialog { FeeDialog }
 import ./schedule_dialog { ScheduleDialog }
 import ./wording
 
-// With fewer deposits than this to go on, some schedule will fit by luck.
-const least_proof = 3
-
 live is_known = store.chosen_schedule is not none or analysis.best is not none
 
 pub view Findings() {
@@ -29,13 +26,7 @@ pub view Findings() {
     <Finding
       name="Reaches your bank"
       value={if @is_known { analysis.schedule.show_delay() } else { "Not found" }}
-      detail={
-        if @is_known {
-          Text(analysis.schedule.rhythm.label)
-        } else {
-          "Assuming {analysis.schedule.show_delay()}"
-        }
-      }
+      detail={delay_detail()}
       on.open={@is_trying_schedules = true}
     />
     <Finding
@@ -76,11 +67,20 @@ fn cutoff_detail() -> Text {
   if not @has_times { return "Your takings have no times" }
   if store.chosen_schedule is not none { return "You chose this" }
   best = analysis.best else return "No schedule fits yet"
-  if best.fits < least_proof { return "A guess, until more deposits fit" }
+  if analysis.is_schedule_a_guess { return "A guess, until more deposits fit" }
 
   (earliest, latest) = discovery.cutoff_range(analysis.trials, best)
   if earliest == latest { return "Later payments wait a day" }
   "Or any from {days.show_time(earliest)} to {days.show_time(latest)}"
+}
+
+fn delay_detail() -> Text {
+  if not @is_known {
+    return "Assuming {analysis.schedule.show_delay()}, as a guess"
+  }
+
+  rhythm = analysis.schedule.rhythm.label
+  if analysis.is_schedule_a_guess { "A guess · {rhythm}" } else { rhythm }
 }
 
 fn fee_detail() -> Text {

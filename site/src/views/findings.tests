@@ -5,9 +5,17 @@ with test_tabs
 
 test "the cutoff, the delay and the fee's small print are found" {
   tab = open_salon()
+
+  // Until she has dealt with Jo and with Mom's deposit, the schedule explains only 3 of 8.
+  expect read(tab, ".finding small")[..2]
+    == ["A guess, until more deposits fit", "A guess · Weekends are paid with Friday"]
+  for label in ["Feb 18, $67.51, Exact", "Jo paid cash", "Feb 23, $500.00, No match", "Set aside"] {
+    tab.click(label)
+  }
+
   expect read(tab, ".finding strong")[..3] == ["5:00 PM", "1 business day", "2.6% + $0.15"]
   expect read(tab, ".finding small")[..3] == [
-    "Or any from 4:15 PM to 5:30 PM",
+    "Or any from 4:45 PM to 5:30 PM",
     "Weekends are paid with Friday",
     "Refunds don't return the fee",
   ]
@@ -52,7 +60,6 @@ test "she can try another schedule, use it, and go back" {
   tab = open_salon()
   tab.click(css(".finding:first-child"))
   expect read(tab, ".fits strong") == ["This explains 3 of 8"]
-    and tab.is_disabled("Use this schedule")
   tab.click(css(`[data-tip="6:00 PM and 1 business day: 2"]`))
   expect read(tab, ".fits strong") == ["This explains 2 of 8"]
   tab.type("Delay", "3 days")
@@ -60,6 +67,7 @@ test "she can try another schedule, use it, and go back" {
   expect read(tab, ".finding strong")[..2] == ["6:00 PM", "3 business days"]
 
   tab.click(css(".finding:first-child"))
+  expect tab.is_disabled("Use this schedule")
   tab.click("Go back to the best fit")
   expect read(tab, ".finding strong")[..2] == ["5:00 PM", "1 business day"]
 }

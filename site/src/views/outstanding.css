@@ -4,7 +4,7 @@
 
 .sheet { display: grid; grid-template-columns: minmax(0, 1fr); gap: 0.625rem; }
 .sheet > button { justify-self: start; }
-.sheet > p, h2 { margin: 0; }
+.sheet > p, h2, .guess { margin: 0; }
 .list:empty { display: none; }
 
 header { display: flex; align-items: baseline; justify-content: space-between; gap: 1rem; }

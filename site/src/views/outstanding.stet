@@ -18,6 +18,12 @@ pub view Outstanding() {
     <p>"Card payments that are in no deposit yet. Each amount is what's left after its fee."</p>
   </hgroup>
   <DoubleCounts all={analysis.double_counts}/>
+  if analysis.is_schedule_a_guess {
+    <p class="alert warning guess">
+      "Your payout schedule is a guess, since too few deposits fit it. So what's pending, overdue or held back may be wrong. "
+      "If you know how your processor pays, choose that under Deposits."
+    </p>
+  }
   <div class="lists">
     <section class="sheet overdue">
       <header><h2>"Overdue"</h2><strong>{store.show(analysis.totals.overdue)}</strong></header>

@@ -9,6 +9,7 @@ import ../store
 pub view ScheduleDialog(on.close) {
   var tried = analysis.schedule
   live fits = analysis.trials.first_where(it => it.schedule == @tried)?.fits else 0
+  live is_in_use = @tried == analysis.schedule
 
   fn choose(chosen: Schedule?) {
     store.choose_schedule(chosen)
@@ -30,6 +31,7 @@ pub view ScheduleDialog(on.close) {
       <p class="fits" role="status">
         <strong>"This explains {@fits} of {analysis.evidence.size}"</strong>
         ", to within a cent a payment, before allowing for anything missing or held back."
+        if @is_in_use and analysis.is_schedule_a_guess { " So it's a guess, unless you choose it." }
       </p>
       <footer>
         if store.chosen_schedule is not none {
@@ -38,7 +40,9 @@ pub view ScheduleDialog(on.close) {
           </button>
         }
         <button type="button" on.click={on.close()}>"Close"</button>
-        <button class="primary" disabled={@tried == analysis.schedule}>"Use this schedule"</button>
+        <button class="primary" disabled={@is_in_use and not analysis.is_schedule_a_guess}>
+          "Use this schedule"
+        </button>
       </footer>
     </form>
   </dialog.Dialog>

@@ -7,7 +7,9 @@
 .axis, .scroller { scrollbar-gutter: stable; scrollbar-width: thin; }
 .axis { height: 2.25rem; overflow: hidden; border-bottom: 1px solid var(--border); color: var(--muted-foreground); font-size: 0.75rem; line-height: 2.25rem; }
 .axis .plot > * { position: absolute; translate: -50%; white-space: nowrap; }
-.axis strong { color: var(--foreground); }
+.axis strong { top: 50%; color: var(--foreground); line-height: 1.15; text-align: center; }
+.axis .plot > strong { translate: -50% -50%; }
+.axis small { display: block; color: var(--warning); font-size: inherit; }
 .bank { position: absolute; right: 0; width: calc(var(--bank) - 0.75rem); }
 
 .scroller { max-height: 37rem; overflow: hidden auto; }

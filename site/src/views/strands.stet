@@ -72,6 +72,7 @@ view Axis(hours: Hours) {
   if @cutoff_x is some(x) {
     <strong style.left="{percent(x)}%">
       {days.show_short_time(analysis.schedule.cutoff)}<span class="wide-only">" cutoff"</span>
+      if analysis.is_schedule_a_guess { <small>"a guess"</small> }
     </strong>
   }
 }
