@@ -1,4 +1,4 @@
-import ./pastes { Price, calendar, is_pointed_out, jotted, paid, pick }
+import ./pastes { Price, calendar, is_pointed_out, jotted, outcome, paid, pick }
 import ./takings
 
 test "money that was paid isn't dropped for a word such as declined" {
@@ -54,4 +54,12 @@ test "a line that says that it's still owed is pointed out" {
 test "a fee for calling off is a payment" {
   text = each("Dec 14\nAna no show fee 25", "Date,Price,Type\n12/14,25,Late cancel fee")
   expect paid(text) == [(2_500, :card)]
+}
+
+test "so it is on a row that's marked as called off, where a bare price is skipped" {
+  by_service = "Date,Client,Service,Amount,Status\n12/14,Ana,Cut,60,Completed"
+  expect paid("{by_service}\n12/14,Bo,No-show fee,25,No-show") == [(6_000, :card), (2_500, :card)]
+  expect paid("{by_service}\n12/14,Bo,Cut,80,No-show") == [(6_000, :card)]
+  by_column = "Date,Client,Price,Cancellation Fee,Status\n12/14,Ana,60,,Completed"
+  expect outcome("{by_column}\n12/14,Bo,80,25,Cancelled") == ([6_000, 2_500], [])
 }
