@@ -1,4 +1,4 @@
-import ./pastes { Price, calendar, is_pointed_out, jotted, outcome, paid, pick }
+import ./pastes { Price, Tip, calendar, is_pointed_out, jotted, outcome, paid, pick }
 import ./takings
 
 test "money that was paid isn't dropped for a word such as declined" {
@@ -62,4 +62,74 @@ test "so it is on a row that's marked as called off, where a bare price is skipp
   expect paid("{by_service}\n12/14,Bo,Cut,80,No-show") == [(6_000, :card)]
   by_column = "Date,Client,Price,Cancellation Fee,Status\n12/14,Ana,60,,Completed"
   expect outcome("{by_column}\n12/14,Bo,80,25,Cancelled") == ([6_000, 2_500], [])
+}
+
+const missed: [Str] = ["Canceled", "Cancelled", "Late cancel", "No-show", "NoShow"]
+
+const fee_names: [Str] = [
+  "No-show fee", "Cancellation Fee", "Late cancel fee", "NOSHOW FEE", "No show charge",
+  "Late Cancellation Fee", "Missed appointment fee",
+]
+
+// In these, N is the fee's name, F its amount, P the visit's price and S the status.
+fn row_of(names: Str, cells: Str, drawn: (u8, u8), price: Int, fee: Int) -> Text {
+  filled = "{names}\n{cells}".split_text(",").map(cell => match cell {
+    "N" => pick(drawn.0, fee_names)
+    "S" => pick(drawn.1, missed)
+    "F" => jotted(fee)
+    "P" => jotted(price)
+    else => Text(cell)
+  })
+
+  filled.join(",")
+}
+
+test "a fee for calling off is counted once, or is pointed out, and the price never is" (
+  price: Price,
+  fee: Tip,
+  drawn: (u8, u8),
+) {
+  for (names, cells) in [
+    ("Date,Service,Amount,Status", "12/14,N,F,S"),
+    ("Date,Description,Price,Amount Paid,Booking Status", "12/14,N,P,F,S"),
+    ("Date,Item,Card,Cash,Status", "12/14,N,F,,S"),
+    ("Date,Service,Price,Booking Status,Payment Status", "12/14,N,F,S,Paid"),
+    ("Date,Price,N,Status", "12/14,P,F,S"),
+    ("Date,N,Service,Total,Status", "12/14,F,Cut,P,S"),
+    ("Date,Service,Price,N,Status", "12/14,N,F,F,S"),
+    ("Date,Price,N,Status", "12/14,P,F,No-show (fee charged)"),
+  ] {
+    text = row_of(names, cells, drawn, price, fee)
+    expect (text, outcome(text)) == (text, ([Int(fee)], []))
+  }
+
+  for (names, cells) in [
+    ("Date,Service,Notes,Price,Status", "12/14,Cut,N,P,S"),
+    ("Date,Service,Notes,Price,Status", "12/14,Cut,paid a $25 fee,P,S"),
+    ("Date,Service,Price,Status", "12/14,Cut (no-show fee applies),P,S"),
+    ("Date,Service,Price,Paid,Status", "12/14,N,F,No,S"),
+    ("Date,Price,N,Paid,Status", "12/14,P,F,No,S"),
+    ("Date,Price,N,Status", "12/14,P,50%,S"),
+    ("Date,Price,N,Status", "12/14,P,Yes,S"),
+    ("Date,Price,N,Amount Paid,Status", "12/14,P,F,P,S"),
+    ("Date,Price,N,Late Fee,Status", "12/14,P,F,F,S"),
+  ] {
+    text = row_of(names, cells, drawn, price, fee)
+    expect (text, is_pointed_out(text)) == (text, true)
+  }
+
+  for (names, cells) in [
+    ("Date,Service,Price,Status", "12/14,Consultation fee,P,S"),
+    ("Date,Service,Price,Status", "12/14,No-show fee waived,F,S"),
+    ("Date,Service,Notes,Price,Status", "12/14,Cut,no cancellation fee,P,S"),
+    ("Date,Service,Price,Status", "12/14,N,F,Declined"),
+    ("Date,Service,Price,Booking Status,Payment Status", "12/14,N,F,S,Unpaid"),
+    ("Date,Price,N,Status", "12/14,P,,S"),
+    ("Date,Price,N,Status", "12/14,P,0.00,S"),
+    ("Date,Price,N,Status", "12/14,P,Waived,S"),
+    ("Date,Price,Processing Fee,Status", "12/14,P,F,S"),
+  ] {
+    text = row_of(names, cells, drawn, price, fee)
+    expect (text, outcome(text)) == (text, ([], []))
+  }
 }
