@@ -57,6 +57,18 @@ pub fn in_row(row: Row, columns: MoneyColumns, method: Str) -> List<(Amount, Ten
     .map(it => (Amount.of(it.cents) else fail Trouble.no_amount, it.tender))
 }
 
+// What a row that was called off paid, which is the fee in one column and never its price.
+pub fn fee_alone(row: Row, columns: MoneyColumns, at: Int, method: Str) -> List<(Amount, Tender)> {
+  fee = amounts.read(row.cell(at)) else fail Trouble.may_have_fee
+  says_otherwise = columns.paid is not none
+    or not columns.by_tender.is_empty()
+    or tipped(row, columns) != 0
+    or columns.chosen(:take_off).has(at)
+  if fee < 0 or says_otherwise { fail Trouble.may_have_fee }
+  if tenders.is_split(method) { fail Trouble.split_tender }
+  [(fee, tenders.named_in(method) else :card)]
+}
+
 fn add_tax_and_tips(
   edit parts: List<Part>,
   row: Row,

@@ -57,6 +57,7 @@ pub type Trouble =
   | refunded
   | unclear_sign
   | may_be_unpaid
+  | may_have_fee
   | extra_cells
   | above_names
   | may_be_bank_sum
@@ -101,6 +102,7 @@ pub table reason(trouble: Trouble) -> Text {
   :refunded                 => "was refunded, so it needs a line for the sale and a line for the refund"
   :unclear_sign             => "could be a sale or a refund, so write it like “65” or “refund 65”"
   :may_be_unpaid            => "may not have been paid, so if it was, take out what says otherwise"
+  :may_have_fee             => "was called off but may have a fee, so if one was paid, make that its only amount, and clear its status"
   :extra_cells              => "has more cells than there are column names"
   :above_names              => "is above the column names, so paste it by itself"
   :may_be_bank_sum          => "looks like a total, so if it's a deposit, take out its first word"

@@ -225,7 +225,8 @@ fn is_total(row: Row, columns: Columns, calendar: Calendar) -> Bool {
 fn read_row(row: Row, header: Header, columns: Columns, calendar: Calendar) -> List<Taking> {
   header.check_width(row)
   notes = columns.notes.map(it => Text(row.cell(it))).join(" ")
-  columns.marks.check(row, columns.money.gives_payment(row))
+  (client, service) = (row.cell(columns.client), row.cell(columns.service))
+  call_off_fee = columns.marks.check(row, service, columns.money.gives_payment(row))
 
   (date, beside_date) = row.date(columns.date, columns.weekday, calendar)
   day = sheet.past_day(date, calendar)
@@ -235,13 +236,18 @@ fn read_row(row: Row, header: Header, columns: Columns, calendar: Calendar) -> L
     fail Trouble.no_time
   }
 
-  (client, service) = (row.cell(columns.client), row.cell(columns.service))
   if sums.begins_as_total(row.text) or (minute is none and sums.may_be_sum("{client} {service}")) {
     fail Trouble.may_be_sum
   }
 
   remarks = "{notes} {service} {refund_marks(row, columns)}"
-  parts = payments.in_row(row, columns.money, method_in(row, columns))
+  method = method_in(row, columns)
+  parts = if call_off_fee is some(at) {
+    payments.fee_alone(row, columns.money, at, method)
+  } else {
+    payments.in_row(row, columns.money, method)
+  }
+
   parts.map(((amount, tender)) => {
     Taking { day, minute, client, service, amount: refunds.signed(amount, remarks), tender }
   })
