@@ -1,5 +1,5 @@
 import test_tabs { BrowserTab, css, wait }
-import ../salon { open_salon, open_with, read }
+import ../salon { choose_next_day, open_salon, open_with, read }
 
 with test_tabs
 
@@ -117,4 +117,22 @@ test "just the long gaps in which a payment fell due are named, in any statement
       expect warnings.contains("between Jan {start} and Jan {end},") == (is_gap and has_due)
     }
   }
+}
+
+test "a refund doesn't hide what she's owed" {
+  set_time_limit(120s)
+  tab = open_with(
+    "Feb 9\n10:00 Ana 100\nFeb 11\n10:00 Ana refund 100\nFeb 16\n10:00 Bo 70\n11:00 Cy 60",
+    "Feb 10 Square 97.25\nFeb 12 Square -100.00\nFeb 17 Square 58.29",
+  )
+  choose_next_day(tab)
+  show_outstanding(tab)
+  expect read(tab, "h1") == ["$68.03 is still to reach your bank"]
+  expect read(tab, ".sheet header strong") == ["$68.03", "$0.00"]
+  expect read(tab, ".refunds")
+    == ["$100.00 is still to be taken for refunds.", "Refunds, counted apart: $100.00"]
+  expect not tab.has_text(css("main"), "31.97")
+  tab.click("Income")
+  expect read(tab, "h1") == ["You earned $123.57 after fees"]
+  expect read(tab, ".places dd") == ["$0.00", "$155.54", "$0.00", "$68.03", "$0.00", "−$100.00"]
 }
