@@ -33,6 +33,7 @@ pub live evidence = Evidence(store.book, store.entered_rates)
 pub live trials = discovery.try_all(@evidence)
 pub live best = discovery.best(@trials)
 pub live schedule = store.chosen_schedule else @best?.schedule else schedules.usual
+
 pub live is_schedule_a_guess =
   store.chosen_schedule is none and not (@best?.is_convincing(@evidence) else false)
 
@@ -51,7 +52,9 @@ pub live overdue = @lines.filter(it => it.standing is :overdue(_))
 pub live held_back = @lines.filter(it => standing.days_held(it, @schedule) is not none)
 
 live outstanding = @lines.filter(it => it.is_outstanding()).map(it => it.payment)
-pub live double_counts = @groups.filter_map(it => overlaps.find(it, @outstanding, @schedule, @rates))
+
+pub live double_counts =
+  @groups.filter_map(it => overlaps.find(it, @outstanding, @schedule, @rates))
 
 // No proof covers how the rules are wired together here, so every page test checks these after
 // each event, against what's saved.

@@ -93,7 +93,9 @@ pub fn instant_fee(instant: Rate?, sum: Cents) -> Cents {
 // The least and the most that a group can be worth, if this much is left after any instant fee.
 pub fn before_instant_fee(instant: Rate?, left: Cents) -> (Cents, Cents) {
   require left > 0
-  claim every sum: Int { is_instant_fee(instant, sum, sum - left) == (result.0 <= sum <= result.1) }
+  claim every sum: Int {
+    is_instant_fee(instant, sum, sum - left) == (result.0 <= sum <= result.1)
+  }
 
   kept = 10_000 - (instant else 0)
   ((left * 10_000 - 5_000) / kept + 1, (left * 10_000 + 5_000) / kept)

@@ -60,6 +60,10 @@ spec fn in_bank(line: Line) -> Int {
   if line.standing is :banked(_) { line.payment.taking.amount - line.fee } else { 0 }
 }
 
+spec fn to_come(line: Line) -> Int {
+  if line.payment.taking.amount >= 0 { line.payment.taking.amount - line.fee } else { 0 }
+}
+
 spec fn outstanding_fee(line: Line) -> Int {
   if line.standing is :pending(_) | :overdue(_) { line.fee } else { 0 }
 }
@@ -77,8 +81,10 @@ pub fn add_up(lines: [Line], groups: [Group]) -> Totals {
   claim result.matched
     == lines.sum(it => if it.standing is :matched(_) { it.net() } else { 0 })
       - groups.sum(unconfirmed_instant_fee)
-  claim result.pending == lines.sum(it => if it.standing is :pending(_) { it.net() } else { 0 })
-  claim result.overdue == lines.sum(it => if it.standing is :overdue(_) { it.net() } else { 0 })
+
+  // No refund lowers what she's owed.
+  claim result.pending == lines.sum(it => if it.standing is :pending(_) { to_come(it) } else { 0 })
+  claim result.overdue == lines.sum(it => if it.standing is :overdue(_) { to_come(it) } else { 0 })
   claim result.differences == groups.sum(confirmed_difference)
   claim result.banked == lines.sum(in_bank) + groups.sum(beyond_worth)
 

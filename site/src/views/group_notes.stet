@@ -58,7 +58,11 @@ fn sentence(note: Note, group: Group) -> Text {
     }
     :really_card(payment) => {
       fact = "{whose(payment.taking)} is marked as cash, but would make this exact."
-      if group.deposit.is_confirmed() { "{fact} Changing it here reopens this deposit." } else { fact }
+      if group.deposit.is_confirmed() {
+        "{fact} Changing it here reopens this deposit."
+      } else {
+        fact
+      }
     }
   }
 }
