@@ -28,7 +28,7 @@ Each of these can still give her a wrong figure or lose some typing.
 - **Other rates** are found only on up to three sales of a deposit that's whole batches, or an instant payout. For a batch that came early by itself or over two weeks late, or one with a payment missing, she picks the payments by hand, and for a fourth sale she sets a rate. If she doesn't, three other sales may fit by luck. So may late batches, most of all while her usual fee is wrong, and they're flagged.
 - **An instant payout** is found only if it begins with the first unmatched payment that's due on its day, or the first due later. Its fee has no minimum or fixed part.
 - **A sheet that was added before she named its fee column** keeps her rates, since pasting it again is a repeat.
-- **A refund that the bank debits by itself** stays outstanding and lowers the Overdue total, until she marks it as cash.
+- **A refund that the bank debits by itself** stays outstanding, as still to be taken, until she marks it as cash.
 - **Deleted lines aren't remembered,** so one comes back with an overlapping paste, or from a box that was kept.
 - **Nor are the days that she pasted.** If days are missing between two deposits that are at most seven days apart, their payments are overdue with no warning.
 - **Some lines are taken at their word.** Any line of notes with a name and one figure is a client, even `Rent 300`. `gel 20` under Notes is ignored. A method such as Revolut is a card, and PayPal is cash.
@@ -60,7 +60,7 @@ These are proved, apart from the parts that say they're only tested. *The book* 
 | The page never guesses a rate for a refund, or overrules a stated fee or a rate that she set. This is proved of the step that gives a group its rates. That the search and *Pick by hand* use that step rightly is only tested. | `Terms.of`, in rules/terms.stet |
 | Each fee counts once. Her fees in all are those of every group, with any instant fee, and those on what's outstanding. An instant fee is never part of a difference. | rules/totals.stet |
 | The search only suggests. It adds, alters and removes no payment or deposit, leaves confirmed groups alone, and confirms nothing. | rules/matcher.stet |
-| Her income is her takings, less refunds and fees, plus what confirmed deposits were over or short by. It equals what's in cash, in the bank, matched, pending and overdue. Each payment in the book counts once, and what's in the bank is the sum of the confirmed deposits. | rules/totals.stet |
+| Her income is her takings, less refunds and fees, plus what confirmed deposits were over or short by. It equals what's in cash, in the bank, matched, pending and overdue, less the refunds that are still to be taken. No refund lowers what's pending or overdue. Each payment in the book counts once, and what's in the bank is the sum of the confirmed deposits. | rules/totals.stet |
 | A confirmed difference has a warning whenever one or two outstanding payments, taken by its deposit's day, would make it exact at the group's own usual fee, a stated fee or a rate that she set. A warning names only one or two such outstanding payments. That those do make it exact, the other fees that are tried, and showing the warning are only tested. | rules/double_counts.stet |
 | A day is in a gap in her statement just when the nearest deposits on either side of it are more than seven days apart, and none came on that day. Warning of each gap that an overdue payment fell due in is only tested. | rules/gaps.stet |
 | A date that was read is accepted just when it isn't after today and fits any weekday that was found for it. Finding the date and its weekday, and passing each line through this check, are only tested. | `past_day`, in reading/sheet.stet |
@@ -89,6 +89,7 @@ A saved book is checked against the first rule each time that it's loaded, and i
 ## Where the brief is silent
 
 - **Overdue** means more than two business days after the day that a payment was due, by today's date. The page warns if that day is before the first deposit or after the last, or between two successive deposits that are more than seven days apart. A deposit that she has set aside counts for this, and the payment stays overdue.
+- **Outstanding refunds** are totaled apart from payments, on Outstanding and in Income's "Where it is", and the two are never netted there.
 - **Schedules.** It tries a cutoff every 15 minutes, delays of up to five days, four ways of treating weekends, and weekly payouts, on the latest 40 deposits. She can overrule it. It knows no bank holidays, and finds their batches as late ones.
 - **A schedule with too little behind it is always called a guess.** That's so unless it explains at least three of the deposits that were tried, and more than half of them. The page says so at the delay, at any cutoff that's shown, in the list of schedules and on Outstanding. One that she chose is never a guess, and she can choose the guessed one as it is.
 - **Groups.** Beyond whole batches, and the rates and instant payouts under "Fees", it tries runs of appointments, and up to two payments missing or released, from as much as 120 days before. Failing that, it offers the scheduled batch if that's within a fifth of the deposit. An outstanding payment of any age can be picked by hand.

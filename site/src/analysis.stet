@@ -51,7 +51,7 @@ pub live pending = @lines.filter(it => it.standing is :pending(_))
 pub live overdue = @lines.filter(it => it.standing is :overdue(_))
 pub live held_back = @lines.filter(it => standing.days_held(it, @schedule) is not none)
 
-live outstanding = @lines.filter(it => it.is_outstanding()).map(it => it.payment)
+pub live outstanding = @lines.filter(it => it.is_outstanding()).map(it => it.payment)
 
 pub live double_counts =
   @groups.filter_map(it => overlaps.find(it, @outstanding, @schedule, @rates))

@@ -25,6 +25,9 @@ pub data Totals {
   matched: Cents = 0,
   pending: Cents = 0,
   overdue: Cents = 0,
+  // Those two are sales alone. These are what outstanding refunds will take, as positive numbers.
+  pending_refunds: Cents = 0,
+  overdue_refunds: Cents = 0,
 }
 
 pub fn Totals.all_fees(self) -> Cents { @fees + @instant_fees }
@@ -32,6 +35,8 @@ pub fn Totals.all_fees(self) -> Cents { @fees + @instant_fees }
 pub fn Totals.income(self) -> Cents { @sales - @refunds - @all_fees() + @differences }
 
 pub fn Totals.outstanding(self) -> Cents { @pending + @overdue }
+
+pub fn Totals.outstanding_refunds(self) -> Cents { @pending_refunds + @overdue_refunds }
 
 // What a group's payments come to, before any instant fee.
 spec fn worth(group: Group) -> Int {
@@ -64,6 +69,10 @@ spec fn to_come(line: Line) -> Int {
   if line.payment.taking.amount >= 0 { line.payment.taking.amount - line.fee } else { 0 }
 }
 
+spec fn to_go(line: Line) -> Int {
+  if line.payment.taking.amount < 0 { line.fee - line.payment.taking.amount } else { 0 }
+}
+
 spec fn outstanding_fee(line: Line) -> Int {
   if line.standing is :pending(_) | :overdue(_) { line.fee } else { 0 }
 }
@@ -81,17 +90,32 @@ pub fn add_up(lines: [Line], groups: [Group]) -> Totals {
   claim result.matched
     == lines.sum(it => if it.standing is :matched(_) { it.net() } else { 0 })
       - groups.sum(unconfirmed_instant_fee)
+  claim result.differences == groups.sum(confirmed_difference)
+  claim result.banked == lines.sum(in_bank) + groups.sum(beyond_worth)
 
   // No refund lowers what she's owed.
   claim result.pending == lines.sum(it => if it.standing is :pending(_) { to_come(it) } else { 0 })
   claim result.overdue == lines.sum(it => if it.standing is :overdue(_) { to_come(it) } else { 0 })
-  claim result.differences == groups.sum(confirmed_difference)
-  claim result.banked == lines.sum(in_bank) + groups.sum(beyond_worth)
+  claim result.pending_refunds
+    == lines.sum(it => if it.standing is :pending(_) { to_go(it) } else { 0 })
+  claim result.overdue_refunds
+    == lines.sum(it => if it.standing is :overdue(_) { to_go(it) } else { 0 })
 
   // Every cent of income is in just one place.
   claim result.sales - result.refunds - result.fees - result.instant_fees + result.differences
-    == result.cash + result.banked + result.matched + result.pending + result.overdue
-  claim result.income() == result.cash + result.banked + result.matched + result.outstanding()
+    == result.cash
+      + result.banked
+      + result.matched
+      + result.pending
+      + result.overdue
+      - result.pending_refunds
+      - result.overdue_refunds
+  claim result.income()
+    == result.cash
+      + result.banked
+      + result.matched
+      + result.outstanding()
+      - result.outstanding_refunds()
 
   var totals = Totals {}
   for at, group in groups {
@@ -179,6 +203,8 @@ fn Totals.add(edit self, line: Line) {
     :cash => @cash += line.net()
     :banked(_) => @banked += line.net()
     :matched(_) => @matched += line.net()
+    :pending(_) if amount < 0 => @pending_refunds -= line.net()
+    :overdue(_) if amount < 0 => @overdue_refunds -= line.net()
     :pending(_) => @pending += line.net()
     :overdue(_) => @overdue += line.net()
   }

@@ -97,6 +97,12 @@ view Places(sums: Totals) {
           <dd>{store.show(amount_in(place, sums))}</dd>
         </div>
       }
+      if sums.outstanding_refunds() > 0 {
+        <div>
+          <dt><span class="swatch"></span>"Refunds still to be taken"</dt>
+          <dd>{store.show(-sums.outstanding_refunds())}</dd>
+        </div>
+      }
     </dl>
   </section>
 }

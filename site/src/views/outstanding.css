@@ -11,6 +11,9 @@ header { display: flex; align-items: baseline; justify-content: space-between; g
 h2, header strong { font: 600 1.35rem var(--font-heading); }
 .overdue:has(li) header { color: var(--destructive); }
 
+.refunds { font-weight: 600; }
+.sheet > .refunds { text-align: end; }
+
 .list small { white-space: normal; }
 .who { font-weight: 500; text-align: start; cursor: pointer; }
 .who:hover { text-decoration: underline; }

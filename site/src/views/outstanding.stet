@@ -4,6 +4,7 @@ import widgets/toasts
 import ../analysis
 import ../rules/days { Day }
 import ../rules/gaps
+import ../rules/money { Cents }
 import ../rules/standing { Line, grace_days }
 import ../store
 import ./double_counts { DoubleCounts }
@@ -12,10 +13,15 @@ import ./wording
 
 fn due(line: Line) -> Day { line.payment.taking.due(analysis.schedule) }
 
+live has_sales = analysis.outstanding.any(it => it.taking.amount > 0)
+
 pub view Outstanding() {
   <hgroup class="lead">
     <h1>{headline()}</h1>
     <p>"Card payments that are in no deposit yet. Each amount is what's left after its fee."</p>
+    if @has_sales and analysis.totals.outstanding_refunds() > 0 {
+      <p class="refunds">"{refunds_text()}."</p>
+    }
   </hgroup>
   <DoubleCounts all={analysis.double_counts}/>
   if analysis.is_schedule_a_guess {
@@ -27,6 +33,7 @@ pub view Outstanding() {
   <div class="lists">
     <section class="sheet overdue">
       <header><h2>"Overdue"</h2><strong>{store.show(analysis.totals.overdue)}</strong></header>
+      <Refunds cents={analysis.totals.overdue_refunds}/>
       if analysis.overdue.is_empty() {
         <p class="muted">"Nothing is overdue."</p>
       } else {
@@ -59,6 +66,7 @@ pub view Outstanding() {
     </section>
     <section class="sheet pending">
       <header><h2>"Pending"</h2><strong>{store.show(analysis.totals.pending)}</strong></header>
+      <Refunds cents={analysis.totals.pending_refunds}/>
       <p class="muted">
         if analysis.pending.is_empty() {
           "Nothing is on its way."
@@ -77,13 +85,19 @@ pub view Outstanding() {
 }
 
 fn headline() -> Text {
-  if analysis.overdue.is_empty() and analysis.pending.is_empty() { return "Nothing is outstanding" }
-  total = analysis.totals.outstanding()
-  if total < 0 {
-    return "{store.show(-total)} is still to be taken for refunds"
-  }
+  if analysis.outstanding.is_empty() { return "Nothing is outstanding" }
+  if not @has_sales { return refunds_text() }
+  "{store.show(analysis.totals.outstanding())} is still to reach your bank"
+}
 
-  "{store.show(total)} is still to reach your bank"
+fn refunds_text() -> Text {
+  "{store.show(analysis.totals.outstanding_refunds())} is still to be taken for refunds"
+}
+
+view Refunds(cents: Cents) {
+  if cents > 0 {
+    <p class="refunds">"Refunds, counted apart: {store.show(cents)}"</p>
+  }
 }
 
 view HeldBack() {

@@ -136,3 +136,16 @@ test "a refund doesn't hide what she's owed" {
   expect read(tab, "h1") == ["You earned $123.57 after fees"]
   expect read(tab, ".places dd") == ["$0.00", "$155.54", "$0.00", "$68.03", "$0.00", "−$100.00"]
 }
+
+test "pending and overdue each have their own refunds" {
+  tab = open_with("Feb 16\nAna 70\nBo refund 10\nFeb 27\nCy 60\nDi refund 25", "")
+  show_outstanding(tab)
+  expect read(tab, "h1, header strong, .refunds") == [
+    "$126.32 is still to reach your bank",
+    "$35.00 is still to be taken for refunds.",
+    "$68.03",
+    "Refunds, counted apart: $10.00",
+    "$58.29",
+    "Refunds, counted apart: $25.00",
+  ]
+}
