@@ -151,3 +151,7 @@ test "a Paid column that only says whether or when isn't an amount" {
 test "a price with nothing under Amount Paid is pointed out" {
   expect is_pointed_out(row_of("Price,Amount Paid", "65,"))
 }
+
+test "a tip isn't added again where the price is called Fee" {
+  expect paid(row_of("Fee,Tip,Amount Paid", "65,10,75")) == [(7_500, :card)]
+}
