@@ -155,3 +155,38 @@ test "a price with nothing under Amount Paid is pointed out" {
 test "a tip isn't added again where the price is called Fee" {
   expect paid(row_of("Fee,Tip,Amount Paid", "65,10,75")) == [(7_500, :card)]
 }
+
+const fee_titles: [Str] = ["Fee", "Fees", "Fee ($)", "Fee Amount"]
+
+test "whatever the price is called, a row that adds up is what was paid, or is pointed out" (
+  price: Price,
+  extras: (Tip, Tip?),
+  title: u8,
+) {
+  (tip, tax) = (Int(extras.0), Int(extras.1 else 0))
+  all = price + tip + tax
+  top: List<(Text, Int)> = [("Tip", tip), ("Tax", tax)]
+  for rest in [
+    [(pick(title, paid_titles), all)].list(),
+    [(Text("Amount"), all)].list(),
+    [(Text("Total"), all)].list(),
+    [(Text("Card"), all), (Text("Cash"), 0)].list(),
+  ] {
+    for name in fee_titles + ["Subtotal", "Service Fee", "Rate", "Service"] {
+      text = sheet_of([(Text(name), Int(price))].list() + top + rest)
+      if fee_titles.has(name) or not is_pointed_out(text) {
+        expect (text, card_and_cash(text)) == (text, (all, 0))
+      }
+    }
+  }
+}
+
+test "a fee shows where the tip is only if the row adds up with it" {
+  expect paid(row_of("Fee,Tip,{each("Amount Paid", "Total")}", "65,10,65")) == [(7_500, :card)]
+  expect paid(row_of("Price,Fee,Tip,Amount Paid", "60,5,10,75")) == [(7_500, :card)]
+  expect paid(row_of("Fee,Retail,Tip,Amount Paid", "45,20,10,75")) == [(7_500, :card)]
+  expect paid(row_of("Fee,Tip,Amount Paid", "2.10,10,65")) == [(7_500, :card)]
+  expect paid(row_of("{each("Duration", "Net", "Card Fee")},Tip,Amount Paid", "55,10,65"))
+    == [(7_500, :card)]
+  expect paid(row_of("Fee,Tip,Price", "10,10,20")) == [(3_000, :card)]
+}
