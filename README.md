@@ -193,7 +193,7 @@ A column is passed over if its name shows that it isn't a client's money, as Boo
 
 A column is also asked about if its figure may be a payment that's left blank, or the part that the ways of paying lack of their total. A cell that's to be added or taken off has to hold one amount, so `10%` and `2 gels at 20` are pointed out.
 
-**A sheet's tips.** A tip is added to its row's payment, and to the card part if the row has both, unless the total or the price shows that it's already included. A total is taken to include the tips, unless it's just the price with its tax and discount. A card tip goes on the card, and a cash tip beside a card payment is a cash payment of its own. A tip that's given only as a percentage is pointed out.
+**A sheet's tips.** A tip is added to its row's payment, and to the card part if the row has both, unless the total or the price shows that it's already included. A Fee or a Subtotal stands for the price on a row that adds up with it, and so does what was bought, beside the ways of paying. A total is taken to include the tips, unless it's just the price with its tax and discount. A card tip goes on the card, and a cash tip beside a card payment is a cash payment of its own. A tip that's given only as a percentage is pointed out.
 
 **Called off.** A row that's canceled, declined or unpaid is pointed out, and not skipped, if it also gives an amount as paid or is marked Paid. So is one with No under Paid, and any line of notes with an amount and such a word, or with "owes". A fee for calling off is a payment, unless it's waived, declined or unpaid. On a sheet's canceled or no-show row, that's the row's amount if its service is just such a fee, and it's the figure alone under a column such as Cancellation Fee, never the price. The row is pointed out if it only hints at a fee, or if such a column isn't one amount or stands beside a tip or a column for what was paid.
 

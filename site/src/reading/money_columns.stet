@@ -54,6 +54,8 @@ pub data MoneyColumns {
   tips: List<(Int, Tender?)>,
   tip_total: Int?,
   tip_percent: Int?,
+  // Those such as Fee, which are taken for the price only on a row that adds up with them.
+  possible_prices: List<Int> = [],
   // How many were sold, if the amount may be only the price of one.
   quantities: List<Int> = [],
   // Every column in which a number might be money.
@@ -132,6 +134,11 @@ pub fn MoneyColumns.new(header: Header, rows: [Row]) -> MoneyColumns {
     })
   }
 
+  if not is_bare
+      or not words.mentions(price.map(it => header.names[it]) else "", ["price", "cost"]) {
+    found.possible_prices = header.without(read).all_where(may_be_price)
+  }
+
   if is_bare and price is some(at) and may_be_for_one(header, at) {
     found.quantities = header.all_where(it => words.mentions(it, ["qty", "quantity"]))
   }
@@ -153,6 +160,11 @@ pub fn MoneyColumns.chosen(self, use: Use) -> List<Int> {
 pub fn MoneyColumns.gives_payment(self, row: Row) -> Bool {
   columns = [@paid] + @by_tender.map(it => some(it.0))
   columns.any(it => (amounts.read(row.cell(it)) else 0) != 0)
+}
+
+// A Fee may be what she charged as well as what the processor kept, though a Card Fee can't.
+fn may_be_price(name: Str) -> Bool {
+  words.spelled(name).filter(it => not plain_words.has(it)) is ["fee" | "fees" | "subtotal"]
 }
 
 // An Amount or a Total Price is for the whole row, and so is a Price beside a Unit Price.

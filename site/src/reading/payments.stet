@@ -43,14 +43,15 @@ pub fn in_row(row: Row, columns: MoneyColumns, method: Str) -> List<(Amount, Ten
     fail Trouble.unplaced_money
   }
 
-  add_tax_and_tips(edit parts, row, columns, others, tips, method)
+  owed = bill(row, columns, others, parts.sum(it => it.cents), tips)
+  add_tax_and_tips(edit parts, row, columns, others, tips, owed, method)
   paid = parts.sum(it => it.cents)
   if not columns.by_tender.is_empty() and paid.abs() < due.abs() { fail Trouble.unplaced_money }
 
-  unplaced = unplaced_columns(row, columns, others, paid, tips.sum())
+  unplaced = unplaced_columns(row, columns, others, paid, tips.sum(), owed)
   doubtful = others.filter(it => unplaced.has(it) or it.use == some(:take_off))
   placed = extras_in(row, others.filter(it => not doubtful.has(it)))
-  beyond = bill(row, columns).map(it => paid - tips.sum() - it - placed) else 0
+  beyond = owed.map(it => paid - tips.sum() - it - placed) else 0
   apply_choices(edit parts, row, doubtful, method, beyond)
   parts
     .filter(it => it.cents != 0)
@@ -75,19 +76,20 @@ fn add_tax_and_tips(
   columns: MoneyColumns,
   others: [OtherColumn],
   tips: Tips,
+  owed: Cents?,
   method: Str,
 ) {
   (written, total) = (parts.sum(it => it.cents), stated(row, columns.total))
 
   // The card is charged for the tax too, and anything but a bare price usually has it already.
   lacks_tax = if columns.by_tender.is_empty() {
-    columns.amount == columns.price
+    columns.amount == columns.price and owed is none
   } else {
     written + tips.sum() + (stated(row, columns.tax) else 0) == total
   }
 
   tax = if lacks_tax { row.amount(columns.tax) } else { 0 }
-  included = tips_included(row, columns, others, written + tax, tips)
+  included = tips_included(row, columns, others, written + tax, tips, owed)
 
   main = main_tender(parts, method)
   add(edit parts, tax + tips.plain - included.plain, main)
@@ -141,11 +143,31 @@ fn stated(row: Row, column: Int?) -> Cents? {
   if cents == 0 { none } else { cents }
 }
 
-// What the client owed before any tip.
-fn bill(row: Row, columns: MoneyColumns) -> Cents? {
-  if columns.price == columns.amount { return none }
-  (tax, discount) = (stated(row, columns.tax) else 0, stated(row, columns.discount) else 0)
-  (try stated(row, columns.price)) + tax - discount.abs()
+// What the client owed before any tip. A figure such as a Fee is part of that only if the row adds
+// up to what's `written` with it, and not without it.
+fn bill(
+  row: Row,
+  columns: MoneyColumns,
+  others: [OtherColumn],
+  written: Cents,
+  tips: Tips,
+) -> Cents? {
+  price = if columns.price == columns.amount { none } else { stated(row, columns.price) }
+  var prices = [price].filter_map(it => it)
+  for column in columns.possible_prices {
+    figure = stated(row, column) else continue
+    prices.append([figure, figure + (price else 0)])
+  }
+
+  // Beside the ways of paying, she isn't asked about what was bought, which may be the whole price.
+  unchosen = others.filter(it => it.use is none)
+  bought = extras_in(row, unchosen.filter(it => it.is_purchase))
+  if price is none and bought != 0 and not columns.by_tender.is_empty() { prices.push(bought) }
+
+  adjustment = (stated(row, columns.tax) else 0) - (stated(row, columns.discount) else 0).abs()
+  bare = [0, tips.sum(), tips.sum() - tips.cash].map(tip => written - tip - adjustment)
+  fitting = prices.first_where(it => bare.has(it) or bare.has(it + extras_in(row, unchosen)))
+  (try (fitting else price)) + adjustment
 }
 
 // What may have been charged on top of that.
@@ -183,9 +205,10 @@ fn tips_included(
   others: [OtherColumn],
   paid: Cents,
   tips: Tips,
+  owed: Cents?,
 ) -> Tips {
   if tips.sum() == 0 { return tips }
-  (owed, total) = (bill(row, columns), stated(row, columns.total))
+  total = stated(row, columns.total)
   choices = [tips, Tips { ..tips, cash: 0 }, Tips {}]
 
   // The price doesn't overrule a final total, which can lack only a tip that was handed to her.
@@ -218,6 +241,7 @@ fn unplaced_columns(
   others: [OtherColumn],
   paid: Cents,
   tips: Cents,
+  owed: Cents?,
 ) -> List<OtherColumn> {
   is_by_tender = not columns.by_tender.is_empty()
   repeated = [paid, paid - tips, stated(row, columns.price) else 0]
@@ -232,8 +256,8 @@ fn unplaced_columns(
   has_total = stated(row, columns.total) is not none
   is_included = if has_total and (columns.is_total_final or is_by_tender) {
     true
-  } else if bill(row, columns) is some(owed) {
-    beyond = paid - tips - owed
+  } else if owed is some(bare) {
+    beyond = paid - tips - bare
     beyond == unplaced.sum(it => it.money_in(row)) or (has_total and columns.is_price_whole)
   } else {
     has_total and paid != tips

@@ -174,7 +174,9 @@ test "whatever the price is called, a row that adds up is what was paid, or is p
   ] {
     for name in fee_titles + ["Subtotal", "Service Fee", "Rate", "Service"] {
       text = sheet_of([(Text(name), Int(price))].list() + top + rest)
-      if fee_titles.has(name) or not is_pointed_out(text) {
+
+      // With only Collected for an amount, the names aren't known as a sheet's.
+      if (fee_titles.has(name) and rest[0].0 != "Collected") or not is_pointed_out(text) {
         expect (text, card_and_cash(text)) == (text, (all, 0))
       }
     }
