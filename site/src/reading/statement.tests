@@ -322,3 +322,8 @@ test "a description isn't a status, and a pending row isn't a title" {
   expect credits("{names}\n12/16,Pending Solutions,72.90") == ["Dec 16 72.90 Pending Solutions"]
   expect read("12/16 Square 40.00 Pending\n{names}", calendar).problems.map(it => it.line) == [1]
 }
+
+test "an instant transfer to her debit card is a deposit" {
+  text = "Dec 17 Square Instant Transfer to debit card 105.29\nDec 18 Debit card purchase Sally Beauty 45.10"
+  expect credits(text) == ["Dec 17 105.29 Square Instant Transfer to debit card"]
+}
