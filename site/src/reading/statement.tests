@@ -327,3 +327,41 @@ test "an instant transfer to her debit card is a deposit" {
   text = "Dec 17 Square Instant Transfer to debit card 105.29\nDec 18 Debit card purchase Sally Beauty 45.10"
   expect credits(text) == ["Dec 17 105.29 Square Instant Transfer to debit card"]
 }
+
+const senders: [Str] = ["Square Instant Transfer", "SUMUP XFER", "Stripe cash out", "Instant pay"]
+
+const her_cards: [Str] = [
+  "debit card",
+  "Debit",
+  "your debit card",
+  "Visa Debit 4412",
+  "linked business debit card",
+]
+
+// In these, # is her card.
+const spending: [Str] = [
+  "# purchase Sally Beauty", "Sally Beauty #", "Sally Beauty charged to #", "Transfer from #",
+  "Transfer to Jo with #", "Transfer to Jo #", "Withdrawal, transfer to #",
+]
+
+test "with no signs, what's sent to her card comes in, and what's spent with it goes out" (
+  rows: List<(Bool, u8, u8, pastes.Price)>,
+) {
+  for (names, layout) in [("My bank", "12/16 @ #"), ("Date\tDescription\tAmount", "12/16\t@\t#")] {
+    lines = rows.map(((is_out, wording, card, cents)) => {
+      memo = if is_out {
+        pastes.pick(wording, spending)
+      } else {
+        "{pastes.pick(wording, senders)} to #"
+      }
+
+      layout
+        .replace("#", money.plain(cents))
+        .replace("@", memo.replace("#", pastes.pick(card, her_cards)))
+    })
+
+    pasted = read("{names}\n{lines.join("\n")}", calendar)
+    expect (lines, pasted.items.map(it => Int(it.amount)), pasted.problems)
+      == (lines, rows.filter(it => not it.0).map(it => Int(it.3)), [])
+  }
+}
