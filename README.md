@@ -203,7 +203,7 @@ A column is also asked about if its figure may be a payment that's left blank, o
 1. A sign, a column for money in or out, or a type such as Deposit, Withdrawal, Debit or D.
 2. The running balance, with or without column names. A row that lowers it by its own amount is money going out, whether the newest or the oldest comes first. Where a balance is given only now and then, it settles up to eight rows at a time, if they fit it in just one way.
 3. A dash before the amount, if other rows have a plus.
-4. If the paste has no signs, a heading such as Withdrawals above the row, or a word such as Purchase in it.
+4. If the paste has no signs, a heading such as Withdrawals above the row, or a word such as Purchase or Debit in it. A transfer to her debit card isn't spending.
 
 **Where nothing shows the direction, a row stays a deposit,** and she has to set it aside. That's so for unsigned spending in a paste with no balances, just after rows that weren't copied, or on the oldest row, which has no balance before it.
 

@@ -33,7 +33,21 @@ pub fn of_wording(text: Str) -> Direction? {
   plain = words.simplified(text).replace("credit card", "card")
   leads_out = plain.cut(' ').0 is "withdrawal" | "debit" and not plain.starts_with("debit card")
   if not leads_out and words.mentions(plain, in_words) { return :money_in }
-  if words.mentions(plain, out_words) { :money_out } else { none }
+  spending = if is_sent_to_card(plain) { plain.replace(" debit", "") } else { plain }
+  if words.mentions(spending, out_words) { :money_out } else { none }
+}
+
+const sending_words: [Str] = ["transfer", "xfer", "instant", "cash out", "sent"]
+
+const card_words: [Str] = [
+  "a", "the", "my", "your", "linked", "bank", "business", "visa", "mastercard",
+]
+
+// In "Instant Transfer to debit card", the card is where the money went, and not how it was spent.
+fn is_sent_to_card(plain: Str) -> Bool {
+  (before, some(after)) = plain.cut_last_text(" to ") else return false
+  words.mentions(before, sending_words)
+    and after.words().list().first_where(it => not card_words.has(it)) == some("debit")
 }
 
 pub fn of_type(text: Str) -> Direction? {
