@@ -171,3 +171,10 @@ test "a date that her year doesn't have, or hasn't reached, is pointed out" {
   pasted = takings.read(text, Calendar { ..march, year: 2027 })
   expect pasted.items == [] and pasted.problems.last()?.line == 3
 }
+
+test "a heading may have its weekday after its date" {
+  notes = "Feb 16 (Tue)\n9:00 Ana 60\n2/17 Wed\n11:00 Bo 80"
+  expect filed(notes) == ["2027-02-16", "2027-02-17"] and pointed_out(notes) == []
+  wrong = notes.replace("Wed", "Tue")
+  expect filed(wrong) == ["2027-02-16"] and pointed_out(wrong) == [3, 4]
+}
