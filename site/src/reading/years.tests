@@ -109,6 +109,16 @@ test "a recent date whose weekday fits is read" (day: PastDay) {
   }
 }
 
+test "a heading whose weekday fits is read, wherever that's written" (day: PastDay, before: Bool) {
+  that_day = Calendar { ..march, today: day }
+  above = if before { "Feb 1 2020\n" } else { "" }
+  for wording in with_weekday + ["N/D W", "D M, W.", "**M D (W)**", "M D - W:", "M D [W]"] {
+    text = "{above}{written(wording, day, days.weekday(day))}\n9:00 Ana 65"
+    pasted = takings.read(text, that_day)
+    expect (text, pasted.items.map(it => Int(it.day)), pasted.problems) == (text, [Int(day)], [])
+  }
+}
+
 test "every line under a weekday that doesn't fit is pointed out, until the next date" {
   notes = "Mon Jan 5\nAna 65\nJan 5 Bo 40\nCy 1/5 30\nDi 20\nWeds Jan 6\nEd 50\n- Thu Flo 10"
   expect filed(notes) == ["2027-01-06"] and pointed_out(notes) == [1, 2, 3, 4, 5, 8]
