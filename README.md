@@ -151,7 +151,7 @@ These must always hold:
 - What the statement shows as money going out is never a deposit.
 - Adding a paste never discards a line that was pointed out.
 
-**Days.** A line that begins with a date has that day. In notes, a line with only a date is a heading for those under it, until a line names another day or could be a heading that can't be read. The lines after that are pointed out. So is one under a heading that has another date further along, as in `Ana color 7/1 85`, and `April 25` if that's over two weeks from the day before, since it may be a client. `1/2 head` isn't a date. A sheet's Date Booked or Created date is used only if it has no date for the visit or the payment.
+**Days.** A line that begins with a date has that day. In notes, a line with only a date, and perhaps its weekday before or after it, is a heading for those under it, until a line names another day or could be a heading that can't be read. The lines after that are pointed out. So is one under a heading that has another date further along, as in `Ana color 7/1 85`, and `April 25` if that's over two weeks from the day before, since it may be a client. `1/2 head` isn't a date. A sheet's Date Booked or Created date is used only if it has no date for the visit or the payment.
 
 **Days or months first.** Only the lines' own dates decide this. In a sheet, those are under its Date. With no column names, they're the dates that begin lines, or else any further along if there's no heading. One such as 12/14 settles it for its box. If they could all be read two ways, she's asked, and until she answers they go by the other box's dates, or else by her browser.
 

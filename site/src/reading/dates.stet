@@ -73,6 +73,7 @@ pub fn may_be_client(row: [Word]) -> Bool {
   first_names.has(words.lower_at(row, 0))
     and number(words.lower_at(row, 1)) is some(10..=31)
     and not is_long_year(bare_at(row, 2))
+    and weekday_beside(row, 0, 2) is none
 }
 
 // Whether a row has something like 2/30 or "Feb 30", which was meant for a date and isn't one.

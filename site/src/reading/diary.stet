@@ -26,7 +26,7 @@ pub fn read(rows: [Row], calendar: Calendar) -> Pasted<Taking> {
     minute = take_time(line, edit rest, is_late)
     if minute is none and states_sum(rest) { continue }
     if own is :sure(date) { pasted.note_date(date) }
-    if own is :sure(date) and minute is none and rest.all(it => words.is_mark(it.text)) {
+    if own is :sure(date) and minute is none and headings.adds_nothing(rest, date) {
       heading = Heading { date }
       run.add_heading()
       _ = sheet.fitting_day(date) catch trouble { pasted.note(row, trouble) }

@@ -31,6 +31,14 @@ pub fn take_day(edit line: List<Word>, heading: Heading?, calendar: Calendar) ->
   if is_sure { :sure(under(heading, date)) } else { :doubtful }
 }
 
+// Whether the rest of a line has only marks and its date's weekday, so that the line is a heading.
+pub fn adds_nothing(rest: [Word], date: Dated) -> Bool {
+  rest.all(word => {
+    weekday = dates.read_weekday(word.text) else return words.is_mark(word.text)
+    weekday == date.weekday
+  })
+}
+
 // A line that repeats its heading's date has that heading's weekday.
 fn under(heading: Heading?, date: Dated) -> Dated {
   above = heading else return date
