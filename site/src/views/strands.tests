@@ -1,5 +1,5 @@
-import test_tabs { css }
-import ../salon { open_salon, read }
+import test_tabs { BrowserTab, css }
+import ../salon { choose_next_day, open_salon, open_with, read, the_day }
 
 with test_tabs
 
@@ -29,4 +29,26 @@ test "the cutoff is drawn between the payments on either side of it" {
   cutoff = tab.bounding_box(css(".cutoff")).x
   expect tab.bounding_box(css("[data-tip^=Hal]")).x < cutoff
   expect tab.bounding_box(css("[data-tip^=Kim]")).x > cutoff
+}
+
+// The least room between two of the labels above the picture, in pixels.
+fn least_gap(tab: BrowserTab) -> F64 {
+  boxes = tab.bounding_boxes(css(".axis .plot > *, .axis .bank"))
+  var least = 1_000.0
+  for at, a in boxes {
+    for b in boxes[at + 1..] {
+      least = min(least, max(a.x - b.x - b.width, b.x - a.x - a.width))
+    }
+  }
+
+  least
+}
+
+test "the hours above a short day stand apart on a phone" {
+  set_time_limit(120s)
+  tab = open_with(the_day, "Feb 17 Square 252.79")
+  choose_next_day(tab)
+  tab.resize(390, 800)
+  expect read(tab, ".axis .plot > *").size >= 3
+  expect least_gap(tab) >= 8.0
 }
