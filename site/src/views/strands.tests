@@ -52,3 +52,20 @@ test "the hours above a short day stand apart on a phone" {
   expect read(tab, ".axis .plot > *").size >= 3
   expect least_gap(tab) >= 8.0
 }
+
+test "the hours and the cutoff stand apart, whatever her day and however wide the window" {
+  set_time_limit(120s)
+  (first, last) = each(("9:00", "2:00"), ("7:00", "8:30 PM"), ("0:10", "11:30 PM"))
+  tab = open_with("Feb 16\n{first} Ana 60\n{last} Bo 80", "Feb 17 Square 136.06")
+  for cutoff in ["10:45 AM", "12:45 PM", "4:15 PM", "midnight"] {
+    tab.click(css(".finding:first-child"))
+    tab.type("Cutoff", cutoff)
+    tab.click("Use this schedule")
+    for width in [360, 390, 560, 660, 920, 1_000, 1_280] {
+      tab.resize(width, 800)
+      labels = read(tab, ".axis .plot > *")
+      expect (cutoff, width, labels, labels.size > 1 and least_gap(tab) >= 6.0)
+        == (cutoff, width, labels, true)
+    }
+  }
+}
