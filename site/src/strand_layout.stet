@@ -34,10 +34,24 @@ pub fn Hours.x(self, minute: Int) -> Int {
 
 pub fn Hours.has(self, minute: Int) -> Bool { @first * 60 <= minute <= @last * 60 }
 
-// Some hours to label, few enough that their labels fit on a phone.
-pub fn Hours.marks(self) -> List<Int> {
+// How far apart two labels have to be, in a wide plot and in one as narrow as a phone's.
+pub table Width | room: Int {
+  wide | 170
+  narrow | 370
+}
+
+// Some hours to label, each with room from the others and from the cutoff's label.
+pub fn Hours.marks(self, cutoff_x: Int?, width: Width) -> List<Int> {
   step = (@last - @first).ceil_div(4)
-  List.filled_by((@last - @first) / step + 1, at => (@first + at * step) * 60)
+  var taken = [cutoff_x].filter_map(it => it), found = List<Int>()
+  for at in 0..=4 {
+    minute = min(@first + at * step, @last) * 60
+    if taken.any(it => (it - @x(minute)).abs() < width.room) { continue }
+    taken.push(@x(minute))
+    found.push(minute)
+  }
+
+  found
 }
 
 // The lines and the deposits have to be in order of day.

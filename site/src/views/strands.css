@@ -6,6 +6,7 @@
 /* The axis keeps the same room for a scroll bar as the days do, so that their hours line up. */
 .axis, .scroller { scrollbar-gutter: stable; scrollbar-width: thin; }
 .axis { height: 2.25rem; overflow: hidden; border-bottom: 1px solid var(--border); color: var(--muted-foreground); font-size: 0.75rem; line-height: 2.25rem; }
+.axis .plot { container-type: inline-size; }
 .axis .plot > * { position: absolute; translate: -50%; white-space: nowrap; }
 .axis strong { top: 50%; color: var(--foreground); line-height: 1.15; text-align: center; }
 .axis .plot > strong { translate: -50% -50%; }
@@ -62,6 +63,18 @@ path.selected { stroke-width: 2; opacity: 0.95; }
 .legend { display: flex; flex-wrap: wrap; gap: 0.25rem 1.1rem; margin: 0; padding: 0.625rem 0.875rem; border-top: 1px solid var(--border); color: var(--muted-foreground); font-size: 0.75rem; list-style: none; }
 .legend li { display: flex; align-items: center; gap: 0.4rem; margin: 0; }
 .legend .dot { width: 11px; }
+
+@container (width > 26rem) {
+  .axis .if-narrow { display: none; }
+}
+
+@container (width <= 26rem) {
+  .axis .if-wide { display: none; }
+}
+
+@container (width <= 12rem) {
+  .axis strong > span { display: none; }
+}
 
 @media (max-width: 56rem) {
   .scroller { max-height: 22rem; }

@@ -5,7 +5,7 @@ import ../rules/days
 import ../rules/records { DepositId }
 import ../selection
 import ../store
-import ../strand_layout { Bundle, Dot, Hours }
+import ../strand_layout { Bundle, Dot, Hours, Width }
 import ./payment_dialog
 import ./wording
 
@@ -63,10 +63,11 @@ pub view Strands() {
 }
 
 view Axis(hours: Hours) {
-  for minute in hours.marks() {
-    // The cutoff's label takes the place of any that it would cover.
-    if (hours.x(minute) - (@cutoff_x else -1_000)).abs() > 150 {
-      <span style.left="{percent(hours.x(minute))}%">{days.show_short_time(minute)}</span>
+  for width in Width.all {
+    for minute in hours.marks(@cutoff_x, width) {
+      <span class="if-{width.name}" style.left="{percent(hours.x(minute))}%">
+        {days.show_short_time(minute)}
+      </span>
     }
   }
   if @cutoff_x is some(x) {
