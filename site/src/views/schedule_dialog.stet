@@ -72,7 +72,9 @@ view HeatMap(edit tried: Schedule) {
     }
     <span></span>
     <div class="hours">
-      for hour in 9..=21 by 3 {
+      // A map that begins in the night has less room for each hour.
+      step = if @first_cutoff < 7 * 60 { 6 } else { 3 }
+      for hour in 9..=21 by step {
         span = minutes_per_day - @first_cutoff + cutoff_step
         <small style.left="{(hour * 60 - @first_cutoff + cutoff_step / 2) * 1_000 / span / 10}%">
           {days.show_short_time(hour * 60)}

@@ -31,9 +31,9 @@ test "the cutoff is drawn between the payments on either side of it" {
   expect tab.bounding_box(css("[data-tip^=Kim]")).x > cutoff
 }
 
-// The least room between two of the labels above the picture, in pixels.
-fn least_gap(tab: BrowserTab) -> F64 {
-  boxes = tab.bounding_boxes(css(".axis .plot > *, .axis .bank"))
+// The least room between any two labels, in pixels.
+fn least_gap(tab: BrowserTab, labels: Str = ".axis .plot > *, .axis .bank") -> F64 {
+  boxes = tab.bounding_boxes(css(labels))
   var least = 1_000.0
   for at, a in boxes {
     for b in boxes[at + 1..] {
@@ -67,5 +67,16 @@ test "the hours and the cutoff stand apart, whatever her day and however wide th
       expect (cutoff, width, labels, labels.size > 1 and least_gap(tab) >= 6.0)
         == (cutoff, width, labels, true)
     }
+  }
+}
+
+test "so do the hours under the map of schedules" {
+  set_time_limit(120s)
+  tab = open_with(the_day, "Feb 17 Square 252.79")
+  tab.resize(360, 800)
+  tab.click(css(".finding:first-child"))
+  for cutoff in ["12:15 AM", "6:45 AM", "7:00 AM", "5:00 PM"] {
+    tab.type("Cutoff", cutoff)
+    expect least_gap(tab, labels: ".hours small") >= 6.0
   }
 }
