@@ -9,7 +9,8 @@ const not_paid: [Str] = ["void", "voided", "declined", "failed", "unpaid", "not 
 const called_off: List<Str> = no_visit + not_paid
 
 const fee_words: [Str] = ["fee", "fees", "charge"]
-const fee_reasons: List<Str> = no_visit + ["cancellation", "cancelation", "late", "missed"]
+const fee_statuses: List<Str> = no_visit + ["cancellation", "cancelation", "missed"]
+const fee_reasons: List<Str> = fee_statuses + ["late"]
 
 fn is_called_off(text: Str) -> Bool {
   is_fee = words.mentions(text, ["fee"]) and not words.mentions(text, ["no fee", "fee waived"])
@@ -34,7 +35,7 @@ fn names_fee(text: Str) -> Bool { has_fee(text) and words.mentions(text, fee_rea
 // "No-show fee" is, and "Cut (no-show fee applies)" isn't.
 fn is_only_fee(service: Str) -> Bool {
   known = fee_words + fee_reasons + ["no", "show", "appointment", "for"]
-  names_fee(service) and words.spelled(service).all(it => known.has(it))
+  has_fee(service) and words.spelled(service).all(it => known.has(it))
 }
 
 fn hints_at_fee(cell: Str) -> Bool {
@@ -64,7 +65,7 @@ pub fn Marks.check(self, row: Row, service: Str, has_payment: Bool) -> Int? {
     or flag is "yes" | "y" | "true" | "1"
     or statuses.any(it => it is "paid" | "partially paid")
 
-  may_have_fee = words.mentions(status, no_visit)
+  may_have_fee = words.mentions(status, fee_statuses)
     and not words.mentions(status, not_paid + ["no fee", "no charge"])
     and not words.mentions(row.text, ["waived"])
   fees = @fees.filter(it => may_have_fee and not is_nothing(row.cell(it)))

@@ -98,6 +98,8 @@ test "a fee for calling off is counted once, or is pointed out, and the price ne
     ("Date,N,Service,Total,Status", "12/14,F,Cut,P,S"),
     ("Date,Service,Price,N,Status", "12/14,N,F,F,S"),
     ("Date,Price,N,Status", "12/14,P,F,No-show (fee charged)"),
+    ("Date,Price,N,Status", "12/14,P,F,Late Cancellation"),
+    ("Date,Service,Amount,Status", "12/14,Fee,F,S"),
   ] {
     text = row_of(names, cells, drawn, price, fee)
     expect (text, outcome(text)) == (text, ([Int(fee)], []))
