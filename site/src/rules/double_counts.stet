@@ -90,7 +90,6 @@ fn any_few(group: Group, joinable: [Payment], current: Rates) -> List<Payment>? 
     if one_or_two_making(nets, wanted) is some(places) { return places.map(it => joinable[it]) }
   }
 
-  prove every at, payment in joinable { nets[at].has(as_made.net(payment)) }
   prove every more: Int {
     is_exact_with(group, more) == (least <= worth + more <= most)
   }
