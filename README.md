@@ -153,7 +153,7 @@ These must always hold:
 
 **Days.** A line that begins with a date has that day. In notes, a line with only a date, and perhaps its weekday before or after it, is a heading for those under it, until a line names another day or could be a heading that can't be read. The lines after that are pointed out. So is one under a heading that has another date further along, as in `Ana color 7/1 85`, and `April 25` if that's over two weeks from the day before, since it may be a client. `1/2 head` isn't a date. A sheet's Date Booked or Created date is used only if it has no date for the visit or the payment.
 
-**Days or months first.** Only the lines' own dates decide this. In a sheet, those are under its Date. With no column names, they're the dates that begin lines, or else any further along if there's no heading. One such as 12/14 settles it for its box. If they could all be read two ways, she's asked, and until she answers they go by the other box's dates, or else by her browser.
+**Days or months first.** Only the lines' own dates decide this. In a sheet, those are under its Date. With no column names, they're the dates that begin lines, or else any further along that aren't under a heading. One such as 12/14 settles it for its box. If they could all be read two ways, she's asked, and until she answers they go by the other box's dates, or else by her browser.
 
 **Years.** If a box has dates with no year, she can choose one year for them all. Until she does, each is the latest that's no more than a month from now. Her choices for a box last until it's emptied or she opens a file in it. Under a sheet's Date, `16 Feb 26` has its year.
 

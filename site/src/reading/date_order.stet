@@ -17,21 +17,22 @@ pub fn of_column(rows: [Row], column: Int?) -> Order {
 }
 
 // With no column names, the surest dates are those that begin a line. One further along isn't the
-// line's own if it's under a heading.
-pub fn of_lines(rows: [Row]) -> Order {
-  var leading = List<Order>(), further = List<Order>(), has_heading = false
+// line's own if it's under a heading, which notes have and a statement doesn't.
+pub fn of_lines(rows: [Row], are_notes: Bool) -> Order {
+  var leading = List<Order>(), further = List<Order>(), is_under_heading = false
   for row in rows {
     line = row.loose_words()
     if of_leading(line) is some(order) {
       leading.push(order)
-      has_heading = has_heading or is_only_date(line)
-    } else if shown_by(calendar => first_date(line, calendar)) is some(order) {
+      if are_notes and is_only_date(line) { is_under_heading = true }
+    } else if not is_under_heading
+        and shown_by(calendar => first_date(line, calendar)) is some(order) {
       further.push(order)
     }
   }
 
   order = of_all(leading)
-  if order == :irrelevant and not has_heading { of_all(further) } else { order }
+  if order == :irrelevant { of_all(further) } else { order }
 }
 
 // "24/7 Fitness 02/01/2027" begins with a date in one order, but has a fuller one in the other.

@@ -21,8 +21,13 @@ test "a line's own date may be dressed up, or come after its name" {
 }
 
 test "a date that's spelled out leaves nothing to settle" {
-  text = each("Feb 16\nAna toner 9/16 60", "Feb 16 24/7 Fitness 30", "2027-02-16T09:00 9/16 60")
-  expect order_in(text) == :irrelevant
+  expect order_in(each("Feb 16 24/7 Fitness 30", "2027-02-16T09:00 9/16 60")) == :irrelevant
+  expect takings.order_in("Feb 16\nAna toner 9/16 60") == :irrelevant
+}
+
+test "a date further along is the line's own above a heading, and anywhere in a statement" {
+  expect order_in("Ana 3/2 60\nFeb 16\nBo 80") == :unclear
+  expect statement.order_in("Feb 16 2027\nSquare 3/2 60") == :unclear
 }
 
 test "it's the visit's date that settles it, and not the booking's" {

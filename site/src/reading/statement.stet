@@ -69,7 +69,7 @@ fn sections_in(text: Str) -> (List<Row>, List<Section>) {
 
 pub fn order_in(text: Str) -> Order {
   (above, sections) = sections_in(text)
-  if sections.is_empty() { return date_order.of_lines(above) }
+  if sections.is_empty() { return date_order.of_lines(above, false) }
   date_order.of_all(sections.map(it => date_order.of_column(it.rows, it.header.date())))
 }
 

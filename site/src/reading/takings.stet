@@ -72,7 +72,7 @@ fn sections_in(text: Str) -> (List<Row>, List<Section>) {
 
 pub fn order_in(text: Str) -> Order {
   (above, sections) = sections_in(text)
-  if sections.is_empty() { return date_order.of_lines(above) }
+  if sections.is_empty() { return date_order.of_lines(above, true) }
   date_order.of_all(
     sections.map(it => date_order.of_column(it.rows, date_column(it.header, it.rows)))
   )
