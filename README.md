@@ -23,6 +23,11 @@ Next week, choose *Paste more*. Lines that you already have aren't added twice. 
 
 Each of these can still give her a wrong figure or lose some typing.
 
+- **Money that's counted twice** has no warning if it takes three or more payments to explain a confirmed difference, or if the payment is still marked as cash, dated after the deposit, or suggested for another one. Nor has it if some of the group paid another rate and the payment wasn't due on that day. A warning may also fit by luck, since prices repeat.
+- **A schedule that's called found can still be wrong,** as when takings have no times or some cash is marked as card. A guessed one still decides what's pending, overdue and held back. There's one schedule for the whole book, so after a change of schedule her earlier payments may show as held back.
+- **Some exact groups aren't found:** two held payments that are released together, one with twenty unmatched payments after it, some late batches with payments missing, a batch at the usual rate that's a full two weeks late, and a late or carried-over batch with the only refund that returned its fee. She can pick all but the last by hand. With weekly payouts, entering a second rate can stop the page from finding her usual fee.
+- **A deposit that lacks a whole day's batch** is a plain match, though that day's payments are overdue.
+- **Held back** is net of any refund that was taken late.
 - **Part of a payment that's kept back** is a confirmed difference, which lowers her income. It isn't outstanding, and the deposit that releases it matches nothing.
 - **Monthly bills, and fees that are rounded on a day's total,** leave differences.
 - **Other rates** are found only on up to three sales of a deposit that's whole batches, or an instant payout. For a batch that came early by itself or over two weeks late, or one with a payment missing, she picks the payments by hand, and for a fourth sale she sets a rate. If she doesn't, three other sales may fit by luck. So may late batches, most of all while her usual fee is wrong, and they're flagged.
@@ -32,6 +37,11 @@ Each of these can still give her a wrong figure or lose some typing.
 - **Deleted lines aren't remembered,** so one comes back with an overlapping paste, or from a box that was kept.
 - **Nor are the days that she pasted.** If days are missing between two deposits that are at most seven days apart, their payments are overdue with no warning.
 - **Some lines are taken at their word.** Any line of notes with a name and one figure is a client, even `Rent 300`. `gel 20` under Notes is ignored. A method such as Revolut is a card, and PayPal is cash.
+- **Some lines are misread, with no warning.** In notes, `80 + 10 tip (cash)` is all cash, `$20 x2` is $20, a sale that mentions a refund is one, and `1h30` or `rebook 10am` replaces the time. In a sheet, a column such as Cancelled that says Yes is ignored, a status of just Cancellation counts the price, and ditto marks can merge two rows. A printed statement's checks and daily balances can be deposits, and so can a row of type D if another row has a sign.
+- **Some lines get the wrong day.** `Today`, `17.02` and `Feb 17 total 80` don't begin a new one, and a Last Visit Date or Payout Date wins if it's a sheet's first. With no column names, a shade or a shop such as `24/7` is taken for a line's date if it begins the line, comes before a statement's real date, or is on a line with no other date and no heading.
+- **A tip beside an Amount Paid is added to it** if no price shows that it's included. That's so once she ignores a price under a name such as Service Fee, or says that Fee is the card fee.
+- **A fee for calling off** is skipped with its row unless the row or its column calls it a fee or a charge.
+- **The same visit is added again** from a source with other names or none, and so is a client such as `@bea` from her own download.
 - **A date with no year and no weekday** is a recent one until she chooses a year. If she adds it first and chooses afterward, it's added again, and she has to delete the first.
 - **A bare sum, or a day's Card or Cash, is still a payment** if it leaves out the tips, has an unnamed payment in it, or comes above its clients.
 - **An evening with nothing before it** is the morning, as in a day whose first line is `7:00` or `5:30-7:00`. So is `7:00` in a sheet.
@@ -61,7 +71,7 @@ These are proved, apart from the parts that say they're only tested. *The book* 
 | Each fee counts once. Her fees in all are those of every group, with any instant fee, and those on what's outstanding. An instant fee is never part of a difference. | rules/totals.stet |
 | The search only suggests. It adds, alters and removes no payment or deposit, leaves confirmed groups alone, and confirms nothing. | rules/matcher.stet |
 | Her income is her takings, less refunds and fees, plus what confirmed deposits were over or short by. It equals what's in cash, in the bank, matched, pending and overdue, less the refunds that are still to be taken. No refund lowers what's pending or overdue. Each payment in the book counts once, and what's in the bank is the sum of the confirmed deposits. | rules/totals.stet |
-| A confirmed difference has a warning whenever one or two outstanding payments, taken by its deposit's day, would make it exact at the group's own usual fee, a stated fee or a rate that she set. A warning names only one or two such outstanding payments. That those do make it exact, the other fees that are tried, and showing the warning are only tested. | rules/double_counts.stet |
+| A confirmed difference has a warning whenever one or two outstanding payments, taken by its deposit's day, would make it exact at the group's own usual fee, a stated fee or a rate that she set. A warning names only one or two such outstanding payments. That those do make it exact, the other fees that are tried, and that the page asks this of every group and shows the answer, are only tested. | rules/double_counts.stet |
 | A day is in a gap in her statement just when the nearest deposits on either side of it are more than seven days apart, and none came on that day. Warning of each gap that an overdue payment fell due in is only tested. | rules/gaps.stet |
 | A date that was read is accepted just when it isn't after today and fits any weekday that was found for it. Finding the date and its weekday, and passing each line through this check, are only tested. | `past_day`, in reading/sheet.stet |
 | A paste of her own never becomes part of the example, which is erased without asking. | store.stet |
@@ -75,8 +85,9 @@ These are proved, apart from the parts that say they're only tested. *The book* 
 A saved book is checked against the first rule each time that it's loaded, and isn't shown if it breaks it.
 
 **These are only tested:**
-- Reading pasted text, which covers the rest of "How a paste is read", her choices of year and columns, stated fees, and leaving out repeats. The tests draw what was really paid, write it down in many ways, and expect the same money back. Some have columns with misleading or made-up names.
+- Reading pasted text, which covers the rest of "How a paste is read", the order of its dates, her choices of year and columns, stated fees, and leaving out repeats. The tests draw what was really paid, write it down in many ways, and expect the same money back. Some have columns with misleading or made-up names.
 - Finding the schedule, the fee and the groups. The tests compare them with a pretend processor's, and with two weeks that were worked out by hand.
+- Calling a schedule a guess, which is read back from each place that shows it, with from none to four deposits that fit and that don't.
 - Finding other rates, in late batches too, and instant payouts, and offering them only if they're exact. The choice of rates is compared with trying every choice, and the rest with the pretend processor.
 - That the page passes the saved book through those rules. After each event in a page test, four claims in analysis.stet check its totals and lists against what's saved.
 - Reading the day and time that she types, refusing a correction that has a bad one, and telling which parts she changed.
@@ -95,7 +106,7 @@ A saved book is checked against the first rule each time that it's loaded, and i
 - **Groups.** Beyond whole batches, and the rates and instant payouts under "Fees", it tries runs of appointments, and up to two payments missing or released, from as much as 120 days before. Failing that, it offers the scheduled batch if that's within a fifth of the deposit. An outstanding payment of any age can be picked by hand.
 - **A group that's off** can be confirmed, but is never called exact. Its difference counts in her income, on a line of its own. A processor that keeps back part of a payment shows up this way, and not as outstanding.
 - **Cash** stands for anything that skips the processor, such as a transfer or a gift card. A payment with no method, or one that the page doesn't know, is taken to be by card.
-- **Pasted lines.** One with no figures in it is passed over. One that's dated after today is refused. A sheet's canceled or unpaid row is skipped, and so is money going out of the bank, so a refund that's debited by itself stays outstanding. A time from 1:00 to 6:59 with no AM or PM is in the afternoon. In notes, one from 7:00 to 8:59 with no AM, PM or leading zero is in the evening if an earlier line of that day is at noon or later. A payment is a repeat if its day, time, client and amount match one that's saved.
+- **Pasted lines.** One with no figures in it is passed over. One that's dated after today is refused. A sheet's canceled or unpaid row is skipped, apart from any fee for calling off, and so is money going out of the bank, so a refund that's debited by itself stays outstanding. A time from 1:00 to 6:59 with no AM or PM is in the afternoon. In notes, one from 7:00 to 8:59 with no AM, PM or leading zero is in the evening if an earlier line of that day is at noon or later. A payment is a repeat if its day, time, client and amount match one that's saved.
 
 ## Money that may be counted twice
 

@@ -1,5 +1,7 @@
 # Reviews
 
+Each review describes the page as it was then. Bugs 1 and 2 of each have since been mended, and so have the skipped transfer to a debit card and the refund that hid overdue money. For bug 3 of the second, the search is the same, but a schedule with too little behind it is called a guess. README.md's limits have the bugs that remain.
+
 ## January 9, 2027
 
 I read all the code, and drove the page from page tests that aren't committed, some in Chromium. I tried about 90 pastes of notes, sheets and statements, the page's own download, corrections, two tabs, a full store, damaged saves, a phone's width, and made-up books of up to five years. Nothing panicked, in these or in reading 150,000 random pastes, and no group that was called exact failed to add up. Correcting a day or time did as the ticket says. With three rates, instant payouts and nothing confirmed, a change took up to about 4 s in a year's book, and about 7 s in one of five years.
