@@ -36,8 +36,8 @@ pub fn Hours.has(self, minute: Int) -> Bool { @first * 60 <= minute <= @last * 6
 
 // How far apart two labels have to be, in a wide plot and in one as narrow as a phone's.
 pub table Width | room: Int {
-  wide | 170
-  narrow | 370
+  wide          | 170
+  narrow        | 370
 }
 
 // Some hours to label, each with room from the others and from the cutoff's label.
