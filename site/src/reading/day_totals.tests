@@ -101,6 +101,10 @@ test "a total is of its own way of paying, and a bare figure may be of any" {
   }
 }
 
+test "a payment called Cards is no more a client than one called Card" {
+  expect outcome("Dec 15\nEve 10 cash\n{each("Card", "Cards")} 9\nCash 19").1 == []
+}
+
 test "her total isn't added while one of that day's clients is left out" {
   above = "Dec 15\nAna 60\nEve 40 cash\nBo 80 (10 tip)\nCard 20"
   expect outcome("{above}\nCard 150\nTips 10\nDec 16\nCard 150")

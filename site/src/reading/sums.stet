@@ -118,7 +118,11 @@ fn Run.may_add_up_to(self, cents: Cents) -> Bool {
 
 // "=" and "Card" are nobody's name.
 fn is_named(text: Str) -> Bool {
-  text.words().list().any(it => not words.is_mark(it) and tenders.named_in(it) is none)
+  text.words().list().any(word => {
+    not words.is_mark(word)
+      and tenders.named_in(word) is none
+      and not words.mentions(word, ["cards"])
+  })
 }
 
 const bank_words: [Str] = [
