@@ -84,6 +84,12 @@ test "a figure that the total has already is counted once, beside others that it
   }
 }
 
+test "she's asked about a row that adds up both with its tip and without it" {
+  text = row_of("Price,Retail,Loyalty,Tip,Total", "20,31,1.27,2.54,52.27")
+  expect paid(text, [("Retail", :add), ("Loyalty", :take_off)]) == [(5_227, :card)]
+  expect paid(text, [("Retail", :add), ("Loyalty", :add)]) == [(5_481, :card)]
+}
+
 test "a choice that one row needs doesn't double another's" {
   text = row_of("Price,Retail,Total", "65,20,85\n12/15,Bo,65,20,65")
   expect paid(text, [("Retail", :add)]) == [(8_500, :card), (8_500, :card)]
