@@ -202,7 +202,7 @@ A column is passed over if its name shows that it isn't a client's money, as Boo
 - *Take it off* makes that payment smaller, whatever the figure's sign, unless the price and the total show that it has come off already. A row is pointed out if that's more than was paid.
 - *Ignore it* gives what deleting the column gives.
 
-A column is also asked about if its figure may be a payment that's left blank, or the part that the ways of paying lack of their total. A cell that's to be added or taken off has to hold one amount, so `10%` and `2 gels at 20` are pointed out.
+A column is also asked about if its figure may be a payment that's left blank, or the part that the ways of paying lack of their total, or if taking it off would show that the total has the tip. A cell that's to be added or taken off has to hold one amount, so `10%` and `2 gels at 20` are pointed out.
 
 **A sheet's tips.** A tip is added to its row's payment, and to the card part if the row has both, unless the total or the price shows that it's already included. A Fee or a Subtotal stands for the price on a row that adds up with it, and so does what was bought, beside the ways of paying. A total is taken to include the tips, unless it's just the price with its tax and discount. A card tip goes on the card, and a cash tip beside a card payment is a cash payment of its own. A tip that's given only as a percentage is pointed out.
 

@@ -43,13 +43,17 @@ pub fn in_row(row: Row, columns: MoneyColumns, method: Str) -> List<(Amount, Ten
     fail Trouble.unplaced_money
   }
 
-  owed = bill(row, columns, others, parts.sum(it => it.cents), tips)
+  written = parts.sum(it => it.cents)
+  owed = bill(row, columns, others, written, tips)
   add_tax_and_tips(edit parts, row, columns, others, tips, owed, method)
   paid = parts.sum(it => it.cents)
   if not columns.by_tender.is_empty() and paid.abs() < due.abs() { fail Trouble.unplaced_money }
 
   unplaced = unplaced_columns(row, columns, others, paid, tips.sum(), owed)
-  doubtful = others.filter(it => unplaced.has(it) or it.use == some(:take_off))
+  added_tips = if owed is none { 0 } else { paid - written }
+  doubtful = others.filter(
+    it => unplaced.has(it) or it.use == some(:take_off) or may_hide_tips(it, row, added_tips)
+  )
   placed = extras_in(row, others.filter(it => not doubtful.has(it)))
   beyond = owed.map(it => paid - tips.sum() - it - placed) else 0
   apply_choices(edit parts, row, doubtful, method, beyond)
@@ -264,6 +268,16 @@ fn unplaced_columns(
   }
 
   if is_included { [] } else { unplaced }
+}
+
+// A total that seems to have a figure and lack the tips may instead have the tips, less that
+// figure.
+fn may_hide_tips(column: OtherColumn, row: Row, added_tips: Cents) -> Bool {
+  column.use is none
+    and column.kind == :unknown
+    and not column.is_purchase
+    and added_tips != 0
+    and 2 * column.money_in(row) == added_tips
 }
 
 // Adds each column's figure or takes it off, as she chose. If some of those changes come to just
