@@ -71,6 +71,12 @@ pub fn choose_next_day(tab: BrowserTab) {
   tab.click("Use this schedule")
 }
 
+pub fn open_next_day(taken: Str, banked: Str) -> BrowserTab {
+  tab = open_with(taken, banked)
+  choose_next_day(tab)
+  tab
+}
+
 pub fn open_fees(tab: BrowserTab) { tab.click(css(".finding:nth-child(3)")) }
 
 pub fn add_rate(tab: BrowserTab, name: Str, percent: Str) {

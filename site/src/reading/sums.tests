@@ -162,3 +162,9 @@ test "a sum may have tips, refunds, both ways of paying and several days in it" 
   expect outcome("Date,Client,Card,Cash\n12/15,Ana,65,10\n12/16,Bo,,20\n12/16,,65,30").1 == [4]
   expect outcome("Date,Client,Card,Cash\n12/15,Ana,65,10\n12/15,,75,").1 == []
 }
+
+test "a bare sum may have a Tips line in it, and may reach past a day's Card total" {
+  expect outcome("Feb 16\n9:00 Ana 60\nTips 10\n70") == ([6_000, 1_000], [4])
+  expect outcome("Feb 16\n9:00 Ana 60\n11:00 Bo 80\nFeb 17\n9:00 Cy 50\nCard 50\n190")
+    == ([6_000, 8_000, 5_000], [6, 7])
+}

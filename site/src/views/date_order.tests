@@ -96,3 +96,12 @@ test "a line's own date settles the order for both boxes, whatever else is on it
     }
   }
 }
+
+test "each box that shows its own order is read that way, and she isn't asked" {
+  tab = open_tab("/")
+  tab.paste("Your takings", "13/02/2027 Ana 60\n01/02/2027 Bo 80")
+  tab.paste("Your bank deposits", "02/15/2027 Square 58.29\n02/01/2027 Square 77.77")
+  expect read(tab, ".understood strong")
+    == ["2 payments, Feb 1 to Feb 13, 2027", "2 deposits, Feb 1 to Feb 15, 2027"]
+  expect not tab.is_visible("3 April")
+}

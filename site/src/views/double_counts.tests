@@ -165,3 +165,17 @@ test "where the search can't reach the payment, she's told to pick it by hand" {
   for label in ["Pick by hand", "Di's $50.00", "Confirm these"] { tab.click(label) }
   expect read(tab, ".verdict .badge") == ["Exact", "Confirmed"]
 }
+
+test "a warning names the payment that was due, and only counts many others of its amount" {
+  set_time_limit(120s)
+  tab = confirmed_anyway(the_day, "Feb 17 Square 301.34")
+  paste_more(
+    tab,
+    "Feb 16\n3:00 Di 50\nFeb 15\n9:00 Ed 50\n10:00 Flo 50\n11:00 Gus 50\n12:00 Hal 50",
+  )
+  for shown in warnings(tab) {
+    expect shown == [
+      "Di's $50.00 of Feb 16 is outstanding, but would make the confirmed $301.34 deposit of Feb 17 exact. That money may be counted twice. 4 others are for the same amount.",
+    ]
+  }
+}

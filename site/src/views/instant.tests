@@ -122,3 +122,21 @@ test "Undo takes back her percentage, and Income's columns for it" {
   expect read(tab, "tbody td")
     == ["February 2027", "$260.00", "$0.00", "−$7.21", "$0.00", "$252.79"]
 }
+
+test "a late batch at another rate, an instant payout and a plain match are told apart" {
+  set_time_limit(120s)
+  tab = open_with_rates(
+    "{the_day.replace("Feb 16", "Feb 12")}\nFeb 17\n9:00 Di 50\n11:00 Ed 65",
+    "Feb 16 Square 252.07\nFeb 17 Square 47.70\nFeb 18 Square 63.16",
+  )
+  expect read(tab, ".progress p") == ["3 left to confirm, and 2 of those need a look."]
+  expect receipt(tab) == ["Exact", "Fees at 2.6% + $0.15 −$4.98", "Bo at Card on file −$2.95"]
+  expect read(tab, ".note") == ["Payments that were due on Mon Feb 15 came 1 day late."]
+  tab.click("Feb 17, $47.70, Exact")
+  expect read(tab, ".payments .client") == ["Di"]
+  expect receipt(tab) == ["Exact", "Fees at 2.6% + $0.15 −$1.45", "Instant payout at 1.75% −$0.85"]
+  tab.click("Feb 18, $63.16, Exact")
+  expect read(tab, ".payments .client") == ["Ed"] and read(tab, ".note") == []
+  tab.click("Income")
+  expect read(tab, "h1") == ["You earned $362.93 after fees"]
+}

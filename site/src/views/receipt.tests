@@ -1,5 +1,5 @@
 import test_tabs { css, open_tab }
-import ../salon { open_salon, open_with, read }
+import ../salon { open_next_day, open_salon, open_with, read, the_day }
 
 with test_tabs
 
@@ -118,4 +118,38 @@ test "two tabs keep each other's work, and Undo can't erase the other's" {
   second.click("Confirm")
   expect read(first, ".deposit.confirmed strong") == ["$189.48", "$160.41"]
   expect first.is_disabled("Undo")
+}
+
+test "a deposit that's short by a round sum may have a payment that was written down too high" {
+  tab = open_next_day(the_day, "Feb 17 Square 243.05")
+  expect read(tab, ".verdict .badge, .note") == [
+    "$9.74 short",
+    "A payment that was written down $10.00 too high would explain the difference.",
+  ]
+}
+
+test "a refund that's in no deposit may be taken later, and has no button to mark it as cash" {
+  tab = open_next_day("{the_day}\n3:00 Di refund 40", "Feb 17 Square 252.79")
+  expect read(tab, ".verdict .badge, .note")
+    == ["Exact", "Di's $40.00 refund isn't in this or any other deposit. It may be taken later."]
+  expect tab.count(css(".note button")) == 0
+}
+
+test "a deposit from before her takings says so" {
+  tab = open_next_day(the_day, "Feb 10 Square 99.00")
+  expect read(tab, ".no-group")
+    == ["This came before your takings begin. Paste earlier ones, or set it aside."]
+}
+
+test "Undo takes back just the last 50 changes" {
+  set_time_limit(120s)
+  tab = open_next_day(the_day, "Feb 17 Square 252.79")
+  for _ in 0..26 {
+    tab.click("Confirm")
+    tab.click("Reopen")
+  }
+
+  for _ in 0..50 { tab.click("Undo") }
+  expect tab.is_disabled("Undo") and read(tab, ".verdict .badge") == ["Exact"]
+  expect read(tab, ".finding small")[0] == "You chose this"
 }

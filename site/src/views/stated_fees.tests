@@ -78,3 +78,26 @@ test "a stated fee outlasts a new day or time" {
   expect download(tab)[0]
     == "2027-02-12,9:15 AM,Ana,,Card,60.00,2.04,57.96,Confirmed,2027-02-17,Stated fee"
 }
+
+test "her choices of a card fee, a column to ignore and one to add all hold in one sheet" {
+  set_time_limit(120s)
+  tab = open_tab("/")
+  (ana, bo) = ("2027-02-16,Ana,88123,2.49,60,20,10", "2027-02-16,Bo,88124,,80,,")
+  tab.paste("Your takings", "Date,Client,Auth,Fees,Price,Retail,Tip\n{ana}\n{bo}")
+  tab.paste("Your bank deposits", "Feb 17 Square 165.28")
+  expect read(tab, ".problems code") == [ana, bo]
+  tab.click("Fees is the card fee")
+  tab.type("Auth", "Ignore it")
+  expect read(tab, ".problems li") == [
+    "Line 2 has a figure under “Retail” that isn't counted, so choose above what to do with it: {ana}",
+  ]
+  tab.type("Retail", "Add it")
+  expect tab.is_visible("Each amount is Price + Tip + Retail.") and read(tab, ".problems li") == []
+
+  tab.type("Card fee in percent", "2.6")
+  tab.type("Plus, on each payment", "0.15")
+  tab.click("Match them up")
+  choose_next_day(tab)
+  expect read(tab, ".payments .client, .payments .amount") == ["Ana", "$90.00", "Bo", "$80.00"]
+  expect receipt(tab) == ["Exact", "Fees at 2.6% + $0.15 −$2.23", "Ana's stated fee −$2.49"]
+}
