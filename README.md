@@ -73,7 +73,7 @@ These are proved, apart from the parts that say they're only tested. *The book* 
 | Her income is her takings, less refunds and fees, plus what confirmed deposits were over or short by. It equals what's in cash, in the bank, matched, pending and overdue, less the refunds that are still to be taken. No refund lowers what's pending or overdue. Each payment in the book counts once, and what's in the bank is the sum of the confirmed deposits. | rules/totals.stet |
 | A confirmed difference has a warning whenever one or two outstanding payments, taken by its deposit's day, would make it exact at the group's own usual fee, a stated fee or a rate that she set. A warning names only one or two such outstanding payments. That those do make it exact, the other fees that are tried, and that the page asks this of every group and shows the answer, are only tested. | rules/double_counts.stet |
 | A day is in a gap in her statement just when the nearest deposits on either side of it are more than seven days apart, and none came on that day. Warning of each gap that an overdue payment fell due in is only tested. | rules/gaps.stet |
-| A date that was read is accepted just when it isn't after today and fits any weekday that was found for it. Finding the date and its weekday, and passing each line through this check, are only tested. | `past_day`, in reading/sheet.stet |
+| A date that was read is accepted just when it isn't after today and fits any weekday that was found for it. Finding the date and its weekday, and passing each line through this check, are only tested. | `past_day`, in reading/filing.stet |
 | A paste of her own never becomes part of the example, which is erased without asking. | store.stet |
 
 **Where the proofs stop.**

@@ -1,7 +1,7 @@
 // Whether a paste's days or its months come first. Only its lines' own dates say, since a shade
 // such as 9/16 and a shop such as 24/7 Fitness look like dates too.
 import ./dates { Calendar, Dated }
-import ./sheet { Row }
+import ./splitting { Row }
 import ./words { Word }
 
 pub type Order = month_first | day_first | unclear | irrelevant

@@ -2,9 +2,9 @@
 import ../rules/days { BookDay }
 import ../rules/money { Cents }
 import ../rules/records { Taking, Tender }
-import ./sheet { Trouble }
 import ./sums
 import ./tenders
+import ./troubles { Trouble }
 import ./words
 
 // What one line paid, how much of that was a tip, and whether it says how it was paid.

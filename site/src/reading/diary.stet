@@ -4,13 +4,16 @@ import ../rules/records { Taking }
 import ./dates { Calendar }
 import ./day_totals { DayTotals, Paid }
 import ./figures
+import ./filing
 import ./headings { Heading }
 import ./prices { Charge }
 import ./refunds
-import ./sheet { Pasted, Row, Trouble }
+import ./results { Pasted }
+import ./splitting { Row }
 import ./sums
 import ./tenders
 import ./times
+import ./troubles { Trouble }
 import ./unpaid
 import ./words { Word }
 
@@ -29,7 +32,7 @@ pub fn read(rows: [Row], calendar: Calendar) -> Pasted<Taking> {
     if own is :sure(date) and minute is none and headings.adds_nothing(rest, date) {
       heading = Heading { date }
       run.add_heading()
-      _ = sheet.fitting_day(date) catch trouble { pasted.note(row, trouble) }
+      _ = filing.fitting_day(date) catch trouble { pasted.note(row, trouble) }
       continue
     }
 
@@ -43,7 +46,7 @@ pub fn read(rows: [Row], calendar: Calendar) -> Pasted<Taking> {
     date = headings.date_of(own, heading)
     if date is some(found) and (minute else 0) >= times.noon { past_noon.add(found.day) }
     paid = {
-      entry = read_entry(rest, sheet.past_day(date, calendar), minute)
+      entry = read_entry(rest, filing.past_day(date, calendar), minute)
       totals.add(entry)
       run.add(entry.parts)
       entry

@@ -1,8 +1,8 @@
 import ../rules/days
 import ../rules/money
 import ./pastes { Price, Tip, calendar, is_pointed_out, jotted, paid, pick }
-import ./sheet
 import ./takings
+import ./troubles
 
 type Opening = Int where 7 * 60 <= it < 19 * 60
 
@@ -70,7 +70,7 @@ test "any other tip is pointed out, with how to write it" (price: Price, tip: Ti
   for wording in unclear_tips {
     text = note(wording, price, tip)
     expect (wording, is_pointed_out(text)) == (wording, true)
-    expect sheet.reason(takings.read(text, calendar).problems[0].trouble).contains("65 + 10 tip")
+    expect troubles.reason(takings.read(text, calendar).problems[0].trouble).contains("65 + 10 tip")
   }
 }
 

@@ -1,6 +1,6 @@
 import ../rules/records { Taking, Tender }
 import ./pastes { Price, Tip, calendar, jotted, pick }
-import ./sheet { Pasted }
+import ./results { Pasted }
 import ./takings
 
 // Reads a paste as she would have it, answering for each column by its label until none is left.

@@ -3,7 +3,8 @@ import ../rules/records { Tender }
 import ./amounts
 import ./doubts { Use }
 import ./other_columns { OtherColumn }
-import ./sheet { Header, Row }
+import ./sheet { Header }
+import ./splitting { Row }
 import ./tenders
 import ./words
 

@@ -5,8 +5,10 @@ import ./amounts
 import ./doubts { Use }
 import ./money_columns { is_plain }
 import ./prices
-import ./sheet { Header, Row, Trouble }
+import ./sheet { Header }
+import ./splitting { Row }
 import ./sums
+import ./troubles { Trouble }
 import ./words
 
 pub type Kind =

@@ -1,7 +1,7 @@
 import ../rules/money
 import ./pastes { Price, Tip, calendar, is_pointed_out, jotted, paid, pick }
-import ./sheet
 import ./takings
+import ./troubles
 
 fn row_of(names: Str, cells: Str) -> Text { "Date,Client,{names}\n12/15,Ana,{cells}" }
 
@@ -10,7 +10,7 @@ test "money in a column that the page doesn't know is pointed out, by that colum
   pasted = takings.read(text, calendar)
   expect pasted.items.map(it => (it.client, Int(it.amount))) == [("Bo", 8_000)]
   expect pasted.problems.map(it => it.line) == [2]
-  expect sheet.reason(pasted.problems[0].trouble).contains("“Retail”")
+  expect troubles.reason(pasted.problems[0].trouble).contains("“Retail”")
 }
 
 // Several of these have a word that the page knows from another kind of column.

@@ -4,8 +4,9 @@ import ../rules/records { Tender }
 import ./amounts
 import ./money_columns { MoneyColumns }
 import ./other_columns { OtherColumn }
-import ./sheet { Row, Trouble }
+import ./splitting { Row }
 import ./tenders
+import ./troubles { Trouble }
 
 data Part { cents: Cents, tender: Tender }
 

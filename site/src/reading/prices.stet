@@ -2,9 +2,9 @@
 import ../rules/money { Amount, Cents }
 import ./amounts
 import ./figures { Figure }
-import ./sheet { Trouble }
 import ./tenders
 import ./times
+import ./troubles { Trouble }
 import ./words { Word }
 
 // `paid` has any tip in it. `start` is the place of the price, and `used` has every word that's

@@ -1,6 +1,6 @@
 // The words that say that money went back to a client.
 import ../rules/money { Amount }
-import ./sheet { Trouble }
+import ./troubles { Trouble }
 import ./words { Word }
 
 // A line that says Refund is the money going back. One that says Refunded is the sale, and doesn't

@@ -2,7 +2,8 @@
 import ../rules/money { Cents }
 import ../rules/records { Taking }
 import ./amounts
-import ./sheet { Row, Trouble }
+import ./splitting { Row }
+import ./troubles { Trouble }
 import ./words
 
 // With one of these, it's a fee that a client pays, or isn't the fee's own amount.

@@ -1,6 +1,6 @@
 import ../rules/money
 import ./pastes { Price, Tip, calendar, jotted, pick }
-import ./sheet { Pasted }
+import ./results { Pasted }
 import ./takings
 
 // Reads one row, once she has said that each column that's asked about is the card fee.

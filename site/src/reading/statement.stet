@@ -6,9 +6,13 @@ import ./date_order { Order }
 import ./dates { Calendar, Dated }
 import ./directions { Direction, Step }
 import ./figures { Figure }
-import ./sheet { Header, Pasted, Row, Section, Trouble }
+import ./filing
+import ./results { Pasted }
+import ./sheet { Header, Section }
+import ./splitting { Row }
 import ./sums
 import ./times
+import ./troubles { Trouble }
 import ./words { Word }
 
 const amount_names: [Str] = [
@@ -64,7 +68,7 @@ pub fn read(text: Str, calendar: Calendar) -> Pasted<Credit> {
 }
 
 fn sections_in(text: Str) -> (List<Row>, List<Section>) {
-  sheet.sections(sheet.rows(text), amount_names + outgoing_names)
+  sheet.sections(splitting.rows(text), amount_names + outgoing_names)
 }
 
 pub fn order_in(text: Str) -> Order {
@@ -114,7 +118,7 @@ fn read_rows(rows: [Placed], calendar: Calendar) -> Pasted<Credit> {
 }
 
 fn deposit(line: Line, amount: Amount, direction: Direction, calendar: Calendar) -> Credit {
-  day = sheet.past_day(line.date, calendar)
+  day = filing.past_day(line.date, calendar)
   if amount <= 0 or direction == :money_out { fail Trouble.unwanted }
   if not line.has_arrived { fail Trouble.not_arrived }
   Credit { day, amount, memo: line.memo }

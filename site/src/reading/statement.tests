@@ -39,7 +39,7 @@ test "lines with no column names are read by what's in them" {
 
 test "a line that can't be read is reported, and never guessed at" {
   problems = read("12/16 SQUARE\n\nSQUARE 63.16\n2026-12-16,1,204.50", calendar).problems
-  expect problems.map(it => "{it.line} {sheet.reason(it.trouble).first_bytes(13)}")
+  expect problems.map(it => "{it.line} {troubles.reason(it.trouble).first_bytes(13)}")
     == ["1 has no amount", "3 has no date t", "4 has several a"]
   expect read("Date,Amount\n12/16,1,204.50", calendar).problems[0].text == "12/16,1,204.50"
 }

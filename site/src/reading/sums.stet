@@ -2,8 +2,8 @@
 import ../rules/money { Cents }
 import ../rules/records { Taking }
 import ./dates { first_names }
-import ./sheet { Trouble }
 import ./tenders
+import ./troubles { Trouble }
 import ./words
 
 const total_words: [Str] = ["total", "totals", "subtotal", "balance"]

@@ -6,14 +6,18 @@ import ./dates { Calendar }
 import ./day_totals { DayTotals, Paid }
 import ./diary
 import ./doubts { Choices, Column, Doubt }
+import ./filing
 import ./money_columns { MoneyColumns, price_names, total_names }
 import ./payments
 import ./refunds
-import ./sheet { Header, Pasted, Row, Section, Trouble }
+import ./results { Pasted }
+import ./sheet { Header, Section }
+import ./splitting { Row }
 import ./stated_fees
 import ./sums
 import ./tenders
 import ./times
+import ./troubles { Trouble }
 import ./unpaid { Marks }
 import ./words
 
@@ -67,7 +71,7 @@ pub fn read(
 }
 
 fn sections_in(text: Str) -> (List<Row>, List<Section>) {
-  sheet.sections(sheet.rows(text), total_names + price_names)
+  sheet.sections(splitting.rows(text), total_names + price_names)
 }
 
 pub fn order_in(text: Str) -> Order {
@@ -229,7 +233,7 @@ fn read_row(row: Row, header: Header, columns: Columns, calendar: Calendar) -> L
   call_off_fee = columns.marks.check(row, service, columns.money.gives_payment(row))
 
   (date, beside_date) = row.date(columns.date, columns.weekday, calendar)
-  day = sheet.past_day(date, calendar)
+  day = filing.past_day(date, calendar)
   var clock = words.split([Text(row.cell(columns.time))]), when = beside_date
   minute = times.take_time(edit clock) else times.take_time(edit when)
   if minute is none and columns.time != columns.date and not clock.is_empty() {

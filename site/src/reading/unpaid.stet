@@ -1,6 +1,8 @@
 // The words that say that no money changed hands, or only a fee for calling off.
 import ./amounts
-import ./sheet { Header, Row, Trouble }
+import ./sheet { Header }
+import ./splitting { Row }
+import ./troubles { Trouble }
 import ./words
 
 // The first are about the visit, which may then have a fee. The others are about the money.

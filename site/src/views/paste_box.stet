@@ -4,7 +4,8 @@ import uploads
 import widgets/dialog
 import ../analysis
 import ../reading/doubts { Choices, Column, Doubt, Use }
-import ../reading/sheet { Problem }
+import ../reading/results { Problem }
+import ../reading/troubles
 import ../rules/days
 
 // What's in a box, and what she has chosen for it.
@@ -145,7 +146,7 @@ view Problems(problems: [Problem]) {
     <ul tabindex="0" aria-label="Lines that will be left out">
       for problem in problems key problem.line {
         <li>
-          "Line {problem.line} {sheet.reason(problem.trouble)}: "
+          "Line {problem.line} {troubles.reason(problem.trouble)}: "
           <code>{problem.text.first_chars(60)}</code>
         </li>
       }

@@ -1,0 +1,44 @@
+// What a reader makes of a paste, for the form to show.
+import ./dates { Dated }
+import ./doubts { Doubt }
+import ./splitting { Row }
+import ./troubles { Trouble }
+
+// A line that seemed to matter, and couldn't be read.
+pub data Problem { line: Int, text: Text, trouble: Trouble }
+
+// What came of a paste. `skipped` counts the lines that were understood and aren't wanted.
+pub data Pasted<T: Owned> {
+  items: List<T> = [],
+  problems: List<Problem> = [],
+  skipped: Int = 0,
+  // The names of the columns that were added up for each amount, and taken off it, if it has names.
+  summed: List<Text> = [],
+  taken_off: List<Text> = [],
+  // The columns that she has to make a choice for, or has made one for.
+  doubts: List<Doubt> = [],
+  // The columns that may be the card fee.
+  fee_columns: List<Doubt> = [],
+  // Whether any of its dates has no year.
+  lacks_year: Bool = false,
+}
+
+pub fn Pasted.note_date<T: Owned>(edit self, date: Dated?) {
+  if date?.has_year == false { @lacks_year = true }
+}
+
+pub fn Pasted.note<T: Owned>(edit self, row: Row, trouble: Trouble) {
+  if trouble == :unwanted {
+    @skipped += 1
+  } else {
+    @problems.push(Problem { line: row.number, text: row.text, trouble })
+  }
+}
+
+// What's above the column names is a title, unless some of it reads as money.
+pub fn Pasted.note_above<T: Owned>(edit self, above: [Row], as_read: Pasted<T>) {
+  has_money = not as_read.items.is_empty()
+    or as_read.problems.any(it => it.trouble is :wrong_weekday(_, _) | :in_future | :not_arrived)
+  if not has_money { return }
+  for row in above.filter(it => it.has_figures()) { @note(row, :above_names) }
+}
