@@ -32,14 +32,14 @@ pub fn read(rows: [Row], calendar: Calendar) -> Pasted<Taking> {
     if own is :sure(date) and minute is none and headings.adds_nothing(rest, date) {
       heading = Heading { date }
       run.add_heading()
-      _ = filing.fitting_day(date) catch trouble { pasted.note(row, trouble) }
+      _ = filing.fitting_day(date) catch trouble { pasted.point_out(row, trouble) }
       continue
     }
 
     heading = heading.map(it => it.after(line, own))
     if not row.has_figures() { continue }
     if own == :doubtful {
-      pasted.note(row, :unclear_date)
+      pasted.point_out(row, :unclear_date)
       continue
     }
 
@@ -47,28 +47,36 @@ pub fn read(rows: [Row], calendar: Calendar) -> Pasted<Taking> {
     if date is some(found) and (minute else 0) >= times.noon { past_noon.add(found.day) }
     paid = {
       entry = read_entry(rest, filing.past_day(date, calendar), minute)
-      totals.add(entry)
-      run.add(entry.parts)
+      if entry is some(found) {
+        totals.add(found)
+        run.add(found.parts)
+      }
+
       entry
     } catch trouble {
-      pasted.note(row, trouble)
+      pasted.point_out(row, trouble)
       names = words.spelled(words.cells(rest).join(" ")).join(" ")
       totals.add_unread(date?.day, trouble, names)
       run.add_unread(trouble, names)
-      if minute is none and may_be_heading(row, trouble) { heading = heading.map(it => it.ended()) }
+      may_be_heading = minute is none and (trouble == :no_amount or names_a_day(row))
+      if may_be_heading { heading = heading.map(it => it.ended()) }
       continue
     }
 
-    pasted.items.append(paid.parts)
+    if paid is some(found) {
+      pasted.items.append(found.parts)
+    } else {
+      pasted.skipped += 1
+      if minute is none and names_a_day(row) { heading = heading.map(it => it.ended()) }
+    }
   }
 
   pasted
 }
 
-// The lines under "Dec15" or "Tuesday 15" mustn't be filed under the day before.
-fn may_be_heading(row: Row, trouble: Trouble) -> Bool {
-  trouble == :no_amount or words.spelled(row.text).any(dates.names_day_or_month)
-}
+// A line such as "Dec15" or "Tuesday 15" that pays nothing may be a heading, and then the lines
+// under it mustn't be filed under the day before.
+fn names_a_day(row: Row) -> Bool { words.spelled(row.text).any(dates.names_day_or_month) }
 
 // A leading figure such as 9.30 is the time if the line has another amount.
 fn take_time(line: [Word], edit rest: List<Word>, is_late: Bool) -> Minute? {
@@ -91,7 +99,8 @@ fn states_sum(rest: [Word]) -> Bool {
   sums.is_sum(text) and (text.bytes.any(it => it.is_digit()) or sums.is_total(text))
 }
 
-fn read_entry(rest: [Word], day: BookDay, minute: Minute?) -> Paid {
+// This is none if the visit was free.
+fn read_entry(rest: [Word], day: BookDay, minute: Minute?) -> Paid? {
   whole_line = words.cells(rest).join(" ")
 
   // With a time it's an appointment, even for someone called Day, unless it's labeled a total.
@@ -101,7 +110,7 @@ fn read_entry(rest: [Word], day: BookDay, minute: Minute?) -> Paid {
   }
 
   charge = prices.read(rest)
-  if charge.paid == 0 { fail Trouble.unwanted }
+  if charge.paid == 0 { return none }
   if charge.paid < 0 { refunds.check_sign(rest[charge.start], rest) }
   unpaid.check_note(whole_line)
 

@@ -7,7 +7,7 @@ import ./troubles { Trouble }
 // A line that seemed to matter, and couldn't be read.
 pub data Problem { line: Int, text: Text, trouble: Trouble }
 
-// What came of a paste. `skipped` counts the lines that were understood and aren't wanted.
+// What came of a paste. `skipped` counts the lines that were understood and brought no money in.
 pub data Pasted<T: Owned> {
   items: List<T> = [],
   problems: List<Problem> = [],
@@ -27,12 +27,8 @@ pub fn Pasted.note_date<T: Owned>(edit self, date: Dated?) {
   if date?.has_year == false { @lacks_year = true }
 }
 
-pub fn Pasted.note<T: Owned>(edit self, row: Row, trouble: Trouble) {
-  if trouble == :unwanted {
-    @skipped += 1
-  } else {
-    @problems.push(Problem { line: row.number, text: row.text, trouble })
-  }
+pub fn Pasted.point_out<T: Owned>(edit self, row: Row, trouble: Trouble) {
+  @problems.push(Problem { line: row.number, text: row.text, trouble })
 }
 
 // What's above the column names is a title, unless some of it reads as money.
@@ -40,5 +36,5 @@ pub fn Pasted.note_above<T: Owned>(edit self, above: [Row], as_read: Pasted<T>) 
   has_money = not as_read.items.is_empty()
     or as_read.problems.any(it => it.trouble is :wrong_weekday(_, _) | :in_future | :not_arrived)
   if not has_money { return }
-  for row in above.filter(it => it.has_figures()) { @note(row, :above_names) }
+  for row in above.filter(it => it.has_figures()) { @point_out(row, :above_names) }
 }

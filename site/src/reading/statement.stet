@@ -106,20 +106,21 @@ fn read_rows(rows: [Placed], calendar: Calendar) -> Pasted<Credit> {
 
     direction = line.stated else moved.get(line.row.number)?.direction else hinted else :money_in
     credit = deposit(line, amount, direction, calendar) catch trouble {
-      pasted.note(line.row, trouble)
+      pasted.point_out(line.row, trouble)
       continue
     }
 
-    pasted.items.push(credit)
+    if credit is some(found) { pasted.items.push(found) } else { pasted.skipped += 1 }
   }
 
   pasted.problems.sort_by(it => it.line)
   pasted
 }
 
-fn deposit(line: Line, amount: Amount, direction: Direction, calendar: Calendar) -> Credit {
+// This is none if no money came in.
+fn deposit(line: Line, amount: Amount, direction: Direction, calendar: Calendar) -> Credit? {
   day = filing.past_day(line.date, calendar)
-  if amount <= 0 or direction == :money_out { fail Trouble.unwanted }
+  if amount <= 0 or direction == :money_out { return none }
   if not line.has_arrived { fail Trouble.not_arrived }
   Credit { day, amount, memo: line.memo }
 }
@@ -161,7 +162,7 @@ fn settle_times(lines: [Line], edit pasted: Pasted<Credit>) -> List<Line> {
     } else if line.amount_after_time is some(amount) and not has_balances {
       settled.push(Line { ..line, amount, balance: none })
     } else {
-      pasted.note(line.row, :time_or_amount)
+      pasted.point_out(line.row, :time_or_amount)
     }
   }
 
@@ -189,7 +190,7 @@ fn read_lines(rows: [Placed], calendar: Calendar, edit pasted: Pasted<Credit>) -
     }
 
     var line = read_row(row, columns, calendar) catch trouble {
-      pasted.note(row, trouble)
+      pasted.point_out(row, trouble)
       continue
     }
 

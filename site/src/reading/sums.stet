@@ -93,9 +93,7 @@ pub fn Run.add_unread(edit self, trouble: Trouble, names: Str) {
 }
 
 // Whether a line that wasn't read may turn out to be in her sums, once she has mended it.
-pub fn may_be_payment(trouble: Trouble) -> Bool {
-  trouble is not :unwanted | :may_be_sum | :bare_sum
-}
+pub fn may_be_payment(trouble: Trouble) -> Bool { trouble is not :may_be_sum | :bare_sum }
 
 // A figure that's just under a heading adds up nothing. A later one may add up several days.
 pub fn Run.add_heading(edit self) { @is_closed = true }

@@ -117,19 +117,25 @@ fn read_section(
     date = row.date(columns.date, columns.weekday, calendar).0
     pasted.note_date(date)
     found = {
-      var paid = read_row(row, header, columns, calendar)
-      stated_fees.apply(edit paid, whole.rows[number], fees)
-      if paid.is_empty() { fail Trouble.unwanted }
-      totals.add(Paid {
-        parts: paid,
-        tips: payments.tipped(row, columns.money),
-        has_method: has_method(row, columns),
-      })
+      var paid = List<Taking>()
+      if read_row(row, header, columns, calendar) is some(parts) {
+        paid = parts
+        stated_fees.apply(edit paid, whole.rows[number], fees)
+      }
 
-      run.add(paid)
+      if not paid.is_empty() {
+        totals.add(Paid {
+          parts: paid,
+          tips: payments.tipped(row, columns.money),
+          has_method: has_method(row, columns),
+        })
+
+        run.add(paid)
+      }
+
       paid
     } catch trouble {
-      pasted.note(whole.rows[number], trouble)
+      pasted.point_out(whole.rows[number], trouble)
       if trouble is :doubtful(others) {
         for other in others { doubtful.add(kept[other.at].at) }
       }
@@ -140,7 +146,7 @@ fn read_section(
       continue
     }
 
-    pasted.items.append(found)
+    if found.is_empty() { pasted.skipped += 1 } else { pasted.items.append(found) }
   }
 
   all.filter(it => doubtful.has(it.at))
@@ -226,11 +232,13 @@ fn is_total(row: Row, columns: Columns, calendar: Calendar) -> Bool {
   sums.begins_as_total(row.text) and not has_date(row.cell(columns.date), calendar)
 }
 
-fn read_row(row: Row, header: Header, columns: Columns, calendar: Calendar) -> List<Taking> {
+// This is none if the row was called off.
+fn read_row(row: Row, header: Header, columns: Columns, calendar: Calendar) -> List<Taking>? {
   header.check_width(row)
   notes = columns.notes.map(it => Text(row.cell(it))).join(" ")
   (client, service) = (row.cell(columns.client), row.cell(columns.service))
-  call_off_fee = columns.marks.check(row, service, columns.money.gives_payment(row))
+  charged = columns.marks.charged(row, service, columns.money.gives_payment(row))
+  if charged == :nothing { return none }
 
   (date, beside_date) = row.date(columns.date, columns.weekday, calendar)
   day = filing.past_day(date, calendar)
@@ -246,7 +254,7 @@ fn read_row(row: Row, header: Header, columns: Columns, calendar: Calendar) -> L
 
   remarks = "{notes} {service} {refund_marks(row, columns)}"
   method = method_in(row, columns)
-  parts = if call_off_fee is some(at) {
+  parts = if charged is :only_fee(at) {
     payments.fee_alone(row, columns.money, at, method)
   } else {
     payments.in_row(row, columns.money, method)

@@ -4,7 +4,6 @@ import ./dates
 import ./other_columns { OtherColumn }
 
 pub type Trouble =
-  | unwanted
   | no_date
   | unclear_date
   | wrong_weekday(BookDay, Weekday)
@@ -37,7 +36,6 @@ pub type Trouble =
   | not_arrived
 
 pub table reason(trouble: Trouble) -> Text {
-  :unwanted                 => "isn't wanted"
   :no_date                  => "has no date that can be read"
   :unclear_date             => "has something that may be a date, so begin it with its day, like “Mon Dec 14”"
   :wrong_weekday(day, said) => "is dated a {dates.weekdays[said]}, but {days.show_span(day, day)} is a {dates.weekdays[days.weekday(day)]}, so check its year"

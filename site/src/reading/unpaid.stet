@@ -58,9 +58,11 @@ pub fn Marks.new(header: Header, notes: [Int]) -> Marks {
   Marks { statuses: notes + statuses, flag, fees: header.all_where(names_fee) }
 }
 
-// Fails unless a row stands as a payment. `has_payment` is whether it gives an amount as paid.
-// If it was called off and has a fee in place of its price, this returns that fee's column.
-pub fn Marks.check(self, row: Row, service: Str, has_payment: Bool) -> Int? {
+// What a row charged for. One that was called off may have a fee in place of its price.
+pub type Charged = as_written | only_fee(column: Int) | nothing
+
+// Fails if that's in doubt. `has_payment` is whether the row gives an amount as paid.
+pub fn Marks.charged(self, row: Row, service: Str, has_payment: Bool) -> Charged {
   statuses = @statuses.map(it => words.simplified(row.cell(it)))
   (status, flag) = (statuses.join(" "), words.simplified(row.cell(@flag)))
   is_said_paid = has_payment
@@ -76,14 +78,14 @@ pub fn Marks.check(self, row: Row, service: Str, has_payment: Bool) -> Int? {
   if is_called_off(status) and fees.is_empty() and not (may_have_fee and is_only_fee(service)) {
     if is_said_paid { fail Trouble.may_be_unpaid }
     if may_have_fee and row.cells.any(it => hints_at_fee(it)) { fail Trouble.may_have_fee }
-    fail Trouble.unwanted
+    return :nothing
   }
 
   if flag is "no" | "n" | "false" | "0" | "unpaid" and not is_said_paid {
     fail Trouble.may_be_unpaid
   }
 
-  fees.first()
+  :only_fee(fees.first() else return :as_written)
 }
 
 fn is_nothing(cell: Str) -> Bool {
