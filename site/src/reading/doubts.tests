@@ -1,5 +1,6 @@
 import ../rules/records { Taking, Tender }
 import ./pastes { Price, Tip, calendar, jotted, pick }
+import ./questions { Choices, Use }
 import ./results { Pasted }
 import ./takings
 

@@ -1,8 +1,8 @@
 // Which of a sheet's columns hold money, and what each one means.
 import ../rules/records { Tender }
 import ./amounts
-import ./doubts { Use }
 import ./other_columns { OtherColumn }
+import ./questions { Use }
 import ./sheet { Header }
 import ./splitting { Row }
 import ./tenders

@@ -2,9 +2,9 @@
 // paid, such as Retail, unless the column's name shows that it's something else.
 import ../rules/money { Cents }
 import ./amounts
-import ./doubts { Use }
 import ./money_columns { is_plain }
 import ./prices
+import ./questions { Use }
 import ./sheet { Header }
 import ./splitting { Row }
 import ./sums

@@ -1,6 +1,6 @@
 // What a reader makes of a paste, for the form to show.
 import ./dates { Dated }
-import ./doubts { Doubt }
+import ./questions { Question }
 import ./splitting { Row }
 import ./troubles { Trouble }
 
@@ -15,10 +15,10 @@ pub data Pasted<T: Owned> {
   // The names of the columns that were added up for each amount, and taken off it, if it has names.
   summed: List<Text> = [],
   taken_off: List<Text> = [],
-  // The columns that she has to make a choice for, or has made one for.
-  doubts: List<Doubt> = [],
+  // The doubtful columns, which she has to make a choice for, or has made one for.
+  doubts: List<Question> = [],
   // The columns that may be the card fee.
-  fee_columns: List<Doubt> = [],
+  fee_columns: List<Question> = [],
   // Whether any of its dates has no year.
   lacks_year: Bool = false,
 }

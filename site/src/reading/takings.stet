@@ -5,10 +5,10 @@ import ./date_order { Order }
 import ./dates { Calendar }
 import ./day_totals { DayTotals, Paid }
 import ./diary
-import ./doubts { Choices, Column, Doubt }
 import ./filing
 import ./money_columns { MoneyColumns, price_names, total_names }
 import ./payments
+import ./questions { Choices, Column, Question }
 import ./refunds
 import ./results { Pasted }
 import ./sheet { Header, Section }
@@ -82,8 +82,8 @@ pub fn order_in(text: Str) -> Order {
   )
 }
 
-fn ask_once(edit asked: List<Doubt>, column: Column, line: Int?) {
-  if not asked.any(it => it.column == column) { asked.push(Doubt(column, line)) }
+fn ask_once(edit asked: List<Question>, column: Column, line: Int?) {
+  if not asked.any(it => it.column == column) { asked.push(Question(column, line)) }
 }
 
 // Returns the columns that she has to make a choice for, or has made one for.

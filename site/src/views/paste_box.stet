@@ -3,7 +3,7 @@ import icons { Icon }
 import uploads
 import widgets/dialog
 import ../analysis
-import ../reading/doubts { Choices, Column, Doubt, Use }
+import ../reading/questions { Choices, Column, Question, Use }
 import ../reading/results { Problem }
 import ../reading/troubles
 import ../rules/days
@@ -22,8 +22,8 @@ pub view PasteBox(
   placeholder: Str,
   edit paste: Paste,
   lacks_year: Bool,
-  doubts: [Doubt] = [],
-  fee_columns: [Doubt] = [],
+  doubts: [Question] = [],
+  fee_columns: [Question] = [],
   problems: [Problem],
   children: view(),
 ) {
@@ -101,7 +101,7 @@ view YearChoice(title: Str, edit year: Int?) {
   </label>
 }
 
-view FeeChoices(columns: [Doubt], edit card_fees: Set<Column>) {
+view FeeChoices(columns: [Question], edit card_fees: Set<Column>) {
   fn choose(column: Column, is_card_fee: Bool) {
     if is_card_fee { @card_fees.add(column) } else { @card_fees.swap_remove(column) }
   }
@@ -121,7 +121,7 @@ view FeeChoices(columns: [Doubt], edit card_fees: Set<Column>) {
   </fieldset>
 }
 
-view ColumnChoices(doubts: [Doubt], edit choices: Choices) {
+view ColumnChoices(doubts: [Question], edit choices: Choices) {
   fn choose(column: Column, chosen: Use?) {
     if chosen is some(use) { @choices[column] = use } else { @choices.swap_remove(column) }
   }

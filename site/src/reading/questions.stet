@@ -1,6 +1,8 @@
-// What she's asked about a column whose figures aren't counted, and what she may answer.
+// The form asks two things about a sheet's columns: what to do with one whose figures aren't
+// counted, which makes it doubtful, and whether one is the card fee.
 import ./sheet { Header }
 
+// What she may answer for a doubtful column.
 pub table Use | label: Str {
   add         | "Add it"
   take_off    | "Take it off"
@@ -12,10 +14,11 @@ pub data Column { header: Header, at: Int }
 
 pub type Choices = Map<Column, Use>
 
-pub data Doubt { column: Column, label: Text }
+// A column that she's asked about, for either reason, and what the form calls it.
+pub data Question { column: Column, label: Text }
 
 // `line` has its column names, and is given if the paste has other exports too.
-pub fn Doubt.new(column: Column, line: Int?) -> Doubt {
+pub fn Question.new(column: Column, line: Int?) -> Question {
   name = column.header.names[column.at]
   is_unique = column.header.names.count(it => it == name) == 1
   title = if name.is_empty() {
@@ -26,5 +29,5 @@ pub fn Doubt.new(column: Column, line: Int?) -> Doubt {
     "{name} (column {column.at + 1})"
   }
 
-  Doubt { column, label: if line is some(number) { "{title}, on line {number}" } else { title } }
+  Question { column, label: if line is some(number) { "{title}, on line {number}" } else { title } }
 }
