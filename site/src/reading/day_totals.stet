@@ -4,6 +4,7 @@ import ../rules/money { Cents }
 import ../rules/records { Taking, Tender }
 import ./sums
 import ./tenders
+import ./tip_words
 import ./troubles { Trouble }
 import ./words
 
@@ -36,7 +37,7 @@ pub fn DayTotals.add_unread(edit self, day: BookDay?, trouble: Trouble, names: S
 fn DayTotals.may_be_total(self, line: Paid, day: BookDay, label: Str) -> Bool {
   above = @clients.get(day) else []
   paid = line.parts.sum(it => Int(it.amount))
-  is_tips = words.mentions(label, tip_words) or line.tips == paid
+  is_tips = words.mentions(label, tip_words.in_day_totals) or line.tips == paid
   labeled = tenders.named_in(label.lower_ascii().replace("cards", "card"))
   has_method = labeled is not none or line.has_method
 
@@ -63,12 +64,12 @@ fn paid_by(clients: [Paid], tender: Tender) -> [Cents; 2] {
 
 fn tips_from(clients: [Paid]) -> Cents { clients.sum(it => it.tips) }
 
-const tip_words: [Str] = ["tip", "tips"]
-
 // "Tips" and "Card" are nobody's name, though a "Gift card" may be what was sold.
 fn is_client(names: Str) -> Bool {
   names.words().list().any(word => {
     is_method = tenders.named_in(word) == some(:card) or tenders.is_surely_cash(word)
-    not is_method and not words.is_mark(word) and not words.mentions(word, tip_words + ["cards"])
+    not is_method
+      and not words.is_mark(word)
+      and not words.mentions(word, tip_words.in_day_totals + ["cards"])
   })
 }

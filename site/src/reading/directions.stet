@@ -39,7 +39,8 @@ pub fn of_wording(text: Str) -> Direction? {
 
 const sending_words: [Str] = ["transfer", "xfer", "instant", "cash out", "sent"]
 
-const card_words: [Str] = [
+// These may come between "to" and "debit card".
+const card_descriptions: [Str] = [
   "a", "the", "my", "your", "linked", "bank", "business", "visa", "mastercard",
 ]
 
@@ -47,7 +48,7 @@ const card_words: [Str] = [
 fn is_sent_to_card(plain: Str) -> Bool {
   (before, some(after)) = plain.cut_last_text(" to ") else return false
   words.mentions(before, sending_words)
-    and after.words().list().first_where(it => not card_words.has(it)) == some("debit")
+    and after.words().list().first_where(it => not card_descriptions.has(it)) == some("debit")
 }
 
 pub fn of_type(text: Str) -> Direction? {

@@ -6,6 +6,7 @@ import ./questions { Use }
 import ./sheet { Header }
 import ./splitting { Row }
 import ./tenders
+import ./tip_words
 import ./words
 
 pub const total_names: [Str] = [
@@ -24,7 +25,6 @@ const paid_names: [Str] = [
 ]
 
 const bill_names: [Str] = ["amount", "gross", "price", "takings", "cost", "subtotal"]
-const tip_words: [Str] = ["tip", "tips", "gratuity", "gratuities"]
 
 // These don't change what a column holds, so "Paid by card" is "Card", though "Card fee" isn't.
 const plain_words: [Str] = [
@@ -192,11 +192,13 @@ fn paid_column(header: Header, rows: [Row]) -> Int? {
 
 pub fn is_plain(name: Str) -> Bool {
   words.spelled(name).all(it => {
-    plain_words.has(it) or tip_words.has(it) or tenders.named_in(it) is not none
+    plain_words.has(it) or tip_words.in_column_names.has(it) or tenders.named_in(it) is not none
   })
 }
 
-fn is_tip(name: Str) -> Bool { words.mentions(name, tip_words) and is_plain(name) }
+fn is_tip(name: Str) -> Bool {
+  words.mentions(name, tip_words.in_column_names) and is_plain(name)
+}
 
 const plurals: [Str] = ["cards", "checks", "cheques", "vouchers", "transfers", "certificates"]
 

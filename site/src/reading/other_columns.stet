@@ -53,7 +53,12 @@ const unpaid_qualifiers: [Str] = [
 // Beside the amount that's read, these only say what the same thing was listed at.
 const list_prices: [Str] = ["price", "list price", "unit price", "cost", "total"]
 const bill_words: [Str] = ["subtotal", "gross"]
-const service_names: [Str] = ["service", "services", "treatment", "description", "item", "items"]
+
+// The columns that can give a payment its service.
+pub const service_names: [Str] = ["service", "services", "treatment", "description", "item"]
+
+// Items may quote a price as those do, but it may also be a count, so it never names the service.
+const describing_names: List<Str> = service_names + ["items"]
 
 const purchase_words: [Str] = [
   "retail", "product", "products", "service", "services", "treatment", "gift card sales",
@@ -92,13 +97,13 @@ fn kind_of(name: Str) -> Kind? {
   // In "Tax (8%)" or "Add-on #1", the mark goes with the name's own figure.
   if name.bytes.any(it => it.is_digit())
       and last is not "last" | "digits"
-      and not service_names.has(plain) {
+      and not describing_names.has(plain) {
     return :unknown
   }
 
   if name.has('#') or name.has('%') { return :label }
   if label_endings.has(last) or label_names.has(plain) { return :label }
-  if service_names.has(plain) { return :service }
+  if describing_names.has(plain) { return :service }
   if plain is "card" | "credit card" { return :card }
   is_echo = all.all(it => is_plain(it) or bill_words.has(it))
     and not words.mentions(name, ["other"] + purchase_words)

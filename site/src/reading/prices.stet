@@ -4,6 +4,7 @@ import ./amounts
 import ./figures { Figure }
 import ./tenders
 import ./times
+import ./tip_words
 import ./troubles { Trouble }
 import ./words { Word }
 
@@ -11,7 +12,6 @@ import ./words { Word }
 // about the money.
 pub data Charge { paid: Amount, tip: Cents = 0, start: Int, used: List<Int> }
 
-const tip_words: [Str] = ["tipped", "tips", "tip", "gratuity"]
 const including_words: [Str] = ["incl", "including", "includes", "included", "inclusive"]
 
 // These may come between a tip and its figure, as in "10 dollar tip" or "tip of 10".
@@ -172,7 +172,7 @@ fn sums_of_money(row: [Word]) -> List<Figure> {
 // Whether a word such as "(10", "20%" or "tip:10" has a figure that may be a tip.
 fn is_unread_figure(row: [Word], at: Int) -> Bool {
   var bare = words.lower_at(row, at)
-  for mark in tip_words + ["(", ")", "[", "]", "+", "%", ":", ";", "="] {
+  for mark in tip_words.in_notes + ["(", ")", "[", "]", "+", "%", ":", ";", "="] {
     bare = bare.replace(mark, "")
   }
 
@@ -189,7 +189,9 @@ fn are_linked(row: [Word], a: Int, b: Int) -> Bool {
 
 const not_letters = ascii_set_where(c => not (c is 'a'..='z'))
 
-fn says_tip(lower: Str) -> Bool { lower.split_in(not_letters).any(it => tip_words.has(it)) }
+fn says_tip(lower: Str) -> Bool {
+  lower.split_in(not_letters).any(it => tip_words.in_notes.has(it))
+}
 
 fn begins_with_plus(word: Str) -> Bool { word.trim_prefix("(").starts_with("+") }
 

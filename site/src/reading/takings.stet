@@ -7,6 +7,7 @@ import ./day_totals { DayTotals, Paid }
 import ./diary
 import ./filing
 import ./money_columns { MoneyColumns, price_names, total_names }
+import ./other_columns { service_names }
 import ./payments
 import ./questions { Choices, Column, Question }
 import ./refunds
@@ -23,7 +24,6 @@ import ./words
 
 const time_names: [Str] = ["checkout time", "payment time", "end time", "time", "start"]
 const client_names: [Str] = ["client name", "customer name", "client", "customer", "name", "who"]
-const service_names: [Str] = ["service", "services", "treatment", "description", "item"]
 
 const booking_words: [Str] = ["booked", "booking", "created", "date scheduled", "birth"]
 
