@@ -39,11 +39,13 @@ const count_words: [Str] = [
   "invoice", "phone", "duration", "min", "mins", "minutes", "hours", "qty", "quantity",
 ]
 
+// There are two kinds of sheet. One has a single amount, and may give a method beside it. That
+// amount is what was paid, or else the total, or else the price. The other has a column for each
+// way of paying.
+pub type Layout = one_amount(Int?) | by_tender(List<(Int, Tender)>)
+
 pub data MoneyColumns {
-  // Some sheets have a column for each way of paying. The rest have one amount, and a method.
-  by_tender: List<(Int, Tender)>,
-  amount: Int?,
-  // The amount may be one of these.
+  layout: Layout,
   paid: Int?,
   total: Int?,
   price: Int?,
@@ -56,15 +58,15 @@ pub data MoneyColumns {
   tip_total: Int?,
   tip_percent: Int?,
   // Those such as Fee, which are taken for the price only on a row that adds up with them.
-  possible_prices: List<Int> = [],
+  possible_prices: List<Int>,
   // How many were sold, if the amount may be only the price of one.
-  quantities: List<Int> = [],
+  quantities: List<Int>,
   // Every column in which a number might be money.
   possible: List<Int>,
   // Those that aren't added to a payment, though a client may have paid what's in them.
-  others: List<OtherColumn> = [],
+  others: List<OtherColumn>,
   // Whether the price is known to have those in it, as a Subtotal is.
-  is_price_whole: Bool = false,
+  is_price_whole: Bool,
 }
 
 pub fn MoneyColumns.new(header: Header, rows: [Row]) -> MoneyColumns {
@@ -81,86 +83,99 @@ pub fn MoneyColumns.new(header: Header, rows: [Row]) -> MoneyColumns {
   // What was paid is the total of the ways of paying.
   total =
     (if by_tender.is_empty() { final_total } else { paid }) else rest.find_exactly(total_names)
+  price = price_column(rest, paid, total)
+  price_name = price.map(it => header.names[it]) else ""
+  tax = rest.find_exactly(["tax", "sales tax", "tax amount"])
+  discount = rest.find(["discount", "discounts"])
+  read = [paid, total, price, tax, discount].filter_map(it => it)
+  counted = read + tip_columns + by_tender.map(it => it.0)
 
-  // Beside a total, a lone Card column only repeats it.
-  unpaid = rest.without([paid].filter_map(it => it))
-  price = if total is none {
-    unpaid.find(price_names + total_names) else paid
-  } else {
-    unpaid.without([total].filter_map(it => it)).find(bill_names)
-  }
-
-  var found = MoneyColumns {
-    amount: if by_tender.is_empty() { paid else total else price } else { none },
-    by_tender,
+  // Where only the price says what was paid, it may be for one of several, or lack its discount.
+  has_sum = (paid else total) is not none
+  is_bare = by_tender.is_empty() and not has_sum
+  MoneyColumns {
+    layout: if by_tender.is_empty() {
+      :one_amount(paid else total else price)
+    } else {
+      :by_tender(by_tender)
+    },
     paid,
     total,
     price,
     is_total_final: final_total is not none,
-    tax: rest.find_exactly(["tax", "sales tax", "tax amount"]),
-    discount: rest.find(["discount", "discounts"]),
+    tax,
+    discount,
     tips: tip_columns
       .filter(it => it != tip_total)
       .map(it => (it, tenders.named_in(header.names[it]))),
     tip_total,
     tip_percent: header.all_where(it => is_tip(it) and it.has('%')).first(),
+    possible_prices: if is_bare and is_plainly_price(price_name) {
+      []
+    } else {
+      header.without(read).all_where(may_be_price)
+    },
+    quantities: if is_bare { quantity_columns(header, price) } else { [] },
     possible: header.all_where(it => not it.has('#') and not words.mentions(it, count_words)),
+    others: uncounted(header, rows, counted, price, has_sum)
+      + if is_bare { as_uncounted(header, discount) } else { [] },
+    is_price_whole: other_columns.is_whole_bill(price_name),
   }
+}
 
-  read = [paid, total, price, found.tax, found.discount].filter_map(it => it)
-  found.others =
-    other_columns.find(header, read + tip_columns + found.by_tender.map(it => it.0), price)
+// Beside a total, a lone Card column only repeats it.
+fn price_column(header: Header, paid: Int?, total: Int?) -> Int? {
+  rest = header.without([paid, total].filter_map(it => it))
+  if total is none { rest.find(price_names + total_names) else paid } else { rest.find(bill_names) }
+}
 
-  // A subtotal is only a step on the way to what was paid.
-  if (paid else total) is not none {
-    found.others.retain(it => it.kind != :echo or not other_columns.is_whole_bill(it.name))
-  }
+// An Amount or a Gross may add up other columns, but one with such a name doesn't.
+fn is_plainly_price(name: Str) -> Bool { words.mentions(name, ["price", "cost"]) }
 
-  if price is some(at) {
-    name = header.names[at]
-    found.is_price_whole = other_columns.is_whole_bill(name)
-    may_be_sum = not words.mentions(name, ["price", "cost"])
-    if may_be_sum and other_columns.only_itemize(found.others, at, rows) {
-      found.others.retain(it => it.kind is not :unknown | :service)
-    }
-  }
+// The columns that may hold more money than the `counted` ones show. `has_sum` is whether one of
+// those is a total, or what was paid.
+fn uncounted(
+  header: Header,
+  rows: [Row],
+  counted: [Int],
+  price: Int?,
+  has_sum: Bool,
+) -> List<OtherColumn> {
+  // A subtotal is only a step on the way to that sum.
+  others = other_columns.find(header, counted, price).filter(it => {
+    not (has_sum and it.kind == :echo and other_columns.is_whole_bill(it.name))
+  })
 
-  is_bare = found.by_tender.is_empty() and paid is none and total is none
-  if is_bare and found.discount is some(at) {
-    found.others.push(OtherColumn {
-      at,
-      name: header.names[at],
-      kind: :discount,
-      is_purchase: false,
-    })
-  }
+  is_itemized = price is some(at)
+    and not is_plainly_price(header.names[at])
+    and other_columns.only_itemize(others, at, rows)
+  if is_itemized { others.filter(it => it.kind is not :unknown | :service) } else { others }
+}
 
-  if not is_bare
-      or not words.mentions(price.map(it => header.names[it]) else "", ["price", "cost"]) {
-    found.possible_prices = header.without(read).all_where(may_be_price)
-  }
-
-  if is_bare and price is some(at) and may_be_for_one(header, at) {
-    found.quantities = header.all_where(it => words.mentions(it, ["qty", "quantity"]))
-  }
-
-  found
+fn as_uncounted(header: Header, discount: Int?) -> List<OtherColumn> {
+  at = discount else return []
+  [OtherColumn { at, name: header.names[at], kind: :discount, is_purchase: false }]
 }
 
 // The columns that are added up for each row, unless a total has them already.
 pub fn MoneyColumns.summed(self) -> List<Int> {
-  if @amount is none or @total is not none { return [] }
-  ([@amount] + @tips.map(it => some(it.0)) + [@tax]).filter_map(it => it) + @chosen(:add)
+  :one_amount(some(amount)) = @layout else return []
+  if @total is not none { return [] }
+  ([some(amount)] + @tips.map(it => some(it.0)) + [@tax]).filter_map(it => it) + @chosen(:add)
 }
 
 pub fn MoneyColumns.chosen(self, use: Use) -> List<Int> {
   @others.filter(it => it.use == use).map(it => it.at)
 }
 
-// Whether a row has money under a name that says it was paid, as a price or a bare total doesn't.
+// The columns whose names say that their money was paid, as a price or a bare total doesn't.
+pub fn MoneyColumns.said_paid(self) -> List<Int> {
+  ways = if @layout is :by_tender(columns) { columns.map(it => it.0) } else { [] }
+  [@paid].filter_map(it => it) + ways
+}
+
 pub fn MoneyColumns.gives_payment(self, row: Row) -> Bool {
-  columns = [@paid] + @by_tender.map(it => some(it.0))
-  columns.any(it => (amounts.read(row.cell(it)) else 0) != 0)
+  @said_paid().any(it => (amounts.read(row.cell(it)) else 0) != 0)
 }
 
 // A Fee may be what she charged as well as what the processor kept, though a Card Fee can't.
@@ -168,12 +183,18 @@ fn may_be_price(name: Str) -> Bool {
   words.spelled(name).filter(it => not plain_words.has(it)) is ["fee" | "fees" | "subtotal"]
 }
 
-// An Amount or a Total Price is for the whole row, and so is a Price beside a Unit Price.
-fn may_be_for_one(header: Header, price: Int) -> Bool {
-  name = header.names[price]
-  words.mentions(name, ["price", "cost", "unit", "each"])
-    and not words.mentions(name, ["total"])
-    and header.without([price]).find_exactly(["unit price"]) is none
+// There are none unless the price may be for one. An Amount or a Total Price is for the whole row,
+// and so is a Price beside a Unit Price.
+fn quantity_columns(header: Header, price: Int?) -> List<Int> {
+  at = price else return []
+  may_be_for_one = words.mentions(header.names[at], ["price", "cost", "unit", "each"])
+    and not words.mentions(header.names[at], ["total"])
+    and header.without([at]).find_exactly(["unit price"]) is none
+  if may_be_for_one {
+    header.all_where(it => words.mentions(it, ["qty", "quantity"]))
+  } else {
+    []
+  }
 }
 
 fn paid_column(header: Header, rows: [Row]) -> Int? {

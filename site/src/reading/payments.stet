@@ -22,7 +22,7 @@ pub fn in_row(row: Row, columns: MoneyColumns, method: Str) -> List<(Amount, Ten
   }
 
   tips = tips_in(row, columns)
-  is_blank = parts.is_empty() and row.is_blank(columns.amount else columns.total)
+  is_blank = parts.is_empty() and row.is_blank(amount_column(columns) else columns.total)
   unpaid_price = if is_blank { stated(row, columns.price) } else { none }
   due = stated(row, columns.total) else unpaid_price else 0
 
@@ -32,7 +32,7 @@ pub fn in_row(row: Row, columns: MoneyColumns, method: Str) -> List<(Amount, Ten
 
   // If the payment is missing, or falls short of the total, the rest may be under another name.
   at_most = parts.sum(it => it.cents) + tips.sum() + (stated(row, columns.tax) else 0)
-  missing = others.filter(column => if columns.by_tender.is_empty() {
+  missing = others.filter(column => if columns.layout is :one_amount(_) {
     is_blank and due == 0
   } else {
     (is_blank or at_most.abs() < due.abs()) and not column.is_purchase
@@ -48,7 +48,7 @@ pub fn in_row(row: Row, columns: MoneyColumns, method: Str) -> List<(Amount, Ten
   owed = bill(row, columns, others, written, tips)
   add_tax_and_tips(edit parts, row, columns, others, tips, owed, method)
   paid = parts.sum(it => it.cents)
-  if not columns.by_tender.is_empty() and paid.abs() < due.abs() { fail Trouble.unplaced_money }
+  if columns.layout is :by_tender(_) and paid.abs() < due.abs() { fail Trouble.unplaced_money }
 
   unplaced = unplaced_columns(row, columns, others, paid, tips.sum(), owed)
   added_tips = if owed is none { 0 } else { paid - written }
@@ -66,8 +66,7 @@ pub fn in_row(row: Row, columns: MoneyColumns, method: Str) -> List<(Amount, Ten
 // What a row that was called off paid, which is the fee in one column and never its price.
 pub fn fee_alone(row: Row, columns: MoneyColumns, at: Int, method: Str) -> List<(Amount, Tender)> {
   fee = amounts.read(row.cell(at)) else fail Trouble.may_have_fee
-  says_otherwise = columns.paid is not none
-    or not columns.by_tender.is_empty()
+  says_otherwise = not columns.said_paid().is_empty()
     or tipped(row, columns) != 0
     or columns.chosen(:take_off).has(at)
   if fee < 0 or says_otherwise { fail Trouble.may_have_fee }
@@ -87,8 +86,8 @@ fn add_tax_and_tips(
   (written, total) = (parts.sum(it => it.cents), stated(row, columns.total))
 
   // The card is charged for the tax too, and anything but a bare price usually has it already.
-  lacks_tax = if columns.by_tender.is_empty() {
-    columns.amount == columns.price and owed is none
+  lacks_tax = if columns.layout is :one_amount(_) {
+    amount_column(columns) == columns.price and owed is none
   } else {
     written + tips.sum() + (stated(row, columns.tax) else 0) == total
   }
@@ -102,7 +101,7 @@ fn add_tax_and_tips(
     (Tender.card, tips.card, included.card),
     (Tender.cash, tips.cash, included.cash),
   ] {
-    if columns.by_tender.is_empty() {
+    if columns.layout is :one_amount(_) {
       // A single amount may include a tip that was paid the other way.
       add(edit parts, -inside, main)
     } else if parts.any(it => it.tender == tender and it.cents != 0) {
@@ -113,13 +112,17 @@ fn add_tax_and_tips(
   }
 }
 
+fn amount_column(columns: MoneyColumns) -> Int? {
+  if columns.layout is :one_amount(column) { column } else { none }
+}
+
 fn written_parts(row: Row, columns: MoneyColumns, method: Str) -> List<Part> {
-  if not columns.by_tender.is_empty() {
-    return columns.by_tender.map(((column, tender)) => Part { cents: row.amount(column), tender })
+  if columns.layout is :by_tender(ways) {
+    return ways.map(((column, tender)) => Part { cents: row.amount(column), tender })
   }
 
   if tenders.is_split(method) { fail Trouble.split_tender }
-  [Part { cents: row.amount(columns.amount), tender: tenders.named_in(method) else :card }]
+  [Part { cents: row.amount(amount_column(columns)), tender: tenders.named_in(method) else :card }]
 }
 
 // What's added to a payment goes on the card, if any of it was paid that way.
@@ -157,7 +160,7 @@ fn bill(
   written: Cents,
   tips: Tips,
 ) -> Cents? {
-  price = if columns.price == columns.amount { none } else { stated(row, columns.price) }
+  price = if columns.price == amount_column(columns) { none } else { stated(row, columns.price) }
   var prices = [price].filter_map(it => it)
   for column in columns.possible_prices {
     figure = stated(row, column) else continue
@@ -167,7 +170,7 @@ fn bill(
   // Beside the ways of paying, she isn't asked about what was bought, which may be the whole price.
   unchosen = others.filter(it => it.use is none)
   bought = extras_in(row, unchosen.filter(it => it.is_purchase))
-  if price is none and bought != 0 and not columns.by_tender.is_empty() { prices.push(bought) }
+  if price is none and bought != 0 and columns.layout is :by_tender(_) { prices.push(bought) }
 
   adjustment = (stated(row, columns.tax) else 0) - (stated(row, columns.discount) else 0).abs()
   bare = [0, tips.sum(), tips.sum() - tips.cash].map(tip => written - tip - adjustment)
@@ -248,7 +251,7 @@ fn unplaced_columns(
   tips: Cents,
   owed: Cents?,
 ) -> List<OtherColumn> {
-  is_by_tender = not columns.by_tender.is_empty()
+  is_by_tender = columns.layout is :by_tender(_)
   repeated = [paid, paid - tips, stated(row, columns.price) else 0]
   unplaced = others.filter(column => {
     is_repeat =

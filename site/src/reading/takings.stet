@@ -266,7 +266,7 @@ fn read_row(row: Row, header: Header, columns: Columns, calendar: Calendar) -> L
 }
 
 fn has_method(row: Row, columns: Columns) -> Bool {
-  not columns.money.by_tender.is_empty() or tenders.named_in(method_in(row, columns)) is not none
+  columns.money.layout is :by_tender(_) or tenders.named_in(method_in(row, columns)) is not none
 }
 
 fn method_in(row: Row, columns: Columns) -> Text {
