@@ -132,6 +132,28 @@ pub fn OtherColumn.money_in(self, row: Row) -> Cents {
   @sole_amount(row) else fail Trouble.not_an_amount(self)
 }
 
+// What her choice adds to a payment. What's taken off makes a sale or a refund smaller, whatever
+// sign it's written with.
+pub fn OtherColumn.change_in(self, row: Row, is_refund: Bool) -> Cents {
+  cents = @money_in(row)
+  if @use == some(:add) { cents } else if is_refund { cents.abs() } else { -cents.abs() }
+}
+
+// What any few of these changes come to, beginning with all of them.
+pub fn sums_of_some(changes: [Cents]) -> List<Cents> {
+  var sums = Set.of([changes.sum()])
+  for cents in changes {
+    for sum in copy sums { sums.add(sum - cents) }
+  }
+
+  sums.keys()
+}
+
+// What these columns may have charged on top of the price.
+pub fn extras_in(row: Row, others: [OtherColumn]) -> Cents {
+  others.filter(it => it.kind is :unknown | :service).sum(it => it.money_in(row))
+}
+
 // "Shampoo 20" has just one amount, but "10%" and "2 gels at 20" don't.
 fn OtherColumn.sole_amount(self, row: Row) -> Cents? {
   is_rate = @name.has('%') or words.mentions(@name, ["percent", "percentage", "pct", "rate"])

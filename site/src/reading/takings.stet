@@ -1,6 +1,7 @@
 // Reads her takings from a paste of a booking app's export, a spreadsheet or plain notes.
 import ../rules/records { Taking }
 import ./amounts
+import ./bills
 import ./date_order { Order }
 import ./dates { Calendar }
 import ./day_totals { DayTotals, Paid }
@@ -126,7 +127,7 @@ fn read_section(
       if not paid.is_empty() {
         totals.add(Paid {
           parts: paid,
-          tips: payments.tipped(row, columns.money),
+          tips: bills.tips_in(row, columns.money).sum(),
           has_method: has_method(row, columns),
         })
 
