@@ -110,3 +110,9 @@ test "her total isn't added while one of that day's clients is left out" {
   expect outcome("{above}\nCard 150\nTips 10\nDec 16\nCard 150")
     == ([6_000, 4_000, 2_000, 15_000], [4, 6, 7])
 }
+
+test "a Gift card is in its day's total, though a Check may be the sum of the lines above it" {
+  top = "Date,Client,Amount\n12/15,Ana,60\n12/15,Bo,80"
+  expect outcome("{top}\n12/15,Gift card,40\n12/15,Card,180") == ([6_000, 8_000, 4_000], [5])
+  expect outcome("{top}\n12/15,Check,140") == ([6_000, 8_000], [4])
+}

@@ -2,10 +2,10 @@
 import ../rules/days { BookDay, Minute }
 import ../rules/records { Taking }
 import ./dates { Calendar }
-import ./day_totals { DayTotals, Paid }
 import ./figures
 import ./filing
 import ./headings { Heading }
+import ./lines_above { LinesAbove, Paid }
 import ./prices { Charge }
 import ./refunds
 import ./results { Pasted }
@@ -19,8 +19,8 @@ import ./words { Word }
 
 // A line that has only a date is a heading, and gives its date to the lines under it.
 pub fn read(rows: [Row], calendar: Calendar) -> Pasted<Taking> {
-  var pasted = Pasted<Taking> {}, heading: Heading? = none, run = sums.Run()
-  var past_noon = Set<BookDay>(), totals = DayTotals()
+  var pasted = Pasted<Taking> {}, heading: Heading? = none, above = LinesAbove()
+  var past_noon = Set<BookDay>()
   for row in rows {
     line = row.loose_words()
     var rest = copy line
@@ -31,7 +31,7 @@ pub fn read(rows: [Row], calendar: Calendar) -> Pasted<Taking> {
     if own is :sure(date) { pasted.note_date(date) }
     if own is :sure(date) and minute is none and headings.adds_nothing(rest, date) {
       heading = Heading { date }
-      run.add_heading()
+      above.add_heading()
       _ = filing.fitting_day(date) catch trouble { pasted.point_out(row, trouble) }
       continue
     }
@@ -47,17 +47,11 @@ pub fn read(rows: [Row], calendar: Calendar) -> Pasted<Taking> {
     if date is some(found) and (minute else 0) >= times.noon { past_noon.add(found.day) }
     paid = {
       entry = read_entry(rest, filing.past_day(date, calendar), minute)
-      if entry is some(found) {
-        totals.add(found)
-        run.add(found.parts)
-      }
-
+      if entry is some(found) { above.add(found) }
       entry
     } catch trouble {
       pasted.point_out(row, trouble)
-      names = words.spelled(words.cells(rest).join(" ")).join(" ")
-      totals.add_unread(date?.day, trouble, names)
-      run.add_unread(trouble, names)
+      above.add_unread(date?.day, trouble, words.spelled(words.cells(rest).join(" ")).join(" "))
       may_be_heading = minute is none and (trouble == :no_amount or names_a_day(row))
       if may_be_heading { heading = heading.map(it => it.ended()) }
       continue

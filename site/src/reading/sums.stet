@@ -1,9 +1,5 @@
-// Tells a line that adds up other lines from one that's money in its own right.
-import ../rules/money { Cents }
-import ../rules/records { Taking }
+// Tells by its words whether a line only adds up others. lines_above.stet tells by its figure.
 import ./dates { first_names }
-import ./tenders
-import ./troubles { Trouble }
 import ./words
 
 const total_words: [Str] = ["total", "totals", "subtotal", "balance"]
@@ -67,60 +63,6 @@ pub fn is_labeled_total(text: Str) -> Bool { words.mentions(text.cut_in(digits).
 pub fn begins_as_total(text: Str) -> Bool {
   first = words.spelled(text.cut_in(digits).0).first() else return false
   total_words.has(first) or first is "opening" | "closing"
-}
-
-// The named payments just above a line, which a bare figure may only add up. One that was pointed
-// out has no amount until she mends it.
-pub type Run { amounts: List<Cents?> = [], is_closed: Bool = false }
-
-pub fn Run.new() -> Run { Run {} }
-
-// Takes in what one line paid, and fails if that may be a sum of the run.
-pub fn Run.add(edit self, parts: [Taking]) {
-  cents = parts.sum(it => Int(it.amount))
-  if parts.any(it => is_named("{it.client} {it.service}")) {
-    @push(cents)
-  } else if parts.all(it => it.minute is none) and not @is_closed and @may_add_up_to(cents) {
-    fail Trouble.bare_sum
-  } else {
-    @amounts.clear()
-  }
-}
-
-// Takes in a line that wasn't read, with any words on it that may name a client or a service.
-pub fn Run.add_unread(edit self, trouble: Trouble, names: Str) {
-  if may_be_payment(trouble) and is_named(names) { @push(none) }
-}
-
-// Whether a line that wasn't read may turn out to be in her sums, once she has mended it.
-pub fn may_be_payment(trouble: Trouble) -> Bool { trouble is not :may_be_sum | :bare_sum }
-
-// A figure that's just under a heading adds up nothing. A later one may add up several days.
-pub fn Run.add_heading(edit self) { @is_closed = true }
-
-fn Run.push(edit self, cents: Cents?) {
-  @amounts.push(cents)
-  @is_closed = false
-}
-
-fn Run.may_add_up_to(self, cents: Cents) -> Bool {
-  var sum = 0, has_unread = false
-  for at, amount in reverse @amounts {
-    if amount is some(known) { sum += known } else { has_unread = true }
-    is_several = at < @amounts.size - 1
-    if is_several and (if has_unread { cents > sum } else { cents == sum }) { return true }
-  }
-
-  false
-}
-
-// "=" and "Card" are nobody's name.
-fn is_named(text: Str) -> Bool {
-  text.words().list().any(word => {
-    not words.is_mark(word)
-      and tenders.named_in(word) is none
-      and not words.mentions(word, ["cards"])
-  })
 }
 
 const bank_words: [Str] = [

@@ -4,9 +4,9 @@ import ./amounts
 import ./bills
 import ./date_order { Order }
 import ./dates { Calendar }
-import ./day_totals { DayTotals, Paid }
 import ./diary
 import ./filing
+import ./lines_above { LinesAbove, Paid }
 import ./money_columns { MoneyColumns, price_names, total_names }
 import ./other_columns { service_names }
 import ./payments
@@ -112,7 +112,7 @@ fn read_section(
 
   pasted.summed = columns.money.summed().map(it => header.names[it])
   pasted.taken_off = columns.money.chosen(:take_off).map(it => header.names[it])
-  var run = sums.Run(), totals = DayTotals()
+  var above = LinesAbove()
   for number, row in rows {
     if not row.has_figures() or is_total(row, columns, calendar) { continue }
     date = row.date(columns.date, columns.weekday, calendar).0
@@ -125,13 +125,11 @@ fn read_section(
       }
 
       if not paid.is_empty() {
-        totals.add(Paid {
+        above.add(Paid {
           parts: paid,
           tips: bills.tips_in(row, columns.money).sum(),
           has_method: has_method(row, columns),
         })
-
-        run.add(paid)
       }
 
       paid
@@ -141,9 +139,7 @@ fn read_section(
         for other in others { doubtful.add(kept[other.at].at) }
       }
 
-      names = "{row.cell(columns.client)} {row.cell(columns.service)}"
-      totals.add_unread(date?.day, trouble, names)
-      run.add_unread(trouble, names)
+      above.add_unread(date?.day, trouble, "{row.cell(columns.client)} {row.cell(columns.service)}")
       continue
     }
 
