@@ -90,7 +90,8 @@ fn take_time(line: [Word], edit rest: List<Word>, is_late: Bool) -> Minute? {
 // With no figure left, as in "Today Dec 15", it was meant for a heading and mustn't go unnoticed.
 fn states_sum(rest: [Word]) -> Bool {
   text = words.cells(rest).join(" ")
-  sums.is_sum(text) and (text.bytes.any(it => it.is_digit()) or sums.is_total(text))
+  sums.has_only_sum_words(text)
+    and (text.bytes.any(it => it.is_digit()) or sums.is_surely_total(text))
 }
 
 // This is none if the visit was free.
@@ -98,8 +99,9 @@ fn read_entry(rest: [Word], day: BookDay, minute: Minute?) -> Paid? {
   whole_line = words.cells(rest).join(" ")
 
   // With a time it's an appointment, even for someone called Day, unless it's labeled a total.
-  is_appointment = minute is not none and not sums.is_labeled_total(whole_line)
-  if sums.begins_as_total(whole_line) or (sums.may_be_sum(whole_line) and not is_appointment) {
+  is_appointment = minute is not none and not sums.has_total_before_figures(whole_line)
+  if sums.begins_with_total(whole_line)
+      or (sums.reads_like_sum(whole_line) and not is_appointment) {
     fail Trouble.may_be_sum
   }
 

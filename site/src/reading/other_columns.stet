@@ -112,7 +112,7 @@ fn kind_of(name: Str) -> Kind? {
 
 fn is_unpaid(name: Str) -> Bool {
   if words.mentions(name, ["paid", "received", "collected"]) { return false }
-  is_running_total = sums.is_sum(name) and words.mentions(name, [
+  is_running_total = sums.has_only_sum_words(name) and words.mentions(name, [
     "running", "day", "daily", "week", "weekly", "month", "monthly", "mtd", "ytd",
   ])
   is_running_total

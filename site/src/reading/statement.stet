@@ -301,7 +301,7 @@ fn read_columns(row: Row, columns: Columns, calendar: Calendar) -> Line {
 // A dated row that only begins like a total may be from a processor such as Total Merchant.
 fn states_sum(row: Row, memo: Str, date: Dated?) -> Bool {
   if sums.is_bank_sum(row.text) or sums.is_bank_sum(memo) { return true }
-  if not sums.begins_as_total(row.text) { return false }
+  if not sums.begins_with_total(row.text) { return false }
   if date is not none { fail Trouble.may_be_bank_sum }
   true
 }

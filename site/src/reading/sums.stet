@@ -1,4 +1,9 @@
 // Tells by its words whether a line only adds up others. lines_above.stet tells by its figure.
+//
+// The first two tests read all of a line's words, and are sure enough to pass over it:
+// `has_only_sum_words` in notes, and the stricter `is_surely_total` in a sheet, whose Client may be
+// just Day. `reads_like_sum` is looser, and only has a line pointed out. The last two read just
+// what comes before the figures.
 import ./dates { first_names }
 import ./words
 
@@ -31,16 +36,18 @@ fn suits_sum(word: Str) -> Bool {
 }
 
 // Whether a text's only words are ones such as "Day total" or "Week". "Ana 75 total" has a name.
-pub fn is_sum(text: Str) -> Bool {
+pub fn has_only_sum_words(text: Str) -> Bool {
   all = words.spelled(text)
   all.any(it => says_sum(it)) and all.all(it => suits_sum(it) and not first_names.has(it))
 }
 
-// A sum that couldn't be anybody's name, as "Day" could.
-pub fn is_total(text: Str) -> Bool { words.mentions(text, total_words) and is_sum(text) }
+// The same, with a word such as Total among them, so that it couldn't be anybody's name.
+pub fn is_surely_total(text: Str) -> Bool {
+  words.mentions(text, total_words) and has_only_sum_words(text)
+}
 
 // Whether a text is a sum or reads much like one, as "Salon total 900" and "Tuesday 185" do.
-pub fn may_be_sum(text: Str) -> Bool {
+pub fn reads_like_sum(text: Str) -> Bool {
   label = words.spelled(text.cut_in(digits).0)
   if label.last() is some("total" | "totals" | "subtotal") { return true }
 
@@ -50,7 +57,7 @@ pub fn may_be_sum(text: Str) -> Bool {
     return end > 1 and all[..end].any(it => total_words.has(it)) and not first_names.has(all[0])
   }
 
-  is_labeled_total(text)
+  has_total_before_figures(text)
     or all.any(it => earnings_words.has(it))
     or (all.any(it => not side_words.has(it)) and not all.any(it => first_names.has(it)))
 }
@@ -58,9 +65,12 @@ pub fn may_be_sum(text: Str) -> Bool {
 const digits = ascii_set("0123456789")
 
 // Whether a word such as Total comes before the figures, and not after a price.
-pub fn is_labeled_total(text: Str) -> Bool { words.mentions(text.cut_in(digits).0, total_words) }
+pub fn has_total_before_figures(text: Str) -> Bool {
+  words.mentions(text.cut_in(digits).0, total_words)
+}
 
-pub fn begins_as_total(text: Str) -> Bool {
+// Whether such a word, or Opening or Closing, is the very first, as in "Total makeover 90".
+pub fn begins_with_total(text: Str) -> Bool {
   first = words.spelled(text.cut_in(digits).0).first() else return false
   total_words.has(first) or first is "opening" | "closing"
 }

@@ -114,7 +114,7 @@ fn read_section(
   pasted.taken_off = columns.money.chosen(:take_off).map(it => header.names[it])
   var above = LinesAbove()
   for number, row in rows {
-    if not row.has_figures() or is_total(row, columns, calendar) { continue }
+    if not row.has_figures() or is_total_row(row, columns, calendar) { continue }
     date = row.date(columns.date, columns.weekday, calendar).0
     pasted.note_date(date)
     found = {
@@ -221,12 +221,13 @@ fn has_date(cell: Str, calendar: Calendar) -> Bool {
   dates.take_date(edit when, calendar) is not none
 }
 
-fn is_total(row: Row, columns: Columns, calendar: Calendar) -> Bool {
-  if sums.is_total(row.text) or sums.is_total(row.cell(columns.client else columns.service)) {
+fn is_total_row(row: Row, columns: Columns, calendar: Calendar) -> Bool {
+  if sums.is_surely_total(row.text)
+      or sums.is_surely_total(row.cell(columns.client else columns.service)) {
     return true
   }
 
-  sums.begins_as_total(row.text) and not has_date(row.cell(columns.date), calendar)
+  sums.begins_with_total(row.text) and not has_date(row.cell(columns.date), calendar)
 }
 
 // This is none if the row was called off.
@@ -245,7 +246,8 @@ fn read_row(row: Row, header: Header, columns: Columns, calendar: Calendar) -> L
     fail Trouble.no_time
   }
 
-  if sums.begins_as_total(row.text) or (minute is none and sums.may_be_sum("{client} {service}")) {
+  if sums.begins_with_total(row.text)
+      or (minute is none and sums.reads_like_sum("{client} {service}")) {
     fail Trouble.may_be_sum
   }
 
