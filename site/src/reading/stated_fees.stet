@@ -1,8 +1,6 @@
 // A sheet's column for what the card processor kept. It's read only once she says that it's that.
-import ../rules/money { Cents }
 import ../rules/records { Taking }
 import ./amounts
-import ./splitting { Row }
 import ./troubles { Trouble }
 import ./words
 
@@ -19,11 +17,12 @@ pub fn may_be_card_fee(name: Str) -> Bool {
     and not name.has('%')
 }
 
-// Gives a row's card payment the fee that's in these columns. `found` is all that the row paid.
-pub fn apply(edit found: List<Taking>, row: Row, columns: [Int]) {
+// Gives a row's card payment the fee that's in these cells. `found` is all that the row paid.
+pub fn apply(edit found: List<Taking>, cells: [Text]) {
   is_all_cash = not found.is_empty() and found.all(it => it.tender == :cash)
-  if is_all_cash { return }
-  var left = in_row(row, columns) else return
+  if is_all_cash or cells.is_empty() { return }
+  figures = cells.map(it => amounts.read(it) else fail Trouble.unclear_fee)
+  var left = figures.sum(it => Int(it.abs()))
 
   // A row may have been paid with two cards. Its fee counts once, so the larger has it all.
   positions = List.filled_by(found.size, it => it).filter(it => found[it].tender == :card)
@@ -34,12 +33,4 @@ pub fn apply(edit found: List<Taking>, row: Row, columns: [Int]) {
   }
 
   if left > 0 { fail Trouble.fee_over_payment }
-}
-
-// This is none if it's left blank.
-fn in_row(row: Row, columns: [Int]) -> Cents? {
-  filled = columns.filter(it => not row.is_blank(it))
-  if filled.is_empty() { return none }
-  figures = filled.map(it => amounts.read(row.cell(it)) else fail Trouble.unclear_fee)
-  figures.sum(it => Int(it.abs()))
 }

@@ -10,7 +10,7 @@ import ./lines_above { LinesAbove, Paid }
 import ./money_columns { MoneyColumns, price_names, total_names }
 import ./other_columns { service_names }
 import ./payments
-import ./questions { Choices, Column, Question }
+import ./questions { Answered, Choices, Column, Question }
 import ./refunds
 import ./results { Pasted }
 import ./sheet { Header, Section }
@@ -57,7 +57,7 @@ pub fn read(
   is_mixed = sections.any(it => it.header != sections[0].header)
   for section in sections {
     line = if is_mixed { some(section.line) } else { none }
-    for column in read_section(edit pasted, section, calendar, choices, card_fees) {
+    for column in read_section(edit pasted, Answered(section, choices, card_fees), calendar) {
       ask_once(edit pasted.doubts, column, line)
     }
 
@@ -88,65 +88,39 @@ fn ask_once(edit asked: List<Question>, column: Column, line: Int?) {
 }
 
 // Returns the columns that she has to make a choice for, or has made one for.
-fn read_section(
-  edit pasted: Pasted<Taking>,
-  whole: Section,
-  calendar: Calendar,
-  choices: Choices,
-  card_fees: Set<Column>,
-) -> List<Column> {
-  all = List.filled_by(whole.header.names.size, at => Column { header: whole.header, at })
-  fees = all.filter(it => card_fees.has(it)).map(it => it.at)
-  ignored =
-    all.filter(it => choices.get(it) == some(:ignore) and not fees.has(it.at)).map(it => it.at)
-
-  // The card fee is no part of what a client paid, so that's read without it.
-  kept = all.filter(it => not ignored.has(it.at) and not fees.has(it.at))
-  Section { header, rows, .. } = whole.without(ignored + fees)
-
-  var columns = Columns(header, rows), doubtful = Set.of(ignored)
+fn read_section(edit pasted: Pasted<Taking>, export: Answered, calendar: Calendar) -> List<Column> {
+  Section { header, rows, .. } = export.section
+  var columns = Columns(header, rows), doubtful = Set<Int>()
   for edit other in columns.money.others {
-    other.use = choices.get(kept[other.at])
-    if other.use is not none { doubtful.add(kept[other.at].at) }
+    other.use = export.uses[other.at]
+    if other.use is not none { doubtful.add(other.at) }
   }
 
   pasted.summed = columns.money.summed().map(it => header.names[it])
   pasted.taken_off = columns.money.chosen(:take_off).map(it => header.names[it])
   var above = LinesAbove()
-  for number, row in rows {
+  for at, row in rows {
     if not row.has_figures() or is_total_row(row, columns, calendar) { continue }
     date = row.date(columns.date, columns.weekday, calendar).0
     pasted.note_date(date)
-    found = {
-      var paid = List<Taking>()
-      if read_row(row, header, columns, calendar) is some(parts) {
-        paid = parts
-        stated_fees.apply(edit paid, whole.rows[number], fees)
-      }
-
-      if not paid.is_empty() {
-        above.add(Paid {
-          parts: paid,
-          tips: bills.tips_in(row, columns.money).sum(),
-          has_method: has_method(row, columns),
-        })
-      }
-
-      paid
+    paid = {
+      entry = read_row(row, export.fee_cells(at), header, columns, calendar)
+      if entry is some(found) { above.add(found) }
+      entry
     } catch trouble {
-      pasted.point_out(whole.rows[number], trouble)
+      pasted.point_out(export.as_pasted(at), trouble)
       if trouble is :doubtful(others) {
-        for other in others { doubtful.add(kept[other.at].at) }
+        for other in others { doubtful.add(other.at) }
       }
 
       above.add_unread(date?.day, trouble, "{row.cell(columns.client)} {row.cell(columns.service)}")
       continue
     }
 
-    if found.is_empty() { pasted.skipped += 1 } else { pasted.items.append(found) }
+    if paid is some(found) { pasted.items.append(found.parts) } else { pasted.skipped += 1 }
   }
 
-  all.filter(it => doubtful.has(it.at))
+  export.with_ignored(doubtful)
 }
 
 data Columns {
@@ -230,8 +204,14 @@ fn is_total_row(row: Row, columns: Columns, calendar: Calendar) -> Bool {
   sums.begins_with_total(row.text) and not has_date(row.cell(columns.date), calendar)
 }
 
-// This is none if the row was called off.
-fn read_row(row: Row, header: Header, columns: Columns, calendar: Calendar) -> List<Taking>? {
+// This is none if the row was called off, or paid nothing.
+fn read_row(
+  row: Row,
+  fee_cells: [Text],
+  header: Header,
+  columns: Columns,
+  calendar: Calendar,
+) -> Paid? {
   header.check_width(row)
   notes = columns.notes.map(it => Text(row.cell(it))).join(" ")
   (client, service) = (row.cell(columns.client), row.cell(columns.service))
@@ -253,19 +233,24 @@ fn read_row(row: Row, header: Header, columns: Columns, calendar: Calendar) -> L
 
   remarks = "{notes} {service} {refund_marks(row, columns)}"
   method = method_in(row, columns)
-  parts = if charged is :only_fee(at) {
+  amounts_paid = if charged is :only_fee(at) {
     payments.fee_alone(row, columns.money, at, method)
   } else {
     payments.in_row(row, columns.money, method)
   }
 
-  parts.map(((amount, tender)) => {
+  var parts = amounts_paid.map(((amount, tender)) => {
     Taking { day, minute, client, service, amount: refunds.signed(amount, remarks), tender }
   })
-}
 
-fn has_method(row: Row, columns: Columns) -> Bool {
-  columns.money.layout is :by_tender(_) or tenders.named_in(method_in(row, columns)) is not none
+  // A fee on a row that paid nothing is pointed out, so this comes before such a row is skipped.
+  stated_fees.apply(edit parts, fee_cells)
+  if parts.is_empty() { return none }
+  Paid {
+    parts,
+    tips: bills.tips_in(row, columns.money).sum(),
+    has_method: columns.money.layout is :by_tender(_) or tenders.named_in(method) is not none,
+  }
 }
 
 fn method_in(row: Row, columns: Columns) -> Text {
