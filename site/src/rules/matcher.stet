@@ -3,12 +3,14 @@
 import ./book { Book }
 import ./days { Day }
 import ./fee { Rate }
+import ./money { Cents }
 import ./rate_search
 import ./rates { Rates }
-import ./records { Deposit, DepositId, Payment }
+import ./records { Deposit, Payment }
 import ./schedule { Schedule }
 import ./tactics { Found, Loose, Tactic }
 import ./terms { Guess, Terms }
+import ./turns { Turns }
 
 // A payment that's older than this is no longer looked for.
 pub const longest_hold = 120
@@ -56,44 +58,56 @@ pub fn suggest(book: Book, by: Schedule, current: Rates) -> Book {
   var loose =
     book.card_payments().filter(it => it.deposit is none).map(it => loosen(it, by, current))
   waiting = book.deposits_by_day().filter(it => it.status == :open)
-
-  // Every deposit gets its turn at one tactic before any tries the next, so that a lucky sum
-  // can't take a payment from a deposit that plainly has it. The next turn is at the end.
-  var turns = turns_at(tactics.in_order(current.instant), waiting)
-  while turns.pop() is some((tactic, id)) {
+  var to_come = Turns(waiting, current.instant is not none)
+  while to_come.next() is some((tactic, id)) {
     invariant respects(draft, book, current)
 
     if draft.deposits[id].status != :open { continue }
     deposit = book.deposits[id]
-    Found { payments, guess } = find(tactic, loose, deposit, current.instant)
-    if tactic == :late_rates and is_needed(payments, loose, waiting, draft) { continue }
+    Found { payments, guess } =
+      offer(tactic, deposit, current.instant, loose, waiting, draft) else continue
     members = payments.map(it => it.id)
     terms = Terms.of(members.map(it => book.payments[it]), current, guess)
     if not draft.gather(id, members, terms, false) { continue }
     loose.retain(it => not members.has(it.id))
     if guess.is_instant {
-      turns.append(turns_after_instant(deposit, payments, waiting))
+      to_come.follow_instant(deposit.credit.day, payments[payments.size - 1].due, waiting)
     }
   }
 
   draft
 }
 
-// Each deposit's turn at each tactic, with the first at the end.
-fn turns_at(order: [Tactic], deposits: [Deposit]) -> List<(Tactic, DepositId)> {
-  order.flat_map(tactic => deposits.map(it => (tactic, it.id))).reversed()
+// The group that a tactic finds for a deposit, unless it has to give way.
+fn offer(
+  tactic: Tactic,
+  deposit: Deposit,
+  instant: Rate?,
+  loose: [Loose],
+  waiting: [Deposit],
+  draft: Book,
+) -> Found? {
+  (day, amount) = (deposit.credit.day, deposit.credit.amount)
+  pool = in_reach(loose, day)
+  found = try tactic.find(pool, day, amount, instant)
+  is_passed_over = match turns.gives_way(tactic) {
+    :to_nothing => false
+    :to_own_group => ordinary_exact(pool, day, amount) is not none
+    :to_any_deposit => ordinary_exact(pool, day, amount) is not none
+      or is_needed(found.payments, loose, waiting, draft)
+  }
+
+  if is_passed_over { none } else { found }
 }
 
-// What an instant payout leaves may be an ordinary deposit, or another instant one on the same day.
-fn turns_after_instant(
-  paid: Deposit,
-  run: [Loose],
-  waiting: [Deposit],
-) -> List<(Tactic, DepositId)> {
-  (first, last) = (paid.credit.day, run[run.size - 1].due)
-  affected = waiting.filter(it => first <= it.credit.day <= last)
-  turns_at([:instant], affected.filter(it => it.credit.day == first))
-    + turns_at([:on_time, :other_rates], affected)
+// The group that a deposit would get from the ordinary tactics alone, if that's exact.
+fn ordinary_exact(pool: [Loose], day: Day, amount: Cents) -> List<Loose>? {
+  for tactic in turns.ordinary {
+    found = tactic.find(pool, day, amount, none) else continue
+    return if found.is_exact(amount) { found.payments } else { none }
+  }
+
+  none
 }
 
 // The terms for payments that she has picked by hand. They're tried at other rates as a batch is.
@@ -127,10 +141,10 @@ fn is_needed(payments: [Loose], loose: [Loose], waiting: [Deposit], draft: Book)
   later.filter(it => draft.deposits[it.id].status == :open).first_items(max_rivals).any(deposit => {
     (day, amount) = (deposit.credit.day, deposit.credit.amount)
     pool = in_reach(loose, day)
-    own = tactics.plainly_exact(pool, day, amount) else return false
+    own = ordinary_exact(pool, day, amount) else return false
     if not own.any(it => payments.has(it)) { return false }
     rest = pool.filter(it => not payments.has(it))
-    instead = tactics.plainly_exact(rest, day, amount) else return true
+    instead = ordinary_exact(rest, day, amount) else return true
     instead.map(it => it.net).sorted() != own.map(it => it.net).sorted()
   })
 }
@@ -139,10 +153,4 @@ fn is_needed(payments: [Loose], loose: [Loose], waiting: [Deposit], draft: Book)
 fn in_reach(loose: [Loose], day: Day) -> [Loose] {
   start = loose.partition_point(it => it.day < day - longest_hold)
   loose[start..loose.partition_point(it => it.day <= day)]
-}
-
-// The group is empty if the tactic finds nothing.
-fn find(tactic: Tactic, loose: [Loose], deposit: Deposit, instant: Rate?) -> Found {
-  day = deposit.credit.day
-  tactic.find(in_reach(loose, day), day, deposit.credit.amount, instant) else Found { payments: [] }
 }

@@ -12,7 +12,12 @@ pub data Loose { id: PaymentId, day: Day, batch: Day, due: Day, net: Cents, extr
 
 pub data Found { payments: List<Loose>, guess: Guess = Guess {} }
 
-// These are listed from the most convincing to the least, which is the order that they're tried in.
+// A tactic guesses at a fee only where that makes the amount.
+pub fn Found.is_exact(self, amount: Cents) -> Bool {
+  @guess.is_instant or not @guess.others.is_empty() or net_of(@payments) == amount
+}
+
+// turns.stet says when each is tried.
 pub type Tactic =
   | on_time        // Just what the schedule says.
   | other_rates    // The same, with a few of its sales at other rates.
@@ -32,18 +37,6 @@ const days_late = 7
 const run_days = 14
 const run_reach = 3
 const max_stragglers = 20
-
-// The tactics in turn. An instant payout begins at the first payment that's unmatched, which any
-// later tactic may change, so it gets another turn after each of them.
-pub fn in_order(instant: Rate?) -> List<Tactic> {
-  ordinary = Tactic.all.filter(it => it != :instant)
-  if instant is none { return ordinary }
-  ordinary.flat_map(it => if it is :on_time | :other_rates | :late_rates {
-    [it].list()
-  } else {
-    [it, :instant]
-  })
-}
 
 // Looks among `pool`, which is in the order that the payments were taken, for a group.
 pub fn Tactic.find(self, pool: [Loose], day: Day, amount: Cents, instant: Rate?) -> Found? {
@@ -122,7 +115,7 @@ fn late_at_any_rates(pool: [Loose], day: Day, amount: Cents) -> Found? {
   if slack == 0 { return none }
   runs = whole_batches(recent, day, amount, slack: slack)
   found = try at_any_rates(runs.filter(it => is_late_or_together(it, recent, day)), amount, none)
-  if found.guess.others.is_empty() or is_otherwise_exact(pool, day, amount) { none } else { found }
+  if found.guess.others.is_empty() { none } else { found }
 }
 
 fn is_late_or_together(run: [Loose], recent: [Loose], day: Day) -> Bool {
@@ -138,23 +131,7 @@ fn is_late_or_together(run: [Loose], recent: [Loose], day: Day) -> Bool {
 fn instant_run(pool: [Loose], day: Day, amount: Cents, rate: Rate) -> Found? {
   starts = [pool.find_where(it => it.due == day), pool.find_where(it => it.due > day)]
   runs = starts.filter_map(it => it).flat_map(start => runs_near(pool[start..], amount, rate))
-  found = try at_any_rates(runs, amount, rate)
-  if is_otherwise_exact(pool, day, amount) { none } else { found }
-}
-
-fn is_otherwise_exact(pool: [Loose], day: Day, amount: Cents) -> Bool {
-  plainly_exact(pool, day, amount) is not none
-}
-
-// The group that a deposit would get without `instant` and `late_rates`, if that's exact.
-pub fn plainly_exact(pool: [Loose], day: Day, amount: Cents) -> List<Loose>? {
-  for tactic in in_order(none).filter(it => it != :late_rates) {
-    found = tactic.find(pool, day, amount, none) else continue
-    is_exact = tactic == :other_rates or net_of(found.payments) == amount
-    return if is_exact { found.payments } else { none }
-  }
-
-  none
+  at_any_rates(runs, amount, rate)
 }
 
 // The runs from the first payment that are near enough to an instant payout to try at other rates.
