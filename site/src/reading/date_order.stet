@@ -6,6 +6,13 @@ import ./words { Word }
 
 pub type Order = month_first | day_first | unclear | irrelevant
 
+// This is none unless the dates settle it.
+pub table Order.is_month_first(self) -> Bool? {
+  :month_first => true
+  :day_first   => false
+  else         => none
+}
+
 // One date such as 12/14 settles it for them all.
 pub fn of_all(shown: [Order]) -> Order {
   shown.first_where(it => it is :month_first | :day_first)

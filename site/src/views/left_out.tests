@@ -93,3 +93,20 @@ test "a box that has lines left out reads just as it did, and any other is empti
     if unread[at] > 0 { expect reading(tab, at + 1) == before[at] }
   }
 }
+
+test "a kept box's order outlasts its dates, until she answers or erases everything" {
+  set_time_limit(120s)
+  tab = open_with("13/2 Ana 65\n13/2 Bo", "")
+  tab.click("Paste more")
+  tab.type("Your takings", "1/2 Bo 80\n1/2 Cy")
+  expect read(tab, ".understood strong") == ["1 payment, Feb 1, 2027"]
+  for label in each(
+    ["March 4"].list(),
+    ["Cancel", "Payments", "Erase everything", "Erase"].list(),
+  ) {
+    tab.click(label)
+  }
+
+  tab.type("Your takings", "1/2 Bo 80")
+  expect read(tab, ".understood strong") == ["1 payment, Jan 2, 2027"]
+}

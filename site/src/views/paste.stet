@@ -17,31 +17,34 @@ import ./paste_box { Paste, PasteBox }
 // These outlive the form, so that closing it by mistake loses nothing.
 var takings_box = Paste {}
 var statement_box = Paste {}
+
+// Her answer about the order of dates, and the order that was kept for a box that she's to mend.
 var chosen_month_first: Bool? = none
+var kept_month_first: Bool? = none
 
 live takings_order = takings.order_in(@takings_box.text)
 live statement_order = statement.order_in(@statement_box.text)
-live orders = [@takings_order, @statement_order]
-live known_order = @orders.first_where(it => it is :month_first | :day_first)
+live is_order_unclear = @takings_order == :unclear or @statement_order == :unclear
+live shown_month_first = @takings_order.is_month_first() else @statement_order.is_month_first()
 
 live is_month_first =
-  @chosen_month_first else @known_order.map(it => it == :month_first) else locale.is_month_first()
+  @chosen_month_first else @kept_month_first else @shown_month_first else locale.is_month_first()
 
 // A paste that shows its own order is read that way, since her bank and her app may differ.
 fn calendar_for(order: Order, year: Int?) -> Calendar {
-  month_first = order == :month_first or (order != :day_first and @is_month_first)
+  month_first = order.is_month_first() else @is_month_first
   Calendar { is_month_first: month_first, today: analysis.today, year }
 }
 
 live pasted_takings = takings.read(
   @takings_box.text,
-  calendar_for(@orders[0], @takings_box.year),
+  calendar_for(@takings_order, @takings_box.year),
   choices: @takings_box.choices,
   card_fees: @takings_box.card_fees,
 )
 
 live pasted_credits =
-  statement.read(@statement_box.text, calendar_for(@orders[1], @statement_box.year))
+  statement.read(@statement_box.text, calendar_for(@statement_order, @statement_box.year))
 
 live new_takings = repeats.new_takings(store.book, @pasted_takings.items)
 live lookalikes = repeats.lookalikes(store.book, @pasted_takings.items)
@@ -60,20 +63,22 @@ const takings_sample = "Date,Time,Client,Amount,Method\n12/14,9:30 AM,Maya,75.00
 const statement_sample = "Date,Description,Amount\n12/16,CARD PAYOUT,466.92\n12/17,CARD PAYOUT,365.62\n\nor just:\n\nDec 16 466.92\nDec 17 365.62"
 
 pub fn empty_boxes() {
-  (@takings_box, @statement_box, @chosen_month_first) = (Paste {}, Paste {}, none)
+  (@takings_box, @statement_box) = (Paste {}, Paste {})
+  (@chosen_month_first, @kept_month_first) = (none, none)
 }
 
 // A box with lines that were left out stays for her to mend. It has to go on reading as it did,
 // or its other lines would be added again, and the order of its dates may be from the other box.
 fn empty_finished_boxes() {
-  is_kept = [not @pasted_takings.problems.is_empty(), not @pasted_credits.problems.is_empty()]
-  kept_orders = [0, 1].filter(it => is_kept[it]).map(it => @orders[it])
-  order = kept_orders.first_where(it => it == :unclear)
-    else kept_orders.first_where(it => it != :irrelevant)
+  // Emptying one box may change how the other reads, so all this is noted first.
+  are_takings_finished = @pasted_takings.problems.is_empty()
+  is_statement_finished = @pasted_credits.problems.is_empty()
+  was_month_first = @is_month_first
 
-  @chosen_month_first = order.map(it => calendar_for(it, none).is_month_first)
-  if not is_kept[0] { @takings_box = Paste {} }
-  if not is_kept[1] { @statement_box = Paste {} }
+  if are_takings_finished { @takings_box = Paste {} }
+  if is_statement_finished { @statement_box = Paste {} }
+  @chosen_month_first = none
+  @kept_month_first = if @is_order_unclear { was_month_first } else { @shown_month_first }
 }
 
 fn report_adding() {
@@ -137,7 +142,7 @@ pub view PasteForm(children: view(), on.added) {
         <CreditsRead/>
       </PasteBox>
     </div>
-    if @orders.has(:unclear) { <DateOrder/> }
+    if @is_order_unclear { <DateOrder/> }
     <div class="paste-end">
       if @is_first {
         <FeeFields percent={edit @percent} fixed={edit @fixed}/>
