@@ -90,8 +90,7 @@ pub fn add_rate(tab: BrowserTab, name: Str, percent: Str) {
 }
 
 pub fn open_with_rates(taken: Str, banked: Str) -> BrowserTab {
-  tab = open_with(taken, banked)
-  choose_next_day(tab)
+  tab = open_next_day(taken, banked)
   add_rate(tab, "Card on file", "3.5")
   set_instant(tab, "1.75")
   tab

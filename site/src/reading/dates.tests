@@ -1,9 +1,8 @@
-// Today is January 8, 2027.
-const american = Calendar { is_month_first: true, today: 20_826 }
+import ./pastes { calendar }
 
-fn read(cells: [Text], calendar: Calendar = american) -> Text {
+fn read(cells: [Text], on: Calendar = calendar) -> Text {
   var row = words.split(cells)
-  day = take_date(edit row, calendar)?.day else return "none"
+  day = take_date(edit row, on)?.day else return "none"
   "{days.date_of(day)} {words.cells(row).join("|")}".trim()
 }
 
@@ -11,7 +10,7 @@ test "dates are read in the ways that they're written" {
   expect read([each("2026-12-14", "2026/12/14", "12/14/26", "12-14-2026", "12/14")]) == "2026-12-14"
   expect read([each("Mon, Dec 14, 2026", "14th December", "14-Dec-26", "14 Dec 26")])
     .starts_with("2026-12-14")
-  expect read(["14.12.2026"], Calendar { ..american, is_month_first: false }) == "2026-12-14"
+  expect read(["14.12.2026"], on: Calendar { ..calendar, is_month_first: false }) == "2026-12-14"
   expect read(["2026-12-14T17:30:00Z"]) == "2026-12-14 17:30:00Z"
 }
 

@@ -1,38 +1,6 @@
-import ../rules/records { Taking, Tender }
-import ./pastes { Price, Tip, calendar, jotted, pick }
-import ./questions { Choices, Use }
-import ./results { Pasted }
+import ./pastes { Price, Tip, answered, calendar, is_pointed_out, jotted, paid, pick, row_of }
+import ./questions { Use }
 import ./takings
-
-// Reads a paste as she would have it, answering for each column by its label until none is left.
-fn answered(text: Str, answers: [(Str, Use)]) -> Pasted<Taking> {
-  var choices: Choices = Map()
-  loop {
-    pasted = takings.read(text, calendar, choices: choices)
-    asked = choices.size
-    for doubt in pasted.doubts {
-      if answers.first_where(it => it.0 == doubt.label) is some((_, use)) {
-        choices[doubt.column] = use
-      }
-    }
-
-    if choices.size == asked { return pasted }
-  }
-}
-
-fn row_of(names: Str, cells: Str) -> Text { "Date,Client,{names}\n12/15,Ana,{cells}" }
-
-// The payments in a paste of which no line is pointed out.
-fn paid(text: Str, answers: [(Str, Use)]) -> List<(Int, Tender)> {
-  pasted = answered(text, answers)
-  expect (text, pasted.problems) == (text, [])
-  pasted.items.map(it => (Int(it.amount), it.tender))
-}
-
-fn is_pointed_out(text: Str, answers: [(Str, Use)]) -> Bool {
-  pasted = answered(text, answers)
-  pasted.items.is_empty() and pasted.problems.map(it => it.text) == [text.lines()[1]]
-}
 
 fn asked(text: Str) -> List<Text> { takings.read(text, calendar).doubts.map(it => it.label) }
 
@@ -58,9 +26,9 @@ test "each figure is counted just as she chose, and its row waits until she has"
   )
   text = row_of("Price,Tip,{names.join(",")}", "{jotted(price)},{cells.join(",")}")
   if extras.any(it => it.0 is not none and it.1 is none) {
-    expect is_pointed_out(text, answers)
+    expect is_pointed_out(text, answers: answers)
   } else {
-    expect paid(text, answers) == [(due, :card)]
+    expect paid(text, answers: answers) == [(due, :card)]
   }
 }
 
@@ -80,32 +48,32 @@ test "a figure that the total has already is counted once, beside others that it
   cells = [Int(price), retail, voucher, tip else 0, total].map(jotted).join(",")
   for title in ["Total", "Amount Paid"] {
     text = row_of("Price,Retail,Loyalty,Tip,{title}", cells)
-    expect (text, paid(text, [("Retail", :add), ("Loyalty", :take_off)]))
+    expect (text, paid(text, answers: [("Retail", :add), ("Loyalty", :take_off)]))
       == (text, [(price + (tip else 0) + retail - voucher, :card)])
   }
 }
 
 test "she's asked about a row that adds up both with its tip and without it" {
   text = row_of("Price,Retail,Loyalty,Tip,Total", "20,31,1.27,2.54,52.27")
-  expect paid(text, [("Retail", :add), ("Loyalty", :take_off)]) == [(5_227, :card)]
-  expect paid(text, [("Retail", :add), ("Loyalty", :add)]) == [(5_481, :card)]
+  expect paid(text, answers: [("Retail", :add), ("Loyalty", :take_off)]) == [(5_227, :card)]
+  expect paid(text, answers: [("Retail", :add), ("Loyalty", :add)]) == [(5_481, :card)]
 }
 
 test "a choice that one row needs doesn't double another's" {
   text = row_of("Price,Retail,Total", "65,20,85\n12/15,Bo,65,20,65")
-  expect paid(text, [("Retail", :add)]) == [(8_500, :card), (8_500, :card)]
+  expect paid(text, answers: [("Retail", :add)]) == [(8_500, :card), (8_500, :card)]
 }
 
 test "nor is a figure counted twice beside one that needed no choice" {
   text = row_of("Price,Extra,Loyalty,Total", "100,20,-15,105\n12/15,Bo,100,,-15,100")
-  expect paid(text, [("Loyalty", :take_off)]) == [(10_500, :card), (8_500, :card)]
-  expect paid(row_of("Price,Retail,Extra,Card,Cash", "65,20,5,90,"), [("Extra", :add)])
+  expect paid(text, answers: [("Loyalty", :take_off)]) == [(10_500, :card), (8_500, :card)]
+  expect paid(row_of("Price,Retail,Extra,Card,Cash", "65,20,5,90,"), answers: [("Extra", :add)])
     == [(9_000, :card)]
 }
 
 test "a figure that she adds is added even if it happens to equal the price" {
   text = row_of("Price,Venmo", "40,40\n12/15,Bo,65,20")
-  expect paid(text, [("Venmo", :add)]) == [(8_000, :card), (8_500, :card)]
+  expect paid(text, answers: [("Venmo", :add)]) == [(8_000, :card), (8_500, :card)]
 }
 
 const titles: [Str] = [
@@ -137,21 +105,23 @@ test "ignoring a column gives just what deleting it gives" (columns: [(u8, [u8; 
 
 test "a figure goes with the card part, or else with the only one" {
   (names, add, take_off) = ("Card,Cash,Extra", [("Extra", Use.add)], [("Extra", Use.take_off)])
-  expect paid(row_of(names, "50,20,5"), add) == [(5_500, :card), (2_000, :cash)]
-  expect paid(row_of(names, "50,20,5"), take_off) == [(4_500, :card), (2_000, :cash)]
-  expect paid(row_of(names, ",20,5"), add) == [(2_500, :cash)]
-  expect paid(row_of("Price,Method,Extra", "20,Cash,5"), add) == [(2_500, :cash)]
-  expect paid(row_of("Price,Cash Tip,Extra", "50,20,5"), add) == [(5_500, :card), (2_000, :cash)]
+  expect paid(row_of(names, "50,20,5"), answers: add) == [(5_500, :card), (2_000, :cash)]
+  expect paid(row_of(names, "50,20,5"), answers: take_off) == [(4_500, :card), (2_000, :cash)]
+  expect paid(row_of(names, ",20,5"), answers: add) == [(2_500, :cash)]
+  expect paid(row_of("Price,Method,Extra", "20,Cash,5"), answers: add) == [(2_500, :cash)]
+  expect paid(row_of("Price,Cash Tip,Extra", "50,20,5"), answers: add)
+    == [(5_500, :card), (2_000, :cash)]
 }
 
 test "taking off makes a sale or a refund smaller, and never turns one into the other" {
   take_off = [("Discount", Use.take_off)]
   off = each("15", "-15", "($15.00)", "$15 off")
-  expect paid(row_of("Price,Discount", "100,{off}"), take_off) == [(8_500, :card)]
-  expect paid(row_of("Price,Discount", "-100,{off}"), take_off) == [(-8_500, :card)]
-  expect paid(row_of("Price,Discount,Type", "100,{off},Refund"), take_off) == [(-8_500, :card)]
-  expect paid(row_of("Price,Discount", "15,{off}\n12/15,Bo,0,{off}"), take_off) == []
-  expect is_pointed_out(row_of("Price,Discount", "10,{off}"), take_off)
+  expect paid(row_of("Price,Discount", "100,{off}"), answers: take_off) == [(8_500, :card)]
+  expect paid(row_of("Price,Discount", "-100,{off}"), answers: take_off) == [(-8_500, :card)]
+  expect paid(row_of("Price,Discount,Type", "100,{off},Refund"), answers: take_off)
+    == [(-8_500, :card)]
+  expect paid(row_of("Price,Discount", "15,{off}\n12/15,Bo,0,{off}"), answers: take_off) == []
+  expect is_pointed_out(row_of("Price,Discount", "10,{off}"), answers: take_off)
 }
 
 test "a cell that isn't one amount is pointed out, unless she ignores its column" {
@@ -164,8 +134,8 @@ test "a cell that isn't one amount is pointed out, unless she ignores its column
   )
 
   text = row_of("Price,{name}", "100,{cell}")
-  expect is_pointed_out(text, [(name, each(Use.add, Use.take_off))])
-  expect paid(text, [(name, :ignore)]) == [(10_000, :card)]
+  expect is_pointed_out(text, answers: [(name, each(Use.add, Use.take_off))])
+  expect paid(text, answers: [(name, :ignore)]) == [(10_000, :card)]
 }
 
 test "once she counts a column, no figure in it goes unnoticed" {
@@ -183,7 +153,7 @@ test "only the columns that hold up a row are asked about, each by a label of it
 
 test "a choice for one export leaves another's column of that name alone" {
   text = "{row_of("Price,Card", "65,85")}\n{row_of("Card,Cash", "40,")}"
-  expect paid(text, [("Card, on line 1", :ignore)]) == [(6_500, :card), (4_000, :card)]
+  expect paid(text, answers: [("Card, on line 1", :ignore)]) == [(6_500, :card), (4_000, :card)]
 }
 
 test "a column is asked about if its figure may be all of a payment, or the rest of it" (
@@ -201,8 +171,8 @@ test "a column is asked about if its figure may be all of a payment, or the rest
     ("Card,Cash,Tip,Zed,Total", "{a},,{t},{b},{jotted(both)}", both),
   ] {
     text = row_of(names, cells)
-    expect (text, asked(text), is_pointed_out(text, [])) == (text, ["Zed"], true)
-    expect (text, paid(text, [("Zed", :add)])) == (text, [(due, :card)])
+    expect (text, asked(text), is_pointed_out(text)) == (text, ["Zed"], true)
+    expect (text, paid(text, answers: [("Zed", :add)])) == (text, [(due, :card)])
   }
 }
 
@@ -213,5 +183,7 @@ test "no choice stands in for a price or a total that wasn't paid" {
     ("Card,Cash,Zed,Total", "50,,20,80"),
   )
 
-  expect is_pointed_out(row_of(names, cells), [("Zed", each(Use.add, Use.take_off, Use.ignore))])
+  expect is_pointed_out(row_of(names, cells), answers: [
+    ("Zed", each(Use.add, Use.take_off, Use.ignore)),
+  ])
 }

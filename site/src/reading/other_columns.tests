@@ -1,9 +1,7 @@
 import ../rules/money
-import ./pastes { Price, Tip, calendar, is_pointed_out, jotted, paid, pick }
+import ./pastes { Price, Tip, calendar, is_pointed_out, jotted, paid, pick, row_of }
 import ./takings
 import ./troubles
-
-fn row_of(names: Str, cells: Str) -> Text { "Date,Client,{names}\n12/15,Ana,{cells}" }
 
 test "money in a column that the page doesn't know is pointed out, by that column's name" {
   text = "Date,Client,Price,Retail,Method\n2026-12-15,Ana,65,20,Card\n2026-12-15,Bo,80,,Card"

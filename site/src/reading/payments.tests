@@ -1,5 +1,5 @@
 import ../rules/records { Tender }
-import ./pastes { Price, Tip, is_pointed_out, jotted, paid, pick }
+import ./pastes { Price, Tip, is_pointed_out, jotted, paid, pick, unnamed_row_of }
 
 // A sheet of one row, from each column's name and amount.
 fn sheet_of(columns: [(Text, Int)], method: Str = "") -> Text {
@@ -64,37 +64,36 @@ test "with a column for each kind of tip, every cent is counted once" (
     == (card + card_tip, cash + cash_tip)
 }
 
-fn row_of(names: Str, cells: Str) -> Text { "Date,{names}\n12/15,{cells}" }
-
 test "a price shows whether the tip is in the other figures" {
-  expect card_and_cash(row_of("Price,Tax,Total,Tip", "65,5,70,10")) == (8_000, 0)
-  expect card_and_cash(row_of("Price,Discounts,Tip,Total", "65,-10,10,65")) == (6_500, 0)
-  expect card_and_cash(row_of("Price,Tip,Card,Cash", "65,10,75,")) == (7_500, 0)
-  expect card_and_cash(row_of("Price,Card Tip,Cash Tip,Total", "65,5,10,70")) == (7_000, 1_000)
+  expect card_and_cash(unnamed_row_of("Price,Tax,Total,Tip", "65,5,70,10")) == (8_000, 0)
+  expect card_and_cash(unnamed_row_of("Price,Discounts,Tip,Total", "65,-10,10,65")) == (6_500, 0)
+  expect card_and_cash(unnamed_row_of("Price,Tip,Card,Cash", "65,10,75,")) == (7_500, 0)
+  expect card_and_cash(unnamed_row_of("Price,Card Tip,Cash Tip,Total", "65,5,10,70"))
+    == (7_000, 1_000)
 }
 
 test "a total that's all that was charged has the tip in it" {
   names = each("Card,Tip,Total", "Gross,Tip,Total Collected")
-  expect paid(row_of(names, "75,10,75")) == [(7_500, :card)]
+  expect paid(unnamed_row_of(names, "75,10,75")) == [(7_500, :card)]
 }
 
 test "a column that adds up the tips isn't another tip" {
   names = "Amount,Card Tip,Cash Tip,{each("Tips", "Total Tips")}"
-  expect card_and_cash(row_of(names, "65,5,10,15")) == (7_000, 1_000)
+  expect card_and_cash(unnamed_row_of(names, "65,5,10,15")) == (7_000, 1_000)
 }
 
 test "a column that's only about a way of paying holds no payment" {
   name = each("Check #", "Card Fee", "Gift Card Sales", "Card Number", "Cash Back", "Tip %")
-  expect paid(row_of("Card,Cash,Tip,{name}", "65,,13,20")) == [(7_800, :card)]
-  expect paid(row_of("Card,Cash,Other", "65,,came late")) == [(6_500, :card)]
+  expect paid(unnamed_row_of("Card,Cash,Tip,{name}", "65,,13,20")) == [(7_800, :card)]
+  expect paid(unnamed_row_of("Card,Cash,Other", "65,,came late")) == [(6_500, :card)]
 }
 
 test "a row is pointed out if some of its money can't be placed" {
-  expect is_pointed_out(row_of("Card,Cash,Revolut", ",,80"))
-  expect is_pointed_out(row_of("Card,Cash,Total", each("50,,80", "0,0,80")))
-  expect is_pointed_out(row_of("Price,Total", "65,"))
-  expect is_pointed_out(row_of("Amount,Tip %", "65,20"))
-  expect paid(row_of("Card,Cash,Duration,Booking ID", ",,45,1234")) == []
+  expect is_pointed_out(unnamed_row_of("Card,Cash,Revolut", ",,80"))
+  expect is_pointed_out(unnamed_row_of("Card,Cash,Total", each("50,,80", "0,0,80")))
+  expect is_pointed_out(unnamed_row_of("Price,Total", "65,"))
+  expect is_pointed_out(unnamed_row_of("Amount,Tip %", "65,20"))
+  expect paid(unnamed_row_of("Card,Cash,Duration,Booking ID", ",,45,1234")) == []
 }
 
 const price_titles: [Str] = ["Price", "List Price", "Amount", "Amount Due", "Cost", "Total"]
@@ -113,47 +112,48 @@ test "whatever the price, she took what was paid" (
   names = [pick(titles.0, price_titles), pick(titles.1, paid_titles)]
   cells = [jotted(price), jotted(taken else 0)]
   (a, b) = if is_price_first { (0, 1) } else { (1, 0) }
-  expect card_and_cash(row_of("{names[a]},{names[b]}", "{cells[a]},{cells[b]}"))
+  expect card_and_cash(unnamed_row_of("{names[a]},{names[b]}", "{cells[a]},{cells[b]}"))
     == (Int(taken else 0), 0)
 }
 
 test "a tip or a tax that's in the amount paid isn't added again" {
-  expect paid(row_of("Price,Tip,Amount Paid", each("65,10,75", "65,10,65", "100,10,65")))
+  expect paid(unnamed_row_of("Price,Tip,Amount Paid", each("65,10,75", "65,10,65", "100,10,65")))
     == [(7_500, :card)]
-  expect paid(row_of("Price,Tax,Amount Paid", "100,6,86")) == [(8_600, :card)]
-  expect paid(row_of("Total,Tip,Amount Paid", "75,10,75")) == [(7_500, :card)]
-  expect paid(row_of("Total,Amount Paid,Card,Cash", "100,80,80,")) == [(8_000, :card)]
+  expect paid(unnamed_row_of("Price,Tax,Amount Paid", "100,6,86")) == [(8_600, :card)]
+  expect paid(unnamed_row_of("Total,Tip,Amount Paid", "75,10,75")) == [(7_500, :card)]
+  expect paid(unnamed_row_of("Total,Amount Paid,Card,Cash", "100,80,80,")) == [(8_000, :card)]
 }
 
 test "a discounted row is what was paid, or is pointed out" (price: Price, discount: Tip) {
   (full, less) = (jotted(price), jotted(price - discount))
   for off in [jotted(discount), jotted(-discount), "10%"] {
     for name in ["Price", "Amount", "Cost"] {
-      expect is_pointed_out(row_of("{name},Discount", "{full},{off}"))
-      expect paid(row_of("{name},Discount", "{full},")) == [(Int(price), :card)]
+      expect is_pointed_out(unnamed_row_of("{name},Discount", "{full},{off}"))
+      expect paid(unnamed_row_of("{name},Discount", "{full},")) == [(Int(price), :card)]
     }
 
     for name in ["Total", "Amount Paid"] {
-      expect paid(row_of("Price,Discount,{name}", "{full},{off},{less}"))
+      expect paid(unnamed_row_of("Price,Discount,{name}", "{full},{off},{less}"))
         == [(price - discount, :card)]
     }
   }
 }
 
 test "a discounted price isn't counted in full" {
-  expect is_pointed_out(row_of("Price,Discount", "100,20"))
+  expect is_pointed_out(unnamed_row_of("Price,Discount", "100,20"))
 }
 
 test "a Paid column that only says whether or when isn't an amount" {
-  expect paid(row_of("Price,Paid", "65,{each("Yes", "1", "12/15", "")}")) == [(6_500, :card)]
+  expect paid(unnamed_row_of("Price,Paid", "65,{each("Yes", "1", "12/15", "")}"))
+    == [(6_500, :card)]
 }
 
 test "a price with nothing under Amount Paid is pointed out" {
-  expect is_pointed_out(row_of("Price,Amount Paid", "65,"))
+  expect is_pointed_out(unnamed_row_of("Price,Amount Paid", "65,"))
 }
 
 test "a tip isn't added again where the price is called Fee" {
-  expect paid(row_of("Fee,Tip,Amount Paid", "65,10,75")) == [(7_500, :card)]
+  expect paid(unnamed_row_of("Fee,Tip,Amount Paid", "65,10,75")) == [(7_500, :card)]
 }
 
 const fee_titles: [Str] = ["Fee", "Fees", "Fee ($)", "Fee Amount"]
@@ -184,11 +184,12 @@ test "whatever the price is called, a row that adds up is what was paid, or is p
 }
 
 test "a fee shows where the tip is only if the row adds up with it" {
-  expect paid(row_of("Fee,Tip,{each("Amount Paid", "Total")}", "65,10,65")) == [(7_500, :card)]
-  expect paid(row_of("Price,Fee,Tip,Amount Paid", "60,5,10,75")) == [(7_500, :card)]
-  expect paid(row_of("Fee,Retail,Tip,Amount Paid", "45,20,10,75")) == [(7_500, :card)]
-  expect paid(row_of("Fee,Tip,Amount Paid", "2.10,10,65")) == [(7_500, :card)]
-  expect paid(row_of("{each("Duration", "Net", "Card Fee")},Tip,Amount Paid", "55,10,65"))
+  expect paid(unnamed_row_of("Fee,Tip,{each("Amount Paid", "Total")}", "65,10,65"))
     == [(7_500, :card)]
-  expect paid(row_of("Fee,Tip,Price", "10,10,20")) == [(3_000, :card)]
+  expect paid(unnamed_row_of("Price,Fee,Tip,Amount Paid", "60,5,10,75")) == [(7_500, :card)]
+  expect paid(unnamed_row_of("Fee,Retail,Tip,Amount Paid", "45,20,10,75")) == [(7_500, :card)]
+  expect paid(unnamed_row_of("Fee,Tip,Amount Paid", "2.10,10,65")) == [(7_500, :card)]
+  expect paid(unnamed_row_of("{each("Duration", "Net", "Card Fee")},Tip,Amount Paid", "55,10,65"))
+    == [(7_500, :card)]
+  expect paid(unnamed_row_of("Fee,Tip,Price", "10,10,20")) == [(3_000, :card)]
 }

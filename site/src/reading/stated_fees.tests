@@ -1,11 +1,11 @@
 import ../rules/money
-import ./pastes { Price, Tip, calendar, jotted, pick }
+import ./pastes { Price, Tip, calendar, jotted, pick, row_of }
 import ./results { Pasted }
 import ./takings
 
 // Reads one row, once she has said that each column that's asked about is the card fee.
 fn with_fees(names: Str, cells: Str) -> Pasted<Taking> {
-  text = "Date,Client,{names}\n12/15,Ana,{cells}"
+  text = row_of(names, cells)
   card_fees = Set.of(takings.read(text, calendar).fee_columns.map(it => it.column))
   takings.read(text, calendar, card_fees: card_fees)
 }

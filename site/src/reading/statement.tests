@@ -1,8 +1,6 @@
 import ../rules/days
 import ../rules/money
-import ./pastes
-
-const calendar = Calendar { is_month_first: true, today: 20_826 }
+import ./pastes { calendar }
 
 fn credits(text: Str) -> List<Text> {
   pasted = read(text, calendar)

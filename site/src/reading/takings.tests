@@ -1,9 +1,7 @@
 import ../rules/days
 import ../rules/money
-import ./pastes
+import ./pastes { calendar }
 import ./statement
-
-const calendar = Calendar { is_month_first: true, today: 20_826 }
 
 fn describe(taking: Taking) -> Text {
   at = taking.minute.map(it => days.show_time(it)) else "-"

@@ -72,7 +72,7 @@ const fee_names: [Str] = [
 ]
 
 // In these, N is the fee's name, F its amount, P the visit's price and S the status.
-fn row_of(names: Str, cells: Str, drawn: (u8, u8), price: Int, fee: Int) -> Text {
+fn filled_in(names: Str, cells: Str, drawn: (u8, u8), price: Int, fee: Int) -> Text {
   filled = "{names}\n{cells}".split_text(",").map(cell => match cell {
     "N" => pick(drawn.0, fee_names)
     "S" => pick(drawn.1, missed)
@@ -101,7 +101,7 @@ test "a fee for calling off is counted once, or is pointed out, and the price ne
     ("Date,Price,N,Status", "12/14,P,F,Late Cancellation"),
     ("Date,Service,Amount,Status", "12/14,Fee,F,S"),
   ] {
-    text = row_of(names, cells, drawn, price, fee)
+    text = filled_in(names, cells, drawn, price, fee)
     expect (text, outcome(text)) == (text, ([Int(fee)], []))
   }
 
@@ -116,7 +116,7 @@ test "a fee for calling off is counted once, or is pointed out, and the price ne
     ("Date,Price,N,Amount Paid,Status", "12/14,P,F,P,S"),
     ("Date,Price,N,Late Fee,Status", "12/14,P,F,F,S"),
   ] {
-    text = row_of(names, cells, drawn, price, fee)
+    text = filled_in(names, cells, drawn, price, fee)
     expect (text, is_pointed_out(text)) == (text, true)
   }
 
@@ -131,7 +131,7 @@ test "a fee for calling off is counted once, or is pointed out, and the price ne
     ("Date,Price,N,Status", "12/14,P,Waived,S"),
     ("Date,Price,Processing Fee,Status", "12/14,P,F,S"),
   ] {
-    text = row_of(names, cells, drawn, price, fee)
+    text = filled_in(names, cells, drawn, price, fee)
     expect (text, outcome(text)) == (text, ([], []))
   }
 }

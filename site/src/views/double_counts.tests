@@ -1,13 +1,12 @@
 import test_tabs { BrowserTab, css }
 import ../rules/fixtures { card_fee }
 import ../rules/money
-import ../salon { choose_next_day, correct, open_with, paste_more, read, receipt, show, the_day }
+import ../salon { correct, open_next_day, paste_more, read, receipt, show, the_day }
 
 with test_tabs
 
 fn confirmed_anyway(taken: Str, banked: Str) -> BrowserTab {
-  tab = open_with(taken, banked)
-  choose_next_day(tab)
+  tab = open_next_day(taken, banked)
   tab.click("Confirm anyway")
   tab
 }

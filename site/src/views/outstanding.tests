@@ -1,9 +1,7 @@
-import test_tabs { BrowserTab, css, wait }
-import ../salon { choose_next_day, open_salon, open_with, read }
+import test_tabs { css, wait }
+import ../salon { choose_next_day, open_salon, open_with, read, show }
 
 with test_tabs
-
-fn show_outstanding(tab: BrowserTab) { tab.click(css("[role=tab]:nth-child(2)")) }
 
 test "each payment that's in no deposit is pending or overdue, net of its fee" {
   tab = open_salon()
@@ -25,7 +23,7 @@ test "each payment that's in no deposit is pending or overdue, net of its fee" {
 
 test "a pending payment becomes overdue while the page is open" {
   tab = open_salon()
-  show_outstanding(tab)
+  show(tab, "Outstanding")
 
   // It's 9 AM on the Monday that Quin's is due, so it has until the end of Wednesday.
   wait(62h)
@@ -41,7 +39,7 @@ test "a pending payment becomes overdue while the page is open" {
 
 test "an overdue payment that was cash is no longer outstanding" {
   tab = open_salon()
-  show_outstanding(tab)
+  show(tab, "Outstanding")
   tab.click("Jo's $60.00 was cash")
   expect tab.is_visible("Nothing is overdue.")
     and read(tab, "h1") == ["$72.90 is still to reach your bank"]
@@ -49,14 +47,14 @@ test "an overdue payment that was cash is no longer outstanding" {
 
 test "the note to her processor has the overdue payments and no names" {
   tab = open_salon()
-  show_outstanding(tab)
+  show(tab, "Outstanding")
   tab.click("Copy a note to my processor")
   expect (tab.copied() else "").lines()[2..] == ["- Wed Feb 17, 12:00 PM: $60.00"]
 }
 
 test "it says so when all is paid, or only a refund is left" {
   tab = open_with("Feb 15 Ana 65\nFeb 27 Ana refund 20", "Feb 17 63.16")
-  show_outstanding(tab)
+  show(tab, "Outstanding")
   expect read(tab, "h1") == ["$20.00 is still to be taken for refunds"]
   tab.click("Correct Ana's $20.00 refund")
   tab.click("Delete payment")
@@ -66,14 +64,14 @@ test "it says so when all is paid, or only a refund is left" {
 test "a double click marks only one payment as cash" {
   set_time_limit(120s)
   tab = open_with("Feb 15\nAna 65\nBo 80\nCy 50", "")
-  show_outstanding(tab)
+  show(tab, "Outstanding")
   tab.double_click("Ana's $65.00 was cash")
   expect read(tab, ".overdue .who") == ["Bo's $80.00", "Cy's $50.00"]
 }
 
 test "she's warned of a payment that fell due before her statement begins" {
   tab = open_with("Feb 1 Ana 80\nFeb 15 Bo 65", "Feb 17 63.16")
-  show_outstanding(tab)
+  show(tab, "Outstanding")
   expect tab.has_text(css(".overdue .alert"), "1 of these fell due outside")
 }
 
@@ -81,7 +79,7 @@ test "she's warned that a week may be missing from the middle of her statement" 
   taken = "2027-02-04 10:00 Di 50\n2027-02-08 10:00 Ed 90\n2027-02-16 10:00 Gus 40"
   banked = "2027-02-05 Square 48.55\n2027-02-17 Square 38.81"
   tab = open_with(taken, banked)
-  show_outstanding(tab)
+  show(tab, "Outstanding")
   expect read(tab, ".overdue .who, .overdue .net") == ["Ed's $90.00", "$87.51"]
   expect read(tab, ".overdue .alert") == [
     "You have no deposits between Feb 5 and Feb 17, 2027, when some of these fell due. Your statement may be missing those days, so check it before you chase them.",
@@ -106,7 +104,7 @@ test "just the long gaps in which a payment fell due are named, in any statement
     deposits.map(it => "1/{it}/2027 Mom 900").join("\n"),
   )
 
-  show_outstanding(tab)
+  show(tab, "Outstanding")
   (details, warnings) = (read(tab, ".overdue small"), read(tab, ".overdue .alert").join(" "))
   expect details.size == 2
   for start in deposits {
@@ -126,7 +124,7 @@ test "a refund doesn't hide what she's owed" {
     "Feb 10 Square 97.25\nFeb 12 Square -100.00\nFeb 17 Square 58.29",
   )
   choose_next_day(tab)
-  show_outstanding(tab)
+  show(tab, "Outstanding")
   expect read(tab, "h1") == ["$68.03 is still to reach your bank"]
   expect read(tab, ".sheet header strong") == ["$68.03", "$0.00"]
   expect read(tab, ".refunds")
@@ -139,7 +137,7 @@ test "a refund doesn't hide what she's owed" {
 
 test "pending and overdue each have their own refunds" {
   tab = open_with("Feb 16\nAna 70\nBo refund 10\nFeb 27\nCy 60\nDi refund 25", "")
-  show_outstanding(tab)
+  show(tab, "Outstanding")
   expect read(tab, "h1, header strong, .refunds") == [
     "$126.32 is still to reach your bank",
     "$35.00 is still to be taken for refunds.",

@@ -1,7 +1,7 @@
 import test_tabs { BrowserTab, css, open_tab }
 import ../salon {
-  add_rate, choose_next_day, open_with, at_on_file, at_usual, download, open_fees, open_with_rates,
-  read, receipt, set_rate, the_day,
+  add_rate, at_on_file, at_usual, download, open_fees, open_next_day, open_with_rates, read,
+  receipt, set_rate, the_day,
 }
 
 with test_tabs
@@ -108,8 +108,7 @@ const bo_on_file: List<Text> = ["Fees at 2.6% + $0.15 −$4.98", "Bo at Card on 
 
 test "a batch that's short is a plain match once she enters the rate that explains it" {
   set_time_limit(120s)
-  tab = open_with(the_day, "Feb 17 Square 252.07")
-  choose_next_day(tab)
+  tab = open_next_day(the_day, "Feb 17 Square 252.07")
   expect receipt(tab)[0] == "$0.72 short"
   add_rate(tab, "Card on file", "3.5")
   expect receipt(tab) == ["Exact"] + bo_on_file
@@ -171,8 +170,7 @@ test "payments that she picks by hand are at other rates only if that makes them
 test "a batch that came late is found at another rate, and flagged as late" {
   set_time_limit(120s)
   banked = each("252.07", "252.00")
-  tab = open_with(the_day.replace("Feb 16", "Feb 12"), "Feb 16 Square {banked}")
-  choose_next_day(tab)
+  tab = open_next_day(the_day.replace("Feb 16", "Feb 12"), "Feb 16 Square {banked}")
   add_rate(tab, "Card on file", "3.5")
   if banked == "252.00" {
     expect read(tab, ".deposit small") == ["No match"]

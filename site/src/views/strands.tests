@@ -1,5 +1,5 @@
 import test_tabs { BrowserTab, css }
-import ../salon { choose_next_day, open_salon, open_with, read, the_day }
+import ../salon { open_next_day, open_salon, open_with, read, the_day }
 
 with test_tabs
 
@@ -46,8 +46,7 @@ fn least_gap(tab: BrowserTab, labels: Str = ".axis .plot > *, .axis .bank") -> F
 
 test "the hours above a short day stand apart on a phone" {
   set_time_limit(120s)
-  tab = open_with(the_day, "Feb 17 Square 252.79")
-  choose_next_day(tab)
+  tab = open_next_day(the_day, "Feb 17 Square 252.79")
   tab.resize(390, 800)
   expect read(tab, ".axis .plot > *").size >= 3
   expect least_gap(tab) >= 8.0

@@ -1,16 +1,13 @@
 import test_tabs { BrowserTab, css, open_tab }
-import ../salon { add_rate, choose_next_day, correct, download, open_with, read, receipt, the_day }
+import ../salon { add_rate, correct, download, open_next_day, read, receipt, show, the_day }
 
 with test_tabs
 
 fn open_day(taken: Str, banked: Str) -> BrowserTab {
-  tab = open_with(taken, banked)
-  choose_next_day(tab)
+  tab = open_next_day(taken, banked)
   add_rate(tab, "Card on file", "3.5")
   tab
 }
-
-fn show_outstanding(tab: BrowserTab) { tab.click(css("[role=tab]:nth-child(2)")) }
 
 fn refusal(tab: BrowserTab) -> List<Text> { read(tab, "dialog [role=alert]") }
 
@@ -20,7 +17,7 @@ const di = "Di's $120.00"
 fn open_paid_ahead() -> BrowserTab {
   tab = open_day(the_day, "Feb 10 Square 116.73\nFeb 17 Square 136.06")
   expect read(tab, ".deposit small") == ["No match", "Exact"]
-  show_outstanding(tab)
+  show(tab, "Outstanding")
   expect read(tab, ".overdue .who") == [cy]
   correct(tab, cy, "Day", "2027-02-09")
   tab
@@ -36,7 +33,7 @@ test "a client who paid ahead is matched once her day is corrected, until one Un
   expect tab.attribute(css("[data-tip^=Cy]"), "data-tip")
     == "Cy's $120.00 · Tue Feb 9, 2:00 PM · Matched to Feb 10"
   tab.click("Undo")
-  show_outstanding(tab)
+  show(tab, "Outstanding")
   expect read(tab, ".overdue .who") == [cy]
 }
 
@@ -75,11 +72,11 @@ fn are_both_confirmed(tab: BrowserTab) -> Bool {
 test "a client who paid late stays in her confirmed group, and is no longer held back" {
   set_time_limit(120s)
   tab = open_paid_late()
-  show_outstanding(tab)
+  show(tab, "Outstanding")
   expect read(tab, ".held small") == ["Tue Feb 16, 2:00 PM · Paid Feb 24, 7 days late"]
   correct(tab, cy, "Day", "2027-02-23")
   for _ in 0..2 {
-    show_outstanding(tab)
+    show(tab, "Outstanding")
     expect read(tab, ".held") == []
     tab.click("Deposits")
     expect are_both_confirmed(tab)
@@ -137,7 +134,7 @@ test "a payment keeps its rate in another month, whether she set it or the page 
 
 fn open_overdue() -> BrowserTab {
   tab = open_day("{the_day}\nFeb 23\n4:00 Di 120", "Feb 17 Square 252.79")
-  show_outstanding(tab)
+  show(tab, "Outstanding")
   tab
 }
 
@@ -189,7 +186,7 @@ test "correcting the day leaves the amount that another tab has saved, and the o
   first.click("Correct {di}")
   first.type(mine.0, mine.1)
   second = open_tab("/")
-  show_outstanding(second)
+  show(second, "Outstanding")
   correct(second, di, theirs.0, theirs.1)
   first.click("Save")
   expect download(first)[3].starts_with("2027-02-26,4:00 PM,Di,,Card,130.00")
