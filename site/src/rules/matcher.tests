@@ -18,8 +18,24 @@ fn two_days() -> List<Taking> {
   ]
 }
 
-fn matched(takings: [Taking], credits: [Credit]) -> Text {
-  grouping(suggest(book_of(takings, credits), next_day, one_rate))
+// The clients behind each deposit, as in "Ana Bo+ | Cy*". A sale at another rate has +, an instant
+// payout has *, and a group that isn't exact has ?.
+fn matched(takings: [Taking], credits: [Credit], at: Rates = one_rate) -> Text {
+  draft = suggest(book_of(takings, credits), next_day, at)
+  groups = draft.deposits_by_day().map(deposit => {
+    found = group.behind(draft, deposit) else return ""
+    names = found.payments.map(it => {
+      "{it.taking.client}{mark("+", found.terms.charge(it) is :other(_, _))}"
+    })
+
+    "{names.join(" ")}{mark("*", found.is_instant())}{mark("?", found.verdict != :exact)}"
+  })
+
+  groups.join(" | ")
+}
+
+fn mark(sign: Str, is_shown: Bool) -> Str {
+  if is_shown { sign } else { "" }
 }
 
 test "a payment after the cutoff goes with the next day's" {
@@ -59,12 +75,12 @@ test "a refund that's larger than its day's sales comes out of the next deposit"
 }
 
 test "a deposit that's a little off gets its batch, and a stranger gets nothing" {
-  expect matched(two_days(), [credit(1, 19_922), credit(2, 50_000)]) == "Ana Bo Cy | "
+  expect matched(two_days(), [credit(1, 19_922), credit(2, 50_000)]) == "Ana Bo Cy? | "
 }
 
 test "a batch that's a cent off isn't passed over for a lucky sum" {
   takings = two_days()[..3].list() + [sale("Di", 0, 18, 6_499)]
-  expect matched(takings, [credit(1, 18_947)]) == "Ana Bo Cy"
+  expect matched(takings, [credit(1, 18_947)]) == "Ana Bo Cy?"
 }
 
 test "a payout that she asked for at once is a run that ends on its own day" {
@@ -129,37 +145,30 @@ test "whatever is pasted, no deposit has a later payment, and exact means to the
   }
 }
 
-// The groups that are found with all her rates, with a star on each instant payout.
-fn starred(takings: [Taking], credits: [Credit]) -> Text {
-  groups = group.all_in(suggest(book_of(takings, credits), next_day, all_rates))
-  expect groups.all(it => it.verdict == :exact)
-  groups
-    .map(found => {
-      "{found.payments.map(it => it.taking.client).join(" ")}{if found.is_instant() { "*" } else { "" }}"
-    })
-    .join(" | ")
-}
-
 test "an instant payout starts at the first payment that's due on its day, or due later" {
-  expect starred(two_days(), [credit(1, 13_846), credit(1, 4_855)]) == "Ana Bo* | Cy"
-  expect starred(two_days(), [credit(1, 11_469), credit(2, 4_368)]) == "Di* | Ed"
-  expect starred(two_days(), [credit(0, 7_641)]) == ""
+  expect matched(two_days(), [credit(1, 13_846), credit(1, 4_855)], at: all_rates) == "Ana Bo* | Cy"
+  expect matched(two_days(), [credit(1, 11_469), credit(2, 4_368)], at: all_rates) == "Di* | Ed"
+  expect matched(two_days(), [credit(0, 7_641)], at: all_rates) == ""
 }
 
 test "two instant payouts on one day are found in either order, and the rest at another rate" {
   (first, second, rest) = (credit(0, 6_205), credit(0, 7_641), credit(1, 4_810))
-  expect starred(two_days(), [first, second, rest]) == "Ana* | Bo* | Cy"
-  expect starred(two_days(), [second, first, rest]) == "Bo* | Ana* | Cy"
+  expect matched(two_days(), [first, second, rest], at: all_rates) == "Ana* | Bo* | Cy+"
+  expect matched(two_days(), [second, first, rest], at: all_rates) == "Bo* | Ana* | Cy+"
 }
 
 test "a deposit that's otherwise exact isn't taken to be instant" {
   // Bo's payment brings $62.05, and so would Ana's if it were paid at once.
-  expect starred([sale("Ana", 0, 9, 6_500), sale("Bo", 0, 11, 6_386)], [credit(1, 6_205)]) == "Bo"
+  expect matched(
+    [sale("Ana", 0, 9, 6_500), sale("Bo", 0, 11, 6_386)],
+    [credit(1, 6_205)],
+    at: all_rates,
+  ) == "Bo"
 }
 
 test "what's left of a batch isn't found by luck among an instant payout's payments" {
   takings = [sale("Ana", 0, 9, 6_500), sale("Bo", 0, 11, 8_000), sale("Cy", 0, 13, 6_500)]
-  expect starred(takings, [credit(0, 13_846), credit(1, 6_316)]) == "Ana Bo* | Cy"
+  expect matched(takings, [credit(0, 13_846), credit(1, 6_316)], at: all_rates) == "Ana Bo* | Cy"
 }
 
 test "a month with cards on file and instant payouts is explained in full" {
@@ -192,36 +201,21 @@ test "whatever is pasted, the page chooses another rate or an instant fee only i
   }
 }
 
-// Each deposit's group, with + on a sale at Card on file, and ? after a group that isn't exact.
-fn rated(takings: [Taking], credits: [Credit], current: Rates = two_rates) -> Text {
-  draft = suggest(book_of(takings, credits), next_day, current)
-  groups = draft.deposits_by_day().map(deposit => {
-    found = group.behind(draft, deposit) else return ""
-    names = found.payments.map(it => {
-      "{it.taking.client}{if found.terms.charge(it) is :other(_, _) { "+" } else { "" }}"
-    })
-
-    "{names.join(" ")}{if found.verdict == :exact { "" } else { "?" }}"
-  })
-
-  groups.join(" | ")
-}
-
 // Card on file costs Ana $0.59 more, Bo $0.72, Cy $0.45 and Di $1.08.
 test "batches that came late or together are tried at other rates" {
   current = each(two_rates, all_rates)
-  expect rated(two_days(), [credit(2, 18_876), credit(3, 15_933)], current: current)
+  expect matched(two_days(), [credit(2, 18_876), credit(3, 15_933)], at: current)
     == "Ana Bo+ Cy | Di+ Ed"
-  expect rated(two_days(), [credit(each(1, 2), 34_809)], current: current) == "Ana Bo+ Cy Di+ Ed"
-  expect rated(two_days(), [credit(each(8, 15), 18_876)], current: current) == "Ana Bo+ Cy"
+  expect matched(two_days(), [credit(each(1, 2), 34_809)], at: current) == "Ana Bo+ Cy Di+ Ed"
+  expect matched(two_days(), [credit(each(8, 15), 18_876)], at: current) == "Ana Bo+ Cy"
 }
 
 test "a fourth sale, a missing payment or a batch that's early or long overdue isn't" {
   takings = two_days()[..4].list()
-  expect rated(takings, [credit(3, 30_621 - 59 - 72 - 45)]) == "Ana+ Bo+ Cy+ Di"
-  expect rated(takings, [credit(3, 30_621 - 59 - 72 - 45 - 108)]) == ""
-  expect rated(takings, [credit(3, 14_093 - 72), credit(9, 4_855)]) == " | Cy"
-  expect rated(takings, [credit(each(0, 16), 18_876)]) == ""
+  expect matched(takings, [credit(3, 30_621 - 59 - 72 - 45)], at: two_rates) == "Ana+ Bo+ Cy+ Di"
+  expect matched(takings, [credit(3, 30_621 - 59 - 72 - 45 - 108)], at: two_rates) == ""
+  expect matched(takings, [credit(3, 14_093 - 72), credit(9, 4_855)], at: two_rates) == " | Cy"
+  expect matched(takings, [credit(each(0, 16), 18_876)], at: two_rates) == ""
 }
 
 test "a late batch at other rates comes before a group that's a little off, but not an exact one" {
@@ -229,21 +223,24 @@ test "a late batch at other rates comes before a group that's a little off, but 
 
   // The first brings $188.76, which is also what Monday's batch brings with Bo at Card on file.
   (flo, nearly) = (sale("Flo", 1, 9, 19_395), sale("Flo", 1, 9, each(19_396, 19_500)))
-  expect rated(monday_only + [nearly], [credit(2, 18_876)]) == "Ana Bo+ Cy"
-  expect rated(monday_only + [flo, sale("Gus", 1, 10, 3_000)], [credit(2, 18_876)]) == "Flo"
+  expect matched(monday_only + [nearly], [credit(2, 18_876)], at: two_rates) == "Ana Bo+ Cy"
+  expect matched(monday_only + [flo, sale("Gus", 1, 10, 3_000)], [credit(2, 18_876)], at: two_rates)
+    == "Flo"
 }
 
 test "a late batch at other rates doesn't take what another deposit needs to be exact" {
   monday_only = two_days()[..3].list()
-  expect rated(monday_only, [credit(1, 14_093), credit(2, 18_876)]) == "Ana Bo | "
+  expect matched(monday_only, [credit(1, 14_093), credit(2, 18_876)], at: two_rates) == "Ana Bo | "
 
   // A sum that happens to fit is no stand-in for them.
   lucky = sale("Flo", -14, 9, 14_485)
-  expect rated([lucky] + monday_only, [credit(1, 14_093), credit(2, 18_876)]) == "Ana Bo | "
+  expect matched([lucky] + monday_only, [credit(1, 14_093), credit(2, 18_876)], at: two_rates)
+    == "Ana Bo | "
 
   // The last deposit fits Cy's payment, but fits one that was held back as well.
   held = sale("Flo", -14, 9, 5_000)
-  expect rated([held] + monday_only, [credit(2, 18_876), credit(20, 4_855)]) == "Ana Bo+ Cy | Flo"
+  expect matched([held] + monday_only, [credit(2, 18_876), credit(20, 4_855)], at: two_rates)
+    == "Ana Bo+ Cy | Flo"
 }
 
 test "a month with cards on file and a bank holiday is explained in full" {
