@@ -1,6 +1,8 @@
 import ../rules/days
 import ../rules/money
-import ./pastes { Price, Tip, calendar, is_pointed_out, jotted, paid, pick }
+import ./pastes {
+  Price, Tip, calendar, describe, is_pointed_out, jotted, lines_refused, paid, pick, taken,
+}
 import ./takings
 import ./troubles
 
@@ -177,4 +179,31 @@ test "after noon, only a bare 7:00 to 8:59 in notes moves to the evening" {
 test "the afternoon's line counts even if it's left out, or another day comes between" {
   above = each("5:30 Cy 80 (10 tip)", "1:00 lunch", "5:30 Cy 80\nDec 16\n9:00 Bo 40\nDec 15")
   expect times_in("Dec 15\n{above}\n7:00 Di 90").last() == "7:00 PM"
+}
+
+test "a time written with a point isn't the price" {
+  expect taken("Dec 15 2026\n9.30 Ana 65\n2.15 Bo 80 cash\nFlo 12.50") == [
+    "Dec 15 9:30 AM Ana/ 65.00 card",
+    "Dec 15 2:15 PM Bo/ 80.00 cash",
+    "Dec 15 - Flo/ 12.50 card",
+  ]
+}
+
+test "a tip that's included isn't added, and one that's unclear isn't guessed at" {
+  text = """
+    Dec 15 2026
+    9.30 Ana 65
+    2.15 Bo 80 cash
+    3:00 Rae 75 incl 10 tip
+    4:00 Quin 65 (10 tip)
+    5:00 Oz $65 + 20% tip
+    Flo 12.50
+    """
+  expect takings.read(text, calendar).items.map(describe) == [
+    "Dec 15 9:30 AM Ana/ 65.00 card",
+    "Dec 15 2:15 PM Bo/ 80.00 cash",
+    "Dec 15 3:00 PM Rae/ 75.00 card",
+    "Dec 15 - Flo/ 12.50 card",
+  ]
+  expect lines_refused(text) == [5, 6]
 }

@@ -1,5 +1,5 @@
 import ../rules/days
-import ./pastes { calendar, pick }
+import ./pastes { calendar, lines_refused, pick }
 import ./statement
 import ./takings
 
@@ -130,4 +130,16 @@ test "a sheet's payment has the day and time of the visit, in any order of colum
 
   expect takings.read(text, calendar).items.map(it => (Int(it.day), it.minute else 0))
     == [(20_801, 570)]
+}
+
+test "an appointment that's still to come isn't a payment" {
+  expect lines_refused("Jan 8 Ana 65\nJan 9 Bo 65") == [2]
+  expect lines_refused("Date,Amount\n2027-01-08,65\n2072-01-08,65") == [3]
+}
+
+test "a mistyped date doesn't fall back on the heading above it" {
+  expect lines_refused("Dec 14\n2/30 Ana 65") == [2]
+  expect lines_refused("Mon Dec 14\nAna 65\nTuesday:\nBo 80") == [4]
+  expect lines_refused("Mon Dec 14\nTue 15th\nBo 80") == [2, 3]
+  expect lines_refused("Feb 27\nFeb 30\nAna 65") == [2, 3]
 }

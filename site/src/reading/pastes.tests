@@ -1,5 +1,6 @@
 // Helpers for the tests that draw what really happened, write it down in the ways that people do,
 // and expect to read the same money back.
+import ../rules/days
 import ../rules/money
 import ../rules/records { Taking, Tender }
 import ./dates { Calendar }
@@ -58,4 +59,22 @@ pub fn is_pointed_out(text: Str, answers: [(Str, Use)] = []) -> Bool {
 pub fn outcome(text: Str) -> (List<Int>, List<Int>) {
   pasted = takings.read(text, calendar)
   (pasted.items.map(it => Int(it.amount)), pasted.problems.map(it => it.line))
+}
+
+// The numbers of the lines that are pointed out.
+pub fn lines_refused(text: Str, on: Calendar = calendar) -> List<Int> {
+  takings.read(text, on).problems.map(it => it.line)
+}
+
+pub fn describe(taking: Taking) -> Text {
+  at = taking.minute.map(it => days.show_time(it)) else "-"
+  names = "{taking.client}/{taking.service}"
+  "{days.show_date(taking.day)} {at} {names} {money.plain(taking.amount)} {taking.tender.name}"
+}
+
+// The same payments as `paid` gives, with all that was read of each.
+pub fn taken(text: Str) -> List<Text> {
+  pasted = takings.read(text, calendar)
+  expect pasted.problems == []
+  pasted.items.map(describe)
 }

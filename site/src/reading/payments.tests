@@ -1,5 +1,9 @@
 import ../rules/records { Tender }
-import ./pastes { Price, Tip, is_pointed_out, jotted, paid, pick, unnamed_row_of }
+import ./pastes {
+  Price, Tip, calendar, describe, is_pointed_out, jotted, lines_refused, paid, pick, taken,
+  unnamed_row_of,
+}
+import ./takings
 
 // A sheet of one row, from each column's name and amount.
 fn sheet_of(columns: [(Text, Int)], method: Str = "") -> Text {
@@ -192,4 +196,95 @@ test "a fee shows where the tip is only if the row adds up with it" {
   expect paid(unnamed_row_of("{each("Duration", "Net", "Card Fee")},Tip,Amount Paid", "55,10,65"))
     == [(7_500, :card)]
   expect paid(unnamed_row_of("Fee,Tip,Price", "10,10,20")) == [(3_000, :card)]
+}
+
+test "tips and other ways of paying count beside a Card column" {
+  text = """
+    Date,Client,Card,Cash,Venmo,Tip
+    2026-12-15,Ana,65,,,10
+    2026-12-15,Bo,,40,,5
+    2026-12-15,Cy,,,80,
+    2026-12-15,Di,50,20,,8
+    """
+  expect taken(text) == [
+    "Dec 15 - Ana/ 75.00 card",
+    "Dec 15 - Bo/ 45.00 cash",
+    "Dec 15 - Cy/ 80.00 cash",
+    "Dec 15 - Di/ 58.00 card",
+    "Dec 15 - Di/ 20.00 cash",
+  ]
+}
+
+test "a total shows that the tip is included, and selling a gift card isn't a way of paying" {
+  text = """
+    Date,Customer Name,Gross Sales,Gift Card Sales,Tip,Total Collected,Card,Cash,Other Tender,Fees,Net Total
+    2026-12-15,Ana,65,0,10,75,75,0,0,-2.10,72.90
+    2026-12-15,Bo,50,0,0,50,0,0,50,0,50
+    2026-12-15,Cy,0,100,0,100,100,0,0,-2.75,97.25
+    """
+  expect taken(text)
+    == ["Dec 15 - Ana/ 75.00 card", "Dec 15 - Bo/ 50.00 cash", "Dec 15 - Cy/ 100.00 card"]
+}
+
+test "a card tip goes on the card, and a cash tip is a payment of its own" {
+  text = """
+    Date,Client,Amount,Card Tip,Cash Tip,Method
+    2026-12-15,Ana,65,10,,Card
+    2026-12-15,Bo,65,,10,Card
+    """
+  expect taken(text)
+    == ["Dec 15 - Ana/ 75.00 card", "Dec 15 - Bo/ 65.00 card", "Dec 15 - Bo/ 10.00 cash"]
+}
+
+test "what was paid counts, and not the list price" {
+  expect taken("Date,Client,Price,Amount Paid\n2026-12-15,Ana,100,80")
+    == ["Dec 15 - Ana/ 80.00 card"]
+}
+
+test "a total is used alone, and a net total is never used" {
+  text = "Date\tTime Zone\tNet Total\tGross Sales\tTip\tTotal Collected\n2026-12-14 17:05\tEST\t72.90\t65\t10\t75"
+  expect taken(text) == ["Dec 14 5:05 PM / 75.00 card"]
+}
+
+test "a sheet may have a column for card and one for cash" {
+  expect taken("Day;Client;Card;Cash\n14 Dec;Ana;40,50;25\n14 Dec;Bo;;30")
+    == ["Dec 14 - Ana/ 40.50 card", "Dec 14 - Ana/ 25.00 cash", "Dec 14 - Bo/ 30.00 cash"]
+}
+
+test "two at a price of 20 isn't $20" {
+  text = "Date,Client,Item,Qty,Price\n2026-02-16,Ana,Shampoo,2,20\n2026-02-16,Bo,Cut,1,65"
+  expect takings.read(text, calendar).items.map(describe) == ["Feb 16 - Bo/Cut 65.00 card"]
+  expect lines_refused(text) == [2]
+
+  totaled = text.replace("Price", "Price,Total").replace(",20\n", ",20,40\n") + ",65"
+  expect paid(totaled) == [(4_000, :card), (6_500, :card)]
+}
+
+type Count = Int where 1 <= it <= 12
+
+test "a row that sold several is counted in full, or is pointed out" (
+  count: Count,
+  price: Price,
+  styles: (u8, u8),
+) {
+  quantity = pick(styles.0, ["#", "#.0", "#.000", "x#", "# pcs"]).replace("#", "{count}")
+  title = pick(styles.1, ["Qty", "Quantity", "Qty sold", "Item quantity"])
+  (one, all) = (jotted(price), jotted(count * price))
+  for name in ["Price", "Unit Price", "Price each", "Cost"] {
+    text = "Date,{title},{name}\n12/15,{quantity},{one}"
+    expect if count > 1 { is_pointed_out(text) } else { paid(text) == [(count * price, :card)] }
+  }
+
+  for (names, cells) in [
+    ("Price,Total", "{one},{all}"),
+    ("Price,Amount", "{one},{all}"),
+    ("Price,Amount Paid", "{one},{all}"),
+    ("Price,Card,Cash", "{one},{all},"),
+    ("Unit Price,Price", "{one},{all}"),
+    ("Total Price", all),
+    ("Gross Sales", all),
+  ] {
+    text = "Date,{title},{names}\n12/15,{quantity},{cells}"
+    expect (names, paid(text)) == (names, [(count * price, :card)])
+  }
 }

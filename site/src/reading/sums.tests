@@ -1,4 +1,5 @@
-import ./pastes { Price, is_pointed_out, jotted, outcome, paid, pick }
+import ./pastes { Price, calendar, is_pointed_out, jotted, outcome, paid, pick, taken }
+import ./takings
 
 const labels: [Str] = [
   "Total", "Day total", "Week:", "MONTH", "Card total", "Total cash", "Cash for the day", "Weekly",
@@ -167,4 +168,22 @@ test "a bare sum may have a Tips line in it, and may reach past a day's Card tot
   expect outcome("Feb 16\n9:00 Ana 60\nTips 10\n70") == ([6_000, 1_000], [4])
   expect outcome("Feb 16\n9:00 Ana 60\n11:00 Bo 80\nFeb 17\n9:00 Cy 50\nCard 50\n190")
     == ([6_000, 8_000, 5_000], [6, 7])
+}
+
+test "her own sums aren't clients" {
+  text = """
+    Dec 15 2026
+    9:00 Ana 65
+    10:00 Bo 80 cash
+    Cy 75 total
+    Day total 220
+    Card total 140
+    Week: 900
+    """
+  expect taken(text) == [
+    "Dec 15 9:00 AM Ana/ 65.00 card",
+    "Dec 15 10:00 AM Bo/ 80.00 cash",
+    "Dec 15 - Cy total/ 75.00 card",
+  ]
+  expect takings.read(text, calendar).skipped == 0
 }
