@@ -177,11 +177,6 @@ pub fn Book.gather(
 
 // Undoes a deposit's group, or brings back one that was set aside.
 pub fn Book.reopen(edit self, id: DepositId) {
-  claim every _, payment in @payments { payment.deposit != id }
-  claim every other, payment in old @payments {
-    if payment.deposit != id { @payments.get(other) == payment }
-  }
-
   claim every other: PaymentId { @payments.get(other) == freed(old @payments.get(other), id) }
   claim every other: DepositId {
     @deposits.get(other) == marked(old @deposits.get(other), id, :open)

@@ -33,16 +33,12 @@ spec fn Fee.is_percent_of(self, sale: Int, cents: Int) -> Bool {
 
 // The fee on one payment. It's negative where a refund brings some of a fee back.
 pub fn Fee.on(self, amount: Amount) -> Cents {
-  // A sale's fee is the rate and the fixed part to the nearest cent, or else the whole of a tiny
-  // sale.
-  spec ideal = amount * @rate + @fixed * 10_000
-  claim if amount > 0 and ideal <= amount * 10_000 { -5_000 <= result * 10_000 - ideal <= 5_000 }
-
   // A sale never costs her money, and a refund never earns her any.
   claim if amount >= 0 { 0 <= result <= amount } else { amount <= result <= 0 }
   claim if amount < 0 and @refunding == :fee_kept { result == 0 }
 
   // To the cent, it's the rounded percentage and the fixed part, as far as the sale covers them.
+  spec ideal = amount * @rate + @fixed * 10_000
   claim if amount > 0 and ideal <= amount * 10_000 { @is_percent_of(amount, result - @fixed) }
   claim if amount > 0 and ideal >= amount * 10_000 { result == amount }
   claim if amount < 0 and @refunding == :percent_returned { @is_percent_of(-amount, -result) }

@@ -121,8 +121,6 @@ fn card_standing(book: Book, payment: Payment, by: Schedule, today: Day) -> Stan
 
 // A line for every payment, in the order that they were taken.
 pub fn lines(book: Book, by: Schedule, current: Rates, today: Day) -> List<Line> {
-  claim result.size == book.payments.size
-
   // No payment is listed twice or left out, and each has its own line.
   claim is_permutation(result.map(it => it.payment), book.payments.values())
   claim every line in result { line.agrees_with(book, current) }

@@ -76,5 +76,3 @@ pub fn Terms.on(self, payment: Payment) -> Cents {
 
   @charge(payment).on(payment.taking.amount)
 }
-
-pub fn Terms.net(self, payment: Payment) -> Cents { payment.taking.amount - @on(payment) }
