@@ -1,51 +1,51 @@
 # Appointments Behind Each Deposit
 
-A stylist sees dozens of clients a week, but her bank shows a few lump sums. This page finds the appointments behind each one, and with them her card processor's daily cutoff, its fees and the payments that it has held back. It runs in the browser, and nothing that she pastes leaves it.
+A stylist sees dozens of clients a week, but her bank shows a few lump sums. This page finds the appointments behind each one, and with them her card processor's daily cutoff, its fees and the payments that it has held back. It then tells her what she has earned, and what has yet to reach her bank. It runs in the browser, and nothing that she pastes leaves it.
 
-It's written in Stet, whose pages are experimental. It has only been tried in Chromium, and on made-up data.
+## Try it
 
-    stet run --watch    # serves it at http://127.0.0.1:8080
-    stet test           # runs the tests, some of them in Chromium
-    stet prove          # proves the claims
-    stet release        # writes the site to site/dist
+The page is written in Stet, whose pages are experimental. It has only been tried in Chromium, and on made-up data. To start it, run `stet run --watch` in this folder, and open http://127.0.0.1:8080.
 
-## Using it
+Paste these notes into *Your takings*. A CSV export or a spreadsheet's rows would work too.
 
-1. **Paste** takings beside bank deposits and enter the card fee, or choose *See an example*. A CSV export, a spreadsheet's rows and notes such as `9:30 Maya 65 + 10 tip` all work. A line that can't be read is pointed out. The form asks about dates that have no year, columns that it can't place, and any that may be the card fee. If the fee is blank or wrong, the page looks for one that fits. If you also pay other rates, or take instant payouts, add those afterward under *Card fee*.
-2. **Check** each deposit. A strand joins each payment to its deposit, and a receipt shows the sum. Confirm the plain matches together, and then look at the flagged ones. You can mark a payment as cash, correct its amount, day or time, set its rate, pick a group by hand, or set aside a deposit that isn't card takings.
-3. **Read** what's outstanding, your fees and your income, and download them as CSV.
+```
+Mon Dec 7, 2026
+9:00 Ana 60
+11:00 Bo 70 + 10 tip
+1:00 Eve 40 cash
+4:30 Cy 120
+5:15 Di 50
+Tue Dec 8, 2026
+10:00 Flo 65
+Wed Dec 9, 2026
+12:00 Gus 90
+Thu Dec 10, 2026
+9:30 Hal 45
+2:00 Ivy 100
+```
 
-If any lines were left out, the page says how many, and their box keeps its whole text and your choices, so that you can mend them under *Paste more*. A reload empties the boxes, and so does *Erase everything*.
+Paste these lines into *Your bank deposits*.
 
-Next week, choose *Paste more*. Lines that you already have aren't added twice. *Undo* takes back any of the last 50 changes, until the page is reloaded or another tab saves.
+```
+Dec 8, 2026 Square 252.79
+Dec 9, 2026 Square 111.71
+Dec 10, 2026 Square 87.51
+Dec 11, 2026 Square 43.68
+```
 
-## Limits
+Enter `2.6` under *Card fee in percent* and `0.15` under *Plus, on each payment*, and choose *Match them up*.
 
-Each of these can still give her a wrong figure or lose some typing.
+1. The page says "4 of 4 deposits add up to the cent". It has found a cutoff of "5:00 PM", and that money reaches the bank in "1 business day".
+2. The first receipt has Ana, Bo and Cy, who paid $260.00 by card. After $7.21 of fees, that's the deposit of $252.79. Di paid after the cutoff, so she's in the next one.
+3. Choose *Confirm the 3 plain matches*. The last deposit is flagged, and its receipt says "Ivy's $100.00 isn't in this or any other deposit." Hal's payment makes it exact, so choose *Confirm*.
+4. *Outstanding* says "$97.25 is still to reach your bank". That's Ivy's payment less its fee, and it's overdue.
+5. *Income* says "You earned $632.94 after fees". The takings were $610.00 by card and $40.00 in cash, and the fees were $17.06. Of that income, $495.69 is in the bank.
 
-- **Money that's counted twice** has no warning if it takes three or more payments to explain a confirmed difference, or if the payment is still marked as cash, dated after the deposit, or suggested for another one. Nor has it if some of the group paid another rate and the payment wasn't due on that day. A warning may also fit by luck, since prices repeat.
-- **A schedule that's called found can still be wrong,** as when takings have no times or some cash is marked as card. A guessed one still decides what's pending, overdue and held back. There's one schedule for the whole book, so after a change of schedule her earlier payments may show as held back.
-- **Some exact groups aren't found:** two held payments that are released together, one with twenty unmatched payments after it, some late batches with payments missing, a batch at the usual rate that's a full two weeks late, and a late or carried-over batch with the only refund that returned its fee. She can pick all but the last by hand. With weekly payouts, entering a second rate can stop the page from finding her usual fee.
-- **A deposit that lacks a whole day's batch** is a plain match, though that day's payments are overdue.
-- **Held back** is net of any refund that was taken late.
-- **Part of a payment that's kept back** is a confirmed difference, which lowers her income. It isn't outstanding, and the deposit that releases it matches nothing.
-- **Monthly bills, and fees that are rounded on a day's total,** leave differences.
-- **Other rates** are found only on up to three sales of a deposit that's whole batches, or an instant payout. For a batch that came early by itself or over two weeks late, or one with a payment missing, she picks the payments by hand, and for a fourth sale she sets a rate. If she doesn't, three other sales may fit by luck. So may late batches, most of all while her usual fee is wrong, and they're flagged.
-- **An instant payout** is found only if it begins with the first unmatched payment that's due on its day, or the first due later. Its fee has no minimum or fixed part.
-- **A sheet that was added before she named its fee column** keeps her rates, since pasting it again is a repeat.
-- **A refund that the bank debits by itself** stays outstanding, as still to be taken, until she marks it as cash.
-- **Deleted lines aren't remembered,** so one comes back with an overlapping paste, or from a box that was kept.
-- **Nor are the days that she pasted.** If days are missing between two deposits that are at most seven days apart, their payments are overdue with no warning.
-- **Some lines are taken at their word.** Any line of notes with a name and one figure is a client, even `Rent 300`. `gel 20` under Notes is ignored. A method such as Revolut is a card, and PayPal is cash.
-- **Some lines are misread, with no warning.** In notes, `80 + 10 tip (cash)` is all cash, `$20 x2` is $20, a sale that mentions a refund is one, and `1h30` or `rebook 10am` replaces the time. In a sheet, a column such as Cancelled that says Yes is ignored, a status of just Cancellation counts the price, and ditto marks can merge two rows. A printed statement's checks and daily balances can be deposits, and so can a row of type D if another row has a sign.
-- **Some lines get the wrong day.** `Today`, `17.02` and `Feb 17 total 80` don't begin a new one, and a Last Visit Date or Payout Date wins if it's a sheet's first. With no column names, a shade or a shop such as `24/7` is taken for a line's date if it begins the line, comes before a statement's real date, or is on a line with no other date and no heading.
-- **A tip beside an Amount Paid is added to it** if no price shows that it's included. That's so once she ignores a price under a name such as Service Fee, or says that Fee is the card fee.
-- **A fee for calling off** is skipped with its row unless the row or its column calls it a fee or a charge.
-- **The same visit is added again** from a source with other names or none, and so is a client such as `@bea` from her own download.
-- **A date with no year and no weekday** is a recent one until she chooses a year. If she adds it first and chooses afterward, it's added again, and she has to delete the first.
-- **A bare sum, or a day's Card or Cash, is still a payment** if it leaves out the tips, has an unnamed payment in it, or comes above its clients.
-- **An evening with nothing before it** is the morning, as in a day whose first line is `7:00` or `5:30-7:00`. So is `7:00` in a sheet.
-- **What she hasn't added** is lost at a reload. A browser that's killed can also lose its last minute of saves.
+To clear the example, choose *Erase everything* under *Payments*. On the empty page, *See an example* opens a whole made-up month.
+
+With her own figures, the form points out any line that it can't read. It asks about dates that have no year, columns that it can't place, and any that may be the card fee. If the fee is blank or wrong, the page looks for one that fits. She adds any other rates, or a fee for instant payouts, afterward under *Card fee*.
+
+On a flagged deposit, she can mark a payment as cash, correct its amount, day or time, set its rate, pick the payments by hand, or set aside a deposit that isn't card takings. *Payments* has a CSV file to download, and *Paste more* takes the next week's lines.
 
 ## The rules, and what's proved
 
@@ -219,6 +219,34 @@ A column is also asked about if its figure may be a payment that's left blank, o
 **Where nothing shows the direction, a row stays a deposit,** and she has to set it aside. That's so for unsigned spending in a paste with no balances, just after rows that weren't copied, or on the oldest row, which has no balance before it.
 
 **Saved books** are never read again, so they stay as they are, and a line that's now read with another day is new if it's pasted again. If a paste has a client and day that are saved, but with another amount or another time, the page warns that she may have it already, unless the two lines have different times and different amounts. It's still added, and she can delete the saved one.
+
+## Limits
+
+Each of these can still give her a wrong figure or lose some typing.
+
+- **Money that's counted twice** has no warning if it takes three or more payments to explain a confirmed difference, or if the payment is still marked as cash, dated after the deposit, or suggested for another one. Nor has it if some of the group paid another rate and the payment wasn't due on that day. A warning may also fit by luck, since prices repeat.
+- **A schedule that's called found can still be wrong,** as when takings have no times or some cash is marked as card. A guessed one still decides what's pending, overdue and held back. There's one schedule for the whole book, so after a change of schedule her earlier payments may show as held back.
+- **Some exact groups aren't found:** two held payments that are released together, one with twenty unmatched payments after it, some late batches with payments missing, a batch at the usual rate that's a full two weeks late, and a late or carried-over batch with the only refund that returned its fee. She can pick all but the last by hand. With weekly payouts, entering a second rate can stop the page from finding her usual fee.
+- **A deposit that lacks a whole day's batch** is a plain match, though that day's payments are overdue.
+- **Held back** is net of any refund that was taken late.
+- **Part of a payment that's kept back** is a confirmed difference, which lowers her income. It isn't outstanding, and the deposit that releases it matches nothing.
+- **Monthly bills, and fees that are rounded on a day's total,** leave differences.
+- **Other rates** are found only on up to three sales of a deposit that's whole batches, or an instant payout. For a batch that came early by itself or over two weeks late, or one with a payment missing, she picks the payments by hand, and for a fourth sale she sets a rate. If she doesn't, three other sales may fit by luck. So may late batches, most of all while her usual fee is wrong, and they're flagged.
+- **An instant payout** is found only if it begins with the first unmatched payment that's due on its day, or the first due later. Its fee has no minimum or fixed part.
+- **A sheet that was added before she named its fee column** keeps her rates, since pasting it again is a repeat.
+- **A refund that the bank debits by itself** stays outstanding, as still to be taken, until she marks it as cash.
+- **Deleted lines aren't remembered,** so one comes back with an overlapping paste, or from a box that was kept.
+- **Nor are the days that she pasted.** If days are missing between two deposits that are at most seven days apart, their payments are overdue with no warning.
+- **Some lines are taken at their word.** Any line of notes with a name and one figure is a client, even `Rent 300`. `gel 20` under Notes is ignored. A method such as Revolut is a card, and PayPal is cash.
+- **Some lines are misread, with no warning.** In notes, `80 + 10 tip (cash)` is all cash, `$20 x2` is $20, a sale that mentions a refund is one, and `1h30` or `rebook 10am` replaces the time. In a sheet, a column such as Cancelled that says Yes is ignored, a status of just Cancellation counts the price, and ditto marks can merge two rows. A printed statement's checks and daily balances can be deposits, and so can a row of type D if another row has a sign.
+- **Some lines get the wrong day.** `Today`, `17.02` and `Feb 17 total 80` don't begin a new one, and a Last Visit Date or Payout Date wins if it's a sheet's first. With no column names, a shade or a shop such as `24/7` is taken for a line's date if it begins the line, comes before a statement's real date, or is on a line with no other date and no heading.
+- **A tip beside an Amount Paid is added to it** if no price shows that it's included. That's so once she ignores a price under a name such as Service Fee, or says that Fee is the card fee.
+- **A fee for calling off** is skipped with its row unless the row or its column calls it a fee or a charge.
+- **The same visit is added again** from a source with other names or none, and so is a client such as `@bea` from her own download.
+- **A date with no year and no weekday** is a recent one until she chooses a year. If she adds it first and chooses afterward, it's added again, and she has to delete the first.
+- **A bare sum, or a day's Card or Cash, is still a payment** if it leaves out the tips, has an unnamed payment in it, or comes above its clients.
+- **An evening with nothing before it** is the morning, as in a day whose first line is `7:00` or `5:30-7:00`. So is `7:00` in a sheet.
+- **What she hasn't added** is lost at a reload. A browser that's killed can also lose its last minute of saves.
 
 ## The code
 
