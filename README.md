@@ -77,7 +77,7 @@ These are proved, apart from the parts that say they're only tested. *The book* 
 | A paste of her own never becomes part of the example, which is erased without asking. | store.stet |
 
 **Where the proofs stop.**
-- They take the book as it is. A line that was misread, dropped or added twice passes them all, and REVIEWS.md has some.
+- They take the book as it is. A line that was misread, dropped or added twice passes them all, and "Limits" has some.
 - They don't say that the page guesses right, whether about the schedule, the small print, a group, or which sales paid another rate.
 - It guesses afresh after every change, so only confirmed groups are sure to stay as they are. Even correcting a day can change a suggested group, and the fees on payments that she hasn't confirmed.
 - They end at the figures, and don't cover drawing them, or rule out a crash.
@@ -224,29 +224,57 @@ A column is also asked about if its figure may be a payment that's left blank, o
 
 Each of these can still give her a wrong figure or lose some typing.
 
-- **Money that's counted twice** has no warning if it takes three or more payments to explain a confirmed difference, or if the payment is still marked as cash, dated after the deposit, or suggested for another one. Nor has it if some of the group paid another rate and the payment wasn't due on that day. A warning may also fit by luck, since prices repeat.
-- **A schedule that's called found can still be wrong,** as when takings have no times or some cash is marked as card. A guessed one still decides what's pending, overdue and held back. There's one schedule for the whole book, so after a change of schedule her earlier payments may show as held back.
-- **Some exact groups aren't found:** two held payments that are released together, one with twenty unmatched payments after it, some late batches with payments missing, a batch at the usual rate that's a full two weeks late, and a late or carried-over batch with the only refund that returned its fee. She can pick all but the last by hand. With weekly payouts, entering a second rate can stop the page from finding her usual fee.
-- **A deposit that lacks a whole day's batch** is a plain match, though that day's payments are overdue.
-- **Held back** is net of any refund that was taken late.
-- **Part of a payment that's kept back** is a confirmed difference, which lowers her income. It isn't outstanding, and the deposit that releases it matches nothing.
-- **Monthly bills, and fees that are rounded on a day's total,** leave differences.
-- **Other rates** are found only on up to three sales of a deposit that's whole batches, or an instant payout. For a batch that came early by itself or over two weeks late, or one with a payment missing, she picks the payments by hand, and for a fourth sale she sets a rate. If she doesn't, three other sales may fit by luck. So may late batches, most of all while her usual fee is wrong, and they're flagged.
-- **An instant payout** is found only if it begins with the first unmatched payment that's due on its day, or the first due later. Its fee has no minimum or fixed part.
-- **A sheet that was added before she named its fee column** keeps her rates, since pasting it again is a repeat.
-- **A refund that the bank debits by itself** stays outstanding, as still to be taken, until she marks it as cash.
-- **Deleted lines aren't remembered,** so one comes back with an overlapping paste, or from a box that was kept.
-- **Nor are the days that she pasted.** If days are missing between two deposits that are at most seven days apart, their payments are overdue with no warning.
+### In reading takings
+
 - **Some lines are taken at their word.** Any line of notes with a name and one figure is a client, even `Rent 300`. `gel 20` under Notes is ignored. A method such as Revolut is a card, and PayPal is cash.
-- **Some lines are misread, with no warning.** In notes, `80 + 10 tip (cash)` is all cash, `$20 x2` is $20, a sale that mentions a refund is one, and `1h30` or `rebook 10am` replaces the time. In a sheet, a column such as Cancelled that says Yes is ignored, a status of just Cancellation counts the price, and ditto marks can merge two rows. A printed statement's checks and daily balances can be deposits, and so can a row of type D if another row has a sign.
-- **Some lines get the wrong day.** `Today`, `17.02` and `Feb 17 total 80` don't begin a new one, and a Last Visit Date or Payout Date wins if it's a sheet's first. With no column names, a shade or a shop such as `24/7` is taken for a line's date if it begins the line, comes before a statement's real date, or is on a line with no other date and no heading.
+- **Some of her own sums are added as payments.** That happens to a bare sum, or a day's Card or Cash, if it leaves out the tips, has an unnamed payment in it, or comes above its clients.
+- **Some unpaid visits count as paid.** That's so for a status of Rescheduled, Pending, Awaiting payment or just Cancellation, for Yes under a column such as Cancelled, and for `didn't show` or `IOU` in notes.
+- **A fee for calling off is skipped with its row** unless the row or its column calls it a fee or a charge.
+- **Some lines are misread, with no warning.** In notes, `80 + 10 tip (cash)` is all cash, `$20 x2` and `2 cuts $20 each` are $20, and a sale that mentions a refund is one. In a sheet, Yes under `Cash?` is ignored, and ditto marks can merge two rows.
 - **A tip beside an Amount Paid is added to it** if no price shows that it's included. That's so once she ignores a price under a name such as Service Fee, or says that Fee is the card fee.
-- **A fee for calling off** is skipped with its row unless the row or its column calls it a fee or a charge.
-- **The same visit is added again** from a source with other names or none, and so is a client such as `@bea` from her own download.
-- **A date with no year and no weekday** is a recent one until she chooses a year. If she adds it first and chooses afterward, it's added again, and she has to delete the first.
-- **A bare sum, or a day's Card or Cash, is still a payment** if it leaves out the tips, has an unnamed payment in it, or comes above its clients.
-- **An evening with nothing before it** is the morning, as in a day whose first line is `7:00` or `5:30-7:00`. So is `7:00` in a sheet.
-- **What she hasn't added** is lost at a reload. A browser that's killed can also lose its last minute of saves.
+- **The form can describe a sum that it didn't make.** It says "Each amount is Amount Paid + Tip" even where the tip was already in the amount, and rightly wasn't added.
+- **Some lines get the wrong day.** `Today`, `Yesterday`, `17.02` and `Feb 17 total 80` don't begin a new one, and `17.02` is also a payment. A client called Jan who paid $25 is a heading if `Jan 25` comes under `Jan 20`, so her money is lost and the lines under it move. A Last Visit Date or Payout Date wins if it's a sheet's first. With no column names, a shade or a shop such as `24/7` is taken for a line's date if it begins the line, comes before a statement's real date, or is on a line with no other date and no heading.
+- **Some lines get the wrong time.** `1h30` or `rebook 10am` replaces a line's own time. An evening with nothing before it is the morning, as in a day whose first line is `7:00` or `5:30-7:00`, and so is `7:00` in a sheet. A sheet with an Appointment Date, and then a Payment Date and a Payment Time, gets the appointment's day and the payment's time.
+
+### In reading deposits
+
+- **Some rows become deposits though they aren't.** A printed statement's checks, fees and daily balances can, and so can a row of type D if another row has a sign.
+- **A payout report gives its gross as the deposit,** if it has Gross Amount, Fees and Net Amount.
+- **An instant transfer can be lost.** In a paste with no signs, `Square Instant Transfer debit card` is skipped as spending, since it doesn't say "to" the card.
+- **A refund that the bank debits by itself** stays outstanding, as still to be taken, until she marks it as cash.
+
+### In pasting again
+
+- **The same visit can be added twice.** That happens if it comes from a source with other names or none, if she has mended its name in her notes, or if it's a client such as `@bea` or `-Ana` from her own download. It also happens if she adds a date with no year and then chooses another year for it. She has to delete one of the two.
+- **A moved payment can swallow a real one.** Once she moves Cy's 2:00 payment of $120 to the next Tuesday, a new visit with that day, time and amount is taken for a repeat, and isn't added.
+- **A sheet that was added before she named its fee column** keeps her rates, since pasting it again is a repeat.
+- **Deleted lines aren't remembered,** so one comes back with an overlapping paste, or from a box that was kept.
+- **The days that she pasted aren't remembered either.** If days are missing between two deposits that are at most seven days apart, their payments are overdue with no warning.
+
+### In the search
+
+- **A schedule that's called found can still be wrong,** as when takings have no times or some cash is marked as card. A guessed one still decides what's pending, overdue and held back. There's one schedule for the whole book, so after a change of schedule her earlier payments may show as held back.
+- **Some exact groups aren't found.** The page misses two held payments that are released together, one with twenty unmatched payments after it, some late batches with payments missing, and a batch at the usual rate that's a full two weeks late. She can pick those by hand. It also misses a late or carried-over batch with the only refund that returned its fee, and she has no way to say that the fee came back.
+- **Other rates are found only on up to three sales** of a deposit that's whole batches, or an instant payout. For a batch that came early by itself or over two weeks late, or one with a payment missing, she picks the payments by hand, and for a fourth sale she sets a rate. If she doesn't, three other sales may fit by luck. So may late batches, most of all while her usual fee is wrong, though those are flagged.
+- **A shortfall can pass as other rates.** A deposit that's $1.00 short is a plain match if a few of its sales would cost just that much more at another rate. Of 300 made-up deposits that were each $1.00 short, 43 passed with one other rate, and 165 with two.
+- **With weekly payouts, a second rate can hide a wrong or blank usual fee.** The page may then stop offering the right fee, put clients at a rate that they never paid, or find the wrong cutoff.
+- **An instant payout is found only if it begins** with the first unmatched payment that's due on its day, or the first due later. Its fee has no minimum or fixed part.
+- **A deposit that lacks a whole day's batch** is a plain match, though that day's payments are overdue.
+- **Three missing payments can go unlisted.** Their deposit is offered the whole batch and flagged as short, but Outstanding doesn't have them, and may say that nothing is outstanding.
+- **A large book is slow.** With three rates, instant payouts and nothing confirmed, a change took up to about 4 seconds in a made-up year, and about 7 in five years.
+
+### In her figures
+
+- **Money that's counted twice** has no warning if it takes three or more payments to explain a confirmed difference, or if the payment is still marked as cash, dated after the deposit, or suggested for another one. Nor has it if some of the group paid another rate and the payment wasn't due on that day. A warning may also fit by luck, since prices repeat.
+- **Part of a payment that's kept back** is a confirmed difference, which lowers her income. It isn't outstanding, and the deposit that releases it matches nothing.
+- **Some fees leave differences.** Monthly bills do, and so do fees that are rounded on a day's total. A sheet with a row for each service pays the fixed fee on every row, even if one card payment covered several.
+- **Refunds can pass for money that she's owed.** Held back is net of any refund that was taken late, and the note to her processor asks when an overdue refund will be paid.
+
+### In saving
+
+- **Two tabs can overwrite each other.** If one has a payment open while the other corrects its amount, saving only a new method in the first puts the old amount back. Saving *Card fee* in one removes a rate that the other added while it was open.
+- **Undo has no Redo.** One press too many can take back her last paste, whose box has been emptied.
+- **What she hasn't added is lost at a reload.** A browser that's killed can also lose its last minute of saves.
 
 ## The code
 
