@@ -41,119 +41,64 @@ Enter `2.6` under *Card fee in percent* and `0.15` under *Plus, on each payment*
 4. *Outstanding* says "$97.25 is still to reach your bank". That's Ivy's payment less its fee, and it's overdue.
 5. *Income* says "You earned $632.94 after fees". The takings were $610.00 by card and $40.00 in cash, and the fees were $17.06. Of that income, $495.69 is in the bank.
 
-To clear the example, choose *Erase everything* under *Payments*. On the empty page, *See an example* opens a whole made-up month.
+To clear these figures, choose *Erase everything* under *Payments*. On the empty page, *See an example* opens a whole made-up month.
 
 With her own figures, the form points out any line that it can't read. It asks about dates that have no year, columns that it can't place, and any that may be the card fee. If the fee is blank or wrong, the page looks for one that fits. She adds any other rates, or a fee for instant payouts, afterward under *Card fee*.
 
 On a flagged deposit, she can mark a payment as cash, correct its amount, day or time, set its rate, pick the payments by hand, or set aside a deposit that isn't card takings. *Payments* has a CSV file to download, and *Paste more* takes the next week's lines.
 
-## The rules, and what's proved
+## What's proved, and what's only tested
 
-These are proved, apart from the parts that say they're only tested. *The book* is what's saved: her payments, her deposits and the groups that she has confirmed. A *group* is the payments behind one deposit. The page only suggests it until she confirms it.
+*The book* is what's saved: her payments, her deposits and the groups that she has confirmed. A *group* is the payments behind one deposit, and the page only suggests it until she confirms it. A *batch* is the payments between one daily cutoff and the next.
+
+### Proved
+
+These hold for every book, apart from the parts that say they're only tested. The files are named from site/src/rules.
 
 | Rule | Where |
 |-|-|
-| A payment belongs to at most one deposit, and never to one dated before it. Cash belongs to none. This holds for suggested groups as well as confirmed ones. | `Book`, in rules/book.stet |
-| Adding a payment or a deposit adds just that. Deleting one undoes its own group, and leaves the rest of the book alone. So does changing a payment's amount, method or rate, or reopening a deposit or setting it aside. | rules/book.stet |
-| While a group stays confirmed, nothing in it changes but its payments' days and times. | rules/book.stet |
-| Correcting only a day or time changes no amount, method, stated fee or rate that she set, and no confirmed group or its fees. | rules/book.stet and correction.stet |
-| Every payment remembers the day, time and amount that were first pasted. Using those to spot repeats is only tested. | rules/book.stet |
-| A correction is saved whole, unless it would leave the payment in a confirmed deposit that came before its new day. Then none of it is saved. The form's check accepts just the days from 2000 to 2099 that aren't after today. | rules/correction.stet |
-| A group is exact just when its payments, less refunds, their fees and any instant fee, equal the deposit to the cent. Otherwise it's short or over by just the difference. Its receipt adds up all that deposit's payments, and no others. | rules/group.stet |
-| Every payment is listed just once, and so is every group. A payment in a group has that group's rates and its deposit's day. Any other card payment has today's rates. | `lines`, in rules/standing.stet, and `all_in`, in group.stet |
-| A card payment is due on the first day that the schedule can pay its batch. One that's taken at the cutoff or after is in the next day's batch. | rules/schedule.stet and records.stet |
-| A card payment that's in no deposit is pending through the second business day after it was due, and overdue from then on. Business days are Monday to Friday, holidays included. Under any schedule, it isn't overdue until it's more than two days older than the payout delay, and isn't pending once it's more than eleven days older. | rules/standing.stet |
-| A sale's fee is the percentage and the fixed part, to the nearest cent. The fee's *small print* says whether half a cent goes up or to the even cent, and whether a refund returns none of the fee, its percentage or all of it. No fee is more than its sale, and a refund never earns money. | rules/fee.stet |
-| A card payment's fee is the one that her sheet stated, if there is one. Otherwise, in a group, it's at the rate that the group kept for it. Outside a group, it's at the rate that she set, if she still has that rate, or else at her usual one. All her rates share the same small print. | `on`, in rules/rates.stet and terms.stet |
-| An instant payout's fee is its percentage of what the group would otherwise bring, to the nearest cent, with half going up. No other group has one. | rules/fee.stet and group.stet |
-| A group that's suggested or picked by hand has only rates that she has entered. Saving new rates changes no confirmed group. | rules/matcher.stet, and store.stet |
-| The page never guesses a rate for a refund, or overrules a stated fee or a rate that she set. This is proved of the step that gives a group its rates. That the search and *Pick by hand* use that step rightly is only tested. | `Terms.of`, in rules/terms.stet |
-| Each fee counts once. Her fees in all are those of every group, with any instant fee, and those on what's outstanding. An instant fee is never part of a difference. | rules/totals.stet |
-| The search only suggests. It adds, alters and removes no payment or deposit, leaves confirmed groups alone, and confirms nothing. | rules/matcher.stet |
-| Her income is her takings, less refunds and fees, plus what confirmed deposits were over or short by. It equals what's in cash, in the bank, matched, pending and overdue, less the refunds that are still to be taken. No refund lowers what's pending or overdue. Each payment in the book counts once, and what's in the bank is the sum of the confirmed deposits. | rules/totals.stet |
-| A confirmed difference has a warning whenever one or two outstanding payments, taken by its deposit's day, would make it exact at the group's own usual fee, a stated fee or a rate that she set. A warning names only one or two such outstanding payments. That those do make it exact, the other fees that are tried, and that the page asks this of every group and shows the answer, are only tested. | rules/double_counts.stet |
-| A day is in a gap in her statement just when the nearest deposits on either side of it are more than seven days apart, and none came on that day. Warning of each gap that an overdue payment fell due in is only tested. | rules/gaps.stet |
-| A date that was read is accepted just when it isn't after today and fits any weekday that was found for it. Finding the date and its weekday, and passing each line through this check, are only tested. | `past_day`, in reading/filing.stet |
-| A paste of her own never becomes part of the example, which is erased without asking. | store.stet |
+| A payment belongs to at most one deposit, and never to one dated before it. Cash belongs to none. This holds for suggested groups as well as confirmed ones. | `Book`, in book.stet |
+| Adding a payment or a deposit adds just that. Deleting one undoes its own group, and leaves the rest of the book alone. So does changing a payment's amount, method or rate, or reopening a deposit or setting it aside. | book.stet |
+| While a group stays confirmed, nothing in it changes but its payments' days and times. | book.stet |
+| Correcting only a day or time changes no amount, method, stated fee or rate that she set, and no confirmed group or its fees. | book.stet and correction.stet |
+| Every payment remembers the day, time and amount that were first pasted. Using those to spot repeats is only tested. | book.stet |
+| A correction is saved whole, unless it would leave the payment in a confirmed deposit that came before its new day. Then none of it is saved. The form's check accepts just the days from 2000 to 2099 that aren't after today. | correction.stet |
+| A group is exact just when its payments, less refunds, their fees and any instant fee, equal the deposit to the cent. Otherwise it's short or over by just the difference. Its receipt adds up all that deposit's payments, and no others. | group.stet |
+| Every payment is listed just once, and so is every group. A payment in a group has that group's rates and its deposit's day. Any other card payment has today's rates. | `lines`, in standing.stet, and `all_in`, in group.stet |
+| A card payment is due on the first day that the schedule can pay its batch. One that's taken at the cutoff or after is in the next day's batch. | schedule.stet and records.stet |
+| A card payment that's in no deposit is pending through the second business day after it was due, and overdue from then on. Business days are Monday to Friday, holidays included. Under any schedule, it isn't overdue until it's more than two days older than the payout delay, and isn't pending once it's more than eleven days older. | standing.stet |
+| A sale's fee is the percentage and the fixed part, to the nearest cent. The fee's *small print* says whether half a cent goes up or to the even cent, and whether a refund returns none of the fee, its percentage or all of it. No fee is more than its sale, and a refund never earns money. | fee.stet |
+| A card payment's fee is the one that her sheet stated, if there is one. Otherwise, in a group, it's at the rate that the group kept for it. Outside a group, it's at the rate that she set, if she still has that rate, or else at her usual one. All her rates share the same small print. | `on`, in rates.stet and terms.stet |
+| An instant payout's fee is its percentage of what the group would otherwise bring, to the nearest cent, with half going up. No other group has one. | fee.stet and group.stet |
+| A group that's suggested or picked by hand has only rates that she has entered. Saving new rates changes no confirmed group. | matcher.stet, and ../store.stet |
+| The page never guesses a rate for a refund, or overrules a stated fee or a rate that she set. This is proved of the step that gives a group its rates. That the search and *Pick by hand* use that step rightly is only tested. | `Terms.of`, in terms.stet |
+| Each fee counts once. Her fees in all are those of every group, with any instant fee, and those on what's outstanding. An instant fee is never part of a difference. | totals.stet |
+| The search only suggests. It adds, alters and removes no payment or deposit, leaves confirmed groups alone, and confirms nothing. | matcher.stet |
+| Her income is her takings, less refunds and fees, plus what confirmed deposits were over or short by. It equals what's in cash, in the bank, matched, pending and overdue, less the refunds that are still to be taken. No refund lowers what's pending or overdue. Each payment in the book counts once, and what's in the bank is the sum of the confirmed deposits. | totals.stet |
+| A confirmed difference has a warning whenever one or two outstanding payments, taken by its deposit's day, would make it exact at the group's own usual fee, a stated fee or a rate that she set. A warning names only one or two such outstanding payments. That those do make it exact, the other fees that are tried, and that the page asks this of every group and shows the answer, are only tested. | double_counts.stet |
+| A day is in a gap in her statement just when the nearest deposits on either side of it are more than seven days apart, and none came on that day. Warning of each gap that an overdue payment fell due in is only tested. | gaps.stet |
+| A date that was read is accepted just when it isn't after today and fits any weekday that was found for it. Finding the date and its weekday, and passing each line through this check, are only tested. | `past_day`, in ../reading/filing.stet |
+| A paste of her own never becomes part of the book that *See an example* opens, which is erased without asking. | ../store.stet |
 
-**Where the proofs stop.**
+The proofs stop short in four ways:
 - They take the book as it is. A line that was misread, dropped or added twice passes them all, and "Limits" has some.
-- They don't say that the page guesses right, whether about the schedule, the small print, a group, or which sales paid another rate.
-- It guesses afresh after every change, so only confirmed groups are sure to stay as they are. Even correcting a day can change a suggested group, and the fees on payments that she hasn't confirmed.
+- They don't say that the page guesses right, whether about the schedule, the small print, a group, or which sales paid another rate. Prices repeat, so different payments or rates can make the same sum, and exact doesn't mean certain. That's why she confirms each group, and why any that departs from the schedule is flagged.
+- The page guesses afresh after every change, so only confirmed groups are sure to stay as they are. Even correcting a day can change a suggested group, and the fees on payments that she hasn't confirmed.
 - They end at the figures, and don't cover drawing them, or rule out a crash.
 
-A saved book is checked against the first rule each time that it's loaded, and isn't shown if it breaks it.
+### Only tested
 
-**These are only tested:**
-- Reading pasted text, which covers the rest of "How a paste is read", the order of its dates, her choices of year and columns, stated fees, and leaving out repeats. The tests draw what was really paid, write it down in many ways, and expect the same money back. Some have columns with misleading or made-up names.
-- Finding the schedule, the fee and the groups. The tests compare them with a pretend processor's, and with two weeks that were worked out by hand.
-- Calling a schedule a guess, which is read back from each place that shows it, with from none to four deposits that fit and that don't.
-- Finding other rates, in late batches too, and instant payouts, and offering them only if they're exact. The choice of rates is compared with trying every choice, and the rest with the pretend processor.
-- That the page passes the saved book through those rules. After each event in a page test, four claims in analysis.stet check its totals and lists against what's saved.
-- Reading the day and time that she types, refusing a correction that has a bad one, and telling which parts she changed.
-- That each button makes the change that it names, that a new amount or rate drops a stated fee, that a new rate never takes a removed one's place, that a box with lines left out is kept, and Undo.
-- The monthly figures and the download, fees included, which are compared with plain sums on drawn books.
-- The order of the lists, apart from payments being in order of their days, the notes on a group, and all that the page draws, such as a receipt's line for each fee.
+- **Reading a paste is only tested,** apart from the check of a date above. That includes the order of its dates, her choices of year and columns, stated fees, and leaving out repeats. The tests draw what was really paid, write it down in many ways, and expect the same money back. Some have columns with misleading or made-up names.
+- **So are the searches** for the schedule, the fee, the groups, other rates and instant payouts, and offering those last two only if they're exact. They're compared with a pretend processor, and with two weeks that were worked out by hand. The choice of rates is compared with trying every choice.
+- **Whether a schedule is called a guess** is read back from each place that shows it, with from none to four deposits that fit and that don't.
+- **The page's use of the proved rules** is checked after each event in a page test, when four claims in analysis.stet compare its totals and lists with what's saved.
+- **The monthly figures and the download,** fees included, are compared with plain sums on drawn books.
+- **The controls are tested** to make the changes that they name. That covers Undo, keeping a box with lines left out, dropping a stated fee for a new amount or rate, and never giving a removed rate's place to a new one. It also covers reading the day and time that she types, refusing a bad one, and telling which parts of a payment she changed.
+- **What the page draws is tested,** such as the notes on a group and a receipt's line for each fee. So is the order of its lists, though payments are proved to be in order of their days.
 
-**Exact doesn't mean certain.** Prices repeat, so different payments can make the same sum, and so can different choices of rates. That's why she confirms each group, and why any that departs from the schedule is flagged.
+## The rules
 
-## Where the brief is silent
-
-- **Overdue** means more than two business days after the day that a payment was due, by today's date. The page warns if that day is before the first deposit or after the last, or between two successive deposits that are more than seven days apart. A deposit that she has set aside counts for this, and the payment stays overdue.
-- **Outstanding refunds** are totaled apart from payments, on Outstanding and in Income's "Where it is", and the two are never netted there.
-- **Schedules.** It tries a cutoff every 15 minutes, delays of up to five days, four ways of treating weekends, and weekly payouts, on the latest 40 deposits. She can overrule it. It knows no bank holidays, and finds their batches as late ones.
-- **A schedule with too little behind it is always called a guess.** That's so unless it explains at least three of the deposits that were tried, and more than half of them. The page says so at the delay, at any cutoff that's shown, in the list of schedules and on Outstanding. One that she chose is never a guess, and she can choose the guessed one as it is.
-- **Groups.** Beyond whole batches, and the rates and instant payouts under "Fees", it tries runs of appointments, and up to two payments missing or released, from as much as 120 days before. Failing that, it offers the scheduled batch if that's within a fifth of the deposit. An outstanding payment of any age can be picked by hand.
-- **A group that's off** can be confirmed, but is never called exact. Its difference counts in her income, on a line of its own. A processor that keeps back part of a payment shows up this way, and not as outstanding.
-- **Cash** stands for anything that skips the processor, such as a transfer or a gift card. A payment with no method, or one that the page doesn't know, is taken to be by card.
-- **Pasted lines.** One with no figures in it is passed over. One that's dated after today is refused. A sheet's canceled or unpaid row is skipped, apart from any fee for calling off, and so is money going out of the bank, so a refund that's debited by itself stays outstanding. A time from 1:00 to 6:59 with no AM or PM is in the afternoon. In notes, one from 7:00 to 8:59 with no AM, PM or leading zero is in the evening if an earlier line of that day is at noon or later. A payment is a repeat if its day, time, client and amount match one that's saved.
-
-## Money that may be counted twice
-
-This must always hold: when an outstanding payment explains a confirmed difference, she's told, and no confirmed group changes unless she asks.
-
-**The warning.** If one or two outstanding payments or refunds, of any age up to a confirmed deposit's day, would make it exact, its receipt, Outstanding and Income name them and offer to reopen it. Each may have paid the group's fee, today's, or another of her rates. If just one or two were due on that day, the whole group is also tried afresh with them, as in *Pick by hand*. Those are named if they fit, or else the latest that do, along with any others of the same amount. Her income has both until she reopens the deposit, which is then searched for afresh. If that doesn't make it exact, she's told which payments to pick by hand.
-
-**A receipt's own button,** such as *Di paid by card*, also reopens its deposit, and one Undo takes back both.
-
-## Correcting when a payment was taken
-
-These must always hold:
-- Correcting a day or time never changes what any client paid.
-- Pasting the same lines again never adds a corrected payment twice.
-
-**The day and the time.** Where she corrects a payment, she can change its day, and change or clear its time. A time is typed as in `5:30 PM` or `17:30`, and one from 1:00 to 6:59 with no AM, PM or leading zero is in the afternoon. The search, the picture, the due day, what's held back, Income's months and the download all go by the new ones. A correction takes one Undo.
-
-**Its group.** Changing only the day or time leaves a payment in its confirmed group, with the same fees and verdict, and it keeps any stated fee, or rate that she set. Changing its amount, method or rate undoes the group. If she changes only the day or time, she doesn't overwrite what another tab has meanwhile done to the other three, or the other way round.
-
-**Refusals.** The page says why, and saves none of the correction, if the amount is blank or zero, the time isn't real, or the day is missing, isn't real, is before 2000 or is after today. It also refuses a day after that of a confirmed deposit that the payment would stay in, since no deposit holds a later payment. She can reopen that deposit first.
-
-**Repeats.** A payment is known by its day and time as first pasted, or as they now stand, with either its first amount or its present one. It accounts for just one line of a paste. If a paste has both, it's the line as first pasted, and the other is new. The warning that she may have a payment already also goes by both days and times.
-
-## Fees
-
-These must always hold:
-- Each fee counts once. Her receipts and outstanding payments, Income, its months and the download agree on her fees to the cent.
-- Every fee comes from a rate or a stated figure, and is never invented to make a group exact.
-- No change to her rates alters a confirmed group. It keeps each rate's name and figures, even if she removes the rate.
-
-**Other rates.** Under *Card fee* she can enter, change and remove up to two rates beside her usual one, each with a name, a percentage and a fixed part. They share its small print. She can set or unset any card payment's rate, which undoes its group as correcting its amount does. Outside a group, a payment has its stated fee, or the rate that she set, or else the usual one. Removing a rate unsets it outside confirmed groups, and in one as soon as it's reopened. A rate that she enters later never takes its place.
-
-**Finding them.** If a deposit's scheduled batch isn't exact, the page tries up to three of its sales at other rates, leaving alone any with a stated fee or a rate that she set. It offers that only if it's exact, and then as a plain match. If several choices fit, it takes the one with the fewest such sales, and then the earliest, and the receipt says that another fits too. It tries the same on the payments that she picks by hand. Reopening a group forgets the page's choices, and keeps hers.
-
-**Late batches.** For a deposit that isn't otherwise exact, whole batches that came up to two weeks late, or together, are tried in the same way, with up to three such sales among them all. They're offered only if they're exact, and flagged as they would be at the usual rate. They're passed over if one of the next twelve unmatched deposits would be exact with some of their payments, and has no others of the same amounts. So is a run that begins partway through one day's payout and ends partway through another's.
-
-**Stated fees.** The form asks whether a sheet's column such as Fees or Processing Fee is the card fee, though not one such as Late Fee or Fee Rate. Until she says so, it's like any other column. Then its figure, whatever its sign, is the fee on that row's card payment, or on a refund the fee that came back. A blank means her rates, and a row that's all cash has no fee, whatever is in its cell. A row is pointed out if the cell isn't one amount, or is more than its card payment. If she says so of several columns, they're added up. If a row has two card payments, the larger has the whole fee. A stated fee stands until she corrects that payment's amount or sets its rate, so it comes back if she marks the payment as cash and then as card. A repeat leaves the saved payment alone.
-
-**Instant payouts.** She can enter a percentage for these. That fee is on what the whole group would otherwise bring, to the nearest cent, with half going up, and is nothing if the group would bring nothing. For a deposit that isn't otherwise exact, the page tries runs of unmatched payments, starting at the first that's due on its day, or the first due later. It offers that only if it's exact, and flags it. The rest of that batch is matched in its ordinary deposit, which isn't flagged for lacking them. Other rates are tried in both. Once she has entered the percentage, she can also mark a group as instant, or not, when she picks it by hand.
-
-**What she sees.** A receipt names each fee that isn't the usual one, and gives an instant fee its own line. All these are fees, and never differences. Income shows instant fees apart, and counts each in its deposit's month, whether or not she has confirmed it yet. The download's last column names each card payment's rate, or says that its fee was stated, and each instant fee has a row.
-
-**The schedule and the small print** are searched for with all these fees allowed for. An instant payout that she has confirmed is left out of the search for the schedule, along with its payments.
-
-## How a paste is read
-
-These must always hold:
+Beside those that are proved, these must always hold:
 - Money that a pasted line says a client paid is counted once, or the line is pointed out before she adds it.
 - A line is filed under the day that the paste gives it, or is pointed out. It's never added under a date that its own weekday, or the year that she chose for it, contradicts.
 - Words and figures in a service or a description never change the day under a sheet's Date.
@@ -161,34 +106,62 @@ These must always hold:
 - A total, a balance or a time of day is never taken for a payment or a deposit.
 - What the statement shows as money going out is never a deposit.
 - Adding a paste never discards a line that was pointed out.
+- Pasting the same lines again never adds a corrected payment twice.
+- Her receipts and outstanding payments, Income, its months and the download agree on her fees to the cent.
+- Every fee comes from a rate or a stated figure, and is never invented to make a group exact.
+- When an outstanding payment explains a confirmed difference, she's told, and no confirmed group changes unless she asks.
 
-**Days.** A line that begins with a date has that day. In notes, a line with only a date, and perhaps its weekday before or after it, is a heading for those under it, until a line names another day or could be a heading that can't be read. The lines after that are pointed out. So is one under a heading that has another date further along, as in `Ana color 7/1 85`, and `April 25` if that's over two weeks from the day before, since it may be a client. `1/2 head` isn't a date. A sheet's Date Booked or Created date is used only if it has no date for the visit or the payment.
+### Adding a paste
+
+**Lines that are left out.** A line with no figures in it is passed over. If any lines were pointed out, the page says how many, and their box keeps its whole text and her choices, so that she can mend them under *Paste more*. Her choices for a box last until it's emptied or she opens a file in it. A reload empties the boxes, and so does *Erase everything*.
+
+**Repeats.** A line that she already has isn't added again, and leaves the saved payment alone. A payment is known by its client, by its day and time as first pasted or as they now stand, and by its first amount or its present one. It accounts for just one line of a paste. If a paste has both versions, it's the line as first pasted, and the other is new. A line that's read with any other day is new too, since saved payments are never read again.
+
+If a new line has a saved payment's client and either of its days, but another amount or another time, the page warns that she may have it already, unless the two have different times and different amounts. It's still added, and she can delete the saved one.
+
+**Undo and saving.** *Undo* takes back any of the last 50 changes, until the page is reloaded or another tab saves. A saved book is checked against the first proved rule each time that it's loaded, and isn't shown if it breaks it.
+
+### Reading days and times
+
+**Days.** A line that begins with a date has that day. In notes, a line with only a date, and perhaps its weekday before or after it, is a heading for those under it, until a line names another day or could be a heading that can't be read. The lines after that are pointed out. So is one under a heading that has another date further along, as in `Ana color 7/1 85`, and `April 25` if that's over two weeks from the day before, since it may be a client. `1/2 head` isn't a date. A sheet's Date Booked or Created date is used only if it has no date for the visit or the payment. A line that's dated after today is refused.
 
 **Days or months first.** Only the lines' own dates decide this. In a sheet, those are under its Date. With no column names, they're the dates that begin lines, or else any further along that aren't under a heading. One such as 12/14 settles it for its box. If they could all be read two ways, she's asked, and until she answers they go by the other box's dates, or else by her browser.
 
-**Years.** If a box has dates with no year, she can choose one year for them all. Until she does, each is the latest that's no more than a month from now. Her choices for a box last until it's emptied or she opens a file in it. Under a sheet's Date, `16 Feb 26` has its year.
+**Years.** If a box has dates with no year, she can choose one year for them all. Until she does, each is the latest that's no more than a month from now. Under a sheet's Date, `16 Feb 26` has its year.
 
 **Weekdays.** A date whose weekday doesn't fit is pointed out, and so are the lines under it. Its weekday is one of three or more letters that comes before it on its line or just after it, or is under a column such as Day. `Feb 16 Sun Li 65` and `Feb 16 Sun 65` have a client called Sun.
 
-**Her own sums.** In notes, a line with no time whose only words are ones such as total, day, week or month, perhaps with card or cash, is passed over. So is a sheet's Total row, with or without a date. `Ana 75 total` is a payment. A line that could be either, such as `Salon total 900`, `Takings 900`, `Tuesday 185` or `Balance from Ana 40`, is pointed out.
+**Morning or afternoon.** A time from 1:00 to 6:59 with no AM, PM or leading zero is in the afternoon, whether it's pasted or typed. In notes, one from 7:00 to 8:59 with none of those is in the evening if an earlier line of that day is at noon or later.
 
-**A bare sum.** In notes and sheets, a line with no client, service or time is pointed out if it's the sum of two or more named payments just above it, and has no heading just above it. While one of those payments is itself pointed out, so is any bare figure that's more than the rest of them.
+**A time or a price.** A figure such as `9.30`, at the start of a line or just after its date, is the time if the line has another amount. With no other, as in `9.30 Ana`, it's the price. A length such as `30 min` isn't an amount. Where that leaves a doubt, as in `Ana 9.30 65`, `12.50 + 2 tip` or `930 Ana 65`, the line is pointed out. On a statement, such a figure is the amount if the running balance bears that out, and the row is pointed out if its other figure may be a balance.
 
-**A day's card, cash and tips.** In notes and sheets, a line with no time or service, and no name but Card, Cash or Tips, is pointed out if it's what that day's named clients above it paid in that way, with or without their refunds. A word such as Visa or Venmo stands for its way of paying, and a figure that doesn't say what it is may be any of the three. While one of those clients is pointed out, so is a Card, Cash or Tips line that's more than the rest of them.
+### Reading what was paid
 
-**Times.** A figure such as `9.30`, at the start of a line or just after its date, is the time if the line has another amount. With no other, as in `9.30 Ana`, it's the price. A length such as `30 min` isn't an amount. Where that leaves a doubt, as in `Ana 9.30 65`, `12.50 + 2 tip` or `930 Ana 65`, the line is pointed out. On a statement, such a figure is the amount if the running balance bears that out, and the row is pointed out if its other figure may be a balance.
+**Card or cash.** Cash stands for anything that skips the processor, such as a transfer or a gift card. A payment with no method, or one that the page doesn't know, is taken to be by card. In notes, Cash, Venmo, Zelle and PayPal count before the amount as well as after it, though a capitalized Cash after a name is a surname. `Ana check 65` and `Ana gift card 65` are pointed out, as is a card beside any other way of paying. In a sheet, a method of Other is cash, and a cell that only names a way of paying counts under Paid, Notes and the like.
 
-**How it was paid.** Cash, Venmo, Zelle and PayPal count before the amount as well as after it, though a capitalized Cash after a name is a surname. `Ana check 65` and `Ana gift card 65` are pointed out, as is a card beside any other way of paying. In a sheet, a method of Other is cash, and a cell that only names a way of paying counts under Paid, Notes and the like.
+**Her own sums** are told from payments by their words, or else by their figures:
+- In notes, a line with no time whose only words are ones such as total, day, week or month, perhaps with card or cash, is passed over. So is a sheet's Total row, with or without a date. `Ana 75 total` is a payment. A line that could be either, such as `Salon total 900`, `Takings 900`, `Tuesday 185` or `Balance from Ana 40`, is pointed out.
+- In notes and sheets, a line with no client, service or time is pointed out if it's the sum of two or more named payments just above it, and has no heading just above it.
+- Such a line, or one with no name but Card, Cash or Tips, is also pointed out if it's what that day's named clients above it paid in that way, with or without their refunds. A word such as Visa or Venmo stands for its way of paying, and a figure that doesn't say what it is may be any of the three.
+- While a payment in one of those sums is itself pointed out, its amount isn't known. So a bare figure that's more than the rest of the payments just above is pointed out, and so is a Card, Cash or Tips line that's more than the rest of its day.
 
 **Tips in notes.** `65 + 10 tip` is $75, and so is `75 incl 10 tip`, or the same with "including" or "includes". `65 (10 tip)` and `65 + 20% tip` are pointed out, with how to write them. So is `65 + 10 cash tip`, which needs a line for each way of paying.
 
 **Other figures in notes.** A line with a figure that isn't added to its price, as in `$65 shampoo 20` or `930 Ana $65`, is pointed out. Written as `65 + 20`, it's added. A single digit is taken for a count, though, if it's 1, begins the line or comes before a plural, as in `2 foils`, and a figure that's joined to letters, such as `10N`, for a name. Nor is a percentage, an amount off, a list's numbering or a card's last four digits taken for money.
+
+**Called off.** A sheet's row that's canceled, declined or unpaid is skipped, apart from any fee for calling off. It's pointed out instead if it also gives an amount as paid or is marked Paid. So is one with No under Paid, and any line of notes with an amount and such a word, or with "owes". A fee for calling off is a payment, unless it's waived, declined or unpaid. On a sheet's canceled or no-show row, that's the row's amount if its service is just such a fee, and it's the figure alone under a column such as Cancellation Fee, never the price. The row is pointed out if it only hints at a fee, or if such a column isn't one amount or stands beside a tip or a column for what was paid.
+
+**Refunds.** A negative amount is a refund, and so is a row whose status or type is Refund. In notes, `(65)` and `65-` are pointed out unless the line says Refund. A positive amount that's marked Refunded or Partially refunded, in a sheet or in notes, doesn't say when the money went back. It's pointed out as needing a line for the sale and a line for the refund.
+
+### Reading a sheet's columns
 
 **Column names** may each have one digit, as in Card last 4. Several exports can be pasted together, and each is read by its own names. If anything above the first names reads as money, or has the wrong weekday or a date after today, the lines there are pointed out.
 
 **A sheet's amount** is what was paid, as under Amount Paid, and is the price only if no column says that. A row that has a price and leaves that column blank is pointed out. So is one with a quantity over 1, if its amount would come from a Price or a Cost alone. An Amount, a Total Price, and a Price beside a Unit Price are for the whole row.
 
 **A sheet's ways of paying.** Beside a Card column, one for any way of paying that skips the processor, such as Venmo, Check, Gift Card or Other Tender, is cash. A row is pointed out if these come to less than its total.
+
+**A sheet's tips.** A tip is added to its row's payment, and to the card part if the row has both, unless the total or the price shows that it's already included. A Fee or a Subtotal stands for the price on a row that adds up with it, and so does what was bought, beside the ways of paying. A total is taken to include the tips, unless it's just the price with its tax and discount. A card tip goes on the card, and a cash tip beside a card payment is a cash payment of its own. A tip that's given only as a percentage is pointed out.
 
 **A sheet's other columns.** A row with a figure in a column that isn't counted, such as Retail or Revolut, is pointed out with that column's name, unless something shows that the figure is in the payment already:
 - A Total Paid, Total Collected or Total Charged does. So does any other total, or an Amount Paid, that's just the price, the tips and those figures together, and so does a total that stands beside the ways of paying, or beside no price other than a Subtotal or Gross.
@@ -204,13 +177,11 @@ A column is passed over if its name shows that it isn't a client's money, as Boo
 
 A column is also asked about if its figure may be a payment that's left blank, or the part that the ways of paying lack of their total, or if taking it off would show that the total has the tip. A cell that's to be added or taken off has to hold one amount, so `10%` and `2 gels at 20` are pointed out.
 
-**A sheet's tips.** A tip is added to its row's payment, and to the card part if the row has both, unless the total or the price shows that it's already included. A Fee or a Subtotal stands for the price on a row that adds up with it, and so does what was bought, beside the ways of paying. A total is taken to include the tips, unless it's just the price with its tax and discount. A card tip goes on the card, and a cash tip beside a card payment is a cash payment of its own. A tip that's given only as a percentage is pointed out.
+**Stated fees.** The form asks whether a sheet's column such as Fees or Processing Fee is the card fee, though not one such as Late Fee or Fee Rate. Until she says so, it's like any other column. Then its figure, whatever its sign, is the fee on that row's card payment, or on a refund the fee that came back. A blank means her rates, and a row that's all cash has no fee, whatever is in its cell. A row is pointed out if the cell isn't one amount, or is more than its card payment. If she says so of several columns, they're added up. If a row has two card payments, the larger has the whole fee. A stated fee stands until she corrects that payment's amount or sets its rate, so it comes back if she marks the payment as cash and then as card.
 
-**Called off.** A row that's canceled, declined or unpaid is pointed out, and not skipped, if it also gives an amount as paid or is marked Paid. So is one with No under Paid, and any line of notes with an amount and such a word, or with "owes". A fee for calling off is a payment, unless it's waived, declined or unpaid. On a sheet's canceled or no-show row, that's the row's amount if its service is just such a fee, and it's the figure alone under a column such as Cancellation Fee, never the price. The row is pointed out if it only hints at a fee, or if such a column isn't one amount or stands beside a tip or a column for what was paid.
+### Reading a statement
 
-**Refunds.** A negative amount is a refund, and so is a row whose status or type is Refund. In notes, `(65)` and `65-` are pointed out unless the line says Refund. A positive amount that's marked Refunded or Partially refunded, in a sheet or in notes, doesn't say when the money went back. It's pointed out as needing a line for the sale and a line for the refund.
-
-**A statement.** A line that only states a balance or a total is passed over, and a dated one that merely begins like one is pointed out. So is money coming in whose status is Pending, Reverted, Failed or Declined. With no column for the status, that's a cell with just such a word, and with no column names, such a word anywhere on the row. The first of these that applies gives a row's direction:
+Money going out is skipped. A line that only states a balance or a total is passed over, and a dated one that merely begins like one is pointed out. So is money coming in whose status is Pending, Reverted, Failed or Declined. With no column for the status, that's a cell with just such a word, and with no column names, such a word anywhere on the row. The first of these that applies gives a row's direction:
 1. A sign, a column for money in or out, or a type such as Deposit, Withdrawal, Debit or D.
 2. The running balance, with or without column names. A row that lowers it by its own amount is money going out, whether the newest or the oldest comes first. Where a balance is given only now and then, it settles up to eight rows at a time, if they fit it in just one way.
 3. A dash before the amount, if other rows have a plus.
@@ -218,7 +189,39 @@ A column is also asked about if its figure may be a payment that's left blank, o
 
 **Where nothing shows the direction, a row stays a deposit,** and she has to set it aside. That's so for unsigned spending in a paste with no balances, just after rows that weren't copied, or on the oldest row, which has no balance before it.
 
-**Saved books** are never read again, so they stay as they are, and a line that's now read with another day is new if it's pasted again. If a paste has a client and day that are saved, but with another amount or another time, the page warns that she may have it already, unless the two lines have different times and different amounts. It's still added, and she can delete the saved one.
+### Finding the groups
+
+**Schedules.** The page tries a cutoff every 15 minutes, delays of up to five days, four ways of treating weekends, and weekly payouts, on the latest 40 deposits. She can overrule it. It knows no bank holidays, and finds their batches as late ones. The schedule and the fee's small print are searched for with all her fees allowed for. An instant payout that she has confirmed is left out of the search for the schedule, along with its payments.
+
+**Guesses.** A schedule is called a guess unless it explains at least three of the deposits that were tried, and more than half of them. The page says so at the delay, at any cutoff that's shown, in the list of schedules and on Outstanding. One that she chose is never a guess, and she can choose the guessed one as it is.
+
+**Groups.** The page tries whole batches, runs of appointments, and up to two payments missing or released, from as much as 120 days before. Failing that, it offers the scheduled batch if that's within a fifth of the deposit. An outstanding payment of any age can be picked by hand. A *plain match* is a group that's exact and isn't flagged, and she can confirm those together.
+
+**Sales at other rates.** If a deposit's scheduled batch isn't exact, the page tries up to three of its sales at other rates, leaving alone any with a stated fee or a rate that she set. It offers that only if it's exact, and then as a plain match. If several choices fit, it takes the one with the fewest such sales, and then the earliest, and the receipt says that another fits too. It tries the same on the payments that she picks by hand. Reopening a group forgets the page's choices, and keeps hers.
+
+**Late batches.** For a deposit that isn't otherwise exact, whole batches that came up to two weeks late, or together, are tried in the same way, with up to three such sales among them all. They're offered only if they're exact, and flagged as they would be at the usual rate. They're passed over if one of the next twelve unmatched deposits would be exact with some of their payments, and has no others of the same amounts. So is a run that begins partway through one day's payout and ends partway through another's.
+
+**Instant payouts.** She can enter a percentage for these. Their fee is nothing if the group would bring nothing. For a deposit that isn't otherwise exact, the page tries runs of unmatched payments, starting at the first that's due on its day, or the first due later. It offers that only if it's exact, and flags it. The rest of that batch is matched in its ordinary deposit, which isn't flagged for lacking them. Other rates are tried in both. Once she has entered the percentage, she can also mark a group as instant, or not, when she picks it by hand.
+
+### Changing rates and payments
+
+**Other rates.** Under *Card fee* she can enter, change and remove up to two rates beside her usual one, each with a name, a percentage and a fixed part. She can set or unset any card payment's rate. A confirmed group keeps each rate's name and figures, even if she removes the rate. Removing a rate unsets it outside confirmed groups, and in one as soon as it's reopened. A rate that she enters later never takes its place.
+
+**Corrections.** Changing a payment's amount, method or rate undoes its group. She can also change its day, and change or clear its time, which is typed as in `5:30 PM` or `17:30`. That leaves it in its confirmed group, with the same verdict. The search, the picture, the due day, what's held back, Income's months and the download all go by the new day and time. If she changes only those two, she doesn't overwrite what another tab has meanwhile done to the other three, or the other way round. A correction takes one Undo.
+
+**Refusals.** The page says why, and saves none of the correction, if the amount is blank or zero, the time isn't real, or the day is missing, isn't real, is before 2000 or is after today. It also refuses a day after that of a confirmed deposit that the payment would stay in, since no deposit holds a later payment. She can reopen that deposit first.
+
+### Her figures
+
+**Overdue payments.** These go by today's date. The page warns if the day that one was due is before the first deposit or after the last, or between two successive deposits that are more than seven days apart. A deposit that she has set aside counts for this, and the payment stays overdue.
+
+**Outstanding refunds** are totaled apart from payments, on Outstanding and in Income's "Where it is", and the two are never netted there.
+
+**Differences.** A group that's off can be confirmed, but is never called exact. Its difference counts in her income, on a line of its own.
+
+**Money that may be counted twice.** If one or two outstanding payments or refunds, of any age up to a confirmed deposit's day, would make it exact, its receipt, Outstanding and Income name them and offer to reopen it. Each may have paid the group's fee, today's, or another of her rates. If just one or two were due on that day, the whole group is also tried afresh with them, as in *Pick by hand*. Those are named if they fit, or else the latest that do, along with any others of the same amount. Her income has both until she reopens the deposit, which is then searched for afresh. If that doesn't make it exact, she's told which payments to pick by hand. A receipt's own button, such as *Di paid by card*, also reopens its deposit, and one Undo takes back both.
+
+**Fees.** A receipt names each fee that isn't the usual one, and gives an instant fee its own line. All these are fees, and never differences. Income shows instant fees apart, and counts each in its deposit's month, whether or not she has confirmed it yet. The download's last column names each card payment's rate, or says that its fee was stated, and each instant fee has a row.
 
 ## Limits
 
@@ -278,6 +281,22 @@ Each of these can still give her a wrong figure or lose some typing.
 
 ## The code
 
-In site/src, rules/ has the rules and the searches, with the longer proofs in rules/proofs/, reading/ reads pasted text, and views/ has the screens. store.stet holds what's saved, and analysis.stet derives the rest from it.
+    stet test       # runs the tests, some of them in Chromium
+    stet prove      # proves the claims
+    stet release    # writes the site to site/dist
+
+The code is in site/src. store.stet holds what's saved, analysis.stet derives the rest from it, and views/ has the screens.
+
+**reading/** turns pasted text into payments and deposits. Start at takings.stet or statement.stet.
+- splitting.stet makes rows of the text, and sheet.stet finds any column names. diary.stet reads takings that have none.
+- money_columns.stet says what a sheet's columns hold, and payments.stet adds up one row, with bills.stet and parts.stet. questions.stet has what she's asked about columns, and applies her answers.
+- sums.stet knows her own sums by their words, and lines_above.stet by their figures. filing.stet checks each line's date.
+- results.stet has what a reader returns, and troubles.stet has each reason to point out a line.
+
+**rules/** has the book, the fees, the totals and the searches, with the longer proofs in rules/proofs/.
+- discovery.stet searches for the schedule, with batches.stet and instant_payouts.stet. fee_search.stet searches for the fee, and rate_search.stet for sales at other rates.
+- matcher.stet suggests the groups. tactics.stet has each way to find one, and turns.stet has the order in which they're tried.
+
+**The tests** are in .tests files, named for a module or a subject. They share the helpers in reading/pastes.tests, rules/fixtures.tests and salon.tests. rules/processor.tests is the pretend processor, and readme.tests follows the example above.
 
 The page uses Stet's look, data tables, dialogs, tabs, toasts, tooltips, uploads, icons and undo. *Pick by hand* is a list of checkboxes and not extra/data_table, since it's a short form that opens with some rows ticked and has nothing to sort. A receipt is a plain list for the same reason. The year, the columns and a payment's rate are chosen in plain selects and not widgets/combobox, since there's nothing to search. A payment's day is corrected in the browser's own date field. Its time is a text field, so that it's easy to clear on a phone and the page can say what's wrong with it. Dates and amounts are otherwise read by the page's own code, since extra/typed_date and extra/intl weren't in this copy of Stet.
